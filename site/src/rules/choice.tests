@@ -1,0 +1,24 @@
+fn offer(plot: Size, yield: Size, walk: Size?, toil: Size = 100) -> Offer {
+  Offer { plot, lot: 0, gate: 0, yield, walk, toil }
+}
+
+test "fair land nearby beats rich land far away, but not rich land a little farther" {
+  expect best_offer([offer(0, 90, 200), offer(1, 60, 20)], 100)?.plot == 1
+  expect best_offer([offer(0, 90, 100), offer(1, 60, 20)], 100)?.plot == 0
+}
+
+test "land that's out of reach or too dear is passed over" {
+  offers = [offer(0, 100, none), offer(1, 90, 10, toil: 101), offer(2, 30, 10)]
+  expect best_offer(offers, 100)?.plot == 2
+  expect best_offer(offers, 101)?.plot == 1
+  expect best_offer(offers, 99) is none
+}
+
+test "land that isn't worth the walk stays woodland" {
+  expect best_offer([offer(0, 25, 100)], 100) is none
+  expect best_offer([], 100) is none
+}
+
+test "of two equal offers, the first is taken" {
+  expect best_offer([offer(0, 50, 40), offer(1, 45, 20)], 100)?.plot == 0
+}
