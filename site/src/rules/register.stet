@@ -1,0 +1,242 @@
+// Who holds which land, and every deed that has led to it.
+//
+// Land is plowed in ridges, each a rod wide. A furlong is a block of ridges that lie side by side,
+// and a field is a strip of them. The ridges of all furlongs are numbered in one series, so a strip
+// is a range of numbers. Areas are in perches, which are square rods.
+import ./ways { Ways }
+
+// A team of oxen can't work a strip of fewer ridges than this.
+pub const plowable_width = 2
+
+pub data Strip { from: Size, to: Size } where to - from >= plowable_width
+
+pub fn Strip.width(self) -> Size { @to - @from }
+
+pub fn Strip.covers(self, ridge: Int) -> Bool { @from <= ridge < @to }
+
+// How a field came to be. The numbers are those of the deeds that it replaced.
+pub type Cause = cleared | inherited(Size) | divided(Size) | married(Size) | joined(Size, Size)
+
+pub data Deed { strip: Strip, owner: Size, year: Int, cause: Cause }
+
+// `deed` is the latest one for this ridge, and is none while it's woodland.
+pub data Ridge { area: Size, furlong: Size, deed: Size? = none }
+
+// A lane comes from the waypoint `way` to the end of the ridge `gate`. From there, people walk
+// along the headland, which runs past the end of each ridge that has been cleared.
+pub data Furlong { first_ridge: Size, gate: Size, way: Size }
+
+pub type Register {
+  pub readonly ridges: List<Ridge> = [],
+  pub readonly furlongs: List<Furlong> = [],
+  pub readonly deeds: List<Deed> = [],
+  pub readonly ways: Ways = Ways(),
+}
+  claim every ridge in @ridges { ridge.furlong < @furlongs.size }
+  claim every furlong in @furlongs {
+    furlong.gate < @ridges.size and furlong.way < @ways.points.size
+  }
+  claim every deed in @deeds { deed.strip.to <= @ridges.size }
+  // Every cleared ridge is part of one whole field, so no sliver is ever left over.
+  claim every at in 0..@ridges.size { is_in_whole_field(@ridges, @deeds, at) }
+  // No woodland lies between a field and its furlong's gate.
+  claim every at in 0..@ridges.size { reaches_gate(@ridges, @furlongs, at) }
+
+spec fn is_in_whole_field(ridges: [Ridge], deeds: [Deed], at: Int) -> Bool {
+  ridge = ridges.get(at) else return false
+  id = ridge.deed else return true
+  deed = deeds.get(id) else return false
+  deed.strip.covers(at)
+    and deed.strip.to <= ridges.size
+    and every other in deed.strip.from..deed.strip.to {
+      ridges[other].deed == id and ridges[other].furlong == ridge.furlong
+    }
+}
+
+spec fn reaches_gate(ridges: [Ridge], furlongs: [Furlong], at: Int) -> Bool {
+  ridge = ridges.get(at) else return false
+  furlong = furlongs.get(ridge.furlong) else return false
+  ridge.deed is none or every other in 0..ridges.size {
+    if at <= other <= furlong.gate or furlong.gate <= other <= at {
+      ridges[other].deed is not none and ridges[other].furlong == ridge.furlong
+    }
+  }
+}
+
+pub fn Register.new() -> Register { Register {} }
+
+// ## Questions
+
+pub fn Register.owner_of(self, ridge: Size) -> Size? {
+  require ridge < @ridges.size
+
+  @deeds[try @ridges[ridge].deed].owner
+}
+
+// Whether this deed is still the latest for its land.
+pub fn Register.is_field(self, id: Size) -> Bool {
+  id < @deeds.size and @ridges[@deeds[id].strip.from].deed == id
+}
+
+pub fn Register.area_of(self, strip: Strip) -> Int {
+  require strip.to <= @ridges.size
+
+  @ridges[strip.from..strip.to].sum(ridge => ridge.area)
+}
+
+// The deeds of a household's fields, in the order that they lie.
+pub fn Register.fields_of(self, owner: Size) -> List<Size> {
+  var fields = List<Size>()
+  for at, ridge in @ridges {
+    id = ridge.deed else continue
+    if @deeds[id].strip.from == at and @deeds[id].owner == owner { fields.push(id) }
+  }
+
+  fields
+}
+
+// The waypoints from a ridge's gate to the green of its village.
+pub fn Register.way_home(self, ridge: Size) -> List<Size> {
+  require ridge < @ridges.size
+  claim result.size > 0 and result[0] == @furlongs[@ridges[ridge].furlong].way
+  claim @ways.points[result[result.size - 1]].toward is none
+
+  @ways.way_home(@furlongs[@ridges[ridge].furlong].way)
+}
+
+// A strip can be cleared if it's woodland, in one furlong, and at the gate or beside a field.
+pub fn Register.can_clear(self, strip: Strip) -> Bool {
+  if strip.to > @ridges.size { return false }
+  furlong = @ridges[strip.from].furlong
+  is_woodland =
+    @ridges[strip.from..strip.to].all(ridge => ridge.deed is none and ridge.furlong == furlong)
+  is_woodland
+    and (strip.covers(@furlongs[furlong].gate)
+      or @is_cleared(strip.from - 1, furlong)
+      or @is_cleared(strip.to, furlong))
+}
+
+fn Register.is_cleared(self, at: Int, furlong: Size) -> Bool {
+  @ridges.get(at) is some(ridge) and ridge.deed is not none and ridge.furlong == furlong
+}
+
+// ## Taking in land
+
+pub fn Register.add_green(edit self, junction: Size, village: Size, year: Int) -> Size {
+  @ways.add_green(junction, village, year)
+}
+
+pub fn Register.add_lane(edit self, from: Size, junction: Size, length: Size, year: Int) -> Size {
+  require from < @ways.points.size
+
+  @ways.extend(from, junction, length, year)
+}
+
+// Marks out ridges of these areas in the woods. `gate` counts from the first of them.
+pub fn Register.add_furlong(edit self, areas: [Size], gate: Size, way: Size) -> Size {
+  require gate < areas.size and way < @ways.points.size
+
+  (furlong, first_ridge) = (@furlongs.size, @ridges.size)
+  @furlongs.push(Furlong { first_ridge, gate: first_ridge + gate, way })
+  @ridges.append(areas.map(area => Ridge { area, furlong }))
+  furlong
+}
+
+pub fn Register.clear(edit self, strip: Strip, owner: Size, year: Int) {
+  require @can_clear(strip)
+  claim gives(old self, self, strip, owner)
+  claim @deeds == old @deeds + [Deed { strip, owner, year, cause: :cleared }]
+
+  record(edit @ridges, edit @deeds, Deed { strip, owner, year, cause: :cleared })
+}
+
+// ## Passing it on
+
+// The same ridges are there, with the same areas, and no deed has been lost or changed.
+pub spec fn keeps_land(before: Register, after: Register) -> Bool {
+  after.ridges.size == before.ridges.size
+    and after.deeds.starts_with(before.deeds)
+    and every at in 0..before.ridges.size { after.ridges[at].area == before.ridges[at].area }
+}
+
+// The strip now belongs to `owner`, and no other land has changed hands.
+pub spec fn gives(before: Register, after: Register, strip: Strip, owner: Size) -> Bool {
+  keeps_land(before, after) and every at in 0..before.ridges.size {
+    after.owner_of(at) == (if strip.covers(at) { some(owner) } else { before.owner_of(at) })
+  }
+}
+
+// Hands over a whole field.
+pub fn Register.convey(edit self, field: Size, owner: Size, year: Int, cause: Cause) {
+  require @is_field(field)
+  claim gives(old self, self, (old @deeds)[field].strip, owner)
+
+  record(edit @ridges, edit @deeds, Deed { strip: @deeds[field].strip, owner, year, cause })
+}
+
+// Cuts a field along its length, so that the second part begins at the ridge `cut`.
+pub fn Register.split(edit self, field: Size, cut: Size, owners: (Size, Size), year: Int) {
+  require @is_field(field)
+  require @deeds[field].strip.from + plowable_width
+    <= cut
+    <= @deeds[field].strip.to - plowable_width
+  spec whole = old @deeds[field].strip
+  claim keeps_land(old self, self)
+  claim every at in 0..@ridges.size {
+    @owner_of(at)
+      == (if not whole.covers(at) {
+        (old self).owner_of(at)
+      } else if at < cut {
+        some(owners.0)
+      } else {
+        some(owners.1)
+      })
+  }
+
+  Strip { from, to } = @deeds[field].strip
+  cause = Cause.divided(field)
+  record(edit @ridges, edit @deeds, Deed {
+    strip: Strip { from, to: cut },
+    owner: owners.0,
+    year,
+    cause,
+  })
+
+  record(edit @ridges, edit @deeds, Deed {
+    strip: Strip { from: cut, to },
+    owner: owners.1,
+    year,
+    cause,
+  })
+}
+
+// Makes one field of the two on either side of a ridge's first edge, if `owner` holds them both.
+pub fn Register.join_at(edit self, at: Size, owner: Size, year: Int) {
+  require 0 < at < @ridges.size
+  claim keeps_land(old self, self)
+  claim every ridge in 0..@ridges.size { @owner_of(ridge) == (old self).owner_of(ridge) }
+
+  left = @ridges[at - 1].deed else return
+  right = @ridges[at].deed else return
+  if left == right or @ridges[at - 1].furlong != @ridges[at].furlong { return }
+  if @deeds[left].owner != owner or @deeds[right].owner != owner { return }
+
+  strip = Strip { from: @deeds[left].strip.from, to: @deeds[right].strip.to }
+  record(edit @ridges, edit @deeds, Deed { strip, owner, year, cause: :joined(left, right) })
+}
+
+fn record(edit ridges: List<Ridge>, edit deeds: List<Deed>, deed: Deed) {
+  require deed.strip.to <= ridges.size
+  claim deeds == old deeds + [deed] and ridges.size == old ridges.size
+  claim every at in 0..ridges.size {
+    ridges[at]
+      == (if deed.strip.covers(at) {
+        Ridge { ..(old ridges)[at], deed: old deeds.size }
+      } else {
+        (old ridges)[at]
+      })
+  }
+
+  for at in deed.strip.from..deed.strip.to { ridges[at].deed = deeds.size }
+  deeds.push(deed)
+}

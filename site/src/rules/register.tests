@@ -1,0 +1,60 @@
+// Two furlongs of eight ridges. The first has ridges of 10 to 17 perches, and its gate is at ridge
+// 3. The second has ridges of 40, and its gate is at ridge 8.
+pub fn two_furlongs() -> Register {
+  var register = Register()
+  green = register.add_green(0, 0, 800)
+  lane = register.add_lane(green, 1, 20, 800)
+  _ = register.add_furlong([10, 11, 12, 13, 14, 15, 16, 17], 3, green)
+  _ = register.add_furlong([40; 8], 0, lane)
+  register
+}
+
+pub fn strip(from: Size, to: Size) -> Strip { Strip { from, to } }
+
+// Where a household's fields begin and end.
+pub fn strips_of(register: Register, owner: Size) -> List<(Size, Size)> {
+  register.fields_of(owner).map(id => (register.deeds[id].strip.from, register.deeds[id].strip.to))
+}
+
+test "clearing begins at the gate and spreads to either side" {
+  var register = two_furlongs()
+  expect not register.can_clear(strip(0, 2)) and not register.can_clear(strip(4, 6))
+  register.clear(strip(2, 4), 7, 801)
+
+  expect register.can_clear(strip(0, 2)) and register.can_clear(strip(4, 8))
+  expect not register.can_clear(strip(5, 8)) and not register.can_clear(strip(3, 6))
+  expect register.owner_of(3) == 7 and register.owner_of(4) is none
+  expect register.area_of(strip(2, 4)) == 25
+}
+
+test "a strip can't reach into the next furlong, or be entered from it" {
+  var register = two_furlongs()
+  register.clear(strip(8, 10), 7, 801)
+  expect not register.can_clear(strip(6, 8))
+
+  register.clear(strip(2, 6), 7, 801)
+  expect not register.can_clear(strip(6, 9)) and not register.can_clear(strip(14, 17))
+}
+
+test "a split field can be joined again once it has one owner, and its deeds remain" {
+  var register = two_furlongs()
+  register.clear(strip(2, 7), 1, 801)
+  register.split(0, 4, (2, 3), 830)
+  register.join_at(4, 2, 831)
+  expect strips_of(register, 2) == [(2, 4)] and strips_of(register, 3) == [(4, 7)]
+
+  register.convey(2, 2, 840, :married(2))
+  register.join_at(4, 2, 840)
+  expect strips_of(register, 2) == [(2, 7)]
+  expect register.deeds.map(deed => deed.cause)
+    == [:cleared, :divided(0), :divided(0), :married(2), :joined(1, 3)]
+}
+
+test "fields in different furlongs aren't joined" {
+  var register = two_furlongs()
+  register.clear(strip(2, 8), 1, 801)
+  register.clear(strip(8, 12), 1, 802)
+  register.join_at(8, 1, 803)
+  expect strips_of(register, 1) == [(2, 8), (8, 12)]
+  expect register.way_home(9) == [1, 0]
+}
