@@ -1,0 +1,209 @@
+// How holdings are divided among heirs, and joined by marriage.
+import ./register { Register, Strip, keeps_land, plowable_width }
+
+// By custom, a field this wide is always split when there's more than one heir.
+const broad_width = 9
+
+// A household's land, in perches.
+pub spec fn holding(land: Register, owner: Size) -> Int {
+  holding_below(land, owner, land.ridges.size)
+}
+
+spec fn holding_below(land: Register, owner: Size, end: Int) -> Int {
+  if not (0 < end <= land.ridges.size) { return 0 }
+  own = if land.owner_of(end - 1) == owner { land.ridges[end - 1].area } else { 0 }
+  holding_below(land, owner, end - 1) + own
+}
+
+// Each of the giver's ridges is either still theirs or has gone to one of the takers, and no other
+// land has changed hands.
+spec fn passes_only(before: Register, after: Register, giver: Size, takers: [Size]) -> Bool {
+  keeps_land(before, after) and every at in 0..before.ridges.size {
+    after.owner_of(at) == before.owner_of(at)
+      or (before.owner_of(at) == giver and after.owner_of(at) is some(taker) and takers.has(taker))
+  }
+}
+
+spec fn is_landless(land: Register, owner: Size) -> Bool {
+  every at in 0..land.ridges.size { land.owner_of(at) != owner }
+}
+
+spec fn are_distinct(people: [Size]) -> Bool {
+  every later in 0..people.size {
+    every earlier in 0..later { people[earlier] != people[later] }
+  }
+}
+
+// Divides all of a dead householder's land among the heirs, as evenly as the plow allows.
+pub fn bequeath(edit land: Register, dead: Size, heirs: [Size], year: Int) {
+  require heirs.size > 0 and not heirs.has(dead)
+  claim passes_only(old land, land, dead, heirs) and is_landless(land, dead)
+
+  // The heirs' shares add up exactly to the holding.
+  claim if are_distinct(heirs) {
+    heirs.sum(heir => holding(land, heir) - holding(old land, heir)) == holding(old land, dead)
+  }
+
+  spec before = land
+  whole = land.fields_of(dead).sum(field => land.area_of(land.deeds[field].strip))
+  var owed = List.filled(heirs.size, whole / heirs.size)
+
+  // Fields that can't be split are dealt first, so that the others can even out the shares.
+  deal(edit land, dead, heirs, edit owed, year, only_narrow: true)
+  deal(edit land, dead, heirs, edit owed, year, only_narrow: false)
+  proof shares_add_up(before, land, dead, heirs, land.ridges.size)
+}
+
+// `owed` is how much more each heir should get. Each field goes to whoever is owed the most.
+fn deal(
+  edit land: Register,
+  dead: Size,
+  heirs: [Size],
+  edit owed: List<Int>,
+  year: Int,
+  only_narrow: Bool = false,
+) {
+  require owed.size == heirs.size > 0 and not heirs.has(dead)
+  claim passes_only(old land, land, dead, heirs) and owed.size == heirs.size
+  claim only_narrow or is_landless(land, dead)
+
+  for at in 0..land.ridges.size {
+    invariant passes_only(old land, land, dead, heirs) and owed.size == heirs.size
+    invariant only_narrow or every done in 0..at { land.owner_of(done) != dead }
+
+    field = land.ridges[at].deed else continue
+    deed = land.deeds[field]
+    if deed.owner != dead or (only_narrow and can_split(deed.strip)) { continue }
+    hand_out(edit land, field, heirs, edit owed, year)
+  }
+}
+
+fn hand_out(edit land: Register, field: Size, heirs: [Size], edit owed: List<Int>, year: Int) {
+  require land.is_field(field) and owed.size == heirs.size > 0
+  spec whole = old land.deeds[field].strip
+  claim keeps_land(old land, land) and owed.size == heirs.size
+  claim every at in 0..land.ridges.size {
+    if whole.covers(at) {
+      land.owner_of(at) is some(heir) and heirs.has(heir)
+    } else {
+      land.owner_of(at) == (old land).owner_of(at)
+    }
+  }
+
+  strip = land.deeds[field].strip
+  first = most_owed(owed)
+  is_too_much = strip.width() >= broad_width or land.area_of(strip) > owed[first]
+  if heirs.size == 1 or not can_split(strip) or not is_too_much {
+    owed[first] -= land.area_of(strip)
+    land.convey(field, heirs[first], year, :inherited(field))
+    return
+  }
+
+  cut = place_cut(strip, land.area_of(strip), owed[first])
+  owed[first] -= land.area_of(Strip { from: strip.from, to: cut })
+  second = most_owed(owed, except: first)
+  owed[second] -= land.area_of(Strip { from: cut, to: strip.to })
+  land.split(field, cut, (heirs[first], heirs[second]), year)
+}
+
+fn can_split(strip: Strip) -> Bool { strip.width() >= 2 * plowable_width }
+
+// The first heir gets what is owed, as nearly as the plow allows, or half if that is all of it.
+fn place_cut(strip: Strip, area: Int, owed: Int) -> Size {
+  require can_split(strip)
+  claim strip.from + plowable_width <= result <= strip.to - plowable_width
+
+  width = if area > max(owed, 0) {
+    (strip.width() * owed + area / 2) / area
+  } else {
+    strip.width() / 2
+  }
+
+  strip.from + width.clamp(plowable_width, strip.width() - plowable_width)
+}
+
+// The position of the heir who's owed the most. Of equals, that's the eldest.
+fn most_owed(owed: [Int], except: Int = -1) -> Size {
+  require owed.size > (if except < 0 { 0 } else { 1 })
+  claim result < owed.size
+
+  var most: Size = if except == 0 { 1 } else { 0 }
+  for heir, amount in owed {
+    if heir != except and amount > owed[most] { most = heir }
+  }
+
+  most
+}
+
+// Adds one household's land to another's. Fields that lie side by side become one.
+pub fn marry(edit land: Register, giver: Size, taker: Size, year: Int) {
+  require giver != taker
+  claim passes_only(old land, land, giver, [taker]) and is_landless(land, giver)
+  claim holding(land, taker) == holding(old land, taker) + holding(old land, giver)
+
+  spec before = land
+  for at in 0..land.ridges.size {
+    invariant passes_only(before, land, giver, [taker])
+    invariant every done in 0..at { land.owner_of(done) != giver }
+
+    field = land.ridges[at].deed else continue
+    if land.deeds[field].owner == giver { land.convey(field, taker, year, :married(field)) }
+  }
+
+  join_fields(edit land, taker, year)
+  proof shares_add_up(before, land, giver, [taker], land.ridges.size)
+}
+
+// Plows out each boundary that has this household's land on both sides.
+pub fn join_fields(edit land: Register, owner: Size, year: Int) {
+  claim keeps_land(old land, land)
+  claim every at in 0..land.ridges.size { land.owner_of(at) == (old land).owner_of(at) }
+
+  for at in 1..land.ridges.size {
+    invariant keeps_land(old land, land)
+    invariant every other in 0..land.ridges.size {
+      land.owner_of(other) == (old land).owner_of(other)
+    }
+
+    land.join_at(at, owner, year)
+  }
+}
+
+// By induction over the ridges: each of the giver's adds its area to just one taker's holding.
+proof fn shares_add_up(before: Register, after: Register, giver: Size, takers: [Size], end: Size) {
+  require passes_only(before, after, giver, takers) and is_landless(after, giver)
+  require end <= before.ridges.size and not takers.has(giver)
+  claim if are_distinct(takers) {
+    takers.sum(taker => holding_below(after, taker, end) - holding_below(before, taker, end))
+      == holding_below(before, giver, end)
+  }
+
+  if end == 0 { return }
+  shares_add_up(before, after, giver, takers, end - 1)
+  ridge_counts_once(before, after, giver, takers, end)
+}
+
+proof fn ridge_counts_once(
+  before: Register,
+  after: Register,
+  giver: Size,
+  takers: [Size],
+  end: Size,
+) {
+  require 0 < end <= before.ridges.size and keeps_land(before, after) and not takers.has(giver)
+  require before.owner_of(end - 1) == giver or after.owner_of(end - 1) == before.owner_of(end - 1)
+
+  spec is_taken = before.owner_of(end - 1) == giver
+    and after.owner_of(end - 1) is some(taker)
+    and takers.has(taker)
+  claim if are_distinct(takers) {
+    takers.sum(taker => holding_below(after, taker, end) - holding_below(before, taker, end))
+      == takers.sum(
+        taker => holding_below(after, taker, end - 1) - holding_below(before, taker, end - 1)
+      ) + (if is_taken { before.ridges[end - 1].area } else { 0 })
+  }
+
+  if takers.size > 0 {
+    ridge_counts_once(before, after, giver, takers[..takers.size - 1], end)
+  }
+}

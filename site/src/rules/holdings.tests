@@ -1,0 +1,76 @@
+import ./register { strip, strips_of, two_furlongs }
+
+fn perches(land: Register, owner: Size) -> Int {
+  land.fields_of(owner).sum(field => land.area_of(land.deeds[field].strip))
+}
+
+test "two heirs halve a single field, and the neighbor keeps his" {
+  var land = two_furlongs()
+  land.clear(strip(8, 14), 1, 801)
+  land.clear(strip(14, 16), 9, 802)
+  bequeath(edit land, 1, [2, 3], 830)
+
+  expect strips_of(land, 2) == [(8, 11)] and strips_of(land, 3) == [(11, 14)]
+  expect strips_of(land, 1) == [] and strips_of(land, 9) == [(14, 16)]
+}
+
+test "a field that's too narrow to split goes whole to the eldest" {
+  var land = two_furlongs()
+  land.clear(strip(8, 11), 1, 801)
+  bequeath(edit land, 1, [2, 3, 4], 830)
+  expect strips_of(land, 2) == [(8, 11)] and perches(land, 3) == 0 and perches(land, 4) == 0
+}
+
+test "a wide field is cut so as to even out the narrow ones" {
+  var land = two_furlongs()
+  land.clear(strip(8, 14), 1, 801)
+  land.clear(strip(14, 16), 1, 802)
+  bequeath(edit land, 1, [2, 3], 830)
+  expect (perches(land, 2), perches(land, 3)) == (160, 160)
+}
+
+test "a sole heir takes every field as it is" {
+  var land = two_furlongs()
+  land.clear(strip(0, 8), 1, 801)
+  land.clear(strip(8, 16), 1, 802)
+  bequeath(edit land, 1, [2], 830)
+  expect strips_of(land, 2) == [(0, 8), (8, 16)]
+}
+
+test "someone with no land leaves nothing" {
+  var land = two_furlongs()
+  bequeath(edit land, 1, [2, 3], 830)
+  expect land.deeds.is_empty()
+}
+
+test "a marriage joins the fields that lie side by side, and only those" {
+  var land = two_furlongs()
+  land.clear(strip(8, 10), 1, 801)
+  land.clear(strip(10, 12), 2, 801)
+  land.clear(strip(12, 14), 3, 801)
+  land.clear(strip(14, 16), 2, 801)
+  marry(edit land, 2, 1, 820)
+  expect strips_of(land, 1) == [(8, 12), (14, 16)] and strips_of(land, 3) == [(12, 14)]
+}
+
+type Width = Size where 2 <= it <= 12
+type HeirCount = Size where 1 <= it <= 4
+
+test "no two shares differ by more than the largest field" (widths: List<Width>, count: HeirCount) {
+  var land = Register(), edge = 0
+  green = land.add_green(0, 0, 800)
+  _ = land.add_furlong(List.filled_by(widths.sum() + 2, ridge => 20 + ridge % 23), 0, green)
+  for width in widths {
+    land.clear(strip(edge, edge + width), 0, 801)
+    edge += width
+  }
+
+  whole = perches(land, 0)
+  largest = land.deeds.map(deed => land.area_of(deed.strip)).max() else 0
+  heirs: List<Size> = List.filled_by(count, k => k + 1)
+  bequeath(edit land, 0, heirs, 830)
+
+  shares = heirs.map(heir => perches(land, heir)).sorted()
+  expect shares.sum() == whole
+  expect shares[count - 1] - shares[0] <= largest
+}
