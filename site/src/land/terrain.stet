@@ -87,6 +87,23 @@ pub fn Terrain.slope_at(self, place: Vec2) -> Vec2 {
   rise / (2 * cell_size)
 }
 
+// The centers of the cells in a stream or on its very edge, in a square about a place.
+pub fn Terrain.wet_places_near(self, place: Vec2, reach: F32) -> List<Vec2> {
+  cells_in(place - reach, place + reach).filter(cell => @cells[cell].shore < 0.3).map(center_of)
+}
+
+fn cells_in(low: Vec2, high: Vec2) -> List<Size> {
+  (first, last) = (low / cell_size, high / cell_size)
+  var cells = List<Size>()
+  for row in first.y.to_int_clamped(0, rows - 1)..=last.y.to_int_clamped(0, rows - 1) {
+    for column in first.x.to_int_clamped(0, columns - 1)..=last.x.to_int_clamped(0, columns - 1) {
+      cells.push(row * columns + column)
+    }
+  }
+
+  cells
+}
+
 // ## Painting
 
 // How far from its stroke a brush is seen to work.
@@ -98,13 +115,9 @@ pub table radius(brush: Brush) -> F32 {
 
 // Draws a short stroke. A hill or a hollow grows with each one, and a soil shows more.
 pub fn Terrain.paint(edit self, brush: Brush, from: Vec2, to: Vec2) {
-  reach = vec2(1, 1) * max(radius(brush), valley_half_width + stream_half_width)
-  (low, high) = ((from.min(to) - reach) / cell_size, (from.max(to) + reach) / cell_size)
-  for row in low.y.to_int_clamped(0, rows - 1)..=high.y.to_int_clamped(0, rows - 1) {
-    for column in low.x.to_int_clamped(0, columns - 1)..=high.x.to_int_clamped(0, columns - 1) {
-      cell = row * columns + column
-      @cells[cell].paint(brush, distance_to_segment(center_of(cell), from, to))
-    }
+  reach = max(radius(brush), valley_half_width + stream_half_width)
+  for cell in cells_in(from.min(to) - reach, from.max(to) + reach) {
+    @cells[cell].paint(brush, distance_to_segment(center_of(cell), from, to))
   }
 }
 

@@ -1,0 +1,70 @@
+// The ridges of one furlong, and the choice of their direction.
+import math { pi }
+import shading { Vec2, direction, mix }
+import ./husbandry { bearing, efficiency }
+import ./polygon { Polygon }
+import ./terrain { Terrain }
+
+// Where a line begins and ends, measured along the furrows.
+pub data Ends { near: F32, far: F32 }
+
+// Ridge k lies between lines k and k + 1, which are `pitch` apart. That's a rod, or a little more
+// so that the ridges fill the furlong. Line 0 passes through `origin`.
+pub data Layout { outline: Polygon, origin: Vec2, along: Vec2, pitch: F32, lines: List<Ends> }
+
+// Lays ridges across the outline, in whichever direction will bear the most for the plow's time.
+pub fn Layout.new(terrain: Terrain, outline: Polygon) -> Layout {
+  directions = outline.sides().map(side => side.direction())
+    + List.filled_by(12, k => direction(F32(k) * pi / 12))
+  best =
+    directions.max_by(along => merit(terrain, outline, along)) else panic("there are 12 or more")
+  Layout.running(outline, best)
+}
+
+// Fewer furrows mean fewer turns, so a direction is judged by its average furrow.
+fn merit(terrain: Terrain, outline: Polygon, along: Vec2) -> F32 {
+  var sum = bearing(terrain, outline.middle(), along)
+  for corner in outline.corners {
+    sum += bearing(terrain, outline.middle().mix(corner, 0.55), along)
+  }
+
+  sum * efficiency(outline.area() / outline.breadth(along.perpendicular()))
+}
+
+fn Layout.running(outline: Polygon, along: Vec2) -> Layout {
+  across = along.perpendicular()
+  (low, high) = outline.span(across)
+  count = (high - low).to_int_clamped(1, 1000)
+  pitch = (high - low) / F32(count)
+  origin = outline.middle() + across * (low - outline.middle().dot(across))
+  lines = List.filled_by(count + 1, line => {
+    // The first and last lines are measured a little way in, since they may only graze a corner.
+    offset = (F32(line) * pitch).clamp(0.05, max(high - low - 0.05, 0.05))
+    (near, far) = outline.chord(origin + across * offset, along)
+    Ends { near, far }
+  })
+
+  Layout { outline, origin, along, pitch, lines }
+}
+
+pub fn Layout.ridge_count(self) -> Size { @lines.size - 1 }
+
+// A ridge's area, in whole perches.
+pub fn Layout.ridge_area(self, ridge: Size) -> Size {
+  (first, second) = (@lines[ridge], @lines[ridge + 1])
+  ((first.far - first.near + second.far - second.near) / 2 * @pitch).round()
+    .to_int_clamped(1, 10_000)
+}
+
+// A point on a line, which goes from its near end to its far end as `share` goes from 0 to 1.
+pub fn Layout.point(self, line: Size, share: F32) -> Vec2 {
+  @origin
+    + @along.perpendicular() * (F32(line) * @pitch)
+    + @along * mix(@lines[line].near, @lines[line].far, share)
+}
+
+// The ridge at a place, if that's inside the furlong.
+pub fn Layout.ridge_at(self, place: Vec2) -> Size? {
+  if @outline.distance_to(place) > 0 { return none }
+  ((place - @origin).dot(@along.perpendicular()) / @pitch).to_int_clamped(0, @ridge_count() - 1)
+}

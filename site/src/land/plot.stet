@@ -1,0 +1,117 @@
+// A block as its would-be clearers see it: the part that can be plowed, cut into lots that a
+// household could clear, and the gates by which they could come in.
+import shading { Vec2, random }
+import ./husbandry { bearing, efficiency, toil_per_perch, walk_between }
+import ./layout { Layout }
+import ./polygon { Polygon }
+import ./survey { Survey }
+import ./terrain { Terrain }
+
+// No field comes this close to the middle of a village.
+pub const village_radius: F32 = 17
+
+// Each block leaves this much unplowed all around, so that there's room for a lane or a hedge.
+pub const verge: F32 = 0.8
+
+const stream_bank: F32 = 3.5
+const least_area: F32 = 130
+const narrowest_lot = 4
+const widest_lot = 9
+
+// The ridges `from..to`, counted from the furlong's first. choice.Offer explains the others.
+pub data Lot { from: Size, to: Size, yield: Size = 0, toil: Size = 0 }
+
+// A track of length `walk` leads from a junction to one end of a ridge's first line. `end` is 0 for
+// the near end, and 1 for the far one.
+pub data Gate { junction: Size, ridge: Size, end: F32, walk: Size }
+
+pub data Plot { layout: Layout, lots: List<Lot>, gates: List<Gate> }
+
+// It's none if streams and villages leave too little of the block to plow.
+pub fn Plot.plan(terrain: Terrain, survey: Survey, block: Size, greens: [Vec2]) -> Plot? {
+  whole = survey.blocks[block].outline.inset(verge)
+  outline = avoid(whole, obstacles(terrain, whole, greens))
+  if outline.area() < least_area { return none }
+  layout = Layout(terrain, outline)
+  if layout.ridge_count() < narrowest_lot { return none }
+
+  gates = survey.blocks[block].junctions.filter_map(
+    junction => gate_from(terrain, layout, junction, survey.junctions[junction].at)
+  )
+  var plot = Plot { layout, lots: lots_across(layout.ridge_count(), block), gates }
+  plot.appraise(terrain)
+  plot
+}
+
+data Obstacle { at: Vec2, radius: F32 }
+
+fn obstacles(terrain: Terrain, outline: Polygon, greens: [Vec2]) -> List<Obstacle> {
+  var found = greens.map(at => Obstacle { at, radius: village_radius })
+  for at in terrain.wet_places_near(outline.middle(), 60) {
+    found.push(Obstacle { at, radius: stream_bank })
+  }
+
+  found.filter(obstacle => outline.distance_to(obstacle.at) < obstacle.radius)
+}
+
+// Trims the outline until it's clear of every obstacle, keeping the part that has the most room.
+fn avoid(outline: Polygon, obstacles: [Obstacle]) -> Polygon {
+  anchors = outline.corners.map(corner => corner.mix(outline.middle(), 0.35))
+  trimmed = anchors.map(anchor => {
+    var rest = outline
+    for obstacle in obstacles.sorted_by(it => (it.at - anchor).length() - it.radius) {
+      if rest.distance_to(obstacle.at) > obstacle.radius - 0.5 { continue }
+      toward = (obstacle.at - anchor).normalize() else return Polygon { corners: [] }
+      rest = rest.clip(toward, obstacle.at.dot(toward) - obstacle.radius)
+    }
+
+    rest
+  })
+
+  trimmed.max_by(it => it.area()) else outline
+}
+
+fn lots_across(ridge_count: Size, seed: Int) -> List<Lot> {
+  var lots = List<Lot>(), from = 0
+  while from < ridge_count {
+    width = (random(seed * 100 + from) * 5).to_int_clamped(0, 4) + narrowest_lot
+    left = ridge_count - from
+    to = if left <= widest_lot { ridge_count } else { from + min(width, left - narrowest_lot) }
+    lots.push(Lot { from, to })
+    from = to
+  }
+
+  lots
+}
+
+fn gate_from(terrain: Terrain, layout: Layout, junction: Size, at: Vec2) -> Gate? {
+  var ends = List<(Size, F32)>()
+  for ridge in 0..layout.ridge_count() { ends.extend([(ridge, 0), (ridge, 1)]) }
+  (ridge, end) = try ends.min_by(((ridge, end)) => (layout.point(ridge, end) - at).length())
+
+  // The track mustn't cut across the plowland on its way.
+  gate_at = layout.point(ridge, end)
+  if any k in 1..8 { layout.outline.distance_to(at.mix(gate_at, F32(k) / 8)) < 0 } { return none }
+  Gate { junction, ridge, end, walk: try walk_between(terrain, at, gate_at) }
+}
+
+// Works out what each lot would yield, and what it would take to clear, as the ground now is.
+pub fn Plot.appraise(edit self, terrain: Terrain) {
+  for edit lot in @lots {
+    var area = 0, borne: F32 = 0
+    for ridge in lot.from..lot.to { area += @layout.ridge_area(ridge) }
+    line = (lot.from + lot.to) / 2
+    for k in 0..3 {
+      borne += bearing(terrain, @layout.point(line, 0.2 + F32(k) * 0.3), @layout.along) / 3
+    }
+
+    length = F32(area) / F32(lot.to - lot.from)
+    lot.yield = (borne * efficiency(length) * 100).to_int_clamped(0, 100)
+    lot.toil =
+      (F32(area) * toil_per_perch(terrain.at(@layout.point(line, 0.5)))).to_int_clamped(1, 100_000)
+  }
+}
+
+pub fn Plot.lot_of(self, ridge: Size) -> Size {
+  @lots.find_where(lot => ridge < lot.to) else panic("the lots cover every ridge")
+}
