@@ -1,0 +1,131 @@
+// The households, and how each generation follows the last. A household is known by its head, so
+// each heir begins a new one.
+import random { Rng }
+import ../rules/holdings
+import ../rules/register { Register }
+import ./names
+
+// A household lives comfortably on this many perches.
+pub const living = 1500
+
+const most_heirs = 3
+
+// An heir who has found no match with land after this many years marries someone who has none.
+const courting_years = 7
+
+// The head has the land from `began` until `ends`, by death or by marrying into another household.
+// `labor` is the days that the household has put by for clearing.
+pub data Household {
+  given_name: Text,
+  family: Size,
+  is_woman: Bool = false,
+  village: Size,
+  began: Int,
+  ends: Int,
+  is_single: Bool = true,
+  labor: Size = 0,
+}
+
+pub fn Household.name(self) -> Text { "{@given_name} {names.family_name(@family)}" }
+
+// `households` has all that there have ever been, and `present` the numbers of today's.
+pub type People {
+  pub readonly households: List<Household> = [],
+  pub readonly present: List<Size> = [],
+  family_count: Size = 0,
+  rng: Rng,
+}
+
+pub fn People.new(seed: Int) -> People { People { rng: random.new(seed) } }
+
+pub fn People.of_village(self, village: Size) -> List<Size> {
+  @present.filter(id => @households[id].village == village)
+}
+
+// A new family comes to a village, with some labor in hand.
+pub fn People.settle(edit self, village: Size, labor: Size, year: Int) {
+  id = @begin_household(@family_count, village, year, [])
+  (@households[id].is_single, @households[id].labor) = (false, labor)
+  @family_count += 1
+}
+
+fn People.begin_household(
+  edit self,
+  family: Size,
+  village: Size,
+  year: Int,
+  taken: [Text],
+) -> Size {
+  is_woman = @rng.chance(0.42)
+  given_name = names.given_name(edit @rng, is_woman, taken)
+  ends = year + @rng.between(16, 42)
+  @households.push(Household { given_name, family, is_woman, village, began: year, ends })
+  @present.push(@households.size - 1)
+  @households.size - 1
+}
+
+pub fn People.set_labor(edit self, id: Size, labor: Size) { @households[id].labor = labor }
+
+// The head of a household dies. A large holding raises more heirs, and so do woods that are still
+// to be cleared, but a village only has `room` for so many more houses.
+pub fn People.pass_on(
+  edit self,
+  edit land: Register,
+  dead: Size,
+  has_woods: Bool,
+  room: Size,
+  year: Int,
+) {
+  area = land.fields_of(dead).sum(field => land.area_of(land.deeds[field].strip))
+  prospects = area + (if has_woods { living } else { 0 }) + @rng.below(living)
+  count = (prospects / living).clamp(1, min(most_heirs, room + 1))
+
+  Household { family, village, given_name, labor, .. } = copy @households[dead]
+  var heirs = List<Size>(), taken = List.filled(1, given_name)
+  for _ in 0..count {
+    heir = @begin_household(family, village, year, taken)
+    @households[heir].labor = labor / count
+    taken.push(@households[heir].given_name)
+    heirs.push(heir)
+  }
+
+  holdings.bequeath(edit land, dead, heirs, year)
+  for heir in heirs { holdings.join_fields(edit land, heir, year) }
+  @present.retain(id => id != dead)
+}
+
+// Each single head may find a match in the village, and likes best one whose land marches with
+// their own. The one who is asked brings their land to the other's house.
+pub fn People.court(edit self, edit land: Register, year: Int) {
+  for suitor in copy @present {
+    if not @households[suitor].is_single { continue }
+    if year - @households[suitor].began >= courting_years { @households[suitor].is_single = false }
+    if not @rng.chance(0.16) { continue }
+
+    matches = @present.filter(other => can_marry(@households[suitor], @households[other]))
+    spouse = matches.max_by(other => shared_boundaries(land, suitor, other)) else continue
+    holdings.marry(edit land, spouse, suitor, year)
+    @households[suitor].is_single = false
+    (@households[spouse].is_single, @households[spouse].ends) = (false, year)
+    @present.retain(id => id != spouse)
+  }
+}
+
+// Two heads of one family who began in the same year are brother and sister.
+fn can_marry(a: Household, b: Household) -> Bool {
+  are_siblings = a.family == b.family and a.began == b.began
+  a.is_single
+    and b.is_single
+    and a.village == b.village
+    and a.is_woman != b.is_woman
+    and not are_siblings
+}
+
+fn shared_boundaries(land: Register, a: Size, b: Size) -> Int {
+  land.fields_of(a).sum(field => {
+    strip = land.deeds[field].strip
+    [strip.from - 1, strip.to].count(
+      ridge => 0 <= ridge < land.ridges.size and land.owner_of(ridge) == b
+    )
+  })
+}

@@ -1,0 +1,60 @@
+import ../rules/register { Strip }
+
+// One furlong of 200 ridges, each of 30 perches. Settler k has cleared a strip of `widths[k]`.
+fn settled(widths: [Size], seed: Int = 1) -> (People, Register) {
+  var people = People(seed), land = Register(), edge = 0
+  green = land.add_green(0, 0, 800)
+  _ = land.add_furlong([30; 200], 0, green)
+  for id, width in widths {
+    people.settle(0, 90, 800)
+    land.clear(Strip { from: edge, to: edge + width }, id, 800)
+    edge += width
+  }
+
+  (people, land)
+}
+
+fn heirs_of(width: Size, has_woods: Bool, room: Size) -> List<Household> {
+  var (people, land) = settled([width])
+  people.pass_on(edit land, 0, has_woods, room, 830)
+  expect not people.present.has(0) and land.fields_of(0).is_empty()
+  people.present.map(id => people.households[id])
+}
+
+test "a large holding raises more heirs than a small one, if the village has room" {
+  expect heirs_of(2, false, 9).size == 1
+  expect heirs_of(50, true, 9).size == 2
+  expect heirs_of(150, false, 9).size == 3
+  expect heirs_of(150, false, 0).size == 1
+}
+
+test "heirs keep the family's name, have their own, and share its labor" {
+  heirs = heirs_of(150, false, 9)
+  expect heirs.all(heir => heir.family == 0 and heir.labor == 30 and heir.began == 830)
+  expect Set.of(heirs.map(heir => heir.name())).size == 3
+}
+
+// Makes each settler single, and a woman if their number is one of these.
+fn make_single(edit people: People, women: [Size]) {
+  for id, edit household in people.households {
+    (household.is_single, household.is_woman) = (true, women.has(id))
+  }
+}
+
+test "a marriage makes one household, and one field of two that lie together" {
+  var (people, land) = settled([4, 5])
+  make_single(edit people, [1])
+  for _ in 0..50 { people.court(edit land, 801) }
+
+  [couple] = people.present else panic("they should have married")
+  expect land.fields_of(couple).map(field => land.deeds[field].strip) == [Strip { from: 0, to: 9 }]
+  expect people.households[1 - couple].ends == 801
+}
+
+test "nobody marries a brother or a sister, or twice" {
+  var (people, land) = settled([4, 5, 6])
+  make_single(edit people, [1, 2])
+  people.households[1].family = 0
+  for _ in 0..50 { people.court(edit land, 801) }
+  expect people.present.size == 2 and people.households[1].is_single
+}

@@ -1,0 +1,66 @@
+// How far a village's people would have to walk to each junction, by its lanes and then through
+// the woods.
+import ../land/husbandry { walk_between }
+import ../land/survey { Survey }
+import ../land/terrain { Terrain }
+import ../rules/register { Register }
+
+pub data Path { to: Size, length: Size }
+
+// The paths that oxen could take from each junction.
+pub data Paths { from: List<List<Path>> }
+
+pub fn Paths.new(survey: Survey, terrain: Terrain) -> Paths {
+  Paths {
+    from: survey.junctions.map(junction => junction.neighbors.filter_map(to => {
+      Path { to, length: try walk_between(terrain, junction.at, survey.junctions[to].at) }
+    })),
+  }
+}
+
+// A junction is on one of the village's lanes, or is a path's length beyond another junction.
+type Link = lane(waypoint: Size) | beyond(junction: Size, length: Size)
+
+data Approach { walk: Size, link: Link }
+
+pub type Reach { approaches: List<Approach?> }
+
+// This is Dijkstra's search, begun from every waypoint of the village at once.
+pub fn Reach.new(paths: Paths, land: Register, village: Size) -> Reach {
+  var approaches: List<Approach?> = List.filled(paths.from.size, none)
+  var frontier = Heap<(Size, Size)>()
+  for id, point in land.ways.points {
+    if point.village != village { continue }
+    approaches[point.junction] = Approach { walk: point.walk, link: :lane(id) }
+    frontier.push((point.walk, point.junction), (a, b) => a < b)
+  }
+
+  while frontier.pop((a, b) => a < b) is some((walk, here)) {
+    for path in paths.from[here] {
+      // Uncut woods are half as slow again, so a new lane tends to branch off an old one.
+      farther = walk + path.length * 3 / 2
+      if approaches[path.to] is some(known) and (known.link is :lane(_) or known.walk <= farther) {
+        continue
+      }
+
+      approaches[path.to] = Approach { walk: farther, link: :beyond(here, path.length) }
+      frontier.push((farther, path.to), (a, b) => a < b)
+    }
+  }
+
+  Reach { approaches }
+}
+
+pub fn Reach.walk_to(self, junction: Size) -> Size? { @approaches[junction]?.walk }
+
+// Cuts whatever lanes it takes to get to a junction that's in reach, and returns its waypoint.
+pub fn Reach.lay_lane(self, edit land: Register, junction: Size, year: Int) -> Size {
+  approach = @approaches[junction] else panic("the junction is out of reach")
+  match approach.link {
+    :lane(waypoint) => waypoint
+    :beyond(nearer, length) => {
+      from = @lay_lane(edit land, nearer, year)
+      land.add_lane(from, junction, length, year)
+    }
+  }
+}
