@@ -103,3 +103,12 @@ fn Survey.link(edit self, a: Size, b: Size) {
   @junctions[a].neighbors.push(b)
   @junctions[b].neighbors.push(a)
 }
+
+pub fn Survey.junction_nearest(self, place: Vec2) -> Size {
+  var nearest: Size = 0
+  for id, junction in @junctions {
+    if (junction.at - place).length() < (@junctions[nearest].at - place).length() { nearest = id }
+  }
+
+  nearest
+}

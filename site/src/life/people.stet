@@ -6,7 +6,7 @@ import ../rules/register { Register }
 import ./names
 
 // A household lives comfortably on this many perches.
-pub const living = 1500
+pub const living = 1000
 
 const most_heirs = 3
 

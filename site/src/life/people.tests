@@ -23,7 +23,7 @@ fn heirs_of(width: Size, has_woods: Bool, room: Size) -> List<Household> {
 
 test "a large holding raises more heirs than a small one, if the village has room" {
   expect heirs_of(2, false, 9).size == 1
-  expect heirs_of(50, true, 9).size == 2
+  expect heirs_of(34, true, 9).size == 2
   expect heirs_of(150, false, 9).size == 3
   expect heirs_of(150, false, 0).size == 1
 }

@@ -1,0 +1,137 @@
+// The whole of the world's state, and the passing of a year.
+import shading { Vec2 }
+import ../land/plot { village_radius }
+import ../land/survey { Survey }
+import ../land/terrain { Brush, Terrain }
+import ../rules/choice { best_offer }
+import ../rules/register { Register }
+import ./frontier { Frontier }
+import ./names
+import ./people { People, living }
+import ./village { Village, tofts_around }
+
+pub const first_year = 800
+
+// The record closes here, when enclosure sweeps the open fields away.
+pub const last_year = 1800
+
+pub const most_villages = 12
+const settlers = 4
+
+// A household goes out to clear once it has put by this many days. That pays for most lots, but
+// not for the broadest, nor for many on clay.
+const expedition = 250
+
+// Why a hamlet can't be founded at a place.
+pub type Objection = too_wet | too_near_fields | too_near_village | too_many | too_late
+
+// `is_reviewed` is false if the ground has changed since the frontier last looked at it.
+pub type Country {
+  pub readonly seed: Size,
+  pub readonly terrain: Terrain,
+  pub readonly survey: Survey,
+  pub readonly frontier: Frontier = Frontier(),
+  pub readonly land: Register = Register(),
+  pub readonly people: People,
+  pub readonly villages: List<Village> = [],
+  pub readonly year: Int = first_year,
+  is_reviewed: Bool = false,
+}
+
+// Unbroken forest.
+pub fn Country.new(seed: Size, take terrain: Terrain) -> Country {
+  Country { seed, terrain, survey: Survey(seed), people: People(seed) }
+}
+
+// Returns false, and paints nothing, if a stream would run through fields or houses.
+pub fn Country.paint(edit self, brush: Brush, from: Vec2, to: Vec2) -> Bool {
+  margin = terrain.radius(:stream) + (to - from).length() / 2
+  middle = from.mix(to, 0.5)
+  if brush == :stream
+      and (@frontier.is_near_fields(middle, margin) or @is_near_village(middle, margin)) {
+    return false
+  }
+
+  @terrain.paint(brush, from, to)
+  @is_reviewed = false
+  true
+}
+
+fn Country.is_near_village(self, place: Vec2, margin: F32) -> Bool {
+  @villages.any(village => (village.green - place).length() < village_radius + margin)
+}
+
+// Founds a hamlet at the junction that's nearest to a place.
+pub fn Country.found(edit self, place: Vec2) {
+  junction = @survey.junction_nearest(place)
+  green = @survey.junctions[junction].at
+  if @year == last_year { fail Objection.too_late }
+  if @villages.size == most_villages { fail Objection.too_many }
+  if @is_near_village(green, village_radius) { fail Objection.too_near_village }
+  if @frontier.is_near_fields(green, village_radius) { fail Objection.too_near_fields }
+  if @terrain.at(green).shore < 3 { fail Objection.too_wet }
+
+  // The plans change to leave room for the village, and have to change back if it's refused.
+  @frontier.review(@terrain, @survey, @villages.map(village => village.green) + [green])
+  tofts = tofts_around(green, @terrain, @survey, @frontier.plans)
+  @is_reviewed = tofts.size > settlers
+  if not @is_reviewed { fail Objection.too_wet }
+
+  id = @villages.size
+  name = names.place_name(@seed + id)
+  @villages.push(Village { name, green, founded: @year, tofts, census: [settlers] })
+  _ = @land.add_green(junction, id, @year)
+  for k in 0..settlers { @people.settle(id, expedition - k * 50, @year) }
+}
+
+// Time waits for the first hamlet, and stops at the last year.
+pub fn Country.is_running(self) -> Bool { not @villages.is_empty() and @year < last_year }
+
+pub fn Country.pass_year(edit self) {
+  if not @is_running() { return }
+  if not replace(edit @is_reviewed, true) {
+    @frontier.review(@terrain, @survey, @villages.map(village => village.green))
+  }
+
+  @year += 1
+  @put_labor_by()
+  for id in 0..@villages.size { @bury_dead(id, has_woods: @clear_woods(id)) }
+  @people.court(edit @land, @year)
+  for id, edit village in @villages { village.census.push(@people.of_village(id).size) }
+}
+
+// The more land a household has to plow, the fewer days it can spare.
+fn Country.put_labor_by(edit self) {
+  var held = Map<Size, Int>()
+  for ridge in @land.ridges {
+    if ridge.deed is some(id) { held.get_or_insert(@land.deeds[id].owner, 0) += ridge.area }
+  }
+
+  for id in copy @people.present {
+    spare = max(30 * (living - (held.get(id) else 0)) / living, 3)
+    @people.set_labor(id, @people.households[id].labor + spare)
+  }
+}
+
+// Each household with labor enough clears one lot. Returns whether any are left worth clearing.
+fn Country.clear_woods(edit self, village: Size) -> Bool {
+  var offers = @frontier.offers(@land, village)
+  for id in @people.of_village(village) {
+    labor = @people.households[id].labor
+    if labor < expedition { continue }
+    offer = best_offer(offers, labor) else continue
+    @frontier.clear(edit @land, offer, village, id, @year)
+    @people.set_labor(id, labor - offer.toil)
+    offers = @frontier.offers(@land, village)
+  }
+
+  best_offer(offers, 10 * expedition) is not none
+}
+
+fn Country.bury_dead(edit self, village: Size, has_woods: Bool) {
+  for id in @people.of_village(village) {
+    if @people.households[id].ends > @year { continue }
+    room = @villages[village].most_houses() - @people.of_village(village).size
+    @people.pass_on(edit @land, id, has_woods, room, @year)
+  }
+}

@@ -1,0 +1,136 @@
+import shading { vec2 }
+import ../land/terrain { Ground, level_loam }
+
+pub fn run(edit country: Country, years: Int) {
+  for _ in 0..years { country.pass_year() }
+}
+
+// Three hamlets in rolling country, some years on.
+pub fn settled(seed: Size, years: Int) -> Country {
+  var country = Country(seed, Terrain(seed))
+  for at in [vec2(110, 75), vec2(400, 80), vec2(200, 255)] {
+    country.found(at) catch _ { panic("the place should suit a hamlet") }
+  }
+
+  run(edit country, years)
+  country
+}
+
+fn cleared_places(country: Country) -> List<Vec2> {
+  var places = List<Vec2>()
+  for at, ridge in country.land.ridges {
+    if ridge.deed is none { continue }
+    line = at - country.land.furlongs[ridge.furlong].first_ridge
+    places.push(country.frontier.assarts[ridge.furlong].plot.layout.point(line, 0.5))
+  }
+
+  places
+}
+
+test "time waits for the first hamlet, and stops at the last year" {
+  var country = Country(1, level_loam())
+  run(edit country, 5)
+  expect country.year == 800
+
+  country.found(vec2(100, 100))
+  run(edit country, 1005)
+  expect country.year == 1800
+  expect country.found(vec2(450, 280)) fails Objection.too_late
+}
+
+test "over the centuries, land is cleared, divided and joined, and villages grow" {
+  country = settled(each(1, 3), 500)
+  causes = country.land.deeds.map(deed => deed.cause)
+  expect causes.count(cause => cause is :cleared) > 300
+  expect causes.count(cause => cause is :divided(_)) > 300
+  expect causes.count(cause => cause is :joined(_, _)) > 100
+  expect country.villages.all(village => 8 < village.houses_in(1300) <= village.most_houses())
+}
+
+test "each field is held by a living household, and its way leads to that household's village" {
+  var country = settled(each(1, 3), 0)
+  for _ in 0..20 {
+    run(edit country, 25)
+    for at in 0..country.land.ridges.size {
+      owner = country.land.owner_of(at) else continue
+      expect country.people.present.has(owner)
+
+      way = country.land.way_home(at).map(id => country.land.ways.points[id].junction)
+      expect way[0] == country.frontier.assarts[country.land.ridges[at].furlong].gate.junction
+      expect every k in 1..way.size { country.survey.junctions[way[k - 1]].neighbors.has(way[k]) }
+      green = country.villages[country.people.households[owner].village].green
+      expect country.survey.junctions[way[way.size - 1]].at == green
+    }
+  }
+}
+
+test "on even ground, the nearest land is cleared first" {
+  var country = Country(1, level_loam())
+  country.found(vec2(256, 160))
+  run(edit country, 20)
+  places = cleared_places(country)
+  expect places.size > 20 and places.all(at => (at - country.villages[0].green).length() < 75)
+}
+
+test "a hamlet between loam and sand clears the loam" {
+  is_loam_east = each(true, false)
+  var country =
+    Country(1, Terrain.of(at => Ground { sand: if (at.x > 256) == is_loam_east { 0 } else { 1 } }))
+  country.found(vec2(256, 160))
+  run(edit country, 60)
+  places = cleared_places(country)
+  expect places.count(at => (at.x > 256) == is_loam_east) > places.size * 9 / 10
+}
+
+test "good land beyond a cliff is never cleared" {
+  var country = Country(1, Terrain.of(at => Ground { height: (at.x - 280).clamp(0, 20) }))
+  country.found(vec2(240, 160))
+  run(edit country, 400)
+  places = cleared_places(country)
+  expect places.size > 500 and places.all(at => at.x < 300)
+}
+
+test "soil that's painted after the founding turns the clearing away" {
+  var country = Country(1, level_loam())
+  country.found(vec2(256, 160))
+  for k in 0..80 {
+    x = 265 + F32(k % 8) * 15
+    expect country.paint(:sand, vec2(x, 0), vec2(x, 320))
+  }
+
+  run(edit country, 60)
+  places = cleared_places(country)
+  expect places.count(at => at.x > 256) < places.size / 10
+}
+
+test "no household clears more than its labor pays for" {
+  var country = settled(1, 0)
+  for _ in 0..100 {
+    country.put_labor_by()
+    (before, deed_count) = (copy country.people.households, country.land.deeds.size)
+    for village in 0..3 { _ = country.clear_woods(village) }
+    for deed in country.land.deeds[deed_count..] {
+      spent = before[deed.owner].labor - country.people.households[deed.owner].labor
+      expect spent >= country.land.area_of(deed.strip) * 7 / 10
+    }
+  }
+
+  expect country.land.deeds.size > 30
+}
+
+test "a hamlet can't be founded in water, on fields or on another hamlet" {
+  var country = settled(1, 150)
+  expect country.found(country.villages[0].green + 3) fails Objection.too_near_village
+  outlying = cleared_places(country).last_where(at => not country.is_near_village(at, 50))
+  expect country.found(outlying else panic("no field")) fails Objection.too_near_fields
+
+  var lake = Country(1, Terrain.of(_ => Ground { shore: -1 }))
+  expect lake.found(vec2(100, 100)) fails Objection.too_wet
+  expect lake.villages.is_empty()
+}
+
+test "a stream can't be cut through a field or a village" {
+  var country = settled(1, 50)
+  at = each(cleared_places(country)[0], country.villages[1].green)
+  expect not country.paint(:stream, at, at) and country.terrain.at(at).shore > 0
+}
