@@ -34,7 +34,7 @@ pub fn Terrain.new(seed: Int) -> Terrain {
     Ground {
       height: hills * above_river + above_river * 3,
       clay: smoothstep(0.46, 0.28, soil),
-      sand: smoothstep(0.6, 0.76, soil),
+      sand: smoothstep(0.64, 0.8, soil),
     }
   })
 

@@ -1,0 +1,29 @@
+// The rules work on a map whose lines are straight, and the picture bends that map a little. That
+// gives each strip the slight S that an ox team leaves, and makes the lanes wander.
+import shading { Vec2, sin, vec2 }
+
+// No place is moved farther than this, in rods.
+pub const most_bend: F32 = 5
+
+fn offset(at: Vec2) -> Vec2 {
+  vec2(
+    sin(at.y / 10.5 + at.x / 37) * 1.05 + sin(at.y / 27 - at.x / 61 + 1) * 2.3,
+    sin(at.x / 11.5 - at.y / 33) * 1.05 + sin(at.x / 29 + at.y / 53 + 4) * 2.3,
+  )
+}
+
+// The place on the map that's shown at this place in the picture.
+pub fn to_map(at: Vec2) -> Vec2 { at + offset(at) }
+
+// The reverse, which is found by guessing better and better.
+pub fn to_picture(place: Vec2) -> Vec2 {
+  var at = place
+  for _ in 0..4 { at = place - offset(at) }
+  at
+}
+
+test "a place is drawn where a touch finds it" (x: u8, y: u8) {
+  place = vec2(F32(x) * 2, F32(y) * 1.25)
+  expect (to_map(to_picture(place)) - place).length() < 0.03
+  expect (to_picture(place) - place).length() < most_bend
+}
