@@ -28,8 +28,8 @@ task find_gpu {
 task play {
   run while @has_gpu == true and @screen is some(canvas)
 
-  var world = World(3)
-  var scene = Scene(world.country.terrain), last_frame = await Window.next_frame()
+  var world = World.sample(), shown_year = 0
+  var scene = Scene(world.country, world.past), last_frame = await Window.next_frame()
   loop {
     now = await Window.next_frame()
 
@@ -38,6 +38,10 @@ task play {
     last_frame = now
     graphics.resize_to_display(canvas)
     @camera.resize(F64(canvas.client_width), F64(canvas.client_height))
+    if replace(edit shown_year, world.past.year) != world.past.year {
+      scene.show_year(world.country, world.past)
+    }
+
     frame = @camera.frame()
     scene.draw(canvas, frame, world.now(frame.size.x / F32(max(canvas.width, 1))))
   }

@@ -1,41 +1,44 @@
-import shading
-import test_tabs { BrowserTab, TestColor, css, open_blank_tab, open_tab, wait }
+import shading { Vec2, vec2 }
+import test_tabs { open_tab }
+import ./draw/crops { Sowing }
+import ./viewer { Viewer, brightness, is_golden, is_green, is_water, middle_of }
 
 with test_tabs
 
-// The GPU is drawn in software, so it only draws when a test looks.
-fn open_world() -> BrowserTab {
-  tab = open_blank_tab()
-  tab.add_gpu()
-  tab.resize(960, 600)
-  tab.set_frame_rate(4)
-  tab.visit("/")
-  tab.set_gpu_drawing(false)
-  tab
+// The middles of the fields whose crops, as the page opens, have a color that passes a test.
+// Bare earth counts as black.
+fn fields_where(world: World, suits: fn(shading.Rgb) -> Bool) -> List<Vec2> {
+  world.past.fields().filter_map(id => {
+    strip = world.country.land.deeds[id].strip
+    sowing = Sowing {
+      furlong: u32(world.country.land.ridges[strip.from].furlong),
+      field: u32(strip.from),
+    }
+
+    if suits(sowing.color(0.5, shading.black, 0.5, 0.5)) {
+      middle_of(world.country, id)
+    } else {
+      none
+    }
+  })
 }
 
-fn look(tab: BrowserTab) {
-  tab.set_gpu_drawing(true)
-  wait(250ms)
-  tab.set_gpu_drawing(false)
-}
+test "the page opens on a river, woods, and fields that are green or ripe" {
+  set_time_limit(3m)
+  (viewer, world) = (Viewer(), World.sample())
+  viewer.look()
 
-fn color_of(tab: BrowserTab, place: shading.Vec2) -> TestColor {
-  (x, y) = Camera { width: 960.0, height: 600.0 }.pixel_of(place)
-  tab.color_at(css("canvas"), x, y)
-}
+  terrain = world.country.terrain
+  river = terrain.wet_places_near(vec2(256, 160), 200).filter(at => terrain.at(at).shore < -0.8)
+  expect viewer.percent(river, is_water) >= 85
 
-test "a river runs through the forest" {
-  set_time_limit(120s)
-  tab = open_world()
-  look(tab)
-  terrain = World(3).country.terrain
-  river = terrain.wet_places_near(shading.vec2(256, 160), 60).min_by(at => terrain.at(at).shore)
-  water = color_of(tab, river else panic("there's a river"))
-  expect water.b > water.r + 30 and water.b > 100
+  woods = world.country.frontier.plans.filter_map(plan => plan?.layout.outline.middle())
+  expect viewer.percent(woods, color => brightness(color) < 110 and color.g > color.b) >= 80
+  expect viewer.percent(woods, color => color.g > 60) >= 50
 
-  wood = color_of(tab, shading.vec2(100, 50))
-  expect wood.g > wood.b and wood.g > wood.r
+  expect viewer.percent(fields_where(world, crop => crop.r > 0.7 and crop.b < 0.1), is_golden) >= 70
+  expect viewer.percent(fields_where(world, crop => crop.g > max(crop.r * 1.8, 0.27)), is_green)
+    >= 85
 }
 
 test "a browser with no GPU is told so" {

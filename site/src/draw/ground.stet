@@ -14,8 +14,8 @@ const leaf_litter = srgb(0x2c3a1e)
 const dry_grass = srgb(0x99a24e)
 const lush_grass = srgb(0x5f9440)
 const reeds = srgb(0x55672f)
-const shallows = srgb(0x7fb0a8)
-const deeps = srgb(0x3f7fa0)
+const shallows = srgb(0x6f9c90)
+const deeps = srgb(0x3f7490)
 
 pub fn soil_texture(terrain: Terrain) -> Texture {
   cells = gpu.Buffer.of(terrain.cells)
@@ -67,7 +67,7 @@ pub fn color_at(pixel: Fragment, stage: Stage) -> Rgb {
   ground = stage.maps.ground_at(place)
   open = stage.maps.open.sample(place / extent)
   tufts = (noise(place * 3.1) - 0.5) * stage.now.detail(0.6)
-  grassy = smoothstep(0.1, 0.6, max(open.r, open.g))
+  grassy = smoothstep(0.1, 0.6, max(open.r, open.g * smoothstep(18, 10, ground.shore)))
   floor = leaf_litter.mix(grass_color(ground, place), grassy) * (1 + tufts * 0.3)
   land = floor.mix(reeds, smoothstep(1.2, 0.2, ground.shore + tufts) * 0.7)
   lit = stage.light(pixel, place, Surface {
@@ -89,8 +89,8 @@ fn soil_map(ground: Ground, place: Vec2, stage: Stage) -> Rgb {
 // Water mirrors the sky, so it's bright even in shadow.
 fn water_color(pixel: Fragment, place: Vec2, shore: F32, stage: Stage) -> Rgb {
   drift = vec2(stage.now.time * 0.5, 0)
-  ripple = noise(place * 1.3 - drift) * noise(place * 2.1 + drift * 0.7)
+  ripple = noise(place * vec2(1.1, 3) - drift) * noise(place * vec2(2, 4.5) + drift * 0.7)
   color = shallows.mix(deeps, smoothstep(0, -0.9, shore))
-  glint = stage.now.sky.sunlight.map(shading.tanh) * (smoothstep(0.45, 0.8, ripple) * 0.35)
+  glint = stage.now.sky.sunlight.map(shading.tanh) * (smoothstep(0.3, 0.9, ripple) * 0.25)
   stage.light(pixel, place, Surface { color: color * 0.5 + glint }) + color * 0.3
 }

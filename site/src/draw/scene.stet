@@ -3,24 +3,63 @@ import browser
 import gpu
 import graphics { Frame, RenderPass, Texture }
 import shading { Camera2d, Vec2, black, transparent, vec2 }
-import ../land/terrain { Terrain, extent }
+import ../land/terrain { extent }
+import ../life/country { Country }
+import ../life/past { Past }
+import ./clearings { Clearing }
+import ./crowns { Crown }
+import ./fields { FurlongLook, RidgeLook }
 import ./ground
 import ./stage { Maps, Now, Stage }
-import ./trees { Crown }
+import ./trees
 
 const whole_map = Camera2d { top_left: Vec2.zero(), size: extent }
 
 // All that's kept on the GPU. It can be made again from the world, if the GPU is lost.
-pub type Scene { soil: Texture, wildwood: gpu.Buffer<Crown> }
+pub type Scene { maps: Maps, wildwood: gpu.Buffer<Crown>, works: Works }
 
-pub fn Scene.new(terrain: Terrain) -> Scene {
-  Scene { soil: ground.soil_texture(terrain), wildwood: trees.wildwood() }
+// What people had made by the year that's shown.
+data Works {
+  clearings: gpu.Buffer<Clearing>,
+  furlongs: gpu.Buffer<FurlongLook>,
+  ridges: gpu.Buffer<RidgeLook>,
 }
 
+fn Works.new(country: Country, past: Past) -> Works {
+  Works {
+    clearings: gpu.Buffer.of(clearings.clearings(country, past)),
+    furlongs: gpu.Buffer.of(fields.furlong_looks(country)),
+    ridges: gpu.Buffer.of(fields.ridge_looks(country, past)),
+  }
+}
+
+pub fn Scene.new(country: Country, past: Past) -> Scene {
+  Scene {
+    maps: Maps {
+      soil: ground.soil_texture(country.terrain),
+      relief: blank_map(1),
+      open: blank_map(2),
+    },
+    wildwood: trees.wildwood(),
+    works: Works(country, past),
+  }
+}
+
+fn blank_map(pixels_per_cell: Int) -> Texture {
+  graphics.create_writable_texture(
+    terrain.columns * pixels_per_cell,
+    terrain.rows * pixels_per_cell,
+  )
+}
+
+pub fn Scene.show_year(edit self, country: Country, past: Past) { @works = Works(country, past) }
+
 pub fn Scene.draw(edit self, canvas: HTMLCanvasElement, camera: Camera2d, now: Now) {
-  var frame = Frame.new(canvas)
-  maps = @draw_maps(edit frame, now)
+  @redraw_maps(now)
+  maps = @maps
   @wildwood.each((number, edit crown) => { crown = trees.wild_tree(number, maps, now) })
+
+  var frame = Frame.new(canvas)
 
   // Shadows are soft, so a large screen needn't have one of their pixels for each of its own.
   shrink = if frame.width * frame.height > 1_500_000 { 2 } else { 1 }
@@ -42,36 +81,30 @@ pub fn Scene.draw(edit self, canvas: HTMLCanvasElement, camera: Camera2d, now: N
   })
 }
 
-fn Scene.draw_maps(self, edit frame: Frame, now: Now) -> Maps {
-  relief = frame.render_to_texture(terrain.columns, terrain.rows, transparent, (edit pass) => {
-    pass.fill_with_alpha(:replace, pixel => ground.relief_at(pixel.uv * extent, @soil, now))
+// These aren't among the frame's own passes, since the loop over the trees has to come after them.
+fn Scene.redraw_maps(self, now: Now) {
+  soil = @maps.soil
+  @maps.relief.redraw(transparent, (edit pass) => {
+    pass.fill_with_alpha(:replace, pixel => ground.relief_at(pixel.uv * extent, soil, now))
   })
 
-  open = frame.render_to_texture(
-    2 * terrain.columns,
-    2 * terrain.rows,
-    transparent,
-    (edit pass) => { pass.camera = whole_map },
-  )
-
-  Maps { soil: @soil, relief, open }
+  @maps.open.redraw(transparent, (edit pass) => {
+    pass.camera = whole_map
+    pass.draw_quads(@works.clearings, :max, it => it.quad(), (pixel, it) => it.color_at(pixel, now))
+  })
 }
 
 fn Scene.draw_shadows(self, edit pass: RenderPass, now: Now) {
-  pass.draw_quads(
-    @wildwood,
-    :max,
-    crown => crown.shadow_quad(now),
-    (pixel, crown) => crown.shadow_at(pixel),
-  )
+  crowns.draw_shadows(edit pass, @wildwood, now)
 }
 
 fn Scene.draw_country(self, edit pass: RenderPass, stage: Stage) {
   pass.fill(pixel => ground.color_at(pixel, stage))
   pass.draw_quads(
-    @wildwood,
+    @works.furlongs,
     :alpha,
-    crown => crown.quad(stage.now),
-    (pixel, crown) => crown.color_at(pixel, stage),
+    it => it.quad,
+    (pixel, it) => it.color_at(pixel, @works.ridges, stage),
   )
+  crowns.draw(edit pass, @wildwood, stage)
 }

@@ -135,3 +135,13 @@ fn Country.bury_dead(edit self, village: Size, has_woods: Bool) {
     @people.pass_on(edit @land, id, has_woods, room, @year)
   }
 }
+
+// A place in a furlong, which is `across` ridges on from the first edge of one of its ridges.
+// `along` goes from 0 to 1 with the furrows.
+pub fn Country.point_on(self, ridge: Size, across: F32, along: F32) -> Vec2 {
+  furlong = @land.ridges[ridge].furlong
+  layout = @frontier.assarts[furlong].plot.layout
+  line = F32(ridge - @land.furlongs[furlong].first_ridge) + across
+  before = line.to_int_clamped(0, layout.ridge_count() - 1)
+  layout.point(before, along).mix(layout.point(before + 1, along), line - F32(before))
+}

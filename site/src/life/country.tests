@@ -19,9 +19,7 @@ pub fn settled(seed: Size, years: Int) -> Country {
 fn cleared_places(country: Country) -> List<Vec2> {
   var places = List<Vec2>()
   for at, ridge in country.land.ridges {
-    if ridge.deed is none { continue }
-    line = at - country.land.furlongs[ridge.furlong].first_ridge
-    places.push(country.frontier.assarts[ridge.furlong].plot.layout.point(line, 0.5))
+    if ridge.deed is not none { places.push(country.point_on(at, 0.5, 0.5)) }
   }
 
   places

@@ -1,0 +1,158 @@
+// The plowland. Each furlong is one quad, whose shader finds the ridge under each pixel.
+import gpu
+import graphics { Fragment }
+import math { tau }
+import shading {
+  Quad, Rgb, Rgba, Vec2, exp, fract, mix, noise, random, saturate, sin, smoothstep, sqrt, vec2,
+}
+import ../land/layout { Ends }
+import ../life/country { Country }
+import ../life/past { Past }
+import ./bend { most_bend, to_map }
+import ./crops { Sowing }
+import ./ground { grass_color, soil_color }
+import ./stage { Now, Stage, Surface }
+
+// It takes this many years to fell a strip from end to end.
+pub const felling_years: F32 = 3
+
+pub data FurlongLook {
+  quad: Quad,
+  origin: Vec2,
+  along: Vec2,
+  pitch: F32,
+  first_ridge: u32,
+  ridge_count: u32,
+}
+
+// One edge of a ridge. `bank` is the height of what's been heaped up along it.
+data Edge { ends: Ends, bank: F32, is_boundary: Bool }
+
+// The ridge is the `position`th of the `width` in its field. Woodland has a width of 0.
+pub data RidgeLook {
+  first: Edge,
+  second: Edge,
+  position: F32 = 0,
+  width: F32 = 0,
+  cleared: F32 = 0,
+  sowing: Sowing = Sowing { furlong: 0, field: 0 },
+}
+
+pub fn furlong_looks(country: Country) -> List<FurlongLook> {
+  List.filled_by(country.land.furlongs.size, furlong => {
+    layout = country.frontier.assarts[furlong].plot.layout
+    (along, across) = (layout.along, layout.along.perpendicular())
+    ((near, far), (low, high)) = (layout.outline.span(along), layout.outline.span(across))
+    FurlongLook {
+      quad: Quad {
+        center: (along * (near + far) + across * (low + high)) / 2,
+        across: along * ((far - near) / 2 + most_bend),
+        down: across * ((high - low) / 2 + most_bend),
+      },
+      origin: layout.origin,
+      along,
+      pitch: layout.pitch,
+      first_ridge: u32(country.land.furlongs[furlong].first_ridge),
+      ridge_count: u32(layout.ridge_count()),
+    }
+  })
+}
+
+pub fn ridge_looks(country: Country, past: Past) -> List<RidgeLook> {
+  List.filled_by(past.ridges.size, at => {
+    furlong = country.land.ridges[at].furlong
+    lines = country.frontier.assarts[furlong].plot.layout.lines
+    line = at - country.land.furlongs[furlong].first_ridge
+    look = RidgeLook {
+      first: edge(past, at, lines[line]),
+      second: edge(past, at + 1, lines[line + 1]),
+    }
+
+    deed = country.land.deeds[past.ridges[at].deed else return look]
+    RidgeLook {
+      ..look,
+      position: F32(at - deed.strip.from),
+      width: F32(deed.strip.width()),
+      cleared: F32(past.ridges[at].cleared else past.year),
+      sowing: Sowing { furlong: u32(furlong), field: u32(deed.strip.from) },
+    }
+  })
+}
+
+fn edge(past: Past, at: Size, ends: Ends) -> Edge {
+  boundary = past.ridges.get(at)?.boundary else return Edge { ends, bank: 0, is_boundary: false }
+  bank = 0.03 + 0.05 * sqrt(saturate(F32(boundary.years_stood(past.year)) / 300))
+  Edge { ends, bank, is_boundary: boundary.standing_since is not none }
+}
+
+// A place on a ridge. `across` and `along` go from 0 to 1, and `outside` is the distance past its
+// end or the furlong's side.
+data Spot { place: Vec2, across: F32, along: F32, outside: F32 }
+
+pub fn FurlongLook.color_at(
+  self,
+  pixel: Fragment,
+  ridges: gpu.Buffer<RidgeLook>,
+  stage: Stage,
+) -> Rgba? {
+  place = to_map(pixel.position_2d())
+  (line, distance) =
+    ((place - @origin).dot(@along.perpendicular()) / @pitch, (place - @origin).dot(@along))
+  number = u32.wrap(line.to_int_clamped(0, 1000))
+  ridge = try ridges.items().get(@first_ridge +% min(number, @ridge_count -% 1))
+  if ridge.width == 0 { return none }
+
+  across = saturate(line - F32(min(number, @ridge_count -% 1)))
+  near = mix(ridge.first.ends.near, ridge.second.ends.near, across)
+  far = mix(ridge.first.ends.far, ridge.second.ends.far, across)
+  outside = max(max(near - distance, distance - far), max(-line, line - F32(@ridge_count)))
+  coverage =
+    stage.now.coverage(outside) * smoothstep(0, felling_years, stage.now.year - ridge.cleared)
+  if coverage == 0 { return none }
+
+  spot = Spot { place, across, along: saturate((distance - near) / max(far - near, 0.1)), outside }
+  surface = Surface {
+    color: ridge.color_at(spot, distance, stage),
+    slope: @along.perpendicular() * ridge.rise_at(across, stage.now),
+  }
+
+  stage.light(pixel, place, surface).with_alpha(coverage * (1 - stage.now.bared * 0.75))
+}
+
+fn RidgeLook.color_at(self, spot: Spot, distance: F32, stage: Stage) -> Rgb {
+  (now, ground) = (stage.now, stage.maps.ground_at(spot.place))
+  earth = soil_color(ground).mix(shading.srgb(0x94683f), 0.6)
+  crop = @sowing.color(now.time, earth, (@position + spot.across) / @width, spot.along)
+
+  // No two fields are quite alike, and each is streaked along its furrows.
+  line = F32(@sowing.field) + @position + spot.across
+  streaks = (noise(vec2(line * 1.1, distance * 0.07)) - 0.5) * 0.2
+    + (noise(vec2(line * 9, distance * 0.9)) - 0.5) * 0.3 * now.detail(0.35)
+  tone = 0.56 + random(@sowing.field +% 777) * 0.26 + streaks * 0.7
+
+  // A boundary that still stands is a baulk of rough grass.
+  (edge, to_edge) = @nearest_edge(spot.across)
+  baulk = if edge.is_boundary {
+    now.coverage(to_edge.abs() - 0.16) * min(0.6 / now.pixel, 0.9)
+  } else {
+    0
+  }
+
+  (crop * tone).mix(grass_color(ground, spot.place) * 0.55, baulk)
+}
+
+fn RidgeLook.nearest_edge(self, across: F32) -> (Edge, F32) {
+  if across < 0.5 { (@first, across) } else { (@second, across - 1) }
+}
+
+// Centuries of plowing heap up each ridge, and every boundary has left a bank. These are only
+// slopes, with no color of their own, so it takes a low sun to show them.
+fn RidgeLook.rise_at(self, across: F32, now: Now) -> F32 {
+  heaped = smoothstep(-40, 250, now.year - @cleared)
+  corrugation = sin(across * tau) * heaped * 0.05 * now.detail(1)
+
+  (edge, to_edge) = @nearest_edge(across)
+  half_width = (now.pixel * 0.8).clamp(0.22, 0.32)
+  distance = to_edge / half_width
+  corrugation - 2 * distance * exp(-distance * distance) * edge.bank / half_width * now.detail(3)
+}
