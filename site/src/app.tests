@@ -1,7 +1,9 @@
 import shading { Vec2, vec2 }
 import test_tabs { open_tab }
 import ./draw/crops { Sowing }
-import ./viewer { Viewer, brightness, is_golden, is_green, is_water, middle_of }
+import ./draw/hedges
+import ./draw/lanes
+import ./viewer { Viewer, brightness, is_dusty, is_golden, is_green, is_water, middle_of }
 
 with test_tabs
 
@@ -39,6 +41,20 @@ test "the page opens on a river, woods, and fields that are green or ripe" {
   expect viewer.percent(fields_where(world, crop => crop.r > 0.7 and crop.b < 0.1), is_golden) >= 70
   expect viewer.percent(fields_where(world, crop => crop.g > max(crop.r * 1.8, 0.27)), is_green)
     >= 85
+}
+
+test "lanes are pale, and old hedges are dark" {
+  set_time_limit(3m)
+  (viewer, world) = (Viewer(), World.sample())
+  viewer.look()
+
+  busy = lanes.lanes(world.country, world.past.year).filter(lane => lane.traffic > 8)
+  expect viewer.percent(busy.map(lane => lane.from.mix(lane.to, 0.5)), is_dusty) >= 60
+
+  grown = hedges.hedges(world.country, world.past)
+    .filter(hedge => hedge.rooted < F32(world.past.year - 40))
+  middles = grown.map(hedge => hedge.from.mix(hedge.to, 0.5))
+  expect viewer.percent(middles, color => is_green(color) and brightness(color) < 85) >= 70
 }
 
 test "a browser with no GPU is told so" {

@@ -5,6 +5,8 @@ import shading { Vec2, sin, vec2 }
 // No place is moved farther than this, in rods.
 pub const most_bend: F32 = 5
 
+const longest_piece: F32 = 5
+
 fn offset(at: Vec2) -> Vec2 {
   vec2(
     sin(at.y / 10.5 + at.x / 37) * 1.05 + sin(at.y / 27 - at.x / 61 + 1) * 2.3,
@@ -20,6 +22,13 @@ pub fn to_picture(place: Vec2) -> Vec2 {
   var at = place
   for _ in 0..4 { at = place - offset(at) }
   at
+}
+
+// A straight line on the map, as a chain of short ones in the picture.
+pub fn pieces(from: Vec2, to: Vec2) -> List<(Vec2, Vec2)> {
+  count = ((to - from).length() / longest_piece).ceil().to_int_clamped(0, 1000)
+  joints = List.filled_by(count + 1, k => to_picture(from.mix(to, F32(k) / F32(max(count, 1)))))
+  List.filled_by(count, k => (joints[k], joints[k + 1]))
 }
 
 test "a place is drawn where a touch finds it" (x: u8, y: u8) {

@@ -6,6 +6,7 @@ import ../land/terrain { distance_to_segment }
 import ../life/country { Country }
 import ../life/past { Past }
 import ./fields { felling_years }
+import ./lanes
 import ./stage { Now }
 
 // A stroke on the map, which is felled from one end to the other beginning in `year`. If it's
@@ -34,6 +35,15 @@ pub fn clearings(country: Country, past: Past) -> List<Clearing> {
       radius: 46,
       year: F32(assart.year),
       is_grazed: true,
+    })
+  }
+
+  for lane in lanes.lanes(country, past.year) {
+    found.push(Clearing {
+      from: lane.from,
+      to: lane.to,
+      radius: 1.5,
+      year: lane.year - felling_years / 2,
     })
   }
 

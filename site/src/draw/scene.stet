@@ -10,6 +10,8 @@ import ./clearings { Clearing }
 import ./crowns { Crown }
 import ./fields { FurlongLook, RidgeLook }
 import ./ground
+import ./hedges { Hedge, bushes_per_piece }
+import ./lanes { Lane }
 import ./stage { Maps, Now, Stage }
 import ./trees
 
@@ -23,6 +25,8 @@ data Works {
   clearings: gpu.Buffer<Clearing>,
   furlongs: gpu.Buffer<FurlongLook>,
   ridges: gpu.Buffer<RidgeLook>,
+  lanes: gpu.Buffer<Lane>,
+  hedges: gpu.Buffer<Hedge>,
 }
 
 fn Works.new(country: Country, past: Past) -> Works {
@@ -30,7 +34,15 @@ fn Works.new(country: Country, past: Past) -> Works {
     clearings: gpu.Buffer.of(clearings.clearings(country, past)),
     furlongs: gpu.Buffer.of(fields.furlong_looks(country)),
     ridges: gpu.Buffer.of(fields.ridge_looks(country, past)),
+    lanes: gpu.Buffer.of(lanes.lanes(country, past.year).flat_map(lane => lane.pieces())),
+    hedges: gpu.Buffer.of(hedges.hedges(country, past).flat_map(hedge => hedge.pieces())),
   }
+}
+
+fn Works.bushes(self, now: Now) -> gpu.Buffer<Crown> {
+  gpu.Buffer.filled_by(@hedges.size * bushes_per_piece, number => {
+    @hedges.items()[number / bushes_per_piece].bush(number % bushes_per_piece, now)
+  })
 }
 
 pub fn Scene.new(country: Country, past: Past) -> Scene {
@@ -58,6 +70,7 @@ pub fn Scene.draw(edit self, canvas: HTMLCanvasElement, camera: Camera2d, now: N
   @redraw_maps(now)
   maps = @maps
   @wildwood.each((number, edit crown) => { crown = trees.wild_tree(number, maps, now) })
+  bushes = @works.bushes(now)
 
   var frame = Frame.new(canvas)
 
@@ -70,14 +83,14 @@ pub fn Scene.draw(edit self, canvas: HTMLCanvasElement, camera: Camera2d, now: N
     format: :r16_float,
     (edit pass) => {
       pass.camera = camera
-      @draw_shadows(edit pass, now)
+      @draw_shadows(edit pass, bushes, now)
     },
   )
 
   stage = Stage { now, maps, shadows, screen: vec2(F32(frame.width), F32(frame.height)) }
   frame.render_to_screen(black, (edit pass) => {
     pass.camera = camera
-    @draw_country(edit pass, stage)
+    @draw_country(edit pass, bushes, stage)
   })
 }
 
@@ -94,11 +107,12 @@ fn Scene.redraw_maps(self, now: Now) {
   })
 }
 
-fn Scene.draw_shadows(self, edit pass: RenderPass, now: Now) {
+fn Scene.draw_shadows(self, edit pass: RenderPass, bushes: gpu.Buffer<Crown>, now: Now) {
+  crowns.draw_shadows(edit pass, bushes, now)
   crowns.draw_shadows(edit pass, @wildwood, now)
 }
 
-fn Scene.draw_country(self, edit pass: RenderPass, stage: Stage) {
+fn Scene.draw_country(self, edit pass: RenderPass, bushes: gpu.Buffer<Crown>, stage: Stage) {
   pass.fill(pixel => ground.color_at(pixel, stage))
   pass.draw_quads(
     @works.furlongs,
@@ -106,5 +120,12 @@ fn Scene.draw_country(self, edit pass: RenderPass, stage: Stage) {
     it => it.quad,
     (pixel, it) => it.color_at(pixel, @works.ridges, stage),
   )
+  pass.draw_quads(
+    @works.lanes,
+    :alpha,
+    it => it.quad(stage.now),
+    (pixel, it) => it.color_at(pixel, stage),
+  )
+  crowns.draw(edit pass, bushes, stage)
   crowns.draw(edit pass, @wildwood, stage)
 }

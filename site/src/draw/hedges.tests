@@ -1,0 +1,21 @@
+import ../life/country { settled }
+
+test "a hedge inside a furlong only grows on a boundary between fields" {
+  country = settled(1, 700)
+  var past = Past(), inner = 0
+  past.go_to(country.land, each(1100, 1500))
+  for hedge in hedges(country, past) {
+    middle = hedge.from.mix(hedge.to, 0.5)
+    for furlong, assart in country.frontier.assarts {
+      layout = assart.plot.layout
+      if layout.outline.distance_to(middle) > -0.5 { continue }
+      first = country.land.furlongs[furlong].first_ridge
+      aside = layout.along.perpendicular() * 0.5
+      (left, right) = (layout.ridge_nearest(middle - aside), layout.ridge_nearest(middle + aside))
+      expect past.ridges[first + left].deed != past.ridges[first + right].deed
+      inner += 1
+    }
+  }
+
+  expect inner > 5
+}
