@@ -43,7 +43,7 @@ test "the page opens on a river, woods, and fields that are green or ripe" {
     >= 85
 }
 
-test "lanes are pale, and old hedges are dark" {
+test "lanes are pale, old hedges are dark, and there's a roof for each household" {
   set_time_limit(3m)
   (viewer, world) = (Viewer(), World.sample())
   viewer.look()
@@ -55,6 +55,12 @@ test "lanes are pale, and old hedges are dark" {
     .filter(hedge => hedge.rooted < F32(world.past.year - 40))
   middles = grown.map(hedge => hedge.from.mix(hedge.to, 0.5))
   expect viewer.percent(middles, color => is_green(color) and brightness(color) < 85) >= 70
+
+  for village in world.country.villages {
+    (tofts, households) = (village.tofts.map(toft => toft.at), village.houses_in(world.past.year))
+    expect viewer.percent(tofts[1..households + 1], color => not is_green(color)) >= 80
+    expect viewer.percent(tofts[households + 2..], is_green) >= 80
+  }
 }
 
 test "a browser with no GPU is told so" {

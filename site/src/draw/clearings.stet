@@ -61,9 +61,13 @@ pub fn clearings(country: Country, past: Past) -> List<Clearing> {
     found.push(Clearing {
       from: green,
       to: green,
-      radius: min(10 + F32(past.year - village.founded) / 8, 19),
+      radius: min(10 + F32(past.year - village.founded) / 8, village_radius),
       year,
     })
+
+    for toft in village.tofts[..village.houses_in(past.year) + 1] {
+      found.push(Clearing { from: toft.at, to: toft.at, radius: 3.5, year })
+    }
   }
 
   found

@@ -17,7 +17,7 @@ const wheat = srgb(0xe2b548)
 const barley = srgb(0xe6d193)
 const rye = srgb(0xc08f48)
 const beans = srgb(0x5c8f4c)
-const flax = srgb(0x93a9c0)
+const flax = srgb(0x8aa8a4)
 const stubble = srgb(0xc4b078)
 const fallow = srgb(0x93ab55)
 

@@ -11,6 +11,7 @@ import ./crowns { Crown }
 import ./fields { FurlongLook, RidgeLook }
 import ./ground
 import ./hedges { Hedge, bushes_per_piece }
+import ./houses { House }
 import ./lanes { Lane }
 import ./stage { Maps, Now, Stage }
 import ./trees
@@ -27,6 +28,8 @@ data Works {
   ridges: gpu.Buffer<RidgeLook>,
   lanes: gpu.Buffer<Lane>,
   hedges: gpu.Buffer<Hedge>,
+  houses: gpu.Buffer<House>,
+  orchards: gpu.Buffer<Crown>,
 }
 
 fn Works.new(country: Country, past: Past) -> Works {
@@ -36,6 +39,8 @@ fn Works.new(country: Country, past: Past) -> Works {
     ridges: gpu.Buffer.of(fields.ridge_looks(country, past)),
     lanes: gpu.Buffer.of(lanes.lanes(country, past.year).flat_map(lane => lane.pieces())),
     hedges: gpu.Buffer.of(hedges.hedges(country, past).flat_map(hedge => hedge.pieces())),
+    houses: gpu.Buffer.of(houses.houses(country, past.year)),
+    orchards: gpu.Buffer.of(houses.orchards(country, past.year)),
   }
 }
 
@@ -108,7 +113,14 @@ fn Scene.redraw_maps(self, now: Now) {
 }
 
 fn Scene.draw_shadows(self, edit pass: RenderPass, bushes: gpu.Buffer<Crown>, now: Now) {
+  pass.draw_quads(
+    @works.houses,
+    :max,
+    it => it.shadow_quad(now),
+    (pixel, it) => it.shadow_at(pixel, now),
+  )
   crowns.draw_shadows(edit pass, bushes, now)
+  crowns.draw_shadows(edit pass, @works.orchards, now)
   crowns.draw_shadows(edit pass, @wildwood, now)
 }
 
@@ -127,5 +139,12 @@ fn Scene.draw_country(self, edit pass: RenderPass, bushes: gpu.Buffer<Crown>, st
     (pixel, it) => it.color_at(pixel, stage),
   )
   crowns.draw(edit pass, bushes, stage)
+  crowns.draw(edit pass, @works.orchards, stage)
   crowns.draw(edit pass, @wildwood, stage)
+  pass.draw_quads(
+    @works.houses,
+    :alpha,
+    it => it.quad(stage.now),
+    (pixel, it) => it.color_at(pixel, stage),
+  )
 }

@@ -1,0 +1,141 @@
+// The houses, one for each household, and each village's church.
+import graphics { Fragment }
+import shading { Quad, Rgb, Rgba, Vec2, noise, random, sign, smoothstep, srgb, vec2 }
+import ../life/country { Country }
+import ../life/village { Village }
+import ./bend { to_map, to_picture }
+import ./crowns { Crown }
+import ./stage { Now, Stage, Surface }
+
+// A village builds its church when it's this old.
+const church_age = 90
+
+const new_thatch = srgb(0xd8b878)
+const old_thatch = srgb(0x9a7f5c)
+const tiles = srgb(0xb5603c)
+const lead = srgb(0xa9b0b8)
+
+// `half` is half of its length and its width, and `walls` their height. A hipped roof slopes on all
+// four sides.
+pub data House { at: Vec2, along: Vec2, half: Vec2, walls: F32, roof: Rgb, is_hipped: Bool }
+
+// Those that stand in this year, in the picture.
+pub fn houses(country: Country, year: Int) -> List<House> {
+  var found = List<House>()
+  for number, village in country.villages {
+    age = year - village.founded
+    for k in 1..=village.houses_in(year) {
+      found.push(cottage(village, k, number * 1000 + k * 5, age))
+    }
+
+    if age >= church_age { found.append(church(to_picture(village.tofts[0].at))) }
+  }
+
+  found
+}
+
+// Over the centuries, one household after another can afford tiles.
+fn cottage(village: Village, toft: Size, seed: Int, age: Int) -> House {
+  is_tiled = F32(age) > 200 + random(seed) * 900
+  House {
+    at: to_picture(village.tofts[toft].at),
+    along: village.tofts[toft].along,
+    half: vec2(1.3 + random(seed + 1) * 0.35, 0.85 + random(seed + 2) * 0.15),
+    walls: 0.9,
+    roof: if is_tiled { tiles } else { new_thatch.mix(old_thatch, random(seed + 3)) },
+    is_hipped: not is_tiled and random(seed + 4) < 0.6,
+  }
+}
+
+// The nave runs east from the tower.
+fn church(at: Vec2) -> List<House> {
+  east = vec2(1, 0)
+  [
+    House {
+      at: at + east * 0.5,
+      along: east,
+      half: vec2(1.7, 0.85),
+      walls: 1.3,
+      roof: lead,
+      is_hipped: false,
+    },
+    House {
+      at: at - east * 1.5,
+      along: east,
+      half: vec2(0.8, 0.8),
+      walls: 3.4,
+      roof: lead,
+      is_hipped: true,
+    },
+  ]
+}
+
+// Apple trees grow on the outermost tofts, until houses need them.
+pub fn orchards(country: Country, year: Int) -> List<Crown> {
+  var found = List<Crown>()
+  for village in country.villages {
+    grown = smoothstep(30, 90, F32(year - village.founded))
+    for k, toft in village.tofts {
+      if k <= village.houses_in(year) + 2 or random(k + 300) < 0.3 { continue }
+      radius = (0.8 + random(k) * 0.5) * grown
+      found.push(Crown {
+        at: to_picture(toft.at),
+        radius,
+        height: radius * 1.5,
+        color: srgb(0x6d9445) * 0.65,
+      })
+    }
+  }
+
+  found
+}
+
+fn House.local(self, offset: Vec2) -> Vec2 {
+  vec2(offset.dot(@along), offset.dot(@along.perpendicular()))
+}
+
+pub fn House.quad(self, now: Now) -> Quad {
+  Quad {
+    center: @at,
+    across: @along * (@half.x + now.pixel),
+    down: @along.perpendicular() * (@half.y + now.pixel),
+  }
+}
+
+pub fn House.color_at(self, pixel: Fragment, stage: Stage) -> Rgba {
+  local = @local(pixel.position_2d() - @at)
+  to_eaves = @half - local.abs()
+  is_end = @is_hipped and to_eaves.x < to_eaves.y
+  (uphill, climbed) = if is_end {
+    (@along * -sign(local.x), to_eaves.x)
+  } else {
+    (@along.perpendicular() * -sign(local.y), to_eaves.y)
+  }
+
+  straws = noise(local * (if is_end { vec2(2, 14) } else { vec2(14, 2) }) + @at) - 0.5
+  shade = 0.45 + smoothstep(0, 0.3, climbed) * 0.25 + straws * 0.2 * stage.now.detail(0.3)
+  surface = Surface {
+    color: @roof * shade,
+    slope: uphill * 0.6,
+    height: @walls + max(climbed, 0) + 0.3,
+  }
+
+  stage.light(pixel, to_map(pixel.position_2d()), surface)
+    .with_alpha(stage.now.coverage(-min(to_eaves.x, to_eaves.y)))
+}
+
+fn House.height(self) -> F32 { @walls + @half.y * 0.5 }
+
+pub fn House.shadow_quad(self, now: Now) -> Quad {
+  Quad.stroke(@at, @at - now.sky.sunward * (@height() / now.sky.climb), @half.length())
+}
+
+// A ray toward the sun is inside the house while it's between both pairs of walls.
+pub fn House.shadow_at(self, pixel: Fragment, now: Now) -> Rgba? {
+  (start, ray) = (@local(pixel.position_2d() - @at), @local(now.sky.sunward))
+  per_rod = ray.map(part => 1 / (if part.abs() < 1e-4 { 1e-4 } else { part }))
+  (a, b) = ((@half - start) * per_rod, (@half * -1 - start) * per_rod)
+  (enters, leaves) = (max(a.min(b).x, a.min(b).y), min(a.max(b).x, a.max(b).y))
+  if leaves < max(enters, 0) { return none }
+  shading.gray(max(@height() - max(enters, 0) * now.sky.climb, 0)).opaque()
+}
