@@ -1,9 +1,12 @@
 import shading { Vec2, vec2 }
-import test_tabs { open_tab }
+import test_tabs { css, open_tab, wait }
 import ./draw/crops { Sowing }
 import ./draw/hedges
 import ./draw/lanes
-import ./viewer { Viewer, brightness, is_dusty, is_golden, is_green, is_water, middle_of }
+import ./viewer {
+  Viewer, brightness, is_dusty, is_golden, is_green, is_water, middle_of, pause_in, sample_in,
+}
+import ./world { World }
 
 with test_tabs
 
@@ -45,7 +48,8 @@ test "the page opens on a river, woods, and fields that are green or ripe" {
 
 test "lanes are pale, old hedges are dark, and there's a roof for each household" {
   set_time_limit(3m)
-  (viewer, world) = (Viewer(), World.sample())
+  (viewer, world) = (Viewer(), sample_in(1200))
+  pause_in(viewer.tab, 1200)
   viewer.look()
 
   busy = lanes.lanes(world.country, world.past.year).filter(lane => lane.traffic > 8)
@@ -61,6 +65,92 @@ test "lanes are pale, old hedges are dark, and there's a roof for each household
     expect viewer.percent(tofts[1..households + 1], color => not is_green(color)) >= 80
     expect viewer.percent(tofts[households + 2..], is_green) >= 80
   }
+}
+
+// How much brighter the brighter side of a line is, in percent, averaged along it.
+fn contrast_across(viewer: Viewer, world: World, ridge: Size) -> Int {
+  sides = [-0.2, 0.2].map(across => {
+    List
+      .filled_by(5, k => world.country.point_on(ridge, F32(across), 0.4 + F32(k) * 0.05))
+      .sum(place => brightness(viewer.color_of(place)))
+  })
+
+  (sides[0] - sides[1]).abs() * 100 / min(sides[0], sides[1])
+}
+
+// The old boundary, now plowed over, that lies most squarely across the sun's rays.
+fn bank_across_sun(world: World) -> Size {
+  banks = List.filled_by(world.past.ridges.size, at => at).filter(at => {
+    world.past.ridges[at].boundary is some(it)
+      and it.standing_since is none
+      and it.earlier_years > 100
+  })
+
+  bank = banks.min_by(at => {
+    (near, far) = (world.country.point_on(at, 0, 0), world.country.point_on(at, 0, 1))
+    (far - near).normalize_or_zero().dot(world.now(1).sky.sunward).abs() + 8 / (far - near).length()
+  })
+
+  bank else panic("some boundary should have been plowed over")
+}
+
+test "a low sun brings out the bank where a boundary was plowed over" {
+  set_time_limit(3m)
+  var viewer = Viewer()
+  world = sample_in(1400)
+  bank = bank_across_sun(world)
+  pause_in(viewer.tab, 1400)
+  viewer.zoom_to(world.country.point_on(bank, 0, 0.5))
+  viewer.look()
+  by_day = contrast_across(viewer, world, bank)
+
+  viewer.tab.click("Low sun")
+  wait(1s)
+  viewer.look()
+  expect contrast_across(viewer, world, bank) > max(by_day * 3 / 2, 15)
+}
+
+test "the world goes on, and is drawn again, after the GPU is lost" {
+  set_time_limit(3m)
+  (viewer, world) = (Viewer(), sample_in(1100))
+  pause_in(viewer.tab, 1100)
+  viewer.tab.lose_gpu()
+  wait(3s)
+  expect viewer.tab.is_visible("This page needs WebGPU.")
+
+  wait(6s)
+  viewer.look()
+  expect viewer.tab.texts(css(".year")) == ["AD 1100"]
+  expect viewer.percent(fields_where(world, crop => crop.r > 0.7 and crop.b < 0.1), is_golden) >= 70
+}
+
+test "the page gives the year, the villages and their counts, and can go back to the beginning" {
+  tab = open_tab("/")
+  pause_in(tab, 1000)
+  country = sample_in(1000).country
+  fields = country.people.present.sum(owner => country.land.fields_of(owner).size)
+  perches = country.land.ridges.sum(ridge => if ridge.deed is none { 0 } else { ridge.area })
+  expect tab.texts(css(".summary"))
+    == ["{country.people.present.size} households · {fields} fields · {perches / 160} acres"]
+  expect tab.texts(css(".signpost")) == ["Hazelhurst", "Elmham", "Brackwick"]
+
+  pause_in(tab, 800)
+  expect tab.texts(css(".summary")) == ["12 households · 0 fields · 0 acres"]
+}
+
+test "the years pass at the pace that's chosen" {
+  tab = open_tab("/")
+  pause_in(tab, 900)
+  wait(3s)
+  expect tab.value("Year") == "900"
+
+  tab.click("Play")
+  wait(4500ms)
+  expect tab.texts(css(".year")) == ["AD 904"]
+
+  tab.click("Fast")
+  wait(2s)
+  expect tab.texts(css(".year")) == ["AD 928"] and tab.value("Year") == "928"
 }
 
 test "a browser with no GPU is told so" {

@@ -1,8 +1,10 @@
 // Helpers for the tests that open the page and look at it.
 import shading { Vec2 }
-import test_tabs { BrowserTab, TestColor, css, open_blank_tab, wait }
+import test_tabs { BrowserTab, TestColor, becomes_true, css, open_blank_tab, wait }
+import extra/gestures { Motion }
 import ./camera { Camera }
 import ./life/country { Country }
+import ./world { Settings, World }
 
 // `camera` is kept the same as the page's, so that a test can find a place in the picture.
 pub data Viewer { tab: BrowserTab, camera: Camera }
@@ -13,8 +15,8 @@ pub fn Viewer.new() -> Viewer {
   tab.add_gpu()
   tab.resize(1280, 800)
   tab.set_frame_rate(4)
-  tab.visit("/")
   tab.set_gpu_drawing(false)
+  tab.visit("/")
   Viewer { tab, camera: Camera { width: 1280.0, height: 800.0 } }
 }
 
@@ -22,6 +24,40 @@ pub fn Viewer.look(self) {
   @tab.set_gpu_drawing(true)
   wait(250ms)
   @tab.set_gpu_drawing(false)
+}
+
+// Zooms in four times, and drags the place to the middle.
+pub fn Viewer.zoom_to(edit self, place: Vec2) {
+  for _ in 0..2 { @tab.click("Zoom in") }
+  @camera.follow(Motion { x: 640.0, y: 400.0, scale: 4.0 })
+  (x, y) = @camera.pixel_of(place)
+  (dx, dy) = (((640.0 - x) / 5.0).round(), ((400.0 - y) / 5.0).round())
+  for _ in 0..5 {
+    @drag(640.0, 400.0, 640.0 + dx, 400.0 + dy)
+    @camera.follow(Motion { x: 640.0 + dx, y: 400.0 + dy, dx, dy })
+  }
+}
+
+pub fn Viewer.drag(self, from_x: F64, from_y: F64, to_x: F64, to_y: F64) {
+  @tab.point_at(css("canvas"), from_x, from_y)
+  @tab.pointer_down()
+  @tab.point_at(css("canvas"), to_x, to_y)
+  @tab.pointer_up()
+}
+
+// Stops the clock, and waits until the page shows this year.
+pub fn pause_in(tab: BrowserTab, year: Int) {
+  tab.click("Pause")
+  tab.type("Year", "{year}")
+  expect becomes_true(30s, () => tab.texts(css(".year")) == ["AD {year}"])
+}
+
+// The world that the page opens on, as it is in this year.
+pub fn sample_in(year: Int) -> World {
+  var world = World.sample()
+  world.go_to(year)
+  while world.past.year != year { world.step(0.0, Settings {}) }
+  world
 }
 
 pub fn Viewer.color_of(self, place: Vec2) -> TestColor {

@@ -2,7 +2,7 @@
 import gpu
 import graphics { Fragment, Texture }
 import shading { Rgb, Rgba, Vec2, fract, noise, rgba, smoothstep, srgb, vec2 }
-import ../land/terrain { Ground, Terrain, cell_size, columns, extent, rows }
+import ../land/terrain { Ground, Terrain, cell_size, columns, extent }
 import ./bend { to_map }
 import ./sky { between_clouds }
 import ./stage { Now, Stage, Surface }
@@ -11,25 +11,18 @@ const loam = srgb(0x6b4a33)
 const clay = srgb(0xa5573a)
 const sand = srgb(0xd9c08a)
 const leaf_litter = srgb(0x2c3a1e)
-const dry_grass = srgb(0x99a24e)
+const dry_grass = srgb(0x88a04c)
 const lush_grass = srgb(0x5f9440)
 const reeds = srgb(0x55672f)
 const shallows = srgb(0x6f9c90)
 const deeps = srgb(0x3f7490)
 
-pub fn soil_texture(terrain: Terrain) -> Texture {
+pub fn copy_terrain(terrain: Terrain, soil: Texture) {
   cells = gpu.Buffer.of(terrain.cells)
-  graphics.create_texture_by_drawing(
-    columns,
-    rows,
-    shading.transparent,
-    (edit pass) => pass.fill_with_alpha(:replace, pixel => {
-      ground =
-        cells.items()[min(pixel.row(), rows - 1) * columns + min(pixel.column(), columns - 1)]
-      rgba(ground.height, ground.clay, ground.sand, ground.shore)
-    }),
-    sampler: graphics.Sampler { repeats: false, mipmaps: false },
-  )
+  soil.fill((column, row) => {
+    ground = try cells.items().get(row *% columns +% column)
+    rgba(ground.height, ground.clay, ground.sand, ground.shore)
+  })
 }
 
 // One pixel of the relief: the slope, and how much sun gets past the hills and the clouds.
@@ -47,7 +40,8 @@ pub fn relief_at(place: Vec2, soil: Texture, now: Now) -> Rgba {
     skyline = max(skyline, (height_at(soil, place + now.sky.sunward * distance) - here) / distance)
   }
 
-  sun = smoothstep(0.07, -0.03, skyline - now.sky.climb) * between_clouds(place, now.time)
+  sun = (1 - smoothstep(-0.04, 0.08, skyline - now.sky.climb) * 0.7)
+    * between_clouds(place, now.time)
   rgba(rise.x / (2 * cell_size), rise.y / (2 * cell_size), sun, 1)
 }
 

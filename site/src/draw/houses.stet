@@ -10,10 +10,10 @@ import ./stage { Now, Stage, Surface }
 // A village builds its church when it's this old.
 const church_age = 90
 
-const new_thatch = srgb(0xd8b878)
-const old_thatch = srgb(0x9a7f5c)
-const tiles = srgb(0xb5603c)
-const lead = srgb(0xa9b0b8)
+const new_thatch = srgb(0xf0d290)
+const old_thatch = srgb(0xc09a68)
+const tiles = srgb(0xcc6a40)
+const lead = srgb(0xc4c6c6)
 
 // `half` is half of its length and its width, and `walls` their height. A hipped roof slopes on all
 // four sides.
@@ -113,7 +113,7 @@ pub fn House.color_at(self, pixel: Fragment, stage: Stage) -> Rgba {
   }
 
   straws = noise(local * (if is_end { vec2(2, 14) } else { vec2(14, 2) }) + @at) - 0.5
-  shade = 0.45 + smoothstep(0, 0.3, climbed) * 0.25 + straws * 0.2 * stage.now.detail(0.3)
+  shade = 0.5 + smoothstep(0, 0.3, climbed) * 0.25 + straws * 0.2 * stage.now.detail(0.3)
   surface = Surface {
     color: @roof * shade,
     slope: uphill * 0.6,

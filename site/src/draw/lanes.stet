@@ -6,7 +6,7 @@ import ../life/country { Country }
 import ./bend { to_map }
 import ./stage { Now, Stage, Surface }
 
-const dust = srgb(0xcdb88f)
+const dust = srgb(0xd8c08a)
 const planks = srgb(0x8a6a48)
 
 // A straight stretch. It's wider the more `traffic` it has, which is the furlongs that it leads to.

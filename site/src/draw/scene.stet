@@ -51,15 +51,9 @@ fn Works.bushes(self, now: Now) -> gpu.Buffer<Crown> {
 }
 
 pub fn Scene.new(country: Country, past: Past) -> Scene {
-  Scene {
-    maps: Maps {
-      soil: ground.soil_texture(country.terrain),
-      relief: blank_map(1),
-      open: blank_map(2),
-    },
-    wildwood: trees.wildwood(),
-    works: Works(country, past),
-  }
+  maps = Maps { soil: blank_map(1), relief: blank_map(1), open: blank_map(2) }
+  ground.copy_terrain(country.terrain, maps.soil)
+  Scene { maps, wildwood: trees.wildwood(), works: Works(country, past) }
 }
 
 fn blank_map(pixels_per_cell: Int) -> Texture {

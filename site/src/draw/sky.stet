@@ -13,14 +13,14 @@ pub data Sky { sunward: Vec2, climb: F32, sunlight: Rgb, skylight: Rgb }
 // It's never night. The sun circles as it does at a northern midsummer, and is lowest in the north.
 // `lowered` goes from 0 to 1, and holds it down near the horizon.
 pub fn Sky.new(time: F32, lowered: F32) -> Sky {
-  sunward = direction(time / day_seconds * tau + 3.3)
+  sunward = direction(time / day_seconds * tau + 2.75)
   daylight = ((sunward.y + 1) / 2).powi(2) * (1 - lowered)
-  elevation = mix(mix(0.22, lowest_sun, lowered), highest_sun, daylight)
-  warmth = smoothstep(0.7, lowest_sun, elevation)
+  elevation = mix(mix(0.27, lowest_sun, lowered), highest_sun, daylight)
+  warmth = smoothstep(0.6, 0.05, elevation)
 
   // The eye adapts, so level ground stays about as bright, and a low sun brings out every slope.
-  sunlight = rgb(1, 0.95, 0.84).mix(rgb(1.2, 0.84, 0.5), warmth) * (1.12 / (sin(elevation) + 0.1))
-  skylight = rgb(0.34, 0.42, 0.52).mix(rgb(0.27, 0.34, 0.5), warmth)
+  sunlight = rgb(1, 0.95, 0.84).mix(rgb(1.38, 0.9, 0.44), warmth) * (1.12 / (sin(elevation) + 0.1))
+  skylight = rgb(0.34, 0.42, 0.52).mix(rgb(0.27, 0.31, 0.42), warmth)
   Sky { sunward, climb: elevation.tan(), sunlight, skylight }
 }
 
@@ -44,7 +44,7 @@ pub fn between_clouds(place: Vec2, time: F32) -> F32 {
 
 test "a low sun shows a faint bank far more plainly than a high one" {
   contrasts = [0, 1].map(lowered => {
-    sky = Sky(150, F32(lowered))
+    sky = Sky(160, F32(lowered))
     sky.light(shading.gray(0.3), sky.sunward * -0.05, 1).g
       / sky.light(shading.gray(0.3), sky.sunward * 0.05, 1).g
   })
