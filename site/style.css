@@ -65,3 +65,40 @@ canvas { touch-action: none; outline-offset: -3px; }
 }
 
 .timeline input { flex: 1; min-width: 4rem; margin-inline: 0.4rem; }
+
+/* The tools */
+.toolbox { top: 7.75rem; left: var(--edge); display: grid; padding: 0.3rem; }
+.toolbox button { justify-content: start; }
+.toolbox :is(.tool-loam, .tool-hill, .start-over) { margin-top: 0.45rem; }
+.tool-loam svg { fill: #8a7c48; }
+.tool-clay svg { fill: #b8603f; }
+.tool-sand svg { fill: #e6cf98; }
+
+.hint {
+  position: absolute;
+  bottom: 4.1rem;
+  left: 50%;
+  translate: -50%;
+  width: max-content;
+  max-width: calc(100% - 2 * var(--edge));
+  margin: 0;
+  padding: 0.15rem 0.8rem;
+  border-radius: 1rem;
+  font-style: italic;
+  text-align: center;
+  color: var(--paper);
+  background: rgb(30 26 12 / 0.72);
+  pointer-events: none;
+}
+
+.reach {
+  position: absolute;
+  translate: -50% -50%;
+  aspect-ratio: 1;
+  border: 1.5px solid #fffaea;
+  border-radius: 50%;
+  box-shadow: 0 0 3px #1d1608;
+  pointer-events: none;
+}
+
+.toasts { --toasts-inset: var(--edge) var(--edge) auto auto; }

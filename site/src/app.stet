@@ -1,8 +1,11 @@
 // The page: the map, and the few things that lie over it.
+import widgets/dialog { ConfirmDialog }
+import widgets/toasts { ToastList }
 import widgets/tooltips { Tooltips }
 import ./page/map { MapView }
 import ./page/session
 import ./page/timeline { Timeline }
+import ./page/toolbox { Toolbox }
 
 view Page() {
   <main class="light">
@@ -12,10 +15,13 @@ view Page() {
       <p class="year"><small>"AD "</small>{session.report.year}</p>
       <p class="summary">{session.report.summary()}</p>
     </header>
+    <Toolbox/>
     <Timeline/>
     if session.has_no_gpu {
       <p class="no-gpu sheet" role="alert">"This page needs WebGPU."</p>
     }
     <Tooltips/>
+    <ToastList/>
+    <ConfirmDialog/>
   </main>
 }

@@ -6,7 +6,7 @@ import ./draw/lanes
 import ./viewer {
   Viewer, brightness, is_dusty, is_golden, is_green, is_water, middle_of, pause_in, sample_in,
 }
-import ./world { World }
+import ./world { Settings, World }
 
 with test_tabs
 
@@ -14,14 +14,14 @@ with test_tabs
 // Bare earth counts as black.
 fn fields_where(world: World, suits: fn(shading.Rgb) -> Bool) -> List<Vec2> {
   world.past.fields().filter_map(id => {
-    strip = world.country.land.deeds[id].strip
+    strip = world.country().land.deeds[id].strip
     sowing = Sowing {
-      furlong: u32(world.country.land.ridges[strip.from].furlong),
+      furlong: u32(world.country().land.ridges[strip.from].furlong),
       field: u32(strip.from),
     }
 
     if suits(sowing.color(0.5, shading.black, 0.5, 0.5)) {
-      middle_of(world.country, id)
+      middle_of(world.country(), id)
     } else {
       none
     }
@@ -33,11 +33,11 @@ test "the page opens on a river, woods, and fields that are green or ripe" {
   (viewer, world) = (Viewer(), World.sample())
   viewer.look()
 
-  terrain = world.country.terrain
+  terrain = world.country().terrain
   river = terrain.wet_places_near(vec2(256, 160), 200).filter(at => terrain.at(at).shore < -0.8)
   expect viewer.percent(river, is_water) >= 85
 
-  woods = world.country.frontier.plans.filter_map(plan => plan?.layout.outline.middle())
+  woods = world.country().frontier.plans.filter_map(plan => plan?.layout.outline.middle())
   expect viewer.percent(woods, color => brightness(color) < 110 and color.g > color.b) >= 80
   expect viewer.percent(woods, color => color.g > 60) >= 50
 
@@ -52,15 +52,15 @@ test "lanes are pale, old hedges are dark, and there's a roof for each household
   pause_in(viewer.tab, 1200)
   viewer.look()
 
-  busy = lanes.lanes(world.country, world.past.year).filter(lane => lane.traffic > 8)
+  busy = lanes.lanes(world.country(), world.past.year).filter(lane => lane.traffic > 8)
   expect viewer.percent(busy.map(lane => lane.from.mix(lane.to, 0.5)), is_dusty) >= 60
 
-  grown = hedges.hedges(world.country, world.past)
+  grown = hedges.hedges(world.country(), world.past)
     .filter(hedge => hedge.rooted < F32(world.past.year - 40))
   middles = grown.map(hedge => hedge.from.mix(hedge.to, 0.5))
   expect viewer.percent(middles, color => is_green(color) and brightness(color) < 85) >= 70
 
-  for village in world.country.villages {
+  for village in world.country().villages {
     (tofts, households) = (village.tofts.map(toft => toft.at), village.houses_in(world.past.year))
     expect viewer.percent(tofts[1..households + 1], color => not is_green(color)) >= 80
     expect viewer.percent(tofts[households + 2..], is_green) >= 80
@@ -71,7 +71,7 @@ test "lanes are pale, old hedges are dark, and there's a roof for each household
 fn contrast_across(viewer: Viewer, world: World, ridge: Size) -> Int {
   sides = [-0.2, 0.2].map(across => {
     List
-      .filled_by(5, k => world.country.point_on(ridge, F32(across), 0.4 + F32(k) * 0.05))
+      .filled_by(5, k => world.country().point_on(ridge, F32(across), 0.4 + F32(k) * 0.05))
       .sum(place => brightness(viewer.color_of(place)))
   })
 
@@ -87,7 +87,7 @@ fn bank_across_sun(world: World) -> Size {
   })
 
   bank = banks.min_by(at => {
-    (near, far) = (world.country.point_on(at, 0, 0), world.country.point_on(at, 0, 1))
+    (near, far) = (world.country().point_on(at, 0, 0), world.country().point_on(at, 0, 1))
     (far - near).normalize_or_zero().dot(world.now(1).sky.sunward).abs() + 8 / (far - near).length()
   })
 
@@ -100,7 +100,7 @@ test "a low sun brings out the bank where a boundary was plowed over" {
   world = sample_in(1400)
   bank = bank_across_sun(world)
   pause_in(viewer.tab, 1400)
-  viewer.zoom_to(world.country.point_on(bank, 0, 0.5))
+  viewer.zoom_to(world.country().point_on(bank, 0, 0.5))
   viewer.look()
   by_day = contrast_across(viewer, world, bank)
 
@@ -127,7 +127,7 @@ test "the world goes on, and is drawn again, after the GPU is lost" {
 test "the page gives the year, the villages and their counts, and can go back to the beginning" {
   tab = open_tab("/")
   pause_in(tab, 1000)
-  country = sample_in(1000).country
+  country = sample_in(1000).country()
   fields = country.people.present.sum(owner => country.land.fields_of(owner).size)
   perches = country.land.ridges.sum(ridge => if ridge.deed is none { 0 } else { ridge.area })
   expect tab.texts(css(".summary"))
@@ -151,6 +151,71 @@ test "the years pass at the pace that's chosen" {
   tab.click("Fast")
   wait(2s)
   expect tab.texts(css(".year")) == ["AD 928"] and tab.value("Year") == "928"
+}
+
+test "soils, hills and streams show where they're painted" {
+  set_time_limit(3m)
+  viewer = Viewer()
+  (sand, clay, hill, brook) = (vec2(70, 220), vec2(450, 190), vec2(260, 110), vec2(420, 265))
+  viewer.tab.click("Sand")
+  viewer.stroke(sand, sand, held: 1s)
+  viewer.tab.click("Clay")
+  viewer.stroke(clay, clay, held: 1s)
+  viewer.look()
+  expect brightness(viewer.color_of(sand)) > 150
+  expect viewer.color_of(clay).r > viewer.color_of(clay).g + 40
+
+  // The sun is in the west, so a new hill's eastern side falls into shade.
+  eastern_side = List.filled_by(6, k => hill + vec2(15 + F32(k) * 2, 0))
+  before = eastern_side.sum(at => brightness(viewer.color_of(at)))
+  viewer.tab.click("Hill")
+  viewer.stroke(hill, hill, held: 4s)
+  viewer.tab.click("Stream")
+  viewer.stroke(brook, brook + vec2(16, 0))
+  viewer.look()
+  expect eastern_side.sum(at => brightness(viewer.color_of(at))) < before * 4 / 5
+  expect is_water(viewer.color_of(brook + vec2(8, 0)))
+  expect viewer.tab.texts(css(".year")) == ["AD 930"]
+}
+
+test "a hamlet is founded where the forest is touched, and clears the trees around it" {
+  set_time_limit(3m)
+  var viewer = Viewer(), world = sample_in(900)
+  place = vec2(420, 260)
+  world.found(place)
+  pause_in(viewer.tab, 900)
+  viewer.tab.click("Hamlet")
+  viewer.touch(place)
+  expect viewer.tab.texts(css(".signpost")).last() == world.country().villages[3].name
+
+  pause_in(viewer.tab, 930)
+  viewer.look()
+  world.go_to(930)
+  for _ in 0..2 { world.step(0.0, Settings {}) }
+  fields = world.past.fields().map(id => middle_of(world.country(), id))
+  expect viewer.percent(
+    fields.filter(at => (at - place).length() < 60),
+    color => brightness(color) > 75,
+  ) >= 70
+
+  viewer.touch(place)
+  expect viewer.tab.is_visible("That's too close to a village.")
+}
+
+test "a new forest is unbroken, and its years begin with its first hamlet" {
+  tab = open_tab("/")
+  tab.set_frame_rate(4)
+  tab.click("New forest")
+  tab.click("Begin")
+  wait(3s)
+  expect tab.texts(css(".cartouche p")) == ["AD 800", "Unbroken forest"]
+  expect tab.count(css(".signpost")) == 0 and tab.has_text(css(".hint"), "found a hamlet")
+
+  tab.point_at(css("canvas"), 1000.0, 80.0)
+  tab.pointer_down()
+  tab.pointer_up()
+  wait(3500ms)
+  expect tab.texts(css(".year")) == ["AD 803"] and tab.has_text(css(".summary"), "4 households")
 }
 
 test "a browser with no GPU is told so" {

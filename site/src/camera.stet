@@ -13,6 +13,9 @@ pub data Camera { zoom: Zoom = Zoom(), width: F64 = 1280.0, height: F64 = 800.0 
 // How many pixels a rod takes when the camera is all the way out.
 fn Camera.widest_scale(self) -> F64 { max(@width / F64(extent.x), @height / F64(extent.y)) }
 
+// How many pixels a rod takes now.
+pub fn Camera.scale(self) -> F64 { @widest_scale() * @zoom.scale }
+
 pub fn Camera.follow(edit self, motion: Motion) {
   across = Extent.new(@width, F64(extent.x) * @widest_scale())
   down = Extent.new(@height, F64(extent.y) * @widest_scale())
@@ -28,7 +31,7 @@ pub fn Camera.resize(edit self, width: F64, height: F64) {
 
 // The part of the picture that shows, in rods.
 pub fn Camera.frame(self) -> Camera2d {
-  size = vec2(F32(@width), F32(@height)) / F32(@widest_scale() * @zoom.scale)
+  size = vec2(F32(@width), F32(@height)) / F32(@scale())
   Camera2d { top_left: vec2(F32(@zoom.x), F32(@zoom.y)) * extent - size / 2, size }
 }
 

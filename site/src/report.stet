@@ -16,7 +16,7 @@ pub data Report {
 }
 
 pub fn Report.of(world: World) -> Report {
-  (country, year, fields) = (world.country, world.past.year, world.past.fields())
+  (country, year, fields) = (world.country(), world.past.year, world.past.fields())
   villages = country.villages.filter(village => village.founded <= year)
   Report {
     year,

@@ -38,6 +38,23 @@ pub fn Viewer.zoom_to(edit self, place: Vec2) {
   }
 }
 
+pub fn Viewer.point_to(self, place: Vec2) {
+  (x, y) = @camera.pixel_of(place)
+  @tab.point_at(css("canvas"), x, y)
+}
+
+// Presses at one place, moves to another, and stays there for a while before letting go.
+pub fn Viewer.stroke(self, from: Vec2, to: Vec2, held: Duration = 0s) {
+  @point_to(from)
+  @tab.pointer_down()
+  @point_to(to)
+  wait(held)
+  @tab.pointer_up()
+  wait(250ms)
+}
+
+pub fn Viewer.touch(self, place: Vec2) { @stroke(place, place) }
+
 pub fn Viewer.drag(self, from_x: F64, from_y: F64, to_x: F64, to_y: F64) {
   @tab.point_at(css("canvas"), from_x, from_y)
   @tab.pointer_down()

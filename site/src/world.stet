@@ -1,8 +1,9 @@
 // The country as someone watches it: which year is shown, and in what light.
-import shading { vec2 }
+import shading { Vec2, vec2 }
 import ./draw/sky { Sky }
 import ./draw/stage { Now }
-import ./land/terrain { Terrain }
+import ./land/terrain { Brush }
+import ./life/annals { Annals }
 import ./life/country { Country, first_year, last_year }
 import ./life/past { Past }
 
@@ -15,40 +16,83 @@ pub table Pace | years_a_second: F64 {
   fast         | 12.0
 }
 
-pub data Settings { pace: Pace = :steady, is_sun_low: Bool = false }
+pub data Settings { pace: Pace = :steady, is_sun_low: Bool = false, shows_soil: Bool = false }
+
+// Each of these goes up whenever that part of the picture needs drawing afresh.
+pub data Edition { ground: Int = 0, fields: Int = 0 }
 
 // `date` is the year that's wanted, with a fraction. `past` has the fields of that year, or of the
-// latest one until the country has caught up. `edition` goes up whenever those need drawing afresh.
-// `time` is the seconds for which the sun has been moving.
+// latest one until the country has caught up. `time` is the seconds for which the sun has moved.
 pub type World {
-  pub readonly country: Country,
+  annals: Annals,
   pub readonly past: Past = Past(),
-  pub readonly date: F64 = F64(first_year),
-  pub readonly edition: Int = 0,
+  pub readonly edition: Edition = Edition {},
+  date: F64 = F64(first_year),
   time: F64 = 0.0,
   lowered: F32 = 0,
+  bared: F32 = 0,
 }
+
+pub fn World.country(self) -> read Country { @annals.country }
 
 // The page opens on three hamlets that are already a few generations old.
 pub fn World.sample() -> World {
-  var world = World { country: Country(3, Terrain(3)) }
+  var world = World { annals: Annals(3) }
   for place in [vec2(140, 85), vec2(365, 95), vec2(190, 225)] {
-    world.country.found(place) catch _ { panic("these places suit a hamlet") }
+    world.found(place) catch _ { panic("these places suit a hamlet") }
   }
 
-  world.go_to(950)
-  world.catch_up(years: 150)
+  world.go_to(930)
+  world.catch_up(years: 130)
   world
 }
 
+// Begins again, in unbroken forest.
+pub fn World.start_over(edit self, seed: Size) {
+  (@annals, @date) = (Annals(seed), F64(first_year))
+  @read_afresh()
+}
+
+pub fn World.found(edit self, place: Vec2) {
+  @annals.act(:found(place), @past.year)
+  @read_afresh()
+}
+
+// A stream is cut a little at a time, so that it gets as far as it can before it's refused.
+pub fn World.paint(edit self, brush: Brush, from: Vec2, to: Vec2) {
+  steps = if brush == :stream {
+    ((to - from).length() / 3).ceil().to_int_clamped(1, 500)
+  } else {
+    1
+  }
+
+  for step in 0..steps {
+    was_in_past = @past.year < @country().year
+    (start, end) = (from.mix(to, F32(step) / F32(steps)), from.mix(to, F32(step + 1) / F32(steps)))
+    @annals.act(:paint(brush, start, end), @past.year)
+    @edition.ground += 1
+    if was_in_past { @read_afresh() }
+  }
+}
+
+// After history has been rewritten, nothing that was read from the old one still holds.
+fn World.read_afresh(edit self) {
+  @past = Past()
+  @past.go_to(@annals.country.land, @annals.country.year)
+  @edition = Edition { ground: @edition.ground + 1, fields: @edition.fields + 1 }
+}
+
 pub fn World.go_to(edit self, year: Int) {
-  if not @country.villages.is_empty() { @date = F64(year.clamp(first_year, last_year)) }
+  if not @country().villages.is_empty() { @date = F64(year.clamp(first_year, last_year)) }
 }
 
 pub fn World.step(edit self, seconds: F64, settings: Settings) {
   if settings.pace != :paused { @time += seconds }
   @lowered = ease(@lowered, settings.is_sun_low, seconds)
-  if not @country.villages.is_empty() {
+  @bared = ease(@bared, settings.shows_soil, seconds)
+
+  // The years wait for the first hamlet, and for someone who's painting.
+  if not @country().villages.is_empty() and not settings.shows_soil {
     @date = min(@date + seconds * settings.pace.years_a_second, F64(last_year))
   }
 
@@ -63,15 +107,22 @@ fn ease(amount: F32, is_on: Bool, seconds: F64) -> F32 {
 pub fn World.wanted_year(self) -> Int { @date.floor().to_int_clamped(first_year, last_year) }
 
 fn World.catch_up(edit self, years: Int) {
-  for _ in 0..min(years, @wanted_year() - @country.year) { @country.pass_year() }
-  year = min(@wanted_year(), @country.year)
+  for _ in 0..min(years, @wanted_year() - @country().year) { @annals.pass_year() }
+  year = min(@wanted_year(), @country().year)
   if year == @past.year { return }
-  @past.go_to(@country.land, year)
-  @edition += 1
+  @past.go_to(@annals.country.land, year)
+  @edition.fields += 1
 }
 
 // `pixel` is the width of one of the canvas's pixels, in rods.
 pub fn World.now(self, pixel: F32) -> Now {
   (time, year) = (F32(@time), F32(min(@date, F64(@past.year + 1))))
-  Now { sky: Sky(time, shading.smoothstep(0, 1, @lowered)), time, year, pixel, bared: 0, tinted: 0 }
+  Now {
+    sky: Sky(time, shading.smoothstep(0, 1, @lowered)),
+    time,
+    year,
+    pixel,
+    bared: shading.smoothstep(0, 1, @bared),
+    tinted: 0,
+  }
 }

@@ -10,6 +10,7 @@ import ./stage { Now, Stage, Surface }
 const loam = srgb(0x6b4a33)
 const clay = srgb(0xa5573a)
 const sand = srgb(0xd9c08a)
+const mapped_loam = srgb(0x505c28)
 const leaf_litter = srgb(0x2c3a1e)
 const dry_grass = srgb(0x88a04c)
 const lush_grass = srgb(0x5f9440)
@@ -73,11 +74,14 @@ pub fn color_at(pixel: Fragment, stage: Stage) -> Rgb {
   lit.mix(water_color(pixel, place, shore, stage), stage.now.coverage(shore))
 }
 
-// The bare soil with its contours, for someone who's painting it.
+// For someone who's painting: the soils with their contours, paler where the ground is higher.
 fn soil_map(ground: Ground, place: Vec2, stage: Stage) -> Rgb {
-  steepness = stage.maps.relief.sample(place / extent).rg().length()
-  to_contour = (fract(ground.height / 2 + 0.25) - 0.5).abs() * 2 / max(steepness, 0.004)
-  soil_color(ground) * (1 - stage.now.coverage(to_contour - stage.now.pixel * 0.4) * 0.35)
+  slope = stage.maps.relief.sample(place / extent).rg()
+  to_contour = (fract(ground.height + 0.25) - 0.5).abs() / max(slope.length(), 0.004)
+  contour =
+    stage.now.coverage(to_contour - stage.now.pixel * 0.5) * smoothstep(0.005, 0.02, slope.length())
+  color = soil_color(ground) + mapped_loam * (1 - ground.clay - ground.sand)
+  color * (0.75 + ground.height * 0.014 + slope.dot(vec2(1, 1))) * (1 - contour * 0.4)
 }
 
 // Water mirrors the sky, so it's bright even in shadow.

@@ -63,6 +63,10 @@ fn blank_map(pixels_per_cell: Int) -> Texture {
   )
 }
 
+pub fn Scene.show_ground(self, country: Country) {
+  ground.copy_terrain(country.terrain, @maps.soil)
+}
+
 pub fn Scene.show_year(edit self, country: Country, past: Past) { @works = Works(country, past) }
 
 pub fn Scene.draw(edit self, canvas: HTMLCanvasElement, camera: Camera2d, now: Now) {

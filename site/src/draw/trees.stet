@@ -32,8 +32,7 @@ pub fn wild_tree(number: Size, maps: Maps, now: Now) -> Crown {
   // Cattle keep down the young trees near the fields, and the stream banks are mown for hay.
   browsed = open.g * (0.12 + smoothstep(16, 10, ground.shore) * 0.82)
   standing = smoothstep(0.5, 0.25, open.r) * smoothstep(0.05, 0, browsed - random(seed + 2))
-    * smoothstep(0.6, 1.8, ground.shore)
-    * (1 - now.bared * (if random(seed + 3) < 0.12 { 0.5 } else { 1 }))
+    * smoothstep(0.6, 1.8, ground.shore) * smoothstep(0.4, 0, now.bared - random(seed + 3) * 0.6)
 
   stature = F32(number) / F32(count) * 0.7 + noise(place / 14) * 0.5
   size = (1.15 + stature * 0.85 - ground.sand * 0.25) * standing

@@ -123,7 +123,7 @@ pub fn Terrain.paint(edit self, brush: Brush, from: Vec2, to: Vec2) {
 
 fn Ground.paint(edit self, brush: Brush, distance: F32) {
   cover = smoothstep(radius(brush), radius(brush) * 0.4, distance) * 0.4
-  mound = smoothstep(radius(brush), 0, distance) * 0.3
+  mound = smoothstep(radius(brush), 0, distance) * 0.2
   match brush {
     :loam => (@clay, @sand) = (mix(@clay, 0, cover), mix(@sand, 0, cover))
     :clay => (@clay, @sand) = (mix(@clay, 1, cover), mix(@sand, 0, cover))

@@ -22,8 +22,14 @@ const settlers = 4
 // not for the broadest, nor for many on clay.
 const expedition = 250
 
-// Why a hamlet can't be founded at a place.
-pub type Objection = too_wet | too_near_fields | too_near_village | too_many | too_late
+// Why a hamlet can't be founded at a place, or a stream cut there.
+pub table Objection | reason: Str {
+  too_wet           | "That ground is too wet to build on."
+  too_near_fields   | "That's too close to land that's been marked out for fields."
+  too_near_village  | "That's too close to a village."
+  too_many          | "This country has all the villages that it can hold."
+  too_late          | "The record closed in 1800. Go back to an earlier year."
+}
 
 // `is_reviewed` is false if the ground has changed since the frontier last looked at it.
 pub type Country {
@@ -43,18 +49,16 @@ pub fn Country.new(seed: Size, take terrain: Terrain) -> Country {
   Country { seed, terrain, survey: Survey(seed), people: People(seed) }
 }
 
-// Returns false, and paints nothing, if a stream would run through fields or houses.
-pub fn Country.paint(edit self, brush: Brush, from: Vec2, to: Vec2) -> Bool {
-  margin = terrain.radius(:stream) + (to - from).length() / 2
-  middle = from.mix(to, 0.5)
-  if brush == :stream
-      and (@frontier.is_near_fields(middle, margin) or @is_near_village(middle, margin)) {
-    return false
+// A stream can't be cut through fields or houses.
+pub fn Country.paint(edit self, brush: Brush, from: Vec2, to: Vec2) {
+  if brush == :stream {
+    (middle, margin) = (from.mix(to, 0.5), terrain.radius(:stream) + (to - from).length() / 2)
+    if @is_near_village(middle, margin) { fail Objection.too_near_village }
+    if @frontier.is_near_fields(middle, margin) { fail Objection.too_near_fields }
   }
 
   @terrain.paint(brush, from, to)
   @is_reviewed = false
-  true
 }
 
 fn Country.is_near_village(self, place: Vec2, margin: F32) -> Bool {

@@ -93,7 +93,7 @@ test "soil that's painted after the founding turns the clearing away" {
   country.found(vec2(256, 160))
   for k in 0..80 {
     x = 265 + F32(k % 8) * 15
-    expect country.paint(:sand, vec2(x, 0), vec2(x, 320))
+    country.paint(:sand, vec2(x, 0), vec2(x, 320))
   }
 
   run(edit country, 60)
@@ -129,6 +129,10 @@ test "a hamlet can't be founded in water, on fields or on another hamlet" {
 
 test "a stream can't be cut through a field or a village" {
   var country = settled(1, 50)
-  at = each(cleared_places(country)[0], country.villages[1].green)
-  expect not country.paint(:stream, at, at) and country.terrain.at(at).shore > 0
+  field = cleared_places(country).first_where(at => not country.is_near_village(at, 9))
+    else panic("no field")
+  green = country.villages[1].green
+  expect country.paint(:stream, field, field) fails Objection.too_near_fields
+  expect country.paint(:stream, green, green) fails Objection.too_near_village
+  expect country.terrain.at(field).shore > 0 and country.terrain.at(green).shore > 0
 }

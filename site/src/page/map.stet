@@ -1,12 +1,45 @@
 // The picture, with the villages' names over it.
 import browser
-import shading { vec2 }
+import shading { Vec2, vec2 }
 import extra/gestures { Motion }
 import extra/zoomable/buttons { Buttons }
 import ../camera { closest }
 import ./session
 
 var pointers = gestures.Pointers()
+var is_panning = false
+
+// Where a mouse is over the map, for the ring that shows a tool's reach.
+var cursor: (F64, F64)? = none
+
+fn place_under(event: PointerEvent) -> Vec2 { session.camera.place_at(event.x, event.y) }
+
+// A brush paints with one finger or the main button. Anything else moves the map.
+fn press(event: PointerEvent) {
+  @pointers.press(event)
+  @is_panning = true
+  session.drop_brush()
+  if session.tool.brush is some(brush) and event.button == 0 and @pointers.count() == 1 {
+    @is_panning = false
+    session.put_brush_down(brush, place_under(event))
+  }
+}
+
+fn move(event: PointerEvent) {
+  @cursor = if event.touch { none } else { (event.x, event.y) }
+  session.move_brush(place_under(event))
+  if @pointers.move(event) is some(motion) and @is_panning { session.move_camera(motion) }
+}
+
+fn lift(event: PointerEvent) {
+  session.lift_brush()
+  if @pointers.lift(event) and event.button == 0 { session.tap(place_under(event)) }
+}
+
+fn cancel(event: PointerEvent) {
+  session.drop_brush()
+  @pointers.cancel(event)
+}
 
 fn zoom(scale: F64) {
   session.move_camera(Motion {
@@ -30,10 +63,12 @@ pub view MapView() {
       tabindex="0"
       on.mount={await session.play(element)}
       on.keydown={press_key(event)}
-      on.pointerdown={@pointers.press(event)}
-      on.pointermove={if @pointers.move(event) is some(motion) { session.move_camera(motion) }}
-      on.pointerup={@pointers.lift(event)}
-      on.pointercancel={@pointers.cancel(event)}
+      on.pointerdown={press(event)}
+      on.pointermove={move(event)}
+      on.pointerup={lift(event)}
+      on.pointercancel={cancel(event)}
+      on.pointerleave={@cursor = none}
+      on.contextmenu.prevent={}
       on.wheel.prevent={session.move_camera(gestures.wheel(event, always_zooms: true))}
     ></canvas>
     for signpost in session.report.signposts {
@@ -41,6 +76,10 @@ pub view MapView() {
       <span class="signpost" style.left="{x.round()}px" style.top="{y.round()}px">
         {signpost.name}
       </span>
+    }
+    if @cursor is some((x, y)) and session.tool.reach() is some(rods) {
+      width = 2.0 * F64(rods) * session.camera.scale()
+      <div class="reach" style.left="{x}px" style.top="{y}px" style.width="{width}px"></div>
     }
     <Buttons
       can_zoom_in={session.camera.zoom.scale < closest}

@@ -5,26 +5,36 @@
 import browser
 import gpu
 import graphics
+import shading { Vec2 }
 import extra/gestures { Motion }
+import extra/zoomable/zoom
+import widgets/toasts
 import ../camera { Camera }
 import ../draw/scene { Scene }
-import ../life/country { first_year }
+import ../land/terrain { Brush }
+import ../life/country { Objection, first_year }
 import ../report { Report }
-import ../world { Pace, Settings, World }
+import ../world { Edition, Pace, Settings, World }
+import ./tools { Tool }
 
 // `found` counts how many times a GPU has been found.
 type Gpu = sought | missing | ready(found: Int)
 
-type Order = go_to(year: Int)
+type Order = go_to(year: Int) | start_over(seed: Size) | found(Vec2) | paint(Brush, Vec2, Vec2)
+
+// A brush that's down. It has painted as far as `from`, and the pointer is at `to`.
+data Stroke { brush: Brush, from: Vec2, to: Vec2 }
 
 pub var camera = Camera {}
 pub var settings = Settings {}
+pub var tool = Tool.touch
 pub var report = Report {}
 pub var wanted_year = first_year
 pub live has_no_gpu = @device == :missing
 
 var device = Gpu.sought
 var orders = List<Order>()
+var stroke: Stroke? = none
 
 pub fn move_camera(motion: Motion) { @camera.follow(motion) }
 
@@ -35,6 +45,53 @@ pub fn toggle_low_sun() { @settings.is_sun_low = not @settings.is_sun_low }
 pub fn go_to(year: Int) {
   @wanted_year = year
   @orders.push(:go_to(year))
+}
+
+pub fn pick_up(tool: Tool) {
+  @tool = tool
+  @settings.shows_soil = tool.brush is not none
+}
+
+pub fn start_over() {
+  @orders.push(:start_over(Random.below(1_000_000)))
+  pick_up(:hamlet)
+  @settings.pace = :steady
+  @camera = Camera { ..@camera, zoom: zoom.Zoom() }
+}
+
+pub fn tap(place: Vec2) {
+  if @tool == :hamlet { @orders.push(:found(place)) }
+}
+
+pub fn put_brush_down(brush: Brush, place: Vec2) {
+  @stroke = Stroke { brush, from: place, to: place }
+}
+
+pub fn move_brush(place: Vec2) {
+  if edit @stroke is some(held) { held.to = place }
+}
+
+pub fn lift_brush() {
+  dab()
+  drop_brush()
+}
+
+pub fn drop_brush() { @stroke = none }
+
+fn dab() {
+  held = @stroke else return
+  @orders.push(:paint(held.brush, held.from, held.to))
+  @stroke = Stroke { ..held, from: held.to }
+}
+
+// A brush goes on working while it's held still, and at the same rate on any screen.
+task keep_painting {
+  run while @stroke is not none
+
+  loop {
+    await sleep(50ms)
+    dab()
+  }
 }
 
 // A browser may take its GPU away, as after a long sleep, and then have none for a while.
@@ -55,14 +112,16 @@ task find_gpu {
 }
 
 // A scene is only good for the GPU that it was made on.
-data Picture { scene: Scene, device: Gpu, edition: Int }
+data Picture { scene: Scene, device: Gpu, edition: Edition }
 
 pub fn play(canvas: HTMLCanvasElement) {
-  var world = World.sample(), picture: Picture? = none, reported = -1
+  var world = World.sample(), picture: Picture? = none, reported = Edition {}
   var last_frame = await Window.next_frame()
   loop {
     now = await Window.next_frame()
-    for order in replace(edit @orders, []) { obey(edit world, order) }
+    for order in replace(edit @orders, []) {
+      obey(edit world, order) catch objection { refuse(objection) }
+    }
 
     // A hidden tab gets no frames, so the gap is limited.
     world.step(min(now - last_frame, 250.0) / 1000.0, @settings)
@@ -78,23 +137,30 @@ pub fn play(canvas: HTMLCanvasElement) {
 fn obey(edit world: World, order: Order) {
   match order {
     :go_to(year) => world.go_to(year)
+    :start_over(seed) => world.start_over(seed)
+    :found(place) => world.found(place)
+    :paint(brush, from, to) => world.paint(brush, from, to)
   }
+}
+
+fn refuse(objection: Objection) {
+  drop_brush()
+  toasts.show(objection.reason, kind: :warning)
 }
 
 fn draw(edit picture: Picture?, world: World, canvas: HTMLCanvasElement) {
   if picture?.device != @device {
     picture = Picture {
-      scene: Scene(world.country, world.past),
+      scene: Scene(world.country(), world.past),
       device: @device,
       edition: world.edition,
     }
   }
 
   if edit picture is some(shown) {
-    if replace(edit shown.edition, world.edition) != world.edition {
-      shown.scene.show_year(world.country, world.past)
-    }
-
+    before = replace(edit shown.edition, world.edition)
+    if before.ground != world.edition.ground { shown.scene.show_ground(world.country()) }
+    if before.fields != world.edition.fields { shown.scene.show_year(world.country(), world.past) }
     graphics.resize_to_display(canvas)
     frame = @camera.frame()
     shown.scene.draw(canvas, frame, world.now(frame.size.x / F32(max(canvas.width, 1))))

@@ -1,0 +1,52 @@
+// The tools, and a line about the one that's in hand.
+import icons { Icon }
+import widgets/dialog
+import ./session
+import ./tools { Tool }
+
+table icon_of(tool: Tool) -> icons.Drawing {
+  :touch                  => icons.pointer
+  :hamlet                 => icons.house
+  :loam or :clay or :sand => icons.circle
+  :hill                   => icons.mountain
+  :hollow                 => icons.arrow_down_to_line
+  :stream                 => icons.waves
+}
+
+fn hint() -> Text {
+  if session.report.signposts.is_empty() and session.tool is :touch | :hamlet {
+    return "Paint the land as you like, and then found a hamlet. The years begin with the first."
+  }
+
+  if session.tool.brush is none {
+    session.tool.hint
+  } else {
+    "{session.tool.hint} The years wait while you paint."
+  }
+}
+
+fn start_over() {
+  detail = "This country and its history will be forgotten."
+  if await dialog.confirm("Begin in a new forest?", detail: detail, accept: "Begin") {
+    session.start_over()
+  }
+}
+
+pub view Toolbox() {
+  <div class="toolbox sheet" role="group" aria-label="Tools">
+    for tool in Tool.all {
+      <button
+        class="ghost tool-{tool.name}"
+        aria-pressed={session.tool == tool}
+        on.click={session.pick_up(tool)}
+      >
+        <Icon name={icon_of(tool)}/>
+        {tool.label}
+      </button>
+    }
+    <button class="ghost start-over" on.click={await start_over()}>
+      <Icon name={icons.trees}/>"New forest"
+    </button>
+  </div>
+  <p class="hint">{hint()}</p>
+}
