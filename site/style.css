@@ -102,3 +102,42 @@ canvas { touch-action: none; outline-offset: -3px; }
 }
 
 .toasts { --toasts-inset: var(--edge) var(--edge) auto auto; }
+
+/* A field's descent */
+.descent {
+  top: var(--edge);
+  right: var(--edge);
+  display: flex;
+  flex-direction: column;
+  width: 22.5rem;
+  max-height: calc(100% - 7.5rem);
+  padding-top: 0.6rem;
+  overflow: hidden;
+  font-variant-numeric: lining-nums;
+}
+
+.descent header { display: flex; justify-content: space-between; padding: 0 0.4rem 0.1rem 0.9rem; }
+.descent h2 { font-size: 1.25rem; }
+.descent p { margin: 0 0.9rem; font-size: 0.9rem; color: var(--faded-ink); }
+.descent ol { margin: 0.6rem 0 0; padding: 0; overflow-y: auto; list-style: none; border-top: 1px solid var(--rule); }
+.descent li { margin: 0; }
+.descent .later { opacity: 0.5; }
+.descent small { display: block; font-style: italic; color: var(--faded-ink); }
+
+.descent li button {
+  display: grid;
+  grid-template-columns: 3.5rem 2.2rem 1fr;
+  align-items: baseline;
+  gap: 0.5rem;
+  width: 100%;
+  padding: 0 0.9rem;
+  border-radius: 0;
+  font-size: 0.9rem;
+  text-align: start;
+}
+
+.descent li button:is(:hover, [aria-current="true"]) { background: #ecdfbf; }
+.when { padding-block: 0.12rem; font-weight: 600; text-align: end; }
+.ribbon { position: relative; align-self: stretch; }
+.bar { position: absolute; inset-block: 0; border-inline: 1px solid #6b5a42; background: #d9a93e; }
+.bar.parted { top: 35%; border-radius: 0.4rem 0.4rem 0 0; border-top: 1px solid #6b5a42; background: #a9b970; }

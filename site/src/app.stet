@@ -2,13 +2,14 @@
 import widgets/dialog { ConfirmDialog }
 import widgets/toasts { ToastList }
 import widgets/tooltips { Tooltips }
+import ./page/descent_sheet { DescentSheet }
 import ./page/map { MapView }
 import ./page/session
 import ./page/timeline { Timeline }
 import ./page/toolbox { Toolbox }
 
 view Page() {
-  <main class="light">
+  <main class="light" on.keydown.escape={session.let_go()}>
     <MapView/>
     <header class="cartouche sheet">
       <h1>"Fields From the Forest"</h1>
@@ -17,6 +18,7 @@ view Page() {
     </header>
     <Toolbox/>
     <Timeline/>
+    if session.report.descent is some(descent) { <DescentSheet descent={descent}/> }
     if session.has_no_gpu {
       <p class="no-gpu sheet" role="alert">"This page needs WebGPU."</p>
     }

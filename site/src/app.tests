@@ -2,7 +2,9 @@ import shading { Vec2, vec2 }
 import test_tabs { css, open_tab, wait }
 import ./draw/crops { Sowing }
 import ./draw/hedges
+import ./draw/highlights
 import ./draw/lanes
+import ./life/descent { Descent }
 import ./viewer {
   Viewer, brightness, is_dusty, is_golden, is_green, is_water, middle_of, pause_in, sample_in,
 }
@@ -88,7 +90,8 @@ fn bank_across_sun(world: World) -> Size {
 
   bank = banks.min_by(at => {
     (near, far) = (world.country().point_on(at, 0, 0), world.country().point_on(at, 0, 1))
-    (far - near).normalize_or_zero().dot(world.now(1).sky.sunward).abs() + 8 / (far - near).length()
+    (far - near).normalize_or_zero().dot(world.now(1, 1).sky.sunward).abs()
+      + 8 / (far - near).length()
   })
 
   bank else panic("some boundary should have been plowed over")
@@ -216,6 +219,73 @@ test "a new forest is unbroken, and its years begin with its first hamlet" {
   tab.pointer_up()
   wait(3500ms)
   expect tab.texts(css(".year")) == ["AD 803"] and tab.has_text(css(".summary"), "4 households")
+}
+
+// A broad field well inside the window, far from its village, that has been part of a division.
+fn divided_field(world: World) -> Descent {
+  country = world.country()
+  descents = world.past.fields()
+    .filter_map(id => Descent.of(country, world.past, country.land.deeds[id].strip.from + 1))
+  found = descents.first_where(descent => {
+    middle = middle_of(country, descent.deed)
+    is_in_view = 130 < middle.x < 330 and 60 < middle.y < 260
+    is_in_view
+      and descent.walk > 60
+      and country.land.deeds[descent.deed].strip.width() == 3
+      and descent.steps.any(step => step.other is not none)
+  })
+
+  found else panic("there should be such a field")
+}
+
+test "touching a field gives its descent, and each step leads to its year" {
+  set_time_limit(3m)
+  (viewer, world) = (Viewer(), sample_in(1200))
+  (tab, descent) = (viewer.tab, divided_field(world))
+  pause_in(tab, 1200)
+  viewer.touch(middle_of(world.country(), descent.deed))
+  expect tab.texts(css(".descent h2")) == ["{descent.owner}’s field"]
+
+  land = world.country().land
+  holding =
+    land.fields_of(land.deeds[descent.deed].owner).map(id => land.area_of(land.deeds[id].strip))
+  (acres, all_acres) =
+    ((F64(descent.area) / 160.0).to_fixed(1), (F64(holding.sum()) / 160.0).to_fixed(1))
+  expect tab.texts(css(".descent p")) == [
+    "{descent.area} perches, or {acres} acres, and a walk of {descent.walk} rods from {descent.village}.",
+    "The household has {all_acres} acres in {holding.size} fields.",
+  ]
+  expect tab.texts(css(".descent li"))
+    == descent.steps.map(step => Text("{step.year} {step.event} {step.note}".trim()))
+
+  clearing = descent.steps[descent.steps.size - 1]
+  tab.click(css(".descent li:last-child button"))
+  wait(500ms)
+  expect tab.texts(css(".year")) == ["AD {clearing.year}"]
+  expect tab.texts(css(".descent [aria-current=true] .when")) == ["{clearing.year}"]
+
+  viewer.touch(vec2(70, 250))
+  expect tab.count(css(".descent")) == 0
+}
+
+test "a touched field is outlined, and its way home is marked until it's let go" {
+  set_time_limit(3m)
+  (viewer, world) = (Viewer(), sample_in(1200))
+  (country, deed) = (world.country(), divided_field(world).deed)
+  strip = country.land.deeds[deed].strip
+  edge = List.filled_by(8, k => country.point_on(strip.from, 0, 0.15 + F32(k) * 0.1))
+  way = highlights.way_home(country, strip)
+  along_way = List.filled_by(way.size - 1, k => way[k].mix(way[k + 1], 0.5))
+
+  pause_in(viewer.tab, 1200)
+  viewer.touch(middle_of(country, deed))
+  viewer.look()
+  expect viewer.percent(edge, color => brightness(color) > 240) == 100
+  expect viewer.percent(along_way, color => color.r > 230) >= 90
+
+  viewer.tab.click("Close")
+  viewer.look()
+  expect viewer.percent(edge + along_way, color => color.r > 230) == 0
 }
 
 test "a browser with no GPU is told so" {

@@ -1,9 +1,12 @@
 // What the page says about the year that's shown.
 import shading { Vec2 }
 import ./life/country { first_year }
+import ./life/descent { Descent }
 import ./world { World }
 
 const perches_per_acre = 160
+
+pub fn acres(perches: Int) -> Text { (F64(perches) / perches_per_acre).to_fixed(1) }
 
 pub data Signpost { key name: Text, at: Vec2 }
 
@@ -13,6 +16,7 @@ pub data Report {
   fields: Int = 0,
   acres: Int = 0,
   signposts: List<Signpost> = [],
+  descent: Descent? = none,
 }
 
 pub fn Report.of(world: World) -> Report {
@@ -24,6 +28,11 @@ pub fn Report.of(world: World) -> Report {
     fields: fields.size,
     acres: fields.sum(id => country.land.area_of(country.land.deeds[id].strip)) / perches_per_acre,
     signposts: villages.map(village => Signpost { name: village.name, at: village.green }),
+    descent: if world.touched is some(ridge) {
+      Descent.of(country, world.past, ridge)
+    } else {
+      none
+    },
   }
 }
 

@@ -22,11 +22,13 @@ pub data Settings { pace: Pace = :steady, is_sun_low: Bool = false, shows_soil: 
 pub data Edition { ground: Int = 0, fields: Int = 0 }
 
 // `date` is the year that's wanted, with a fraction. `past` has the fields of that year, or of the
-// latest one until the country has caught up. `time` is the seconds for which the sun has moved.
+// latest one until the country has caught up. `touched` is a ridge, and `time` is the seconds for
+// which the sun has moved.
 pub type World {
   annals: Annals,
   pub readonly past: Past = Past(),
   pub readonly edition: Edition = Edition {},
+  pub readonly touched: Size? = none,
   date: F64 = F64(first_year),
   time: F64 = 0.0,
   lowered: F32 = 0,
@@ -77,9 +79,19 @@ pub fn World.paint(edit self, brush: Brush, from: Vec2, to: Vec2) {
 
 // After history has been rewritten, nothing that was read from the old one still holds.
 fn World.read_afresh(edit self) {
-  @past = Past()
+  (@past, @touched) = (Past(), none)
   @past.go_to(@annals.country.land, @annals.country.year)
   @edition = Edition { ground: @edition.ground + 1, fields: @edition.fields + 1 }
+}
+
+// Picks out the field at a place, or nothing if there's none there.
+pub fn World.touch(edit self, place: Vec2?) {
+  @touched = none
+  if place is some(at) and @country().frontier.ridge_at(@country().land, at) is some(ridge) {
+    if @past.ridges[ridge].deed is not none { @touched = ridge }
+  }
+
+  @edition.fields += 1
 }
 
 pub fn World.go_to(edit self, year: Int) {
@@ -114,14 +126,15 @@ fn World.catch_up(edit self, years: Int) {
   @edition.fields += 1
 }
 
-// `pixel` is the width of one of the canvas's pixels, in rods.
-pub fn World.now(self, pixel: F32) -> Now {
+// stage.Now says what `pixel` and `point` are.
+pub fn World.now(self, pixel: F32, point: F32) -> Now {
   (time, year) = (F32(@time), F32(min(@date, F64(@past.year + 1))))
   Now {
     sky: Sky(time, shading.smoothstep(0, 1, @lowered)),
     time,
     year,
     pixel,
+    point,
     bared: shading.smoothstep(0, 1, @bared),
     tinted: 0,
   }

@@ -11,6 +11,7 @@ import ./crowns { Crown }
 import ./fields { FurlongLook, RidgeLook }
 import ./ground
 import ./hedges { Hedge, bushes_per_piece }
+import ./highlights { Highlight }
 import ./houses { House }
 import ./lanes { Lane }
 import ./stage { Maps, Now, Stage }
@@ -30,9 +31,10 @@ data Works {
   hedges: gpu.Buffer<Hedge>,
   houses: gpu.Buffer<House>,
   orchards: gpu.Buffer<Crown>,
+  highlights: gpu.Buffer<Highlight>,
 }
 
-fn Works.new(country: Country, past: Past) -> Works {
+fn Works.new(country: Country, past: Past, touched: Size?) -> Works {
   Works {
     clearings: gpu.Buffer.of(clearings.clearings(country, past)),
     furlongs: gpu.Buffer.of(fields.furlong_looks(country)),
@@ -41,6 +43,7 @@ fn Works.new(country: Country, past: Past) -> Works {
     hedges: gpu.Buffer.of(hedges.hedges(country, past).flat_map(hedge => hedge.pieces())),
     houses: gpu.Buffer.of(houses.houses(country, past.year)),
     orchards: gpu.Buffer.of(houses.orchards(country, past.year)),
+    highlights: gpu.Buffer.of(highlights.highlights(country, past, touched)),
   }
 }
 
@@ -50,10 +53,10 @@ fn Works.bushes(self, now: Now) -> gpu.Buffer<Crown> {
   })
 }
 
-pub fn Scene.new(country: Country, past: Past) -> Scene {
+pub fn Scene.new(country: Country, past: Past, touched: Size?) -> Scene {
   maps = Maps { soil: blank_map(1), relief: blank_map(1), open: blank_map(2) }
   ground.copy_terrain(country.terrain, maps.soil)
-  Scene { maps, wildwood: trees.wildwood(), works: Works(country, past) }
+  Scene { maps, wildwood: trees.wildwood(), works: Works(country, past, touched) }
 }
 
 fn blank_map(pixels_per_cell: Int) -> Texture {
@@ -67,7 +70,9 @@ pub fn Scene.show_ground(self, country: Country) {
   ground.copy_terrain(country.terrain, @maps.soil)
 }
 
-pub fn Scene.show_year(edit self, country: Country, past: Past) { @works = Works(country, past) }
+pub fn Scene.show_year(edit self, country: Country, past: Past, touched: Size?) {
+  @works = Works(country, past, touched)
+}
 
 pub fn Scene.draw(edit self, canvas: HTMLCanvasElement, camera: Camera2d, now: Now) {
   @redraw_maps(now)
@@ -144,5 +149,11 @@ fn Scene.draw_country(self, edit pass: RenderPass, bushes: gpu.Buffer<Crown>, st
     :alpha,
     it => it.quad(stage.now),
     (pixel, it) => it.color_at(pixel, stage),
+  )
+  pass.draw_quads(
+    @works.highlights,
+    :alpha,
+    it => it.quad(stage.now),
+    (pixel, it) => it.color_at(pixel, stage.now),
   )
 }

@@ -4,10 +4,10 @@ import shading { Rgb, Vec2, smoothstep }
 import ../land/terrain { Ground }
 import ./sky { Sky }
 
-// `time` is in seconds, and `year` has a fraction. `pixel` is a pixel's width in rods. `bared` goes
-// from 0 to 1 as the woods draw back to show the soil, and `tinted` as fields take their owners'
-// colors.
-pub data Now { sky: Sky, time: F32, year: F32, pixel: F32, bared: F32, tinted: F32 }
+// `time` is in seconds, and `year` has a fraction. `pixel` is the width in rods of one of the
+// canvas's pixels, and `point` of a CSS pixel. `bared` goes from 0 to 1 as the woods draw back to
+// show the soil, and `tinted` as the fields take their owners' colors.
+pub data Now { sky: Sky, time: F32, year: F32, pixel: F32, point: F32, bared: F32, tinted: F32 }
 
 // These textures cover the map. `soil` has the fields of a Ground, `relief` has the slope and the
 // sunlight, and `open` has where the trees have been felled and where they're grazed.

@@ -63,11 +63,6 @@ pub fn Layout.point(self, line: Size, share: F32) -> Vec2 {
     + @along * mix(@lines[line].near, @lines[line].far, share)
 }
 
-// The ridge at a place, if that's inside the furlong.
-pub fn Layout.ridge_at(self, place: Vec2) -> Size? {
-  if @outline.distance_to(place) > 0 { none } else { @ridge_nearest(place) }
-}
-
 pub fn Layout.ridge_nearest(self, place: Vec2) -> Size {
   ((place - @origin).dot(@along.perpendicular()) / @pitch).to_int_clamped(0, @ridge_count() - 1)
 }

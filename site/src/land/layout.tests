@@ -34,5 +34,5 @@ test "the ridges fill the outline, whichever way they run" {
 
 test "a place is on the ridge that its distance across the furlong gives" {
   layout = Layout.running(oblong, vec2(1, 0))
-  expect layout.ridge_at(vec2(120, 107.5)) == 7 and layout.ridge_at(vec2(141, 107.5)) is none
+  expect layout.ridge_nearest(vec2(120, 107.5)) == 7 and layout.ridge_nearest(vec2(120, 131)) == 29
 }

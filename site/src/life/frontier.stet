@@ -1,10 +1,10 @@
 // Where the fields meet the forest: what's left to clear, and what it would take.
 import shading { Vec2 }
-import ../land/plot { Gate, Lot, Plot }
+import ../land/plot { Gate, Lot, Plot, verge }
 import ../land/survey { Survey }
 import ../land/terrain { Terrain }
 import ../rules/choice { Offer }
-import ../rules/register { Register, Strip }
+import ../rules/register { Furlong, Register, Strip }
 import ./reach { Paths, Reach }
 
 // A plot that has become a furlong. Its ridges are fixed from then on.
@@ -35,16 +35,28 @@ pub fn Frontier.is_near_fields(self, place: Vec2, margin: F32) -> Bool {
   @assarts.any(assart => assart.plot.layout.outline.distance_to(place) < margin)
 }
 
+// The ridge at a place, or beside it, in any furlong that's been marked out.
+pub fn Frontier.ridge_at(self, land: Register, place: Vec2) -> Size? {
+  furlong = try @assarts.find_where(assart => assart.plot.layout.outline.distance_to(place) < verge)
+  land.furlongs[furlong].first_ridge + @assarts[furlong].plot.layout.ridge_nearest(place)
+}
+
+// How far it is to a ridge from its village: by the lanes, to the gate, and along the headland.
+pub fn Frontier.walk_to(self, land: Register, furlong: Size, ridge: Size) -> Size {
+  Furlong { gate, way, .. } = land.furlongs[furlong]
+  land.ways.points[way].walk + @assarts[furlong].gate.walk + (ridge - gate).abs()
+}
+
 // Every lot that this village could clear next: those beside its fields, and those at the gates of
 // the blocks that nobody has entered.
 pub fn Frontier.offers(self, land: Register, village: Size) -> List<Offer> {
   var offers = List<Offer>()
   for furlong, assart in @assarts {
     if assart.village != village { continue }
-    to_gate = land.ways.points[land.furlongs[furlong].way].walk + assart.gate.walk
     for number, lot in assart.plot.lots {
-      if not land.can_clear(strip_of(land, furlong, lot)) { continue }
-      walk = to_gate + ((lot.from + lot.to) / 2 - assart.gate.ridge).abs()
+      strip = strip_of(land, furlong, lot)
+      if not land.can_clear(strip) { continue }
+      walk = @walk_to(land, furlong, (strip.from + strip.to) / 2)
       offers.push(Offer {
         plot: assart.block,
         lot: number,

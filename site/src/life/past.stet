@@ -60,3 +60,7 @@ pub fn Past.fields(self) -> List<Size> {
 
   fields
 }
+
+pub fn Past.fields_of(self, land: Register, owner: Size) -> List<Size> {
+  @fields().filter(id => land.deeds[id].owner == owner)
+}

@@ -20,7 +20,12 @@ import ./tools { Tool }
 // `found` counts how many times a GPU has been found.
 type Gpu = sought | missing | ready(found: Int)
 
-type Order = go_to(year: Int) | start_over(seed: Size) | found(Vec2) | paint(Brush, Vec2, Vec2)
+type Order =
+  | go_to(year: Int)
+  | start_over(seed: Size)
+  | touch(Vec2?)
+  | found(Vec2)
+  | paint(Brush, Vec2, Vec2)
 
 // A brush that's down. It has painted as far as `from`, and the pointer is at `to`.
 data Stroke { brush: Brush, from: Vec2, to: Vec2 }
@@ -47,6 +52,11 @@ pub fn go_to(year: Int) {
   @orders.push(:go_to(year))
 }
 
+pub fn pause_in(year: Int) {
+  set_pace(:paused)
+  go_to(year)
+}
+
 pub fn pick_up(tool: Tool) {
   @tool = tool
   @settings.shows_soil = tool.brush is not none
@@ -60,8 +70,11 @@ pub fn start_over() {
 }
 
 pub fn tap(place: Vec2) {
+  if @tool == :touch { @orders.push(:touch(place)) }
   if @tool == :hamlet { @orders.push(:found(place)) }
 }
+
+pub fn let_go() { @orders.push(:touch(none)) }
 
 pub fn put_brush_down(brush: Brush, place: Vec2) {
   @stroke = Stroke { brush, from: place, to: place }
@@ -138,6 +151,7 @@ fn obey(edit world: World, order: Order) {
   match order {
     :go_to(year) => world.go_to(year)
     :start_over(seed) => world.start_over(seed)
+    :touch(place) => world.touch(place)
     :found(place) => world.found(place)
     :paint(brush, from, to) => world.paint(brush, from, to)
   }
@@ -151,7 +165,7 @@ fn refuse(objection: Objection) {
 fn draw(edit picture: Picture?, world: World, canvas: HTMLCanvasElement) {
   if picture?.device != @device {
     picture = Picture {
-      scene: Scene(world.country(), world.past),
+      scene: Scene(world.country(), world.past, world.touched),
       device: @device,
       edition: world.edition,
     }
@@ -160,9 +174,13 @@ fn draw(edit picture: Picture?, world: World, canvas: HTMLCanvasElement) {
   if edit picture is some(shown) {
     before = replace(edit shown.edition, world.edition)
     if before.ground != world.edition.ground { shown.scene.show_ground(world.country()) }
-    if before.fields != world.edition.fields { shown.scene.show_year(world.country(), world.past) }
+    if before.fields != world.edition.fields {
+      shown.scene.show_year(world.country(), world.past, world.touched)
+    }
+
     graphics.resize_to_display(canvas)
     frame = @camera.frame()
-    shown.scene.draw(canvas, frame, world.now(frame.size.x / F32(max(canvas.width, 1))))
+    (pixel, point) = (frame.size.x / F32(max(canvas.width, 1)), F32(1.0 / @camera.scale()))
+    shown.scene.draw(canvas, frame, world.now(pixel, point))
   }
 }

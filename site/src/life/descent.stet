@@ -1,0 +1,104 @@
+// The story of one spot of plowland: each field that it has been part of, back to the forest.
+import ../rules/register { Deed, Register, Strip }
+import ./country { Country }
+import ./past { Past }
+
+// One deed. `other` is the part that went to another heir.
+pub data Step {
+  key deed: Size,
+  year: Int,
+  event: Text,
+  note: Text = "",
+  strip: Strip,
+  other: Strip? = none,
+}
+
+// `deed` is the field's in the year that's shown, and the other facts are of that year too. `steps`
+// go back from the latest deed that there is. `walk` is in rods.
+pub data Descent {
+  deed: Size,
+  owner: Text,
+  village: Text,
+  area: Int,
+  walk: Int,
+  holding: List<Int>,
+  steps: List<Step>,
+}
+
+// It's none if the ridge was still woodland.
+pub fn Descent.of(country: Country, past: Past, ridge: Size) -> Descent? {
+  (land, id) = (country.land, try past.ridges[ridge].deed)
+  (deed, furlong) = (land.deeds[id], land.ridges[ridge].furlong)
+  owner = country.people.households[deed.owner]
+  Descent {
+    deed: id,
+    owner: owner.name(),
+    village: country.villages[owner.village].name,
+    area: land.area_of(deed.strip),
+    walk: country.frontier.walk_to(land, furlong, (deed.strip.from + deed.strip.to) / 2),
+    holding: past.fields_of(land, deed.owner).map(field => land.area_of(land.deeds[field].strip)),
+    steps: ancestry(land, ridge).map(ancestor => step_for(country, ancestor)),
+  }
+}
+
+// The deeds that have covered a ridge, from the latest back.
+fn ancestry(land: Register, ridge: Size) -> List<Size> {
+  var deeds = List<Size>(), next = land.ridges[ridge].deed
+  while next is some(id) {
+    deeds.push(id)
+    next = match land.deeds[id].cause {
+      :cleared => none
+      :inherited(parent) | :divided(parent) | :married(parent) => parent
+      :joined(left, right) => if land.deeds[left].strip.covers(ridge) { left } else { right }
+    }
+  }
+
+  deeds
+}
+
+fn step_for(country: Country, id: Size) -> Step {
+  (land, deed) = (country.land, country.land.deeds[id])
+  (owner, area) = (owner_of(country, deed), land.area_of(deed.strip))
+  step = Step { deed: id, year: deed.year, event: "", strip: deed.strip }
+  match deed.cause {
+    :cleared => Step {
+      ..step,
+      event: "Cleared by {owner}",
+      note: "{area} perches won from the forest",
+    }
+    :inherited(_) => Step { ..step, event: "Left to {owner}" }
+    :married(parent) => Step {
+      ..step,
+      event: "By marriage to {owner}",
+      note: "Brought by {owner_of(country, land.deeds[parent])}",
+    }
+    :divided(parent) => {
+      // The two parts of a field are recorded one after the other.
+      whole = land.deeds[parent].strip
+      rest = land.deeds[if deed.strip.from == whole.from { id + 1 } else { id - 1 }]
+      sibling = country.people.households[rest.owner].given_name
+      note = "{area} of {land.area_of(whole)} perches, and {land.area_of(rest.strip)} to {sibling}"
+      Step { ..step, event: "Divided, to {owner}", note, other: rest.strip }
+    }
+    :joined(left, right) => {
+      (a, b) = (land.area_of(land.deeds[left].strip), land.area_of(land.deeds[right].strip))
+      Step { ..step, event: "Joined by {owner}", note: "{a} and {b} perches plowed as one" }
+    }
+  }
+}
+
+fn owner_of(country: Country, deed: Deed) -> Text { country.people.households[deed.owner].name() }
+
+// The ridges that any of the steps has touched.
+pub fn Descent.span(self) -> Strip {
+  var span = @steps[0].strip
+  for step in @steps {
+    other = step.other else step.strip
+    span = Strip {
+      from: min(span.from, min(step.strip.from, other.from)),
+      to: max(span.to, max(step.strip.to, other.to)),
+    }
+  }
+
+  span
+}

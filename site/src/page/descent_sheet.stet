@@ -1,0 +1,58 @@
+// The descent of the field that's been touched.
+import icons { Icon }
+import ../life/descent { Descent, Step }
+import ../report { acres }
+import ../rules/register { Strip }
+import ./session
+
+pub view DescentSheet(descent: Descent) {
+  <aside class="descent sheet" aria-label="Descent">
+    <header>
+      <h2>"{descent.owner}’s field"</h2>
+      <button class="ghost icon small" aria-label="Close" on.click={session.let_go()}>
+        <Icon name={icons.x}/>
+      </button>
+    </header>
+    <p>
+      "{descent.area} perches, or {acres(descent.area)} acres, and a walk of {descent.walk} rods from {descent.village}."
+    </p>
+    <p>
+      "The household has {acres(descent.holding.sum())} acres in {descent.holding.size.with_noun("field", "fields")}."
+    </p>
+    <ol>
+      span = descent.span()
+      for step in descent.steps {
+        <li class.later={step.deed > descent.deed}>
+          <StepButton step={step} span={span} is_shown={step.deed == descent.deed}/>
+        </li>
+      }
+    </ol>
+  </aside>
+}
+
+// The bars of all the steps stack up into a ribbon, which narrows and widens as the field did.
+view StepButton(step: Step, span: Strip, is_shown: Bool) {
+  <button class="plain" aria-current={is_shown} on.click={session.pause_in(step.year)}>
+    <span class="ribbon">
+      <Bar strip={step.strip} span={span}/>
+      if step.other is some(other) { <Bar strip={other} span={span} is_parted/> }
+    </span>
+    <span class="when">{step.year}</span>
+    " "
+    <span>
+      {step.event}
+      if not step.note.is_empty() { " " <small>{step.note}</small> }
+    </span>
+  </button>
+}
+
+view Bar(strip: Strip, span: Strip, is_parted: Bool = false) {
+  ridge = 100.0 / F64(span.width())
+
+  <span
+    class="bar"
+    class.parted={is_parted}
+    style.left="{F64(strip.from - span.from) * ridge}%"
+    style.width="{F64(strip.width()) * ridge}%"
+  ></span>
+}
