@@ -6,7 +6,8 @@ import ./draw/highlights
 import ./draw/lanes
 import ./life/descent { Descent }
 import ./viewer {
-  Viewer, brightness, is_dusty, is_golden, is_green, is_water, middle_of, pause_in, sample_in,
+  Viewer, brightness, is_dusty, is_foliage, is_golden, is_green, is_water, middle_of, pause_in,
+  sample_in,
 }
 import ./world { Settings, World }
 
@@ -50,23 +51,28 @@ test "the page opens on a river, woods, and fields that are green or ripe" {
 
 test "lanes are pale, old hedges are dark, and there's a roof for each household" {
   set_time_limit(3m)
-  (viewer, world) = (Viewer(), sample_in(1200))
+  var viewer = Viewer()
+  world = sample_in(1200)
+  village = world.country().villages[2]
   pause_in(viewer.tab, 1200)
+  viewer.zoom_to(village.green)
   viewer.look()
 
-  busy = lanes.lanes(world.country(), world.past.year).filter(lane => lane.traffic > 8)
-  expect viewer.percent(busy.map(lane => lane.from.mix(lane.to, 0.5)), is_dusty) >= 60
+  busy = lanes.lanes(world.country(), 1200).filter(lane => lane.traffic > 4)
+  expect viewer.percent(busy.map(lane => lane.from.mix(lane.to, 0.5)), is_dusty) >= 70
 
-  grown = hedges.hedges(world.country(), world.past)
-    .filter(hedge => hedge.rooted < F32(world.past.year - 40))
+  grown = hedges.hedges(world.country(), world.past).filter(hedge => hedge.rooted < 1160)
   middles = grown.map(hedge => hedge.from.mix(hedge.to, 0.5))
-  expect viewer.percent(middles, color => is_green(color) and brightness(color) < 85) >= 70
+  expect viewer.percent(middles, is_foliage) >= 85
+  expect viewer.percent(world.past.fields().map(id => middle_of(world.country(), id)), is_foliage)
+    <= 30
 
-  for village in world.country().villages {
-    (tofts, households) = (village.tofts.map(toft => toft.at), village.houses_in(world.past.year))
-    expect viewer.percent(tofts[1..households + 1], color => not is_green(color)) >= 80
-    expect viewer.percent(tofts[households + 2..], is_green) >= 80
-  }
+  (tofts, households) = (village.tofts.map(toft => toft.at), village.houses_in(1200))
+  expect viewer.percent(tofts[1..households + 1], color => not is_green(color)) == 100
+  expect viewer.percent(tofts[households + 1..], is_green) == 100
+
+  church = viewer.color_of(tofts[0] + vec2(1, 0))
+  expect (church.r - church.b).abs() < 35 and church.b > 80
 }
 
 // How much brighter the brighter side of a line is, in percent, averaged along it.
@@ -275,7 +281,8 @@ test "a touched field is outlined, and its way home is marked until it's let go"
   strip = country.land.deeds[deed].strip
   edge = List.filled_by(8, k => country.point_on(strip.from, 0, 0.15 + F32(k) * 0.1))
   way = highlights.way_home(country, strip)
-  along_way = List.filled_by(way.size - 1, k => way[k].mix(way[k + 1], 0.5))
+  along_way =
+    List.filled_by(3 * (way.size - 1), k => way[k / 3].mix(way[k / 3 + 1], F32(k % 3) / 3))
 
   pause_in(viewer.tab, 1200)
   viewer.touch(middle_of(country, deed))

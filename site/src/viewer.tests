@@ -82,18 +82,25 @@ pub fn Viewer.color_of(self, place: Vec2) -> TestColor {
   @tab.color_at(css("canvas"), x, y)
 }
 
-// The share of these places, in percent, whose color passes a test. A few are always under a tree
-// or in its shadow.
+// Of these places that are in the window, the percentage whose color passes a test. A few are always
+// under a tree or in its shadow.
 pub fn Viewer.percent(self, places: [Vec2], looks_right: fn(TestColor) -> Bool) -> Int {
-  expect places.size >= 4
-  every_nth = places.size.ceil_div(25)
-  sample = places.chunks(every_nth).map(chunk => chunk[0])
+  in_view = places.filter(place => {
+    (x, y) = @camera.pixel_of(place)
+    1.0 < x < @camera.width - 1.0 and 1.0 < y < @camera.height - 1.0
+  })
+
+  expect in_view.size >= 4
+  sample = in_view.chunks(in_view.size.ceil_div(25)).map(chunk => chunk[0])
   sample.count(place => looks_right(@color_of(place))) * 100 / sample.size
 }
 
 pub fn brightness(color: TestColor) -> Int { (color.r + color.g + color.b) / 3 }
 
 pub fn is_green(color: TestColor) -> Bool { color.g > color.r and color.g > color.b }
+
+// Leaves are darker than grass or crops, even in the sun.
+pub fn is_foliage(color: TestColor) -> Bool { is_green(color) and brightness(color) < 100 }
 
 pub fn is_water(color: TestColor) -> Bool { color.b > color.r + 25 and color.b > 90 }
 

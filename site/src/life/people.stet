@@ -14,10 +14,12 @@ const most_heirs = 3
 const courting_years = 7
 
 // The head has the land from `began` until `ends`, by death or by marrying into another household.
+// `heirs_family` is the surname that the children take, which is their father's.
 // `labor` is the days that the household has put by for clearing.
 pub data Household {
   given_name: Text,
   family: Size,
+  heirs_family: Size,
   is_woman: Bool = false,
   village: Size,
   began: Int,
@@ -44,9 +46,13 @@ pub fn People.of_village(self, village: Size) -> List<Size> {
 
 // A new family comes to a village, with some labor in hand.
 pub fn People.settle(edit self, village: Size, labor: Size, year: Int) {
-  id = @begin_household(@family_count, village, year, [])
+  id = @begin_household(@new_family(), village, year, [])
   (@households[id].is_single, @households[id].labor) = (false, labor)
+}
+
+fn People.new_family(edit self) -> Size {
   @family_count += 1
+  @family_count - 1
 }
 
 fn People.begin_household(
@@ -58,8 +64,18 @@ fn People.begin_household(
 ) -> Size {
   is_woman = @rng.chance(0.42)
   given_name = names.given_name(edit @rng, is_woman, taken)
+  heirs_family = if is_woman { @new_family() } else { family }
   ends = year + @rng.between(16, 42)
-  @households.push(Household { given_name, family, is_woman, village, began: year, ends })
+  @households.push(Household {
+    given_name,
+    family,
+    heirs_family,
+    is_woman,
+    village,
+    began: year,
+    ends,
+  })
+
   @present.push(@households.size - 1)
   @households.size - 1
 }
@@ -80,10 +96,10 @@ pub fn People.pass_on(
   prospects = area + (if has_woods { living } else { 0 }) + @rng.below(living)
   count = (prospects / living).clamp(1, min(most_heirs, room + 1))
 
-  Household { family, village, given_name, labor, .. } = copy @households[dead]
+  Household { heirs_family, village, given_name, labor, .. } = copy @households[dead]
   var heirs = List<Size>(), taken = List.filled(1, given_name)
   for _ in 0..count {
-    heir = @begin_household(family, village, year, taken)
+    heir = @begin_household(heirs_family, village, year, taken)
     @households[heir].labor = labor / count
     taken.push(@households[heir].given_name)
     heirs.push(heir)
@@ -106,6 +122,10 @@ pub fn People.court(edit self, edit land: Register, year: Int) {
     spouse = matches.max_by(other => shared_boundaries(land, suitor, other)) else continue
     holdings.marry(edit land, spouse, suitor, year)
     @households[suitor].is_single = false
+    if @households[suitor].is_woman {
+      @households[suitor].heirs_family = @households[spouse].family
+    }
+
     (@households[spouse].is_single, @households[spouse].ends) = (false, year)
     @present.retain(id => id != spouse)
   }

@@ -28,9 +28,11 @@ test "a large holding raises more heirs than a small one, if the village has roo
   expect heirs_of(150, false, 0).size == 1
 }
 
-test "heirs keep the family's name, have their own, and share its labor" {
+test "heirs have one surname, different names of their own, and equal labor" {
   heirs = heirs_of(150, false, 9)
-  expect heirs.all(heir => heir.family == 0 and heir.labor == 30 and heir.began == 830)
+  expect heirs.all(
+    heir => heir.family == heirs[0].family and heir.labor == 30 and heir.began == 830
+  )
   expect Set.of(heirs.map(heir => heir.name())).size == 3
 }
 
@@ -38,6 +40,7 @@ test "heirs keep the family's name, have their own, and share its labor" {
 fn make_single(edit people: People, women: [Size]) {
   for id, edit household in people.households {
     (household.is_single, household.is_woman) = (true, women.has(id))
+    if not household.is_woman { household.heirs_family = household.family }
   }
 }
 
@@ -49,12 +52,13 @@ test "a marriage makes one household, and one field of two that lie together" {
   [couple] = people.present else panic("they should have married")
   expect land.fields_of(couple).map(field => land.deeds[field].strip) == [Strip { from: 0, to: 9 }]
   expect people.households[1 - couple].ends == 801
+  expect people.households[couple].heirs_family == people.households[0].family
 }
 
 test "nobody marries a brother or a sister, or twice" {
   var (people, land) = settled([4, 5, 6])
   make_single(edit people, [1, 2])
-  people.households[1].family = 0
+  people.households[1].family = people.households[0].family
   for _ in 0..50 { people.court(edit land, 801) }
   expect people.present.size == 2 and people.households[1].is_single
 }

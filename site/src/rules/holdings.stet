@@ -2,7 +2,7 @@
 import ./register { Register, Strip, keeps_land, plowable_width }
 
 // By custom, a field this wide is always split when there's more than one heir.
-const broad_width = 9
+const broad_width = 7
 
 // A household's land, in perches.
 pub spec fn holding(land: Register, owner: Size) -> Int {
