@@ -1,6 +1,10 @@
 import shading { Vec2, vec2 }
 import test_tabs { css, open_tab, wait }
 import ./draw/crops { Sowing }
+import ./draw/bend { to_map }
+import ./draw/figures
+import ./draw/houses
+import ./draw/smoke { Puff, puffs_per_house }
 import ./draw/hedges
 import ./draw/highlights
 import ./draw/lanes
@@ -18,10 +22,7 @@ with test_tabs
 fn fields_where(world: World, suits: fn(shading.Rgb) -> Bool) -> List<Vec2> {
   world.past.fields().filter_map(id => {
     strip = world.country().land.deeds[id].strip
-    sowing = Sowing {
-      furlong: u32(world.country().land.ridges[strip.from].furlong),
-      field: u32(strip.from),
-    }
+    sowing = Sowing.of(world.country().land, strip)
 
     if suits(sowing.color(0.5, shading.black, 0.5, 0.5)) {
       middle_of(world.country(), id)
@@ -293,6 +294,44 @@ test "a touched field is outlined, and its way home is marked until it's let go"
   viewer.tab.click("Close")
   viewer.look()
   expect viewer.percent(edge + along_way, color => color.r > 230) == 0
+}
+
+test "oxen, sheep and people are out in the fields, and smoke drifts from the hearths" {
+  set_time_limit(3m)
+  var viewer = Viewer()
+  world = sample_in(1200)
+  (country, now) = (world.country(), world.now(1, 1))
+  pause_in(viewer.tab, 1200)
+  viewer.zoom_to(country.villages[2].green)
+  viewer.look()
+
+  blobs = figures.figures(country, world.past, now.time)
+  (dark_oxen, sheep) = (
+    blobs.filter(it => it.color.r < 0.1 and it.height == 0.45),
+    blobs.filter(it => it.radius == 0.27),
+  )
+  expect viewer.percent(
+    dark_oxen.map(it => to_map(it.at)),
+    color => color.r > color.g and brightness(color) < 70,
+  ) >= 70
+  expect viewer.percent(sheep.map(it => to_map(it.at)), color => color.b > 140) >= 70
+
+  // A head hides the middle of each person, so this looks at the shoulder that's toward the sun.
+  in_red = blobs.filter(it => it.height == 0.5 and it.color.r > it.color.g * 5)
+  expect viewer.percent(
+    in_red.map(it => to_map(it.at + now.sky.sunward * 0.15)),
+    color => color.r > color.g + 25,
+  ) >= 60
+
+  homes = houses.houses(country, 1200)
+  puffs = homes
+    .flat_map(home => List.filled_by(puffs_per_house, k => Puff.of(home, k, now)))
+    .filter(
+      puff => puff.fire > 0.9
+        and puff.age < 0.5
+        and homes.all(home => (home.at - puff.at).length() > 1.7)
+    )
+  expect viewer.percent(puffs.map(puff => to_map(puff.at)), color => color.b > 95) >= 70
 }
 
 test "a browser with no GPU is told so" {

@@ -82,8 +82,8 @@ pub fn Viewer.color_of(self, place: Vec2) -> TestColor {
   @tab.color_at(css("canvas"), x, y)
 }
 
-// Of these places that are in the window, the percentage whose color passes a test. A few are always
-// under a tree or in its shadow.
+// Of these places that are in the window, the percentage whose color passes a test. A few are
+// always under a tree or in its shadow.
 pub fn Viewer.percent(self, places: [Vec2], looks_right: fn(TestColor) -> Bool) -> Int {
   in_view = places.filter(place => {
     (x, y) = @camera.pixel_of(place)

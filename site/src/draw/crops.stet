@@ -1,6 +1,7 @@
 // The round of plowing, growing and reaping. Years go by too quickly to show their seasons, so this
 // keeps its own slower time, and is only for the eye.
 import shading { Rgb, floor, fract, random, smoothstep, srgb }
+import ../rules/register { Register, Strip }
 
 const round_seconds: F32 = 170
 
@@ -67,4 +68,32 @@ pub fn Sowing.color(self, time: F32, earth: Rgb, across: F32, along: F32) -> Rgb
 fn when_plowed(across: F32, along: F32) -> F32 {
   bout = floor(min(across, 0.999) * bouts)
   (bout + (if bout == 1 { 1 - along } else { along })) / bouts
+}
+
+// What's going on in a field, and where. `across` and `along` are as for its color.
+pub type Task =
+  | plowing(across: F32, along: F32, is_returning: Bool)
+  | reaping(along: F32)
+  | grazing
+  | idle
+
+pub fn Sowing.task(self, time: F32) -> Task {
+  rounds = @rounds(time)
+  season = fract(rounds)
+  if season < plowed {
+    (bout, gone) = (floor(season / plowed * bouts), fract(season / plowed * bouts))
+    return :plowing((bout + 0.5) / bouts, if bout == 1 { 1 - gone } else { gone }, bout == 1)
+  }
+
+  if is_fallow(@crop(rounds)) {
+    return if season > 0.5 { :grazing } else { :idle }
+  }
+
+  along = (season - reaping_begins) / (reaping_ends - reaping_begins)
+  if 0 <= along <= 1 { :reaping(along) } else { :idle }
+}
+
+// Each field keeps its sowing for as long as its first ridge is the same.
+pub fn Sowing.of(land: Register, strip: Strip) -> Sowing {
+  Sowing { furlong: u32(land.ridges[strip.from].furlong), field: u32(strip.from) }
 }

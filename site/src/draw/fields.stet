@@ -74,7 +74,7 @@ pub fn ridge_looks(country: Country, past: Past) -> List<RidgeLook> {
       position: F32(at - deed.strip.from),
       width: F32(deed.strip.width()),
       cleared: F32(past.ridges[at].cleared else past.year),
-      sowing: Sowing { furlong: u32(furlong), field: u32(deed.strip.from) },
+      sowing: Sowing.of(country.land, deed.strip),
     }
   })
 }

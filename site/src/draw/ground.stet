@@ -60,9 +60,8 @@ pub fn grass_color(ground: Ground, place: Vec2) -> Rgb {
 pub fn color_at(pixel: Fragment, stage: Stage) -> Rgb {
   place = to_map(pixel.position_2d())
   ground = stage.maps.ground_at(place)
-  open = stage.maps.open.sample(place / extent)
   tufts = (noise(place * 3.1) - 0.5) * stage.now.detail(0.6)
-  grassy = smoothstep(0.1, 0.6, max(open.r, open.g * smoothstep(18, 10, ground.shore)))
+  grassy = grassiness(stage.maps.open, place, ground)
   floor = leaf_litter.mix(grass_color(ground, place), grassy) * (1 + tufts * 0.3)
   land = floor.mix(reeds, smoothstep(1.2, 0.2, ground.shore + tufts) * 0.7)
   lit = stage.light(pixel, place, Surface {
@@ -72,6 +71,14 @@ pub fn color_at(pixel: Fragment, stage: Stage) -> Rgb {
   shore = ground.shore - 0.25 + (noise(place * 0.6) - 0.5) * 0.4
   if shore > 1 { return lit }
   lit.mix(water_color(pixel, place, shore, stage), stage.now.coverage(shore))
+}
+
+// Grass grows wherever the light gets in, which is a little way under the edge of a wood.
+fn grassiness(open: Texture, place: Vec2, ground: Ground) -> F32 {
+  var felled: F32 = 0
+  for k in 0..4 { felled += open.sample((place + shading.direction(F32(k) * 1.57) * 1.8) / extent).r }
+  meadow = open.sample(place / extent).g * smoothstep(18, 10, ground.shore)
+  max(smoothstep(0, 1.2, felled), smoothstep(0.1, 0.6, meadow))
 }
 
 // For someone who's painting: the soils with their contours, paler where the ground is higher.

@@ -47,8 +47,7 @@ pub fn way_home(country: Country, strip: Strip) -> List<Vec2> {
     country.point_on(gate, F32(start - gate + (if start < gate { step } else { -step })), end)
   })
 
-  headland + land.way_home(strip.from)
-    .map(id => country.survey.junctions[land.ways.points[id].junction].at)
+  headland + country.lanes_home(strip.from)
 }
 
 fn trace_out(places: [Vec2], pen: Pen) -> List<Highlight> {

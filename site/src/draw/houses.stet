@@ -17,7 +17,15 @@ const lead = srgb(0xc4c6c6)
 
 // `half` is half of its length and its width, and `walls` their height. A hipped roof slopes on all
 // four sides.
-pub data House { at: Vec2, along: Vec2, half: Vec2, walls: F32, roof: Rgb, is_hipped: Bool }
+pub data House {
+  at: Vec2,
+  along: Vec2,
+  half: Vec2,
+  walls: F32,
+  roof: Rgb,
+  is_hipped: Bool,
+  has_hearth: Bool = false,
+}
 
 // Those that stand in this year, in the picture.
 pub fn houses(country: Country, year: Int) -> List<House> {
@@ -44,6 +52,7 @@ fn cottage(village: Village, toft: Size, seed: Int, age: Int) -> House {
     walls: 0.9,
     roof: if is_tiled { tiles } else { new_thatch.mix(old_thatch, random(seed + 3)) },
     is_hipped: not is_tiled and random(seed + 4) < 0.6,
+    has_hearth: true,
   }
 }
 

@@ -4,59 +4,29 @@ import gpu
 import graphics { Frame, RenderPass, Texture }
 import shading { Camera2d, Vec2, black, transparent, vec2 }
 import ../land/terrain { extent }
-import ../life/country { Country }
-import ../life/past { Past }
-import ./clearings { Clearing }
+import ../world { Edition, World }
 import ./crowns { Crown }
-import ./fields { FurlongLook, RidgeLook }
+import ./figures
 import ./ground
-import ./hedges { Hedge, bushes_per_piece }
-import ./highlights { Highlight }
-import ./houses { House }
-import ./lanes { Lane }
+import ./smoke { Puff }
 import ./stage { Maps, Now, Stage }
 import ./trees
+import ./works { Works }
 
 const whole_map = Camera2d { top_left: Vec2.zero(), size: extent }
 
-// All that's kept on the GPU. It can be made again from the world, if the GPU is lost.
-pub type Scene { maps: Maps, wildwood: gpu.Buffer<Crown>, works: Works }
+// All that's kept on the GPU, as of an edition of the world. It can be made again if the GPU is
+// lost.
+pub type Scene { edition: Edition, maps: Maps, wildwood: gpu.Buffer<Crown>, works: Works }
 
-// What people had made by the year that's shown.
-data Works {
-  clearings: gpu.Buffer<Clearing>,
-  furlongs: gpu.Buffer<FurlongLook>,
-  ridges: gpu.Buffer<RidgeLook>,
-  lanes: gpu.Buffer<Lane>,
-  hedges: gpu.Buffer<Hedge>,
-  houses: gpu.Buffer<House>,
-  orchards: gpu.Buffer<Crown>,
-  highlights: gpu.Buffer<Highlight>,
-}
+// The things that are placed afresh in each frame.
+data Moving { bushes: gpu.Buffer<Crown>, figures: gpu.Buffer<Crown>, smoke: gpu.Buffer<Puff> }
 
-fn Works.new(country: Country, past: Past, touched: Size?) -> Works {
-  Works {
-    clearings: gpu.Buffer.of(clearings.clearings(country, past)),
-    furlongs: gpu.Buffer.of(fields.furlong_looks(country)),
-    ridges: gpu.Buffer.of(fields.ridge_looks(country, past)),
-    lanes: gpu.Buffer.of(lanes.lanes(country, past.year).flat_map(lane => lane.pieces())),
-    hedges: gpu.Buffer.of(hedges.hedges(country, past).flat_map(hedge => hedge.pieces())),
-    houses: gpu.Buffer.of(houses.houses(country, past.year)),
-    orchards: gpu.Buffer.of(houses.orchards(country, past.year)),
-    highlights: gpu.Buffer.of(highlights.highlights(country, past, touched)),
-  }
-}
-
-fn Works.bushes(self, now: Now) -> gpu.Buffer<Crown> {
-  gpu.Buffer.filled_by(@hedges.size * bushes_per_piece, number => {
-    @hedges.items()[number / bushes_per_piece].bush(number % bushes_per_piece, now)
-  })
-}
-
-pub fn Scene.new(country: Country, past: Past, touched: Size?) -> Scene {
+pub fn Scene.new(world: World) -> Scene {
   maps = Maps { soil: blank_map(1), relief: blank_map(1), open: blank_map(2) }
-  ground.copy_terrain(country.terrain, maps.soil)
-  Scene { maps, wildwood: trees.wildwood(), works: Works(country, past, touched) }
+  ground.copy_terrain(world.country().terrain, maps.soil)
+  works = Works(world.country(), world.past, world.touched)
+  Scene { edition: world.edition, maps, wildwood: trees.wildwood(), works }
 }
 
 fn blank_map(pixels_per_cell: Int) -> Texture {
@@ -66,40 +36,43 @@ fn blank_map(pixels_per_cell: Int) -> Texture {
   )
 }
 
-pub fn Scene.show_ground(self, country: Country) {
-  ground.copy_terrain(country.terrain, @maps.soil)
-}
-
-pub fn Scene.show_year(edit self, country: Country, past: Past, touched: Size?) {
-  @works = Works(country, past, touched)
-}
-
-pub fn Scene.draw(edit self, canvas: HTMLCanvasElement, camera: Camera2d, now: Now) {
+// `camera` is the part of the picture to show, in rods.
+pub fn Scene.draw(edit self, world: World, canvas: HTMLCanvasElement, camera: Camera2d) {
+  now = world.now(
+    camera.size.x / F32(max(canvas.width, 1)),
+    camera.size.x / F32(max(canvas.client_width, 1)),
+  )
+  @keep_up_with(world)
   @redraw_maps(now)
   maps = @maps
   @wildwood.each((number, edit crown) => { crown = trees.wild_tree(number, maps, now) })
-  bushes = @works.bushes(now)
-
-  var frame = Frame.new(canvas)
+  moving = Moving {
+    bushes: @works.bushes(now),
+    figures: gpu.Buffer.of(figures.figures(world.country(), world.past, now.time)),
+    smoke: @works.smoke(now),
+  }
 
   // Shadows are soft, so a large screen needn't have one of their pixels for each of its own.
+  var frame = Frame.new(canvas)
   shrink = if frame.width * frame.height > 1_500_000 { 2 } else { 1 }
-  shadows = frame.render_to_texture(
-    frame.width.ceil_div(shrink),
-    frame.height.ceil_div(shrink),
-    transparent,
-    format: :r16_float,
-    (edit pass) => {
-      pass.camera = camera
-      @draw_shadows(edit pass, bushes, now)
-    },
-  )
+  (width, height) = (frame.width.ceil_div(shrink), frame.height.ceil_div(shrink))
+  shadows = frame.render_to_texture(width, height, transparent, format: :r16_float, (edit pass) => {
+    pass.camera = camera
+    @draw_shadows(edit pass, moving, now)
+  })
 
   stage = Stage { now, maps, shadows, screen: vec2(F32(frame.width), F32(frame.height)) }
   frame.render_to_screen(black, (edit pass) => {
     pass.camera = camera
-    @draw_country(edit pass, bushes, stage)
+    @draw_land(edit pass, stage)
+    @draw_above_land(edit pass, moving, stage)
   })
+}
+
+fn Scene.keep_up_with(edit self, world: World) {
+  before = replace(edit @edition, world.edition)
+  if before.ground != @edition.ground { ground.copy_terrain(world.country().terrain, @maps.soil) }
+  if before.fields != @edition.fields { @works = Works(world.country(), world.past, world.touched) }
 }
 
 // These aren't among the frame's own passes, since the loop over the trees has to come after them.
@@ -115,19 +88,20 @@ fn Scene.redraw_maps(self, now: Now) {
   })
 }
 
-fn Scene.draw_shadows(self, edit pass: RenderPass, bushes: gpu.Buffer<Crown>, now: Now) {
+fn Scene.draw_shadows(self, edit pass: RenderPass, moving: Moving, now: Now) {
+  crowns.draw_shadows(edit pass, moving.figures, now)
+  crowns.draw_shadows(edit pass, moving.bushes, now)
+  crowns.draw_shadows(edit pass, @works.orchards, now)
+  crowns.draw_shadows(edit pass, @wildwood, now)
   pass.draw_quads(
     @works.houses,
     :max,
     it => it.shadow_quad(now),
     (pixel, it) => it.shadow_at(pixel, now),
   )
-  crowns.draw_shadows(edit pass, bushes, now)
-  crowns.draw_shadows(edit pass, @works.orchards, now)
-  crowns.draw_shadows(edit pass, @wildwood, now)
 }
 
-fn Scene.draw_country(self, edit pass: RenderPass, bushes: gpu.Buffer<Crown>, stage: Stage) {
+fn Scene.draw_land(self, edit pass: RenderPass, stage: Stage) {
   pass.fill(pixel => ground.color_at(pixel, stage))
   pass.draw_quads(
     @works.furlongs,
@@ -141,19 +115,25 @@ fn Scene.draw_country(self, edit pass: RenderPass, bushes: gpu.Buffer<Crown>, st
     it => it.quad(stage.now),
     (pixel, it) => it.color_at(pixel, stage),
   )
-  crowns.draw(edit pass, bushes, stage)
+}
+
+fn Scene.draw_above_land(self, edit pass: RenderPass, moving: Moving, stage: Stage) {
+  now = stage.now
+  crowns.draw(edit pass, moving.figures, stage)
+  crowns.draw(edit pass, moving.bushes, stage)
   crowns.draw(edit pass, @works.orchards, stage)
   crowns.draw(edit pass, @wildwood, stage)
   pass.draw_quads(
     @works.houses,
     :alpha,
-    it => it.quad(stage.now),
+    it => it.quad(now),
     (pixel, it) => it.color_at(pixel, stage),
   )
+  pass.draw_quads(moving.smoke, :alpha, it => it.quad(), (pixel, it) => it.color_at(pixel))
   pass.draw_quads(
     @works.highlights,
     :alpha,
-    it => it.quad(stage.now),
-    (pixel, it) => it.color_at(pixel, stage.now),
+    it => it.quad(now),
+    (pixel, it) => it.color_at(pixel, now),
   )
 }

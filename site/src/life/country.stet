@@ -149,3 +149,8 @@ pub fn Country.point_on(self, ridge: Size, across: F32, along: F32) -> Vec2 {
   before = line.to_int_clamped(0, layout.ridge_count() - 1)
   layout.point(before, along).mix(layout.point(before + 1, along), line - F32(before))
 }
+
+// The junctions that the lanes pass, from a ridge's gate to the green of its village.
+pub fn Country.lanes_home(self, ridge: Size) -> List<Vec2> {
+  @land.way_home(ridge).map(id => @survey.junctions[@land.ways.points[id].junction].at)
+}

@@ -125,7 +125,7 @@ task find_gpu {
 }
 
 // A scene is only good for the GPU that it was made on.
-data Picture { scene: Scene, device: Gpu, edition: Edition }
+data Picture { scene: Scene, device: Gpu }
 
 pub fn play(canvas: HTMLCanvasElement) {
   var world = World.sample(), picture: Picture? = none, reported = Edition {}
@@ -163,24 +163,7 @@ fn refuse(objection: Objection) {
 }
 
 fn draw(edit picture: Picture?, world: World, canvas: HTMLCanvasElement) {
-  if picture?.device != @device {
-    picture = Picture {
-      scene: Scene(world.country(), world.past, world.touched),
-      device: @device,
-      edition: world.edition,
-    }
-  }
-
-  if edit picture is some(shown) {
-    before = replace(edit shown.edition, world.edition)
-    if before.ground != world.edition.ground { shown.scene.show_ground(world.country()) }
-    if before.fields != world.edition.fields {
-      shown.scene.show_year(world.country(), world.past, world.touched)
-    }
-
-    graphics.resize_to_display(canvas)
-    frame = @camera.frame()
-    (pixel, point) = (frame.size.x / F32(max(canvas.width, 1)), F32(1.0 / @camera.scale()))
-    shown.scene.draw(canvas, frame, world.now(pixel, point))
-  }
+  if picture?.device != @device { picture = Picture { scene: Scene(world), device: @device } }
+  graphics.resize_to_display(canvas)
+  if edit picture is some(shown) { shown.scene.draw(world, canvas, @camera.frame()) }
 }
