@@ -60,7 +60,7 @@ canvas { touch-action: none; outline-offset: -3px; }
   display: flex;
   align-items: center;
   gap: 0.4rem;
-  width: min(46rem, 100% - 9rem);
+  width: min(50rem, 100% - 17rem);
   padding: 0.4rem;
 }
 
@@ -141,3 +141,21 @@ canvas { touch-action: none; outline-offset: -3px; }
 .ribbon { position: relative; align-self: stretch; }
 .bar { position: absolute; inset-block: 0; border-inline: 1px solid #6b5a42; background: #d9a93e; }
 .bar.parted { top: 35%; border-radius: 0.4rem 0.4rem 0 0; border-top: 1px solid #6b5a42; background: #a9b970; }
+
+/* On a narrow or a short screen, the tools go in a row that scrolls. */
+@media (max-width: 56rem), (max-height: 36rem) {
+  :root { --edge: 0.5rem; }
+  .cartouche { min-width: 0; padding: 0.4rem 0.7rem; }
+  .year { font-size: 1.5rem; }
+  .timeline { width: calc(100% - 2 * var(--edge)); gap: 0.1rem; }
+  .toolbox { top: auto; bottom: 3.9rem; display: flex; max-width: calc(100% - 2 * var(--edge)); overflow-x: auto; }
+  .toolbox button { flex: none; flex-direction: column; gap: 0; height: auto; padding: 0.2rem 0.28rem; font-size: 0.74rem; }
+  .toolbox :is(.tool-loam, .tool-hill, .start-over) { margin-top: 0; }
+  .hint { bottom: 7.6rem; font-size: 0.85rem; }
+  .map > div:last-child { display: none; }
+  .descent { max-height: calc(100% - 8.3rem); }
+}
+
+@media (max-width: 42rem) {
+  .descent { inset: auto var(--edge) 7.5rem; width: auto; max-height: 36%; }
+}

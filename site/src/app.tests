@@ -8,6 +8,9 @@ import ./draw/smoke { Puff, puffs_per_house }
 import ./draw/hedges
 import ./draw/highlights
 import ./draw/lanes
+import ./camera { Camera }
+import ./draw/fields { livery }
+import ./life/country { Country }
 import ./life/descent { Descent }
 import ./viewer {
   Viewer, brightness, is_dusty, is_foliage, is_golden, is_green, is_water, middle_of, pause_in,
@@ -332,6 +335,59 @@ test "oxen, sheep and people are out in the fields, and smoke drifts from the he
         and homes.all(home => (home.at - puff.at).length() > 1.7)
     )
   expect viewer.percent(puffs.map(puff => to_map(puff.at)), color => color.b > 95) >= 70
+}
+
+test "the holdings can be shown, each in its household's color" {
+  set_time_limit(3m)
+  (viewer, world) = (Viewer(), sample_in(1200))
+  country = world.country()
+  pause_in(viewer.tab, 1200)
+  viewer.tab.click("Holdings")
+  wait(1s)
+  viewer.look()
+
+  (bluish, reddish) = (
+    holdings_where(country, it => it.b > 2 * max(it.r, it.g)),
+    holdings_where(country, it => it.r > 2 * max(it.g, it.b)),
+  )
+  expect viewer.percent(bluish, color => color.b > max(color.r, color.g)) >= 80
+  expect viewer.percent(reddish, color => color.r > max(color.g, color.b) + 20) >= 80
+}
+
+// The middles of the fields whose owners have a color that passes a test.
+fn holdings_where(country: Country, suits: fn(shading.Rgb) -> Bool) -> List<Vec2> {
+  country.people.present
+    .filter(owner => suits(livery(country.people.households[owner].founder)))
+    .flat_map(owner => country.land.fields_of(owner))
+    .map(field => middle_of(country, field))
+}
+
+test "on a phone, everything is on the screen, and nothing covers the controls" {
+  set_time_limit(3m)
+  tab = open_tab("/")
+  tab.set_frame_rate(4)
+  tab.resize(390, 800)
+  pause_in(tab, 1200)
+  world = sample_in(1200)
+  (x, y) = Camera { width: 390.0, height: 800.0 }.pixel_of(
+    middle_of(world.country(), field_near(world, vec2(220, 210)))
+  )
+  tab.point_at(css("canvas"), x, y)
+  tab.pointer_down()
+  tab.pointer_up()
+  wait(500ms)
+
+  boxes = tab.bounding_boxes(css(".cartouche, .toolbox, .timeline, .descent"))
+  expect boxes.size == 4
+  for box in boxes {
+    expect box.x >= 0.0 and box.x + box.width <= 390.0 and box.y + box.height <= 800.0
+    expect boxes.count(other => other.overlaps(box)) == 1
+  }
+}
+
+fn field_near(world: World, place: Vec2) -> Size {
+  world.past.fields().min_by(id => (middle_of(world.country(), id) - place).length())
+    else panic("no fields")
 }
 
 test "a browser with no GPU is told so" {

@@ -16,7 +16,12 @@ pub table Pace | years_a_second: F64 {
   fast         | 12.0
 }
 
-pub data Settings { pace: Pace = :steady, is_sun_low: Bool = false, shows_soil: Bool = false }
+pub data Settings {
+  pace: Pace = :steady,
+  is_sun_low: Bool = false,
+  shows_soil: Bool = false,
+  shows_owners: Bool = false,
+}
 
 // Each of these goes up whenever that part of the picture needs drawing afresh.
 pub data Edition { ground: Int = 0, fields: Int = 0 }
@@ -33,6 +38,7 @@ pub type World {
   time: F64 = 0.0,
   lowered: F32 = 0,
   bared: F32 = 0,
+  tinted: F32 = 0,
 }
 
 pub fn World.country(self) -> read Country { @annals.country }
@@ -102,6 +108,7 @@ pub fn World.step(edit self, seconds: F64, settings: Settings) {
   if settings.pace != :paused { @time += seconds }
   @lowered = ease(@lowered, settings.is_sun_low, seconds)
   @bared = ease(@bared, settings.shows_soil, seconds)
+  @tinted = ease(@tinted, settings.shows_owners, seconds)
 
   // The years wait for the first hamlet, and for someone who's painting.
   if not @country().villages.is_empty() and not settings.shows_soil {
@@ -136,6 +143,6 @@ pub fn World.now(self, pixel: F32, point: F32) -> Now {
     pixel,
     point,
     bared: shading.smoothstep(0, 1, @bared),
-    tinted: 0,
+    tinted: @tinted,
   }
 }

@@ -3,7 +3,7 @@ import gpu
 import graphics { Fragment }
 import math { tau }
 import shading {
-  Quad, Rgb, Rgba, Vec2, exp, fract, mix, noise, random, saturate, sin, smoothstep, sqrt, vec2,
+  Quad, Rgb, Rgba, Vec2, exp, mix, noise, random, saturate, sin, smoothstep, sqrt, vec2,
 }
 import ../land/layout { Ends }
 import ../life/country { Country }
@@ -36,6 +36,7 @@ pub data RidgeLook {
   width: F32 = 0,
   cleared: F32 = 0,
   sowing: Sowing = Sowing { furlong: 0, field: 0 },
+  livery: Rgb = shading.black,
 }
 
 pub fn furlong_looks(country: Country) -> List<FurlongLook> {
@@ -75,8 +76,17 @@ pub fn ridge_looks(country: Country, past: Past) -> List<RidgeLook> {
       width: F32(deed.strip.width()),
       cleared: F32(past.ridges[at].cleared else past.year),
       sowing: Sowing.of(country.land, deed.strip),
+      livery: livery(country.people.households[deed.owner].founder),
     }
   })
+}
+
+// The washes of an old estate map.
+const pigments = [0xb5483c, 0xdd8a70, 0xe0a63c, 0xf0dc96, 0x9a5a2c, 0x4a6aa8, 0x8fb4cc, 0x3f8a80, 0xa4bc78, 0x8a5c88, 0xd0a8b0, 0xe8e2d4, 0x5a5a68]
+
+// A household's color, which its eldest heir keeps.
+pub fn livery(founder: Size) -> Rgb {
+  shading.srgb(u32(pigments[founder % pigments.size])) * (0.7 + random(founder) * 0.5)
 }
 
 fn edge(past: Past, at: Size, ends: Ends) -> Edge {
@@ -123,12 +133,13 @@ fn RidgeLook.color_at(self, spot: Spot, distance: F32, stage: Stage) -> Rgb {
   (now, ground) = (stage.now, stage.maps.ground_at(spot.place))
   earth = soil_color(ground).mix(shading.srgb(0x94683f), 0.6)
   crop = @sowing.color(now.time, earth, (@position + spot.across) / @width, spot.along)
+    .mix(@livery, now.tinted)
 
   // No two fields are quite alike, and each is streaked along its furrows.
   line = F32(@sowing.field) + @position + spot.across
   streaks = (noise(vec2(line * 1.1, distance * 0.07)) - 0.5) * 0.2
     + (noise(vec2(line * 9, distance * 0.9)) - 0.5) * 0.3 * now.detail(0.35)
-  tone = 0.56 + random(@sowing.field +% 777) * 0.26 + streaks * 0.7
+  tone = 0.56 + mix(random(@sowing.field +% 777), 0.5, now.tinted) * 0.26 + streaks * 0.7
 
   // A boundary that still stands is a baulk of rough grass.
   (edge, to_edge) = @nearest_edge(spot.across)

@@ -76,7 +76,10 @@ pub fn color_at(pixel: Fragment, stage: Stage) -> Rgb {
 // Grass grows wherever the light gets in, which is a little way under the edge of a wood.
 fn grassiness(open: Texture, place: Vec2, ground: Ground) -> F32 {
   var felled: F32 = 0
-  for k in 0..4 { felled += open.sample((place + shading.direction(F32(k) * 1.57) * 1.8) / extent).r }
+  for k in 0..4 {
+    felled += open.sample((place + shading.direction(F32(k) * 1.57) * 1.8) / extent).r
+  }
+
   meadow = open.sample(place / extent).g * smoothstep(18, 10, ground.shore)
   max(smoothstep(0, 1.2, felled), smoothstep(0.1, 0.6, meadow))
 }

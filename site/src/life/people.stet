@@ -15,11 +15,13 @@ const courting_years = 7
 
 // The head has the land from `began` until `ends`, by death or by marrying into another household.
 // `heirs_family` is the surname that the children take, which is their father's.
-// `labor` is the days that the household has put by for clearing.
+// `founder` is the first household of a line of eldest heirs. `labor` is the days that the
+// household has put by for clearing.
 pub data Household {
   given_name: Text,
   family: Size,
   heirs_family: Size,
+  founder: Size,
   is_woman: Bool = false,
   village: Size,
   began: Int,
@@ -70,6 +72,7 @@ fn People.begin_household(
     given_name,
     family,
     heirs_family,
+    founder: @households.size,
     is_woman,
     village,
     began: year,
@@ -96,7 +99,7 @@ pub fn People.pass_on(
   prospects = area + (if has_woods { living } else { 0 }) + @rng.below(living)
   count = (prospects / living).clamp(1, min(most_heirs, room + 1))
 
-  Household { heirs_family, village, given_name, labor, .. } = copy @households[dead]
+  Household { heirs_family, village, given_name, founder, labor, .. } = copy @households[dead]
   var heirs = List<Size>(), taken = List.filled(1, given_name)
   for _ in 0..count {
     heir = @begin_household(heirs_family, village, year, taken)
@@ -105,6 +108,7 @@ pub fn People.pass_on(
     heirs.push(heir)
   }
 
+  @households[heirs[0]].founder = founder
   holdings.bequeath(edit land, dead, heirs, year)
   for heir in heirs { holdings.join_fields(edit land, heir, year) }
   @present.retain(id => id != dead)

@@ -34,6 +34,7 @@ test "heirs have one surname, different names of their own, and equal labor" {
     heir => heir.family == heirs[0].family and heir.labor == 30 and heir.began == 830
   )
   expect Set.of(heirs.map(heir => heir.name())).size == 3
+  expect heirs.map(heir => heir.founder) == [0, 2, 3]
 }
 
 // Makes each settler single, and a woman if their number is one of these.

@@ -47,6 +47,8 @@ pub fn set_pace(pace: Pace) { @settings.pace = pace }
 
 pub fn toggle_low_sun() { @settings.is_sun_low = not @settings.is_sun_low }
 
+pub fn toggle_owners() { @settings.shows_owners = not @settings.shows_owners }
+
 pub fn go_to(year: Int) {
   @wanted_year = year
   @orders.push(:go_to(year))

@@ -19,15 +19,28 @@ pub view Timeline() {
       value={session.wanted_year}
       on.input={session.go_to(value)}
     />
-    <button
-      class="ghost"
-      aria-pressed={session.settings.is_sun_low}
+    <Toggle
+      label="Low sun"
+      tip="Bring out the old boundaries"
+      icon={icons.sunset}
+      is_on={session.settings.is_sun_low}
       on.click={session.toggle_low_sun()}
-    >
-      <Icon name={icons.sunset}/>
-      <span>"Low sun"</span>
-    </button>
+    />
+    <Toggle
+      label="Holdings"
+      tip="Color each field by its household"
+      icon={icons.users}
+      is_on={session.settings.shows_owners}
+      on.click={session.toggle_owners()}
+    />
   </div>
+}
+
+view Toggle(label: Str, tip: Str, icon: icons.Drawing, is_on: Bool, ...button) {
+  <button class="ghost" aria-label={label} data-tip={tip} aria-pressed={is_on} ...>
+    <Icon name={icon}/>
+    <span class="wide-only">{label}</span>
+  </button>
 }
 
 view PaceButton(pace: Pace, label: Str, icon: icons.Drawing) {
