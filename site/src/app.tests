@@ -139,13 +139,13 @@ test "the world goes on, and is drawn again, after the GPU is lost" {
 
 test "the page gives the year, the villages and their counts, and can go back to the beginning" {
   tab = open_tab("/")
-  pause_in(tab, 1000)
-  country = sample_in(1000).country()
+  pause_in(tab, 1050)
+  country = sample_in(1050).country()
   fields = country.people.present.sum(owner => country.land.fields_of(owner).size)
   perches = country.land.ridges.sum(ridge => if ridge.deed is none { 0 } else { ridge.area })
   expect tab.texts(css(".summary"))
     == ["{country.people.present.size} households · {fields} fields · {perches / 160} acres"]
-  expect tab.texts(css(".signpost")) == ["Hazelhurst", "Elmham", "Brackwick"]
+  expect tab.texts(css(".signpost")) == ["Woolley", "Bramstead", "Fernden"]
 
   pause_in(tab, 800)
   expect tab.texts(css(".summary")) == ["12 households · 0 fields · 0 acres"]
@@ -169,7 +169,7 @@ test "the years pass at the pace that's chosen" {
 test "soils, hills and streams show where they're painted" {
   set_time_limit(3m)
   viewer = Viewer()
-  (sand, clay, hill, brook) = (vec2(70, 220), vec2(450, 190), vec2(260, 110), vec2(420, 265))
+  (sand, clay, hill, brook) = (vec2(70, 250), vec2(470, 170), vec2(390, 165), vec2(400, 270))
   viewer.tab.click("Sand")
   viewer.stroke(sand, sand, held: 1s)
   viewer.tab.click("Clay")
@@ -188,7 +188,7 @@ test "soils, hills and streams show where they're painted" {
   viewer.look()
   expect eastern_side.sum(at => brightness(viewer.color_of(at))) < before * 4 / 5
   expect is_water(viewer.color_of(brook + vec2(8, 0)))
-  expect viewer.tab.texts(css(".year")) == ["AD 930"]
+  expect viewer.tab.texts(css(".year")) == ["AD 1000"]
 }
 
 test "a hamlet is founded where the forest is touched, and clears the trees around it" {
@@ -274,7 +274,7 @@ test "touching a field gives its descent, and each step leads to its year" {
   expect tab.texts(css(".year")) == ["AD {clearing.year}"]
   expect tab.texts(css(".descent [aria-current=true] .when")) == ["{clearing.year}"]
 
-  viewer.touch(vec2(70, 250))
+  viewer.touch(vec2(20, 270))
   expect tab.count(css(".descent")) == 0
 }
 

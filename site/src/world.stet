@@ -10,6 +10,8 @@ import ./life/past { Past }
 // A leap into the future is made this many years at a time, so that the page stays lively.
 const most_years_a_step = 15
 
+const opening_year = 1000
+
 pub table Pace | years_a_second: F64 {
   paused       | 0.0
   steady       | 1.0
@@ -43,15 +45,15 @@ pub type World {
 
 pub fn World.country(self) -> read Country { @annals.country }
 
-// The page opens on three hamlets that are already a few generations old.
+// The page opens on three hamlets that are already two centuries old.
 pub fn World.sample() -> World {
-  var world = World { annals: Annals(3) }
-  for place in [vec2(140, 85), vec2(365, 95), vec2(190, 225)] {
+  var world = World { annals: Annals(7) }
+  for place in [vec2(150, 105), vec2(355, 100), vec2(260, 215)] {
     world.found(place) catch _ { panic("these places suit a hamlet") }
   }
 
-  world.go_to(930)
-  world.catch_up(years: 130)
+  world.go_to(opening_year)
+  world.catch_up(years: opening_year - first_year)
   world
 }
 

@@ -82,7 +82,10 @@ pub fn ridge_looks(country: Country, past: Past) -> List<RidgeLook> {
 }
 
 // The washes of an old estate map.
-const pigments = [0xb5483c, 0xdd8a70, 0xe0a63c, 0xf0dc96, 0x9a5a2c, 0x4a6aa8, 0x8fb4cc, 0x3f8a80, 0xa4bc78, 0x8a5c88, 0xd0a8b0, 0xe8e2d4, 0x5a5a68]
+const pigments = [
+  0xb5483c, 0xdd8a70, 0xe0a63c, 0xf0dc96, 0x9a5a2c, 0x4a6aa8, 0x8fb4cc, 0x3f8a80, 0xa4bc78,
+  0x8a5c88, 0xd0a8b0, 0xe8e2d4, 0x5a5a68,
+]
 
 // A household's color, which its eldest heir keeps.
 pub fn livery(founder: Size) -> Rgb {

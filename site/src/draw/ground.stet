@@ -41,7 +41,7 @@ pub fn relief_at(place: Vec2, soil: Texture, now: Now) -> Rgba {
     skyline = max(skyline, (height_at(soil, place + now.sky.sunward * distance) - here) / distance)
   }
 
-  sun = (1 - smoothstep(-0.04, 0.08, skyline - now.sky.climb) * 0.7)
+  sun = (1 - smoothstep(-0.04, 0.08, skyline - now.sky.climb) * 0.4)
     * between_clouds(place, now.time)
   rgba(rise.x / (2 * cell_size), rise.y / (2 * cell_size), sun, 1)
 }

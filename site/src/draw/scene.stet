@@ -48,7 +48,9 @@ pub fn Scene.draw(edit self, world: World, canvas: HTMLCanvasElement, camera: Ca
   @wildwood.each((number, edit crown) => { crown = trees.wild_tree(number, maps, now) })
   moving = Moving {
     bushes: @works.bushes(now),
-    figures: gpu.Buffer.of(if now.bared > 0.5 { [] } else { figures.figures(world.country(), world.past, now.time) }),
+    figures: gpu.Buffer.of(
+      if now.bared > 0.5 { [] } else { figures.figures(world.country(), world.past, now.time) }
+    ),
     smoke: @works.smoke(now),
   }
 

@@ -29,12 +29,13 @@ pub fn Stage.light(self, pixel: Fragment, place: Vec2, surface: Surface) -> Rgb 
   shadow = @shadows.sample(shading.vec2(pixel.x, pixel.y) / @screen).r
   unshaded = 1 - smoothstep(0.02, 0.3 + surface.height * 0.25, shadow - surface.height)
 
+  // Hills are flattened under a low sun, or half the country would be too dark to read.
+  hillside = relief.rg() * min(@now.sky.climb * 2, 1)
+
   // Trees stand upright on a hillside, but those on its sunny side shade each other less.
-  exposure = max(
-    1 - relief.rg().dot(@now.sky.sunward) * min(surface.height, 2) / (@now.sky.climb + 0.1),
-    0.2,
-  )
-  @now.sky.light(surface.color, surface.slope + relief.rg(), relief.b * unshaded * exposure)
+  facing = -hillside.dot(@now.sky.sunward) / (@now.sky.climb + 0.1)
+  exposure = max(1 + facing * min(surface.height, 2), 0.2)
+  @now.sky.light(surface.color, surface.slope + hillside, relief.b * unshaded * exposure)
 }
 
 // From 1 inside a shape to 0 outside it, over the width of one pixel. `outside` is in rods.

@@ -28,9 +28,9 @@ pub fn Terrain.of(ground_at: fn(Vec2) -> Ground) -> Terrain {
 pub fn Terrain.new(seed: Int) -> Terrain {
   shift = vec2(random(seed), random(seed + 1)) * 200
   var terrain = Terrain.of(at => {
-    hills = noise(at / 105 + shift) * 17 + noise(at.rotate(vec2(0.8, 0.6)) / 44 + shift) * 4
+    hills = noise(at / 105 + shift) * 15 + noise(at.rotate(vec2(0.8, 0.6)) / 44 + shift) * 4
     soil = noise(at.rotate(vec2(0.6, 0.8)) / 85 - shift) * 0.8 + noise(at / 25 + shift) * 0.2
-    above_river = smoothstep(0, 120, (at.y - river_at(at.x, shift).y).abs())
+    above_river = smoothstep(5, 130, (at.y - valley_at(at.x, shift)).abs())
     Ground {
       height: hills * above_river + above_river * 3,
       clay: smoothstep(0.46, 0.28, soil),
@@ -51,10 +51,13 @@ pub fn Terrain.new(seed: Int) -> Terrain {
   terrain
 }
 
+// How far south the floor of the main valley is. The river meanders along it.
+fn valley_at(x: F32, shift: Vec2) -> F32 {
+  extent.y / 2 + (x - extent.x / 2) * (fract(shift.x) - 0.5) * 0.6 + sin(x / 75 + shift.y) * 22
+}
+
 fn river_at(x: F32, shift: Vec2) -> Vec2 {
-  drift = (x - extent.x / 2) * (fract(shift.x) - 0.5) * 0.7
-  meanders = sin(x / 58 + shift.y) * 26 + (noise(vec2(x / 17, shift.x)) - 0.5) * 20
-  vec2(x, extent.y / 2 + drift + meanders)
+  vec2(x, valley_at(x, shift) + sin(x / 9) * 3 + (noise(vec2(x / 19, shift.x)) - 0.5) * 24)
 }
 
 fn brook_at(mouth: Vec2, upstream: F32) -> Vec2 {

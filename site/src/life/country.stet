@@ -112,7 +112,7 @@ fn Country.put_labor_by(edit self) {
   }
 
   for id in copy @people.present {
-    spare = max(30 * (living - (held.get(id) else 0)) / living, 3)
+    spare = max(20 * (living - (held.get(id) else 0)) / living, 2)
     @people.set_labor(id, @people.households[id].labor + spare)
   }
 }
