@@ -3,7 +3,7 @@ import gpu
 import graphics { Fragment }
 import math { tau }
 import shading {
-  Quad, Rgb, Rgba, Vec2, exp, mix, noise, random, saturate, sin, smoothstep, sqrt, vec2,
+  Quad, Rgb, Rgba, Vec2, exp, mix, noise, random, saturate, sign, sin, smoothstep, sqrt, vec2,
 }
 import ../land/layout { Ends }
 import ../life/country { Country }
@@ -83,8 +83,8 @@ pub fn ridge_looks(country: Country, past: Past) -> List<RidgeLook> {
 
 // The washes of an old estate map.
 const pigments = [
-  0xb5483c, 0xdd8a70, 0xe0a63c, 0xf0dc96, 0x9a5a2c, 0x4a6aa8, 0x8fb4cc, 0x3f8a80, 0xa4bc78,
-  0x8a5c88, 0xd0a8b0, 0xe8e2d4, 0x5a5a68,
+  0xb5483c, 0xdd8a70, 0xe0a63c, 0xf0dc96, 0x9a5a2c, 0x4a6aa8, 0x8fb4cc, 0x3f8a80, 0xa4bc78, 0x8a5c88,
+  0xd0a8b0, 0xe8e2d4, 0x5a5a68,
 ]
 
 // A household's color, which its eldest heir keeps.
@@ -98,9 +98,9 @@ fn edge(past: Past, at: Size, ends: Ends) -> Edge {
   Edge { ends, bank, is_boundary: boundary.standing_since is not none }
 }
 
-// A place on a ridge. `across` and `along` go from 0 to 1, and `outside` is the distance past its
-// end or the furlong's side.
-data Spot { place: Vec2, across: F32, along: F32, outside: F32 }
+// A place on a ridge. `across` and `along` go from 0 to 1, and `distance` is along it in rods. `rim`
+// is how far it is outside the furlong's nearest edge, and `outward` is the way to go to cross that.
+data Spot { place: Vec2, across: F32, along: F32, distance: F32, rim: F32, outward: Vec2 }
 
 pub fn FurlongLook.color_at(
   self,
@@ -109,30 +109,33 @@ pub fn FurlongLook.color_at(
   stage: Stage,
 ) -> Rgba? {
   place = to_map(pixel.position_2d())
-  (line, distance) =
-    ((place - @origin).dot(@along.perpendicular()) / @pitch, (place - @origin).dot(@along))
-  number = u32.wrap(line.to_int_clamped(0, 1000))
-  ridge = try ridges.items().get(@first_ridge +% min(number, @ridge_count -% 1))
-  if ridge.width == 0 { return none }
+  line = (place - @origin).dot(@along.perpendicular()) / @pitch
+  number = min(u32.wrap(line.to_int_clamped(0, 1000)), @ridge_count -% 1)
+  ridge = try ridges.items().get(@first_ridge +% number)
+  spot = @spot_at(place, ridge, line, saturate(line - F32(number)))
+  felled = smoothstep(0, felling_years, stage.now.year - ridge.cleared)
+  coverage = stage.now.coverage(spot.rim) * felled * (1 - stage.now.bared * 0.75)
+  if ridge.width == 0 or coverage == 0 { return none }
 
-  across = saturate(line - F32(min(number, @ridge_count -% 1)))
-  near = mix(ridge.first.ends.near, ridge.second.ends.near, across)
-  far = mix(ridge.first.ends.far, ridge.second.ends.far, across)
-  outside = max(max(near - distance, distance - far), max(-line, line - F32(@ridge_count)))
-  coverage =
-    stage.now.coverage(outside) * smoothstep(0, felling_years, stage.now.year - ridge.cleared)
-  if coverage == 0 { return none }
-
-  spot = Spot { place, across, along: saturate((distance - near) / max(far - near, 0.1)), outside }
-  surface = Surface {
-    color: ridge.color_at(spot, distance, stage),
-    slope: @along.perpendicular() * ridge.rise_at(across, stage.now),
-  }
-
-  stage.light(pixel, place, surface).with_alpha(coverage * (1 - stage.now.bared * 0.75))
+  // The plow has left a bank all around the furlong, too.
+  slope = @along.perpendicular() * ridge.rise_at(spot.across, stage.now)
+    + spot.outward * bank_slope(spot.rim + 0.2, 0.05, stage.now)
+  stage.light(pixel, place, Surface { color: ridge.color_at(spot, stage), slope }).with_alpha(coverage)
 }
 
-fn RidgeLook.color_at(self, spot: Spot, distance: F32, stage: Stage) -> Rgb {
+fn FurlongLook.spot_at(self, place: Vec2, ridge: RidgeLook, line: F32, across: F32) -> Spot {
+  distance = (place - @origin).dot(@along)
+  near = mix(ridge.first.ends.near, ridge.second.ends.near, across)
+  far = mix(ridge.first.ends.far, ridge.second.ends.far, across)
+  along = saturate((distance - near) / max(far - near, 0.1))
+
+  off_center = line - F32(@ridge_count) / 2
+  (past_end, past_side) = (max(near - distance, distance - far), off_center.abs() - F32(@ridge_count) / 2)
+  outward = if past_end > past_side { @along * sign(along - 0.5) } else { @along.perpendicular() * sign(off_center) }
+  Spot { place, across, along, distance, rim: max(past_end, past_side), outward }
+}
+
+fn RidgeLook.color_at(self, spot: Spot, stage: Stage) -> Rgb {
   (now, ground) = (stage.now, stage.maps.ground_at(spot.place))
   earth = soil_color(ground).mix(shading.srgb(0x94683f), 0.6)
   crop = @sowing.color(now.time, earth, (@position + spot.across) / @width, spot.along)
@@ -140,19 +143,19 @@ fn RidgeLook.color_at(self, spot: Spot, distance: F32, stage: Stage) -> Rgb {
 
   // No two fields are quite alike, and each is streaked along its furrows.
   line = F32(@sowing.field) + @position + spot.across
-  streaks = (noise(vec2(line * 1.1, distance * 0.07)) - 0.5) * 0.2
-    + (noise(vec2(line * 9, distance * 0.9)) - 0.5) * 0.3 * now.detail(0.35)
+  streaks = (noise(vec2(line * 1.1, spot.distance * 0.07)) - 0.5) * 0.2
+    + (noise(vec2(line * 9, spot.distance * 0.9)) - 0.5) * 0.3 * now.detail(0.35)
   tone = 0.56 + mix(random(@sowing.field +% 777), 0.5, now.tinted) * 0.26 + streaks * 0.7
 
-  // A boundary that still stands is a baulk of rough grass.
+  // A boundary that still stands is a balk of rough grass.
   (edge, to_edge) = @nearest_edge(spot.across)
-  baulk = if edge.is_boundary {
+  balk = if edge.is_boundary {
     now.coverage(to_edge.abs() - 0.16) * min(0.6 / now.pixel, 0.9)
   } else {
     0
   }
 
-  (crop * tone).mix(grass_color(ground, spot.place) * 0.55, baulk)
+  (crop * tone).mix(grass_color(ground, spot.place) * 0.55, balk)
 }
 
 fn RidgeLook.nearest_edge(self, across: F32) -> (Edge, F32) {
@@ -166,7 +169,12 @@ fn RidgeLook.rise_at(self, across: F32, now: Now) -> F32 {
   corrugation = sin(across * tau) * heaped * 0.05 * now.detail(1)
 
   (edge, to_edge) = @nearest_edge(across)
+  corrugation + bank_slope(to_edge, edge.bank, now)
+}
+
+// A bank is drawn wider from afar, or it would fall between the pixels.
+fn bank_slope(past_crest: F32, height: F32, now: Now) -> F32 {
   half_width = (now.pixel * 0.8).clamp(0.22, 0.32)
-  distance = to_edge / half_width
-  corrugation - 2 * distance * exp(-distance * distance) * edge.bank / half_width * now.detail(3)
+  widths = past_crest / half_width
+  -2 * widths * exp(-widths * widths) * height / half_width * now.detail(3)
 }
