@@ -390,6 +390,24 @@ fn field_near(world: World, place: Vec2) -> Size {
     else panic("no fields")
 }
 
+test "the record closes in 1800, but a hamlet can be founded in an earlier year" {
+  set_time_limit(3m)
+  tab = open_tab("/")
+  tab.set_frame_rate(4)
+  pause_in(tab, 1800)
+  expect tab.has_text(css(".hint"), "the record is closed")
+  tab.click("Hamlet")
+  tab.press_in(css("canvas"), "enter")
+  wait(500ms)
+  expect tab.is_visible("The record closed in 1800. Go back to an earlier year.")
+
+  pause_in(tab, 800)
+  expect tab.has_text(css(".hint"), "a new turn")
+  tab.press_in(css("canvas"), "enter")
+  wait(500ms)
+  expect tab.count(css(".signpost")) == 4 and not tab.has_text(css(".hint"), "a new turn")
+}
+
 test "a browser with no GPU is told so" {
   expect open_tab("/").is_visible("This page needs WebGPU.")
 }

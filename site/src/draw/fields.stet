@@ -83,8 +83,8 @@ pub fn ridge_looks(country: Country, past: Past) -> List<RidgeLook> {
 
 // The washes of an old estate map.
 const pigments = [
-  0xb5483c, 0xdd8a70, 0xe0a63c, 0xf0dc96, 0x9a5a2c, 0x4a6aa8, 0x8fb4cc, 0x3f8a80, 0xa4bc78, 0x8a5c88,
-  0xd0a8b0, 0xe8e2d4, 0x5a5a68,
+  0xb5483c, 0xdd8a70, 0xe0a63c, 0xf0dc96, 0x9a5a2c, 0x4a6aa8, 0x8fb4cc, 0x3f8a80, 0xa4bc78,
+  0x8a5c88, 0xd0a8b0, 0xe8e2d4, 0x5a5a68,
 ]
 
 // A household's color, which its eldest heir keeps.
@@ -98,8 +98,9 @@ fn edge(past: Past, at: Size, ends: Ends) -> Edge {
   Edge { ends, bank, is_boundary: boundary.standing_since is not none }
 }
 
-// A place on a ridge. `across` and `along` go from 0 to 1, and `distance` is along it in rods. `rim`
-// is how far it is outside the furlong's nearest edge, and `outward` is the way to go to cross that.
+// A place on a ridge. `across` and `along` go from 0 to 1, and `distance` is along it in rods.
+// `rim` is how far it is outside the furlong's nearest edge, and `outward` is the way to go to
+// cross that.
 data Spot { place: Vec2, across: F32, along: F32, distance: F32, rim: F32, outward: Vec2 }
 
 pub fn FurlongLook.color_at(
@@ -120,7 +121,8 @@ pub fn FurlongLook.color_at(
   // The plow has left a bank all around the furlong, too.
   slope = @along.perpendicular() * ridge.rise_at(spot.across, stage.now)
     + spot.outward * bank_slope(spot.rim + 0.2, 0.05, stage.now)
-  stage.light(pixel, place, Surface { color: ridge.color_at(spot, stage), slope }).with_alpha(coverage)
+  stage.light(pixel, place, Surface { color: ridge.color_at(spot, stage), slope })
+    .with_alpha(coverage)
 }
 
 fn FurlongLook.spot_at(self, place: Vec2, ridge: RidgeLook, line: F32, across: F32) -> Spot {
@@ -130,8 +132,14 @@ fn FurlongLook.spot_at(self, place: Vec2, ridge: RidgeLook, line: F32, across: F
   along = saturate((distance - near) / max(far - near, 0.1))
 
   off_center = line - F32(@ridge_count) / 2
-  (past_end, past_side) = (max(near - distance, distance - far), off_center.abs() - F32(@ridge_count) / 2)
-  outward = if past_end > past_side { @along * sign(along - 0.5) } else { @along.perpendicular() * sign(off_center) }
+  (past_end, past_side) =
+    (max(near - distance, distance - far), off_center.abs() - F32(@ridge_count) / 2)
+  outward = if past_end > past_side {
+    @along * sign(along - 0.5)
+  } else {
+    @along.perpendicular() * sign(off_center)
+  }
+
   Spot { place, across, along, distance, rim: max(past_end, past_side), outward }
 }
 

@@ -104,11 +104,12 @@ fn Survey.link(edit self, a: Size, b: Size) {
   @junctions[b].neighbors.push(a)
 }
 
-pub fn Survey.junction_nearest(self, place: Vec2) -> Size {
-  var nearest: Size = 0
-  for id, junction in @junctions {
-    if (junction.at - place).length() < (@junctions[nearest].at - place).length() { nearest = id }
-  }
-
-  nearest
+// Of the junctions that are at least `margin` from the map's edge, the nearest to a place.
+pub fn Survey.junction_nearest(self, place: Vec2, margin: F32) -> Size {
+  inland = Polygon.rectangle(vec2(margin, margin), terrain.extent - margin)
+  nearest = List
+    .filled_by(@junctions.size, id => id)
+    .filter(id => inland.distance_to(@junctions[id].at) <= 0)
+    .min_by(id => (@junctions[id].at - place).length())
+  nearest else panic("the margin leaves no junction")
 }

@@ -67,7 +67,7 @@ fn Country.is_near_village(self, place: Vec2, margin: F32) -> Bool {
 
 // Founds a hamlet at the junction that's nearest to a place.
 pub fn Country.found(edit self, place: Vec2) {
-  junction = @survey.junction_nearest(place)
+  junction = @survey.junction_nearest(place, village_radius)
   green = @survey.junctions[junction].at
   if @year == last_year { fail Objection.too_late }
   if @villages.size == most_villages { fail Objection.too_many }

@@ -129,6 +129,21 @@ test "a hamlet can't be founded in water, on fields or on another hamlet" {
   expect lake.villages.is_empty()
 }
 
+test "a hamlet that's founded in a corner is still wholly on the map" {
+  var country = Country(1, level_loam())
+  country.found(vec2(0, 0))
+  expect country.villages[0].tofts.all(toft => toft.at.x > 0 and toft.at.y > 0)
+}
+
+test "there's a limit to the number of villages" {
+  var country = Country(1, level_loam())
+  for k in 0..most_villages {
+    country.found(vec2(F32(k % 4) * 110 + 60, F32(k / 4) * 100 + 60))
+  }
+
+  expect country.found(vec2(480, 160)) fails Objection.too_many
+}
+
 test "a stream can't be cut through a field or a village" {
   var country = settled(1, 50)
   field = cleared_places(country).first_where(at => not country.is_near_village(at, 9))

@@ -33,7 +33,8 @@ fn move(event: PointerEvent) {
 
 fn lift(event: PointerEvent) {
   session.lift_brush()
-  if @pointers.lift(event) and event.button == 0 { session.tap(place_under(event)) }
+  is_tap = @pointers.lift(event) and event.button == 0
+  if is_tap and session.tool.brush is none { session.use_tool(place_under(event)) }
 }
 
 fn cancel(event: PointerEvent) {
@@ -49,7 +50,14 @@ fn zoom(scale: F64) {
   })
 }
 
+// Enter uses the tool in the middle of the window, for someone who has no pointer.
 fn press_key(event: KeyEvent) {
+  if event.key == "Enter" {
+    return session.use_tool(
+      session.camera.place_at(session.camera.width / 2.0, session.camera.height / 2.0)
+    )
+  }
+
   motion = gestures.key(event, session.camera.width, session.camera.height) else return
   event.prevent_default()
   session.move_camera(motion)

@@ -71,7 +71,8 @@ pub fn start_over() {
   @camera = Camera { ..@camera, zoom: zoom.Zoom() }
 }
 
-pub fn tap(place: Vec2) {
+pub fn use_tool(place: Vec2) {
+  if @tool.brush is some(brush) { @orders.push(:paint(brush, place, place)) }
   if @tool == :touch { @orders.push(:touch(place)) }
   if @tool == :hamlet { @orders.push(:found(place)) }
 }

@@ -1,6 +1,7 @@
 // The tools, and a line about the one that's in hand.
 import icons { Icon }
 import widgets/dialog
+import ../life/country { last_year }
 import ./session
 import ./tools { Tool }
 
@@ -14,15 +15,20 @@ table icon_of(tool: Tool) -> icons.Drawing {
 }
 
 fn hint() -> Text {
-  if session.report.signposts.is_empty() and session.tool is :touch | :hamlet {
+  (tool, report) = (session.tool, session.report)
+  if report.signposts.is_empty() and tool.brush is none {
     return "Paint the land as you like, and then found a hamlet. The years begin with the first."
   }
 
-  if session.tool.brush is none {
-    session.tool.hint
-  } else {
-    "{session.tool.hint} The years wait while you paint."
+  if report.year == last_year {
+    return "Enclosure has come, and the record is closed. You can go back to any year."
   }
+
+  if tool != :touch and report.is_past {
+    return "{tool.hint} History will take a new turn from here."
+  }
+
+  if tool.brush is none { tool.hint } else { "{tool.hint} The years wait while you paint." }
 }
 
 fn start_over() {
@@ -48,5 +54,5 @@ pub view Toolbox() {
       <Icon name={icons.trees}/>"New forest"
     </button>
   </div>
-  <p class="hint">{hint()}</p>
+  if session.tool != :touch or session.report.descent is none { <p class="hint">{hint()}</p> }
 }

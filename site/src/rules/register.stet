@@ -86,6 +86,8 @@ pub fn Register.area_of(self, strip: Strip) -> Int {
 
 // The deeds of a household's fields, in the order that they lie.
 pub fn Register.fields_of(self, owner: Size) -> List<Size> {
+  claim every id in result { @is_field(id) and @deeds[id].owner == owner }
+
   var fields = List<Size>()
   for at, ridge in @ridges {
     id = ridge.deed else continue
