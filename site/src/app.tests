@@ -72,7 +72,7 @@ test "lanes are pale, old hedges are dark, and there's a roof for each household
     <= 30
 
   (tofts, households) = (village.tofts.map(toft => toft.at), village.houses_in(1200))
-  expect viewer.percent(tofts[1..households + 1], color => not is_green(color)) == 100
+  expect tofts[1..households + 1].all(toft => not is_green(viewer.color_of(toft)))
   expect viewer.percent(tofts[households + 1..], is_green) == 100
 
   church = viewer.color_of(tofts[0] + vec2(1, 0))
@@ -121,6 +121,34 @@ test "a low sun brings out the bank where a boundary was plowed over" {
   wait(1s)
   viewer.look()
   expect contrast_across(viewer, world, bank) > max(by_day * 3 / 2, 15)
+}
+
+test "trees and houses cast their shadows away from the sun, and a name is over its village" {
+  set_time_limit(3m)
+  var viewer = Viewer()
+  world = sample_in(800)
+  (village, sunward) = (world.country().villages[2], world.now(1, 1).sky.sunward)
+  pause_in(viewer.tab, 800)
+  viewer.zoom_to(village.green)
+  viewer.look()
+
+  // The hamlet is only a glade so far, with the forest close around it.
+  arc = List.filled_by(9, k => sunward.rotate(shading.direction(F32(k - 4) * 0.15)))
+  (in_lee, in_sun) =
+    (arc.map(way => village.green + way * 8.5), arc.map(way => village.green - way * 8))
+  expect viewer.percent(in_lee, color => brightness(color) < 95) >= 65
+  expect viewer.percent(in_sun, color => brightness(color) < 95) <= 35
+
+  tower = village.tofts[0].at - vec2(1.5, 0)
+  pause_in(viewer.tab, 1000)
+  viewer.look()
+  expect brightness(viewer.color_of(tower - sunward * 4)) < 95
+  apple_trees = houses.orchards(world.country(), 1000).map(tree => to_map(tree.at))
+  expect viewer.percent(apple_trees, is_foliage) >= 70
+
+  (x, y) = viewer.camera.pixel_of(village.green)
+  name = viewer.tab.bounding_box(css(".signpost", text: village.name))
+  expect (name.x + name.width / 2.0 - x).abs() < 30.0 and y - 200.0 < name.y < y
 }
 
 test "the world goes on, and is drawn again, after the GPU is lost" {
@@ -268,6 +296,15 @@ test "touching a field gives its descent, and each step leads to its year" {
   expect tab.texts(css(".descent li"))
     == descent.steps.map(step => Text("{step.year} {step.event} {step.note}".trim()))
 
+  // Each bar of the ribbon is as wide as its strip, and lies where that does.
+  strips = descent.steps.map(step => step.strip)
+  bars = tab.bounding_boxes(css(".bar:not(.parted)"))
+  ridge = bars[0].width / F64(strips[0].width())
+  for k, strip in strips {
+    expect (bars[k].width - F64(strip.width()) * ridge).abs() < 1.0
+    expect (bars[k].x - bars[0].x - F64(strip.from - strips[0].from) * ridge).abs() < 1.0
+  }
+
   clearing = descent.steps[descent.steps.size - 1]
   tab.click(css(".descent li:last-child button"))
   wait(500ms)
@@ -293,6 +330,10 @@ test "a touched field is outlined, and its way home is marked until it's let go"
   viewer.look()
   expect viewer.percent(edge, color => brightness(color) > 240) == 100
   expect viewer.percent(along_way, color => color.r > 230) >= 90
+
+  others = country.land.fields_of(country.land.deeds[deed].owner).filter(id => id != deed)
+  their_edges = others.map(id => country.point_on(country.land.deeds[id].strip.from, 0, 0.5))
+  expect viewer.percent(their_edges, color => color.r > 190 and color.b > 150) >= 80
 
   viewer.tab.click("Close")
   viewer.look()

@@ -13,6 +13,7 @@ const church_age = 90
 const new_thatch = srgb(0xf0d290)
 const old_thatch = srgb(0xc09a68)
 const tiles = srgb(0xcc6a40)
+const apple = srgb(0x58843c)
 const lead = srgb(0xc4c6c6)
 
 // `half` is half of its length and its width, and `walls` their height. A hipped roof slopes on all
@@ -91,7 +92,7 @@ pub fn orchards(country: Country, year: Int) -> List<Crown> {
         at: to_picture(toft.at),
         radius,
         height: radius * 1.5,
-        color: srgb(0x6d9445) * 0.65,
+        color: apple * 0.6,
       })
     }
   }
