@@ -115,7 +115,7 @@ pub fn FurlongLook.color_at(
   ridge = try ridges.items().get(@first_ridge +% number)
   spot = @spot_at(place, ridge, line, saturate(line - F32(number)))
   felled = smoothstep(0, felling_years, stage.now.year - ridge.cleared)
-  coverage = stage.now.coverage(spot.rim) * felled * (1 - stage.now.bared * 0.75)
+  coverage = stage.now.coverage(spot.rim) * felled * (1 - stage.now.bared * 0.88)
   if ridge.width == 0 or coverage == 0 { return none }
 
   // The plow has left a bank all around the furlong, too.
@@ -163,7 +163,8 @@ fn RidgeLook.color_at(self, spot: Spot, stage: Stage) -> Rgb {
     0
   }
 
-  (crop * tone).mix(grass_color(ground, spot.place) * 0.55, balk)
+  // Over the map of the soils, a field is only a pale wash.
+  (crop * tone).mix(shading.white, now.bared).mix(grass_color(ground, spot.place) * 0.55, balk)
 }
 
 fn RidgeLook.nearest_edge(self, across: F32) -> (Edge, F32) {

@@ -1,0 +1,52 @@
+import random { Rng }
+import ./draw/clearings
+import ./draw/fields
+import ./draw/figures
+import ./draw/hedges
+import ./draw/highlights
+import ./draw/houses
+import ./report { Report }
+
+fn do_something(edit world: World, edit rng: Rng) {
+  (x, y) = rng.float32_pair()
+  place = vec2(x * 540 - 14, y * 340 - 10)
+  match rng.below(20) {
+    0 => world.start_over(rng.below(1_000_000))
+    1..=5 => world.found(place)
+    6..=10 => world.paint(Brush.all[rng.below(Brush.all.size)], place, place + vec2(y, x) * 90 - 45)
+    11..=14 => world.touch(place)
+    else => world.go_to(rng.between(780, 1150))
+  }
+}
+
+test "whatever is done, and in whichever year, the world can be described and drawn" {
+  set_time_limit(3m)
+  var rng = random.new(each(1, 2, 3, 4)), world = World.sample(), refusals = 0
+  for _ in 0..80 {
+    do_something(edit world, edit rng) catch _ { refusals += 1 }
+    for _ in 0..rng.between(0, 20) { world.step(0.1, Settings { pace: :fast }) }
+
+    (country, past, report) = (world.country(), world.past, Report.of(world))
+    expect past.year <= min(world.wanted_year(), country.year)
+    expect houses.houses(country, past.year).count(house => house.has_hearth) == report.households
+    expect fields.ridge_looks(country, past).count(it => it.width > 0 and it.position == 0)
+      == report.fields
+    expect highlights.highlights(country, past, world.touched).is_empty()
+      == (report.descent is none)
+    _ = (
+      clearings.clearings(country, past),
+      hedges.hedges(country, past),
+      figures.figures(country, past, 9),
+    )
+  }
+
+  expect 0 < refusals < 40
+}
+
+test "a stream is cut as far as it can go" {
+  var world = World.sample()
+  (start, green) = (vec2(490, 140), world.country().villages[1].green)
+  expect world.paint(:stream, start, green) fails _
+  expect world.country().terrain.at(start.mix(green, 0.02)).shore < 0.5
+  expect world.country().terrain.at(green).shore > 3
+}
