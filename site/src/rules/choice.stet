@@ -42,6 +42,7 @@ pub fn best_offer(offers: [Offer], labor: Size) -> Offer? {
       best_worth == 0
     }
 
+    // Nothing that has been passed over is better.
     invariant every seen in offers[..at] {
       if is_open_to(seen, labor) { worth(seen) <= best_worth }
     }

@@ -69,7 +69,6 @@ fn deal(
 
   for at in 0..land.ridges.size {
     invariant passes_only(old land, land, dead, heirs) and owed.size == heirs.size
-    invariant only_narrow or every done in 0..at { land.owner_of(done) != dead }
 
     field = land.ridges[at].deed else continue
     deed = land.deeds[field]
@@ -144,7 +143,6 @@ pub fn marry(edit land: Register, giver: Size, taker: Size, year: Int) {
   spec before = land
   for at in 0..land.ridges.size {
     invariant passes_only(before, land, giver, [taker])
-    invariant every done in 0..at { land.owner_of(done) != giver }
 
     field = land.ridges[at].deed else continue
     if land.deeds[field].owner == giver { land.convey(field, taker, year, :married(field)) }
@@ -159,14 +157,7 @@ pub fn join_fields(edit land: Register, owner: Size, year: Int) {
   claim keeps_land(old land, land)
   claim every at in 0..land.ridges.size { land.owner_of(at) == (old land).owner_of(at) }
 
-  for at in 1..land.ridges.size {
-    invariant keeps_land(old land, land)
-    invariant every other in 0..land.ridges.size {
-      land.owner_of(other) == (old land).owner_of(other)
-    }
-
-    land.join_at(at, owner, year)
-  }
+  for at in 1..land.ridges.size { land.join_at(at, owner, year) }
 }
 
 // By induction over the ridges: each of the giver's adds its area to just one taker's holding.

@@ -48,7 +48,6 @@ pub fn Ways.way_home(self, start: Size) -> List<Size> {
   var way: List<Size> = [start], here = start
   while @points[here].toward is some(next) {
     invariant way.size > 0 and way[way.size - 1] == here
-    invariant every step in 1..way.size { @points[way[step - 1]].toward == way[step] }
     decreases here
 
     way.push(next)
