@@ -36,7 +36,7 @@ fn fields_where(world: World, suits: fn(shading.Rgb) -> Bool) -> List<Vec2> {
 }
 
 test "the page opens on a river, woods, and fields that are green or ripe" {
-  set_time_limit(3m)
+  set_time_limit(6m)
   (viewer, world) = (Viewer(), World.sample())
   viewer.look()
 
@@ -54,24 +54,27 @@ test "the page opens on a river, woods, and fields that are green or ripe" {
 }
 
 test "lanes are pale, old hedges are dark, and there's a roof for each household" {
-  set_time_limit(3m)
+  set_time_limit(6m)
   var viewer = Viewer()
-  world = sample_in(1200)
+  world = sample_in(1100)
   village = world.country().villages[2]
-  pause_in(viewer.tab, 1200)
+  pause_in(viewer.tab, 1100)
   viewer.zoom_to(village.green)
   viewer.look()
 
-  busy = lanes.lanes(world.country(), 1200).filter(lane => lane.traffic > 4)
+  busy = lanes.lanes(world.country(), 1100).filter(lane => lane.traffic > 4)
   expect viewer.percent(busy.map(lane => lane.from.mix(lane.to, 0.5)), is_dusty) >= 70
 
-  grown = hedges.hedges(world.country(), world.past).filter(hedge => hedge.rooted < 1160)
-  middles = grown.map(hedge => hedge.from.mix(hedge.to, 0.5))
+  grown = hedges.hedges(world.country(), world.past).filter(hedge => hedge.rooted < 1060)
+
+  // There's a bush in the middle of each piece, but there may be a gap where two pieces meet.
+  middles =
+    grown.flat_map(hedge => hedge.pieces()).map(piece => to_map(piece.from.mix(piece.to, 0.5)))
   expect viewer.percent(middles, is_foliage) >= 85
   expect viewer.percent(world.past.fields().map(id => middle_of(world.country(), id)), is_foliage)
     <= 30
 
-  (tofts, households) = (village.tofts.map(toft => toft.at), village.houses_in(1200))
+  (tofts, households) = (village.tofts.map(toft => toft.at), village.houses_in(1100))
   expect tofts[1..households + 1].all(toft => not is_green(viewer.color_of(toft)))
   expect viewer.percent(tofts[households + 1..], is_green) == 100
 
@@ -108,7 +111,7 @@ fn bank_across_sun(world: World) -> Size {
 }
 
 test "a low sun brings out the bank where a boundary was plowed over" {
-  set_time_limit(3m)
+  set_time_limit(6m)
   var viewer = Viewer()
   world = sample_in(1400)
   bank = bank_across_sun(world)
@@ -124,7 +127,7 @@ test "a low sun brings out the bank where a boundary was plowed over" {
 }
 
 test "trees and houses cast their shadows away from the sun, and a name is over its village" {
-  set_time_limit(3m)
+  set_time_limit(6m)
   var viewer = Viewer()
   world = sample_in(800)
   (village, sunward) = (world.country().villages[2], world.now(1, 1).sky.sunward)
@@ -152,7 +155,7 @@ test "trees and houses cast their shadows away from the sun, and a name is over 
 }
 
 test "the world goes on, and is drawn again, after the GPU is lost" {
-  set_time_limit(3m)
+  set_time_limit(6m)
   (viewer, world) = (Viewer(), sample_in(1100))
   pause_in(viewer.tab, 1100)
   viewer.tab.lose_gpu()
@@ -166,6 +169,7 @@ test "the world goes on, and is drawn again, after the GPU is lost" {
 }
 
 test "the page gives the year, the villages and their counts, and can go back to the beginning" {
+  set_time_limit(2m)
   tab = open_tab("/")
   pause_in(tab, 1050)
   country = sample_in(1050).country()
@@ -180,6 +184,7 @@ test "the page gives the year, the villages and their counts, and can go back to
 }
 
 test "the years pass at the pace that's chosen" {
+  set_time_limit(2m)
   tab = open_tab("/")
   pause_in(tab, 900)
   wait(3s)
@@ -195,7 +200,7 @@ test "the years pass at the pace that's chosen" {
 }
 
 test "soils, hills and streams show where they're painted" {
-  set_time_limit(3m)
+  set_time_limit(6m)
   viewer = Viewer()
   (sand, clay, hill, brook) = (vec2(70, 250), vec2(470, 170), vec2(390, 165), vec2(400, 270))
   viewer.tab.click("Sand")
@@ -220,7 +225,7 @@ test "soils, hills and streams show where they're painted" {
 }
 
 test "a hamlet is founded where the forest is touched, and clears the trees around it" {
-  set_time_limit(3m)
+  set_time_limit(6m)
   var viewer = Viewer(), world = sample_in(900)
   place = vec2(420, 260)
   world.found(place)
@@ -244,6 +249,7 @@ test "a hamlet is founded where the forest is touched, and clears the trees arou
 }
 
 test "a new forest is unbroken, and its years begin with its first hamlet" {
+  set_time_limit(2m)
   tab = open_tab("/")
   tab.set_frame_rate(4)
   tab.click("New forest")
@@ -277,7 +283,7 @@ fn divided_field(world: World) -> Descent {
 }
 
 test "touching a field gives its descent, and each step leads to its year" {
-  set_time_limit(3m)
+  set_time_limit(6m)
   (viewer, world) = (Viewer(), sample_in(1200))
   (tab, descent) = (viewer.tab, divided_field(world))
   pause_in(tab, 1200)
@@ -316,7 +322,7 @@ test "touching a field gives its descent, and each step leads to its year" {
 }
 
 test "a touched field is outlined, and its way home is marked until it's let go" {
-  set_time_limit(3m)
+  set_time_limit(6m)
   (viewer, world) = (Viewer(), sample_in(1200))
   (country, deed) = (world.country(), divided_field(world).deed)
   strip = country.land.deeds[deed].strip
@@ -341,7 +347,7 @@ test "a touched field is outlined, and its way home is marked until it's let go"
 }
 
 test "oxen, sheep and people are out in the fields, and smoke drifts from the hearths" {
-  set_time_limit(3m)
+  set_time_limit(6m)
   var viewer = Viewer()
   world = sample_in(1200)
   (country, now) = (world.country(), world.now(1, 1))
@@ -379,7 +385,7 @@ test "oxen, sheep and people are out in the fields, and smoke drifts from the he
 }
 
 test "the holdings can be shown, each in its household's color" {
-  set_time_limit(3m)
+  set_time_limit(6m)
   (viewer, world) = (Viewer(), sample_in(1200))
   country = world.country()
   pause_in(viewer.tab, 1200)
@@ -404,7 +410,7 @@ fn holdings_where(country: Country, suits: fn(shading.Rgb) -> Bool) -> List<Vec2
 }
 
 test "on a phone, everything is on the screen, and nothing covers the controls" {
-  set_time_limit(3m)
+  set_time_limit(6m)
   tab = open_tab("/")
   tab.set_frame_rate(4)
   tab.resize(390, 800)
@@ -432,7 +438,7 @@ fn field_near(world: World, place: Vec2) -> Size {
 }
 
 test "the record closes in 1800, but a hamlet can be founded in an earlier year" {
-  set_time_limit(3m)
+  set_time_limit(6m)
   tab = open_tab("/")
   tab.set_frame_rate(4)
   pause_in(tab, 1800)

@@ -10,7 +10,7 @@ import ./bend
 pub const bushes_per_piece = 7
 
 const hawthorn = srgb(0x4a7034)
-const hazel = srgb(0x789440)
+const hazel = srgb(0x628038)
 
 // A stretch of hedge, and the year in which it took root.
 pub data Hedge { from: Vec2, to: Vec2, rooted: F32 }

@@ -98,27 +98,28 @@ fn hand_out(edit land: Register, field: Size, heirs: [Size], edit owed: List<Int
     return
   }
 
-  cut = place_cut(strip, land.area_of(strip), owed[first])
-  owed[first] -= land.area_of(Strip { from: strip.from, to: cut })
+  // The two who are owed the most share it, so that they end up as nearly level as they can.
   second = most_owed(owed, except: first)
+  cut = place_cut(land, strip, (land.area_of(strip) + owed[first] - owed[second]) / 2)
+  owed[first] -= land.area_of(Strip { from: strip.from, to: cut })
   owed[second] -= land.area_of(Strip { from: cut, to: strip.to })
   land.split(field, cut, (heirs[first], heirs[second]), year)
 }
 
 fn can_split(strip: Strip) -> Bool { strip.width() >= 2 * plowable_width }
 
-// The first heir gets what is owed, as nearly as the plow allows, or half if that is all of it.
-fn place_cut(strip: Strip, area: Int, owed: Int) -> Size {
-  require can_split(strip)
+// The cut that comes nearest to giving the first part this area, and leaves both parts plowable.
+fn place_cut(land: Register, strip: Strip, due: Int) -> Size {
+  require can_split(strip) and strip.to <= land.ridges.size
   claim strip.from + plowable_width <= result <= strip.to - plowable_width
 
-  width = if area > max(owed, 0) {
-    (strip.width() * owed + area / 2) / area
-  } else {
-    strip.width() / 2
+  var best = strip.from + plowable_width
+  for cut in best..=strip.to - plowable_width {
+    miss = (land.area_of(Strip { from: strip.from, to: cut }) - due).abs()
+    if miss < (land.area_of(Strip { from: strip.from, to: best }) - due).abs() { best = cut }
   }
 
-  strip.from + width.clamp(plowable_width, strip.width() - plowable_width)
+  best
 }
 
 // The position of the heir who's owed the most. Of equals, that's the eldest.

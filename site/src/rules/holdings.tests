@@ -57,6 +57,15 @@ type Width = Size where 2 <= it <= 12
 type HeirCount = Size where 1 <= it <= 4
 
 test "no two shares differ by more than the largest field" (widths: List<Width>, count: HeirCount) {
+  expect_fair_shares(widths, count)
+}
+
+// The odd ridge of each field once went to the same heir.
+test "many fields of an odd width are shared fairly" {
+  expect_fair_shares([3, 9, 9, 9, 9, 9, 9, 9, 9, 9], 2)
+}
+
+fn expect_fair_shares(widths: [Width], count: HeirCount) {
   var land = Register(), edge = 0
   green = land.add_green(0, 0, 800)
   _ = land.add_furlong(List.filled_by(widths.sum() + 2, ridge => 20 + ridge % 23), 0, green)
