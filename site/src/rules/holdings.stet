@@ -101,9 +101,14 @@ fn hand_out(edit land: Register, field: Size, heirs: [Size], edit owed: List<Int
   // The two who are owed the most share it, so that they end up as nearly level as they can.
   second = most_owed(owed, except: first)
   cut = place_cut(land, strip, (land.area_of(strip) + owed[first] - owed[second]) / 2)
-  owed[first] -= land.area_of(Strip { from: strip.from, to: cut })
-  owed[second] -= land.area_of(Strip { from: cut, to: strip.to })
-  land.split(field, cut, (heirs[first], heirs[second]), year)
+  before_cut = land.area_of(Strip { from: strip.from, to: cut })
+  after_cut = land.area_of(strip) - before_cut
+
+  // The plow may force an uneven cut, and then the larger part goes to the one who's owed more.
+  (left, right) = if before_cut >= after_cut { (first, second) } else { (second, first) }
+  owed[left] -= before_cut
+  owed[right] -= after_cut
+  land.split(field, cut, (heirs[left], heirs[right]), year)
 }
 
 fn can_split(strip: Strip) -> Bool { strip.width() >= 2 * plowable_width }

@@ -65,6 +65,24 @@ test "many fields of an odd width are shared fairly" {
   expect_fair_shares([3, 9, 9, 9, 9, 9, 9, 9, 9, 9], 2)
 }
 
+test "of two unequal halves, the larger goes to the heir who has less" {
+  var land = two_furlongs()
+  land.clear(strip(2, 4), 1, 801)
+  land.clear(strip(4, 8), 1, 802)
+  bequeath(edit land, 1, [2, 3], 830)
+  expect strips_of(land, 2) == [(2, 4), (4, 6)] and strips_of(land, 3) == [(6, 8)]
+}
+
+test "unequal halves are shared the same way when the larger comes first" {
+  var land = Register()
+  green = land.add_green(0, 0, 800)
+  _ = land.add_furlong([10, 10, 20, 20, 15, 15], 0, green)
+  land.clear(strip(0, 2), 1, 801)
+  land.clear(strip(2, 6), 1, 802)
+  bequeath(edit land, 1, [2, 3], 830)
+  expect strips_of(land, 2) == [(0, 2), (4, 6)] and strips_of(land, 3) == [(2, 4)]
+}
+
 fn expect_fair_shares(widths: [Width], count: HeirCount) {
   var land = Register(), edge = 0
   green = land.add_green(0, 0, 800)
