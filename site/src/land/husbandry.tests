@@ -11,6 +11,21 @@ test "drained clay bears almost as much as loam, but level clay is as poor as sa
   expect is_near(bearing_of(clay, 0), 0.45) and is_near(bearing_of(sand, 0), 0.45)
 }
 
+test "a level furrow bears less beside a stream" {
+  expect is_near(bearing_of(Ground {}, 0), 0.8)
+    and is_near(bearing_of(Ground { shore: 0 }, 0), 0.65)
+}
+
+test "a steep furrow washes out sand sooner than loam, and a steep hill bears nothing" {
+  expect is_near(bearing_of(Ground {}, 0.08), 1) and is_near(bearing_of(Ground {}, 0.14), 0.8)
+  expect is_near(bearing_of(Ground { sand: 1 }, 0.14), 0.28)
+  expect bearing(Terrain.of(at => Ground { height: at.y * 0.31 }), vec2(50, 50), vec2(1, 0)) == 0
+}
+
+test "a furrow drains as well whichever end is the lower" {
+  expect is_near(bearing_of(Ground { clay: 1 }, -0.06), 0.9)
+}
+
 test "a climb or a ford lengthens a walk" {
   var terrain = level_loam()
   (from, to) = (vec2(100, 80), vec2(100, 120))
