@@ -1,0 +1,78 @@
+import shading { vec2 }
+import ../land/terrain { Brush, level_loam }
+import ./country { Country, run }
+import ./descent { Descent }
+import ./past { Past }
+
+fn on_level_loam(years: Int) -> Country {
+  var country = Country(1, level_loam())
+  country.found(vec2(256, 160)) catch _ { panic("the place should suit a hamlet") }
+  run(edit country, years)
+  country
+}
+
+// On level ground a walk is just a length, so this measures it on the map, to the whole rod.
+fn paced_out(country: Country, ridge: Size) -> Int {
+  assart = country.frontier.assarts[country.land.ridges[ridge].furlong]
+  layout = assart.plot.layout
+  way = [layout.point(assart.gate.ridge, assart.gate.end)] + country.lanes_home(ridge)
+  legs = List.filled_by(way.size - 1, k => (way[k + 1] - way[k]).length())
+  ridges_passed = layout.ridge_nearest(country.point_on(ridge, 0.5, 0.5)) - assart.gate.ridge
+  legs.sum(leg => leg.round().to_int_clamped(1, 1000)) + ridges_passed.abs()
+}
+
+test "the walk to a ridge is the lanes, the gate's track, and a rod for each ridge on the headland" {
+  country = on_level_loam(400)
+  expect country.land.ways.points.any(point => point.walk > 60)
+  expect country.frontier.assarts.any(assart => assart.gate.walk > 10)
+  for at, ridge in country.land.ridges {
+    expect country.frontier.walk_to(country.land, ridge.furlong, at) == paced_out(country, at)
+  }
+}
+
+test "a touched field gives the walk to its middle, whichever of its ridges is touched" {
+  country = on_level_loam(400)
+  var past = Past()
+  past.go_to(country.land, country.year)
+  for field in past.fields() {
+    Strip { from, to } = country.land.deeds[field].strip
+    for ridge in [from, to - 1] {
+      expect Descent.of(country, past, ridge)?.walk == paced_out(country, (from + to) / 2)
+    }
+  }
+}
+
+// A lot that's on offer in a furlong that has been entered, and its middle.
+fn next_in_furlong(country: Country) -> (Offer, Vec2) {
+  for offer in country.frontier.offers(country.land, 0) {
+    assart = country.frontier.assarts.first_where(it => it.block == offer.plot) else continue
+    return (offer, assart.plot.layout.point(assart.plot.lots[offer.lot].from + 2, 0.5))
+  }
+
+  panic("some furlong should be half cleared")
+}
+
+test "soil that's painted on a half-cleared furlong changes its lots, and not its ridges" {
+  var country = on_level_loam(10)
+  (before, middle) = next_in_furlong(country)
+  layouts = country.frontier.assarts.map(assart => assart.plot.layout)
+  brush = each(Brush.clay, Brush.sand)
+  for _ in 0..20 { country.paint(brush, middle, middle) }
+  country.pass_year()
+
+  after = country.frontier.offers(country.land, 0)
+      .first_where(offer => offer.plot == before.plot and offer.lot == before.lot)
+    else panic("nobody should have wanted it")
+  expect after.yield < before.yield * 7 / 10 and after.walk == before.walk
+  expect (after.toil - before.toil * (if brush == :clay { 15 } else { 7 }) / 10).abs() <= 1
+  expect country.frontier.assarts.map(assart => assart.plot.layout).starts_with(layouts)
+}
+
+test "the middle of each ridge is found on that ridge, and the forest on none" {
+  country = on_level_loam(60)
+  for at in 0..country.land.ridges.size {
+    expect country.frontier.ridge_at(country.land, country.point_on(at, 0.5, 0.5)) == at
+  }
+
+  expect country.frontier.ridge_at(country.land, vec2(30, 30)) is none
+}
