@@ -73,7 +73,8 @@ pub fn Frontier.offers(self, land: Register, village: Size) -> List<Offer> {
     plot = plan else continue
     for number, gate in plot.gates {
       lot = plot.lot_of(gate.ridge)
-      walk = reach.walk_to(gate.junction).map(to_junction => to_junction + gate.walk)
+      headland = ((plot.lots[lot].from + plot.lots[lot].to) / 2 - gate.ridge).abs()
+      walk = reach.walk_to(gate.junction).map(to_junction => to_junction + gate.walk + headland)
       offers.push(Offer {
         plot: block,
         lot,

@@ -42,6 +42,23 @@ test "a touched field gives the walk to its middle, whichever of its ridges is t
   }
 }
 
+// The headland was once left out of the walk to a furlong's first lot.
+test "a lot at a gate on the green is offered at the walk that it has once it's cleared" {
+  country = on_level_loam(1)
+  var compared = 0
+  for offer in country.frontier.offers(country.land, 0) {
+    plot = country.frontier.plans[offer.plot] else continue
+    if plot.gates[offer.gate].junction != country.land.ways.points[0].junction { continue }
+    var frontier = copy country.frontier, land = copy country.land
+    frontier.clear(edit land, offer, 0, 0, 802)
+    Strip { from, to } = land.deeds[land.deeds.size - 1].strip
+    expect offer.walk == frontier.walk_to(land, land.furlongs.size - 1, (from + to) / 2)
+    compared += 1
+  }
+
+  expect compared > 0
+}
+
 // A lot that's on offer in a furlong that has been entered, and its middle.
 fn next_in_furlong(country: Country) -> (Offer, Vec2) {
   for offer in country.frontier.offers(country.land, 0) {

@@ -1,0 +1,175 @@
+// Follows a country year by year, while it's painted and hamlets are added, and compares each
+// clearing with a plain model. The model uses nothing of the frontier's offers, reach or choice.
+import random { Rng }
+import shading { Vec2, vec2 }
+import ../land/husbandry { walk_between }
+import ../land/plot { Plot }
+import ../land/terrain { Brush }
+import ./country { Country, settled }
+
+// Someone founds a hamlet or paints, near enough to a village for it to matter. It may be refused.
+pub fn meddle(edit country: Country, edit rng: Rng) {
+  (x, y) = rng.float32_pair()
+  green = country.villages[rng.below(country.villages.size)].green
+  aside = vec2(x, y) * 2 - 1
+  if rng.chance(0.3) { return country.found(green + aside * 110) }
+  (brush, start) = (Brush.all[rng.below(Brush.all.size)], green + aside * 70)
+  for _ in 0..25 {
+    country.paint(brush, start, start + aside.perpendicular() * 20)
+  }
+}
+
+// The ground as it is today. Each block has its plot, whether or not it has been entered, and each
+// path is `(from, to, length)`.
+data Outlook { plots: List<Plot?>, paths: List<(Size, Size, Size)> }
+
+fn Outlook.of(country: Country) -> Outlook {
+  (terrain, survey) = (country.terrain, country.survey)
+  greens = country.villages.map(village => village.green)
+  var plots = List.filled_by(survey.blocks.size, block => Plot.plan(terrain, survey, block, greens))
+  for assart in country.frontier.assarts {
+    var plot = assart.plot
+    plot.appraise(terrain)
+    plots[assart.block] = plot
+  }
+
+  var paths = List<(Size, Size, Size)>()
+  for from, junction in survey.junctions {
+    for to in junction.neighbors {
+      length = walk_between(terrain, junction.at, survey.junctions[to].at) else continue
+      paths.push((from, to, length))
+    }
+  }
+
+  Outlook { plots, paths }
+}
+
+// `worth` is the yield less the walk, in quarter points.
+data Chance { block: Size, lot: Size, worth: Int, toil: Int }
+
+fn Chance.of(plot: Plot, block: Size, lot: Size, gate_ridge: Size, walk_to_gate: Int) -> Chance {
+  it = plot.lots[lot]
+  walk = walk_to_gate + ((it.from + it.to) / 2 - gate_ridge).abs()
+  Chance { block, lot, worth: it.yield * 4 - walk, toil: it.toil }
+}
+
+// Every lot that a village could have gone to, when just these ridges had been cleared.
+fn chances(country: Country, outlook: Outlook, village: Size, cleared: Set<Int>) -> List<Chance> {
+  land = country.land
+  var found = List<Chance>(), entered = Set<Size>(), on_lanes = Map<Size, Int>()
+  on_lanes[country.survey.junction_nearest(country.villages[village].green, 0)] = 0
+  for number, assart in country.frontier.assarts {
+    furlong = land.furlongs[number]
+    if not cleared.has(furlong.gate) { continue }
+    entered.add(assart.block)
+    if assart.village != village { continue }
+    for id in land.way_home(furlong.gate) {
+      on_lanes[land.ways.points[id].junction] = land.ways.points[id].walk
+    }
+
+    plot = outlook.plots[assart.block] else panic("an entered block keeps its plot")
+    is_cleared = plot.lots.map(lot => cleared.has(furlong.first_ridge + lot.from))
+    for lot in 0..plot.lots.size {
+      is_beside_field = is_cleared.get(lot - 1) == true or is_cleared.get(lot + 1) == true
+      if is_cleared[lot] or not is_beside_field { continue }
+      walk = on_lanes[assart.gate.junction] + assart.gate.walk
+      found.push(Chance.of(plot, assart.block, lot, assart.gate.ridge, walk))
+    }
+  }
+
+  walks = walks_from(on_lanes, outlook)
+  for block, plan in outlook.plots {
+    plot = plan else continue
+    if entered.has(block) { continue }
+    for gate in plot.gates {
+      walk = walks.get(gate.junction) else continue
+      lot = plot.lots.count(it => it.to <= gate.ridge)
+      found.push(Chance.of(plot, block, lot, gate.ridge, walk + gate.walk))
+    }
+  }
+
+  found
+}
+
+// Tries every path again and again, until none is a shorter way to anywhere that has no lane.
+fn walks_from(on_lanes: Map<Size, Int>, outlook: Outlook) -> Map<Size, Int> {
+  var walks = on_lanes, is_settled = false
+  while not is_settled {
+    is_settled = true
+    for (from, to, length) in outlook.paths {
+      walk = (walks.get(from) else continue) + length * 3 / 2
+      if on_lanes.has(to) or (walks.get(to) is some(known) and known <= walk) { continue }
+      walks[to] = walk
+      is_settled = false
+    }
+  }
+
+  walks
+}
+
+// What a household will have in hand when it next goes out.
+fn labor_next_year(country: Country, id: Size) -> Int {
+  land = country.land
+  perches = land.fields_of(id).sum(field => land.area_of(land.deeds[field].strip))
+  country.people.households[id].labor + max((1000 - perches) / 50, 2)
+}
+
+// Lets a year pass. Village by village, each household with 250 days in hand has to clear the best
+// lot that it can pay for, if any is worth the walk, and nobody else may clear anything.
+fn expect_best_clearings(edit country: Country, outlook: Outlook) {
+  turns = country.people.present
+    .map(id => (country.people.households[id].village, id, labor_next_year(country, id)))
+    .sorted()
+  var cleared = Set<Int>()
+  for at, ridge in country.land.ridges {
+    if ridge.deed is not none { cleared.add(at) }
+  }
+
+  earlier = country.land.deeds.size
+  country.pass_year()
+  var clearings = country.land.deeds[earlier..].filter(deed => deed.cause is :cleared)
+  for (village, id, labor) in turns {
+    spent = labor - country.people.households[id].labor
+    open = if labor < 250 {
+      []
+    } else {
+      chances(country, outlook, village, cleared).filter(it => it.toil <= labor and it.worth > 0)
+    }
+
+    if open.is_empty() {
+      expect spent == 0
+      continue
+    }
+
+    expect clearings.first()?.owner == id
+    strip = clearings.remove(0).strip
+    furlong = country.land.ridges[strip.from].furlong
+    (assart, first) =
+      (country.frontier.assarts[furlong], country.land.furlongs[furlong].first_ridge)
+    lot = assart.plot.lots.find_where(
+      it => (first + it.from, first + it.to) == (strip.from, strip.to)
+    )
+    taken = open.filter(it => it.block == assart.block and lot == it.lot)
+    expect taken.map(it => it.worth).max() == open.map(it => it.worth).max()
+    expect spent == taken[0].toil
+    for at in strip.from..strip.to { cleared.add(at) }
+  }
+
+  expect clearings == []
+}
+
+test "each household clears the best of all the lots that it can reach and afford" {
+  set_time_limit(3m)
+  seed = each(1, 3)
+  var country = settled(seed, 0), rng = random.new(seed)
+  for _ in 0..20 {
+    outlook = Outlook.of(country)
+    for _ in 0..12 { expect_best_clearings(edit country, outlook) }
+    for _ in 0..2 {
+      meddle(edit country, edit rng) catch _ {}
+    }
+  }
+
+  expect country.villages.size > 4
+  expect country.land.deeds.count(deed => deed.cause is :cleared) > 200
+}
