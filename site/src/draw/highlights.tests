@@ -1,15 +1,19 @@
+import ../life/chronicle { eventful }
 import ../life/country { settled }
 
 // The rules know a way as a chain of numbers. This follows it over the ground.
 test "no field's way home crosses anyone's plowland" {
-  country = settled(each(1, 3), 400)
+  set_time_limit(3m)
+  seed = each(1, 3)
+  country = if each(false, true) { eventful(seed, 300) } else { settled(seed, 400) }
   var past = Past()
   past.go_to(country.land, country.year)
   for field in past.fields().chunks(7).map(chunk => chunk[0]) {
     strip = country.land.deeds[field].strip
     way = way_home(country, strip)
     expect outline(country, strip).any(corner => (corner - way[0]).length() < 0.01)
-    expect country.villages.any(village => village.green == way[way.size - 1])
+    owner = country.people.households[country.land.deeds[field].owner]
+    expect way.last() == country.villages[owner.village].green
 
     // A headland may cut a little off its own furlong's corner.
     for k in 1..way.size {

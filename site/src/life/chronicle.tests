@@ -4,6 +4,7 @@ import random { Rng }
 import shading { Vec2, vec2 }
 import ../land/husbandry { walk_between }
 import ../land/plot { Plot }
+import ../land/polygon { Polygon }
 import ../land/terrain { Brush }
 import ./country { Country, settled }
 
@@ -17,6 +18,20 @@ pub fn meddle(edit country: Country, edit rng: Rng) {
   for _ in 0..25 {
     country.paint(brush, start, start + aside.perpendicular() * 20)
   }
+}
+
+// Three hamlets, and whatever has been done to their country since, at six-year intervals.
+pub fn eventful(seed: Size, years: Int) -> Country {
+  var country = settled(seed, 0), rng = random.new(seed)
+  for year in 0..years {
+    if year % 6 == 5 {
+      meddle(edit country, edit rng) catch _ {}
+    }
+
+    country.pass_year()
+  }
+
+  country
 }
 
 // The ground as it is today. Each block has its plot, whether or not it has been entered, and each
@@ -172,4 +187,45 @@ test "each household clears the best of all the lots that it can reach and affor
 
   expect country.villages.size > 4
   expect country.land.deeds.count(deed => deed.cause is :cleared) > 200
+}
+
+test "however the country is meddled with, each field's way leads to its owner's own green" {
+  set_time_limit(3m)
+  country = eventful(each(1, 3), each(100, 300))
+  (land, junctions) = (country.land, country.survey.junctions)
+  var of_later_hamlets = 0
+  for at, ridge in land.ridges {
+    owner = land.owner_of(at) else continue
+    village = country.villages[country.people.households[owner].village]
+    expect country.people.present.has(owner)
+    expect country.lanes_home(at).last() == village.green
+    if village.founded > 800 { of_later_hamlets += 1 }
+
+    way = land.way_home(at).map(id => land.ways.points[id].junction)
+    expect way[0] == country.frontier.assarts[ridge.furlong].gate.junction
+    expect every k in 1..way.size { junctions[way[k - 1]].neighbors.has(way[k]) }
+  }
+
+  expect of_later_hamlets > 20
+}
+
+test "however the country is meddled with, no plowland is in a stream, a village or another field" {
+  set_time_limit(3m)
+  country = eventful(each(1, 3), 300)
+  for at, ridge in country.land.ridges {
+    for along in [0.02, 0.5, 0.98] {
+      place = country.point_on(at, 0.5, F32(along))
+      expect country.terrain.at(place).shore > 0
+      expect country.villages.all(village => (village.green - place).length() > 16)
+      expect country.frontier.assarts.count(it => it.plot.layout.outline.distance_to(place) < 0.1)
+        == 1
+    }
+
+    // The register has the ridge's true area, and two of them are wide enough for a plow.
+    corners = [(0, 0), (0, 1), (1, 1), (1, 0)].map(
+      ((across, along)) => country.point_on(at, F32(across), F32(along))
+    )
+    expect (Polygon { corners }.area().abs() - F32(ridge.area)).abs() <= 1
+    expect country.frontier.assarts[ridge.furlong].plot.layout.pitch >= 1
+  }
 }
