@@ -1,7 +1,7 @@
 // The households, and how each generation follows the last. A household is known by its head, so
 // each heir begins a new one.
 import random { Rng }
-import ../rules/holdings
+import ../rules/holdings { are_shares, holding }
 import ../rules/register { Register }
 import ./names
 
@@ -85,6 +85,10 @@ fn People.begin_household(
 
 pub fn People.set_labor(edit self, id: Size, labor: Size) { @households[id].labor = labor }
 
+spec fn begun_since(before: People, after: People) -> [Int] {
+  range_list(before.households.size, after.households.size)
+}
+
 // The head of a household dies. A large holding raises more heirs, and so do woods that are still
 // to be cleared, but a village only has `room` for so many more houses.
 pub fn People.pass_on(
@@ -95,13 +99,20 @@ pub fn People.pass_on(
   room: Size,
   year: Int,
 ) {
+  // The heirs are the households that begin here, and their shares add up exactly to the holding.
+  claim are_shares(old land, land, dead, begun_since(old self, self))
+
   area = land.fields_of(dead).sum(field => land.area_of(land.deeds[field].strip))
   prospects = area + (if has_woods { living } else { 0 }) + @rng.below(living)
   count = (prospects / living).clamp(1, min(most_heirs, room + 1))
 
+  spec before = land
   Household { heirs_family, village, given_name, founder, labor, .. } = copy @households[dead]
   var heirs = List<Size>(), taken = List.filled(1, given_name)
-  for _ in 0..count {
+  for born in 0..count {
+    invariant @households.size == old @households.size + born and heirs.size == born
+    invariant every k, heir in heirs { heir == old @households.size + k }
+
     heir = @begin_household(heirs_family, village, year, taken)
     @households[heir].labor = labor / count
     taken.push(@households[heir].given_name)
@@ -110,7 +121,12 @@ pub fn People.pass_on(
 
   @households[heirs[0]].founder = founder
   holdings.bequeath(edit land, dead, heirs, year)
-  for heir in heirs { holdings.join_fields(edit land, heir, year) }
+  for heir in heirs {
+    invariant are_shares(before, land, dead, heirs)
+
+    holdings.join_fields(edit land, heir, year)
+  }
+
   @present.retain(id => id != dead)
 }
 

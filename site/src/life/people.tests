@@ -1,4 +1,4 @@
-import ../rules/register { Strip }
+import ../rules/register { Strip, strips_of }
 
 // One furlong of 200 ridges, each of 30 perches. Settler k has cleared a strip of `widths[k]`.
 fn settled(widths: [Size], seed: Int = 1) -> (People, Register) {
@@ -35,6 +35,22 @@ test "heirs have one surname, different names of their own, and equal labor" {
   )
   expect Set.of(heirs.map(heir => heir.name())).size == 3
   expect heirs.map(heir => heir.founder) == [0, 2, 3]
+}
+
+// Each broad field is cut between the two who have least: 18 and 18, then 27 and 9, then 22 and 14.
+test "each of three heirs gets a share, and the neighbor keeps his land" {
+  var (people, land) = settled([36, 36, 36, 5])
+  for settler in [1, 2] { land.convey(settler, 0, 801, :married(settler)) }
+  people.pass_on(edit land, 0, false, 9, 830)
+  expect [4, 5, 6].map(heir => strips_of(land, heir).sum(((from, to)) => to - from)) == [41, 40, 27]
+  expect strips_of(land, 3) == [(108, 113)]
+}
+
+test "an heir's fields that lie side by side become one" {
+  var (people, land) = settled([4, 5])
+  land.convey(1, 0, 801, :married(1))
+  people.pass_on(edit land, 0, false, 9, 830)
+  expect strips_of(land, 2) == [(0, 9)]
 }
 
 // Makes each settler single, and a woman if their number is one of these.

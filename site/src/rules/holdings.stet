@@ -17,32 +17,36 @@ spec fn holding_below(land: Register, owner: Size, end: Int) -> Int {
 
 // Each of the giver's ridges is either still theirs or has gone to one of the takers, and no other
 // land has changed hands.
-spec fn passes_only(before: Register, after: Register, giver: Size, takers: [Size]) -> Bool {
+pub spec fn passes_only(before: Register, after: Register, giver: Size, takers: [Size]) -> Bool {
   keeps_land(before, after) and every at in 0..before.ridges.size {
     after.owner_of(at) == before.owner_of(at)
       or (before.owner_of(at) == giver and after.owner_of(at) is some(taker) and takers.has(taker))
   }
 }
 
-spec fn is_landless(land: Register, owner: Size) -> Bool {
+pub spec fn is_landless(land: Register, owner: Size) -> Bool {
   every at in 0..land.ridges.size { land.owner_of(at) != owner }
 }
 
-spec fn are_distinct(people: [Size]) -> Bool {
+pub spec fn are_distinct(people: [Size]) -> Bool {
   every later in 0..people.size {
     every earlier in 0..later { people[earlier] != people[later] }
   }
 }
 
+// All of the dead householder's land, and nothing else, has gone to the heirs, and what they've
+// gained adds up exactly to the holding.
+pub spec fn are_shares(before: Register, after: Register, dead: Size, heirs: [Size]) -> Bool {
+  passes_only(before, after, dead, heirs)
+    and is_landless(after, dead)
+    and heirs.sum(heir => holding(after, heir) - holding(before, heir)) == holding(before, dead)
+}
+
 // Divides all of a dead householder's land among the heirs, as evenly as the plow allows.
 pub fn bequeath(edit land: Register, dead: Size, heirs: [Size], year: Int) {
   require heirs.size > 0 and not heirs.has(dead)
-  claim passes_only(old land, land, dead, heirs) and is_landless(land, dead)
-
-  // The heirs' shares add up exactly to the holding.
-  claim if are_distinct(heirs) {
-    heirs.sum(heir => holding(land, heir) - holding(old land, heir)) == holding(old land, dead)
-  }
+  proved require are_distinct(heirs)
+  claim are_shares(old land, land, dead, heirs)
 
   spec before = land
   whole = land.fields_of(dead).sum(field => land.area_of(land.deeds[field].strip))
@@ -162,8 +166,24 @@ pub fn marry(edit land: Register, giver: Size, taker: Size, year: Int) {
 pub fn join_fields(edit land: Register, owner: Size, year: Int) {
   claim keeps_land(old land, land)
   claim every at in 0..land.ridges.size { land.owner_of(at) == (old land).owner_of(at) }
+  claim every anyone: Size { holding(land, anyone) == holding(old land, anyone) }
 
+  spec before = land
   for at in 1..land.ridges.size { land.join_at(at, owner, year) }
+  prove every anyone: Size { holding(land, anyone) == holding(before, anyone) } by {
+    same_ridges_same_holding(before, land, anyone, land.ridges.size)
+  }
+}
+
+proof fn same_ridges_same_holding(before: Register, after: Register, owner: Size, end: Size) {
+  require keeps_land(before, after) and end <= before.ridges.size
+  require every at in 0..end {
+    (after.owner_of(at) == owner) == (before.owner_of(at) == owner)
+  }
+
+  claim holding_below(after, owner, end) == holding_below(before, owner, end)
+
+  if end > 0 { same_ridges_same_holding(before, after, owner, end - 1) }
 }
 
 // By induction over the ridges: each of the giver's adds its area to just one taker's holding.
