@@ -25,7 +25,12 @@ pub data Lot { from: Size, to: Size, yield: Size = 0, toil: Size = 0 }
 // the near end, and 1 for the far one.
 pub data Gate { junction: Size, ridge: Size, end: F32, walk: Size }
 
-pub data Plot { layout: Layout, lots: List<Lot>, gates: List<Gate> }
+pub type Plot {
+  pub readonly layout: Layout,
+  pub readonly lots: List<Lot>,
+  pub readonly gates: List<Gate>,
+}
+  claim every lot in @lots { lot.from < lot.to < @layout.lines.size }
 
 // It's none if streams and villages leave too little of the block to plow.
 pub fn Plot.plan(terrain: Terrain, survey: Survey, block: Size, greens: [Vec2]) -> Plot? {
@@ -72,6 +77,8 @@ fn avoid(outline: Polygon, obstacles: [Obstacle]) -> Polygon {
 }
 
 fn lots_across(ridge_count: Size, seed: Int) -> List<Lot> {
+  claim every lot in result { lot.from < lot.to <= ridge_count }
+
   var lots = List<Lot>(), from = 0
   while from < ridge_count {
     width = (random(seed * 100 + from) * 5).to_int_clamped(0, 4) + narrowest_lot
@@ -97,6 +104,8 @@ fn gate_from(terrain: Terrain, layout: Layout, junction: Size, at: Vec2) -> Gate
 
 // Works out what each lot would yield, and what it would take to clear, as the ground now is.
 pub fn Plot.appraise(edit self, terrain: Terrain) {
+  claim identical(@layout, old @layout)
+
   for edit lot in @lots {
     var area = 0, borne: F32 = 0
     for ridge in lot.from..lot.to { area += @layout.ridge_area(ridge) }

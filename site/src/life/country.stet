@@ -43,6 +43,16 @@ pub type Country {
   pub readonly year: Int = first_year,
   is_reviewed: Bool = false,
 }
+  claim @people.hold_at_home(@land)
+  claim @frontier.agrees_with(@land)
+  // Where a village's lanes end is that village's green.
+  claim every point in @land.ways.points {
+    if point.toward is none {
+      point.village < @villages.size
+        and point.junction < @survey.junctions.size
+        and identical(@survey.junctions[point.junction].at, @villages[point.village].green)
+    }
+  }
 
 // Unbroken forest.
 pub fn Country.new(seed: Size, take terrain: Terrain) -> Country {
@@ -152,5 +162,16 @@ pub fn Country.point_on(self, ridge: Size, across: F32, along: F32) -> Vec2 {
 
 // The junctions that the lanes pass, from a ridge's gate to the green of its village.
 pub fn Country.lanes_home(self, ridge: Size) -> List<Vec2> {
+  require ridge < @land.ridges.size
+
+  // Every field keeps a way to its owner's village.
+  claim result.size > 0
+    and if @land.owner_of(ridge) is some(owner) {
+      identical(result[result.size - 1], @villages[@people.households[owner].village].green)
+    }
+
+  spec gate = @frontier.assarts[@land.ridges[ridge].furlong].gate
+  claim identical(result[0], @survey.junctions[gate.junction].at)
+
   @land.way_home(ridge).map(id => @survey.junctions[@land.ways.points[id].junction].at)
 }

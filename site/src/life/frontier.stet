@@ -4,7 +4,7 @@ import ../land/plot { Gate, Lot, Plot, verge }
 import ../land/survey { Survey }
 import ../land/terrain { Terrain }
 import ../rules/choice { Offer }
-import ../rules/register { Furlong, Register, Strip }
+import ../rules/register { Furlong, Register, Strip, keeps_lanes }
 import ./reach { Paths, Reach }
 
 // A plot that has become a furlong. Its ridges are fixed from then on.
@@ -17,11 +17,39 @@ pub type Frontier {
   pub readonly plans: List<Plot?> = [],
   paths: Paths = Paths { from: [] },
 }
+  // No block is ever taken in twice.
+  claim every assart in @assarts { @plans.get(assart.block) is not some(some(_)) }
+  claim every later, assart in @assarts {
+    every earlier in 0..later { @assarts[earlier].block != assart.block }
+  }
+
+// Each assart has its ridges in the register, and a lane of its own village ends at its gate.
+pub spec fn Frontier.agrees_with(self, land: Register) -> Bool {
+  @assarts.size == land.furlongs.size and every furlong, assart in @assarts {
+    Furlong { first_ridge, way, .. } = land.furlongs[furlong]
+    end = first_ridge + assart.plot.layout.lines.size - 1
+    land.ways.points[way].village == assart.village
+      and land.ways.points[way].junction == assart.gate.junction
+      and end <= land.ridges.size
+      and every at in first_ridge..end { land.ridges[at].furlong == furlong }
+  }
+}
+
+// No other village has entered this block.
+pub spec fn Frontier.is_open_to(self, village: Size, block: Size) -> Bool {
+  every assart in @assarts {
+    if assart.block == block { assart.village == village }
+  }
+}
 
 pub fn Frontier.new() -> Frontier { Frontier {} }
 
 // Takes a fresh look at everything, after the ground has changed or a village has been founded.
 pub fn Frontier.review(edit self, terrain: Terrain, survey: Survey, greens: [Vec2]) {
+  claim every land: Register {
+    if (old self).agrees_with(land) { @agrees_with(land) }
+  }
+
   taken = Set.of(@assarts.map(assart => assart.block))
   @paths = Paths(survey, terrain)
   @plans = List.filled_by(survey.blocks.size, block => {
@@ -50,6 +78,8 @@ pub fn Frontier.walk_to(self, land: Register, furlong: Size, ridge: Size) -> Siz
 // Every lot that this village could clear next: those beside its fields, and those at the gates of
 // the blocks that nobody has entered.
 pub fn Frontier.offers(self, land: Register, village: Size) -> List<Offer> {
+  claim every offer in result { @is_open_to(village, offer.plot) }
+
   var offers = List<Offer>()
   for furlong, assart in @assarts {
     if assart.village != village { continue }
@@ -98,6 +128,18 @@ pub fn Frontier.clear(
   owner: Size,
   year: Int,
 ) {
+  proved require @agrees_with(land) and @is_open_to(village, offer.plot)
+  claim @agrees_with(land) and keeps_lanes(old land, land)
+
+  // The owner only gains woodland, whose way leads to this village, and no field is disturbed.
+  claim land.ridges.size >= old land.ridges.size and every at in 0..land.ridges.size {
+    if at < old land.ridges.size and (old land).owner_of(at) is some(holder) {
+      land.owner_of(at) == holder and land.village_of(at) == (old land).village_of(at)
+    } else {
+      land.owner_of(at) is none or (land.owner_of(at) == owner and land.village_of(at) == village)
+    }
+  }
+
   if @plans[offer.plot].take() is some(plot) {
     gate = plot.gates[offer.gate]
     way = Reach(@paths, land, village).lay_lane(edit land, gate.junction, year)

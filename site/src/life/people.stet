@@ -2,7 +2,7 @@
 // each heir begins a new one.
 import random { Rng }
 import ../rules/holdings { are_shares, holding }
-import ../rules/register { Register }
+import ../rules/register { Register, keeps_land }
 import ./names
 
 // A household lives comfortably on this many perches.
@@ -38,6 +38,18 @@ pub type People {
   pub readonly present: List<Size> = [],
   family_count: Size = 0,
   rng: Rng,
+}
+  claim every id in @present { id < @households.size }
+
+// Every field is held by a living household of the village that its way leads to.
+pub spec fn People.hold_at_home(self, land: Register) -> Bool {
+  every at in 0..land.ridges.size {
+    if land.owner_of(at) is some(owner) { @is_living_in(owner, land.village_of(at)) }
+  }
+}
+
+pub spec fn People.is_living_in(self, id: Size, village: Size) -> Bool {
+  @present.has(id) and id < @households.size and @households[id].village == village
 }
 
 pub fn People.new(seed: Int) -> People { People { rng: random.new(seed) } }
@@ -99,8 +111,11 @@ pub fn People.pass_on(
   room: Size,
   year: Int,
 ) {
+  proved require @hold_at_home(land)
+
   // The heirs are the households that begin here, and their shares add up exactly to the holding.
   claim are_shares(old land, land, dead, begun_since(old self, self))
+  claim @hold_at_home(land)
 
   area = land.fields_of(dead).sum(field => land.area_of(land.deeds[field].strip))
   prospects = area + (if has_woods { living } else { 0 }) + @rng.below(living)
@@ -133,7 +148,18 @@ pub fn People.pass_on(
 // Each single head may find a match in the village, and likes best one whose land marches with
 // their own. The one who is asked brings their land to the other's house.
 pub fn People.court(edit self, edit land: Register, year: Int) {
+  proved require @hold_at_home(land)
+  claim @hold_at_home(land) and keeps_land(old land, land)
+
   for suitor in copy @present {
+    invariant @hold_at_home(land) and keeps_land(old land, land)
+    invariant @households.size == old @households.size
+
+    // Only those who have married have left.
+    invariant every id in old @present {
+      if @households[id].is_single { @present.has(id) }
+    }
+
     if not @households[suitor].is_single { continue }
     if year - @households[suitor].began >= courting_years { @households[suitor].is_single = false }
     if not @rng.chance(0.16) { continue }

@@ -3,7 +3,7 @@
 import ../land/husbandry { walk_between }
 import ../land/survey { Survey }
 import ../land/terrain { Terrain }
-import ../rules/register { Register }
+import ../rules/register { Register, keeps_lanes }
 
 pub data Path { to: Size, length: Size }
 
@@ -23,10 +23,27 @@ type Link = lane(waypoint: Size) | beyond(junction: Size, length: Size)
 
 data Approach { walk: Size, link: Link }
 
-pub type Reach { approaches: List<Approach?> }
+pub type Reach { pub readonly village: Size, approaches: List<Approach?> }
+
+// Each lane that it sets out from is its own village's.
+pub spec fn Reach.is_on_lanes_of(self, land: Register) -> Bool {
+  are_on_lanes(@approaches, land, @village)
+}
+
+spec fn are_on_lanes(approaches: [Approach?], land: Register, village: Size) -> Bool {
+  every junction, approach in approaches {
+    if approach is some(known) and known.link is :lane(id) {
+      id < land.ways.points.size
+        and land.ways.points[id].village == village
+        and land.ways.points[id].junction == junction
+    }
+  }
+}
 
 // This is Dijkstra's search, begun from every waypoint of the village at once.
 pub fn Reach.new(paths: Paths, land: Register, village: Size) -> Reach {
+  claim result.village == village and result.is_on_lanes_of(land)
+
   var approaches: List<Approach?> = List.filled(paths.from.size, none)
   var frontier = Heap<(Size, Size)>()
   for id, point in land.ways.points {
@@ -48,13 +65,21 @@ pub fn Reach.new(paths: Paths, land: Register, village: Size) -> Reach {
     }
   }
 
-  Reach { approaches }
+  Reach { village, approaches }
 }
 
 pub fn Reach.walk_to(self, junction: Size) -> Size? { @approaches[junction]?.walk }
 
 // Cuts whatever lanes it takes to get to a junction that's in reach, and returns its waypoint.
 pub fn Reach.lay_lane(self, edit land: Register, junction: Size, year: Int) -> Size {
+  proved require @is_on_lanes_of(land)
+  claim land.ways.points.get(result) is some(end)
+    and end.junction == junction
+    and end.village == @village
+  claim keeps_lanes(old land, land)
+  claim land.ridges == old land.ridges and land.furlongs == old land.furlongs
+  claim land.deeds == old land.deeds
+
   approach = @approaches[junction] else panic("the junction is out of reach")
   match approach.link {
     :lane(waypoint) => waypoint

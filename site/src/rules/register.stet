@@ -97,6 +97,13 @@ pub fn Register.fields_of(self, owner: Size) -> List<Size> {
   fields
 }
 
+// The village whose lanes lead to a ridge's gate.
+pub spec fn Register.village_of(self, ridge: Size) -> Size {
+  require ridge < @ridges.size
+
+  @ways.points[@furlongs[@ridges[ridge].furlong].way].village
+}
+
 // The waypoints from a ridge's gate to the green of its village.
 pub fn Register.way_home(self, ridge: Size) -> List<Size> {
   require ridge < @ridges.size
@@ -123,6 +130,14 @@ fn Register.is_cleared(self, at: Int, furlong: Size) -> Bool {
 }
 
 // ## Taking in land
+
+// No lane has been closed or moved, and every new one branches off an older one.
+pub spec fn keeps_lanes(before: Register, after: Register) -> Bool {
+  after.ways.points.starts_with(before.ways.points)
+    and every id in before.ways.points.size..after.ways.points.size {
+      after.ways.points[id].toward is not none
+    }
+}
 
 pub fn Register.add_green(edit self, junction: Size, village: Size, year: Int) -> Size {
   @ways.add_green(junction, village, year)
@@ -154,11 +169,16 @@ pub fn Register.clear(edit self, strip: Strip, owner: Size, year: Int) {
 
 // ## Passing it on
 
-// The same ridges are there, with the same areas, and no deed has been lost or changed.
+// The same ridges, gates and lanes are there, and no deed has been lost or changed.
 pub spec fn keeps_land(before: Register, after: Register) -> Bool {
   after.ridges.size == before.ridges.size
     and after.deeds.starts_with(before.deeds)
-    and every at in 0..before.ridges.size { after.ridges[at].area == before.ridges[at].area }
+    and after.furlongs == before.furlongs
+    and after.ways.points == before.ways.points
+    and every at in 0..before.ridges.size {
+      after.ridges[at].area == before.ridges[at].area
+        and after.ridges[at].furlong == before.ridges[at].furlong
+    }
 }
 
 // The strip now belongs to `owner`, and no other land has changed hands.
