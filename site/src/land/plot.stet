@@ -30,7 +30,15 @@ pub type Plot {
   pub readonly lots: List<Lot>,
   pub readonly gates: List<Gate>,
 }
-  claim every lot in @lots { lot.from < lot.to < @layout.lines.size }
+  claim are_lots_across(@lots, @layout.lines.size - 1)
+
+// The lots lie side by side, and take in all of this many ridges.
+spec fn are_lots_across(lots: [Lot], ridge_count: Int) -> Bool {
+  (lots.last()?.to else 0) == ridge_count and every k, lot in lots {
+    lot.from == (if k == 0 { 0 } else { lots[k - 1].to })
+      and lot.from + narrowest_lot <= lot.to <= ridge_count
+  }
+}
 
 // It's none if streams and villages leave too little of the block to plow.
 pub fn Plot.plan(terrain: Terrain, survey: Survey, block: Size, greens: [Vec2]) -> Plot? {
@@ -77,10 +85,14 @@ fn avoid(outline: Polygon, obstacles: [Obstacle]) -> Polygon {
 }
 
 fn lots_across(ridge_count: Size, seed: Int) -> List<Lot> {
-  claim every lot in result { lot.from < lot.to <= ridge_count }
+  proved require ridge_count >= narrowest_lot
+  claim are_lots_across(result, ridge_count)
 
   var lots = List<Lot>(), from = 0
   while from < ridge_count {
+    invariant are_lots_across(lots, from)
+    invariant from == ridge_count or from + narrowest_lot <= ridge_count
+
     width = (random(seed * 100 + from) * 5).to_int_clamped(0, 4) + narrowest_lot
     left = ridge_count - from
     to = if left <= widest_lot { ridge_count } else { from + min(width, left - narrowest_lot) }
@@ -122,5 +134,7 @@ pub fn Plot.appraise(edit self, terrain: Terrain) {
 }
 
 pub fn Plot.lot_of(self, ridge: Size) -> Size {
+  claim @lots.get(result) is some(lot) and lot.from <= ridge < lot.to
+
   @lots.find_where(lot => ridge < lot.to) else panic("the lots cover every ridge")
 }

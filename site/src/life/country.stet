@@ -3,7 +3,7 @@ import shading { Vec2 }
 import ../land/plot { village_radius }
 import ../land/survey { Survey }
 import ../land/terrain { Brush, Terrain }
-import ../rules/choice { best_offer }
+import ../rules/choice { Offer, best_offer }
 import ../rules/register { Register }
 import ./frontier { Frontier }
 import ./names
@@ -134,12 +134,21 @@ fn Country.clear_woods(edit self, village: Size) -> Bool {
     labor = @people.households[id].labor
     if labor < expedition { continue }
     offer = best_offer(offers, labor) else continue
-    @frontier.clear(edit @land, offer, village, id, @year)
-    @people.set_labor(id, labor - offer.toil)
+    @clear_lot(village, id, offer)
     offers = @frontier.offers(@land, village)
   }
 
   best_offer(offers, 10 * expedition) is not none
+}
+
+// A household only ever clears the best of today's offers that it can afford, and pays the toil.
+fn Country.clear_lot(edit self, village: Size, id: Size, offer: Offer) {
+  proved require @people.is_living_in(id, village)
+  proved require best_offer(@frontier.offers(@land, village), @people.households[id].labor) == offer
+  claim @people.households[id].labor == old @people.households[id].labor - offer.toil
+
+  @frontier.clear(edit @land, offer, village, id, @year)
+  @people.set_labor(id, @people.households[id].labor - offer.toil)
 }
 
 fn Country.bury_dead(edit self, village: Size, has_woods: Bool) {

@@ -4,7 +4,7 @@ import ../land/plot { Gate, Lot, Plot, verge }
 import ../land/survey { Survey }
 import ../land/terrain { Terrain }
 import ../rules/choice { Offer }
-import ../rules/register { Furlong, Register, Strip, keeps_lanes }
+import ../rules/register { Deed, Furlong, Register, Strip, keeps_lanes }
 import ./reach { Paths, Reach }
 
 // A plot that has become a furlong. Its ridges are fixed from then on.
@@ -26,10 +26,11 @@ pub type Frontier {
 // Each assart has its ridges in the register, and a lane of its own village ends at its gate.
 pub spec fn Frontier.agrees_with(self, land: Register) -> Bool {
   @assarts.size == land.furlongs.size and every furlong, assart in @assarts {
-    Furlong { first_ridge, way, .. } = land.furlongs[furlong]
+    Furlong { first_ridge, gate, way } = land.furlongs[furlong]
     end = first_ridge + assart.plot.layout.lines.size - 1
     land.ways.points[way].village == assart.village
       and land.ways.points[way].junction == assart.gate.junction
+      and gate == first_ridge + assart.gate.ridge
       and end <= land.ridges.size
       and every at in first_ridge..end { land.ridges[at].furlong == furlong }
   }
@@ -75,15 +76,97 @@ pub fn Frontier.walk_to(self, land: Register, furlong: Size, ridge: Size) -> Siz
   land.ways.points[way].walk + @assarts[furlong].gate.walk + (ridge - gate).abs()
 }
 
+// The offer gives its lot's own yield and toil. Its walk is to the gate's junction, if there's a
+// way there, and then along the track and the headland to the middle of the lot.
+spec fn is_true_to(offer: Offer, plot: Plot, gate: Gate, to_junction: Size?) -> Bool {
+  lot = plot.lots.get(offer.lot) else return false
+  beyond = gate.walk + ((lot.from + lot.to) / 2 - gate.ridge).abs()
+  offer.yield == lot.yield and offer.toil == lot.toil and match (offer.walk, to_junction) {
+    (some(walk), some(before)) => walk == before + beyond
+    (none, none) => true
+    else => false
+  }
+}
+
+// It's a true offer of a lot in this furlong.
+spec fn Frontier.is_offer_in(self, land: Register, furlong: Int, offer: Offer) -> Bool {
+  assart = @assarts.get(furlong) else return false
+  way = land.furlongs.get(furlong)?.way else return false
+  offer.plot == assart.block
+    and is_true_to(offer, assart.plot, assart.gate, land.ways.points[way].walk)
+}
+
+// It's a true offer of the lot at one gate of a block that nobody has entered.
+spec fn Frontier.is_offer_at_gate(self, reach: Reach, offer: Offer) -> Bool {
+  some(some(plot)) = @plans.get(offer.plot) else return false
+  gate = plot.gates.get(offer.gate) else return false
+  lot = plot.lots.get(offer.lot) else return false
+  lot.from <= gate.ridge < lot.to and is_true_to(offer, plot, gate, reach.walk(gate.junction))
+}
+
+// There's an offer of every lot that can be cleared, in those of the first few furlongs that are
+// this village's.
+spec fn has_furlongs(
+  offers: [Offer],
+  assarts: [Assart],
+  land: Register,
+  village: Size,
+  count: Int,
+) -> Bool {
+  every furlong, assart in assarts {
+    if furlong < count and assart.village == village {
+      has_lots(offers, assart, land, furlong, assart.plot.lots.size)
+    }
+  }
+}
+
+spec fn has_lots(
+  offers: [Offer],
+  assart: Assart,
+  land: Register,
+  furlong: Size,
+  count: Int,
+) -> Bool {
+  every number, lot in assart.plot.lots {
+    if number < count and land.can_clear(strip_of(land, furlong, lot)) {
+      any offer in offers { offer.plot == assart.block and offer.lot == number }
+    }
+  }
+}
+
+// There's an offer at each of a block's first few gates.
+spec fn has_gates(offers: [Offer], block: Int, count: Int) -> Bool {
+  every gate in 0..count {
+    any offer in offers { offer.plot == block and offer.gate == gate }
+  }
+}
+
 // Every lot that this village could clear next: those beside its fields, and those at the gates of
 // the blocks that nobody has entered.
 pub fn Frontier.offers(self, land: Register, village: Size) -> List<Offer> {
-  claim every offer in result { @is_open_to(village, offer.plot) }
+  proved require @agrees_with(land)
+  spec woods = Reach(@paths, land, village)
+
+  // Each offer is true, and none is of another village's land.
+  claim every offer in result {
+    @is_open_to(village, offer.plot)
+      and (@is_offer_at_gate(woods, offer)
+        or any furlong in 0..@assarts.size { @is_offer_in(land, furlong, offer) })
+  }
+
+  // No lot that's beside one of its fields is left out, and nor is any gate.
+  claim has_furlongs(result, @assarts, land, village, @assarts.size)
+  claim every block, plan in @plans { has_gates(result, block, plan?.gates.size else 0) }
 
   var offers = List<Offer>()
   for furlong, assart in @assarts {
+    invariant has_furlongs(offers, @assarts, land, village, furlong)
+
     if assart.village != village { continue }
     for number, lot in assart.plot.lots {
+      invariant has_furlongs(offers, @assarts, land, village, furlong)
+      invariant has_lots(offers, assart, land, furlong, number)
+
       strip = strip_of(land, furlong, lot)
       if not land.can_clear(strip) { continue }
       walk = @walk_to(land, furlong, (strip.from + strip.to) / 2)
@@ -100,8 +183,15 @@ pub fn Frontier.offers(self, land: Register, village: Size) -> List<Offer> {
 
   reach = Reach(@paths, land, village)
   for block, plan in @plans {
+    invariant has_furlongs(offers, @assarts, land, village, @assarts.size)
+    invariant every done in 0..block { has_gates(offers, done, @plans[done]?.gates.size else 0) }
+
     plot = plan else continue
     for number, gate in plot.gates {
+      invariant every done in 0..block { has_gates(offers, done, @plans[done]?.gates.size else 0) }
+      invariant has_gates(offers, block, number)
+      invariant has_furlongs(offers, @assarts, land, village, @assarts.size)
+
       lot = plot.lot_of(gate.ridge)
       headland = ((plot.lots[lot].from + plot.lots[lot].to) / 2 - gate.ridge).abs()
       walk = reach.walk_to(gate.junction).map(to_junction => to_junction + gate.walk + headland)
@@ -130,6 +220,15 @@ pub fn Frontier.clear(
 ) {
   proved require @agrees_with(land) and @is_open_to(village, offer.plot)
   claim @agrees_with(land) and keeps_lanes(old land, land)
+
+  // The lot that's cleared is the one on offer, and the deed is the owner's.
+  claim any furlong, assart in @assarts {
+    assart.block == offer.plot
+      and assart.plot.lots.get(offer.lot) is some(lot)
+      and land.deeds
+        == old land.deeds
+          + [Deed { strip: strip_of(land, furlong, lot), owner, year, cause: :cleared }]
+  }
 
   // The owner only gains woodland, whose way leads to this village, and no field is disturbed.
   claim land.ridges.size >= old land.ridges.size and every at in 0..land.ridges.size {

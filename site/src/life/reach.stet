@@ -68,6 +68,10 @@ pub fn Reach.new(paths: Paths, land: Register, village: Size) -> Reach {
   Reach { village, approaches }
 }
 
+pub spec fn Reach.walk(self, junction: Int) -> Size? {
+  if @approaches.get(junction) is some(some(known)) { known.walk } else { none }
+}
+
 pub fn Reach.walk_to(self, junction: Size) -> Size? { @approaches[junction]?.walk }
 
 // Cuts whatever lanes it takes to get to a junction that's in reach, and returns its waypoint.
