@@ -36,6 +36,41 @@ spec fn are_on_lanes(approaches: [Approach?], land: Register, village: Size) -> 
       id < land.ways.points.size
         and land.ways.points[id].village == village
         and land.ways.points[id].junction == junction
+        and land.ways.points[id].walk == known.walk
+    }
+  }
+}
+
+// Each path from this junction ends somewhere that's in reach, and either on a lane or no farther
+// off than it is by that path.
+spec fn has_tried_paths(approaches: [Approach?], paths: [Path], walk: Int) -> Bool {
+  every path in paths {
+    approaches.get(path.to) is some(some(there))
+      and (there.link is :lane(_) or there.walk <= walk + path.length * 3 / 2)
+  }
+}
+
+// Each of the village's first few waypoints is at a junction that's known to be on a lane.
+spec fn has_lanes(approaches: [Approach?], land: Register, village: Size, count: Int) -> Bool {
+  every id, point in land.ways.points {
+    if id < count and point.village == village {
+      approaches.get(point.junction) is some(some(known)) and known.link is :lane(_)
+    }
+  }
+}
+
+// Each junction in reach, but for one, has had its paths tried, or is waiting its turn.
+spec fn is_under_way(
+  approaches: [Approach?],
+  paths: Paths,
+  waiting: [(Size, Size)],
+  except: Int,
+) -> Bool {
+  approaches.size == paths.from.size and every junction, approach in approaches {
+    if approach is some(known) {
+      junction == except
+        or has_tried_paths(approaches, paths.from[junction], known.walk)
+        or waiting.has((known.walk, junction))
     }
   }
 }
@@ -44,16 +79,40 @@ spec fn are_on_lanes(approaches: [Approach?], land: Register, village: Size) -> 
 pub fn Reach.new(paths: Paths, land: Register, village: Size) -> Reach {
   claim result.village == village and result.is_on_lanes_of(land)
 
+  // It sets out from all of the village's lanes, and misses no path that goes farther or is
+  // shorter.
+  claim has_lanes(result.approaches, land, village, land.ways.points.size)
+  claim every junction, paths_from in paths.from {
+    if result.walk(junction) is some(walk) { has_tried_paths(result.approaches, paths_from, walk) }
+  }
+
   var approaches: List<Approach?> = List.filled(paths.from.size, none)
   var frontier = Heap<(Size, Size)>()
   for id, point in land.ways.points {
+    invariant has_lanes(approaches, land, village, id)
+    invariant every junction, approach in approaches {
+      if approach is some(known) { frontier.items().has((known.walk, junction)) }
+    }
+
     if point.village != village { continue }
     approaches[point.junction] = Approach { walk: point.walk, link: :lane(id) }
     frontier.push((point.walk, point.junction), (a, b) => a < b)
   }
 
   while frontier.pop((a, b) => a < b) is some((walk, here)) {
-    for path in paths.from[here] {
+    invariant has_lanes(approaches, land, village, land.ways.points.size)
+    invariant is_under_way(approaches, paths, frontier.items(), -1)
+
+    for tried, path in paths.from[here] {
+      invariant has_lanes(approaches, land, village, land.ways.points.size)
+      invariant is_under_way(approaches, paths, frontier.items(), here)
+      invariant has_tried_paths(approaches, paths.from[here][..tried], walk)
+      invariant if approaches[here] is some(known) {
+        known.walk == walk
+          or has_tried_paths(approaches, paths.from[here], known.walk)
+          or frontier.items().has((known.walk, here))
+      }
+
       // Uncut woods are half as slow again, so a new lane tends to branch off an old one.
       farther = walk + path.length * 3 / 2
       if approaches[path.to] is some(known) and (known.link is :lane(_) or known.walk <= farther) {

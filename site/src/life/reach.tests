@@ -31,3 +31,11 @@ test "a village doesn't set out from another's green" {
   _ = land.add_green(2, 1, 800)
   expect Reach(ring(), land, 1).walk_to(0) == 30
 }
+
+test "a junction on a lane is reached by that lane, even where the woods are a shorter way" {
+  var land = Register()
+  green = land.add_green(0, 0, 800)
+  _ = land.add_lane(green, 1, 50, 801)
+  reach = Reach(ring(), land, 0)
+  expect List.filled_by(4, junction => reach.walk_to(junction)) == [0, 50, 51, 36]
+}
