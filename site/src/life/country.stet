@@ -4,7 +4,7 @@ import ../land/plot { village_radius }
 import ../land/survey { Survey }
 import ../land/terrain { Brush, Terrain }
 import ../rules/choice { Offer, best_offer }
-import ../rules/register { Register }
+import ../rules/register { Register, adds_deeds }
 import ./frontier { Frontier }
 import ./names
 import ./people { People, living }
@@ -45,6 +45,10 @@ pub type Country {
 }
   claim @people.hold_at_home(@land)
   claim @frontier.agrees_with(@land)
+  // The deeds are in the order of their years, so any year can be read from the first few.
+  claim every later, deed in @land.deeds {
+    deed.year <= @year and every earlier in 0..later { @land.deeds[earlier].year <= deed.year }
+  }
   // Where a village's lanes end is that village's green.
   claim every point in @land.ways.points {
     if point.toward is none {
@@ -61,6 +65,8 @@ pub fn Country.new(seed: Size, take terrain: Terrain) -> Country {
 
 // A stream can't be cut through fields or houses.
 pub fn Country.paint(edit self, brush: Brush, from: Vec2, to: Vec2) {
+  claim identical(@land, old @land)
+
   if brush == :stream {
     (middle, margin) = (from.mix(to, 0.5), terrain.radius(:stream) + (to - from).length() / 2)
     if @is_near_village(middle, margin) { fail Objection.too_near_village }
@@ -77,6 +83,8 @@ fn Country.is_near_village(self, place: Vec2, margin: F32) -> Bool {
 
 // Founds a hamlet at the junction that's nearest to a place.
 pub fn Country.found(edit self, place: Vec2) {
+  claim @land.deeds == old @land.deeds and @land.ridges == old @land.ridges
+
   junction = @survey.junction_nearest(place, village_radius)
   green = @survey.junctions[junction].at
   if @year == last_year { fail Objection.too_late }
@@ -102,6 +110,8 @@ pub fn Country.found(edit self, place: Vec2) {
 pub fn Country.is_running(self) -> Bool { not @villages.is_empty() and @year < last_year }
 
 pub fn Country.pass_year(edit self) {
+  claim adds_deeds(old @land, @land, @year)
+
   if not @is_running() { return }
   if not replace(edit @is_reviewed, true) {
     @frontier.review(@terrain, @survey, @villages.map(village => village.green))
@@ -129,8 +139,12 @@ fn Country.put_labor_by(edit self) {
 
 // Each household with labor enough clears one lot. Returns whether any are left worth clearing.
 fn Country.clear_woods(edit self, village: Size) -> Bool {
+  claim @year == old @year and adds_deeds(old @land, @land, @year)
+
   var offers = @frontier.offers(@land, village)
   for id in @people.of_village(village) {
+    invariant @year == old @year and adds_deeds(old @land, @land, @year)
+
     labor = @people.households[id].labor
     if labor < expedition { continue }
     offer = best_offer(offers, labor) else continue
@@ -146,12 +160,15 @@ fn Country.clear_lot(edit self, village: Size, id: Size, offer: Offer) {
   proved require @people.is_living_in(id, village)
   proved require best_offer(@frontier.offers(@land, village), @people.households[id].labor) == offer
   claim @people.households[id].labor == old @people.households[id].labor - offer.toil
+  claim @year == old @year and adds_deeds(old @land, @land, @year)
 
   @frontier.clear(edit @land, offer, village, id, @year)
   @people.set_labor(id, @people.households[id].labor - offer.toil)
 }
 
 fn Country.bury_dead(edit self, village: Size, has_woods: Bool) {
+  claim @year == old @year and adds_deeds(old @land, @land, @year)
+
   for id in @people.of_village(village) {
     if @people.households[id].ends > @year { continue }
     room = @villages[village].most_houses() - @people.of_village(village).size

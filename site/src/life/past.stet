@@ -20,8 +20,44 @@ pub type Past {
 
 pub fn Past.new() -> Past { Past {} }
 
+// There's a boundary along this ridge's first edge, unless that's the edge of a furlong.
+spec fn Past.marks(self, land: Register, at: Int) -> Bool {
+  if 0 < at < land.ridges.size and land.ridges[at - 1].furlong == land.ridges[at].furlong {
+    @ridges.get(at) is some(ridge) and ridge.boundary is not none
+  } else {
+    true
+  }
+}
+
+// Both sides of each of these deeds' fields are marked.
+spec fn Past.marks_deeds(self, land: Register, from: Int, to: Int) -> Bool {
+  every id, deed in land.deeds {
+    if from <= id < to {
+      @marks(land, deed.strip.from) and @marks(land, deed.strip.to)
+    }
+  }
+}
+
+spec fn keeps_boundaries(before: [PastRidge], after: [PastRidge]) -> Bool {
+  before.size <= after.size and every at, ridge in before {
+    if ridge.boundary is not none { after[at].boundary is not none }
+  }
+}
+
 // Going forward only reads the new deeds, and going back starts again.
 pub fn Past.go_to(edit self, land: Register, year: Int) {
+  spec first_read = if year < old @year { 0 } else { old @deeds_read }
+
+  // Each deed that's read leaves its boundaries, and the passing years never remove one.
+  claim @year == year and @marks_deeds(land, first_read, @deeds_read)
+  claim if year >= old @year { keeps_boundaries(old @ridges, @ridges) }
+
+  // It reads on until it comes to a later year.
+  claim every id, deed in land.deeds {
+    (if first_read <= id < @deeds_read { deed.year <= year })
+      and (if id == @deeds_read { deed.year > year })
+  }
+
   if year < @year { self = Past {} }
   @year = year
   @ridges.grow_by(land.ridges.size - @ridges.size, PastRidge {})
@@ -32,6 +68,10 @@ pub fn Past.go_to(edit self, land: Register, year: Int) {
 }
 
 fn Past.apply(edit self, land: Register, deed: Deed) {
+  claim @year == old @year and @deeds_read == old @deeds_read
+  claim keeps_boundaries(old @ridges, @ridges)
+  claim @marks(land, deed.strip.from) and @marks(land, deed.strip.to)
+
   for at in deed.strip.from..deed.strip.to {
     edit ridge = @ridges[at]
     ridge.deed = @deeds_read

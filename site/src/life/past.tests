@@ -1,5 +1,6 @@
 import ../rules/holdings
 import ../rules/register { strip, two_furlongs }
+import ./chronicle { eventful }
 import ./country { run, settled }
 
 fn in_year(land: Register, year: Int) -> Past {
@@ -39,4 +40,41 @@ test "any year can be seen again just as it was, and no boundary is ever lost" {
       if ridge.boundary is not none { expect present[at].boundary is not none }
     }
   }
+}
+
+// What a boundary has been, found by asking of each deed whether it dug it or plowed it over.
+fn boundary_by_deeds(land: Register, at: Size, year: Int) -> (Bool, Bool, Int) {
+  var was_dug = false, stands = false, years_stood = 0, since = 0
+  for deed in land.deeds.filter(deed => deed.year <= year) {
+    if not (deed.strip.from <= at <= deed.strip.to) { continue }
+    if stands { years_stood += deed.year - since }
+    stands = at == deed.strip.from or at == deed.strip.to
+    (was_dug, since) = (was_dug or stands, deed.year)
+  }
+
+  (was_dug, stands, years_stood + (if stands { year - since } else { 0 }))
+}
+
+test "there's a boundary just where one was ever dug, and it stands just where two fields meet" {
+  set_time_limit(3m)
+  land = eventful(1, 250).land
+  var past = Past(), banks = 0
+  for year in [900, 1050, 801, 960] {
+    past.go_to(land, year)
+    for at in 1..land.ridges.size {
+      boundary = past.ridges[at].boundary
+      if land.ridges[at].furlong != land.ridges[at - 1].furlong {
+        expect boundary is none
+        continue
+      }
+
+      stands = boundary?.standing_since is not none
+      expect (boundary is not none, stands, boundary?.years_stood(year) else 0)
+        == boundary_by_deeds(land, at, year)
+      expect stands == (past.ridges[at].deed != past.ridges[at - 1].deed)
+      if boundary is not none and not stands { banks += 1 }
+    }
+  }
+
+  expect banks > 100
 }

@@ -2,7 +2,7 @@
 // each heir begins a new one.
 import random { Rng }
 import ../rules/holdings { are_shares, holding }
-import ../rules/register { Register, keeps_land }
+import ../rules/register { Register, adds_deeds, keeps_land }
 import ./names
 
 // A household lives comfortably on this many perches.
@@ -115,7 +115,7 @@ pub fn People.pass_on(
 
   // The heirs are the households that begin here, and their shares add up exactly to the holding.
   claim are_shares(old land, land, dead, begun_since(old self, self))
-  claim @hold_at_home(land)
+  claim @hold_at_home(land) and adds_deeds(old land, land, year)
 
   area = land.fields_of(dead).sum(field => land.area_of(land.deeds[field].strip))
   prospects = area + (if has_woods { living } else { 0 }) + @rng.below(living)
@@ -149,7 +149,7 @@ pub fn People.pass_on(
 // their own. The one who is asked brings their land to the other's house.
 pub fn People.court(edit self, edit land: Register, year: Int) {
   proved require @hold_at_home(land)
-  claim @hold_at_home(land) and keeps_land(old land, land)
+  claim @hold_at_home(land) and keeps_land(old land, land) and adds_deeds(old land, land, year)
 
   for suitor in copy @present {
     invariant @hold_at_home(land) and keeps_land(old land, land)

@@ -1,5 +1,5 @@
 // How holdings are divided among heirs, and joined by marriage.
-import ./register { Register, Strip, keeps_land, plowable_width }
+import ./register { Register, Strip, adds_deeds, keeps_land, plowable_width }
 
 // By custom, a field this wide is always split when there's more than one heir.
 const broad_width = 7
@@ -46,7 +46,7 @@ pub spec fn are_shares(before: Register, after: Register, dead: Size, heirs: [Si
 pub fn bequeath(edit land: Register, dead: Size, heirs: [Size], year: Int) {
   require heirs.size > 0 and not heirs.has(dead)
   proved require are_distinct(heirs)
-  claim are_shares(old land, land, dead, heirs)
+  claim are_shares(old land, land, dead, heirs) and adds_deeds(old land, land, year)
 
   spec before = land
   whole = land.fields_of(dead).sum(field => land.area_of(land.deeds[field].strip))
@@ -70,6 +70,7 @@ fn deal(
   require owed.size == heirs.size > 0 and not heirs.has(dead)
   claim passes_only(old land, land, dead, heirs) and owed.size == heirs.size
   claim only_narrow or is_landless(land, dead)
+  claim adds_deeds(old land, land, year)
 
   for at in 0..land.ridges.size {
     invariant passes_only(old land, land, dead, heirs) and owed.size == heirs.size
@@ -84,7 +85,7 @@ fn deal(
 fn hand_out(edit land: Register, field: Size, heirs: [Size], edit owed: List<Int>, year: Int) {
   require land.is_field(field) and owed.size == heirs.size > 0
   spec whole = old land.deeds[field].strip
-  claim keeps_land(old land, land) and owed.size == heirs.size
+  claim keeps_land(old land, land) and adds_deeds(old land, land, year) and owed.size == heirs.size
   claim every at in 0..land.ridges.size {
     if whole.covers(at) {
       land.owner_of(at) is some(heir) and heirs.has(heir)
@@ -149,6 +150,7 @@ pub fn marry(edit land: Register, giver: Size, taker: Size, year: Int) {
   require giver != taker
   claim passes_only(old land, land, giver, [taker]) and is_landless(land, giver)
   claim holding(land, taker) == holding(old land, taker) + holding(old land, giver)
+  claim adds_deeds(old land, land, year)
 
   spec before = land
   for at in 0..land.ridges.size {
@@ -164,7 +166,7 @@ pub fn marry(edit land: Register, giver: Size, taker: Size, year: Int) {
 
 // Plows out each boundary that has this household's land on both sides.
 pub fn join_fields(edit land: Register, owner: Size, year: Int) {
-  claim keeps_land(old land, land)
+  claim keeps_land(old land, land) and adds_deeds(old land, land, year)
   claim every at in 0..land.ridges.size { land.owner_of(at) == (old land).owner_of(at) }
   claim every anyone: Size { holding(land, anyone) == holding(old land, anyone) }
 

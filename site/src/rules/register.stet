@@ -37,6 +37,12 @@ pub type Register {
     furlong.gate < @ridges.size and furlong.way < @ways.points.size
   }
   claim every deed in @deeds { deed.strip.to <= @ridges.size }
+  // Land that has had a deed never goes back to forest.
+  claim every deed in @deeds {
+    every at, ridge in @ridges {
+      if deed.strip.covers(at) { ridge.deed is not none }
+    }
+  }
   // Every cleared ridge is part of one whole field, so no sliver is ever left over.
   claim every at in 0..@ridges.size { is_in_whole_field(@ridges, @deeds, at) }
   // No woodland lies between a field and its furlong's gate.
@@ -179,6 +185,12 @@ pub spec fn keeps_land(before: Register, after: Register) -> Bool {
       after.ridges[at].area == before.ridges[at].area
         and after.ridges[at].furlong == before.ridges[at].furlong
     }
+}
+
+// No deed has been lost or changed, and each new one is of this year.
+pub spec fn adds_deeds(before: Register, after: Register, year: Int) -> Bool {
+  after.deeds.starts_with(before.deeds)
+    and every id in before.deeds.size..after.deeds.size { after.deeds[id].year == year }
 }
 
 // The strip now belongs to `owner`, and no other land has changed hands.
