@@ -1,7 +1,7 @@
 // The households, and how each generation follows the last. A household is known by its head, so
 // each heir begins a new one.
 import random { Rng }
-import ../rules/holdings { are_shares, holding }
+import ../rules/holdings { are_even, are_shares, holding }
 import ../rules/register { Register, adds_deeds, keeps_land }
 import ./names
 
@@ -115,6 +115,7 @@ pub fn People.pass_on(
 
   // The heirs are the households that begin here, and their shares add up exactly to the holding.
   claim are_shares(old land, land, dead, begun_since(old self, self))
+  claim are_even(old land, land, dead, begun_since(old self, self))
   claim @hold_at_home(land) and adds_deeds(old land, land, year)
 
   area = land.fields_of(dead).sum(field => land.area_of(land.deeds[field].strip))
@@ -137,7 +138,7 @@ pub fn People.pass_on(
   @households[heirs[0]].founder = founder
   holdings.bequeath(edit land, dead, heirs, year)
   for heir in heirs {
-    invariant are_shares(before, land, dead, heirs)
+    invariant are_shares(before, land, dead, heirs) and are_even(before, land, dead, heirs)
 
     holdings.join_fields(edit land, heir, year)
   }

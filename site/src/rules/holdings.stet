@@ -1,6 +1,8 @@
 // How holdings are divided among heirs, and joined by marriage.
 import ./register { Register, Strip, adds_deeds, keeps_land, plowable_width }
 
+part proofs/holdings
+
 // By custom, a field this wide is always split when there's more than one heir.
 const broad_width = 7
 
@@ -42,11 +44,80 @@ pub spec fn are_shares(before: Register, after: Register, dead: Size, heirs: [Si
     and heirs.sum(heir => holding(after, heir) - holding(before, heir)) == holding(before, dead)
 }
 
+spec fn area_between(land: Register, from: Int, to: Int) -> Int {
+  if 0 <= from <= to <= land.ridges.size {
+    land.ridges[from..to].sum(ridge => ridge.area)
+  } else {
+    0
+  }
+}
+
+// The area of this household's largest field that has a ridge below `end`.
+spec fn largest_field(land: Register, owner: Size, end: Int) -> Int {
+  claim result >= 0
+  claim if end <= land.ridges.size {
+    every at in 0..end { own_field_area(land, owner, at) <= result }
+  }
+
+  if not (0 < end <= land.ridges.size) { return 0 }
+  max(largest_field(land, owner, end - 1), own_field_area(land, owner, end - 1))
+}
+
+// The area of the field that this ridge is in, or 0 if it's not this household's.
+spec fn own_field_area(land: Register, owner: Size, at: Int) -> Int {
+  ridge = land.ridges.get(at) else return 0
+  id = ridge.deed else return 0
+  deed = land.deeds[id]
+  if deed.owner == owner { area_between(land, deed.strip.from, deed.strip.to) } else { 0 }
+}
+
+// No heir has gained more than another by more than the largest field that was left to them.
+pub spec fn are_even(before: Register, after: Register, dead: Size, heirs: [Size]) -> Bool {
+  every one in heirs {
+    every other in heirs {
+      (holding(after, one) - holding(before, one))
+          - (holding(after, other) - holding(before, other))
+        <= largest_field(before, dead, before.ridges.size)
+    }
+  }
+}
+
+spec fn are_within(amounts: [Int], gap: Int) -> Bool {
+  every one in amounts {
+    every other in amounts { one - other <= gap }
+  }
+}
+
+spec fn has_fields_up_to(land: Register, owner: Size, most: Int) -> Bool {
+  every at in 0..land.ridges.size { own_field_area(land, owner, at) <= most }
+}
+
+// Whatever this household still has is in the same field as before.
+spec fn keeps_rest(before: Register, after: Register, owner: Size) -> Bool {
+  every at in 0..before.ridges.size {
+    own_field_area(after, owner, at) <= own_field_area(before, owner, at)
+  }
+}
+
+// What each heir is owed has gone down by just what they've gained.
+spec fn is_counted(
+  before: Register,
+  after: Register,
+  heirs: [Size],
+  was_owed: [Int],
+  owed: [Int],
+) -> Bool {
+  was_owed.size == heirs.size and owed.size == heirs.size and every k, heir in heirs {
+    was_owed[k] - owed[k] == holding(after, heir) - holding(before, heir)
+  }
+}
+
 // Divides all of a dead householder's land among the heirs, as evenly as the plow allows.
 pub fn bequeath(edit land: Register, dead: Size, heirs: [Size], year: Int) {
   require heirs.size > 0 and not heirs.has(dead)
   proved require are_distinct(heirs)
-  claim are_shares(old land, land, dead, heirs) and adds_deeds(old land, land, year)
+  claim are_shares(old land, land, dead, heirs) and are_even(old land, land, dead, heirs)
+  claim adds_deeds(old land, land, year)
 
   spec before = land
   whole = land.fields_of(dead).sum(field => land.area_of(land.deeds[field].strip))
@@ -68,12 +139,23 @@ fn deal(
   only_narrow: Bool = false,
 ) {
   require owed.size == heirs.size > 0 and not heirs.has(dead)
+  proved require are_distinct(heirs)
   claim passes_only(old land, land, dead, heirs) and owed.size == heirs.size
   claim only_narrow or is_landless(land, dead)
-  claim adds_deeds(old land, land, year)
+  claim adds_deeds(old land, land, year) and is_counted(old land, land, heirs, old owed, owed)
+  claim keeps_rest(old land, land, dead)
+  claim every gap: Int {
+    if has_fields_up_to(old land, dead, gap) and are_within(old owed, gap) { are_within(owed, gap) }
+  }
 
   for at in 0..land.ridges.size {
     invariant passes_only(old land, land, dead, heirs) and owed.size == heirs.size
+    invariant is_counted(old land, land, heirs, old owed, owed) and keeps_rest(old land, land, dead)
+    invariant every gap: Int {
+      if has_fields_up_to(old land, dead, gap) and are_within(old owed, gap) {
+        are_within(owed, gap)
+      }
+    }
 
     field = land.ridges[at].deed else continue
     deed = land.deeds[field]
@@ -84,7 +166,16 @@ fn deal(
 
 fn hand_out(edit land: Register, field: Size, heirs: [Size], edit owed: List<Int>, year: Int) {
   require land.is_field(field) and owed.size == heirs.size > 0
+  proved require are_distinct(heirs) and not heirs.has(land.deeds[field].owner)
   spec whole = old land.deeds[field].strip
+  claim is_counted(old land, land, heirs, old owed, owed)
+  claim keeps_rest(old land, land, (old land).deeds[field].owner)
+  claim every gap: Int {
+    if area_between(old land, whole.from, whole.to) <= gap and are_within(old owed, gap) {
+      are_within(owed, gap)
+    }
+  }
+
   claim keeps_land(old land, land) and adds_deeds(old land, land, year) and owed.size == heirs.size
   claim every at in 0..land.ridges.size {
     if whole.covers(at) {
@@ -94,12 +185,28 @@ fn hand_out(edit land: Register, field: Size, heirs: [Size], edit owed: List<Int
     }
   }
 
+  spec before = land
   strip = land.deeds[field].strip
   first = most_owed(owed)
   is_too_much = strip.width() >= broad_width or land.area_of(strip) > owed[first]
   if heirs.size == 1 or not can_split(strip) or not is_too_much {
     owed[first] -= land.area_of(strip)
     land.convey(field, heirs[first], year, :inherited(field))
+    prove every k, heir in heirs {
+      holding(land, heir)
+        == holding(before, heir)
+          + (if k == first { area_between(before, strip.from, strip.to) } else { 0 })
+    } by {
+      gains_area(
+        before,
+        land,
+        heir,
+        strip.from,
+        if k == first { strip.to } else { strip.from },
+        land.ridges.size,
+      )
+    }
+
     return
   }
 
@@ -114,6 +221,20 @@ fn hand_out(edit land: Register, field: Size, heirs: [Size], edit owed: List<Int
   owed[left] -= before_cut
   owed[right] -= after_cut
   land.split(field, cut, (heirs[left], heirs[right]), year)
+  prove every k, heir in heirs {
+    holding(land, heir)
+      == holding(before, heir)
+        + (if k == left { before_cut } else if k == right { after_cut } else { 0 })
+  } by {
+    gains_area(
+      before,
+      land,
+      heir,
+      if k == left { strip.from } else { cut },
+      if k == right { strip.to } else { cut },
+      land.ridges.size,
+    )
+  }
 }
 
 fn can_split(strip: Strip) -> Bool { strip.width() >= 2 * plowable_width }
@@ -135,7 +256,8 @@ fn place_cut(land: Register, strip: Strip, due: Int) -> Size {
 // The position of the heir who's owed the most. Of equals, that's the eldest.
 fn most_owed(owed: [Int], except: Int = -1) -> Size {
   require owed.size > (if except < 0 { 0 } else { 1 })
-  claim result < owed.size
+  claim result < owed.size and result != except
+  claim every heir, amount in owed { heir == except or amount <= owed[result] }
 
   var most: Size = if except == 0 { 1 } else { 0 }
   for heir, amount in owed {
@@ -173,56 +295,6 @@ pub fn join_fields(edit land: Register, owner: Size, year: Int) {
   spec before = land
   for at in 1..land.ridges.size { land.join_at(at, owner, year) }
   prove every anyone: Size { holding(land, anyone) == holding(before, anyone) } by {
-    same_ridges_same_holding(before, land, anyone, land.ridges.size)
-  }
-}
-
-proof fn same_ridges_same_holding(before: Register, after: Register, owner: Size, end: Size) {
-  require keeps_land(before, after) and end <= before.ridges.size
-  require every at in 0..end {
-    (after.owner_of(at) == owner) == (before.owner_of(at) == owner)
-  }
-
-  claim holding_below(after, owner, end) == holding_below(before, owner, end)
-
-  if end > 0 { same_ridges_same_holding(before, after, owner, end - 1) }
-}
-
-// By induction over the ridges: each of the giver's adds its area to just one taker's holding.
-proof fn shares_add_up(before: Register, after: Register, giver: Size, takers: [Size], end: Size) {
-  require passes_only(before, after, giver, takers) and is_landless(after, giver)
-  require end <= before.ridges.size and not takers.has(giver)
-  claim if are_distinct(takers) {
-    takers.sum(taker => holding_below(after, taker, end) - holding_below(before, taker, end))
-      == holding_below(before, giver, end)
-  }
-
-  if end == 0 { return }
-  shares_add_up(before, after, giver, takers, end - 1)
-  ridge_counts_once(before, after, giver, takers, end)
-}
-
-proof fn ridge_counts_once(
-  before: Register,
-  after: Register,
-  giver: Size,
-  takers: [Size],
-  end: Size,
-) {
-  require 0 < end <= before.ridges.size and keeps_land(before, after) and not takers.has(giver)
-  require before.owner_of(end - 1) == giver or after.owner_of(end - 1) == before.owner_of(end - 1)
-
-  spec is_taken = before.owner_of(end - 1) == giver
-    and after.owner_of(end - 1) is some(taker)
-    and takers.has(taker)
-  claim if are_distinct(takers) {
-    takers.sum(taker => holding_below(after, taker, end) - holding_below(before, taker, end))
-      == takers.sum(
-        taker => holding_below(after, taker, end - 1) - holding_below(before, taker, end - 1)
-      ) + (if is_taken { before.ridges[end - 1].area } else { 0 })
-  }
-
-  if takers.size > 0 {
-    ridge_counts_once(before, after, giver, takers[..takers.size - 1], end)
+    gains_area(before, land, anyone, 0, 0, land.ridges.size)
   }
 }
