@@ -1,8 +1,9 @@
 import ../life/country { settled }
+import ../rules/register { strip, two_furlongs }
 
 test "every boundary is given a bank on both of its ridges, and a balk while it stands" {
   country = settled(1, 300)
-  var past = Past(), briefest = 1000
+  var past = Past()
   past.go_to(country.land, each(1000, 1100))
   looks = ridge_looks(country, past)
   for at in 1..looks.size {
@@ -11,10 +12,15 @@ test "every boundary is given a bank on both of its ridges, and a balk while it 
       expect if boundary is none { side.bank == 0 } else { side.bank >= 0.03 }
       expect side.is_boundary == (boundary?.standing_since is not none)
     }
-
-    briefest = min(briefest, boundary?.years_stood(past.year) else 1000)
   }
+}
 
-  // Even one that was plowed over in the year that it was dug is among them.
-  expect briefest == 0
+test "a boundary that's plowed over in the year that it's dug still leaves a bank" {
+  var land = two_furlongs(), past = Past()
+  land.clear(strip(8, 14), 1, 801)
+  land.split(0, 11, (2, 2), 830)
+  land.join_at(11, 2, 830)
+  past.go_to(land, 1800)
+  side = edge(past, 11, Ends { near: 0, far: 30 })
+  expect side.bank >= 0.03 and not side.is_boundary
 }

@@ -32,3 +32,9 @@ test "an act that's refused forgets nothing" {
   expect annals.act(:found(vec2(110, 75)), 850) fails Objection.too_near_village
   expect annals.country.year == 900 and annals.country.villages.size == 2
 }
+
+test "acting in the past keeps what was done earlier in that same year" {
+  var annals = history_until(900)
+  annals.act(:found(vec2(200, 255)), 860)
+  expect annals.country.villages.map(village => village.founded) == [800, 860, 860]
+}

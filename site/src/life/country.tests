@@ -1,4 +1,5 @@
 import shading { vec2 }
+import ../land/plot { Plot }
 import ../land/terrain { Ground, level_loam }
 
 pub fn run(edit country: Country, years: Int) {
@@ -152,4 +153,58 @@ test "a stream can't be cut through a field or a village" {
   expect country.paint(:stream, field, field) fails Objection.too_near_fields
   expect country.paint(:stream, green, green) fails Objection.too_near_village
   expect country.terrain.at(field).shore > 0 and country.terrain.at(green).shore > 0
+}
+
+test "a head of household dies in the year that's set, and the census counts those who are left" {
+  var country = settled(1, 0)
+  for _ in 0..80 {
+    country.pass_year()
+    for id, household in country.people.households {
+      expect country.people.present.has(id) == (household.ends > country.year)
+    }
+
+    for id, village in country.villages {
+      expect village.houses_in(country.year) == country.people.of_village(id).size
+    }
+  }
+}
+
+test "a village knows whether it has any woods that are worth clearing" {
+  steepness: F32 = each(0, 0.33)
+  var country = Country(1, Terrain.of(at => Ground { height: at.x * steepness }))
+  country.found(vec2(256, 160))
+  expect country.frontier.offers(country.land, 0).any(offer => offer.walk is not none)
+  expect country.clear_woods(0) == (steepness == 0)
+}
+
+test "whichever brush is used, the next year's clearers see the ground as it now is" {
+  var country = Country(1, Terrain.of(_ => Ground { clay: 0.5 }))
+  country.found(vec2(100, 100))
+  country.pass_year()
+  before = copy country.frontier.plans
+  brush = Brush.all[each(0..Brush.all.size)]
+  for _ in 0..5 { country.paint(brush, vec2(300, 100), vec2(320, 100)) }
+  country.pass_year()
+
+  block = country.survey.blocks.find_where(it => it.outline.distance_to(vec2(310, 100)) < 0)
+    else panic("the blocks fill the map")
+  expect country.frontier.plans[block] != before[block]
+  expect country.frontier.plans[block] == Plot.plan(country.terrain, country.survey, block, [])
+}
+
+test "a hamlet with too little dry ground is refused, and leaves no glade in the plans" {
+  survey = Survey(1)
+  islet = survey.junctions[survey.junction_nearest(vec2(300, 160), 0)].at
+  var country = Country(1, Terrain.of(at => Ground {
+    shore: if 4 < (at - islet).length() < 20 { 1 } else { 26 },
+  }))
+
+  country.found(vec2(100, 100))
+  var untouched = copy country
+  expect country.terrain.at(islet).shore > 3
+  expect country.found(islet) fails Objection.too_wet
+
+  run(edit country, 1)
+  run(edit untouched, 1)
+  expect country.frontier == untouched.frontier and country.villages == untouched.villages
 }

@@ -57,9 +57,9 @@ fn boundary_by_deeds(land: Register, at: Size, year: Int) -> (Bool, Bool, Int) {
 
 test "there's a boundary just where one was ever dug, and it stands just where two fields meet" {
   set_time_limit(3m)
-  land = eventful(1, 250).land
+  land = eventful(1, 400).land
   var past = Past(), banks = 0
-  for year in [900, 1050, 801, 960] {
+  for year in [900, 1200, 801, 1100] {
     past.go_to(land, year)
     for at in 1..land.ridges.size {
       boundary = past.ridges[at].boundary

@@ -116,7 +116,8 @@ pub fn People.pass_on(
   // The heirs are the households that begin here, and their shares add up exactly to the holding.
   claim are_shares(old land, land, dead, begun_since(old self, self))
   claim are_even(old land, land, dead, begun_since(old self, self))
-  claim @hold_at_home(land) and adds_deeds(old land, land, year)
+  claim @hold_at_home(land)
+  claim adds_deeds(old land, land, year)
 
   area = land.fields_of(dead).sum(field => land.area_of(land.deeds[field].strip))
   prospects = area + (if has_woods { living } else { 0 }) + @rng.below(living)
@@ -129,6 +130,10 @@ pub fn People.pass_on(
     invariant @households.size == old @households.size + born and heirs.size == born
     invariant every k, heir in heirs { heir == old @households.size + k }
 
+    // The heirs live in the same village, so its fields can pass to them.
+    invariant @hold_at_home(land) and every heir in heirs { @is_living_in(heir, village) }
+    invariant dead < old @households.size and @households[dead].village == village
+
     heir = @begin_household(heirs_family, village, year, taken)
     @households[heir].labor = labor / count
     taken.push(@households[heir].given_name)
@@ -139,6 +144,9 @@ pub fn People.pass_on(
   holdings.bequeath(edit land, dead, heirs, year)
   for heir in heirs {
     invariant are_shares(before, land, dead, heirs) and are_even(before, land, dead, heirs)
+
+    // Joining an heir's own fields gives nobody any land.
+    invariant @hold_at_home(land) and adds_deeds(before, land, year)
 
     holdings.join_fields(edit land, heir, year)
   }

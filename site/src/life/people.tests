@@ -24,6 +24,7 @@ fn heirs_of(width: Size, has_woods: Bool, room: Size) -> List<Household> {
 test "a large holding raises more heirs than a small one, if the village has room" {
   expect heirs_of(2, false, 9).size == 1
   expect heirs_of(34, true, 9).size == 2
+  expect heirs_of(67, false, 9).size == 2 and heirs_of(67, true, 9).size == 3
   expect heirs_of(150, false, 9).size == 3
   expect heirs_of(150, false, 0).size == 1
 }
@@ -78,4 +79,39 @@ test "nobody marries a brother or a sister, or twice" {
   people.households[1].family = people.households[0].family
   for _ in 0..50 { people.court(edit land, 801) }
   expect people.present.size == 2 and people.households[1].is_single
+}
+
+test "cousins may marry, but not two women" {
+  are_both_women = each(false, true)
+  var (people, land) = settled([4, 5])
+  make_single(edit people, if are_both_women { [0, 1] } else { [1] })
+  (people.households[1].family, people.households[1].began) = (people.households[0].family, 801)
+  for _ in 0..50 { people.court(edit land, 802) }
+  expect people.present.size == (if are_both_women { 2 } else { 1 })
+}
+
+test "an heir who has found no match in seven years marries someone with no land" {
+  var (people, land) = settled([4])
+  make_single(edit people, [])
+  people.court(edit land, 806)
+  expect people.households[0].is_single
+  people.court(edit land, 807)
+  expect not people.households[0].is_single and people.present == [0]
+}
+
+test "a suitor likes best the one whose land marches with his" {
+  var asked = 0
+  for seed in 0..20 {
+    var (people, land) = settled([4, 4, 4, 4], seed: seed)
+    make_single(edit people, [0, 2])
+    people.households[1].is_single = false
+    for _ in 0..50 { people.court(edit land, 801) }
+
+    // Either woman may have asked him first, and then he has moved to her house.
+    if not people.present.has(3) { continue }
+    expect strips_of(land, 3) == [(8, 16)]
+    asked += 1
+  }
+
+  expect asked > 2
 }
