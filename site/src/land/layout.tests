@@ -1,4 +1,5 @@
 import shading { vec2 }
+import ./survey { Survey }
 import ./terrain { Ground, is_near, level_loam }
 
 // It's 40 rods from west to east, and 30 from north to south.
@@ -18,6 +19,61 @@ test "on wet clay, they run down the slope, though that's the short way" {
 
 test "on steep sand, they follow the contour, though that's the short way" {
   expect runs_south(Terrain.of(at => Ground { sand: 1, height: at.x * 0.15 }))
+}
+
+test "on level ground, they run along the long side, whichever way that lies" {
+  way = direction(F32(each(0..12)) * 0.5 + 0.13)
+  turned = Polygon { corners: oblong.corners.map(at => (at - 115).rotate(way) + 115) }
+  expect Layout.new(level_loam(), turned).along.dot(way).abs() > 0.9999
+}
+
+test "on steep sand, they follow a contour that runs along no side" {
+  slope = Terrain.of(at => Ground { sand: 1, height: (at.x + at.y) * 0.14 })
+  expect Layout.new(slope, oblong).along.dot(vec2(1, 1).normalize_or_zero()).abs() < 0.3
+}
+
+test "they drain the whole furlong, and not just its middle" {
+  ridgeway = Terrain.of(at => Ground { clay: 1, height: (at.y - 115).abs() * -0.04 })
+  expect runs_south(ridgeway)
+}
+
+// What's borne for the plow's time, by walking every furrow and turning at the end of each.
+fn plowed_out(terrain: Terrain, layout: Layout) -> F32 {
+  var borne: F32 = 0, time: F32 = 0
+  for line in 1..layout.ridge_count() {
+    length = (layout.point(line, 1) - layout.point(line, 0)).length()
+    for k in 0..4 {
+      borne += bearing(terrain, layout.point(line, (F32(k) + 0.5) / 4), layout.along) * length / 4
+    }
+
+    time += length + 7
+  }
+
+  borne / time
+}
+
+test "in rolling country, no other direction would do much better" {
+  set_time_limit(3m)
+  seed = each(1, 2)
+  terrain = Terrain(seed)
+  var percents = List<Int>()
+  for block in Survey(seed).blocks {
+    var best: F32 = 0
+    for k in 0..36 {
+      best =
+        max(best, plowed_out(terrain, Layout.running(block.outline, direction(F32(k) * pi / 36))))
+    }
+
+    // Nobody would clear a hillside that bears this little.
+    if best < 0.2 { continue }
+    percents.push(
+      (plowed_out(terrain, Layout.new(terrain, block.outline)) / best * 100).to_int_clamped(0, 200)
+    )
+  }
+
+  // The choice goes by a few samples of the ground, so it isn't always the very best.
+  expect percents.size > 100 and percents.all(percent => percent >= 85)
+  expect percents.sum() / percents.size >= 97
 }
 
 test "the ridges fill the outline, whichever way they run" {

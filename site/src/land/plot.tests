@@ -89,3 +89,15 @@ test "each ridge is in the lot that covers it" {
     expect every ridge in lot.from..lot.to { plot.lot_of(ridge) == number }
   }
 }
+
+test "on open ground, a block can be entered from nearly all of its junctions" {
+  (terrain, survey) = (level_loam(), Survey(1))
+  var missing = 0
+  for id, block in survey.blocks {
+    plot = Plot.plan(terrain, survey, id, []) else panic("nothing is in the way")
+    missing += block.junctions.count(junction => plot.gates.all(gate => gate.junction != junction))
+  }
+
+  // A few have no track that keeps off the plowland.
+  expect missing < survey.blocks.sum(block => block.junctions.size) / 10
+}
