@@ -19,3 +19,14 @@ test "a hedge inside a furlong only grows on a boundary between fields" {
 
   expect inner > 5
 }
+
+test "a hedge inside a furlong isn't there before it has taken root" {
+  country = settled(1, 300)
+  var past = Past()
+  past.go_to(country.land, country.year)
+  inner = hedges(country, past).filter(hedge => {
+    country.frontier.is_near_fields(hedge.from.mix(hedge.to, 0.5), -0.5)
+  })
+
+  expect inner.size > 0 and inner.all(hedge => hedge.rooted <= F32(past.year))
+}

@@ -29,3 +29,43 @@ test "the figures that are given for a division or a joining add up" {
     if deed.cause is :joined(_, _) { expect figures[0] + figures[1] == area }
   }
 }
+
+test "each step names the people whose deed it was" {
+  country = settled(1, 200)
+  (land, households) = (country.land, country.people.households)
+  for id, deed in land.deeds {
+    (step, owner) = (step_for(country, id), households[deed.owner].name())
+    expect step.year == deed.year and step.strip == deed.strip
+    match deed.cause {
+      :cleared => expect step.event == "Cleared by {owner}"
+      :inherited(_) => expect step.event == "Left to {owner}"
+      :joined(_, _) => expect step.event == "Joined by {owner}"
+      :married(parent) => {
+        expect step.event == "By marriage to {owner}"
+        expect step.note == "Brought by {households[land.deeds[parent].owner].name()}"
+      }
+      :divided(_) => {
+        rest = land.deeds.first_where(it => it.cause == deed.cause and it != deed)
+          else panic("a division has two parts")
+        expect step.event == "Divided, to {owner}" and step.other == rest.strip
+        expect step.note.ends_with(" to {households[rest.owner].given_name}")
+      }
+    }
+  }
+}
+
+test "a field that's touched in a past year has the owner, village and holding of that year" {
+  (then, now) = (settled(1, 100), settled(1, 200))
+  var past = Past()
+  past.go_to(now.land, then.year)
+  for owner in then.people.present {
+    (household, fields) = (then.people.households[owner], then.land.fields_of(owner))
+    areas = fields.map(field => then.land.area_of(then.land.deeds[field].strip))
+    for k, field in fields {
+      descent =
+        Descent.of(now, past, then.land.deeds[field].strip.from) else panic("it was cleared")
+      expect descent.owner == household.name() and descent.area == areas[k]
+      expect descent.village == then.villages[household.village].name and descent.holding == areas
+    }
+  }
+}
