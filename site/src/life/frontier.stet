@@ -37,7 +37,7 @@ pub spec fn Frontier.agrees_with(self, land: Register) -> Bool {
 }
 
 // No other village has entered this block.
-pub spec fn Frontier.is_open_to(self, village: Size, block: Size) -> Bool {
+spec fn Frontier.is_open_to(self, village: Size, block: Size) -> Bool {
   every assart in @assarts {
     if assart.block == block { assart.village == village }
   }
@@ -88,11 +88,13 @@ spec fn is_true_to(offer: Offer, plot: Plot, gate: Gate, to_junction: Size?) -> 
   }
 }
 
-// It's a true offer of a lot in this furlong.
-spec fn Frontier.is_offer_in(self, land: Register, furlong: Int, offer: Offer) -> Bool {
+// It's a true offer of a lot that can be cleared in this furlong.
+spec fn Frontier.is_offer_in(self, land: Register, furlong: Size, offer: Offer) -> Bool {
   assart = @assarts.get(furlong) else return false
   way = land.furlongs.get(furlong)?.way else return false
+  lot = assart.plot.lots.get(offer.lot) else return false
   offer.plot == assart.block
+    and land.can_clear(strip_of(land, furlong, lot))
     and is_true_to(offer, assart.plot, assart.gate, land.ways.points[way].walk)
 }
 
@@ -102,6 +104,13 @@ spec fn Frontier.is_offer_at_gate(self, reach: Reach, offer: Offer) -> Bool {
   gate = plot.gates.get(offer.gate) else return false
   lot = plot.lots.get(offer.lot) else return false
   lot.from <= gate.ridge < lot.to and is_true_to(offer, plot, gate, reach.walk(gate.junction))
+}
+
+// It's a true offer of either kind, and not of another village's land.
+spec fn Frontier.is_offer_to(self, village: Size, land: Register, offer: Offer) -> Bool {
+  @is_open_to(village, offer.plot)
+    and (@is_offer_at_gate(Reach(@paths, land, village), offer)
+      or any furlong in 0..@assarts.size { @is_offer_in(land, furlong, offer) })
 }
 
 // There's an offer of every lot that can be cleared, in those of the first few furlongs that are
@@ -145,14 +154,7 @@ spec fn has_gates(offers: [Offer], block: Int, count: Int) -> Bool {
 // the blocks that nobody has entered.
 pub fn Frontier.offers(self, land: Register, village: Size) -> List<Offer> {
   proved require @agrees_with(land)
-  spec woods = Reach(@paths, land, village)
-
-  // Each offer is true, and none is of another village's land.
-  claim every offer in result {
-    @is_open_to(village, offer.plot)
-      and (@is_offer_at_gate(woods, offer)
-        or any furlong in 0..@assarts.size { @is_offer_in(land, furlong, offer) })
-  }
+  claim every offer in result { @is_offer_to(village, land, offer) }
 
   // No lot that's beside one of its fields is left out, and nor is any gate.
   claim has_furlongs(result, @assarts, land, village, @assarts.size)
@@ -218,7 +220,7 @@ pub fn Frontier.clear(
   owner: Size,
   year: Int,
 ) {
-  proved require @agrees_with(land) and @is_open_to(village, offer.plot)
+  proved require @agrees_with(land) and @is_offer_to(village, land, offer)
   claim @agrees_with(land) and keeps_lanes(old land, land)
 
   // The lot that's cleared is the one on offer, and the deed is the owner's.
@@ -228,6 +230,11 @@ pub fn Frontier.clear(
       and land.deeds
         == old land.deeds
           + [Deed { strip: strip_of(land, furlong, lot), owner, year, cause: :cleared }]
+  }
+
+  // A new furlong is entered by the gate that the walk was counted to.
+  claim if (old @plans).get(offer.plot) is some(some(plot)) {
+    @assarts.last() is some(new) and identical(plot.gates.get(offer.gate), some(new.gate))
   }
 
   // The owner only gains woodland, whose way leads to this village, and no field is disturbed.

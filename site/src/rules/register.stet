@@ -14,6 +14,11 @@ pub fn Strip.width(self) -> Size { @to - @from }
 
 pub fn Strip.covers(self, ridge: Int) -> Bool { @from <= ridge < @to }
 
+// Whether a cut before this ridge would leave two parts that can be plowed.
+fn Strip.can_cut_at(self, cut: Int) -> Bool {
+  @from + plowable_width <= cut <= @to - plowable_width
+}
+
 // How a field came to be. The numbers are those of the deeds that it replaced.
 pub type Cause = cleared | inherited(Size) | divided(Size) | married(Size) | joined(Size, Size)
 
@@ -36,7 +41,7 @@ pub type Register {
   claim every furlong in @furlongs {
     furlong.gate < @ridges.size and furlong.way < @ways.points.size
   }
-  claim every deed in @deeds { deed.strip.to <= @ridges.size }
+  claim every deed in @deeds { deed.strip.from + 2 <= deed.strip.to <= @ridges.size }
   // Land that has had a deed never goes back to forest.
   claim every deed in @deeds {
     every at, ridge in @ridges {
@@ -119,13 +124,28 @@ pub fn Register.way_home(self, ridge: Size) -> List<Size> {
   @ways.way_home(@furlongs[@ridges[ridge].furlong].way)
 }
 
+spec fn is_woodland(land: Register, strip: Strip) -> Bool {
+  strip.to <= land.ridges.size and every at in strip.from..strip.to {
+    land.ridges[at].deed is none and land.ridges[at].furlong == land.ridges[strip.from].furlong
+  }
+}
+
+spec fn has_way_in(land: Register, strip: Strip) -> Bool {
+  furlong = land.ridges.get(strip.from)?.furlong else return false
+  strip.from <= land.furlongs[furlong].gate < strip.to or any at, ridge in land.ridges {
+    (at + 1 == strip.from or at == strip.to) and ridge.furlong == furlong and ridge.deed is not none
+  }
+}
+
 // A strip can be cleared if it's woodland, in one furlong, and at the gate or beside a field.
 pub fn Register.can_clear(self, strip: Strip) -> Bool {
+  claim result == (is_woodland(self, strip) and has_way_in(self, strip))
+
   if strip.to > @ridges.size { return false }
   furlong = @ridges[strip.from].furlong
-  is_woodland =
+  is_uncut =
     @ridges[strip.from..strip.to].all(ridge => ridge.deed is none and ridge.furlong == furlong)
-  is_woodland
+  is_uncut
     and (strip.covers(@furlongs[furlong].gate)
       or @is_cleared(strip.from - 1, furlong)
       or @is_cleared(strip.to, furlong))
@@ -167,6 +187,7 @@ pub fn Register.add_furlong(edit self, areas: [Size], gate: Size, way: Size) -> 
 
 pub fn Register.clear(edit self, strip: Strip, owner: Size, year: Int) {
   require @can_clear(strip)
+  proved require @can_clear(strip)
   claim gives(old self, self, strip, owner)
   claim @deeds == old @deeds + [Deed { strip, owner, year, cause: :cleared }]
 
@@ -211,9 +232,8 @@ pub fn Register.convey(edit self, field: Size, owner: Size, year: Int, cause: Ca
 // Cuts a field along its length, so that the second part begins at the ridge `cut`.
 pub fn Register.split(edit self, field: Size, cut: Size, owners: (Size, Size), year: Int) {
   require @is_field(field)
-  require @deeds[field].strip.from + plowable_width
-    <= cut
-    <= @deeds[field].strip.to - plowable_width
+  require @deeds[field].strip.can_cut_at(cut)
+  proved require @deeds[field].strip.can_cut_at(cut)
   spec whole = old @deeds[field].strip
   claim keeps_land(old self, self)
   claim every at in 0..@ridges.size {
