@@ -90,7 +90,6 @@ fn lots_across(ridge_count: Size, seed: Int) -> List<Lot> {
 
   var lots = List<Lot>(), from = 0
   while from < ridge_count {
-    invariant are_lots_across(lots, from)
     invariant from == ridge_count or from + narrowest_lot <= ridge_count
 
     width = (random(seed * 100 + from) * 5).to_int_clamped(0, 4) + narrowest_lot

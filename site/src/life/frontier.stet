@@ -186,13 +186,14 @@ pub fn Frontier.offers(self, land: Register, village: Size) -> List<Offer> {
   reach = Reach(@paths, land, village)
   for block, plan in @plans {
     invariant has_furlongs(offers, @assarts, land, village, @assarts.size)
+
+    // Each block so far has an offer at every gate.
     invariant every done in 0..block { has_gates(offers, done, @plans[done]?.gates.size else 0) }
 
     plot = plan else continue
     for number, gate in plot.gates {
-      invariant every done in 0..block { has_gates(offers, done, @plans[done]?.gates.size else 0) }
+      // So has this one, at the gates so far.
       invariant has_gates(offers, block, number)
-      invariant has_furlongs(offers, @assarts, land, village, @assarts.size)
 
       lot = plot.lot_of(gate.ridge)
       headland = ((plot.lots[lot].from + plot.lots[lot].to) / 2 - gate.ridge).abs()

@@ -132,7 +132,6 @@ pub fn People.pass_on(
 
     // The heirs live in the same village, so its fields can pass to them.
     invariant @hold_at_home(land) and every heir in heirs { @is_living_in(heir, village) }
-    invariant dead < old @households.size and @households[dead].village == village
 
     heir = @begin_household(heirs_family, village, year, taken)
     @households[heir].labor = labor / count
@@ -162,7 +161,6 @@ pub fn People.court(edit self, edit land: Register, year: Int) {
 
   for suitor in copy @present {
     invariant @hold_at_home(land) and keeps_land(old land, land)
-    invariant @households.size == old @households.size
 
     // Only those who have married have left.
     invariant every id in old @present {

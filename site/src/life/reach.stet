@@ -89,22 +89,16 @@ pub fn Reach.new(paths: Paths, land: Register, village: Size) -> Reach {
   var approaches: List<Approach?> = List.filled(paths.from.size, none)
   var frontier = Heap<(Size, Size)>()
   for id, point in land.ways.points {
-    invariant has_lanes(approaches, land, village, id)
-    invariant every junction, approach in approaches {
-      if approach is some(known) { frontier.items().has((known.walk, junction)) }
-    }
-
     if point.village != village { continue }
     approaches[point.junction] = Approach { walk: point.walk, link: :lane(id) }
     frontier.push((point.walk, point.junction), (a, b) => a < b)
   }
 
   while frontier.pop((a, b) => a < b) is some((walk, here)) {
-    invariant has_lanes(approaches, land, village, land.ways.points.size)
+    // When nothing is left waiting, every path from everywhere in reach has been tried.
     invariant is_under_way(approaches, paths, frontier.items(), -1)
 
     for tried, path in paths.from[here] {
-      invariant has_lanes(approaches, land, village, land.ways.points.size)
       invariant is_under_way(approaches, paths, frontier.items(), here)
       invariant has_tried_paths(approaches, paths.from[here][..tried], walk)
       invariant if approaches[here] is some(known) {

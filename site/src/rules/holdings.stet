@@ -276,6 +276,7 @@ pub fn marry(edit land: Register, giver: Size, taker: Size, year: Int) {
 
   spec before = land
   for at in 0..land.ridges.size {
+    // Land only ever goes from the giver to the taker.
     invariant passes_only(before, land, giver, [taker])
 
     field = land.ridges[at].deed else continue
@@ -283,6 +284,8 @@ pub fn marry(edit land: Register, giver: Size, taker: Size, year: Int) {
   }
 
   join_fields(edit land, taker, year)
+
+  // A marriage is like a bequest to one heir.
   proof shares_add_up(before, land, giver, [taker], land.ridges.size)
 }
 
@@ -292,9 +295,5 @@ pub fn join_fields(edit land: Register, owner: Size, year: Int) {
   claim every at in 0..land.ridges.size { land.owner_of(at) == (old land).owner_of(at) }
   claim every anyone: Size { holding(land, anyone) == holding(old land, anyone) }
 
-  spec before = land
   for at in 1..land.ridges.size { land.join_at(at, owner, year) }
-  prove every anyone: Size { holding(land, anyone) == holding(before, anyone) } by {
-    gains_area(before, land, anyone, 0, 0, land.ridges.size)
-  }
 }
