@@ -28,6 +28,12 @@ test "whatever is done, and in whichever year, the world can be described and dr
 
     (country, past, report) = (world.country(), world.past, Report.of(world))
     expect past.year <= min(world.wanted_year(), country.year)
+
+    // Nothing is left over from a history that has been rewritten.
+    var fresh = Past()
+    fresh.go_to(country.land, past.year)
+    expect past.fields() == fresh.fields() and fresh.ridges.starts_with(past.ridges)
+
     expect houses.houses(country, past.year).count(house => house.has_hearth) == report.households
     expect fields.ridge_looks(country, past).count(it => it.width > 0 and it.position == 0)
       == report.fields

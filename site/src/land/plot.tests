@@ -8,6 +8,7 @@ test "plowland keeps out of the streams and the villages, and inside its block" 
   for id, block in survey.blocks {
     plot = Plot.plan(terrain, survey, id, [green]) else continue
     planned += 1
+    expect plot.layout.outline.area() >= 130
     for line in 0..plot.layout.lines.size {
       for k in 0..=20 {
         place = plot.layout.point(line, F32(k) / 20)

@@ -111,6 +111,7 @@ pub fn Country.is_running(self) -> Bool { not @villages.is_empty() and @year < l
 
 pub fn Country.pass_year(edit self) {
   claim adds_deeds(old @land, @land, @year)
+  claim never uses Register.clear except [Country.clear_lot]
 
   if not @is_running() { return }
   if not replace(edit @is_reviewed, true) {

@@ -28,6 +28,7 @@ pub fn Ways.extend(edit self, from: Size, junction: Size, length: Size, year: In
   claim result == old @points.size and @points.size == result + 1
   claim @points[..result] == old @points
   claim @points[result].toward == from and @points[result].junction == junction
+  claim @points[result].walk == @points[from].walk + length
 
   (village, walk) = (@points[from].village, @points[from].walk + length)
   @points.push(Waypoint { junction, village, toward: from, walk, year })
