@@ -1,3 +1,4 @@
+import random
 import shading { vec2 }
 import ../land/plot { Plot }
 import ../land/terrain { Ground, level_loam }
@@ -11,6 +12,28 @@ pub fn settled(seed: Size, years: Int) -> Country {
   var country = Country(seed, Terrain(seed))
   for at in [vec2(110, 75), vec2(400, 80), vec2(200, 255)] {
     country.found(at) catch _ { panic("the place should suit a hamlet") }
+  }
+
+  run(edit country, years)
+  country
+}
+
+// A country as someone might make it: so many hills and hollows, each held for up to six seconds,
+// and then eight tries at a hamlet.
+pub fn scattered(seed: Size, years: Int, hills: Int = 0) -> Country {
+  var country = Country(seed, Terrain(seed)), rng = random.new(seed)
+  for _ in 0..hills {
+    (x, y) = rng.float32_pair()
+    (place, brush) =
+      (vec2(x, y) * terrain.extent, if rng.chance(0.5) { Brush.hill } else { :hollow })
+    for _ in 0..rng.between(20, 120) {
+      country.paint(brush, place, place) catch _ { panic("only a stream can be refused") }
+    }
+  }
+
+  for _ in 0..8 {
+    (x, y) = rng.float32_pair()
+    country.found(vec2(x, y) * terrain.extent) catch _ {}
   }
 
   run(edit country, years)
@@ -128,6 +151,19 @@ test "a hamlet can't be founded in water, on fields or on another hamlet" {
   var lake = Country(1, Terrain.of(_ => Ground { shore: -1 }))
   expect lake.found(vec2(100, 100)) fails Objection.too_wet
   expect lake.villages.is_empty()
+}
+
+test "a hamlet can be founded off the sharp corner of a furlong, if there's room for it" {
+  country = scattered(1, 100)
+  plowland = country.frontier.assarts.flat_map(assart => {
+    layout = assart.plot.layout
+    List.filled_by(layout.lines.size * 21, k => layout.point(k / 21, F32(k % 21) / 20))
+  })
+
+  for junction in country.survey.junctions {
+    if plowland.any(at => (at - junction.at).length() < village_radius + 3) { continue }
+    expect not country.frontier.is_near_fields(junction.at, village_radius)
+  }
 }
 
 test "a hamlet that's founded in a corner is still wholly on the map" {

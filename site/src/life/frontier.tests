@@ -1,6 +1,6 @@
 import shading { vec2 }
 import ../land/terrain { Brush, level_loam }
-import ./country { Country, run }
+import ./country { Country, run, scattered }
 import ./descent { Descent }
 import ./past { Past }
 
@@ -92,4 +92,16 @@ test "the middle of each ridge is found on that ridge, and the forest on none" {
   }
 
   expect country.frontier.ridge_at(country.land, vec2(30, 30)) is none
+}
+
+fn expect_touches_find_their_ridges(country: Country) {
+  for at in 0..country.land.ridges.size {
+    for along in [0.02, 0.18, 0.5, 0.82, 0.98] {
+      expect country.frontier.ridge_at(country.land, country.point_on(at, 0.5, F32(along))) == at
+    }
+  }
+}
+
+test "a touch near the sharp corner of one furlong isn't taken from its neighbor" {
+  expect_touches_find_their_ridges(scattered(297_852, 250))
 }
