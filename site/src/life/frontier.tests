@@ -105,3 +105,7 @@ fn expect_touches_find_their_ridges(country: Country) {
 test "a touch near the sharp corner of one furlong isn't taken from its neighbor" {
   expect_touches_find_their_ridges(scattered(297_852, 250))
 }
+
+test "in any country, a touch anywhere along a ridge finds that ridge" (seed: u16) {
+  expect_touches_find_their_ridges(scattered(seed, 120))
+}
