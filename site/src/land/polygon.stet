@@ -1,5 +1,6 @@
 // Convex polygons, whose corners go clockwise on the map.
 import shading { Vec2, vec2 }
+import ./terrain { distance_to_segment }
 
 pub data Polygon { corners: List<Vec2> }
 
@@ -36,14 +37,15 @@ pub fn Polygon.middle(self) -> Vec2 {
   sum / F32(max(@corners.size, 1))
 }
 
-// How far a place is outside the side that it's farthest outside of. It's negative inside.
+// How far a place is from the nearest part of the edge. It's negative inside.
 pub fn Polygon.distance_to(self, place: Vec2) -> F32 {
-  var farthest: F32 = if @corners.is_empty() { 1e9 } else { -1e9 }
+  var nearest: F32 = 1e9, is_inside = not @corners.is_empty()
   for side in @sides() {
-    farthest = max(farthest, (place - side.from).dot(side.outward()))
+    nearest = min(nearest, distance_to_segment(place, side.from, side.to))
+    if (place - side.from).cross(side.to - side.from) > 0 { is_inside = false }
   }
 
-  farthest
+  if is_inside { -nearest } else { nearest }
 }
 
 // The least and the greatest that it reaches in a direction.

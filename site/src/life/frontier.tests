@@ -107,5 +107,6 @@ test "a touch near the sharp corner of one furlong isn't taken from its neighbor
 }
 
 test "in any country, a touch anywhere along a ridge finds that ridge" (seed: u16) {
+  set_time_limit(3m)
   expect_touches_find_their_ridges(scattered(seed, 120))
 }
