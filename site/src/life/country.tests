@@ -2,6 +2,7 @@ import random
 import shading { vec2 }
 import ../land/plot { Plot }
 import ../land/terrain { Ground, level_loam }
+import ../rules/register { Strip }
 
 pub fn run(edit country: Country, years: Int) {
   for _ in 0..years { country.pass_year() }
@@ -86,6 +87,29 @@ test "each field is held by a living household, and its way leads to that househ
       expect country.survey.junctions[way[way.size - 1]].at == green
     }
   }
+}
+
+// For how many rods a strip is at least two ridges wide, going by the places of its corners.
+fn length_at_full_width(country: Country, strip: Strip) -> F32 {
+  along = country.frontier.assarts[country.land.ridges[strip.from].furlong].plot.layout.along
+  var longest: F32 = 0
+  for ridge in strip.from..strip.to - 1 {
+    [near, far] = [0, 1].map(
+      end => [0, 2].map(across => country.point_on(ridge, F32(across), F32(end)).dot(along))
+    ) else panic("a ridge has two ends")
+    longest = max(longest, min(far[0], far[1]) - max(near[0], near[1]))
+  }
+
+  longest
+}
+
+fn expect_no_slivers(country: Country) {
+  parts = country.land.deeds.filter(deed => deed.cause is :divided(_)).map(deed => deed.strip)
+  expect parts.filter(part => length_at_full_width(country, part) < 4.99) == []
+}
+
+test "no heir is given a furlong's tip, where a plow would never have two ridges' width" {
+  expect_no_slivers(settled(1, 300))
 }
 
 test "on even ground, the nearest land is cleared first" {
