@@ -1,9 +1,13 @@
 // The ridges of one furlong, and the choice of their direction.
 import math { pi }
 import shading { Vec2, direction, mix }
+import ../rules/register { plowable_width }
 import ./husbandry { bearing, efficiency }
 import ./polygon { Polygon }
 import ./terrain { Terrain }
+
+// A team needs a strip's full width for at least this many rods.
+const shortest_run: F32 = 5
 
 // Where a line begins and ends, measured along the furrows.
 pub data Ends { near: F32, far: F32 }
@@ -45,6 +49,18 @@ fn Layout.running(outline: Polygon, along: Vec2) -> Layout {
   })
 
   Layout { outline, origin, along, pitch, lines }
+}
+
+// Whether the narrowest strip that could begin at this line has room for a plow.
+fn has_room(lines: [Ends], line: Int) -> Bool {
+  first = lines.get(line) else return false
+  last = lines.get(line + plowable_width) else return false
+  min(first.far, last.far) - max(first.near, last.near) >= shortest_run
+}
+
+// However these ridges are divided, each strip is wide enough to plow on the ground.
+pub spec fn Layout.is_plowable(self) -> Bool {
+  every line in 0..@lines.size - plowable_width { has_room(@lines, line) }
 }
 
 pub fn Layout.ridge_count(self) -> Size { @lines.size - 1 }

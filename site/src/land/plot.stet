@@ -31,6 +31,7 @@ pub type Plot {
   pub readonly gates: List<Gate>,
 }
   claim are_lots_across(@lots, @layout.lines.size - 1)
+  claim @layout.is_plowable()
 
 // The lots lie side by side, and take in all of this many ridges.
 spec fn are_lots_across(lots: [Lot], ridge_count: Int) -> Bool {

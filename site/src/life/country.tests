@@ -112,6 +112,11 @@ test "no heir is given a furlong's tip, where a plow would never have two ridges
   expect_no_slivers(settled(1, 300))
 }
 
+test "in any country, every part of a divided field is wide enough to plow" (seed: u16) {
+  set_time_limit(3m)
+  expect_no_slivers(scattered(seed, 200))
+}
+
 test "on even ground, the nearest land is cleared first" {
   var country = Country(1, level_loam())
   country.found(vec2(256, 160))
