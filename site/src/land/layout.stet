@@ -63,6 +63,26 @@ pub spec fn Layout.is_plowable(self) -> Bool {
   every line in 0..@lines.size - plowable_width { has_room(@lines, line) }
 }
 
+// Leaves out the ridges at either side that taper to a tip. It's none if that's all of them.
+pub fn Layout.without_tips(self) -> Layout? {
+  claim if result is some(rest) { rest.is_plowable() }
+
+  var first = 0
+  while first < @lines.size and not has_room(@lines, first) { first += 1 }
+  var end = first
+  while has_room(@lines, end) { end += 1 }
+  if end == first { return none }
+
+  lines = @lines[first..end + plowable_width]
+  across = @along.perpendicular()
+  origin = @origin + across * (F32(first) * @pitch)
+
+  // The slack keeps a side that's already on one of these lines from being cut by rounding.
+  (low, high) = (origin.dot(across), origin.dot(across) + F32(lines.size - 1) * @pitch)
+  outline = @outline.clip(across * -1, 0.01 - low).clip(across, high + 0.01)
+  Layout { ..self, outline, origin, lines }
+}
+
 pub fn Layout.ridge_count(self) -> Size { @lines.size - 1 }
 
 // A ridge's area, in whole perches.

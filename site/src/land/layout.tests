@@ -92,3 +92,22 @@ test "a place is on the ridge that its distance across the furlong gives" {
   layout = Layout.running(oblong, vec2(1, 0))
   expect layout.ridge_nearest(vec2(120, 107.5)) == 7 and layout.ridge_nearest(vec2(120, 131)) == 29
 }
+
+// The wedge's lines are 40, 36, 32 and so on down to 0 rods long.
+test "a wedge loses the ridges at its tip, and an oblong keeps all of its own" {
+  wedge = Polygon { corners: [vec2(100, 100), vec2(140, 100), vec2(100, 110)] }
+  way: F32 = each(1, -1)
+  rest = Layout.running(wedge, vec2(way, 0)).without_tips() else panic("most of it is wide")
+  expect rest.ridge_count() == 8 and is_near(rest.outline.area(), 192, within: 0.2)
+  expect every line in 0..=8 {
+    is_near(wedge.distance_to(rest.point(line, 1)), 0, within: 0.06)
+  }
+
+  whole = Layout.running(oblong, vec2(way, 0))
+  expect whole.without_tips() == whole
+}
+
+test "a patch that's too short for a furrow has no ridges left" {
+  patch = Polygon.rectangle(vec2(100, 100), vec2(104, 130))
+  expect Layout.running(patch, vec2(1, 0)).without_tips() is none
+}

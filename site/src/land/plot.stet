@@ -46,8 +46,8 @@ pub fn Plot.plan(terrain: Terrain, survey: Survey, block: Size, greens: [Vec2]) 
   whole = survey.blocks[block].outline.inset(verge)
   outline = avoid(whole, obstacles(terrain, whole, greens))
   if outline.area() < least_area { return none }
-  layout = Layout(terrain, outline)
-  if layout.ridge_count() < narrowest_lot { return none }
+  layout = try Layout(terrain, outline).without_tips()
+  if layout.outline.area() < least_area or layout.ridge_count() < narrowest_lot { return none }
 
   gates = survey.blocks[block].junctions.filter_map(
     junction => gate_from(terrain, layout, junction, survey.junctions[junction].at)
