@@ -1,5 +1,6 @@
 import random
 import shading { vec2 }
+import ../land/husbandry { walk_between }
 import ../land/plot { Plot }
 import ../land/terrain { Ground, level_loam }
 import ../rules/register { Strip }
@@ -141,6 +142,25 @@ test "good land beyond a cliff is never cleared" {
   run(edit country, 400)
   places = cleared_places(country)
   expect places.size > 500 and places.all(at => at.x < 300)
+}
+
+// The cleared ridges that have a place where oxen couldn't take a step, along a furrow or an end.
+fn ridges_on_cliffs(country: Country) -> List<Int> {
+  List.filled_by(country.land.ridges.size, at => at).filter(at => {
+    country.land.owner_of(at) is not none and any k in 0..=20 {
+      (from, to) = (country.point_on(at, 0, F32(k) / 20), country.point_on(at, 1, F32(k) / 20))
+      walk_between(country.terrain, from, to) is none
+    }
+  })
+}
+
+test "a steep hill stays wooded, and no way home goes over it" {
+  var country = Country(1, level_loam())
+  for _ in 0..120 { country.paint(:hill, vec2(300, 160), vec2(300, 160)) }
+  country.found(vec2(220, 160))
+  run(edit country, 300)
+  expect cleared_places(country).any(at => (at - vec2(300, 160)).length() < 45)
+  expect ridges_on_cliffs(country) == []
 }
 
 test "soil that's painted after the founding turns the clearing away" {
