@@ -1,5 +1,6 @@
+import ../land/husbandry { walk_between }
 import ../life/chronicle { eventful }
-import ../life/country { settled }
+import ../life/country { ridges_on_cliffs, scattered, settled }
 
 // The rules know a way as a chain of numbers. This follows it over the ground.
 test "no field's way home crosses anyone's plowland" {
@@ -18,6 +19,20 @@ test "no field's way home crosses anyone's plowland" {
     // A headland may cut a little off its own furlong's corner.
     for k in 1..way.size {
       expect not country.frontier.is_near_fields(way[k - 1].mix(way[k], 0.5), -1)
+    }
+  }
+}
+
+test "in any hilly country, oxen can take every furrow, and every step of each way home" (
+  seed: u16,
+) {
+  set_time_limit(3m)
+  country = scattered(seed, 150, hills: 20)
+  expect ridges_on_cliffs(country) == []
+  for deed in country.land.deeds.filter(deed => deed.cause is :cleared) {
+    way = way_home(country, deed.strip)
+    expect every k in 1..way.size {
+      walk_between(country.terrain, way[k], way[k - 1]) is not none
     }
   }
 }

@@ -145,7 +145,7 @@ test "good land beyond a cliff is never cleared" {
 }
 
 // The cleared ridges that have a place where oxen couldn't take a step, along a furrow or an end.
-fn ridges_on_cliffs(country: Country) -> List<Int> {
+pub fn ridges_on_cliffs(country: Country) -> List<Int> {
   List.filled_by(country.land.ridges.size, at => at).filter(at => {
     country.land.owner_of(at) is not none and any k in 0..=20 {
       (from, to) = (country.point_on(at, 0, F32(k) / 20), country.point_on(at, 1, F32(k) / 20))
