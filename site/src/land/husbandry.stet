@@ -5,6 +5,9 @@ import ./terrain { Ground, Terrain }
 // Turning the team at the end of a furrow takes as long as plowing this many rods.
 const rods_per_turn: F32 = 7
 
+// Ground this steep bears nothing. It's a little less than oxen can climb.
+const steepest_plowland: F32 = 0.3
+
 // The share of the plow's time that goes into furrows of this length, and not into turning.
 pub fn efficiency(length: F32) -> F32 { length / (length + rods_per_turn) }
 
@@ -12,7 +15,16 @@ pub fn efficiency(length: F32) -> F32 { length / (length + rods_per_turn) }
 pub fn bearing(terrain: Terrain, place: Vec2, along: Vec2) -> F32 {
   (ground, slope) = (terrain.at(place), terrain.slope_at(place))
   fertility = 1 - ground.clay * 0.1 - ground.sand * 0.55
-  fertility * drainage(ground, slope.dot(along).abs()) * smoothstep(0.3, 0.14, slope.length())
+  fertility * drainage(ground, slope.dot(along).abs())
+    * smoothstep(steepest_plowland, 0.14, slope.length())
+}
+
+// Whether no part of a furrow is too steep. It's tried at both ends, and every few rods between.
+pub fn can_plow(terrain: Terrain, from: Vec2, to: Vec2) -> Bool {
+  steps = ((to - from).length() / 4).ceil().to_int_clamped(1, 1000)
+  every step in 0..=steps {
+    terrain.slope_at(from.mix(to, F32(step) / F32(steps))).length() < steepest_plowland
+  }
 }
 
 // Water stands in a level furrow, above all on clay or beside a stream. In a steep one it carries

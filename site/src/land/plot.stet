@@ -1,7 +1,7 @@
 // A block as its would-be clearers see it: the part that can be plowed, cut into lots that a
 // household could clear, and the gates by which they could come in.
 import shading { Vec2, random }
-import ./husbandry { bearing, efficiency, toil_per_perch, walk_between }
+import ./husbandry { bearing, can_plow, efficiency, toil_per_perch, walk_between }
 import ./layout { Layout }
 import ./polygon { Polygon }
 import ./survey { Survey }
@@ -127,7 +127,18 @@ pub fn Plot.appraise(edit self, terrain: Terrain) {
     }
 
     length = F32(area) / F32(lot.to - lot.from)
-    lot.yield = (borne * efficiency(length) * 100).to_int_clamped(0, 100)
+
+    // A lot is cleared whole or not at all, and its end is the way to the next one.
+    is_gentle = every edge in lot.from..=lot.to {
+      can_plow(terrain, @layout.point(edge, 0), @layout.point(edge, 1))
+    }
+
+    lot.yield = if is_gentle {
+      (borne * efficiency(length) * 100).to_int_clamped(0, 100)
+    } else {
+      0
+    }
+
     lot.toil =
       (F32(area) * toil_per_perch(terrain.at(@layout.point(line, 0.5)))).to_int_clamped(1, 100_000)
   }

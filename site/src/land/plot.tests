@@ -70,6 +70,13 @@ test "each lot is judged by its own soil, from end to end" {
   expect yields(terrain, 60) == [61, 61]
 }
 
+test "a lot yields nothing if a cliff crosses any part of it" {
+  cliff: F32 = each(97, 128, 157)
+  terrain = Terrain.of(at => Ground { height: (at.x - cliff).clamp(0, 6) * 0.6 })
+  expect yields(terrain, 60) == [0, 0]
+  expect yields(Terrain.of(at => Ground { height: max(at.y - 107, 0) }), 60) == [71, 0]
+}
+
 test "clearing takes a day a perch on loam, half as long again on clay, and less on sand" {
   (soil, days) = each((Ground {}, 120), (Ground { clay: 1 }, 180), (Ground { sand: 1 }, 84))
   expect appraised(Terrain.of(_ => soil), 30).map(lot => lot.toil) == [days, days]
