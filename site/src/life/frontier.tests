@@ -42,6 +42,18 @@ test "a touched field gives the walk to its middle, whichever of its ridges is t
   }
 }
 
+test "no ridge is given a shorter walk than the straight line from its gate" {
+  country = on_level_loam(100)
+  for at, ridge in country.land.ridges {
+    (gate, end) =
+      (country.land.furlongs[ridge.furlong].gate, country.frontier.assarts[ridge.furlong].gate.end)
+    straight = (country.point_on(at, 0, end) - country.point_on(gate, 0, end)).length()
+    beyond_gate = country.frontier.walk_to(country.land, ridge.furlong, at)
+      - country.frontier.walk_to(country.land, ridge.furlong, gate)
+    expect F32(beyond_gate) >= straight - 0.51
+  }
+}
+
 // The headland was once left out of the walk to a furlong's first lot.
 test "a lot at a gate on the green is offered at the walk that it has once it's cleared" {
   country = on_level_loam(1)
