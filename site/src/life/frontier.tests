@@ -1,5 +1,5 @@
 import shading { vec2 }
-import ../land/terrain { Brush, level_loam }
+import ../land/terrain { Brush, Ground, level_loam }
 import ./country { Country, run, scattered }
 import ./descent { Descent }
 import ./past { Past }
@@ -11,22 +11,43 @@ fn on_level_loam(years: Int) -> Country {
   country
 }
 
-// On level ground a walk is just a length, so this measures it on the map, to the whole rod.
-fn paced_out(country: Country, ridge: Size) -> Int {
-  assart = country.frontier.assarts[country.land.ridges[ridge].furlong]
-  layout = assart.plot.layout
-  way = [layout.point(assart.gate.ridge, assart.gate.end)] + country.lanes_home(ridge)
+// On an even slope, each rod takes the same `effort`, so this measures a walk on the map. Each
+// lane, the gate's track and the headland are counted to the whole rod.
+fn paced_out(country: Country, ridge: Size, effort: F32 = 1) -> Int {
+  furlong = country.land.ridges[ridge].furlong
+  (gate, end) = (country.land.furlongs[furlong].gate, country.frontier.assarts[furlong].gate.end)
+  var headland: F32 = 0
+  for at in min(gate, ridge)..max(gate, ridge) {
+    headland += (country.point_on(at, 1, end) - country.point_on(at, 0, end)).length()
+  }
+
+  way = [country.point_on(gate, 0, end)] + country.lanes_home(ridge)
   legs = List.filled_by(way.size - 1, k => (way[k + 1] - way[k]).length())
-  ridges_passed = layout.ridge_nearest(country.point_on(ridge, 0.5, 0.5)) - assart.gate.ridge
-  legs.sum(leg => leg.round().to_int_clamped(1, 1000)) + ridges_passed.abs()
+  legs.sum(leg => (leg * effort).round().to_int_clamped(1, 1000))
+    + (headland * effort).round().to_int_clamped(0, 1000)
 }
 
-test "the walk to a ridge is the lanes, the gate's track, and a rod for each ridge on the headland" {
+test "the walk to a ridge is the lanes, the gate's track and the headland" {
   country = on_level_loam(400)
   expect country.land.ways.points.any(point => point.walk > 60)
   expect country.frontier.assarts.any(assart => assart.gate.walk > 10)
   for at, ridge in country.land.ridges {
     expect country.frontier.walk_to(country.land, ridge.furlong, at) == paced_out(country, at)
+  }
+}
+
+// A slope of one in ten makes each rod a fifth longer. A leg that comes to almost half a rod may
+// round either way.
+test "in any country on a slope, each walk is as long as its way on the map" (seed: u16) {
+  set_time_limit(3m)
+  var country = Country(seed, Terrain.of(at => Ground { height: at.x * 0.06 + at.y * 0.08 }))
+  country.found(vec2(256, 160))
+  run(edit country, 100)
+  expect country.land.furlongs.size > 3
+  for at, ridge in country.land.ridges {
+    expect paced_out(country, at, effort: 1.1995)
+      <= country.frontier.walk_to(country.land, ridge.furlong, at)
+      <= paced_out(country, at, effort: 1.2005)
   }
 }
 
