@@ -38,6 +38,17 @@ fn drainage(ground: Ground, fall: F32) -> F32 {
 // The days that it takes to fell, grub and break a perch. The oaks on clay are the worst.
 pub fn toil_per_perch(ground: Ground) -> F32 { 1 + ground.clay * 0.5 - ground.sand * 0.3 }
 
+// How many rods of level walking one rod is worth, on ground that's this steep and this near water.
+fn effort(steepness: F32, shore: F32) -> F32 {
+  1 + steepness * steepness * 20 + smoothstep(2, -1, shore) * 5
+}
+
+// How many rods of level walking a short step is worth.
+pub fn step_between(terrain: Terrain, from: Vec2, to: Vec2) -> F32 {
+  place = from.mix(to, 0.5)
+  (to - from).length() * effort(terrain.slope_at(place).length(), terrain.at(place).shore)
+}
+
 // How many rods of level walking a straight path is worth, or none if oxen can't take it because
 // it's too steep or too long in the water.
 pub fn walk_between(terrain: Terrain, from: Vec2, to: Vec2) -> Size? {
@@ -49,7 +60,7 @@ pub fn walk_between(terrain: Terrain, from: Vec2, to: Vec2) -> Size? {
     (steepness, shore) = (terrain.slope_at(place).length(), terrain.at(place).shore)
     if shore < 0 { wading += stride }
     if steepness > 0.36 or wading > 6 { return none }
-    walk += stride * (1 + steepness * steepness * 20 + smoothstep(2, -1, shore) * 5)
+    walk += stride * effort(steepness, shore)
   }
 
   walk.round().to_int_clamped(1, 100_000)

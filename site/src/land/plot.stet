@@ -1,7 +1,7 @@
 // A block as its would-be clearers see it: the part that can be plowed, cut into lots that a
 // household could clear, and the gates by which they could come in.
 import shading { Vec2, random }
-import ./husbandry { bearing, can_plow, efficiency, toil_per_perch, walk_between }
+import ./husbandry { bearing, can_plow, efficiency, step_between, toil_per_perch, walk_between }
 import ./layout { Layout }
 import ./polygon { Polygon }
 import ./survey { Survey }
@@ -22,8 +22,11 @@ const widest_lot = 9
 pub data Lot { from: Size, to: Size, yield: Size = 0, toil: Size = 0 }
 
 // A track of length `walk` leads from a junction to one end of a ridge's first line. `end` is 0 for
-// the near end, and 1 for the far one.
-pub data Gate { junction: Size, ridge: Size, end: F32, walk: Size }
+// the near end, and 1 for the far one. `headland` has the walk from there to each ridge.
+pub data Gate { junction: Size, ridge: Size, end: F32, walk: Size, headland: List<Size> }
+
+// How far it is from the junction to a ridge, by the track and then along the headland.
+pub fn Gate.walk_to(self, ridge: Size) -> Size { @walk + @headland[ridge] }
 
 pub type Plot {
   pub readonly layout: Layout,
@@ -111,7 +114,19 @@ fn gate_from(terrain: Terrain, layout: Layout, junction: Size, at: Vec2) -> Gate
   // The track mustn't cut across the plowland on its way.
   gate_at = layout.point(ridge, end)
   if any k in 1..8 { layout.outline.distance_to(at.mix(gate_at, F32(k) / 8)) < 0 } { return none }
-  Gate { junction, ridge, end, walk: try walk_between(terrain, at, gate_at) }
+  walk = try walk_between(terrain, at, gate_at)
+  Gate { junction, ridge, end, walk, headland: headland_from(terrain, layout, ridge, end) }
+}
+
+// A headland may slant across the furrows, so the end of a ridge can be many rods long.
+fn headland_from(terrain: Terrain, layout: Layout, gate: Size, end: F32) -> List<Size> {
+  var walked: List<F32> = [0]
+  for line in 1..layout.ridge_count() {
+    step = step_between(terrain, layout.point(line - 1, end), layout.point(line, end))
+    walked.push(walked[line - 1] + step)
+  }
+
+  walked.map(rods => (rods - walked[gate]).abs().round().to_int_clamped(0, 100_000))
 }
 
 // Works out what each lot would yield, and what it would take to clear, as the ground now is.

@@ -3,7 +3,7 @@
 import random { Rng }
 import shading { Vec2, vec2 }
 import ../land/husbandry { walk_between }
-import ../land/plot { Plot }
+import ../land/plot { Gate, Plot }
 import ../land/polygon { Polygon }
 import ../land/terrain { Brush }
 import ./country { Country, settled }
@@ -62,9 +62,9 @@ fn Outlook.of(country: Country) -> Outlook {
 // `worth` is the yield less the walk, in quarter points.
 data Chance { block: Size, lot: Size, worth: Int, toil: Int }
 
-fn Chance.of(plot: Plot, block: Size, lot: Size, gate_ridge: Size, walk_to_gate: Int) -> Chance {
+fn Chance.of(plot: Plot, block: Size, lot: Size, gate: Gate, to_junction: Int) -> Chance {
   it = plot.lots[lot]
-  walk = walk_to_gate + ((it.from + it.to) / 2 - gate_ridge).abs()
+  walk = to_junction + gate.walk + gate.headland[(it.from + it.to) / 2]
   Chance { block, lot, worth: it.yield * 4 - walk, toil: it.toil }
 }
 
@@ -87,8 +87,7 @@ fn chances(country: Country, outlook: Outlook, village: Size, cleared: Set<Int>)
     for lot in 0..plot.lots.size {
       is_beside_field = is_cleared.get(lot - 1) == true or is_cleared.get(lot + 1) == true
       if is_cleared[lot] or not is_beside_field { continue }
-      walk = on_lanes[assart.gate.junction] + assart.gate.walk
-      found.push(Chance.of(plot, assart.block, lot, assart.gate.ridge, walk))
+      found.push(Chance.of(plot, assart.block, lot, assart.gate, on_lanes[assart.gate.junction]))
     }
   }
 
@@ -99,7 +98,7 @@ fn chances(country: Country, outlook: Outlook, village: Size, cleared: Set<Int>)
     for gate in plot.gates {
       walk = walks.get(gate.junction) else continue
       lot = plot.lots.count(it => it.to <= gate.ridge)
-      found.push(Chance.of(plot, block, lot, gate.ridge, walk + gate.walk))
+      found.push(Chance.of(plot, block, lot, gate, walk))
     }
   }
 

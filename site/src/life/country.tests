@@ -68,8 +68,8 @@ test "over the centuries, land is cleared, divided and joined, and villages grow
   expect causes.count(cause => cause is :cleared) > 300
   expect causes.count(cause => cause is :divided(_)) > 300
   expect causes.count(cause => cause is :joined(_, _)) > 100
-  expect Set.of(country.people.of_village(0).map(id => country.people.households[id].family)).size
-    > 4
+  expect Set.of(country.people.present.map(id => country.people.households[id].family)).size
+    > 3 * settlers
   expect country.villages.all(village => 8 < village.houses_in(1300) <= village.most_houses())
 }
 

@@ -72,17 +72,17 @@ pub fn Frontier.ridge_at(self, land: Register, place: Vec2) -> Size? {
 
 // How far it is to a ridge from its village: by the lanes, to the gate, and along the headland.
 pub fn Frontier.walk_to(self, land: Register, furlong: Size, ridge: Size) -> Size {
-  Furlong { gate, way, .. } = land.furlongs[furlong]
-  land.ways.points[way].walk + @assarts[furlong].gate.walk + (ridge - gate).abs()
+  Furlong { first_ridge, way, .. } = land.furlongs[furlong]
+  land.ways.points[way].walk + @assarts[furlong].gate.walk_to(ridge - first_ridge)
 }
 
 // The offer gives its lot's own yield and toil. Its walk is to the gate's junction, if there's a
 // way there, and then along the track and the headland to the middle of the lot.
 spec fn is_true_to(offer: Offer, plot: Plot, gate: Gate, to_junction: Size?) -> Bool {
   lot = plot.lots.get(offer.lot) else return false
-  beyond = gate.walk + ((lot.from + lot.to) / 2 - gate.ridge).abs()
+  headland = gate.headland.get((lot.from + lot.to) / 2) else return false
   offer.yield == lot.yield and offer.toil == lot.toil and match (offer.walk, to_junction) {
-    (some(walk), some(before)) => walk == before + beyond
+    (some(walk), some(before)) => walk == before + gate.walk + headland
     (none, none) => true
     else => false
   }
@@ -196,8 +196,8 @@ pub fn Frontier.offers(self, land: Register, village: Size) -> List<Offer> {
       invariant has_gates(offers, block, number)
 
       lot = plot.lot_of(gate.ridge)
-      headland = ((plot.lots[lot].from + plot.lots[lot].to) / 2 - gate.ridge).abs()
-      walk = reach.walk_to(gate.junction).map(to_junction => to_junction + gate.walk + headland)
+      beyond = gate.walk_to((plot.lots[lot].from + plot.lots[lot].to) / 2)
+      walk = reach.walk_to(gate.junction).map(to_junction => to_junction + beyond)
       offers.push(Offer {
         plot: block,
         lot,
