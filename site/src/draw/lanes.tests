@@ -1,4 +1,6 @@
-import ../life/country { settled }
+import shading { vec2 }
+import ../land/terrain { level_loam }
+import ../life/country { run, settled }
 
 test "a past year has the lanes that there were then" {
   expect lanes(settled(1, 200), 850) == lanes(settled(1, 50), 850)
@@ -14,4 +16,20 @@ test "from each gate, the lanes that are drawn lead to the green without a gap" 
       expect drawn.any(lane => lane.from == way[k] and (lane.to - way[k - 1]).length() < 0.01)
     }
   }
+}
+
+// A house is about a rod from its middle to its eaves, and a lane is about a rod wide.
+fn expect_lanes_pass_houses(country: Country) {
+  tofts = country.villages.flat_map(village => village.tofts)
+  for lane in lanes(country, country.year) {
+    expect tofts.filter(toft => distance_to_segment(toft.at, lane.from, lane.to) < 1.4) == []
+  }
+}
+
+test "a hill that's raised beside a hamlet doesn't send a track through a house" {
+  var country = Country(9, level_loam())
+  country.found(vec2(256, 160))
+  for _ in 0..25 { country.paint(:hill, vec2(285, 170), vec2(285, 170)) }
+  run(edit country, 150)
+  expect_lanes_pass_houses(country)
 }
