@@ -1,6 +1,8 @@
+import random
 import shading { vec2 }
 import ../land/terrain { level_loam }
-import ../life/country { run, settled }
+import ../life/chronicle { meddle }
+import ../life/country { run, scattered, settled }
 
 test "a past year has the lanes that there were then" {
   expect lanes(settled(1, 200), 850) == lanes(settled(1, 50), 850)
@@ -31,5 +33,18 @@ test "a hill that's raised beside a hamlet doesn't send a track through a house"
   country.found(vec2(256, 160))
   for _ in 0..25 { country.paint(:hill, vec2(285, 170), vec2(285, 170)) }
   run(edit country, 150)
+  expect_lanes_pass_houses(country)
+}
+
+test "in any country, whatever is painted or founded later, no lane touches a house" (seed: u16) {
+  set_time_limit(3m)
+  var country = scattered(seed, 0), rng = random.new(seed)
+  for _ in 0..10 {
+    run(edit country, 12)
+    for _ in 0..3 {
+      meddle(edit country, edit rng) catch _ {}
+    }
+  }
+
   expect_lanes_pass_houses(country)
 }
