@@ -19,13 +19,8 @@ pub fn lanes(country: Country, year: Int) -> List<Lane> {
   for furlong, assart in country.frontier.assarts {
     if assart.year > year { continue }
     for id in country.land.ways.way_home(country.land.furlongs[furlong].way) { traffic[id] += 1 }
-    gate = assart.plot.layout.point(assart.gate.ridge, assart.gate.end)
-    found.push(Lane {
-      from: junctions[assart.gate.junction].at,
-      to: gate,
-      traffic: 1,
-      year: F32(assart.year),
-    })
+    track = assart.gate.track(country.survey, assart.plot.layout)
+    found.push(Lane { from: track.from, to: track.to, traffic: 1, year: F32(assart.year) })
   }
 
   for id, point in points {

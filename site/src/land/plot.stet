@@ -3,9 +3,9 @@
 import shading { Vec2, random }
 import ./husbandry { bearing, can_plow, efficiency, step_between, toil_per_perch, walk_between }
 import ./layout { Layout }
-import ./polygon { Polygon }
+import ./polygon { Polygon, Side }
 import ./survey { Survey }
-import ./terrain { Terrain }
+import ./terrain { Terrain, distance_to_segment }
 
 // No field comes this close to the middle of a village.
 pub const village_radius: F32 = 17
@@ -13,10 +13,20 @@ pub const village_radius: F32 = 17
 // Each block leaves this much unplowed all around, so that there's room for a lane or a hedge.
 pub const verge: F32 = 0.8
 
+// No lane or track comes this close to the middle of a house.
+const house_clearance: F32 = 1.6
+
 const stream_bank: F32 = 3.5
 const least_area: F32 = 130
 const narrowest_lot = 4
 const widest_lot = 9
+
+// What has to be left clear for a village: the land around its green, and the places for houses.
+pub data Site { green: Vec2, tofts: List<Vec2> = [] }
+
+pub fn passes_clear(lane: Side, toft: Vec2) -> Bool {
+  distance_to_segment(toft, lane.from, lane.to) > house_clearance
+}
 
 // The ridges `from..to`, counted from the furlong's first. choice.Offer explains the others.
 pub data Lot { from: Size, to: Size, yield: Size = 0, toil: Size = 0 }
@@ -27,6 +37,10 @@ pub data Gate { junction: Size, ridge: Size, end: F32, walk: Size, headland: Lis
 
 // How far it is from the junction to a ridge, by the track and then along the headland.
 pub fn Gate.walk_to(self, ridge: Size) -> Size { @walk + @headland[ridge] }
+
+pub fn Gate.track(self, survey: Survey, layout: Layout) -> Side {
+  Side { from: survey.junctions[@junction].at, to: layout.point(@ridge, @end) }
+}
 
 pub type Plot {
   pub readonly layout: Layout,
@@ -45,16 +59,20 @@ spec fn are_lots_across(lots: [Lot], ridge_count: Int) -> Bool {
 }
 
 // It's none if streams and villages leave too little of the block to plow.
-pub fn Plot.plan(terrain: Terrain, survey: Survey, block: Size, greens: [Vec2]) -> Plot? {
+pub fn Plot.plan(terrain: Terrain, survey: Survey, block: Size, sites: [Site]) -> Plot? {
   whole = survey.blocks[block].outline.inset(verge)
-  outline = avoid(whole, obstacles(terrain, whole, greens))
+  outline = avoid(whole, obstacles(terrain, whole, sites))
   if outline.area() < least_area { return none }
   layout = try Layout(terrain, outline).without_tips()
   if layout.outline.area() < least_area or layout.ridge_count() < narrowest_lot { return none }
 
-  gates = survey.blocks[block].junctions.filter_map(
-    junction => gate_from(terrain, layout, junction, survey.junctions[junction].at)
-  )
+  gates = survey.blocks[block].junctions
+    .filter_map(junction => gate_from(terrain, layout, junction, survey.junctions[junction].at))
+    .filter(gate => {
+      track = gate.track(survey, layout)
+      sites.all(site => site.tofts.all(toft => passes_clear(track, toft)))
+    })
+
   var plot = Plot { layout, lots: lots_across(layout.ridge_count(), block), gates }
   plot.appraise(terrain)
   plot
@@ -62,8 +80,8 @@ pub fn Plot.plan(terrain: Terrain, survey: Survey, block: Size, greens: [Vec2]) 
 
 data Obstacle { at: Vec2, radius: F32 }
 
-fn obstacles(terrain: Terrain, outline: Polygon, greens: [Vec2]) -> List<Obstacle> {
-  var found = greens.map(at => Obstacle { at, radius: village_radius })
+fn obstacles(terrain: Terrain, outline: Polygon, sites: [Site]) -> List<Obstacle> {
+  var found = sites.map(site => Obstacle { at: site.green, radius: village_radius })
   for at in terrain.wet_places_near(outline.middle(), 60) {
     found.push(Obstacle { at, radius: stream_bank })
   }

@@ -6,7 +6,7 @@ test "plowland keeps out of the streams and the villages, and inside its block" 
   (terrain, survey, green) = (Terrain.new(seed), Survey.new(seed), vec2(200, 100))
   var planned = 0
   for id, block in survey.blocks {
-    plot = Plot.plan(terrain, survey, id, [green]) else continue
+    plot = Plot.plan(terrain, survey, id, [Site { green }]) else continue
     planned += 1
     expect plot.layout.outline.area() >= 130
     for line in 0..plot.layout.lines.size {

@@ -40,8 +40,8 @@ data Outlook { plots: List<Plot?>, paths: List<(Size, Size, Size)> }
 
 fn Outlook.of(country: Country) -> Outlook {
   (terrain, survey) = (country.terrain, country.survey)
-  greens = country.villages.map(village => village.green)
-  var plots = List.filled_by(survey.blocks.size, block => Plot.plan(terrain, survey, block, greens))
+  sites = country.villages.map(village => village.site())
+  var plots = List.filled_by(survey.blocks.size, block => Plot.plan(terrain, survey, block, sites))
   for assart in country.frontier.assarts {
     var plot = assart.plot
     plot.appraise(terrain)

@@ -1,6 +1,6 @@
 // The whole of the world's state, and the passing of a year.
 import shading { Vec2 }
-import ../land/plot { village_radius }
+import ../land/plot { Site, village_radius }
 import ../land/survey { Survey }
 import ../land/terrain { Brush, Terrain }
 import ../rules/choice { Offer, best_offer }
@@ -94,8 +94,8 @@ pub fn Country.found(edit self, place: Vec2) {
   if @terrain.at(green).shore < 3 { fail Objection.too_wet }
 
   // The plans change to leave room for the village, and have to change back if it's refused.
-  @frontier.review(@terrain, @survey, @villages.map(village => village.green) + [green])
-  tofts = tofts_around(green, @terrain, @survey, @frontier.plans)
+  @frontier.review(@terrain, @survey, @villages.map(village => village.site()) + [Site { green }])
+  tofts = tofts_around(green, @terrain, @frontier.possible_lanes(@survey))
   @is_reviewed = tofts.size > settlers
   if not @is_reviewed { fail Objection.too_wet }
 
@@ -115,7 +115,7 @@ pub fn Country.pass_year(edit self) {
 
   if not @is_running() { return }
   if not replace(edit @is_reviewed, true) {
-    @frontier.review(@terrain, @survey, @villages.map(village => village.green))
+    @frontier.review(@terrain, @survey, @villages.map(village => village.site()))
   }
 
   @year += 1

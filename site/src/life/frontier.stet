@@ -1,6 +1,7 @@
 // Where the fields meet the forest: what's left to clear, and what it would take.
 import shading { Vec2 }
-import ../land/plot { Gate, Lot, Plot, verge }
+import ../land/plot { Gate, Lot, Plot, Site, verge }
+import ../land/polygon { Side }
 import ../land/survey { Survey }
 import ../land/terrain { Terrain }
 import ../rules/choice { Offer }
@@ -46,7 +47,7 @@ spec fn Frontier.is_open_to(self, village: Size, block: Size) -> Bool {
 pub fn Frontier.new() -> Frontier { Frontier {} }
 
 // Takes a fresh look at everything, after the ground has changed or a village has been founded.
-pub fn Frontier.review(edit self, terrain: Terrain, survey: Survey, greens: [Vec2]) {
+pub fn Frontier.review(edit self, terrain: Terrain, survey: Survey, sites: [Site]) {
   claim every land: Register {
     if (old self).agrees_with(land) { @agrees_with(land) }
   }
@@ -54,7 +55,7 @@ pub fn Frontier.review(edit self, terrain: Terrain, survey: Survey, greens: [Vec
   taken = Set.of(@assarts.map(assart => assart.block))
   @paths = Paths(survey, terrain)
   @plans = List.filled_by(survey.blocks.size, block => {
-    if taken.has(block) { none } else { Plot.plan(terrain, survey, block, greens) }
+    if taken.has(block) { none } else { Plot.plan(terrain, survey, block, sites) }
   })
 
   for edit assart in @assarts { assart.plot.appraise(terrain) }
@@ -62,6 +63,18 @@ pub fn Frontier.review(edit self, terrain: Terrain, survey: Survey, greens: [Vec
 
 pub fn Frontier.is_near_fields(self, place: Vec2, margin: F32) -> Bool {
   @assarts.any(assart => assart.plot.layout.outline.distance_to(place) < margin)
+}
+
+// Everywhere that a lane or a track runs, or might as the plans now are.
+pub fn Frontier.possible_lanes(self, survey: Survey) -> List<Side> {
+  var lanes = survey.blocks.flat_map(block => block.outline.sides())
+  for assart in @assarts { lanes.push(assart.gate.track(survey, assart.plot.layout)) }
+  for plan in @plans {
+    plot = plan else continue
+    for gate in plot.gates { lanes.push(gate.track(survey, plot.layout)) }
+  }
+
+  lanes
 }
 
 // The ridge at a place, or beside it, in any furlong that's been marked out.

@@ -1,8 +1,7 @@
 // A village, and the places where its houses can stand.
 import shading { Vec2, direction, random, sqrt }
-import ../land/plot { Plot, village_radius }
+import ../land/plot { Site, passes_clear, village_radius }
 import ../land/polygon { Side }
-import ../land/survey { Survey }
 import ../land/terrain { Terrain, distance_to_segment }
 
 const green_radius: F32 = 4.5
@@ -26,35 +25,23 @@ pub fn Village.houses_in(self, year: Int) -> Size { @census.get(year - @founded)
 
 pub fn Village.most_houses(self) -> Size { max(@tofts.size - 1, 0) }
 
+pub fn Village.site(self) -> Site { Site { green: @green, tofts: @tofts.map(toft => toft.at) } }
+
 // Tofts spiral out from the green, on dry ground, and clear of anywhere that a lane might run.
-pub fn tofts_around(green: Vec2, terrain: Terrain, survey: Survey, plans: [Plot?]) -> List<Toft> {
-  lanes = possible_lanes(survey, plans)
-    .filter(lane => distance_to_segment(green, lane.from, lane.to) < village_radius + 2)
+pub fn tofts_around(green: Vec2, terrain: Terrain, possible_lanes: [Side]) -> List<Toft> {
+  lanes = possible_lanes.filter(
+    lane => distance_to_segment(green, lane.from, lane.to) < village_radius + 2
+  )
   var tofts = List<Toft>()
   for k in 0..500 {
     outward = green_radius + (village_radius - green_radius - 1.8) * sqrt(F32(k) / 500)
     at = green + direction(F32(k) * golden_angle) * outward
     lane = lanes.min_by(it => distance_to_segment(at, it.from, it.to)) else continue
-    is_clear = distance_to_segment(at, lane.from, lane.to) > 1.6 and terrain.at(at).shore > 2
+    is_clear = passes_clear(lane, at) and terrain.at(at).shore > 2
     if is_clear and tofts.all(other => (other.at - at).length() > house_spacing) {
       tofts.push(Toft { at, along: lane.direction().rotate(direction(random(k) * 0.3 - 0.15)) })
     }
   }
 
   tofts
-}
-
-fn possible_lanes(survey: Survey, plans: [Plot?]) -> List<Side> {
-  var lanes = survey.blocks.flat_map(block => block.outline.sides())
-  for plan in plans {
-    plot = plan else continue
-    for gate in plot.gates {
-      lanes.push(Side {
-        from: survey.junctions[gate.junction].at,
-        to: plot.layout.point(gate.ridge, gate.end),
-      })
-    }
-  }
-
-  lanes
 }
