@@ -83,6 +83,16 @@ test "unequal halves are shared the same way when the larger comes first" {
   expect strips_of(land, 2) == [(0, 2), (4, 6)] and strips_of(land, 3) == [(2, 4)]
 }
 
+test "a field isn't cut for the sake of one perch" {
+  var land = Register()
+  green = land.add_green(0, 0, 800)
+  _ = land.add_furlong([33, 33, 34, 25, 25, 25, 26], 0, green)
+  land.clear(strip(0, 3), 1, 801)
+  land.clear(strip(3, 7), 1, 802)
+  bequeath(edit land, 1, [2, 3], 830)
+  expect (perches(land, 2), perches(land, 3)) == (100, 101)
+}
+
 fn expect_fair_shares(widths: [Width], count: HeirCount) {
   var land = Register(), edge = 0
   green = land.add_green(0, 0, 800)
