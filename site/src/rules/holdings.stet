@@ -88,6 +88,16 @@ spec fn are_within(amounts: [Int], gap: Int) -> Bool {
   }
 }
 
+// The same, once this area has been taken off one of the amounts.
+spec fn would_be_within(amounts: [Int], paid: Int, area: Int, gap: Int) -> Bool {
+  every j, one in amounts {
+    every k, other in amounts {
+      (if j == paid { one - area } else { one }) - (if k == paid { other - area } else { other })
+        <= gap
+    }
+  }
+}
+
 spec fn has_fields_up_to(land: Register, owner: Size, most: Int) -> Bool {
   every at in 0..land.ridges.size { own_field_area(land, owner, at) <= most }
 }
@@ -173,6 +183,14 @@ fn hand_out(edit land: Register, field: Size, heirs: [Size], edit owed: List<Int
   claim every gap: Int {
     if area_between(old land, whole.from, whole.to) <= gap and are_within(old owed, gap) {
       are_within(owed, gap)
+    }
+  }
+
+  // Custom aside, the shares are no less even than if any one heir had been given the whole field.
+  spec perches = area_between(old land, whole.from, whole.to)
+  claim whole.width() >= broad_width or every heir in 0..heirs.size {
+    every gap: Int {
+      if would_be_within(old owed, heir, perches, gap) { are_within(owed, gap) }
     }
   }
 
