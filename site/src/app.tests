@@ -10,6 +10,7 @@ import ./draw/highlights
 import ./draw/lanes
 import ./camera { Camera }
 import ./draw/fields { livery }
+import ./land/terrain { distance_to_segment }
 import ./life/country { Country }
 import ./life/descent { Descent }
 import ./viewer {
@@ -93,12 +94,25 @@ fn contrast_across(viewer: Viewer, world: World, ridge: Size) -> Int {
   (sides[0] - sides[1]).abs() * 100 / min(sides[0], sides[1])
 }
 
-// The old boundary, now plowed over, that lies most squarely across the sun's rays.
+// Whether there are only open fields toward the sun, for as far as a tree's shadow would reach.
+fn is_unshaded(world: World, grown: [hedges.Hedge], place: Vec2) -> Bool {
+  country = world.country()
+  every step in 0..10 {
+    at = place + world.now(1, 1).sky.sunward * (F32(step) * 2)
+    country.frontier.ridge_at(country.land, at) is some(ridge)
+      and world.past.ridges[ridge].deed is not none
+      and grown.all(hedge => distance_to_segment(at, hedge.from, hedge.to) > 4)
+  }
+}
+
+// The old boundary, now plowed over and in the open, that lies most squarely across the sun's rays.
 fn bank_across_sun(world: World) -> Size {
+  grown = hedges.hedges(world.country(), world.past)
   banks = List.filled_by(world.past.ridges.size, at => at).filter(at => {
     world.past.ridges[at].boundary is some(it)
       and it.standing_since is none
       and it.earlier_years > 100
+      and is_unshaded(world, grown, world.country().point_on(at, 0, 0.5))
   })
 
   bank = banks.min_by(at => {

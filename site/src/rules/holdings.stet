@@ -206,8 +206,7 @@ fn hand_out(edit land: Register, field: Size, heirs: [Size], edit owed: List<Int
   spec before = land
   strip = land.deeds[field].strip
   first = most_owed(owed)
-  is_too_much = strip.width() >= broad_width or land.area_of(strip) > owed[first]
-  if heirs.size == 1 or not can_split(strip) or not is_too_much {
+  cut = choose_cut(land, strip, owed, first) else {
     owed[first] -= land.area_of(strip)
     land.convey(field, heirs[first], year, :inherited(field))
     prove every k, heir in heirs {
@@ -228,9 +227,7 @@ fn hand_out(edit land: Register, field: Size, heirs: [Size], edit owed: List<Int
     return
   }
 
-  // The two who are owed the most share it, so that they end up as nearly level as they can.
   second = most_owed(owed, except: first)
-  cut = place_cut(land, strip, (land.area_of(strip) + owed[first] - owed[second]) / 2)
   before_cut = land.area_of(Strip { from: strip.from, to: cut })
   after_cut = land.area_of(strip) - before_cut
 
@@ -256,6 +253,20 @@ fn hand_out(edit land: Register, field: Size, heirs: [Size], edit owed: List<Int
 }
 
 fn can_split(strip: Strip) -> Bool { strip.width() >= 2 * plowable_width }
+
+// Where the two who are owed the most would cut a field, so as to end up as nearly level as they
+// can. It's none if the field should go whole to the first of them.
+fn choose_cut(land: Register, strip: Strip, owed: [Int], first: Size) -> Size? {
+  if owed.size == 1 or not can_split(strip) { return none }
+  area = land.area_of(strip)
+  lead = owed[first] - owed[most_owed(owed, except: first)]
+  cut = place_cut(land, strip, (area + lead) / 2)
+  before_cut = land.area_of(Strip { from: strip.from, to: cut })
+
+  // If the larger part didn't even make up the lead, the two would be closer with no cut at all.
+  is_fairer = area > owed[first] and max(before_cut, area - before_cut) > lead
+  if strip.width() >= broad_width or is_fairer { cut } else { none }
+}
 
 // The cut that comes nearest to giving the first part this area, and leaves both parts plowable.
 fn place_cut(land: Register, strip: Strip, due: Int) -> Size {
