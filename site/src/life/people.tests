@@ -1,4 +1,4 @@
-import ../rules/register { Strip, strips_of }
+import ../rules/register { Strip, strips_of, two_furlongs }
 
 // One furlong of 200 ridges, each of 30 perches. Settler k has cleared a strip of `widths[k]`.
 fn settled(widths: [Size], seed: Int = 1) -> (People, Register) {
@@ -114,4 +114,11 @@ test "a suitor likes best the one whose land marches with his" {
   }
 
   expect asked > 2
+}
+
+test "the last field of one furlong doesn't march with the first of the next" {
+  var land = two_furlongs()
+  land.clear(Strip { from: 2, to: 8 }, 0, 801)
+  land.clear(Strip { from: 8, to: 12 }, 1, 801)
+  expect shared_boundaries(land, 0, 1) == 0 and shared_boundaries(land, 1, 0) == 0
 }
