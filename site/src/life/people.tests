@@ -1,3 +1,4 @@
+import ../rules/holdings
 import ../rules/register { Strip, strips_of, two_furlongs }
 
 // One furlong of 200 ridges, each of 30 perches. Settler k has cleared a strip of `widths[k]`.
@@ -121,4 +122,20 @@ test "the last field of one furlong doesn't march with the first of the next" {
   land.clear(Strip { from: 2, to: 8 }, 0, 801)
   land.clear(Strip { from: 8, to: 12 }, 1, 801)
   expect shared_boundaries(land, 0, 1) == 0 and shared_boundaries(land, 1, 0) == 0
+}
+
+type Holder = Size where it <= 2
+
+test "two households share as many boundaries as their marriage would plow out" (
+  holders: [Holder; 8],
+) {
+  var land = two_furlongs()
+  for pair in [1, 0, 2, 3, 4, 5, 6, 7] {
+    land.clear(Strip { from: pair * 2, to: pair * 2 + 2 }, holders[pair], 801)
+  }
+
+  for holder in 0..2 { holdings.join_fields(edit land, holder, 801) }
+  (shared, apart) = (shared_boundaries(land, 0, 1), land.fields_of(0) + land.fields_of(1))
+  holdings.marry(edit land, 1, 0, 802)
+  expect shared == apart.size - land.fields_of(0).size
 }
