@@ -197,8 +197,9 @@ fn can_marry(a: Household, b: Household) -> Bool {
 fn shared_boundaries(land: Register, a: Size, b: Size) -> Int {
   land.fields_of(a).sum(field => {
     strip = land.deeds[field].strip
+    furlong = land.ridges[strip.from].furlong
     [strip.from - 1, strip.to].count(
-      ridge => 0 <= ridge < land.ridges.size and land.owner_of(ridge) == b
+      ridge => land.ridges.get(ridge)?.furlong == furlong and land.owner_of(ridge) == b
     )
   })
 }
