@@ -469,6 +469,30 @@ test "the record closes in 1800, but a hamlet can be founded in an earlier year"
   expect tab.count(css(".signpost")) == 4 and not tab.has_text(css(".hint"), "a new turn")
 }
 
+test "a field at the very edge of the map can be touched with the keyboard" {
+  set_time_limit(6m)
+  (viewer, world) = (Viewer(), sample_in(1200))
+  country = world.country()
+  field = world.past.fields()
+      .filter(id => country.land.deeds[id].strip.width() >= 4)
+      .min_by(id => middle_of(country, id).y)
+    else panic("no fields")
+  place = middle_of(country, field)
+
+  // However far the camera zooms in, its middle never gets this near to the edge.
+  expect place.y < 13
+
+  pause_in(viewer.tab, 1200)
+  viewer.tab.focus(css("canvas"))
+  viewer.aim(viewer.middle(), place)
+  viewer.tab.press("enter")
+  wait(250ms)
+  deed = country.land.deeds[field]
+  expect viewer.tab.texts(css(".descent h2"))
+    == ["{country.people.households[deed.owner].name()}’s field"]
+  expect viewer.tab.has_text(css(".descent"), "{country.land.area_of(deed.strip)} perches, or")
+}
+
 test "a browser with no GPU is told so" {
   expect open_tab("/").is_visible("This page needs WebGPU.")
 }

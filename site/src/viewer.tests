@@ -55,6 +55,20 @@ pub fn Viewer.stroke(self, from: Vec2, to: Vec2, held: Duration = 0s) {
 
 pub fn Viewer.touch(self, place: Vec2) { @stroke(place, place) }
 
+// Moves the keyboard's aim between two places, and presses Enter at each step if it's to `paint`.
+pub fn Viewer.aim(self, from: Vec2, to: Vec2, paint: Bool = false) {
+  ((from_x, from_y), (to_x, to_y)) = (@camera.pixel_of(from), @camera.pixel_of(to))
+  for (pixels, less, more) in [(to_x - from_x, "left", "right"), (to_y - from_y, "up", "down")] {
+    for _ in 0..(pixels.abs() / 4.0).round().to_int_clamped(0, 1000) {
+      @tab.press("shift+{if pixels < 0.0 { less } else { more }}")
+      if paint { @tab.press("enter") }
+    }
+  }
+}
+
+// Where the keyboard's aim begins.
+pub fn Viewer.middle(self) -> Vec2 { @camera.place_at(@camera.width / 2.0, @camera.height / 2.0) }
+
 pub fn Viewer.drag(self, from_x: F64, from_y: F64, to_x: F64, to_y: F64) {
   @tab.point_at(css("canvas"), from_x, from_y)
   @tab.pointer_down()
