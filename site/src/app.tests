@@ -493,6 +493,40 @@ test "a field at the very edge of the map can be touched with the keyboard" {
   expect viewer.tab.has_text(css(".descent"), "{country.land.area_of(deed.strip)} perches, or")
 }
 
+test "the keyboard's aim shows while the map has the focus, and goes wherever a pointer can" {
+  set_time_limit(6m)
+  tab = open_tab("/")
+  tab.set_frame_rate(4)
+  tab.resize(320, 240)
+  tab.focus(css("canvas"))
+  for (key, x, y) in [("left", 0, 120), ("up", 0, 0), ("right", 320, 0), ("down", 320, 240)] {
+    for _ in 0..85 { tab.press("shift+{key}") }
+    expect tab.is_visible(css(".aim"))
+    ring = tab.bounding_box(css(".aim"))
+    expect (ring.x + ring.width / 2.0 - F64(x)).abs() < 1.0
+    expect (ring.y + ring.height / 2.0 - F64(y)).abs() < 1.0
+  }
+
+  tab.press("tab")
+  expect not tab.is_visible(css(".aim"))
+}
+
+test "a stream that's drawn with the keyboard is unbroken" {
+  set_time_limit(6m)
+  viewer = Viewer()
+  source = viewer.camera.place_at(1000.0, 680.0)
+  viewer.tab.click("Stream")
+  viewer.tab.focus(css("canvas"))
+  viewer.aim(viewer.middle(), source)
+  (x, y) = viewer.camera.pixel_of(source)
+  viewer.aim(source, viewer.camera.place_at(x + 48.0, y), paint: true)
+  viewer.tab.press("tab")
+  wait(1s)
+  viewer.look()
+  course = List.filled_by(20, k => viewer.camera.place_at(x + 6.0 + F64(k) * 2.0, y))
+  expect viewer.percent(course, is_water) == 100
+}
+
 test "a browser with no GPU is told so" {
   expect open_tab("/").is_visible("This page needs WebGPU.")
 }
