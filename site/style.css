@@ -74,7 +74,7 @@ canvas { touch-action: none; outline-offset: -3px; }
 .tool-clay svg { fill: #b8603f; }
 .tool-sand svg { fill: #e6cf98; }
 
-.hint {
+.hint, .keys {
   position: absolute;
   bottom: 4.1rem;
   left: 50%;
@@ -91,7 +91,7 @@ canvas { touch-action: none; outline-offset: -3px; }
   pointer-events: none;
 }
 
-.reach {
+.reach, .aim {
   position: absolute;
   translate: -50% -50%;
   aspect-ratio: 1;
@@ -100,6 +100,11 @@ canvas { touch-action: none; outline-offset: -3px; }
   box-shadow: 0 0 3px #1d1608;
   pointer-events: none;
 }
+
+/* These two are only for someone who's using the keyboard on the map. */
+.aim { width: 14px; border-width: 2.5px; box-shadow: 0 0 0 1.5px #1d1608; }
+.keys { bottom: 6rem; }
+canvas:not(:focus-visible) ~ :is(.aim, .keys) { display: none; }
 
 .toasts { --toasts-inset: var(--edge) var(--edge) auto auto; }
 
@@ -152,6 +157,7 @@ canvas { touch-action: none; outline-offset: -3px; }
   .toolbox button { flex: none; flex-direction: column; gap: 0; height: auto; padding: 0.2rem 0.28rem; font-size: 0.74rem; }
   .toolbox :is(.tool-loam, .tool-hill, .start-over) { margin-top: 0; }
   .hint { bottom: 7.6rem; font-size: 0.85rem; }
+  .keys { bottom: 11.5rem; font-size: 0.85rem; }
   .map > div:last-child { display: none; }
   .descent { max-height: calc(100% - 8.3rem); }
 }

@@ -497,10 +497,10 @@ test "the keyboard's aim shows while the map has the focus, and goes wherever a 
   set_time_limit(6m)
   tab = open_tab("/")
   tab.set_frame_rate(4)
-  tab.resize(320, 240)
+  tab.resize(120, 120)
   tab.focus(css("canvas"))
-  for (key, x, y) in [("left", 0, 120), ("up", 0, 0), ("right", 320, 0), ("down", 320, 240)] {
-    for _ in 0..85 { tab.press("shift+{key}") }
+  for (key, x, y) in [("left", 0, 60), ("up", 0, 0), ("right", 120, 0), ("down", 120, 120)] {
+    for _ in 0..35 { tab.press("shift+{key}") }
     expect tab.is_visible(css(".aim"))
     ring = tab.bounding_box(css(".aim"))
     expect (ring.x + ring.width / 2.0 - F64(x)).abs() < 1.0

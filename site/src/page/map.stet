@@ -6,11 +6,17 @@ import extra/zoomable/buttons { Buttons }
 import ../camera { closest }
 import ./session
 
+// In pixels. That's less than a field's width or a stream's, even with the whole map in view.
+const aim_step = 4.0
+
 var pointers = gestures.Pointers()
 var is_panning = false
 
 // Where a mouse is over the map, for the ring that shows a tool's reach.
 var cursor: (F64, F64)? = none
+
+// Where the keyboard uses a tool, as shares of the window's width and height.
+var aim: (F64, F64) = (0.5, 0.5)
 
 fn place_under(event: PointerEvent) -> Vec2 { session.camera.place_at(event.x, event.y) }
 
@@ -50,15 +56,28 @@ fn zoom(scale: F64) {
   })
 }
 
-// Enter uses the tool in the middle of the window, for someone who has no pointer.
+table step_of(key: Str) -> (F64, F64)? {
+  "ArrowLeft"  => (-aim_step, 0.0)
+  "ArrowRight" => (aim_step, 0.0)
+  "ArrowUp"    => (0.0, -aim_step)
+  "ArrowDown"  => (0.0, aim_step)
+  else         => none
+}
+
+// For someone who has no pointer, Shift and the arrows move the aim, and Enter uses the tool there.
 fn press_key(event: KeyEvent) {
+  (width, height) = (session.camera.width, session.camera.height)
   if event.key == "Enter" {
-    return session.use_tool(
-      session.camera.place_at(session.camera.width / 2.0, session.camera.height / 2.0)
-    )
+    return session.use_tool(session.camera.place_at(@aim.0 * width, @aim.1 * height))
   }
 
-  motion = gestures.key(event, session.camera.width, session.camera.height) else return
+  if event.shift and step_of(event.key) is some((dx, dy)) {
+    event.prevent_default()
+    @aim = ((@aim.0 + dx / width).clamp(0.0, 1.0), (@aim.1 + dy / height).clamp(0.0, 1.0))
+    return
+  }
+
+  motion = gestures.key(event, width, height) else return
   event.prevent_default()
   session.move_camera(motion)
 }
@@ -89,6 +108,8 @@ pub view MapView() {
       width = 2.0 * F64(rods) * session.camera.scale()
       <div class="reach" style.left="{x}px" style.top="{y}px" style.width="{width}px"></div>
     }
+    <div class="aim" style.left="{@aim.0 * 100.0}%" style.top="{@aim.1 * 100.0}%"></div>
+    <p class="keys">"Arrows move the map, Shift and the arrows aim, and Enter uses the tool."</p>
     <Buttons
       can_zoom_in={session.camera.zoom.scale < closest}
       can_zoom_out={session.camera.zoom.scale > 1.0}
