@@ -1,5 +1,5 @@
 import shading { Vec2, vec2 }
-import test_tabs { css, open_tab, wait }
+import test_tabs { BrowserTab, css, open_tab, wait }
 import ./draw/crops { Sowing }
 import ./draw/bend { to_map }
 import ./draw/figures
@@ -525,6 +525,39 @@ test "a stream that's drawn with the keyboard is unbroken" {
   viewer.look()
   course = List.filled_by(20, k => viewer.camera.place_at(x + 6.0 + F64(k) * 2.0, y))
   expect viewer.percent(course, is_water) == 100
+}
+
+// The page is in 900, and the century that follows would be forgotten at a touch of the tool.
+fn in_the_past_with(tool: Str) -> BrowserTab {
+  tab = open_tab("/")
+  tab.set_frame_rate(4)
+  tab.resize(1280, 800)
+  pause_in(tab, 900)
+  tab.click(tool)
+  expect has_later_years(tab)
+  tab
+}
+
+fn has_later_years(tab: BrowserTab) -> Bool {
+  wait(500ms)
+  tab.has_text(css(".hint"), "a new turn")
+}
+
+// The second finger comes down `lag` after the first.
+fn pinch(tab: BrowserTab, lag: Duration) {
+  tab.finger_down(css("canvas"), 1000.0, 600.0)
+  wait(lag)
+  tab.finger_down(css("canvas"), 1040.0, 600.0, finger: 2)
+  tab.finger_move(css("canvas"), 1044.0, 600.0, finger: 2)
+  tab.finger_up(finger: 2)
+  tab.finger_up()
+}
+
+test "pinching with a brush in hand doesn't forget the later years" {
+  set_time_limit(6m)
+  tab = in_the_past_with("Sand")
+  pinch(tab, 100ms)
+  expect has_later_years(tab)
 }
 
 test "a browser with no GPU is told so" {
