@@ -13,6 +13,7 @@ import ./draw/fields { livery }
 import ./land/terrain { distance_to_segment }
 import ./life/country { Country }
 import ./life/descent { Descent }
+import ./page/tools { Tool }
 import ./viewer {
   Viewer, brightness, is_dusty, is_foliage, is_golden, is_green, is_water, middle_of, pause_in,
   sample_in,
@@ -558,6 +559,26 @@ test "pinching with a brush in hand doesn't forget the later years" {
   tab = in_the_past_with("Sand")
   pinch(tab, 100ms)
   expect has_later_years(tab)
+}
+
+test "with any tool, a finger only changes the country by a tap or by staying down alone" {
+  set_time_limit(6m)
+  tab = in_the_past_with("Loam")
+  for tool in Tool.all.filter(tool => tool != :touch) {
+    tab.click(tool.label)
+    for lag in [0ms, 60ms, 200ms] { pinch(tab, lag) }
+
+    // The phone rings.
+    tab.finger_down(css("canvas"), 1000.0, 600.0)
+    wait(100ms)
+    tab.cancel_touch()
+    expect has_later_years(tab)
+  }
+
+  tab.click("Sand")
+  tab.finger_down(css("canvas"), 1000.0, 600.0)
+  if each(true, false) { tab.finger_up() }
+  expect not has_later_years(tab)
 }
 
 test "a browser with no GPU is told so" {
