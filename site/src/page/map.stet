@@ -27,7 +27,7 @@ fn press(event: PointerEvent) {
   session.drop_brush()
   if session.tool.brush is some(brush) and event.button == 0 and @pointers.count() == 1 {
     @is_panning = false
-    session.put_brush_down(brush, place_under(event))
+    session.put_brush_down(brush, place_under(event), event.touch)
   }
 }
 

@@ -28,7 +28,7 @@ type Order =
   | paint(Brush, Vec2, Vec2)
 
 // A brush that's down. It has painted as far as `from`, and the pointer is at `to`.
-data Stroke { brush: Brush, from: Vec2, to: Vec2 }
+data Stroke { brush: Brush, from: Vec2, to: Vec2, is_finger: Bool }
 
 pub var camera = Camera {}
 pub var settings = Settings {}
@@ -79,8 +79,8 @@ pub fn use_tool(place: Vec2) {
 
 pub fn let_go() { @orders.push(:touch(none)) }
 
-pub fn put_brush_down(brush: Brush, place: Vec2) {
-  @stroke = Stroke { brush, from: place, to: place }
+pub fn put_brush_down(brush: Brush, place: Vec2, is_finger: Bool) {
+  @stroke = Stroke { brush, from: place, to: place, is_finger }
 }
 
 pub fn move_brush(place: Vec2) {
@@ -104,6 +104,8 @@ fn dab() {
 task keep_painting {
   run while @stroke is not none
 
+  // A finger may be the first of two that are coming down to pinch.
+  if @stroke is some(held) and held.is_finger { await sleep(200ms) }
   loop {
     await sleep(50ms)
     dab()
