@@ -3,7 +3,7 @@ import ./draw/clearings
 import ./draw/fields
 import ./draw/figures
 import ./draw/hedges
-import ./draw/highlights
+import ./draw/highlights { cut_off_fields }
 import ./draw/houses
 import ./report { Report }
 
@@ -55,4 +55,31 @@ test "a stream is cut as far as it can go" {
   expect world.paint(:stream, start, green) fails _
   expect world.country().terrain.at(start.mix(green, 0.02)).shore < 0.5
   expect world.country().terrain.at(green).shore > 3
+}
+
+// Goes to a year, and waits for the country to catch up.
+pub fn show(edit world: World, year: Int) {
+  world.go_to(year)
+  world.catch_up(years: last_year - first_year)
+}
+
+// A brush that's held still makes twenty dabs a second.
+pub fn hold(edit world: World, brush: Brush, place: Vec2, time: Duration) {
+  for _ in 0..time.ms() / 50 { world.paint(brush, place, place) }
+}
+
+test "a hollow or a hill on a village's green stops before it cuts off a field" {
+  var world = World.sample()
+  (brush, green) = (each(Brush.hollow, Brush.hill), world.country().villages[0].green)
+  before = world.country().terrain.at(green).height
+  expect hold(edit world, brush, green, 500ms) succeeds
+  begun = (world.country().terrain.at(green).height - before).abs()
+
+  var is_refused = false
+  hold(edit world, brush, green, 6s) catch _ { is_refused = true }
+  expect world.past.fields().size == 268 and cut_off_fields(world.country()).size == 0
+  expect is_refused and 1 < begun < (world.country().terrain.at(green).height - before).abs()
+
+  show(edit world, 1200)
+  expect cut_off_fields(world.country()).size == 0
 }

@@ -23,6 +23,16 @@ test "no field's way home crosses anyone's plowland" {
   }
 }
 
+// The fields that have a step in their way home which oxen can't take, on the ground as it now is.
+pub fn cut_off_fields(country: Country) -> List<Size> {
+  var past = Past()
+  past.go_to(country.land, country.year)
+  past.fields().filter(field => {
+    way = way_home(country, country.land.deeds[field].strip)
+    any k in 1..way.size { walk_between(country.terrain, way[k], way[k - 1]) is none }
+  })
+}
+
 test "in any hilly country, oxen can take every furrow, and every step of each way home" (
   seed: u16,
 ) {
