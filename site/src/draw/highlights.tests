@@ -1,6 +1,9 @@
-import ../land/husbandry { walk_between }
+import random { Rng }
+import shading { vec2 }
+import ../land/husbandry { can_plow, walk_between }
+import ../land/terrain { Brush, Terrain }
 import ../life/chronicle { eventful }
-import ../life/country { ridges_on_cliffs, scattered, settled }
+import ../life/country { Objection, ridges_on_cliffs, run, scattered, settled }
 
 // The rules know a way as a chain of numbers. This follows it over the ground.
 test "no field's way home crosses anyone's plowland" {
@@ -23,14 +26,31 @@ test "no field's way home crosses anyone's plowland" {
   }
 }
 
-// The fields that have a step in their way home which oxen can't take, on the ground as it now is.
-pub fn cut_off_fields(country: Country) -> List<Size> {
+// The fields that oxen can't plow or can't get home from, on the ground as it now is.
+pub fn cut_off_fields(country: Country) -> List<Size> { cut_off_by(country.terrain, country) }
+
+// This goes over the whole map, a field at a time, by the way that the page would draw for it.
+fn cut_off_by(ground: Terrain, country: Country) -> List<Size> {
   var past = Past()
   past.go_to(country.land, country.year)
   past.fields().filter(field => {
-    way = way_home(country, country.land.deeds[field].strip)
-    any k in 1..way.size { walk_between(country.terrain, way[k], way[k - 1]) is none }
+    strip = country.land.deeds[field].strip
+    end = country.frontier.assarts[country.land.ridges[strip.from].furlong].gate.end
+    lines = List.filled_by(strip.width() + 1, line => F32(line))
+    is_blocked(ground, way_home(country, strip))
+      or is_blocked(ground, lines.map(line => country.point_on(strip.from, line, end)))
+      or not lines.all(line => {
+        can_plow(
+          ground,
+          country.point_on(strip.from, line, 0),
+          country.point_on(strip.from, line, 1),
+        )
+      })
   })
+}
+
+fn is_blocked(ground: Terrain, way: [Vec2]) -> Bool {
+  any k in 1..way.size { walk_between(ground, way[k], way[k - 1]) is none }
 }
 
 test "in any hilly country, oxen can take every furrow, and every step of each way home" (
@@ -45,4 +65,50 @@ test "in any hilly country, oxen can take every furrow, and every step of each w
       walk_between(country.terrain, way[k], way[k - 1]) is not none
     }
   }
+}
+
+// Someone draws a stream along a step of some field's way home, or holds another brush near it.
+fn mischief(country: Country, edit rng: Rng) -> (Brush, List<(Vec2, Vec2)>) {
+  way = way_home(country, country.land.deeds[rng.below(country.land.deeds.size)].strip)
+  if rng.chance(0.4) {
+    (from, to) = List
+        .filled_by(way.size - 1, k => (way[k], way[k + 1]))
+        .first_where(((start, end)) => not country.frontier.is_near_fields(start.mix(end, 0.5), 6))
+      else (way[0], way[1])
+    along = List.filled_by(11, k => from.mix(to, 0.5 + F32(k) / 20))
+    return (:stream, List.filled_by(10, k => (along[k], along[k + 1])))
+  }
+
+  (x, y) = rng.float32_pair()
+  place = way[rng.below(way.size)] + (vec2(x, y) - 0.5) * 90
+  drag = if rng.chance(0.5) { vec2(0, 0) } else { (vec2(y, x) - 0.5) * 150 }
+  (
+    [Brush.hill, :hollow, :hill, :hollow, :clay][rng.below(5)],
+    List.filled(60, (place, place + drag)),
+  )
+}
+
+test "in any country, a brush works until its next dab would cut off a field" (seed: u16) {
+  set_time_limit(3m)
+  var country = scattered(seed, 30), rng = random.new(seed), refusals = 0
+  for _ in 0..12 {
+    (brush, dabs) = mischief(country, edit rng)
+    for (from, to) in dabs {
+      var ground = copy country.terrain
+      country.paint(brush, from, to) catch objection {
+        expect country.terrain == ground
+        if brush == :stream and objection is :too_near_fields | :too_near_village { break }
+        ground.paint(brush, from, to)
+        expect cut_off_by(ground, country) != []
+        refusals += 1
+        break
+      }
+    }
+
+    expect cut_off_fields(country) == []
+    run(edit country, 8)
+    expect cut_off_fields(country) == []
+  }
+
+  expect refusals > 0
 }
