@@ -5,6 +5,7 @@ import ./draw/figures
 import ./draw/hedges
 import ./draw/highlights { cut_off_fields }
 import ./draw/houses
+import ./life/country { Objection }
 import ./report { Report }
 
 fn do_something(edit world: World, edit rng: Rng) {
@@ -75,10 +76,9 @@ test "a hollow or a hill on a village's green stops before it cuts off a field" 
   expect hold(edit world, brush, green, 500ms) succeeds
   begun = (world.country().terrain.at(green).height - before).abs()
 
-  var is_refused = false
-  hold(edit world, brush, green, 6s) catch _ { is_refused = true }
+  expect hold(edit world, brush, green, 6s) fails Objection.too_steep
   expect world.past.fields().size == 268 and cut_off_fields(world.country()).size == 0
-  expect is_refused and 1 < begun < (world.country().terrain.at(green).height - before).abs()
+  expect 1 < begun < (world.country().terrain.at(green).height - before).abs()
 
   show(edit world, 1200)
   expect cut_off_fields(world.country()).size == 0

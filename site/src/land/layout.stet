@@ -2,7 +2,7 @@
 import math { pi }
 import shading { Vec2, direction, mix }
 import ../rules/register { plowable_width }
-import ./husbandry { bearing, efficiency }
+import ./husbandry { bearing, can_plow, efficiency, walk_between }
 import ./polygon { Polygon }
 import ./terrain { Terrain }
 
@@ -97,6 +97,18 @@ pub fn Layout.point(self, line: Size, share: F32) -> Vec2 {
   @origin
     + @along.perpendicular() * (F32(line) * @pitch)
     + @along * mix(@lines[line].near, @lines[line].far, share)
+}
+
+// Whether the ridges `from..to` are gentle enough to plow.
+pub fn Layout.is_gentle(self, terrain: Terrain, from: Size, to: Size) -> Bool {
+  every line in from..=to { can_plow(terrain, @point(line, 0), @point(line, 1)) }
+}
+
+// Whether oxen can go along one end of those ridges.
+pub fn Layout.has_headland(self, terrain: Terrain, from: Size, to: Size, end: F32) -> Bool {
+  every line in from..to {
+    walk_between(terrain, @point(line, end), @point(line + 1, end)) is not none
+  }
 }
 
 pub fn Layout.ridge_nearest(self, place: Vec2) -> Size {

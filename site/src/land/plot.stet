@@ -1,7 +1,7 @@
 // A block as its would-be clearers see it: the part that can be plowed, cut into lots that a
 // household could clear, and the gates by which they could come in.
 import shading { Vec2, random }
-import ./husbandry { bearing, can_plow, efficiency, step_between, toil_per_perch, walk_between }
+import ./husbandry { bearing, efficiency, step_between, toil_per_perch, walk_between }
 import ./layout { Layout }
 import ./polygon { Polygon, Side }
 import ./survey { Survey }
@@ -162,11 +162,7 @@ pub fn Plot.appraise(edit self, terrain: Terrain) {
     length = F32(area) / F32(lot.to - lot.from)
 
     // A lot is cleared whole or not at all, and its end is the way to the next one.
-    is_gentle = every edge in lot.from..=lot.to {
-      can_plow(terrain, @layout.point(edge, 0), @layout.point(edge, 1))
-    }
-
-    lot.yield = if is_gentle {
+    lot.yield = if @layout.is_gentle(terrain, lot.from, lot.to) {
       (borne * efficiency(length) * 100).to_int_clamped(0, 100)
     } else {
       0

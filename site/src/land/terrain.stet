@@ -116,12 +116,47 @@ pub table radius(brush: Brush) -> F32 {
   :stream                 => 3
 }
 
-// Draws a short stroke. A hill or a hollow grows with each one, and a soil shows more.
+// How far it really works, which for a stream is to the edge of its valley.
+fn reach_of(brush: Brush) -> F32 { max(radius(brush), valley_half_width + stream_half_width) }
+
+// No place that's farther than this from a dab is any different for it. A slope is measured a cell
+// to either side, on ground that's blended from the cells around that.
+pub fn influence(brush: Brush) -> F32 { reach_of(brush) + 3 * cell_size }
+
+fn cells_under(brush: Brush, from: Vec2, to: Vec2) -> List<Size> {
+  cells_in(from.min(to) - reach_of(brush), from.max(to) + reach_of(brush))
+}
+
+// Draws a dab, which is a short piece of a stroke. A hill or a hollow grows with each one, and a
+// soil shows more.
 pub fn Terrain.paint(edit self, brush: Brush, from: Vec2, to: Vec2) {
-  reach = max(radius(brush), valley_half_width + stream_half_width)
-  for cell in cells_in(from.min(to) - reach, from.max(to) + reach) {
+  claim every cell, ground in @cells {
+    cells_under(brush, from, to).has(cell) or identical(ground, (old @cells)[cell])
+  }
+
+  for cell in cells_under(brush, from, to) {
     @cells[cell].paint(brush, distance_to_segment(center_of(cell), from, to))
   }
+}
+
+// One cell's ground, as it once was.
+pub data Turf { cell: Size, ground: Ground }
+
+// All that a dab could change.
+pub fn Terrain.turves_under(self, brush: Brush, from: Vec2, to: Vec2) -> List<Turf> {
+  cells_under(brush, from, to).map(cell => Turf { cell, ground: @cells[cell] })
+}
+
+pub fn Terrain.put_back(edit self, turves: [Turf]) {
+  claim every cell, ground in @cells {
+    if any turf in turves { turf.cell == cell } {
+      any turf in turves { turf.cell == cell and identical(turf.ground, ground) }
+    } else {
+      identical(ground, (old @cells)[cell])
+    }
+  }
+
+  for turf in turves { @cells[turf.cell] = turf.ground }
 }
 
 fn Ground.paint(edit self, brush: Brush, distance: F32) {

@@ -1,8 +1,10 @@
 // The whole of the world's state, and the passing of a year.
 import shading { Vec2 }
+import ../land/husbandry { walk_between }
 import ../land/plot { Site, village_radius }
+import ../land/polygon { Side }
 import ../land/survey { Survey }
-import ../land/terrain { Brush, Terrain }
+import ../land/terrain { Brush, Terrain, distance_to_segment }
 import ../rules/choice { Offer, best_offer }
 import ../rules/register { Register, adds_deeds }
 import ./frontier { Frontier }
@@ -22,13 +24,15 @@ const settlers = 4
 // not for the broadest, nor for many on clay.
 const expedition = 250
 
-// Why a hamlet can't be founded at a place, or a stream cut there.
+// Why a hamlet can't be founded at a place, or a brush used there.
 pub table Objection | reason: Str {
   too_wet           | "That ground is too wet to build on."
   too_near_fields   | "That's too close to land that's been marked out for fields."
   too_near_village  | "That's too close to a village."
   too_many          | "This country has all the villages that it can hold."
   too_late          | "The record closed in 1800. Go back to an earlier year."
+  blocks_way        | "That would leave a field's way home too steep or too wet for oxen."
+  too_steep         | "That would leave a field too steep to plow."
 }
 
 // `is_reviewed` is false if the ground has changed since the frontier last looked at it.
@@ -63,18 +67,59 @@ pub fn Country.new(seed: Size, take terrain: Terrain) -> Country {
   Country { seed, terrain, survey: Survey(seed), people: People(seed) }
 }
 
-// A stream can't be cut through fields or houses.
+// A stream can't be cut through fields or houses, and no dab may keep oxen from a field.
 pub fn Country.paint(edit self, brush: Brush, from: Vec2, to: Vec2) {
   claim identical(@land, old @land)
 
+  // A dab that's refused changes nothing, and soil is never refused.
+  claim if fails { identical(self, old self) and brush is :hill | :hollow | :stream }
+
+  (middle, half_length) = (from.mix(to, 0.5), (to - from).length() / 2)
   if brush == :stream {
-    (middle, margin) = (from.mix(to, 0.5), terrain.radius(:stream) + (to - from).length() / 2)
+    margin = terrain.radius(:stream) + half_length
     if @is_near_village(middle, margin) { fail Objection.too_near_village }
     if @frontier.is_near_fields(middle, margin) { fail Objection.too_near_fields }
   }
 
+  turves = @terrain.turves_under(brush, from, to)
   @terrain.paint(brush, from, to)
+  is_soil = brush is :loam | :clay | :sand
+  if not is_soil and @harm_near(middle, terrain.influence(brush) + half_length) is some(harm) {
+    @terrain.put_back(turves)
+    fail harm
+  }
+
   @is_reviewed = false
+}
+
+// What keeps oxen from a field, if anything does within this many rods of a place.
+fn Country.harm_near(self, place: Vec2, margin: F32) -> Objection? {
+  for Side { from, to } in @lanes_and_tracks() {
+    if distance_to_segment(place, from, to) > margin { continue }
+    if walk_between(@terrain, from, to) is none { return :blocks_way }
+  }
+
+  for furlong, assart in @frontier.assarts {
+    layout = assart.plot.layout
+    if layout.outline.distance_to(place) > margin { continue }
+    for lot in @frontier.cleared_lots(@land, furlong) {
+      if not layout.is_gentle(@terrain, lot.from, lot.to) { return :too_steep }
+      if not layout.has_headland(@terrain, lot.from, lot.to, assart.gate.end) { return :blocks_way }
+    }
+  }
+
+  none
+}
+
+// Each of them was laid to reach a field, and is still its way home.
+fn Country.lanes_and_tracks(self) -> List<Side> {
+  (points, junctions) = (@land.ways.points, @survey.junctions)
+  lanes = points.filter_map(point => Side {
+    from: junctions[points[try point.toward].junction].at,
+    to: junctions[point.junction].at,
+  })
+
+  lanes + @frontier.assarts.map(assart => assart.gate.track(@survey, assart.plot.layout))
 }
 
 fn Country.is_near_village(self, place: Vec2, margin: F32) -> Bool {

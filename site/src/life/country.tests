@@ -29,7 +29,7 @@ pub fn scattered(seed: Size, years: Int, hills: Int = 0) -> Country {
     (place, brush) =
       (vec2(x, y) * terrain.extent, if rng.chance(0.5) { Brush.hill } else { :hollow })
     for _ in 0..rng.between(20, 120) {
-      country.paint(brush, place, place) catch _ { panic("only a stream can be refused") }
+      country.paint(brush, place, place) catch _ { panic("there are no fields to cut off") }
     }
   }
 

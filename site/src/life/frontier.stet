@@ -77,6 +77,11 @@ pub fn Frontier.possible_lanes(self, survey: Survey) -> List<Side> {
   lanes
 }
 
+pub fn Frontier.cleared_lots(self, land: Register, furlong: Size) -> List<Lot> {
+  first = land.furlongs[furlong].first_ridge
+  @assarts[furlong].plot.lots.filter(lot => land.ridges[first + lot.from].deed is not none)
+}
+
 // The ridge at a place, or beside it, in any furlong that's been marked out.
 pub fn Frontier.ridge_at(self, land: Register, place: Vec2) -> Size? {
   furlong = try @assarts.find_where(assart => assart.plot.layout.outline.distance_to(place) < verge)
