@@ -1,4 +1,5 @@
 import shading { vec2 }
+import ./layout { Ends }
 import ./terrain { Ground, level_loam }
 
 test "plowland keeps out of the streams and the villages, and inside its block" {
@@ -108,4 +109,18 @@ test "on open ground, a block can be entered from nearly all of its junctions" {
 
   // A few have no track that keeps off the plowland.
   expect missing < survey.blocks.sum(block => block.junctions.size) / 10
+}
+
+// The third line runs on for sixty rods beyond the second, along the foot of a bank.
+test "a lot whose furrows are gentle stays wooded if its headland slants across a bank" {
+  lines = [30, 30, 90, 90, 90].map(far => Ends { near: 0, far: F32(far) })
+  outline = Polygon.rectangle(vec2(100, 100), vec2(190, 104))
+  layout = Layout { outline, origin: vec2(100, 100), along: vec2(1, 0), pitch: 1, lines }
+  bank = Terrain.of(at => Ground { height: if at.x > 140 { max(101 - at.y, 0) * 1.1 } else { 0 } })
+  expect layout.is_gentle(bank, 0, 4)
+  expect walk_between(bank, layout.point(1, 1), layout.point(2, 1)) is none
+
+  var plot = Plot { layout, lots: [Lot { from: 0, to: 4 }], gates: [] }
+  plot.appraise(bank)
+  expect plot.lots[0].yield == 0
 }
