@@ -162,7 +162,10 @@ pub fn Plot.appraise(edit self, terrain: Terrain) {
     length = F32(area) / F32(lot.to - lot.from)
 
     // A lot is cleared whole or not at all, and its end is the way to the next one.
-    lot.yield = if @layout.is_gentle(terrain, lot.from, lot.to) {
+    suits_oxen = @layout.is_gentle(terrain, lot.from, lot.to)
+      and every end in 0..=1 { @layout.has_headland(terrain, lot.from, lot.to, F32(end)) }
+
+    lot.yield = if suits_oxen {
       (borne * efficiency(length) * 100).to_int_clamped(0, 100)
     } else {
       0
