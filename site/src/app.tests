@@ -11,12 +11,12 @@ import ./draw/lanes
 import ./camera { Camera }
 import ./draw/fields { livery }
 import ./land/terrain { distance_to_segment }
-import ./life/country { Country }
+import ./life/country { Country, Objection }
 import ./life/descent { Descent }
 import ./page/tools { Tool }
 import ./viewer {
-  Viewer, brightness, is_dusty, is_foliage, is_golden, is_green, is_water, middle_of, pause_in,
-  sample_in,
+  Viewer, brightness, is_dusty, is_foliage, is_golden, is_green, is_water, messages, middle_of,
+  pause_in, sample_in,
 }
 import ./world { Settings, World }
 
@@ -579,6 +579,14 @@ test "with any tool, a finger only changes the country by a tap or by staying do
   tab.finger_down(css("canvas"), 1000.0, 600.0)
   if each(true, false) { tab.finger_up() }
   expect not has_later_years(tab)
+}
+
+test "a stream that's drawn into a village gives one message" {
+  set_time_limit(6m)
+  viewer = Viewer()
+  viewer.tab.click("Stream")
+  viewer.stroke(vec2(160, 103), vec2(165, 103), held: 1s)
+  expect messages(viewer.tab) == ["That's too close to a village."]
 }
 
 test "a browser with no GPU is told so" {

@@ -83,6 +83,11 @@ pub fn pause_in(tab: BrowserTab, year: Int) {
   expect becomes_true(30s, () => tab.texts(css(".year")) == ["AD {year}"])
 }
 
+// The messages that are showing. Each stays for five seconds.
+pub fn messages(tab: BrowserTab) -> List<Text> {
+  tab.texts(css(".toasts [data-kind]")).map(text => text.replace(" ×", ""))
+}
+
 // The world that the page opens on, as it is in this year.
 pub fn sample_in(year: Int) -> World {
   var world = World.sample()

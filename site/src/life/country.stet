@@ -72,7 +72,9 @@ pub fn Country.paint(edit self, brush: Brush, from: Vec2, to: Vec2) {
   claim identical(@land, old @land)
 
   // A dab that's refused changes nothing, and soil is never refused.
-  claim if fails { identical(self, old self) and brush is :hill | :hollow | :stream }
+  claim if fails {
+    identical(self, old self) and brush is :hill | :hollow | :stream
+  }
 
   (middle, half_length) = (from.mix(to, 0.5), (to - from).length() / 2)
   if brush == :stream {
