@@ -589,6 +589,42 @@ test "a stream that's drawn into a village gives one message" {
   expect messages(viewer.tab) == ["That's too close to a village."]
 }
 
+// Holds the tool on a place, and returns the most messages that showed at once.
+fn most_messages(viewer: Viewer, place: Vec2, time: Duration, by_key: Bool) -> Int {
+  viewer.point_to(place)
+  if not by_key { viewer.tab.pointer_down() }
+  var most = 0
+  for _ in 0..time.ms() / 250 {
+    // A key repeats while it's down.
+    if by_key {
+      for _ in 0..2 { viewer.tab.key_down("enter") }
+    }
+
+    wait(250ms)
+    most = max(most, messages(viewer.tab).size)
+  }
+
+  if by_key { viewer.tab.key_up("enter") } else { viewer.tab.pointer_up() }
+  most
+}
+
+test "any brush that's refused says so once for each stroke, from the mouse or the keyboard" {
+  set_time_limit(6m)
+  (viewer, green) = (Viewer(), vec2(160, 103))
+  (tool, by_key) = each(("Hollow", false), ("Hill", false), ("Hollow", true), ("Stream", true))
+  viewer.tab.click(tool)
+  if by_key {
+    viewer.tab.focus(css("canvas"))
+    viewer.aim(viewer.middle(), green)
+  }
+
+  if tool != "Stream" { expect most_messages(viewer, green, 500ms, by_key) == 0 }
+  expect most_messages(viewer, green, 6s, by_key) == 1
+  wait(6s)
+  expect messages(viewer.tab) == []
+  expect most_messages(viewer, green, 500ms, by_key) == 1
+}
+
 test "a browser with no GPU is told so" {
   expect open_tab("/").is_visible("This page needs WebGPU.")
 }
