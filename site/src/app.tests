@@ -592,12 +592,11 @@ test "a stream that's drawn into a village gives one message" {
 // Holds the tool on a place, and returns the most messages that showed at once.
 fn most_messages(viewer: Viewer, place: Vec2, time: Duration, by_key: Bool) -> Int {
   viewer.point_to(place)
-  if not by_key { viewer.tab.pointer_down() }
+  if by_key { viewer.tab.key_down("enter") } else { viewer.tab.pointer_down() }
   var most = 0
   for _ in 0..time.ms() / 250 {
-    // A key repeats while it's down.
     if by_key {
-      for _ in 0..2 { viewer.tab.key_down("enter") }
+      for _ in 0..2 { viewer.tab.key_repeat("enter") }
     }
 
     wait(250ms)

@@ -30,12 +30,13 @@ pub data Edition { ground: Int = 0, fields: Int = 0 }
 
 // `date` is the year that's wanted, with a fraction. `past` has the fields of that year, or of the
 // latest one until the country has caught up. `touched` is a ridge, and `time` is the seconds for
-// which the sun has moved.
+// which the sun has moved. `is_stroke_open` is true while the latest stroke may go on.
 pub type World {
   annals: Annals,
   pub readonly past: Past = Past(),
   pub readonly edition: Edition = Edition {},
   pub readonly touched: Size? = none,
+  is_stroke_open: Bool = false,
   date: F64 = F64(first_year),
   time: F64 = 0.0,
   lowered: F32 = 0,
@@ -68,8 +69,12 @@ pub fn World.found(edit self, place: Vec2) {
   @read_afresh()
 }
 
-// A stream is cut a little at a time, so that it gets as far as it can before it's refused.
-pub fn World.paint(edit self, brush: Brush, from: Vec2, to: Vec2) {
+// Begins a stroke, unless it `goes_on` with the latest. A dab that's refused ends the stroke.
+pub fn World.paint(edit self, brush: Brush, from: Vec2, to: Vec2, goes_on: Bool = false) {
+  if goes_on and not @is_stroke_open { return }
+  @is_stroke_open = false
+
+  // A stream is cut a little at a time, so that it gets as far as it can before it's refused.
   steps = if brush == :stream {
     ((to - from).length() / 3).ceil().to_int_clamped(1, 500)
   } else {
@@ -83,11 +88,13 @@ pub fn World.paint(edit self, brush: Brush, from: Vec2, to: Vec2) {
     @edition.ground += 1
     if was_in_past { @read_afresh() }
   }
+
+  @is_stroke_open = true
 }
 
 // After history has been rewritten, nothing that was read from the old one still holds.
 fn World.read_afresh(edit self) {
-  (@past, @touched) = (Past(), none)
+  (@past, @touched, @is_stroke_open) = (Past(), none, false)
   @past.go_to(@annals.country.land, @annals.country.year)
   @edition = Edition { ground: @edition.ground + 1, fields: @edition.fields + 1 }
 }

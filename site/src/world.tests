@@ -66,7 +66,7 @@ pub fn show(edit world: World, year: Int) {
 
 // A brush that's held still makes twenty dabs a second.
 pub fn hold(edit world: World, brush: Brush, place: Vec2, time: Duration) {
-  for _ in 0..time.ms() / 50 { world.paint(brush, place, place) }
+  for dab in 0..time.ms() / 50 { world.paint(brush, place, place, goes_on: dab > 0) }
 }
 
 test "a hollow or a hill on a village's green stops before it cuts off a field" {
@@ -82,4 +82,12 @@ test "a hollow or a hill on a village's green stops before it cuts off a field" 
 
   show(edit world, 1200)
   expect cut_off_fields(world.country()).size == 0
+}
+
+test "a stroke that's been refused paints nothing more, even where it safely could" {
+  var world = World.sample()
+  (green, woods) = (world.country().villages[0].green, vec2(60, 250))
+  expect world.paint(:stream, green, green) fails Objection.too_near_village
+  expect world.paint(:stream, woods, woods, goes_on: true) succeeds
+  expect world.country().terrain == World.sample().country().terrain
 }

@@ -12,7 +12,7 @@ import widgets/toasts
 import ../camera { Camera }
 import ../draw/scene { Scene }
 import ../land/terrain { Brush }
-import ../life/country { Objection, first_year }
+import ../life/country { first_year }
 import ../report { Report }
 import ../world { Edition, Pace, Settings, World }
 import ./tools { Tool }
@@ -25,10 +25,10 @@ type Order =
   | start_over(seed: Size)
   | touch(Vec2?)
   | found(Vec2)
-  | paint(Brush, Vec2, Vec2)
+  | paint(brush: Brush, from: Vec2, to: Vec2, goes_on: Bool)
 
 // A brush that's down. It has painted as far as `from`, and the pointer is at `to`.
-data Stroke { brush: Brush, from: Vec2, to: Vec2, is_finger: Bool }
+data Stroke { brush: Brush, from: Vec2, to: Vec2, is_finger: Bool, has_begun: Bool = false }
 
 pub var camera = Camera {}
 pub var settings = Settings {}
@@ -71,10 +71,12 @@ pub fn start_over() {
   @camera = Camera { ..@camera, zoom: zoom.Zoom() }
 }
 
-pub fn use_tool(place: Vec2) {
-  if @tool.brush is some(brush) { @orders.push(:paint(brush, place, place)) }
+// A key that's held down repeats, and that's all one stroke, or one try at a hamlet.
+pub fn use_tool(place: Vec2, is_repeat: Bool = false) {
+  drop_brush()
+  if @tool.brush is some(brush) { @orders.push(:paint(brush, place, place, is_repeat)) }
   if @tool == :touch { @orders.push(:touch(place)) }
-  if @tool == :hamlet { @orders.push(:found(place)) }
+  if @tool == :hamlet and not is_repeat { @orders.push(:found(place)) }
 }
 
 pub fn let_go() { @orders.push(:touch(none)) }
@@ -96,8 +98,8 @@ pub fn drop_brush() { @stroke = none }
 
 fn dab() {
   held = @stroke else return
-  @orders.push(:paint(held.brush, held.from, held.to))
-  @stroke = Stroke { ..held, from: held.to }
+  @orders.push(:paint(held.brush, held.from, held.to, held.has_begun))
+  @stroke = Stroke { ..held, from: held.to, has_begun: true }
 }
 
 // A brush goes on working while it's held still, and at the same rate on any screen.
@@ -138,7 +140,7 @@ pub fn play(canvas: HTMLCanvasElement) {
   loop {
     now = await Window.next_frame()
     for order in replace(edit @orders, []) {
-      obey(edit world, order) catch objection { refuse(objection) }
+      obey(edit world, order) catch objection { toasts.show(objection.reason, kind: :warning) }
     }
 
     // A hidden tab gets no frames, so the gap is limited.
@@ -158,13 +160,8 @@ fn obey(edit world: World, order: Order) {
     :start_over(seed) => world.start_over(seed)
     :touch(place) => world.touch(place)
     :found(place) => world.found(place)
-    :paint(brush, from, to) => world.paint(brush, from, to)
+    :paint(brush, from, to, goes_on) => world.paint(brush, from, to, goes_on: goes_on)
   }
-}
-
-fn refuse(objection: Objection) {
-  drop_brush()
-  toasts.show(objection.reason, kind: :warning)
 }
 
 fn draw(edit picture: Picture?, world: World, canvas: HTMLCanvasElement) {
