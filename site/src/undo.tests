@@ -1,7 +1,7 @@
 // Undo, as it's used on the page. world.tests compares whole histories.
 import shading { vec2 }
-import test_tabs { css, wait }
-import ./viewer { Viewer, pause_in }
+import test_tabs { TestColor, css, wait }
+import ./viewer { Viewer, messages, pause_in }
 
 with test_tabs
 
@@ -27,4 +27,90 @@ test "a hamlet that was forgotten for a dab of sand in an earlier year is brough
 
   pause_in(tab, 1300)
   expect tab.texts(css(".summary, .signpost")) == before
+}
+
+// A few pixels on the side of a hill at (60, 250), and beside Woolley.
+fn ground_colors(viewer: Viewer) -> List<TestColor> {
+  viewer.look()
+  [vec2(78, 250), vec2(84, 252), vec2(157, 101), vec2(162, 105)].map(at => viewer.color_of(at))
+}
+
+test "each Undo takes away one whole stroke, until there are none" {
+  set_time_limit(6m)
+  viewer = Viewer()
+  tab = viewer.tab
+  pause_in(tab, 1000)
+  tab.click("Hill")
+  wait(1s)
+  expect tab.is_disabled("Undo")
+  untouched = ground_colors(viewer)
+
+  viewer.stroke(vec2(60, 250), vec2(60, 250), held: 6s)
+  with_hill = ground_colors(viewer)
+  tab.click("Clay")
+  viewer.stroke(vec2(160, 103), vec2(160, 103), held: 6s)
+  expect with_hill != untouched and ground_colors(viewer) != with_hill
+
+  tab.click("Undo")
+  wait(250ms)
+  expect ground_colors(viewer) == with_hill
+  tab.click("Undo")
+  wait(250ms)
+  expect ground_colors(viewer) == untouched and tab.is_disabled("Undo")
+}
+
+// Undoes all that can be undone, and returns the year that's shown each time.
+fn undo_all(viewer: Viewer, keys: Str) -> List<Text> {
+  var years = List<Text>()
+  wait(250ms)
+  while not viewer.tab.is_disabled("Undo") and years.size < 10 {
+    viewer.tab.press(keys)
+    wait(250ms)
+    years += viewer.tab.texts(css(".year"))
+  }
+
+  years
+}
+
+test "a founding, a stroke and an Enter are each one act, and one that's wholly refused is none" {
+  set_time_limit(6m)
+  viewer = Viewer()
+  tab = viewer.tab
+  pause_in(tab, 900)
+  tab.click("Hamlet")
+  for _ in 0..2 { viewer.touch(vec2(60, 250)) }
+
+  // The first of these is refused at once, and the second after it has begun.
+  pause_in(tab, 880)
+  tab.click("Stream")
+  viewer.touch(vec2(160, 103))
+  pause_in(tab, 870)
+  viewer.stroke(vec2(490, 140), vec2(345, 85))
+  expect messages(tab).size == 3
+
+  pause_in(tab, 910)
+  tab.click("Sand")
+  for _ in 0..2 { tab.press_in(css("canvas"), "enter") }
+  tab.focus("Year")
+  expect undo_all(viewer, each("ctrl+z", "meta+z")) == ["AD 910", "AD 910", "AD 870", "AD 900"]
+  expect tab.count(css(".signpost")) == 3
+}
+
+test "Undo ends a stroke that's under way, and doesn't go back past a new forest" {
+  set_time_limit(6m)
+  viewer = Viewer()
+  tab = viewer.tab
+  pause_in(tab, 1000)
+  tab.click("Sand")
+  viewer.point_to(vec2(460, 260))
+  tab.pointer_down()
+  wait(500ms)
+  expect undo_all(viewer, "ctrl+z") == ["AD 1000"]
+  tab.pointer_up()
+  expect undo_all(viewer, "ctrl+z") == []
+
+  viewer.touch(vec2(460, 260))
+  tab.click("New forest")
+  tab.click("Begin")
+  expect undo_all(viewer, "ctrl+z") == []
 }
