@@ -69,7 +69,7 @@ canvas { touch-action: none; outline-offset: -3px; }
 /* The tools */
 .toolbox { top: 7.75rem; left: var(--edge); display: grid; padding: 0.3rem; }
 .toolbox button { justify-content: start; }
-.toolbox :is(.tool-loam, .tool-hill, .start-over) { margin-top: 0.45rem; }
+.toolbox :is(.tool-loam, .tool-hill, .undo) { margin-top: 0.45rem; }
 .tool-loam svg { fill: #8a7c48; }
 .tool-clay svg { fill: #b8603f; }
 .tool-sand svg { fill: #e6cf98; }
@@ -155,7 +155,7 @@ canvas:not(:focus-visible) ~ :is(.aim, .keys) { display: none; }
   .timeline { width: calc(100% - 2 * var(--edge)); gap: 0.1rem; }
   .toolbox { top: auto; bottom: 3.9rem; display: flex; max-width: calc(100% - 2 * var(--edge)); overflow-x: auto; }
   .toolbox button { flex: none; flex-direction: column; gap: 0; height: auto; padding: 0.2rem 0.28rem; font-size: 0.74rem; }
-  .toolbox :is(.tool-loam, .tool-hill, .start-over) { margin-top: 0; }
+  .toolbox :is(.tool-loam, .tool-hill, .undo) { margin-top: 0; }
   .hint { bottom: 7.6rem; font-size: 0.85rem; }
   .keys { bottom: 11.5rem; font-size: 0.85rem; }
   .map > div:last-child { display: none; }

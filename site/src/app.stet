@@ -1,5 +1,6 @@
 // The page: the map, and the few things that lie over it.
 import widgets/dialog { ConfirmDialog }
+import widgets/shortcuts
 import widgets/toasts { ToastList }
 import widgets/tooltips { Tooltips }
 import ./page/descent_sheet { DescentSheet }
@@ -8,8 +9,15 @@ import ./page/session
 import ./page/timeline { Timeline }
 import ./page/toolbox { Toolbox }
 
+// There's no redo, so keys that are held down only take back one act.
+fn press_key(event: KeyEvent) {
+  if shortcuts.keys_of(event) != "mod+z" { return }
+  event.prevent_default()
+  if not event.repeat { session.undo() }
+}
+
 view Page() {
-  <main class="light" on.keydown.escape={session.let_go()}>
+  <main class="light" on.keydown={press_key(event)} on.keydown.escape={session.let_go()}>
     <MapView/>
     <header class="cartouche sheet">
       <h1>"Fields From the Forest"</h1>

@@ -13,6 +13,7 @@ pub data Signpost { key name: Text, at: Vec2 }
 pub data Report {
   year: Int = first_year,
   is_past: Bool = false,
+  can_undo: Bool = false,
   households: Int = 0,
   fields: Int = 0,
   acres: Int = 0,
@@ -26,6 +27,7 @@ pub fn Report.of(world: World) -> Report {
   Report {
     year,
     is_past: year < country.year,
+    can_undo: world.can_undo(),
     households: villages.sum(village => village.houses_in(year)),
     fields: fields.size,
     acres: fields.sum(id => country.land.area_of(country.land.deeds[id].strip)) / perches_per_acre,

@@ -3,7 +3,7 @@ import shading { Vec2, vec2 }
 import ./draw/sky { Sky }
 import ./draw/stage { Now }
 import ./land/terrain { Brush }
-import ./life/annals { Annals }
+import ./life/annals { Act, Annals, Mark }
 import ./life/country { Country, first_year, last_year }
 import ./life/past { Past }
 
@@ -28,6 +28,9 @@ pub data Settings {
 // Each of these goes up whenever that part of the picture needs drawing afresh.
 pub data Edition { ground: Int = 0, fields: Int = 0 }
 
+// A founding or a whole stroke, which began in `year`.
+data Undoable { year: Int, before: Mark }
+
 // `date` is the year that's wanted, with a fraction. `past` has the fields of that year, or of the
 // latest one until the country has caught up. `touched` is a ridge, and `time` is the seconds for
 // which the sun has moved. `is_stroke_open` is true while the latest stroke may go on.
@@ -36,6 +39,7 @@ pub type World {
   pub readonly past: Past = Past(),
   pub readonly edition: Edition = Edition {},
   pub readonly touched: Size? = none,
+  undoable: List<Undoable> = [],
   is_stroke_open: Bool = false,
   date: F64 = F64(first_year),
   time: F64 = 0.0,
@@ -50,7 +54,7 @@ pub fn World.country(self) -> read Country { @annals.country }
 pub fn World.sample() -> World {
   var world = World { annals: Annals(7) }
   for place in [vec2(150, 105), vec2(355, 100), vec2(260, 215)] {
-    world.found(place) catch _ { panic("these places suit a hamlet") }
+    world.annals.act(:found(place), first_year) catch _ { panic("these places suit a hamlet") }
   }
 
   world.go_to(opening_year)
@@ -60,13 +64,13 @@ pub fn World.sample() -> World {
 
 // Begins again, in unbroken forest.
 pub fn World.start_over(edit self, seed: Size) {
-  (@annals, @date) = (Annals(seed), F64(first_year))
-  @read_afresh()
+  (@annals, @date, @undoable) = (Annals(seed), F64(first_year), [])
+  @read_afresh(first_year)
 }
 
 pub fn World.found(edit self, place: Vec2) {
-  @annals.act(:found(place), @past.year)
-  @read_afresh()
+  @act(:found(place), joins_last: false)
+  @read_afresh(@past.year)
 }
 
 // Begins a stroke, unless it `goes_on` with the latest. A dab that's refused ends the stroke.
@@ -84,18 +88,35 @@ pub fn World.paint(edit self, brush: Brush, from: Vec2, to: Vec2, goes_on: Bool 
   for step in 0..steps {
     was_in_past = @past.year < @country().year
     (start, end) = (from.mix(to, F32(step) / F32(steps)), from.mix(to, F32(step + 1) / F32(steps)))
-    @annals.act(:paint(brush, start, end), @past.year)
+    @act(:paint(brush, start, end), joins_last: goes_on or step > 0)
     @edition.ground += 1
-    if was_in_past { @read_afresh() }
+    if was_in_past { @read_afresh(@past.year) }
   }
 
   @is_stroke_open = true
 }
 
+fn World.act(edit self, act: Act, joins_last: Bool) {
+  before = @annals.mark()
+  @annals.act(act, @past.year)
+  if not joins_last { @undoable.push(Undoable { year: @past.year, before }) }
+}
+
+pub fn World.can_undo(self) -> Bool { not @undoable.is_empty() }
+
+// Takes back the latest founding or stroke, and shows its year. Returns false if there's none.
+pub fn World.undo(edit self) -> Bool {
+  Undoable { year, before } = @undoable.pop() else return false
+  @annals.go_back_to(before)
+  @date = F64(year)
+  @read_afresh(year)
+  true
+}
+
 // After history has been rewritten, nothing that was read from the old one still holds.
-fn World.read_afresh(edit self) {
+fn World.read_afresh(edit self, year: Int) {
   (@past, @touched, @is_stroke_open) = (Past(), none, false)
-  @past.go_to(@annals.country.land, @annals.country.year)
+  @past.go_to(@annals.country.land, year)
   @edition = Edition { ground: @edition.ground + 1, fields: @edition.fields + 1 }
 }
 

@@ -91,3 +91,62 @@ test "a stroke that's been refused paints nothing more, even where it safely cou
   expect world.paint(:stream, woods, woods, goes_on: true) succeeds
   expect world.country().terrain == World.sample().country().terrain
 }
+
+// A founding, or a stroke of two dabs, in some year. The year may be dragged between the dabs.
+pub data Whim { year: Int, brush: Brush?, place: Vec2, second_year: Int }
+
+pub fn Whim.new(edit rng: Rng) -> Whim {
+  ((x, y), year) = (rng.float32_pair(), 800 + rng.below(8) * 40)
+  Whim {
+    year,
+    brush: Brush.all.get(rng.below(Brush.all.size + 3)),
+    place: vec2(x, y) * terrain.extent,
+    second_year: if rng.chance(0.2) { 800 + rng.below(8) * 40 } else { year },
+  }
+}
+
+// Returns false if it was wholly refused.
+pub fn indulge(edit world: World, whim: Whim) -> Bool {
+  show(edit world, whim.year)
+  brush = whim.brush else {
+    world.found(whim.place) catch _ { return false }
+    return true
+  }
+
+  world.paint(brush, whim.place, whim.place) catch _ { return false }
+  show(edit world, whim.second_year)
+  world.paint(brush, whim.place, whim.place + 20, goes_on: true) catch _ {}
+  true
+}
+
+// They're the same today, and go on being so.
+pub fn expect_same_history(take one: World, take other: World) {
+  for _ in 0..2 {
+    (a, b) = (one.country(), other.country())
+    expect a.year == b.year and a.terrain == b.terrain and a.villages == b.villages
+    expect a.land == b.land and a.people.households == b.people.households
+    later = a.year + 40
+    show(edit one, later)
+    show(edit other, later)
+  }
+}
+
+test "after any acts, Undo leaves the history that there would have been without them" {
+  set_time_limit(3m)
+  var rng = random.new(each(0..30)), world = World.sample(), copies = List<(World, Int)>()
+  for turn in 0..14 {
+    if turn < 7 and rng.chance(0.8) {
+      whim = Whim(edit rng)
+      show(edit world, whim.year + rng.below(50))
+      before = copy world
+      if indulge(edit world, whim) { copies.push((before, whim.year)) }
+    } else {
+      expect world.undo() == not copies.is_empty()
+      (before, year) = copies.pop() else continue
+      expect world.past.year == year and world.wanted_year() == year
+      expect_same_history(world, before)
+    }
+
+    expect world.can_undo() == not copies.is_empty()
+  }
+}

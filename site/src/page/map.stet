@@ -68,7 +68,10 @@ table step_of(key: Str) -> (F64, F64)? {
 fn press_key(event: KeyEvent) {
   (width, height) = (session.camera.width, session.camera.height)
   if event.key == "Enter" {
-    return session.use_tool(session.camera.place_at(@aim.0 * width, @aim.1 * height), is_repeat: event.repeat)
+    return session.use_tool(
+      session.camera.place_at(@aim.0 * width, @aim.1 * height),
+      is_repeat: event.repeat,
+    )
   }
 
   if event.shift and step_of(event.key) is some((dx, dy)) {

@@ -26,6 +26,7 @@ type Order =
   | touch(Vec2?)
   | found(Vec2)
   | paint(brush: Brush, from: Vec2, to: Vec2, goes_on: Bool)
+  | undo
 
 // A brush that's down. It has painted as far as `from`, and the pointer is at `to`.
 data Stroke { brush: Brush, from: Vec2, to: Vec2, is_finger: Bool, has_begun: Bool = false }
@@ -78,6 +79,8 @@ pub fn use_tool(place: Vec2, is_repeat: Bool = false) {
   if @tool == :touch { @orders.push(:touch(place)) }
   if @tool == :hamlet and not is_repeat { @orders.push(:found(place)) }
 }
+
+pub fn undo() { @orders.push(:undo) }
 
 pub fn let_go() { @orders.push(:touch(none)) }
 
@@ -161,6 +164,7 @@ fn obey(edit world: World, order: Order) {
     :touch(place) => world.touch(place)
     :found(place) => world.found(place)
     :paint(brush, from, to, goes_on) => world.paint(brush, from, to, goes_on: goes_on)
+    :undo => if world.undo() { set_pace(:paused) }
   }
 }
 

@@ -50,7 +50,15 @@ pub view Toolbox() {
         {tool.label}
       </button>
     }
-    <button class="ghost start-over" on.click={await start_over()}>
+    <button
+      class="ghost undo"
+      aria-keyshortcuts="Control+Z Meta+Z"
+      disabled={not session.report.can_undo}
+      on.click={session.undo()}
+    >
+      <Icon name={icons.undo_2}/>"Undo"
+    </button>
+    <button class="ghost" on.click={await start_over()}>
       <Icon name={icons.trees}/>"New forest"
     </button>
   </div>
