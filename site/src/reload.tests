@@ -1,7 +1,7 @@
 // What the browser keeps from one visit to the next. world.tests compares whole histories.
 import shading { vec2 }
-import test_tabs { css, wait }
-import ./viewer { Viewer, middle_of, pause_in, sample_in }
+import test_tabs { TestColor, css, wait }
+import ./viewer { Viewer, messages, middle_of, pause_in, sample_in }
 import ./world { show }
 
 with test_tabs
@@ -33,4 +33,110 @@ test "a reload keeps the year that was shown, and a hamlet that was founded late
   pause_in(tab, 1300)
   viewer.touch(middle_of(country, field))
   expect tab.count(css(".signpost")) == 4 and tab.texts(css(".descent")) == descent
+}
+
+// The year, the counts and the villages.
+fn account(viewer: Viewer) -> List<Text> {
+  wait(1500ms)
+  viewer.tab.texts(css(".cartouche p, .signpost"))
+}
+
+fn expect_kept(viewer: Viewer) {
+  viewer.tab.click("Pause")
+  before = account(viewer)
+  viewer.tab.reload()
+  expect account(viewer) == before and messages(viewer.tab) == []
+}
+
+fn found_in(viewer: Viewer, year: Int, place: shading.Vec2) {
+  pause_in(viewer.tab, year)
+  viewer.tab.click("Hamlet")
+  viewer.touch(place)
+}
+
+test "whatever changes the country or its year is kept" {
+  set_time_limit(6m)
+  viewer = Viewer()
+  tab = viewer.tab
+  wait(3500ms)
+  expect tab.texts(css(".year")) == ["AD 1003"]
+  expect_kept(viewer)
+
+  found_in(viewer, 1000, vec2(60, 250))
+  tab.click("Undo")
+  expect_kept(viewer)
+  expect tab.count(css(".signpost")) == 3
+
+  found_in(viewer, 950, vec2(60, 250))
+  expect_kept(viewer)
+  expect tab.count(css(".signpost")) == 4
+
+  // This stroke has forgotten that hamlet, although the brush is never lifted.
+  pause_in(tab, 900)
+  tab.click("Sand")
+  viewer.point_to(vec2(460, 260))
+  tab.pointer_down()
+  wait(500ms)
+  tab.reload()
+  tab.pointer_up()
+  pause_in(tab, 1000)
+  expect tab.count(css(".signpost")) == 3
+}
+
+// A few pixels on the sides of a hill in the middle of the map.
+fn hillside(viewer: Viewer) -> List<TestColor> {
+  viewer.tab.click("Hill")
+  wait(1s)
+  viewer.look()
+  [vec2(236, 160), vec2(270, 170), vec2(280, 160)].map(at => viewer.color_of(at))
+}
+
+test "a new forest is kept with its hill, although it has no village" {
+  set_time_limit(6m)
+  viewer = Viewer()
+
+  // The sun isn't kept, so it's given no time to move.
+  for button in ["Pause", "New forest", "Begin", "Pause"] { viewer.tab.click(button) }
+  level = hillside(viewer)
+  viewer.stroke(vec2(256, 160), vec2(256, 160), held: 3s)
+  raised = hillside(viewer)
+
+  viewer.tab.reload()
+  expect account(viewer) == ["AD 800", "Unbroken forest"]
+  expect raised != level and hillside(viewer) == raised
+}
+
+test "if the browser won't save, the page says so once and carries on" {
+  set_time_limit(6m)
+  viewer = Viewer()
+  pause_in(viewer.tab, 900)
+  saved = account(viewer)
+  viewer.tab.set_storage_full(true)
+  found_in(viewer, 900, vec2(60, 250))
+  found_in(viewer, 920, vec2(420, 260))
+  expect messages(viewer.tab) == ["This browser won't save the country, so a reload may lose it."]
+  expect viewer.tab.count(css(".signpost")) == 5
+
+  // What was saved before isn't mixed with anything that came after.
+  viewer.tab.set_storage_full(false)
+  pause_in(viewer.tab, 950)
+  viewer.tab.reload()
+  expect account(viewer) == saved
+}
+
+test "of two tabs, the country that was last acted on is kept whole, whatever the other watches" {
+  set_time_limit(6m)
+  (first, second) = (Viewer(), Viewer())
+  (earlier, later) = each((first, second), (second, first))
+  found_in(later, 850, vec2(60, 250))
+  found_in(earlier, 880, vec2(460, 60))
+  found_in(later, 900, vec2(420, 260))
+  pause_in(later.tab, 950)
+  pause_in(earlier.tab, 1100)
+  earlier.tab.click("Fast")
+  kept = account(later)
+  expect earlier.tab.count(css(".signpost")) == 4 and later.tab.count(css(".signpost")) == 5
+
+  earlier.tab.reload()
+  expect account(earlier) == kept
 }
