@@ -1,6 +1,6 @@
 // What the browser keeps from one visit to the next. world.tests compares whole histories.
 import shading { vec2 }
-import test_tabs { TestColor, css, wait }
+import test_tabs { TestColor, css, open_blank_tab, wait }
 import ./viewer { Viewer, messages, middle_of, pause_in, sample_in }
 import ./world { show }
 
@@ -129,7 +129,7 @@ test "of two tabs, the country that was last acted on is kept whole, whatever th
   (first, second) = (Viewer(), Viewer())
   (earlier, later) = each((first, second), (second, first))
   found_in(later, 850, vec2(60, 250))
-  found_in(earlier, 880, vec2(460, 60))
+  found_in(earlier, 880, vec2(480, 200))
   found_in(later, 900, vec2(420, 260))
   pause_in(later.tab, 950)
   pause_in(earlier.tab, 1100)
@@ -139,4 +139,72 @@ test "of two tabs, the country that was last acted on is kept whole, whatever th
 
   earlier.tab.reload()
   expect account(earlier) == kept
+}
+
+// A save of the opening forest, as this version of the page writes it.
+fn save_of(entries: [Str], shown: Int = 850, latest: Int = 900, seed: Str = "7") -> Text {
+  `{"record":{"seed":`
+    + seed
+    + `,"entries":[`
+    + entries.join(",")
+    + `]},`
+    + `"bookmark":{"stamp":"a","years":{"shown":`
+    + "{shown}"
+    + `,"latest":`
+    + "{latest}"
+    + `}}}`
+}
+
+const woolley = `{"year":800,"act":{"found":{"x":150,"y":105}}}`
+const hill = `{"year":820,"act":{"paint":["hill",{"x":60,"y":250},{"x":61,"y":250}]}}`
+
+fn opened_on(save: Str) -> test_tabs.BrowserTab {
+  tab = open_blank_tab()
+  tab.set_frame_rate(4)
+  tab.store(:local, "country", save)
+  tab.visit("/")
+  wait(750ms)
+  tab
+}
+
+test "a save is opened in its own year, with no message" {
+  set_time_limit(2m)
+  tab = opened_on(save_of([woolley, hill]))
+  expect tab.texts(css(".signpost, .year")) == ["Woolley", "AD 850"] and messages(tab) == []
+
+  tab.store(:local, "bookmark", each("?", `{"stamp":"b","years":{"shown":801,"latest":801}}`))
+  tab.reload()
+  wait(750ms)
+  expect tab.texts(css(".signpost, .year")) == ["Woolley", "AD 850"] and messages(tab) == []
+}
+
+test "a save that can't be read or lived again gives the opening country, and one message" {
+  set_time_limit(2m)
+  tab = opened_on(
+    each(
+      Text("nonsense"),
+      Text("null"),
+      save_of([woolley, woolley]),
+      save_of([hill]),
+      save_of([woolley, hill, hill.replace("820", "810")]),
+      save_of([woolley, hill.replace("61", "3e38")]),
+      save_of([woolley, hill], shown: 805, latest: 810),
+      save_of([woolley], shown: 901),
+      save_of([woolley], shown: 799),
+      save_of([woolley], latest: 1_000_000_000_000),
+      save_of([woolley], seed: "-1"),
+    )
+  )
+  expect tab.texts(css(".signpost, .year")) == ["Woolley", "Bramstead", "Fernden", "AD 1000"]
+  expect messages(tab) == ["The country that was saved couldn't be opened."]
+
+  pause_in(tab, 900)
+  tab.reload()
+  wait(750ms)
+  expect tab.texts(css(".year")) == ["AD 900"] and messages(tab) == []
+}
+
+test "a save with the largest seed doesn't stop the page" {
+  set_time_limit(2m)
+  pause_in(opened_on(save_of([woolley], seed: "72057594037927936")), 810)
 }

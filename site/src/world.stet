@@ -1,9 +1,10 @@
 // The country as someone watches it: which year is shown, and in what light.
+import json { Json }
 import shading { Vec2, vec2 }
 import ./draw/sky { Sky }
 import ./draw/stage { Now }
 import ./land/terrain { Brush }
-import ./life/annals { Act, Annals, Mark }
+import ./life/annals { Act, Annals, Mark, Record }
 import ./life/country { Country, first_year, last_year }
 import ./life/past { Past }
 
@@ -25,8 +26,12 @@ pub data Settings {
   shows_owners: Bool = false,
 }
 
-// Each of these goes up whenever that part of the picture needs drawing afresh.
-pub data Edition { ground: Int = 0, fields: Int = 0 }
+// Each of these goes up whenever that part of the picture needs drawing afresh, or the acts saving.
+pub data Edition { ground: Int = 0, fields: Int = 0, acts: Int = 0 }
+
+// The year that's shown, and the one that the country has come to.
+pub data Years { shown: Int, latest: Int }
+pub Years is Json
 
 // A founding or a whole stroke, which began in `year`.
 data Undoable { year: Int, before: Mark }
@@ -59,6 +64,18 @@ pub fn World.sample() -> World {
 
   world.go_to(opening_year)
   world.catch_up(years: opening_year - first_year)
+  world
+}
+
+pub fn World.record(self) -> Record { @annals.record() }
+
+pub fn World.years(self) -> Years { Years { shown: @past.year, latest: @country().year } }
+
+// The world that had this record and these years, or none if there can't have been one.
+pub fn World.reopen(record: Record, years: Years) -> World? {
+  if not (first_year <= years.shown <= years.latest) { return none }
+  var world = World { annals: try Annals.of(record, years.latest), date: F64(years.shown) }
+  world.read_afresh(years.shown)
   world
 }
 
@@ -99,6 +116,7 @@ pub fn World.paint(edit self, brush: Brush, from: Vec2, to: Vec2, goes_on: Bool 
 fn World.act(edit self, act: Act, joins_last: Bool) {
   before = @annals.mark()
   @annals.act(act, @past.year)
+  @edition.acts += 1
   if not joins_last { @undoable.push(Undoable { year: @past.year, before }) }
 }
 
@@ -117,7 +135,11 @@ pub fn World.undo(edit self) -> Bool {
 fn World.read_afresh(edit self, year: Int) {
   (@past, @touched, @is_stroke_open) = (Past(), none, false)
   @past.go_to(@annals.country.land, year)
-  @edition = Edition { ground: @edition.ground + 1, fields: @edition.fields + 1 }
+  @edition = Edition {
+    ground: @edition.ground + 1,
+    fields: @edition.fields + 1,
+    acts: @edition.acts + 1,
+  }
 }
 
 // Picks out the field at a place, or nothing if there's none there.

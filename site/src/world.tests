@@ -1,3 +1,4 @@
+import json
 import random { Rng }
 import ./draw/clearings
 import ./draw/fields
@@ -148,5 +149,22 @@ test "after any acts, Undo leaves the history that there would have been without
     }
 
     expect world.can_undo() == not copies.is_empty()
+  }
+}
+
+test "after any acts, refusals and undoing, a country that's reopened is the one that was left" {
+  set_time_limit(3m)
+  var rng = random.new(each(0..30)), world = World.sample()
+  if rng.chance(0.5) { world.start_over(rng.below(1_000_000)) }
+  for _ in 0..3 {
+    for _ in 0..5 {
+      _ = if rng.chance(0.2) { world.undo() } else { indulge(edit world, Whim(edit rng)) }
+    }
+
+    show(edit world, rng.between(800, 1150))
+    record = json.decode<Record>(json.encode(world.record()))
+    again = World.reopen(record, world.years()) else panic("it should be lived again")
+    expect Report.of(again) == Report { ..Report.of(world), can_undo: false }
+    expect_same_history(again, world)
   }
 }

@@ -1,5 +1,6 @@
 // The soil, slopes and streams, and the brushes that paint them. All lengths are in rods, which are
 // about five meters. x runs east and y runs south.
+import json { Json }
 import shading { Vec2, fract, mix, noise, random, saturate, sin, smoothstep, vec2 }
 
 pub const columns = 256
@@ -19,6 +20,7 @@ pub Ground is vector
 pub type Terrain { pub readonly cells: List<Ground> } where cells.size == columns * rows
 
 pub type Brush = loam | clay | sand | hill | hollow | stream
+pub Brush is Json
 
 pub fn Terrain.of(ground_at: fn(Vec2) -> Ground) -> Terrain {
   Terrain { cells: List.filled_by(columns * rows, cell => ground_at(center_of(cell))) }

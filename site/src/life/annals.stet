@@ -1,12 +1,29 @@
 // A country, and what the viewer has done to it. The rest of its history follows from those acts,
 // so it can be lived again up to any year, and take another turn from there.
+import json { Json }
 import shading { Vec2 }
 import ../land/terrain { Brush, Terrain }
 import ./country { Country }
 
 pub type Act = found(Vec2) | paint(brush: Brush, from: Vec2, to: Vec2)
+pub Act is Json
 
-data Entry { year: Int, act: Act }
+// A stroke may run far off the map, but no pointer goes this many rods, and sums could overflow.
+const farthest: F32 = 1e9
+
+fn Act.is_possible(self) -> Bool {
+  match self {
+    :found(place) => place.length() < farthest
+    :paint(_, from, to) => from.length() < farthest and to.length() < farthest
+  }
+}
+
+pub data Entry { year: Int, act: Act }
+pub Entry is Json
+
+// All that a history follows from.
+pub data Record { seed: Size, entries: List<Entry> }
+pub Record is Json
 
 // `entries` are in the order that they were made, and include those that have been forgotten, in
 // case the act that forgot them is taken back.
@@ -38,28 +55,40 @@ fn Annals.carry_out(edit self, act: Act) {
   @entries.push(Entry { year: @country.year, act })
 }
 
-// Those that haven't been forgotten, for an act in an earlier year.
-fn Annals.remembered(self) -> List<Entry> {
+// It leaves out each act that was forgotten for one in an earlier year.
+pub fn Annals.record(self) -> Record {
   var kept = List<Entry>()
   for entry in @entries {
     while kept.last() is some(last) and last.year > entry.year { _ = kept.pop() }
     kept.push(entry)
   }
 
-  kept
+  Record { seed: @country.seed, entries: kept }
+}
+
+// Lives a history again, up to a year. It's none if that isn't how things could have gone.
+pub fn Annals.of(record: Record, year: Int) -> Annals? {
+  var again = Annals(record.seed)
+  for entry in record.entries {
+    if not entry.act.is_possible() or not again.pass_years_to(entry.year) { return none }
+    again.carry_out(entry.act) catch _ { return none }
+  }
+
+  if again.pass_years_to(year) { again } else { none }
+}
+
+// Returns false if that year has gone by, or will never come.
+fn Annals.pass_years_to(edit self, year: Int) -> Bool {
+  while @country.year < year and @country.is_running() { @pass_year() }
+  @country.year == year
 }
 
 fn Annals.lived_until(self, year: Int) -> Annals {
   claim identical(result.entries, @entries)
 
-  var again = Annals(@country.seed)
-  for entry in @remembered() {
-    if entry.year > year { break }
-    for _ in again.country.year..entry.year { again.pass_year() }
-    again.carry_out(entry.act) catch _ { panic("it was allowed the first time") }
-  }
-
-  for _ in again.country.year..year { again.pass_year() }
+  var record = @record()
+  record.entries.retain(entry => entry.year <= year)
+  again = Annals.of(record, year) else panic("it was allowed the first time")
   Annals { ..again, entries: copy @entries }
 }
 

@@ -15,6 +15,7 @@ import ../land/terrain { Brush }
 import ../life/country { first_year }
 import ../report { Report }
 import ../world { Edition, Pace, Settings, World }
+import ./keeper
 import ./tools { Tool }
 
 // `found` counts how many times a GPU has been found.
@@ -138,7 +139,7 @@ task find_gpu {
 data Picture { scene: Scene, device: Gpu }
 
 pub fn play(canvas: HTMLCanvasElement) {
-  var world = World.sample(), picture: Picture? = none, reported = Edition {}
+  var world = open_world(), picture: Picture? = none, reported = Edition {}
   var last_frame = await Window.next_frame()
   loop {
     now = await Window.next_frame()
@@ -151,10 +152,23 @@ pub fn play(canvas: HTMLCanvasElement) {
     last_frame = now
     @wanted_year = world.wanted_year()
     if replace(edit reported, world.edition) != world.edition { @report = Report.of(world) }
+    keeper.keep(world, is_painting: @stroke is not none)
 
     @camera.resize(F64(canvas.client_width), F64(canvas.client_height))
     if @device is :ready(_) { draw(edit picture, world, canvas) }
   }
+}
+
+fn open_world() -> World {
+  if keeper.reopen() is some(kept) {
+    set_pace(:paused)
+    return kept
+  }
+
+  // By the time that a hidden tab has its first frame, another may have a country worth keeping.
+  world = World.sample()
+  keeper.keep_country(world)
+  world
 }
 
 fn obey(edit world: World, order: Order) {
