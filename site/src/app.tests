@@ -624,6 +624,19 @@ test "any brush that's refused says so once for each stroke, from the mouse or t
   expect most_messages(viewer, green, 500ms, by_key) == 1
 }
 
+test "a stream isn't drawn in the years before it was cut" {
+  set_time_limit(6m)
+  viewer = Viewer()
+  pause_in(viewer.tab, 1100)
+  viewer.tab.click("Stream")
+  viewer.stroke(vec2(60, 210), vec2(60, 250))
+  for year in [900, 1300, 1099, 1100] {
+    pause_in(viewer.tab, year)
+    viewer.look()
+    expect is_water(viewer.color_of(vec2(60, 230))) == (year >= 1100)
+  }
+}
+
 test "a browser with no GPU is told so" {
   expect open_tab("/").is_visible("This page needs WebGPU.")
 }

@@ -45,7 +45,8 @@ pub fn reopen() -> World? {
 pub fn keep(world: World, is_painting: Bool) {
   if world.edition.acts != @kept_acts {
     if not is_painting or Clock.monotonic() >= @rests_until { keep_country(world) }
-  } else if replace(edit @kept_years, world.years()) != world.years() and own_bookmark() is not none {
+  } else if replace(edit @kept_years, world.years()) != world.years()
+      and own_bookmark() is not none {
     write_bookmark(world.years())
   }
 }
