@@ -3,7 +3,7 @@ import json { Json }
 import shading { Vec2, vec2 }
 import ./draw/sky { Sky }
 import ./draw/stage { Now }
-import ./land/terrain { Brush }
+import ./land/terrain { Brush, Terrain }
 import ./life/annals { Act, Annals, Mark, Record }
 import ./life/country { Country, first_year, last_year }
 import ./life/past { Past }
@@ -54,6 +54,9 @@ pub type World {
 }
 
 pub fn World.country(self) -> read Country { @annals.country }
+
+// What the year that's shown is drawn on.
+pub fn World.ground(self) -> read Terrain { @country().terrain }
 
 // The page opens on three hamlets that are already two centuries old.
 pub fn World.sample() -> World {

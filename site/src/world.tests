@@ -168,3 +168,26 @@ test "after any acts, refusals and undoing, a country that's reopened is the one
     expect_same_history(again, world)
   }
 }
+
+test "after any acts and undoing, each year is drawn on the ground that its strokes had made" {
+  set_time_limit(3m)
+  var rng = random.new(each(0..30)), world = World.sample()
+  for _ in 0..10 {
+    _ = if rng.chance(0.2) { world.undo() } else { indulge(edit world, Whim(edit rng)) }
+    for _ in 0..4 {
+      var expected = Terrain(7)
+      for entry in world.record().entries {
+        if entry.year <= world.past.year and entry.act is :paint(brush, from, to) {
+          expected.paint(brush, from, to)
+        }
+      }
+
+      expect world.ground() == expected
+
+      // The picture has to be told if the ground is different.
+      (edition, year) = (world.edition.ground, 800 + rng.below(9) * 40 - rng.below(2))
+      show(edit world, year)
+      expect world.ground() == expected or world.edition.ground != edition
+    }
+  }
+}
