@@ -39,11 +39,13 @@ data Undoable { year: Int, before: Mark }
 // `date` is the year that's wanted, with a fraction. `past` has the fields of that year, or of the
 // latest one until the country has caught up. `touched` is a ridge, and `time` is the seconds for
 // which the sun has moved. `is_stroke_open` is true while the latest stroke may go on.
+// `earlier_ground` is that of the year that's shown, or none if nothing has been painted since.
 pub type World {
   annals: Annals,
   pub readonly past: Past = Past(),
   pub readonly edition: Edition = Edition {},
   pub readonly touched: Size? = none,
+  earlier_ground: Terrain? = none,
   undoable: List<Undoable> = [],
   is_stroke_open: Bool = false,
   date: F64 = F64(first_year),
@@ -56,7 +58,9 @@ pub type World {
 pub fn World.country(self) -> read Country { @annals.country }
 
 // What the year that's shown is drawn on.
-pub fn World.ground(self) -> read Terrain { @country().terrain }
+pub fn World.ground(self) -> read Terrain {
+  if @earlier_ground is some(ground) { ground } else { @country().terrain }
+}
 
 // The page opens on three hamlets that are already two centuries old.
 pub fn World.sample() -> World {
@@ -138,11 +142,20 @@ pub fn World.undo(edit self) -> Bool {
 fn World.read_afresh(edit self, year: Int) {
   (@past, @touched, @is_stroke_open) = (Past(), none, false)
   @past.go_to(@annals.country.land, year)
-  @edition = Edition {
-    ground: @edition.ground + 1,
-    fields: @edition.fields + 1,
-    acts: @edition.acts + 1,
+  @uncover_ground(year)
+  @edition.fields += 1
+  @edition.acts += 1
+}
+
+fn World.uncover_ground(edit self, year: Int) {
+  country = @annals.country
+  @earlier_ground = if country.strata.changes_after(year) == 0 {
+    none
+  } else {
+    country.strata.ground_in(year, country.terrain)
   }
+
+  @edition.ground += 1
 }
 
 // Picks out the field at a place, or nothing if there's none there.
@@ -184,6 +197,10 @@ fn World.catch_up(edit self, years: Int) {
   for _ in 0..min(years, @wanted_year() - @country().year) { @annals.pass_year() }
   year = min(@wanted_year(), @country().year)
   if year == @past.year { return }
+  if @country().strata.changes_after(year) != @country().strata.changes_after(@past.year) {
+    @uncover_ground(year)
+  }
+
   @past.go_to(@annals.country.land, year)
   @edition.fields += 1
 }

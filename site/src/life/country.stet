@@ -3,6 +3,7 @@ import shading { Vec2 }
 import ../land/husbandry { walk_between }
 import ../land/plot { Site, village_radius }
 import ../land/polygon { Side }
+import ../land/strata { Strata }
 import ../land/survey { Survey }
 import ../land/terrain { Brush, Terrain, distance_to_segment }
 import ../rules/choice { Offer, best_offer }
@@ -39,6 +40,7 @@ pub table Objection | reason: Str {
 pub type Country {
   pub readonly seed: Size,
   pub readonly terrain: Terrain,
+  pub readonly strata: Strata = Strata(),
   pub readonly survey: Survey,
   pub readonly frontier: Frontier = Frontier(),
   pub readonly land: Register = Register(),
@@ -91,6 +93,7 @@ pub fn Country.paint(edit self, brush: Brush, from: Vec2, to: Vec2) {
     fail harm
   }
 
+  @strata.bury(turves, @year)
   @is_reviewed = false
 }
 
