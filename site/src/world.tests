@@ -191,3 +191,17 @@ test "after any acts and undoing, each year is drawn on the ground that its stro
     }
   }
 }
+
+test "a touch in the river founds nothing, and leaves nothing to undo" {
+  var world = World.sample()
+  river =
+    world.ground().wet_places_near(vec2(440, 205), 8).min_by(at => world.ground().at(at).shore)
+  expect world.found(river else panic("the river is there")) fails Objection.too_wet
+  expect not world.can_undo()
+}
+
+test "a hamlet is founded on the bank that was touched" {
+  var world = World.sample()
+  world.found(vec2(440, 200))
+  expect (world.country().villages[3].green - vec2(439, 179)).length() < 1
+}
