@@ -637,6 +637,54 @@ test "a stream isn't drawn in the years before it was cut" {
   }
 }
 
+// The place that a ring is centered on, if it's showing.
+fn ring_center(viewer: Viewer, selector: Str) -> Vec2? {
+  wait(250ms)
+  if not viewer.tab.is_visible(css(selector)) { return none }
+  ring = viewer.tab.bounding_box(css(selector))
+  viewer.camera.place_at(ring.x + ring.width / 2.0, ring.y + ring.height / 2.0)
+}
+
+test "the ring shows where a hamlet will stand, for the mouse and for the keyboard" {
+  set_time_limit(6m)
+  (viewer, by_key, place) = (Viewer(), each(false, true), vec2(440, 200))
+  pause_in(viewer.tab, 1000)
+  viewer.tab.click("Hamlet")
+  if by_key {
+    viewer.tab.focus(css("canvas"))
+    viewer.aim(viewer.middle(), place)
+  } else {
+    viewer.point_to(place)
+  }
+
+  center = ring_center(viewer, if by_key { ".site" } else { ".reach" })
+  expect center is some(at) and (at - vec2(439, 179)).length() < 1
+  expect ring_center(viewer, if by_key { ".reach" } else { ".site" }) is none
+
+  // A village's name ends 13 rods north of its green.
+  if by_key { viewer.tab.press("enter") } else { viewer.touch(place) }
+  wait(250ms)
+  name = viewer.tab.bounding_box(css(".signpost", text: "Holhurst"))
+  foot = viewer.camera.place_at(name.x + name.width / 2.0, name.y + name.height)
+  expect (foot - vec2(439, 179 - 13)).length() < 1
+}
+
+test "the hamlet's ring goes by the streams of the year that's shown, and a brush's by the pointer" {
+  set_time_limit(6m)
+  (viewer, place) = (Viewer(), vec2(60, 230))
+  pause_in(viewer.tab, 1000)
+  viewer.tab.click("Stream")
+  viewer.stroke(vec2(60, 210), vec2(60, 250))
+  viewer.point_to(place)
+  expect ring_center(viewer, ".reach") is some(at) and (at - place).length() < 1
+
+  viewer.tab.click("Hamlet")
+  viewer.point_to(place)
+  expect ring_center(viewer, ".reach") is none
+  viewer.tab.press_in("Year", "left")
+  expect ring_center(viewer, ".reach") is not none
+}
+
 test "a browser with no GPU is told so" {
   expect open_tab("/").is_visible("This page needs WebGPU.")
 }

@@ -221,6 +221,59 @@ test "a hamlet that's founded in a corner is still wholly on the map" {
   expect country.villages[0].tofts.all(toft => toft.at.x > 0 and toft.at.y > 0)
 }
 
+// The nearest that a straight line comes to a stream's bank. It's negative if it gets wet.
+fn least_shore(terrain: Terrain, from: Vec2, to: Vec2) -> F32 {
+  var least = terrain.at(from).shore
+  for k in 1..=2000 {
+    least = min(least, terrain.at(from.mix(to, F32(k) / 2000)).shore)
+  }
+
+  least
+}
+
+// A line that only grazes the water, by a twentieth of a rod, may be taken either way.
+test "in any country, a hamlet is at the nearest junction with no water on the way" (seed: u16) {
+  set_time_limit(3m)
+  forest = Country(seed, Terrain(seed))
+  var rng = random.new(seed)
+  streams = forest.terrain.wet_places_near(vec2(256, 160), 256)
+  inland =
+    forest.survey.junctions.map(it => it.at).filter(at => 17 <= at.x <= 495 and 17 <= at.y <= 303)
+  for _ in 0..8 {
+    (x, y) = rng.float32_pair()
+    touch = streams[rng.below(streams.size)] + (vec2(x, y) - 0.5) * 20
+    by_distance = inland.sorted_by(at => (at - touch).length())
+    [loosely, strictly] = [-0.05, 0.0].map(slack => {
+      by_distance.find_where(at => least_shore(forest.terrain, touch, at) >= F32(slack))
+    }) else panic("there are two")
+
+    var country = copy forest
+    country.found(touch) catch objection {
+      // A green needs three rods of dry ground around it.
+      expect objection == :too_wet
+      if strictly is some(k) and loosely == k { expect forest.terrain.at(by_distance[k]).shore < 3 }
+      continue
+    }
+
+    green = country.villages[0].green
+    expect forest.terrain.at(touch).shore >= 0
+      and least_shore(forest.terrain, touch, green) >= -0.05
+    expect by_distance[..(strictly else by_distance.size - 1) + 1].has(green)
+  }
+}
+
+test "a touch on an island that has no junction is refused as too wet" {
+  var country = Country(1, level_loam())
+  island = country.survey.blocks[40].outline.middle()
+  for k in 0..13 {
+    (from, to) = (shading.direction(F32(k) / 2), shading.direction(F32(k + 1) / 2))
+    country.paint(:stream, island + from * 6, island + to * 6)
+  }
+
+  expect country.terrain.at(island).shore > 3
+  expect country.found(island) fails Objection.too_wet
+}
+
 test "there's a limit to the number of villages" {
   var country = Country(1, level_loam())
   for k in 0..most_villages {
