@@ -91,7 +91,7 @@ canvas { touch-action: none; outline-offset: -3px; }
   pointer-events: none;
 }
 
-.reach, .aim {
+.reach, .site, .aim {
   position: absolute;
   translate: -50% -50%;
   aspect-ratio: 1;
@@ -101,10 +101,10 @@ canvas { touch-action: none; outline-offset: -3px; }
   pointer-events: none;
 }
 
-/* These two are only for someone who's using the keyboard on the map. */
+/* These are only for someone who's using the keyboard on the map. */
 .aim { width: 14px; border-width: 2.5px; box-shadow: 0 0 0 1.5px #1d1608; }
 .keys { bottom: 6rem; }
-canvas:not(:focus-visible) ~ :is(.aim, .keys) { display: none; }
+canvas:not(:focus-visible) ~ :is(.site, .aim, .keys) { display: none; }
 
 .toasts { --toasts-inset: var(--edge) var(--edge) auto auto; }
 

@@ -5,7 +5,7 @@ import ./draw/sky { Sky }
 import ./draw/stage { Now }
 import ./land/terrain { Brush, Terrain }
 import ./life/annals { Act, Annals, Mark, Record }
-import ./life/country { Country, first_year, last_year }
+import ./life/country { Country, first_year, junction_for_hamlet, last_year }
 import ./life/past { Past }
 
 // A leap into the future is made this many years at a time, so that the page stays lively.
@@ -90,6 +90,12 @@ pub fn World.reopen(record: Record, years: Years) -> World? {
 pub fn World.start_over(edit self, seed: Size) {
   (@annals, @date, @undoable) = (Annals(seed), F64(first_year), [])
   @read_afresh(first_year)
+}
+
+// Where a touch would put a hamlet's green, in the year that's shown.
+pub fn World.site_for(self, place: Vec2) -> Vec2? {
+  survey = @country().survey
+  survey.junctions[try junction_for_hamlet(survey, @ground(), place)].at
 }
 
 pub fn World.found(edit self, place: Vec2) {

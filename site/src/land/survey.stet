@@ -104,12 +104,11 @@ fn Survey.link(edit self, a: Size, b: Size) {
   @junctions[b].neighbors.push(a)
 }
 
-// Of the junctions that are at least `margin` from the map's edge, the nearest to a place.
-pub fn Survey.junction_nearest(self, place: Vec2, margin: F32) -> Size {
+// The junctions that are at least `margin` from the map's edge, from the nearest to a place.
+pub fn Survey.junctions_near(self, place: Vec2, margin: F32) -> List<Size> {
   inland = Polygon.rectangle(vec2(margin, margin), terrain.extent - margin)
-  nearest = List
-    .filled_by(@junctions.size, id => id)
+  List
+    .filled_by(@junctions.size, id => Size(id))
     .filter(id => inland.distance_to(@junctions[id].at) <= 0)
-    .min_by(id => (@junctions[id].at - place).length())
-  nearest else panic("the margin leaves no junction")
+    .sorted_by(id => (@junctions[id].at - place).length())
 }

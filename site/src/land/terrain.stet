@@ -92,6 +92,12 @@ pub fn Terrain.slope_at(self, place: Vec2) -> Vec2 {
   rise / (2 * cell_size)
 }
 
+// Whether a straight line has no water on it. It's tried at both ends, and ten times in each rod.
+pub fn Terrain.is_dry_between(self, from: Vec2, to: Vec2) -> Bool {
+  steps = ((to - from).length() * 10).ceil().to_int_clamped(1, 10_000)
+  every step in 0..=steps { @at(from.mix(to, F32(step) / F32(steps))).shore >= 0 }
+}
+
 // The centers of the cells in a stream or on its very edge, in a square about a place.
 pub fn Terrain.wet_places_near(self, place: Vec2, reach: F32) -> List<Vec2> {
   cells_in(place - reach, place + reach).filter(cell => @cells[cell].shore < 0.3).map(center_of)

@@ -72,7 +72,7 @@ fn Chance.of(plot: Plot, block: Size, lot: Size, gate: Gate, to_junction: Int) -
 fn chances(country: Country, outlook: Outlook, village: Size, cleared: Set<Int>) -> List<Chance> {
   land = country.land
   var found = List<Chance>(), entered = Set<Size>(), on_lanes = Map<Size, Int>()
-  on_lanes[country.survey.junction_nearest(country.villages[village].green, 0)] = 0
+  on_lanes[country.survey.junctions_near(country.villages[village].green, 0)[0]] = 0
   for number, assart in country.frontier.assarts {
     furlong = land.furlongs[number]
     if not cleared.has(furlong.gate) { continue }

@@ -131,14 +131,19 @@ fn Country.is_near_village(self, place: Vec2, margin: F32) -> Bool {
   @villages.any(village => (village.green - place).length() < village_radius + margin)
 }
 
-// Founds a hamlet at the junction that's nearest to a place.
+// A hamlet goes to the nearest junction that has no water between it and the place that's touched.
+pub fn junction_for_hamlet(survey: Survey, ground: Terrain, place: Vec2) -> Size? {
+  survey.junctions_near(place, village_radius)
+    .first_where(id => ground.is_dry_between(place, survey.junctions[id].at))
+}
+
 pub fn Country.found(edit self, place: Vec2) {
   claim @land.deeds == old @land.deeds and @land.ridges == old @land.ridges
 
-  junction = @survey.junction_nearest(place, village_radius)
-  green = @survey.junctions[junction].at
   if @year == last_year { fail Objection.too_late }
   if @villages.size == most_villages { fail Objection.too_many }
+  junction = junction_for_hamlet(@survey, @terrain, place) else fail Objection.too_wet
+  green = @survey.junctions[junction].at
   if @is_near_village(green, village_radius) { fail Objection.too_near_village }
   if @frontier.is_near_fields(green, village_radius) { fail Objection.too_near_fields }
   if @terrain.at(green).shore < 3 { fail Objection.too_wet }

@@ -332,7 +332,7 @@ test "whichever brush is used, the next year's clearers see the ground as it now
 
 test "a hamlet with too little dry ground is refused, and leaves no glade in the plans" {
   survey = Survey(1)
-  islet = survey.junctions[survey.junction_nearest(vec2(300, 160), 0)].at
+  islet = survey.junctions[survey.junctions_near(vec2(300, 160), 0)[0]].at
   var country = Country(1, Terrain.of(at => Ground {
     shore: if 4 < (at - islet).length() < 20 { 1 } else { 26 },
   }))

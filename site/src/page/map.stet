@@ -12,12 +12,6 @@ const aim_step = 4.0
 var pointers = gestures.Pointers()
 var is_panning = false
 
-// Where a mouse is over the map, for the ring that shows a tool's reach.
-var cursor: (F64, F64)? = none
-
-// Where the keyboard uses a tool, as shares of the window's width and height.
-var aim: (F64, F64) = (0.5, 0.5)
-
 fn place_under(event: PointerEvent) -> Vec2 { session.camera.place_at(event.x, event.y) }
 
 // A brush paints with one finger or the main button. Anything else moves the map.
@@ -32,7 +26,7 @@ fn press(event: PointerEvent) {
 }
 
 fn move(event: PointerEvent) {
-  @cursor = if event.touch { none } else { (event.x, event.y) }
+  session.move_cursor(if event.touch { none } else { (event.x, event.y) })
   session.move_brush(place_under(event))
   if @pointers.move(event) is some(motion) and @is_panning { session.move_camera(motion) }
 }
@@ -66,23 +60,27 @@ table step_of(key: Str) -> (F64, F64)? {
 
 // For someone who has no pointer, Shift and the arrows move the aim, and Enter uses the tool there.
 fn press_key(event: KeyEvent) {
-  (width, height) = (session.camera.width, session.camera.height)
   if event.key == "Enter" {
-    return session.use_tool(
-      session.camera.place_at(@aim.0 * width, @aim.1 * height),
-      is_repeat: event.repeat,
-    )
+    return session.use_tool(session.aimed_place(), is_repeat: event.repeat)
   }
 
   if event.shift and step_of(event.key) is some((dx, dy)) {
     event.prevent_default()
-    @aim = ((@aim.0 + dx / width).clamp(0.0, 1.0), (@aim.1 + dy / height).clamp(0.0, 1.0))
-    return
+    return session.move_aim(dx, dy)
   }
 
-  motion = gestures.key(event, width, height) else return
+  motion = gestures.key(event, session.camera.width, session.camera.height) else return
   event.prevent_default()
   session.move_camera(motion)
+}
+
+// A brush's ring is around the mouse, and a hamlet's is where it would stand.
+fn mouse_ring() -> (F64, F64)? {
+  if session.tool == :hamlet {
+    session.camera.pixel_of(try session.cursor_site)
+  } else {
+    session.cursor
+  }
 }
 
 pub view MapView() {
@@ -97,7 +95,7 @@ pub view MapView() {
       on.pointermove={move(event)}
       on.pointerup={lift(event)}
       on.pointercancel={cancel(event)}
-      on.pointerleave={@cursor = none}
+      on.pointerleave={session.move_cursor(none)}
       on.contextmenu.prevent={}
       on.wheel.prevent={session.move_camera(gestures.wheel(event, always_zooms: true))}
     ></canvas>
@@ -107,11 +105,21 @@ pub view MapView() {
         {signpost.name}
       </span>
     }
-    if @cursor is some((x, y)) and session.tool.reach() is some(rods) {
+    if session.tool.reach() is some(rods) {
       width = 2.0 * F64(rods) * session.camera.scale()
-      <div class="reach" style.left="{x}px" style.top="{y}px" style.width="{width}px"></div>
+      if mouse_ring() is some((x, y)) {
+        <div class="reach" style.left="{x}px" style.top="{y}px" style.width="{width}px"></div>
+      }
+      if session.aim_site is some(site) {
+        (x, y) = session.camera.pixel_of(site)
+        <div class="site" style.left="{x}px" style.top="{y}px" style.width="{width}px"></div>
+      }
     }
-    <div class="aim" style.left="{@aim.0 * 100.0}%" style.top="{@aim.1 * 100.0}%"></div>
+    <div
+      class="aim"
+      style.left="{session.aim.0 * 100.0}%"
+      style.top="{session.aim.1 * 100.0}%"
+    ></div>
     <p class="keys">"Arrows move the map, Shift and the arrows aim, and Enter uses the tool."</p>
     <Buttons
       can_zoom_in={session.camera.zoom.scale < closest}

@@ -39,11 +39,32 @@ pub var report = Report {}
 pub var wanted_year = first_year
 pub live has_no_gpu = @device == :missing
 
+// Where a mouse is over the map, for the ring that shows a tool's reach.
+pub var cursor: (F64, F64)? = none
+
+// Where the keyboard uses a tool, as shares of the window's width and height.
+pub var aim: (F64, F64) = (0.5, 0.5)
+
+// Where each of those would put a hamlet, if that's the tool in hand.
+pub var cursor_site: Vec2? = none
+pub var aim_site: Vec2? = none
+
 var device = Gpu.sought
 var orders = List<Order>()
 var stroke: Stroke? = none
 
 pub fn move_camera(motion: Motion) { @camera.follow(motion) }
+
+pub fn move_cursor(pixel: (F64, F64)?) { @cursor = pixel }
+
+pub fn move_aim(dx: F64, dy: F64) {
+  @aim =
+    ((@aim.0 + dx / @camera.width).clamp(0.0, 1.0), (@aim.1 + dy / @camera.height).clamp(0.0, 1.0))
+}
+
+pub fn aimed_place() -> Vec2 {
+  @camera.place_at(@aim.0 * @camera.width, @aim.1 * @camera.height)
+}
 
 pub fn set_pace(pace: Pace) { @settings.pace = pace }
 
@@ -155,6 +176,8 @@ pub fn play(canvas: HTMLCanvasElement) {
     keeper.keep(world, is_painting: @stroke is not none)
 
     @camera.resize(F64(canvas.client_width), F64(canvas.client_height))
+    @cursor_site = site_for(world, @cursor.map(((x, y)) => @camera.place_at(x, y)))
+    @aim_site = site_for(world, aimed_place())
     if @device is :ready(_) { draw(edit picture, world, canvas) }
   }
 }
@@ -180,6 +203,10 @@ fn obey(edit world: World, order: Order) {
     :paint(brush, from, to, goes_on) => world.paint(brush, from, to, goes_on: goes_on)
     :undo => if world.undo() { set_pace(:paused) }
   }
+}
+
+fn site_for(world: World, place: Vec2?) -> Vec2? {
+  if @tool == :hamlet { world.site_for(try place) } else { none }
 }
 
 fn draw(edit picture: Picture?, world: World, canvas: HTMLCanvasElement) {
