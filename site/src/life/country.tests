@@ -293,6 +293,24 @@ test "a stream can't be cut through a field or a village" {
   expect country.terrain.at(field).shore > 0 and country.terrain.at(green).shore > 0
 }
 
+test "a stream can cross a lane in the woods, but can't run along it" {
+  var country = settled(1, 100)
+  lane = country.lanes_and_tracks().first_where(it => {
+    middle = it.from.mix(it.to, 0.5)
+    (it.to - it.from).length() > 14
+      and not country.frontier.is_near_fields(middle, 10)
+      and not country.is_near_village(middle, 10)
+  }) else panic("some lane should run through the woods")
+
+  (middle, along) = (lane.from.mix(lane.to, 0.5), lane.direction() * 3)
+  expect country.paint(
+    :stream,
+    middle - along.perpendicular(),
+    middle + along.perpendicular(),
+  ) succeeds
+  expect country.paint(:stream, middle - along, middle + along) fails Objection.blocks_way
+}
+
 test "a head of household dies in the year that's set, and the census counts those who are left" {
   var country = settled(1, 0)
   for _ in 0..80 {
