@@ -140,6 +140,11 @@ pub fn junction_for_hamlet(survey: Survey, ground: Terrain, place: Vec2) -> Size
 pub fn Country.found(edit self, place: Vec2) {
   claim @land.deeds == old @land.deeds and @land.ridges == old @land.ridges
 
+  // A hamlet never lands across the water from the touch.
+  claim if succeeds {
+    @villages.last() is some(new) and @terrain.is_dry_between(place, new.green)
+  }
+
   if @year == last_year { fail Objection.too_late }
   if @villages.size == most_villages { fail Objection.too_many }
   junction = junction_for_hamlet(@survey, @terrain, place) else fail Objection.too_wet
