@@ -205,3 +205,22 @@ test "a hamlet is founded on the bank that was touched" {
   world.found(vec2(440, 200))
   expect (world.country().villages[3].green - vec2(439, 179)).length() < 1
 }
+
+// A number that changes if any deed's year, strip or household does.
+pub fn fingerprint(country: Country) -> Int {
+  var sum = 0
+  for deed in country.land.deeds {
+    for part in [deed.year, deed.strip.from, deed.strip.to, deed.owner] {
+      sum = (sum * 31 + part) % 1_000_000_007
+    }
+  }
+
+  sum
+}
+
+// A save has only the acts, so any change to this would change the countries that people have kept.
+test "the opening country has the history that it had before there was any pestilence" {
+  var world = World.sample()
+  show(edit world, 1800)
+  expect world.country().land.deeds.size == 39_895 and fingerprint(world.country()) == 486_921_335
+}
