@@ -14,6 +14,7 @@ import ./land/terrain { distance_to_segment }
 import ./life/country { Country, Objection }
 import ./life/descent { Descent }
 import ./page/tools { Tool }
+import ./rules/register { holder }
 import ./viewer {
   Viewer, brightness, is_dusty, is_foliage, is_golden, is_green, is_water, messages, middle_of,
   pause_in, sample_in,
@@ -303,7 +304,7 @@ test "touching a field gives its descent, and each step leads to its year" {
   (tab, descent) = (viewer.tab, divided_field(world))
   pause_in(tab, 1200)
   viewer.touch(middle_of(world.country(), descent.deed))
-  expect tab.texts(css(".descent h2")) == ["{descent.owner}’s field"]
+  expect tab.texts(css(".descent h2")) == [(descent.owner else panic("it's plowland")) + "’s field"]
 
   land = world.country().land
   holding =
@@ -490,7 +491,7 @@ test "a field at the very edge of the map can be touched with the keyboard" {
   wait(250ms)
   deed = country.land.deeds[field]
   expect viewer.tab.texts(css(".descent h2"))
-    == ["{country.people.households[deed.owner].name()}’s field"]
+    == ["{country.people.households[holder(deed)].name()}’s field"]
   expect viewer.tab.has_text(css(".descent"), "{country.land.area_of(deed.strip)} perches, or")
 }
 

@@ -210,7 +210,7 @@ test "a hamlet is founded on the bank that was touched" {
 pub fn fingerprint(country: Country) -> Int {
   var sum = 0
   for deed in country.land.deeds {
-    for part in [deed.year, deed.strip.from, deed.strip.to, deed.owner] {
+    for part in [deed.year, deed.strip.from, deed.strip.to, deed.owner else -1] {
       sum = (sum * 31 + part) % 1_000_000_007
     }
   }

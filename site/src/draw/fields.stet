@@ -76,7 +76,8 @@ pub fn ridge_looks(country: Country, past: Past) -> List<RidgeLook> {
       width: F32(deed.strip.width()),
       cleared: F32(past.ridges[at].cleared else past.year),
       sowing: Sowing.of(country.land, deed.strip),
-      livery: livery(country.people.households[deed.owner].founder),
+      livery: deed.owner.map(owner => livery(country.people.households[owner].founder))
+        else look.livery,
     }
   })
 }

@@ -4,6 +4,7 @@ import ../land/husbandry { can_plow, walk_between }
 import ../land/terrain { Brush, Terrain }
 import ../life/chronicle { eventful }
 import ../life/country { Objection, ridges_on_cliffs, run, scattered, settled }
+import ../rules/register { holder }
 
 // The rules know a way as a chain of numbers. This follows it over the ground.
 test "no field's way home crosses anyone's plowland" {
@@ -16,7 +17,7 @@ test "no field's way home crosses anyone's plowland" {
     strip = country.land.deeds[field].strip
     way = way_home(country, strip)
     expect outline(country, strip).any(corner => (corner - way[0]).length() < 0.01)
-    owner = country.people.households[country.land.deeds[field].owner]
+    owner = country.people.households[holder(country.land.deeds[field])]
     expect way.last() == country.villages[owner.village].green
 
     // A headland may cut a little off its own furlong's corner.

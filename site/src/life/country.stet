@@ -189,7 +189,9 @@ pub fn Country.pass_year(edit self) {
 fn Country.put_labor_by(edit self) {
   var held = Map<Size, Int>()
   for ridge in @land.ridges {
-    if ridge.deed is some(id) { held.get_or_insert(@land.deeds[id].owner, 0) += ridge.area }
+    if ridge.deed is some(id) and @land.deeds[id].owner is some(owner) {
+      held.get_or_insert(owner, 0) += ridge.area
+    }
   }
 
   for id in copy @people.present {

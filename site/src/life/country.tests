@@ -3,7 +3,7 @@ import shading { vec2 }
 import ../land/husbandry { walk_between }
 import ../land/plot { Plot }
 import ../land/terrain { Ground, level_loam }
-import ../rules/register { Strip }
+import ../rules/register { Strip, holder }
 
 pub fn run(edit country: Country, years: Int) {
   for _ in 0..years { country.pass_year() }
@@ -183,7 +183,7 @@ test "no household clears more than its labor pays for" {
     (before, deed_count) = (copy country.people.households, country.land.deeds.size)
     for village in 0..3 { _ = country.clear_woods(village) }
     for deed in country.land.deeds[deed_count..] {
-      spent = before[deed.owner].labor - country.people.households[deed.owner].labor
+      spent = before[holder(deed)].labor - country.people.households[holder(deed)].labor
       expect spent >= country.land.area_of(deed.strip) * 7 / 10
     }
   }

@@ -1,7 +1,8 @@
-// The story of one spot of plowland: each field that it has been part of, back to the forest.
+// The story of one spot of cleared land: each field that it has been part of, back to the forest.
 import ../rules/register { Deed, Register, Strip }
 import ./country { Country }
 import ./past { Past }
+import ./people { Household }
 
 // One deed. `other` is the part that went to another heir.
 pub data Step {
@@ -14,10 +15,10 @@ pub data Step {
 }
 
 // `deed` is the field's in the year that's shown, and the other facts are of that year too. `steps`
-// go back from the latest deed that there is. `walk` is in rods.
+// go back from the latest deed that there is. `walk` is in rods. Pasture has no `owner`.
 pub data Descent {
   deed: Size,
-  owner: Text,
+  owner: Text?,
   village: Text,
   area: Int,
   walk: Int,
@@ -29,14 +30,14 @@ pub data Descent {
 pub fn Descent.of(country: Country, past: Past, ridge: Size) -> Descent? {
   (land, id) = (country.land, try past.ridges[ridge].deed)
   (deed, furlong) = (land.deeds[id], land.ridges[ridge].furlong)
-  owner = country.people.households[deed.owner]
+  holding = if deed.owner is some(owner) { past.fields_of(land, owner) } else { [] }
   Descent {
     deed: id,
-    owner: owner.name(),
-    village: country.villages[owner.village].name,
+    owner: deed.owner.map(owner => country.people.households[owner].name()),
+    village: country.villages[country.frontier.assarts[furlong].village].name,
     area: land.area_of(deed.strip),
     walk: country.frontier.walk_to(land, furlong, (deed.strip.from + deed.strip.to) / 2),
-    holding: past.fields_of(land, deed.owner).map(field => land.area_of(land.deeds[field].strip)),
+    holding: holding.map(field => land.area_of(land.deeds[field].strip)),
     steps: ancestry(land, ridge).map(ancestor => step_for(country, ancestor)),
   }
 }
@@ -49,6 +50,7 @@ fn ancestry(land: Register, ridge: Size) -> List<Size> {
     next = match land.deeds[id].cause {
       :cleared => none
       :inherited(parent) | :divided(parent) | :married(parent) => parent
+      :grassed(parent) | :taken_up(parent) | :plowed_again(parent) => parent
       :joined(left, right) => if land.deeds[left].strip.covers(ridge) { left } else { right }
     }
   }
@@ -58,7 +60,11 @@ fn ancestry(land: Register, ridge: Size) -> List<Size> {
 
 fn step_for(country: Country, id: Size) -> Step {
   (land, deed) = (country.land, country.land.deeds[id])
-  (owner, area) = (owner_of(country, deed), land.area_of(deed.strip))
+  area = land.area_of(deed.strip)
+
+  // A deed that puts a field to grass has no owner, so its step names the last one.
+  owner =
+    owner_of(country, if deed.cause is :grassed(last) { land.deeds[last] } else { deed }).name()
   step = Step { deed: id, year: deed.year, event: "", strip: deed.strip }
   match deed.cause {
     :cleared => Step {
@@ -70,13 +76,13 @@ fn step_for(country: Country, id: Size) -> Step {
     :married(parent) => Step {
       ..step,
       event: "By marriage to {owner}",
-      note: "Brought by {owner_of(country, land.deeds[parent])}",
+      note: "Brought by {owner_of(country, land.deeds[parent]).name()}",
     }
     :divided(parent) => {
       // The two parts of a field are recorded one after the other.
       whole = land.deeds[parent].strip
       rest = land.deeds[if deed.strip.from == whole.from { id + 1 } else { id - 1 }]
-      sibling = country.people.households[rest.owner].given_name
+      sibling = owner_of(country, rest).given_name
       note = "{area} of {land.area_of(whole)} perches, and {land.area_of(rest.strip)} to {sibling}"
       Step { ..step, event: "Divided, to {owner}", note, other: rest.strip }
     }
@@ -84,10 +90,23 @@ fn step_for(country: Country, id: Size) -> Step {
       (a, b) = (land.area_of(land.deeds[left].strip), land.area_of(land.deeds[right].strip))
       Step { ..step, event: "Joined by {owner}", note: "{a} and {b} perches plowed as one" }
     }
+    :grassed(_) => Step { ..step, event: "Went to grass", note: "Held until then by {owner}" }
+    :taken_up(parent) => Step {
+      ..step,
+      event: "Taken up by {owner}",
+      note: "After {owner_of(country, land.deeds[parent]).name()} died of the pestilence",
+    }
+    :plowed_again(_) => Step {
+      ..step,
+      event: "Plowed again by {owner}",
+      note: "{area} perches won back from pasture",
+    }
   }
 }
 
-fn owner_of(country: Country, deed: Deed) -> Text { country.people.households[deed.owner].name() }
+fn owner_of(country: Country, deed: Deed) -> read Household {
+  country.people.households[deed.owner else panic("only pasture has no owner")]
+}
 
 // The ridges that any of the steps has touched.
 pub fn Descent.span(self) -> Strip {

@@ -1,3 +1,4 @@
+import ../rules/register { holder }
 import ./country { settled }
 
 test "a descent has every deed that ever covered the spot, and begins in the forest" {
@@ -34,7 +35,7 @@ test "each step names the people whose deed it was" {
   country = settled(1, 200)
   (land, households) = (country.land, country.people.households)
   for id, deed in land.deeds {
-    (step, owner) = (step_for(country, id), households[deed.owner].name())
+    (step, owner) = (step_for(country, id), households[holder(deed)].name())
     expect step.year == deed.year and step.strip == deed.strip
     match deed.cause {
       :cleared => expect step.event == "Cleared by {owner}"
@@ -42,14 +43,15 @@ test "each step names the people whose deed it was" {
       :joined(_, _) => expect step.event == "Joined by {owner}"
       :married(parent) => {
         expect step.event == "By marriage to {owner}"
-        expect step.note == "Brought by {households[land.deeds[parent].owner].name()}"
+        expect step.note == "Brought by {households[holder(land.deeds[parent])].name()}"
       }
       :divided(_) => {
         rest = land.deeds.first_where(it => it.cause == deed.cause and it != deed)
           else panic("a division has two parts")
         expect step.event == "Divided, to {owner}" and step.other == rest.strip
-        expect step.note.ends_with(" to {households[rest.owner].given_name}")
+        expect step.note.ends_with(" to {households[holder(rest)].given_name}")
       }
+      :grassed(_) | :taken_up(_) | :plowed_again(_) => panic("there has been no pestilence")
     }
   }
 }

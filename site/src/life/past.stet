@@ -1,16 +1,24 @@
 // The fields and their boundaries as they were in some year, found by reading the deeds up to it.
 import ../rules/register { Deed, Register }
 
-// A boundary that has been dug. Once it's plowed over, it has no `standing_since`, but the longer
-// it stood, the higher the bank that it leaves.
+// A boundary that has been dug. Once it's plowed over, or has pasture on both sides, it has no
+// `standing_since`, but the longer it stood, the higher the bank that it leaves.
 pub data Boundary { standing_since: Int?, earlier_years: Int = 0 }
 
 pub fn Boundary.years_stood(self, year: Int) -> Int {
   @earlier_years + year - (@standing_since else year)
 }
 
+fn Boundary.sunk_in(self, year: Int) -> Boundary {
+  Boundary { standing_since: none, earlier_years: @years_stood(year) }
+}
+
 // `boundary` is along the ridge's first edge. A furlong's own edges aren't counted.
 pub data PastRidge { deed: Size? = none, cleared: Int? = none, boundary: Boundary? = none }
+
+fn PastRidge.is_pasture(self, land: Register) -> Bool {
+  @deed is some(id) and land.deeds[id].owner is none
+}
 
 pub type Past {
   pub readonly year: Int = 0,
@@ -77,21 +85,22 @@ fn Past.apply(edit self, land: Register, deed: Deed) {
     ridge.deed = @deeds_read
     ridge.cleared = ridge.cleared else deed.year
     if at > deed.strip.from and ridge.boundary is some(boundary) {
-      ridge.boundary = Boundary {
-        standing_since: none,
-        earlier_years: boundary.years_stood(deed.year),
-      }
+      ridge.boundary = boundary.sunk_in(deed.year)
     }
   }
 
   for at in [deed.strip.from, deed.strip.to] {
     if at == 0 or land.ridges.get(at)?.furlong != land.ridges[at - 1].furlong { continue }
     known = @ridges[at].boundary else Boundary { standing_since: none }
-    @ridges[at].boundary = Boundary { ..known, standing_since: known.standing_since else deed.year }
+    @ridges[at].boundary = if @ridges[at - 1].is_pasture(land) and @ridges[at].is_pasture(land) {
+      known.sunk_in(deed.year)
+    } else {
+      Boundary { ..known, standing_since: known.standing_since else deed.year }
+    }
   }
 }
 
-// The deeds of the fields, in the order that they lie.
+// The deeds of the fields, both plowland and pasture, in the order that they lie.
 pub fn Past.fields(self) -> List<Size> {
   var fields = List<Size>()
   for ridge in @ridges {

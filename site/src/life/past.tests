@@ -23,6 +23,24 @@ test "a boundary stands from a division until a marriage, and then remains as a 
   expect in_year(land, 999).ridges[8] == PastRidge { deed: 4, cleared: 801 }
 }
 
+test "a boundary sinks to a bank between two pastures, and stands again once either is plowed" {
+  var land = two_furlongs()
+  land.clear(strip(8, 11), 1, 801)
+  land.clear(strip(11, 14), 2, 801)
+  land.put_to_grass(0, 810)
+  land.put_to_grass(1, 820)
+  land.plow_again(each(2, 3), 3, 850)
+
+  expect in_year(land, 819).ridges[11].boundary == Boundary { standing_since: 801 }
+  expect in_year(land, 849).ridges[11].boundary
+    == Boundary { standing_since: none, earlier_years: 19 }
+  expect in_year(land, 850).ridges[11].boundary
+    == Boundary { standing_since: 850, earlier_years: 19 }
+
+  // This one has the woods on its other side.
+  expect in_year(land, 849).ridges[14].boundary == Boundary { standing_since: 801 }
+}
+
 test "any year can be seen again just as it was, and no boundary is ever lost" {
   var country = settled(1, 0), past = Past(), seen = List<(Int, List<PastRidge>)>()
   for _ in 0..12 {

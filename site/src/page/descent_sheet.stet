@@ -8,7 +8,9 @@ import ./session
 pub view DescentSheet(descent: Descent) {
   <aside class="descent sheet" aria-label="Descent">
     <header>
-      <h2>"{descent.owner}’s field"</h2>
+      <h2>
+        if descent.owner is some(owner) { "{owner}’s field" } else { "{descent.village}’s pasture" }
+      </h2>
       <button class="ghost icon small" aria-label="Close" on.click={session.let_go()}>
         <Icon name={icons.x}/>
       </button>
@@ -16,9 +18,13 @@ pub view DescentSheet(descent: Descent) {
     <p>
       "{descent.area} perches, or {acres(descent.area)} acres, and a walk of {descent.walk} rods from {descent.village}."
     </p>
-    <p>
-      "The household has {acres(descent.holding.sum())} acres in {descent.holding.size.with_noun("field", "fields")}."
-    </p>
+    if descent.owner is none {
+      <p>"It belongs to the village, and to no household."</p>
+    } else {
+      <p>
+        "The household has {acres(descent.holding.sum())} acres in {descent.holding.size.with_noun("field", "fields")}."
+      </p>
+    }
     <ol>
       span = descent.span()
       for step in descent.steps {

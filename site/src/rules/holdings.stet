@@ -176,10 +176,12 @@ fn deal(
 
 fn hand_out(edit land: Register, field: Size, heirs: [Size], edit owed: List<Int>, year: Int) {
   require land.is_field(field) and owed.size == heirs.size > 0
-  proved require are_distinct(heirs) and not heirs.has(land.deeds[field].owner)
+  proved require are_distinct(heirs)
+    and land.deeds[field].owner is some(dead)
+    and not heirs.has(dead)
   spec whole = old land.deeds[field].strip
   claim is_counted(old land, land, heirs, old owed, owed)
-  claim keeps_rest(old land, land, (old land).deeds[field].owner)
+  claim (old land).deeds[field].owner is some(dead) and keeps_rest(old land, land, dead)
   claim every gap: Int {
     if area_between(old land, whole.from, whole.to) <= gap and are_within(old owed, gap) {
       are_within(owed, gap)

@@ -20,9 +20,18 @@ fn Strip.can_cut_at(self, cut: Int) -> Bool {
 }
 
 // How a field came to be. The numbers are those of the deeds that it replaced.
-pub type Cause = cleared | inherited(Size) | divided(Size) | married(Size) | joined(Size, Size)
+pub type Cause =
+  | cleared
+  | inherited(Size)
+  | divided(Size)
+  | married(Size)
+  | joined(Size, Size)
+  | grassed(Size)
+  | taken_up(Size)
+  | plowed_again(Size)
 
-pub data Deed { strip: Strip, owner: Size, year: Int, cause: Cause }
+// Pasture has no `owner`. It belongs to the village that its way leads to.
+pub data Deed { strip: Strip, owner: Size?, year: Int, cause: Cause }
 
 // `deed` is the latest one for this ridge, and is none while it's woodland.
 pub data Ridge { area: Size, furlong: Size, deed: Size? = none }
@@ -78,10 +87,15 @@ pub fn Register.new() -> Register { Register {} }
 
 // ## Questions
 
+// It's none for woodland and for pasture.
 pub fn Register.owner_of(self, ridge: Size) -> Size? {
   require ridge < @ridges.size
 
   @deeds[try @ridges[ridge].deed].owner
+}
+
+pub fn Register.is_pasture(self, field: Size) -> Bool {
+  @is_field(field) and @deeds[field].owner is none
 }
 
 // Whether this deed is still the latest for its land.
@@ -95,8 +109,8 @@ pub fn Register.area_of(self, strip: Strip) -> Int {
   @ridges[strip.from..strip.to].sum(ridge => ridge.area)
 }
 
-// The deeds of a household's fields, in the order that they lie.
-pub fn Register.fields_of(self, owner: Size) -> List<Size> {
+// The deeds of a household's fields, or with no owner those of all pasture, as they lie.
+pub fn Register.fields_of(self, owner: Size?) -> List<Size> {
   claim every id in result { @is_field(id) and @deeds[id].owner == owner }
 
   var fields = List<Size>()
@@ -215,23 +229,40 @@ pub spec fn adds_deeds(before: Register, after: Register, year: Int) -> Bool {
 }
 
 // The strip now belongs to `owner`, and no other land has changed hands.
-pub spec fn gives(before: Register, after: Register, strip: Strip, owner: Size) -> Bool {
+pub spec fn gives(before: Register, after: Register, strip: Strip, owner: Size?) -> Bool {
   keeps_land(before, after) and every at in 0..before.ridges.size {
-    after.owner_of(at) == (if strip.covers(at) { some(owner) } else { before.owner_of(at) })
+    after.owner_of(at) == (if strip.covers(at) { owner } else { before.owner_of(at) })
   }
 }
 
-// Hands over a whole field.
+// Hands over a whole field of plowland.
 pub fn Register.convey(edit self, field: Size, owner: Size, year: Int, cause: Cause) {
-  require @is_field(field)
+  require @is_field(field) and not @is_pasture(field)
   claim gives(old self, self, (old @deeds)[field].strip, owner)
 
   record(edit @ridges, edit @deeds, Deed { strip: @deeds[field].strip, owner, year, cause })
 }
 
+pub fn Register.put_to_grass(edit self, field: Size, year: Int) {
+  require @is_field(field) and not @is_pasture(field)
+  claim gives(old self, self, (old @deeds)[field].strip, none)
+
+  deed = Deed { strip: @deeds[field].strip, owner: none, year, cause: :grassed(field) }
+  record(edit @ridges, edit @deeds, deed)
+}
+
+// This is the only way for pasture to get a new deed, and it goes whole.
+pub fn Register.plow_again(edit self, field: Size, owner: Size, year: Int) {
+  require @is_pasture(field)
+  claim gives(old self, self, (old @deeds)[field].strip, owner)
+
+  deed = Deed { strip: @deeds[field].strip, owner, year, cause: :plowed_again(field) }
+  record(edit @ridges, edit @deeds, deed)
+}
+
 // Cuts a field along its length, so that the second part begins at the ridge `cut`.
 pub fn Register.split(edit self, field: Size, cut: Size, owners: (Size, Size), year: Int) {
-  require @is_field(field)
+  require @is_field(field) and not @is_pasture(field)
   require @deeds[field].strip.can_cut_at(cut)
   proved require @deeds[field].strip.can_cut_at(cut)
   spec whole = old @deeds[field].strip

@@ -11,6 +11,8 @@ pub fn two_furlongs() -> Register {
 
 pub fn strip(from: Size, to: Size) -> Strip { Strip { from, to } }
 
+pub fn holder(deed: Deed) -> Size { deed.owner else panic("it should be plowland") }
+
 // Where a household's fields begin and end.
 pub fn strips_of(register: Register, owner: Size) -> List<(Size, Size)> {
   register.fields_of(owner).map(id => (register.deeds[id].strip.from, register.deeds[id].strip.to))
@@ -57,4 +59,20 @@ test "fields in different furlongs aren't joined" {
   register.join_at(8, 1, 803)
   expect strips_of(register, 1) == [(2, 8), (8, 12)]
   expect register.way_home(9) == [1, 0]
+}
+
+test "pasture has no owner, isn't joined or cleared again, and the woods beside it can be cleared" {
+  var register = two_furlongs()
+  register.clear(strip(2, 4), 1, 801)
+  register.clear(strip(4, 6), 1, 802)
+  for field in [0, 1] { register.put_to_grass(field, 810) }
+  register.join_at(4, 1, 811)
+  expect register.fields_of(none) == [2, 3] and strips_of(register, 1) == []
+  expect not register.can_clear(strip(2, 4)) and register.can_clear(strip(6, 8))
+
+  register.plow_again(3, 5, 820)
+  register.join_at(4, 5, 821)
+  expect register.fields_of(none) == [2] and strips_of(register, 5) == [(4, 6)]
+  expect register.deeds.map(deed => deed.cause)
+    == [:cleared, :cleared, :grassed(0), :grassed(1), :plowed_again(3)]
 }
