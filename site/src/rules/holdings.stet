@@ -17,6 +17,17 @@ spec fn holding_below(land: Register, owner: Size, end: Int) -> Int {
   holding_below(land, owner, end - 1) + own
 }
 
+pub fn perches_of(land: Register, owner: Size) -> Int {
+  claim result == holding(land, owner)
+
+  var perches = 0
+  for at, ridge in land.ridges {
+    if land.owner_of(at) == owner { perches += ridge.area }
+  }
+
+  perches
+}
+
 // Each of the giver's ridges is either still theirs or has gone to one of the takers, and no other
 // land has changed hands.
 pub spec fn passes_only(before: Register, after: Register, giver: Size, takers: [Size]) -> Bool {
