@@ -2,14 +2,20 @@
 import shading { Vec2 }
 import ./life/country { first_year }
 import ./life/descent { Descent }
+import ./rules/register { Deed, Register }
 import ./world { World }
 
 const perches_per_acre = 160
 
 pub fn acres(perches: Int) -> Text { (F64(perches) / perches_per_acre).to_fixed(1) }
 
-pub data Signpost { key name: Text, at: Vec2 }
+fn whole_acres(land: Register, deeds: [Deed]) -> Int {
+  deeds.sum(deed => land.area_of(deed.strip)) / perches_per_acre
+}
 
+pub data Signpost { key name: Text, at: Vec2, deserted: Int? }
+
+// `fields` and `acres` are of plowland. `pasture` is in acres, and is none if there isn't any.
 pub data Report {
   year: Int = first_year,
   is_past: Bool = false,
@@ -17,12 +23,16 @@ pub data Report {
   households: Int = 0,
   fields: Int = 0,
   acres: Int = 0,
+  pasture: Int? = none,
   signposts: List<Signpost> = [],
   descent: Descent? = none,
 }
 
 pub fn Report.of(world: World) -> Report {
-  (country, year, fields) = (world.country(), world.past.year, world.past.fields())
+  (country, year) = (world.country(), world.past.year)
+  deeds = world.past.fields().map(id => country.land.deeds[id])
+  (fields, pasture) =
+    (deeds.filter(deed => deed.owner is not none), deeds.filter(deed => deed.owner is none))
   villages = country.villages.filter(village => village.founded <= year)
   Report {
     year,
@@ -30,8 +40,13 @@ pub fn Report.of(world: World) -> Report {
     can_undo: world.can_undo(),
     households: villages.sum(village => village.houses_in(year)),
     fields: fields.size,
-    acres: fields.sum(id => country.land.area_of(country.land.deeds[id].strip)) / perches_per_acre,
-    signposts: villages.map(village => Signpost { name: village.name, at: village.green }),
+    acres: whole_acres(country.land, fields),
+    pasture: if pasture.is_empty() { none } else { whole_acres(country.land, pasture) },
+    signposts: villages.map(village => Signpost {
+      name: village.name,
+      at: village.green,
+      deserted: village.desertion_by(year)?.year,
+    }),
     descent: if world.touched is some(ridge) {
       Descent.of(country, world.past, ridge)
     } else {
@@ -41,7 +56,9 @@ pub fn Report.of(world: World) -> Report {
 }
 
 pub fn Report.summary(self) -> Text {
-  if @households == 0 { return "Unbroken forest" }
+  if @signposts.is_empty() { return "Unbroken forest" }
   counts = [(@households, "household"), (@fields, "field"), (@acres, "acre")]
-  counts.map(((count, noun)) => count.with_noun(noun, "{noun}s")).join(" · ")
+  var parts = counts.map(((count, noun)) => count.with_noun(noun, "{noun}s"))
+  if @pasture is some(count) { parts.push("{count.with_noun("acre", "acres")} of pasture") }
+  parts.join(" · ")
 }

@@ -33,7 +33,7 @@ pub data Edition { ground: Int = 0, fields: Int = 0, acts: Int = 0 }
 pub data Years { shown: Int, latest: Int }
 pub Years is Json
 
-// A founding or a whole stroke, which began in `year`.
+// A founding, a pestilence or a whole stroke, which began in `year`.
 data Undoable { year: Int, before: Mark }
 
 // `date` is the year that's wanted, with a fraction. `past` has the fields of that year, or of the
@@ -103,6 +103,11 @@ pub fn World.found(edit self, place: Vec2) {
   @read_afresh(@past.year)
 }
 
+pub fn World.strike(edit self, place: Vec2) {
+  @act(:strike(place), joins_last: false)
+  @read_afresh(@past.year)
+}
+
 // Begins a stroke, unless it `goes_on` with the latest. A dab that's refused ends the stroke.
 pub fn World.paint(edit self, brush: Brush, from: Vec2, to: Vec2, goes_on: Bool = false) {
   if goes_on and not @is_stroke_open { return }
@@ -135,7 +140,7 @@ fn World.act(edit self, act: Act, joins_last: Bool) {
 
 pub fn World.can_undo(self) -> Bool { not @undoable.is_empty() }
 
-// Takes back the latest founding or stroke, and shows its year. Returns false if there's none.
+// Takes back the latest act or whole stroke, and shows its year. Returns false if there's none.
 pub fn World.undo(edit self) -> Bool {
   Undoable { year, before } = @undoable.pop() else return false
   @annals.go_back_to(before)

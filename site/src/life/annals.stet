@@ -5,7 +5,7 @@ import shading { Vec2 }
 import ../land/terrain { Brush, Terrain }
 import ./country { Country }
 
-pub type Act = found(Vec2) | paint(brush: Brush, from: Vec2, to: Vec2)
+pub type Act = found(Vec2) | paint(brush: Brush, from: Vec2, to: Vec2) | strike(Vec2)
 pub Act is Json
 
 // A stroke may run far off the map, but no pointer goes this many rods, and sums could overflow.
@@ -13,7 +13,7 @@ const farthest: F32 = 1e9
 
 fn Act.is_possible(self) -> Bool {
   match self {
-    :found(place) => place.length() < farthest
+    :found(place) | :strike(place) => place.length() < farthest
     :paint(_, from, to) => from.length() < farthest and to.length() < farthest
   }
 }
@@ -50,6 +50,7 @@ fn Annals.carry_out(edit self, act: Act) {
   match act {
     :found(place) => @country.found(place)
     :paint(brush, from, to) => @country.paint(brush, from, to)
+    :strike(place) => @country.strike(place)
   }
 
   @entries.push(Entry { year: @country.year, act })

@@ -25,7 +25,7 @@ const settlers = 4
 // not for the broadest, nor for many on clay.
 const expedition = 250
 
-// Why a hamlet can't be founded at a place, or a brush used there.
+// Why a hamlet can't be founded at a place, or a brush or a pestilence used there.
 pub table Objection | reason: Str {
   too_wet           | "That ground is too wet to build on."
   too_near_fields   | "That's too close to land that's been marked out for fields."
@@ -34,6 +34,8 @@ pub table Objection | reason: Str {
   too_late          | "The record closed in 1800. Go back to an earlier year."
   blocks_way        | "That would leave a field's way home too steep or too wet for oxen."
   too_steep         | "That would leave a field too steep to plow."
+  nobody_there      | "Nobody lives there. Touch a village that's inhabited."
+  already_struck    | "The pestilence has already struck that village this year."
 }
 
 // `is_reviewed` is false if the ground has changed since the frontier last looked at it.
@@ -166,6 +168,30 @@ pub fn Country.found(edit self, place: Vec2) {
   for k in 0..settlers { @people.settle(id, expedition - k * 50, @year) }
 }
 
+// The village that a touch would strike, of those that were inhabited in a year. No two greens are
+// near enough for there to be a choice.
+pub fn Country.village_to_strike(self, place: Vec2, year: Int) -> Size? {
+  @villages.find_where(
+    village => village.houses_in(year) > 0 and (village.green - place).length() <= village_radius
+  )
+}
+
+pub fn Country.strike(edit self, place: Vec2) {
+  if @year == last_year { fail Objection.too_late }
+  id = @village_to_strike(place, @year) else fail Objection.nobody_there
+  if @villages[id].struck == @year { fail Objection.already_struck }
+
+  @review_ground()
+  @people.strike(edit @land, id, @frontier.worst_first(@land, id), @year)
+  @villages[id].mourn(@people.of_village(id).size, @year)
+}
+
+fn Country.review_ground(edit self) {
+  if not replace(edit @is_reviewed, true) {
+    @frontier.review(@terrain, @survey, @villages.map(village => village.site()))
+  }
+}
+
 // Time waits for the first hamlet, and stops at the last year.
 pub fn Country.is_running(self) -> Bool { not @villages.is_empty() and @year < last_year }
 
@@ -174,10 +200,7 @@ pub fn Country.pass_year(edit self) {
   claim never uses Register.clear except [Country.clear_lot]
 
   if not @is_running() { return }
-  if not replace(edit @is_reviewed, true) {
-    @frontier.review(@terrain, @survey, @villages.map(village => village.site()))
-  }
-
+  @review_ground()
   @year += 1
   @put_labor_by()
   for id in 0..@villages.size { @bury_dead(id, has_woods: @clear_woods(id)) }

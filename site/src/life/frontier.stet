@@ -4,7 +4,7 @@ import ../land/plot { Gate, Lot, Plot, Site, verge }
 import ../land/polygon { Side }
 import ../land/survey { Survey }
 import ../land/terrain { Terrain }
-import ../rules/choice { Offer }
+import ../rules/choice { Offer, after_walk }
 import ../rules/register { Deed, Furlong, Register, Strip, keeps_lanes }
 import ./reach { Paths, Reach }
 
@@ -92,6 +92,22 @@ pub fn Frontier.ridge_at(self, land: Register, place: Vec2) -> Size? {
 pub fn Frontier.walk_to(self, land: Register, furlong: Size, ridge: Size) -> Size {
   Furlong { first_ridge, way, .. } = land.furlongs[furlong]
   land.ways.points[way].walk + @assarts[furlong].gate.walk_to(ridge - first_ridge)
+}
+
+// A village's furlongs, from the worst. Each is as good as its best cleared lot, after the walk.
+pub fn Frontier.worst_first(self, land: Register, village: Size) -> List<Size> {
+  var ranked = List<(Int, Size)>()
+  for furlong, assart in @assarts {
+    if assart.village != village { continue }
+    worths = @cleared_lots(land, furlong).map(lot => {
+      strip = strip_of(land, furlong, lot)
+      after_walk(lot.yield, @walk_to(land, furlong, (strip.from + strip.to) / 2))
+    })
+
+    ranked.push((worths.max() else panic("a furlong begins with a cleared lot"), furlong))
+  }
+
+  ranked.sorted().map(((_, furlong)) => furlong)
 }
 
 // The offer gives its lot's own yield and toil. Its walk is to the gate's junction, if there's a

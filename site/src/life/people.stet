@@ -2,6 +2,7 @@
 // each heir begins a new one.
 import random { Rng }
 import ../rules/holdings { are_even, are_shares, holding }
+import ../rules/pestilence
 import ../rules/register { Register, adds_deeds, keeps_land }
 import ./names
 
@@ -13,7 +14,8 @@ const most_heirs = 3
 // An heir who has found no match with land after this many years marries someone who has none.
 const courting_years = 7
 
-// The head has the land from `began` until `ends`, by death or by marrying into another household.
+// The head has the land from `began` until `ends`, by death, by marrying into another household or
+// by leaving a deserted village.
 // `heirs_family` is the surname that the children take, which is their father's.
 // `founder` is the first household of a line of eldest heirs. `labor` is the days that the
 // household has put by for clearing.
@@ -151,6 +153,16 @@ pub fn People.pass_on(
   }
 
   @present.retain(id => id != dead)
+}
+
+// A pestilence comes to a village, whose `furlongs` are given from the worst.
+pub fn People.strike(edit self, edit land: Register, village: Size, furlongs: [Size], year: Int) {
+  households = @of_village(village)
+  survivors = pestilence.survivors_of(land, households)
+  gone = households.filter(id => not survivors.has(id))
+  pestilence.settle_land(edit land, gone, survivors, furlongs, year)
+  for id in gone { @households[id].ends = year }
+  @present.retain(id => not gone.has(id))
 }
 
 // Each single head may find a match in the village, and likes best one whose land marches with

@@ -11,17 +11,36 @@ const golden_angle: F32 = 2.39996
 // The place for one house, whose roof runs `along` the nearest lane.
 pub data Toft { at: Vec2, along: Vec2 }
 
+// `houses` is the most that the village ever had.
+pub data Desertion { year: Int, houses: Size }
+
 // The first toft is kept for the church. `census` has the number of households in each year since
-// the village was founded.
+// the village was founded. `struck` is the year of its latest pestilence.
 pub data Village {
   name: Text,
   green: Vec2,
   founded: Int,
   tofts: List<Toft>,
   census: List<Size> = [],
+  struck: Int? = none,
+  desertion: Desertion? = none,
 }
 
 pub fn Village.houses_in(self, year: Int) -> Size { @census.get(year - @founded) else 0 }
+
+// It's none if the village hadn't been deserted by this year.
+pub fn Village.desertion_by(self, year: Int) -> Desertion? {
+  if @desertion is some(it) and it.year <= year { it } else { none }
+}
+
+// A pestilence has left this many households in the latest year.
+pub fn Village.mourn(edit self, survivors: Size, year: Int) {
+  if survivors == 0 {
+    @desertion = Desertion { year, houses: @census.max() else panic("it has been counted") }
+  }
+
+  (@struck, @census[year - @founded]) = (year, survivors)
+}
 
 pub fn Village.most_houses(self) -> Size { max(@tofts.size - 1, 0) }
 

@@ -7,7 +7,10 @@ const rods_per_point = 4
 // best land has 100. `walk` is in rods, and is none if there's no way there. `toil` is in days.
 pub data Offer { plot: Size, lot: Size, gate: Size, yield: Size, walk: Size?, toil: Size }
 
-// What's left of the yield after the walk, in quarter points.
+// What's left of a yield after the walk, in quarter points.
+pub fn after_walk(yield: Size, walk: Size) -> Int { yield * rods_per_point - walk }
+
+// The same for the claims, which mustn't share a slip in that sum.
 spec fn worth(offer: Offer) -> Int {
   if offer.walk is some(walk) { offer.yield * 4 - walk } else { 0 }
 }
@@ -47,8 +50,7 @@ pub fn best_offer(offers: [Offer], labor: Size) -> Offer? {
       if is_open_to(seen, labor) { worth(seen) <= best_worth }
     }
 
-    walk = offer.walk else continue
-    net = offer.yield * rods_per_point - walk
+    net = after_walk(offer.yield, offer.walk else continue)
     if offer.toil <= labor and net > best_worth { (best, best_worth) = (offer, net) }
   }
 
