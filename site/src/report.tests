@@ -3,7 +3,7 @@ import shading { vec2 }
 import ./life/country { Objection }
 import ./life/descent { Step }
 import ./rules/holdings { perches_of }
-import ./viewer { sample_in }
+import ./viewer { middle_of, sample_in }
 import ./world { fingerprint, hold, show }
 
 pub const woolley = vec2(160, 103)
@@ -63,6 +63,25 @@ test "a descent tells of a field that was taken up, and of one that went to gras
   show(edit world, 1348)
   expect descent_at(edit world, vec2(232, 110))
     is Descent { owner: some("Adam Webb"), area: 339, .. }
+}
+
+test "the first pasture that Woolley plows again is William Barley's old field, for 28 days" {
+  var world = struck_in(1349, [woolley])
+  offers = world.country().frontier.offers(world.country().land, 0)
+  show(edit world, 1800)
+  first = world.country().land.deeds.find_where(deed => deed.cause is :plowed_again(_))
+    else panic("some should have been plowed")
+  :plowed_again(pasture) = world.country().land.deeds[first].cause else panic("it was just found")
+  expect offers.filter(offer => offer.pasture == pasture).map(offer => offer.toil) == [28]
+
+  place = middle_of(world.country(), first)
+  expect (place - vec2(70, 128)).length() < 2
+  steps = descent_at(edit world, place).steps
+  at = steps.find_where(step => step.deed == first) else panic("it's in the descent")
+  expect steps[at].event.starts_with("Plowed again by ")
+  expect steps[at].note == "55 perches won back from pasture"
+  expect steps[at + 1]
+    is Step { year: 1349, event: "Went to grass", note: "Held until then by William Barley", .. }
 }
 
 test "sand that's painted in the same year decides which furlongs go to pasture" {

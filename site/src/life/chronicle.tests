@@ -6,6 +6,7 @@ import ../land/husbandry { walk_between }
 import ../land/plot { Gate, Plot }
 import ../land/polygon { Polygon }
 import ../land/terrain { Brush }
+import ../rules/register { Deed, Strip }
 import ./country { Country, settled }
 
 // Someone founds a hamlet or paints, near enough to a village for it to matter. It may be refused.
@@ -18,6 +19,13 @@ pub fn meddle(edit country: Country, edit rng: Rng) {
   for _ in 0..25 {
     country.paint(brush, start, start + aside.perpendicular() * 20)
   }
+}
+
+// Strikes one of the villages that have more than this many households, if there are any.
+pub fn afflict(edit country: Country, edit rng: Rng, larger_than: Int) {
+  village =
+    rng.choice(country.villages.filter(it => it.houses_in(country.year) > larger_than)) else return
+  country.strike(village.green) catch _ { panic("it's inhabited") }
 }
 
 // Three hamlets, and whatever has been done to their country since, at six-year intervals.
@@ -60,7 +68,7 @@ fn Outlook.of(country: Country) -> Outlook {
 }
 
 // `worth` is the yield less the walk, in quarter points.
-data Chance { block: Size, lot: Size, worth: Int, toil: Int }
+data Chance { block: Size, lot: Size, worth: Int, toil: Int, pasture: Size? = none }
 
 fn Chance.of(plot: Plot, block: Size, lot: Size, gate: Gate, to_junction: Int) -> Chance {
   it = plot.lots[lot]
@@ -105,6 +113,34 @@ fn chances(country: Country, outlook: Outlook, village: Size, cleared: Set<Int>)
   found
 }
 
+// Those of these fields of pasture that are this village's.
+fn grass_chances(
+  country: Country,
+  outlook: Outlook,
+  village: Size,
+  fields: [Size],
+) -> List<Chance> {
+  land = country.land
+  fields.filter_map(field => {
+    Strip { from, to } = land.deeds[field].strip
+    number = land.ridges[from].furlong
+    (furlong, assart) = (land.furlongs[number], country.frontier.assarts[number])
+    if assart.village != village { return none }
+    plot = outlook.plots[assart.block] else panic("an entered block keeps its plot")
+    middle = (from + to) / 2 - furlong.first_ridge
+    lot = plot.lots.count(it => it.to <= middle)
+    walk = land.ways.points[furlong.way].walk + assart.gate.walk + assart.gate.headland[middle]
+    toil = (land.ridges[from..to].sum(ridge => ridge.area) + 1) / 2
+    Chance {
+      block: assart.block,
+      lot,
+      worth: plot.lots[lot].yield * 4 - walk,
+      toil,
+      pasture: field,
+    }
+  })
+}
+
 // Tries every path again and again, until none is a shorter way to anywhere that has no lane.
 fn walks_from(on_lanes: Map<Size, Int>, outlook: Outlook) -> Map<Size, Int> {
   var walks = on_lanes, is_settled = false
@@ -128,26 +164,32 @@ fn labor_next_year(country: Country, id: Size) -> Int {
   country.people.households[id].labor + max((1000 - perches) / 50, 2)
 }
 
-// Lets a year pass. Village by village, each household with 250 days in hand has to clear the best
-// lot that it can pay for, if any is worth the walk, and nobody else may clear anything.
+// Lets a year pass. Village by village, each household with 250 days in hand has to take the best
+// lot or pasture that it can pay for, if any is worth the walk, and nobody else may clear anything.
 fn expect_best_clearings(edit country: Country, outlook: Outlook) {
   turns = country.people.present
     .map(id => (country.people.households[id].village, id, labor_next_year(country, id)))
     .sorted()
-  var cleared = Set<Int>()
+  var cleared = Set<Int>(), pasture = List<Size>()
   for at, ridge in country.land.ridges {
-    if ridge.deed is not none { cleared.add(at) }
+    field = ridge.deed else continue
+    cleared.add(at)
+    if country.land.deeds[field].owner is none and not pasture.has(field) { pasture.push(field) }
   }
 
   earlier = country.land.deeds.size
   country.pass_year()
-  var clearings = country.land.deeds[earlier..].filter(deed => deed.cause is :cleared)
+  var clearings =
+    country.land.deeds[earlier..].filter(deed => deed.cause is :cleared | :plowed_again(_))
   for (village, id, labor) in turns {
     spent = labor - country.people.households[id].labor
     open = if labor < 250 {
       []
     } else {
-      chances(country, outlook, village, cleared).filter(it => it.toil <= labor and it.worth > 0)
+      (
+        chances(country, outlook, village, cleared)
+          + grass_chances(country, outlook, village, pasture)
+      ).filter(it => it.toil <= labor and it.worth > 0)
     }
 
     if open.is_empty() {
@@ -156,14 +198,22 @@ fn expect_best_clearings(edit country: Country, outlook: Outlook) {
     }
 
     expect clearings.first()?.owner == id
-    strip = clearings.remove(0).strip
+    Deed { strip, cause, .. } = clearings.remove(0)
+    if cause is :plowed_again(field) {
+      best = open.filter(it => it.pasture is not none).min_by(it => (-it.worth, it.pasture else 0))
+      expect best?.pasture == field and best?.worth == open.map(it => it.worth).max()
+      expect best?.toil == spent and strip == country.land.deeds[field].strip
+      pasture.retain(other => other != field)
+      continue
+    }
+
     furlong = country.land.ridges[strip.from].furlong
     (assart, first) =
       (country.frontier.assarts[furlong], country.land.furlongs[furlong].first_ridge)
     lot = assart.plot.lots.find_where(
       it => (first + it.from, first + it.to) == (strip.from, strip.to)
     )
-    taken = open.filter(it => it.block == assart.block and lot == it.lot)
+    taken = open.filter(it => it.block == assart.block and lot == it.lot and it.pasture is none)
     expect taken.map(it => it.worth).max() == open.map(it => it.worth).max()
     expect spent == taken[0].toil
     for at in strip.from..strip.to { cleared.add(at) }
@@ -186,6 +236,25 @@ test "each household clears the best of all the lots that it can reach and affor
 
   expect country.villages.size > 4
   expect country.land.deeds.count(deed => deed.cause is :cleared) > 200
+}
+
+test "after a pestilence, each household takes the best land of either kind" {
+  set_time_limit(3m)
+  seed = each(1, 3)
+  var country = settled(seed, 200), rng = random.new(seed)
+  for turn in 0..15 {
+    meddle(edit country, edit rng) catch _ {}
+    if turn % 2 == 0 {
+      afflict(edit country, edit rng, if turn == 8 { 0 } else { 7 })
+    }
+
+    outlook = Outlook.of(country)
+    for _ in 0..16 { expect_best_clearings(edit country, outlook) }
+  }
+
+  later = country.land.deeds.filter(deed => deed.year > 1000)
+  expect later.count(deed => deed.cause is :plowed_again(_)) > 50
+  expect later.count(deed => deed.cause is :cleared) > 50
 }
 
 test "however the country is meddled with, each field's way leads to its owner's own green" {

@@ -197,13 +197,13 @@ pub fn Country.is_running(self) -> Bool { not @villages.is_empty() and @year < l
 
 pub fn Country.pass_year(edit self) {
   claim adds_deeds(old @land, @land, @year)
-  claim never uses Register.clear except [Country.clear_lot]
+  claim never uses Register.clear except [Country.take_offer]
 
   if not @is_running() { return }
   @review_ground()
   @year += 1
   @put_labor_by()
-  for id in 0..@villages.size { @bury_dead(id, has_woods: @clear_woods(id)) }
+  for id in 0..@villages.size { @bury_dead(id, has_woods: @win_land(id)) }
   @people.court(edit @land, @year)
   for id, edit village in @villages { village.census.push(@people.of_village(id).size) }
 }
@@ -223,8 +223,9 @@ fn Country.put_labor_by(edit self) {
   }
 }
 
-// Each household with labor enough clears one lot. Returns whether any are left worth clearing.
-fn Country.clear_woods(edit self, village: Size) -> Bool {
+// Each household with labor enough clears one lot, or plows up one field of pasture. Returns
+// whether any woods are left worth clearing.
+fn Country.win_land(edit self, village: Size) -> Bool {
   claim @year == old @year and adds_deeds(old @land, @land, @year)
 
   var offers = @frontier.offers(@land, village)
@@ -234,21 +235,26 @@ fn Country.clear_woods(edit self, village: Size) -> Bool {
     labor = @people.households[id].labor
     if labor < expedition { continue }
     offer = best_offer(offers, labor) else continue
-    @clear_lot(village, id, offer)
+    @take_offer(village, id, offer)
     offers = @frontier.offers(@land, village)
   }
 
-  best_offer(offers, 10 * expedition) is not none
+  best_offer(offers.filter(offer => offer.pasture is none), 10 * expedition) is not none
 }
 
-// A household only ever clears the best of today's offers that it can afford, and pays the toil.
-fn Country.clear_lot(edit self, village: Size, id: Size, offer: Offer) {
+// A household only ever takes the best of today's offers that it can afford, and pays the toil.
+fn Country.take_offer(edit self, village: Size, id: Size, offer: Offer) {
   proved require @people.is_living_in(id, village)
   proved require best_offer(@frontier.offers(@land, village), @people.households[id].labor) == offer
   claim @people.households[id].labor == old @people.households[id].labor - offer.toil
   claim @year == old @year and adds_deeds(old @land, @land, @year)
 
-  @frontier.clear(edit @land, offer, village, id, @year)
+  if offer.pasture is some(field) {
+    @land.plow_again(field, id, @year)
+  } else {
+    @frontier.clear(edit @land, offer, village, id, @year)
+  }
+
   @people.set_labor(id, @people.households[id].labor - offer.toil)
 }
 

@@ -181,7 +181,7 @@ test "no household clears more than its labor pays for" {
   for _ in 0..100 {
     country.put_labor_by()
     (before, deed_count) = (copy country.people.households, country.land.deeds.size)
-    for village in 0..3 { _ = country.clear_woods(village) }
+    for village in 0..3 { _ = country.win_land(village) }
     for deed in country.land.deeds[deed_count..] {
       spent = before[holder(deed)].labor - country.people.households[holder(deed)].labor
       expect spent >= country.land.area_of(deed.strip) * 7 / 10
@@ -330,7 +330,17 @@ test "a village knows whether it has any woods that are worth clearing" {
   var country = Country(1, Terrain.of(at => Ground { height: at.x * steepness }))
   country.found(vec2(256, 160))
   expect country.frontier.offers(country.land, 0).any(offer => offer.walk is not none)
-  expect country.clear_woods(0) == (steepness == 0)
+  expect country.win_land(0) == (steepness == 0)
+}
+
+test "pasture that's worth plowing doesn't count as woods, which would raise more heirs" {
+  var country =
+    Country(1, Terrain.of(at => Ground { height: max((at - vec2(256, 160)).length() - 100, 0) }))
+  country.found(vec2(256, 160))
+  run(edit country, 500)
+  country.strike(country.villages[0].green)
+  expect best_offer(country.frontier.offers(country.land, 0), expedition)?.pasture is not none
+  expect not country.win_land(0)
 }
 
 test "whichever brush is used, the next year's clearers see the ground as it now is" {

@@ -1,4 +1,4 @@
-// Where the fields meet the forest: what's left to clear, and what it would take.
+// Where the fields meet the forest: what's left to clear or plow again, and what it would take.
 import shading { Vec2 }
 import ../land/plot { Gate, Lot, Plot, Site, verge }
 import ../land/polygon { Side }
@@ -7,6 +7,9 @@ import ../land/terrain { Terrain }
 import ../rules/choice { Offer, after_walk }
 import ../rules/register { Deed, Furlong, Register, Strip, keeps_lanes }
 import ./reach { Paths, Reach }
+
+// Pasture only has to be plowed up, with no trees to fell.
+const perches_plowed_a_day = 2
 
 // A plot that has become a furlong. Its ridges are fixed from then on.
 pub data Assart { block: Size, plot: Plot, gate: Gate, village: Size, year: Int }
@@ -184,9 +187,39 @@ spec fn has_gates(offers: [Offer], block: Int, count: Int) -> Bool {
   }
 }
 
+// All the land that this village's households could take next. Of equals the first is taken, which
+// is the oldest deed, and so pasture before woods.
+pub fn Frontier.offers(self, land: Register, village: Size) -> List<Offer> {
+  proved require @agrees_with(land)
+
+  @pasture_offers(land, village) + @woodland_offers(land, village)
+}
+
+fn Frontier.pasture_offers(self, land: Register, village: Size) -> List<Offer> {
+  var offers = List<Offer>()
+  for field in land.fields_of(none).sorted() {
+    strip = land.deeds[field].strip
+    (furlong, middle) = (land.ridges[strip.from].furlong, (strip.from + strip.to) / 2)
+    assart = @assarts[furlong]
+    if assart.village != village { continue }
+    lot = assart.plot.lot_of(middle - land.furlongs[furlong].first_ridge)
+    offers.push(Offer {
+      plot: assart.block,
+      lot,
+      gate: 0,
+      yield: assart.plot.lots[lot].yield,
+      walk: @walk_to(land, furlong, middle),
+      toil: land.area_of(strip).ceil_div(perches_plowed_a_day),
+      pasture: field,
+    })
+  }
+
+  offers
+}
+
 // Every lot that this village could clear next: those beside its fields, and those at the gates of
 // the blocks that nobody has entered.
-pub fn Frontier.offers(self, land: Register, village: Size) -> List<Offer> {
+fn Frontier.woodland_offers(self, land: Register, village: Size) -> List<Offer> {
   proved require @agrees_with(land)
   claim every offer in result { @is_offer_to(village, land, offer) }
 
