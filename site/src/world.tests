@@ -8,6 +8,7 @@ import ./draw/highlights { cut_off_fields }
 import ./draw/houses
 import ./life/country { Objection }
 import ./report { Report }
+import ./viewer { middle_of }
 
 fn do_something(edit world: World, edit rng: Rng) {
   (x, y) = rng.float32_pair()
@@ -85,6 +86,40 @@ test "a hollow or a hill on a village's green stops before it cuts off a field" 
   expect cut_off_fields(world.country()).size == 0
 }
 
+test "brushes and hamlets respect pasture and its ways, just as they did the plowland" {
+  var plowed = World.sample(), grassed = World.sample(), rng = random.new(each(0..4)), refusals = 0
+  green = plowed.country().villages[1].green
+  while grassed.country().villages[1].desertion is none {
+    year = grassed.past.year + 1
+    show(edit plowed, year)
+    show(edit grassed, year)
+    grassed.strike(green)
+  }
+
+  expect grassed.country().land.ridges.size == plowed.country().land.ridges.size
+  for _ in 0..12 {
+    (x, y) = rng.float32_pair()
+    (place, brush) =
+      (green + (vec2(x, y) - 0.5) * 100, [Brush.hill, :hollow, :stream][rng.below(3)])
+    objection = objection_to(edit grassed, brush, place)
+    expect objection == objection_to(edit plowed, brush, place)
+    if objection is not none { refusals += 1 }
+  }
+
+  expect refusals > 4 and grassed.country().terrain == plowed.country().terrain
+  expect cut_off_fields(grassed.country()) == []
+  far_pasture = grassed.country().land
+    .fields_of(none)
+    .map(field => middle_of(grassed.country(), field))
+    .max_by(at => (at - green).length())
+  expect grassed.found(far_pasture else green) fails Objection.too_near_fields
+}
+
+fn objection_to(edit world: World, brush: Brush, place: Vec2) -> Objection? {
+  hold(edit world, brush, place, 4s) catch objection { return objection }
+  none
+}
+
 test "a stroke that's been refused paints nothing more, even where it safely could" {
   var world = World.sample()
   (green, woods) = (world.country().villages[0].green, vec2(60, 250))
@@ -93,8 +128,9 @@ test "a stroke that's been refused paints nothing more, even where it safely cou
   expect world.country().terrain == World.sample().country().terrain
 }
 
-// A founding, or a stroke of two dabs, in some year. The year may be dragged between the dabs.
-pub data Whim { year: Int, brush: Brush?, place: Vec2, second_year: Int }
+// A founding, or a stroke of two dabs, in some year. The year may be dragged between the dabs. Or
+// it's a pestilence, in the village that's nearest to the place.
+pub data Whim { year: Int, brush: Brush?, place: Vec2, second_year: Int, is_pestilence: Bool }
 
 pub fn Whim.new(edit rng: Rng) -> Whim {
   ((x, y), year) = (rng.float32_pair(), 800 + rng.below(8) * 40)
@@ -103,12 +139,19 @@ pub fn Whim.new(edit rng: Rng) -> Whim {
     brush: Brush.all.get(rng.below(Brush.all.size + 3)),
     place: vec2(x, y) * terrain.extent,
     second_year: if rng.chance(0.2) { 800 + rng.below(8) * 40 } else { year },
+    is_pestilence: rng.chance(0.2),
   }
 }
 
 // Returns false if it was wholly refused.
 pub fn indulge(edit world: World, whim: Whim) -> Bool {
   show(edit world, whim.year)
+  if whim.is_pestilence {
+    nearest = world.country().villages.min_by(village => (village.green - whim.place).length())
+    world.strike(nearest?.green else whim.place) catch _ { return false }
+    return true
+  }
+
   brush = whim.brush else {
     world.found(whim.place) catch _ { return false }
     return true

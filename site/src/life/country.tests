@@ -281,6 +281,11 @@ test "there's a limit to the number of villages" {
   }
 
   expect country.found(vec2(480, 160)) fails Objection.too_many
+
+  // One that's deserted still counts.
+  country.strike(country.villages[0].green)
+  expect country.villages[0].desertion is not none
+  expect country.found(vec2(480, 160)) fails Objection.too_many
 }
 
 test "a stream can't be cut through a field or a village" {

@@ -1,0 +1,167 @@
+// Strikes generated countries, and compares what happens with a plain model. The model uses nothing
+// of rules/pestilence, or of the frontier's ranking.
+import random
+import ../rules/register { Strip }
+import ./chronicle { meddle }
+import ./country { Country, run, scattered, settled }
+import ./past { Past }
+
+// `age` is lower for an older deed.
+data Field { furlong: Size, strip: Strip, area: Int, owner: Size?, age: Size }
+
+// All of them, as they lie.
+fn fields_in(country: Country) -> List<Field> {
+  var fields = List<Field>()
+  for at, ridge in country.land.ridges {
+    age = ridge.deed else continue
+    deed = country.land.deeds[age]
+    if at != deed.strip.from { continue }
+    area = country.land.ridges[at..deed.strip.to].sum(it => it.area)
+    fields.push(Field { furlong: ridge.furlong, strip: deed.strip, area, owner: deed.owner, age })
+  }
+
+  fields
+}
+
+fn held_by(fields: [Field], households: [Size]) -> Int {
+  fields.sum(field => if field.owner is some(id) and households.has(id) { field.area } else { 0 })
+}
+
+// In quarter points, on today's ground.
+fn best_lot_in(country: Country, number: Size) -> Int {
+  (furlong, assart) = (country.land.furlongs[number], country.frontier.assarts[number])
+  var plot = copy assart.plot, best = -1_000_000
+  plot.appraise(country.terrain)
+  for lot in plot.lots {
+    if country.land.ridges[furlong.first_ridge + lot.from].deed is none { continue }
+    walk = country.land.ways.points[furlong.way].walk
+      + assart.gate.walk
+      + assart.gate.headland[(lot.from + lot.to) / 2]
+    best = max(best, lot.yield * 4 - walk)
+  }
+
+  best
+}
+
+// The households that would be left in a village, and then everyone's fields.
+fn foretell(country: Country, village: Size) -> (List<Size>, List<(Strip, Size?)>) {
+  everyone = country.people.present.filter(id => country.people.households[id].village == village)
+  var fields = fields_in(country), left = copy everyone
+  while left.size * 2 > everyone.size or 0 < left.size < 4 {
+    poorest = left.min_by(id => (held_by(fields, [id]), country.people.households[id].began, id))
+    left.retain(id => id != poorest)
+  }
+
+  most = held_by(fields, left)
+  var furlongs = List
+    .filled_by(country.land.furlongs.size, it => Size(it))
+    .filter(it => country.frontier.assarts[it].village == village)
+    .sorted_by(it => (best_lot_in(country, it), it))
+  while held_by(fields, everyone) > most {
+    worst = furlongs.remove(0)
+    for edit field in fields {
+      if field.furlong == worst { field.owner = none }
+    }
+  }
+
+  loop {
+    vacant = fields.filter(it => it.owner is some(id) and everyone.has(id) and not left.has(id))
+    largest = vacant.min_by(it => (-it.area, it.age)) else break
+    taker = left.min_by(id => (held_by(fields, [id]), id))
+    for edit field in fields {
+      if field.age == largest.age { field.owner = taker }
+    }
+  }
+
+  var joined = List<(Strip, Size?)>()
+  for k, field in fields {
+    is_with_last = field.owner is some(id)
+      and left.has(id)
+      and fields.get(k - 1) is some(last)
+      and (last.owner, last.furlong, last.strip.to)
+        == (field.owner, field.furlong, field.strip.from)
+    from = if is_with_last { joined.remove(joined.size - 1).0.from } else { field.strip.from }
+    joined.push((Strip { from, to: field.strip.to }, field.owner))
+  }
+
+  (left, joined)
+}
+
+fn boundaries(country: Country) -> List<Bool> {
+  var past = Past()
+  past.go_to(country.land, country.year)
+  past.ridges.map(ridge => ridge.boundary is not none)
+}
+
+fn expect_foretold(edit country: Country, village: Size) {
+  before = copy country
+  country.strike(country.villages[village].green) catch _ { panic("it's inhabited") }
+  (left, fields) = foretell(before, village)
+  expect country.people.of_village(village) == left
+  expect fields_in(country).map(field => (field.strip, field.owner)) == fields
+
+  for id, household in country.people.households {
+    expect country.people.present.has(id) == (household.ends > country.year)
+    if household.village != village { expect household == before.people.households[id] }
+  }
+
+  struck = country.villages[village]
+  expect struck.houses_in(country.year) == left.size
+  expect struck.houses_in(country.year - 1) == before.villages[village].houses_in(country.year - 1)
+  expect (struck.desertion?.year == country.year) == left.is_empty()
+  expect country.land.deeds.starts_with(before.land.deeds)
+  expect boundaries(country) == boundaries(before)
+}
+
+// Only pasture is plowed again, and that's all that ever becomes of it.
+fn expect_pasture_kept_whole(country: Country) {
+  var latest = List.filled(country.land.ridges.size, -1)
+  for id, deed in country.land.deeds {
+    for at in deed.strip.from..deed.strip.to {
+      if country.land.deeds.get(latest[at]) is some(last) and last.owner is none {
+        expect deed.cause == :plowed_again(latest[at]) and deed.strip == last.strip
+      } else {
+        expect deed.cause is not :plowed_again(_)
+      }
+
+      latest[at] = id
+    }
+  }
+}
+
+test "in any country, each pestilence does what the plain model says" (seed: u16) {
+  set_time_limit(3m)
+  var rng = random.new(seed), country = scattered(seed, 160)
+  for _ in 0..5 {
+    meddle(edit country, edit rng) catch _ {}
+
+    // The largest is the likeliest to live on, and so to be struck again with pasture of its own.
+    sizes = country.villages.map(village => village.houses_in(country.year))
+    village = if rng.chance(0.7) { sizes.find(sizes.max() else 0) } else { rng.below(sizes.size) }
+    if village is some(id) and sizes[id] > 0 { expect_foretold(edit country, id) }
+    run(edit country, rng.between(1, 25))
+  }
+
+  expect_pasture_kept_whole(country)
+  for at, ridge in country.land.ridges {
+    village = country.frontier.assarts[ridge.furlong].village
+    expect country.lanes_home(at).last() == country.villages[village].green
+    if country.land.owner_of(at) is some(owner) {
+      expect country.people.of_village(village).has(owner)
+      expect country.villages[village].desertion is none
+    }
+  }
+}
+
+test "a large village is struck year after year, until it's deserted" {
+  set_time_limit(3m)
+  var country = settled(each(1, 3), 500), strikes = 0
+  while country.villages[0].desertion is none {
+    expect_foretold(edit country, 0)
+    run(edit country, 1)
+    strikes += 1
+  }
+
+  expect strikes >= 2
+  expect_pasture_kept_whole(country)
+}
