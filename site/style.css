@@ -44,6 +44,8 @@ canvas { touch-action: none; outline-offset: -3px; }
   user-select: none;
 }
 
+.signpost small { display: block; font-size: 0.85rem; font-weight: 400; text-align: center; white-space: nowrap; }
+
 /* The title and the date */
 .cartouche { top: var(--edge); left: var(--edge); min-width: 15.5rem; padding: 0.6rem 0.9rem; }
 .cartouche h1 { font-size: 1rem; font-style: italic; font-weight: 400; letter-spacing: 0.02em; }

@@ -17,7 +17,7 @@ import ./page/tools { Tool }
 import ./rules/register { holder }
 import ./viewer {
   Viewer, brightness, is_dusty, is_foliage, is_golden, is_green, is_water, messages, middle_of,
-  pause_in, sample_in,
+  pause_in, ring_center, sample_in,
 }
 import ./world { Settings, World }
 
@@ -636,14 +636,6 @@ test "a stream isn't drawn in the years before it was cut" {
     viewer.look()
     expect is_water(viewer.color_of(vec2(60, 230))) == (year >= 1100)
   }
-}
-
-// The place that a ring is centered on, if it's showing.
-fn ring_center(viewer: Viewer, selector: Str) -> Vec2? {
-  wait(250ms)
-  if not viewer.tab.is_visible(css(selector)) { return none }
-  ring = viewer.tab.bounding_box(css(selector))
-  viewer.camera.place_at(ring.x + ring.width / 2.0, ring.y + ring.height / 2.0)
 }
 
 test "the ring shows where a hamlet will stand, for the mouse and for the keyboard" {

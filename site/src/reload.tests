@@ -178,6 +178,26 @@ test "a save is opened in its own year, with no message" {
   expect tab.texts(css(".signpost, .year")) == ["Woolley", "AD 850"] and messages(tab) == []
 }
 
+// Two junctions are almost equally near to (60, 250). These figures are from the earlier page.
+test "a country that was saved before there was any pestilence opens unchanged" {
+  set_time_limit(3m)
+  (place, summary) = each(
+    (`{"x":59.5,"y":249.5}`, "95 households · 994 fields · 506 acres"),
+    (`{"x":60,"y":250}`, "89 households · 970 fields · 516 acres"),
+  )
+
+  entries = [
+    woolley,
+    `{"year":800,"act":{"found":{"x":355,"y":100}}}`,
+    `{"year":800,"act":{"found":{"x":260,"y":215}}}`,
+    `{"year":1200,"act":{"found":` + place + "}}",
+  ]
+
+  tab = opened_on(save_of(entries, shown: 1300, latest: 1300))
+  expect tab.texts(css(".cartouche p")) == ["AD 1300", summary]
+  expect tab.texts(css(".signpost")).last() == "Holhurst" and messages(tab) == []
+}
+
 test "a save that can't be read or lived again gives the opening country, and one message" {
   set_time_limit(2m)
   tab = opened_on(
@@ -186,6 +206,7 @@ test "a save that can't be read or lived again gives the opening country, and on
       Text("null"),
       save_of([woolley, woolley]),
       save_of([hill]),
+      save_of([woolley, `{"year":820,"act":{"strike":{"x":60,"y":250}}}`]),
       save_of([woolley, hill, hill.replace("820", "810")]),
       save_of([woolley, hill.replace("61", "3e38")]),
       save_of([woolley, hill], shown: 805, latest: 810),

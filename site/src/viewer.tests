@@ -66,6 +66,14 @@ pub fn Viewer.aim(self, from: Vec2, to: Vec2, paint: Bool = false) {
   }
 }
 
+// The place that a ring is centered on, if it's showing.
+pub fn ring_center(viewer: Viewer, selector: Str) -> Vec2? {
+  wait(250ms)
+  if not viewer.tab.is_visible(css(selector)) { return none }
+  ring = viewer.tab.bounding_box(css(selector))
+  viewer.camera.place_at(ring.x + ring.width / 2.0, ring.y + ring.height / 2.0)
+}
+
 // Where the keyboard's aim begins.
 pub fn Viewer.middle(self) -> Vec2 { @camera.place_at(@camera.width / 2.0, @camera.height / 2.0) }
 

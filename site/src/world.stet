@@ -103,6 +103,11 @@ pub fn World.found(edit self, place: Vec2) {
   @read_afresh(@past.year)
 }
 
+// The green of the village that a touch would strike, in the year that's shown.
+pub fn World.green_to_strike(self, place: Vec2) -> Vec2? {
+  @country().villages[try @country().village_to_strike(place, @past.year)].green
+}
+
 pub fn World.strike(edit self, place: Vec2) {
   @act(:strike(place), joins_last: false)
   @read_afresh(@past.year)

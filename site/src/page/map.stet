@@ -74,9 +74,10 @@ fn press_key(event: KeyEvent) {
   session.move_camera(motion)
 }
 
-// A brush's ring is around the mouse, and a hamlet's is where it would stand.
+// A brush's ring is around the mouse, a hamlet's is where it would stand, and a pestilence's is
+// around the village that it would strike.
 fn mouse_ring() -> (F64, F64)? {
-  if session.tool == :hamlet {
+  if session.tool.has_site() {
     session.camera.pixel_of(try session.cursor_site)
   } else {
     session.cursor
@@ -103,6 +104,7 @@ pub view MapView() {
       (x, y) = session.camera.pixel_of(signpost.at - vec2(0, 13))
       <span class="signpost" style.left="{x.round()}px" style.top="{y.round()}px">
         {signpost.name}
+        if signpost.deserted is some(year) { " " <small>"deserted {year}"</small> }
       </span>
     }
     if session.tool.reach() is some(rods) {

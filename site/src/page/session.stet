@@ -26,6 +26,7 @@ type Order =
   | start_over(seed: Size)
   | touch(Vec2?)
   | found(Vec2)
+  | strike(Vec2)
   | paint(brush: Brush, from: Vec2, to: Vec2, goes_on: Bool)
   | undo
 
@@ -45,7 +46,7 @@ pub var cursor: (F64, F64)? = none
 // Where the keyboard uses a tool, as shares of the window's width and height.
 pub var aim: (F64, F64) = (0.5, 0.5)
 
-// Where each of those would put a hamlet, if that's the tool in hand.
+// Where each of those would put a hamlet or a pestilence, if that's the tool in hand.
 pub var cursor_site: Vec2? = none
 pub var aim_site: Vec2? = none
 
@@ -94,12 +95,13 @@ pub fn start_over() {
   @camera = Camera { ..@camera, zoom: zoom.Zoom() }
 }
 
-// A key that's held down repeats, and that's all one stroke, or one try at a hamlet.
+// A key that's held down repeats, and that's all one stroke, or one try at a hamlet or a pestilence.
 pub fn use_tool(place: Vec2, is_repeat: Bool = false) {
   drop_brush()
   if @tool.brush is some(brush) { @orders.push(:paint(brush, place, place, is_repeat)) }
   if @tool == :touch { @orders.push(:touch(place)) }
   if @tool == :hamlet and not is_repeat { @orders.push(:found(place)) }
+  if @tool == :pestilence and not is_repeat { @orders.push(:strike(place)) }
 }
 
 pub fn undo() { @orders.push(:undo) }
@@ -200,13 +202,18 @@ fn obey(edit world: World, order: Order) {
     :start_over(seed) => world.start_over(seed)
     :touch(place) => world.touch(place)
     :found(place) => world.found(place)
+    :strike(place) => world.strike(place)
     :paint(brush, from, to, goes_on) => world.paint(brush, from, to, goes_on: goes_on)
     :undo => if world.undo() { set_pace(:paused) }
   }
 }
 
 fn site_for(world: World, place: Vec2?) -> Vec2? {
-  if @tool == :hamlet { world.site_for(try place) } else { none }
+  match @tool {
+    :hamlet => world.site_for(try place)
+    :pestilence => world.green_to_strike(try place)
+    else => none
+  }
 }
 
 fn draw(edit picture: Picture?, world: World, canvas: HTMLCanvasElement) {

@@ -8,6 +8,7 @@ import ./tools { Tool }
 table icon_of(tool: Tool) -> icons.Drawing {
   :touch                  => icons.pointer
   :hamlet                 => icons.house
+  :pestilence             => icons.skull
   :loam or :clay or :sand => icons.circle
   :hill                   => icons.mountain
   :hollow                 => icons.arrow_down_to_line
