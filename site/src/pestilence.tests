@@ -1,8 +1,11 @@
 // Pestilence, as it's used and seen on the page. report.tests has more of the figures.
 import shading { Vec2, vec2 }
-import test_tabs { css, wait }
-import ./report { bramstead, fernden, woolley }
-import ./viewer { Viewer, messages, pause_in, ring_center }
+import test_tabs { TestColor, css, wait }
+import ./draw/crops { Sowing }
+import ./draw/highlights
+import ./report { bramstead, fernden, struck_in, woolley }
+import ./viewer { Viewer, brightness, messages, middle_of, pause_in, ring_center }
+import ./world { World, show }
 
 with test_tabs
 
@@ -106,4 +109,78 @@ test "the years go on with nobody left" {
   wait(3500ms)
   expect viewer.tab.texts(css(".cartouche p"))
     == ["AD 853", "0 households · 0 fields · 0 acres · 46 acres of pasture"]
+}
+
+// Fallow and young corn are yellower.
+fn is_sward(color: TestColor) -> Bool { color.g * 2 > color.r * 3 and color.b + 10 > color.r }
+
+test "pasture is grass, unlike fallow, and has no household's color" {
+  set_time_limit(6m)
+  (viewer, world) = (Viewer(), struck_in(1349, [woolley]))
+  (country, now) = (world.country(), world.now(1, 1))
+  pasture = country.land.fields_of(none).map(id => middle_of(country, id))
+  fallow = world.past.fields().filter(id => {
+    deed = country.land.deeds[id]
+    deed.owner is not none and Sowing.of(country.land, deed.strip).task(now.time) == :grazing
+  })
+
+  strike_in(viewer, 1349, [woolley])
+  viewer.look()
+  expect viewer.percent(pasture, is_sward) >= 85
+  expect viewer.percent(fallow.map(id => middle_of(country, id)), is_sward) <= 10
+
+  viewer.tab.click("Holdings")
+  viewer.tab.click("Touch")
+  wait(1s)
+  viewer.look()
+  expect viewer.percent(pasture, is_sward) >= 85
+
+  viewer.touch(vec2(232, 110))
+  viewer.look()
+  ridge = country.frontier.ridge_at(country.land, vec2(232, 110)) else panic("it's in a furlong")
+  field = country.land.ridges[ridge].deed else panic("it's pasture")
+  way = highlights.way_home(country, country.land.deeds[field].strip)
+  expect viewer.percent(way, color => color.r > 230) >= 90
+
+  pause_in(viewer.tab, 1348)
+  viewer.look()
+  expect viewer.percent(pasture, is_sward) <= 20
+}
+
+// How much brighter the first of each pair of places is than the second, in percent, over them all.
+fn contrast(viewer: Viewer, pairs: [(Vec2, Vec2)]) -> Int {
+  expect pairs.size >= 4
+  (crests, hollows) = (
+    pairs.sum(pair => brightness(viewer.color_of(pair.0))),
+    pairs.sum(pair => brightness(viewer.color_of(pair.1))),
+  )
+  (crests - hollows) * 100 / hollows
+}
+
+// Two places in the middle of each broad field of pasture, so many ridges from its first edge.
+fn across_pasture(world: World, crest: F32, hollow: F32) -> List<(Vec2, Vec2)> {
+  country = world.country()
+  strips = country.land.fields_of(none).map(id => country.land.deeds[id].strip)
+  strips.filter(strip => strip.width() is 6 | 8).map(strip => {
+    (country.point_on(strip.from, crest, 0.5), country.point_on(strip.from, hollow, 0.5))
+  })
+}
+
+test "at the full view, a low sun shows the ridges and banks of pasture, centuries later" {
+  set_time_limit(6m)
+  var world = struck_in(900, [bramstead])
+  show(edit world, 1800)
+  viewer = Viewer()
+  strike_in(viewer, 900, [bramstead])
+  pause_in(viewer.tab, 1800)
+
+  // From so far off, two ridges are drawn as one.
+  (ridges, banks) = (across_pasture(world, 3, 2), across_pasture(world, 0.1, 2))
+  viewer.look()
+  expect contrast(viewer, ridges) < 10
+
+  viewer.tab.click("Low sun")
+  wait(1s)
+  viewer.look()
+  expect contrast(viewer, ridges) > 25 and contrast(viewer, banks) > contrast(viewer, ridges)
 }

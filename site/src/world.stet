@@ -224,13 +224,15 @@ fn World.catch_up(edit self, years: Int) {
 // stage.Now says what `pixel` and `point` are.
 pub fn World.now(self, pixel: F32, point: F32) -> Now {
   (time, year) = (F32(@time), F32(min(@date, F64(@past.year + 1))))
+  lowered = shading.smoothstep(0, 1, @lowered)
   Now {
-    sky: Sky(time, shading.smoothstep(0, 1, @lowered)),
+    sky: Sky(time, lowered),
     time,
     year,
     pixel,
     point,
     bared: shading.smoothstep(0, 1, @bared),
     tinted: @tinted,
+    lowered,
   }
 }

@@ -1,4 +1,5 @@
-// The plowland. Each furlong is one quad, whose shader finds the ridge under each pixel.
+// The plowland and the pasture. Each furlong is one quad, whose shader finds the ridge under each
+// pixel.
 import gpu
 import graphics { Fragment }
 import math { tau }
@@ -11,6 +12,7 @@ import ../life/past { Past }
 import ./bend { most_bend, to_map }
 import ./crops { Sowing }
 import ./ground { grass_color, soil_color }
+import ./pasture
 import ./stage { Now, Stage, Surface }
 
 // It takes this many years to fell a strip from end to end.
@@ -37,6 +39,7 @@ pub data RidgeLook {
   cleared: F32 = 0,
   sowing: Sowing = Sowing { furlong: 0, field: 0 },
   livery: Rgb = shading.black,
+  is_pasture: Bool = false,
 }
 
 pub fn furlong_looks(country: Country) -> List<FurlongLook> {
@@ -78,6 +81,7 @@ pub fn ridge_looks(country: Country, past: Past) -> List<RidgeLook> {
       sowing: Sowing.of(country.land, deed.strip),
       livery: deed.owner.map(owner => livery(country.people.households[owner].founder))
         else look.livery,
+      is_pasture: deed.owner is none,
     }
   })
 }
@@ -119,10 +123,15 @@ pub fn FurlongLook.color_at(
   coverage = stage.now.coverage(spot.rim) * felled * (1 - stage.now.bared * 0.88)
   if ridge.width == 0 or coverage == 0 { return none }
 
+  (color, rise) = if ridge.is_pasture {
+    ridge.under_grass(spot, stage.now)
+  } else {
+    (ridge.crop_color(spot, stage), ridge.rise_at(spot.across, stage.now))
+  }
+
   // The plow has left a bank all around the furlong, too.
-  slope = @along.perpendicular() * ridge.rise_at(spot.across, stage.now)
-    + spot.outward * bank_slope(spot.rim + 0.2, 0.05, stage.now)
-  stage.light(pixel, place, Surface { color: ridge.color_at(spot, stage), slope })
+  slope = @along.perpendicular() * rise + spot.outward * bank_slope(spot.rim + 0.2, 0.05, stage.now)
+  stage.light(pixel, place, Surface { color: ridge.with_balk(color, spot, stage), slope })
     .with_alpha(coverage)
 }
 
@@ -144,7 +153,15 @@ fn FurlongLook.spot_at(self, place: Vec2, ridge: RidgeLook, line: F32, across: F
   Spot { place, across, along, distance, rim: max(past_end, past_side), outward }
 }
 
-fn RidgeLook.color_at(self, spot: Spot, stage: Stage) -> Rgb {
+// The color, and the slope across the ridge.
+fn RidgeLook.under_grass(self, spot: Spot, now: Now) -> (Rgb, F32) {
+  relief = pasture.relief_at(@position + spot.across, @width, now)
+  (edge, to_edge) = @nearest_edge(spot.across)
+  color = pasture.sward_color(spot.place, now) * relief.tone(now)
+  (color, relief.rise + bank_slope(to_edge, edge.bank, now))
+}
+
+fn RidgeLook.crop_color(self, spot: Spot, stage: Stage) -> Rgb {
   (now, ground) = (stage.now, stage.maps.ground_at(spot.place))
   earth = soil_color(ground).mix(shading.srgb(0x94683f), 0.6)
   crop = @sowing.color(now.time, earth, (@position + spot.across) / @width, spot.along)
@@ -155,8 +172,12 @@ fn RidgeLook.color_at(self, spot: Spot, stage: Stage) -> Rgb {
   streaks = (noise(vec2(line * 1.1, spot.distance * 0.07)) - 0.5) * 0.2
     + (noise(vec2(line * 9, spot.distance * 0.9)) - 0.5) * 0.3 * now.detail(0.35)
   tone = 0.56 + mix(random(@sowing.field +% 777), 0.5, now.tinted) * 0.26 + streaks * 0.7
+  crop * tone
+}
 
-  // A boundary that still stands is a balk of rough grass.
+// A boundary that still stands is a balk of rough grass.
+fn RidgeLook.with_balk(self, color: Rgb, spot: Spot, stage: Stage) -> Rgb {
+  (now, ground) = (stage.now, stage.maps.ground_at(spot.place))
   (edge, to_edge) = @nearest_edge(spot.across)
   balk = if edge.is_boundary {
     now.coverage(to_edge.abs() - 0.16) * min(0.6 / now.pixel, 0.9)
@@ -165,7 +186,7 @@ fn RidgeLook.color_at(self, spot: Spot, stage: Stage) -> Rgb {
   }
 
   // Over the map of the soils, a field is only a pale wash.
-  (crop * tone).mix(shading.white, now.bared).mix(grass_color(ground, spot.place) * 0.55, balk)
+  color.mix(shading.white, now.bared).mix(grass_color(ground, spot.place) * 0.55, balk)
 }
 
 fn RidgeLook.nearest_edge(self, across: F32) -> (Edge, F32) {

@@ -3,9 +3,9 @@
 import shading { Vec2, modulo, noise, random, srgb, vec2 }
 import ../life/country { Country }
 import ../life/past { Past }
-import ../rules/register { Strip }
+import ../rules/register { Deed, Strip }
 import ./bend { to_picture }
-import ./crops { Sowing }
+import ./crops { Sowing, Task }
 import ./crowns { Crown }
 
 const walking_speed: F32 = 1.6
@@ -18,9 +18,10 @@ const tunics = [srgb(0xc03a2a), srgb(0x3a62b0), srgb(0xeeeadc)]
 pub fn figures(country: Country, past: Past, time: F32) -> List<Crown> {
   var blobs = List<Crown>()
   for id in past.fields() {
-    strip = country.land.deeds[id].strip
+    Deed { strip, owner, .. } = country.land.deeds[id]
     if past.year - (past.ridges[strip.from].cleared else past.year) < 3 { continue }
-    add_workers(edit blobs, country, strip, time)
+    task = if owner is none { Task.grazing } else { Sowing.of(country.land, strip).task(time) }
+    add_workers(edit blobs, country, strip, task, time)
   }
 
   for furlong, assart in country.frontier.assarts {
@@ -32,8 +33,8 @@ pub fn figures(country: Country, past: Past, time: F32) -> List<Crown> {
   blobs
 }
 
-fn add_workers(edit blobs: List<Crown>, country: Country, strip: Strip, time: F32) {
-  match Sowing.of(country.land, strip).task(time) {
+fn add_workers(edit blobs: List<Crown>, country: Country, strip: Strip, task: Task, time: F32) {
+  match task {
     :idle => {}
     :plowing(across, along, is_returning) => {
       at = in_field(country, strip, across, along)

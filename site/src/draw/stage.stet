@@ -6,8 +6,18 @@ import ./sky { Sky }
 
 // `time` is in seconds, and `year` has a fraction. `pixel` is the width in rods of one of the
 // canvas's pixels, and `point` of a CSS pixel. `bared` goes from 0 to 1 as the woods draw back to
-// show the soil, and `tinted` as the fields take their owners' colors.
-pub data Now { sky: Sky, time: F32, year: F32, pixel: F32, point: F32, bared: F32, tinted: F32 }
+// show the soil, `tinted` as the fields take their owners' colors, and `lowered` as the sun is held
+// down.
+pub data Now {
+  sky: Sky,
+  time: F32,
+  year: F32,
+  pixel: F32,
+  point: F32,
+  bared: F32,
+  tinted: F32,
+  lowered: F32,
+}
 
 // These textures cover the map. `soil` has the fields of a Ground, `relief` has the slope and the
 // sunlight, and `open` has where the trees have been felled and where they're grazed.

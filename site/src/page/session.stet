@@ -95,7 +95,8 @@ pub fn start_over() {
   @camera = Camera { ..@camera, zoom: zoom.Zoom() }
 }
 
-// A key that's held down repeats, and that's all one stroke, or one try at a hamlet or a pestilence.
+// A key that's held down repeats, and that's all one stroke, or one try at a hamlet or a
+// pestilence.
 pub fn use_tool(place: Vec2, is_repeat: Bool = false) {
   drop_brush()
   if @tool.brush is some(brush) { @orders.push(:paint(brush, place, place, is_repeat)) }
