@@ -38,13 +38,14 @@ canvas { touch-action: none; outline-offset: -3px; }
   font-style: italic;
   font-weight: 600;
   letter-spacing: 0.04em;
+  text-align: center;
   color: #fffaea;
   text-shadow: 0 0 2px #1d1608, 0 1px 3px #1d1608, 0 0 8px #1d1608;
   pointer-events: none;
   user-select: none;
 }
 
-.signpost small { display: block; font-size: 0.85rem; font-weight: 400; text-align: center; white-space: nowrap; }
+.signpost small { display: block; font-size: 0.85rem; font-weight: 400; white-space: nowrap; }
 
 /* The title and the date */
 .cartouche { top: var(--edge); left: var(--edge); min-width: 15.5rem; padding: 0.6rem 0.9rem; }
@@ -152,7 +153,7 @@ canvas:not(:focus-visible) ~ :is(.site, .aim, .keys) { display: none; }
 /* On a narrow or a short screen, the tools go in a row that scrolls. */
 @media (max-width: 56rem), (max-height: 36rem) {
   :root { --edge: 0.5rem; }
-  .cartouche { min-width: 0; padding: 0.4rem 0.7rem; }
+  .cartouche { min-width: 0; max-width: calc(100% - 24rem); padding: 0.4rem 0.7rem; }
   .year { font-size: 1.5rem; }
   .timeline { width: calc(100% - 2 * var(--edge)); gap: 0.1rem; }
   .toolbox { top: auto; bottom: 3.9rem; display: flex; max-width: calc(100% - 2 * var(--edge)); overflow-x: auto; }
@@ -165,5 +166,7 @@ canvas:not(:focus-visible) ~ :is(.site, .aim, .keys) { display: none; }
 }
 
 @media (max-width: 42rem) {
+  .cartouche { max-width: calc(100% - 2 * var(--edge)); }
+  .toolbox button { padding-inline: 0.16rem; }
   .descent { inset: auto var(--edge) 7.5rem; width: auto; max-height: 36%; }
 }

@@ -1,10 +1,14 @@
 // Pestilence, as it's used and seen on the page. report.tests has more of the figures.
 import shading { Vec2, vec2 }
 import test_tabs { TestColor, css, wait }
+import ./draw/bend { to_map }
 import ./draw/crops { Sowing }
 import ./draw/highlights
+import ./draw/platforms
 import ./report { bramstead, fernden, struck_in, woolley }
-import ./viewer { Viewer, brightness, messages, middle_of, pause_in, ring_center }
+import ./viewer {
+  Viewer, brightness, is_green, messages, middle_of, pause_in, ring_center, sample_in,
+}
 import ./world { World, show }
 
 with test_tabs
@@ -166,7 +170,7 @@ fn across_pasture(world: World, crest: F32, hollow: F32) -> List<(Vec2, Vec2)> {
   })
 }
 
-test "at the full view, a low sun shows the ridges and banks of pasture, centuries later" {
+test "at the full view, a low sun shows a lost village's ridges, banks and platforms" {
   set_time_limit(6m)
   var world = struck_in(900, [bramstead])
   show(edit world, 1800)
@@ -176,11 +180,47 @@ test "at the full view, a low sun shows the ridges and banks of pasture, centuri
 
   // From so far off, two ridges are drawn as one.
   (ridges, banks) = (across_pasture(world, 3, 2), across_pasture(world, 0.1, 2))
+  tops = platforms.platforms(world.country(), 1800)
+    .map(it => (to_map(it.at), to_map(it.at + it.along.perpendicular() * 1.3)))
   viewer.look()
-  expect contrast(viewer, ridges) < 10
+  expect contrast(viewer, ridges) < 10 and contrast(viewer, tops) < 20
 
   viewer.tab.click("Low sun")
   wait(1s)
   viewer.look()
   expect contrast(viewer, ridges) > 25 and contrast(viewer, banks) > contrast(viewer, ridges)
+  expect contrast(viewer, tops) > 60
+}
+
+// Lead and stone, in the sun or the shade.
+fn is_gray(color: TestColor) -> Bool { (color.g - color.b).abs() < 25 }
+
+test "a deserted village has grass where its houses stood, and a church with no roof" {
+  set_time_limit(6m)
+  var viewer = Viewer()
+  tofts = sample_in(900).country().villages[1].tofts.map(toft => toft.at)
+  strike_in(viewer, 900, [bramstead])
+  viewer.zoom_to(bramstead)
+  for year in [900, 899] {
+    pause_in(viewer.tab, year)
+    viewer.look()
+    expect viewer.percent(tofts[1..8], is_green) == (if year == 900 { 100 } else { 0 })
+    expect is_gray(viewer.color_of(tofts[0] + vec2(1.2, 0.2))) == (year == 899)
+    expect is_gray(viewer.color_of(tofts[0] + vec2(0.6, -0.7)))
+  }
+}
+
+test "on a narrow screen, the longer summary fits, and Undo is still in reach" {
+  set_time_limit(6m)
+  (viewer, width) = (Viewer(), each(390, 690))
+  strike_in(viewer, 900, [bramstead])
+  viewer.tab.click("Touch")
+  viewer.touch(vec2(382, 98))
+  viewer.tab.resize(width, 800)
+  wait(500ms)
+  boxes = viewer.tab.bounding_boxes(css(".cartouche, .undo, .timeline, .descent"))
+  expect boxes.size == 4
+  for box in boxes {
+    expect box.x + box.width <= F64(width - 7) and boxes.count(other => other.overlaps(box)) == 1
+  }
 }

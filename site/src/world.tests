@@ -6,6 +6,7 @@ import ./draw/figures
 import ./draw/hedges
 import ./draw/highlights { cut_off_fields }
 import ./draw/houses
+import ./draw/platforms
 import ./life/country { Objection }
 import ./report { Report }
 import ./viewer { middle_of }
@@ -13,11 +14,12 @@ import ./viewer { middle_of }
 fn do_something(edit world: World, edit rng: Rng) {
   (x, y) = rng.float32_pair()
   place = vec2(x * 540 - 14, y * 340 - 10)
-  match rng.below(20) {
+  match rng.below(21) {
     0 => world.start_over(rng.below(1_000_000))
     1..=5 => world.found(place)
     6..=10 => world.paint(Brush.all[rng.below(Brush.all.size)], place, place + vec2(y, x) * 90 - 45)
     11..=14 => world.touch(place)
+    15 => world.strike(rng.choice(world.country().villages)?.green else place)
     else => world.go_to(rng.between(780, 1150))
   }
 }
@@ -38,7 +40,8 @@ test "whatever is done, and in whichever year, the world can be described and dr
     expect past.fields() == fresh.fields() and fresh.ridges.starts_with(past.ridges)
 
     expect houses.houses(country, past.year).count(house => house.has_hearth) == report.households
-    expect fields.ridge_looks(country, past).count(it => it.width > 0 and it.position == 0)
+    expect fields.ridge_looks(country, past)
+        .count(it => it.width > 0 and it.position == 0 and not it.is_pasture)
       == report.fields
     expect highlights.highlights(country, past, world.touched).is_empty()
       == (report.descent is none)
@@ -46,6 +49,7 @@ test "whatever is done, and in whichever year, the world can be described and dr
       clearings.clearings(country, past),
       hedges.hedges(country, past),
       figures.figures(country, past, 9),
+      platforms.platforms(country, past.year),
     )
   }
 

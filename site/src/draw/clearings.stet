@@ -49,6 +49,11 @@ pub fn clearings(country: Country, past: Past) -> List<Clearing> {
 
   for village in country.villages {
     if village.founded > past.year { continue }
+
+    // A deserted village's glade stays as it was.
+    desertion = village.desertion_by(past.year)
+    age = (desertion?.year else past.year) - village.founded
+    houses = desertion?.houses else village.houses_in(past.year)
     (green, year) = (village.green, F32(village.founded) - felling_years)
     found.push(Clearing {
       from: green,
@@ -61,11 +66,11 @@ pub fn clearings(country: Country, past: Past) -> List<Clearing> {
     found.push(Clearing {
       from: green,
       to: green,
-      radius: min(10 + F32(past.year - village.founded) / 8, village_radius),
+      radius: min(10 + F32(age) / 8, village_radius),
       year,
     })
 
-    for toft in village.tofts[..village.houses_in(past.year) + 1] {
+    for toft in village.tofts[..houses + 1] {
       found.push(Clearing { from: toft.at, to: toft.at, radius: 3.5, year })
     }
   }

@@ -25,7 +25,7 @@ pub fn figures(country: Country, past: Past, time: F32) -> List<Crown> {
   }
 
   for furlong, assart in country.frontier.assarts {
-    if assart.year < past.year {
+    if assart.year < past.year and country.villages[assart.village].houses_in(past.year) > 0 {
       add_person(edit blobs, to_picture(walker_place(country, furlong, time)), furlong)
     }
   }

@@ -8,6 +8,7 @@ test "each field of pasture has its flock, and no plow or reaper, in any season"
   blobs = figures(country, past, F32(seconds))
   expect blobs.count(blob => blob.color == fleece)
     == country.land.ridges.count(ridge => ridge.deed is not none)
-  expect blobs.count(blob => blob.color == skin) == country.land.furlongs.size
-  expect not blobs.any(blob => hides.has(blob.color))
+
+  // The villages are deserted, so nobody is on the lanes either.
+  expect blobs.all(blob => blob.color == fleece)
 }

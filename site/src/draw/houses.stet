@@ -1,4 +1,4 @@
-// The houses, one for each household, and each village's church.
+// The houses, one for each household, and each village's church or its ruin.
 import graphics { Fragment }
 import shading { Quad, Rgb, Rgba, Vec2, noise, random, sign, smoothstep, srgb, vec2 }
 import ../life/country { Country }
@@ -15,6 +15,7 @@ const old_thatch = srgb(0xc09a68)
 const tiles = srgb(0xcc6a40)
 const apple = srgb(0x58843c)
 const lead = srgb(0xc4c6c6)
+const rubble = srgb(0xd0c8b4)
 
 // `half` is half of its length and its width, and `walls` their height. A hipped roof slopes on all
 // four sides.
@@ -37,7 +38,12 @@ pub fn houses(country: Country, year: Int) -> List<House> {
       found.push(cottage(village, k, number * 1000 + k * 5, age))
     }
 
-    if age >= church_age { found.append(church(to_picture(village.tofts[0].at))) }
+    churchyard = to_picture(village.tofts[0].at)
+    if village.desertion_by(year) is some(desertion) {
+      found.append(ruin(churchyard, has_tower: desertion.year - village.founded >= church_age))
+    } else if age >= church_age {
+      found.append(church(churchyard))
+    }
   }
 
   found
@@ -80,10 +86,35 @@ fn church(at: Vec2) -> List<House> {
   ]
 }
 
-// Apple trees grow on the outermost tofts, until houses need them.
+// The broken walls of a church, which is open to the sky. A village that was deserted before it had
+// finished its church has only what there was of the nave.
+fn ruin(at: Vec2, has_tower: Bool) -> List<House> {
+  (east, south) = (vec2(1, 0), vec2(0, 1))
+  nave: List<House> = [
+    wall(at + vec2(0.6, -0.8), east, 1.6, 0.9),
+    wall(at + vec2(0, 0.8), east, 1, 0.5),
+    wall(at + vec2(2.1, -0.1), south, 0.9, 1.3),
+  ]
+
+  tower = [
+    wall(at + vec2(-1.5, -0.7), east, 0.8, 2),
+    wall(at + vec2(-1.7, 0.7), east, 0.6, 1.2),
+    wall(at + vec2(-2.2, 0), south, 0.8, 2.4),
+    wall(at + vec2(-0.8, -0.2), south, 0.6, 1.6),
+  ]
+
+  if has_tower { nave + tower } else { nave }
+}
+
+fn wall(at: Vec2, along: Vec2, half_length: F32, height: F32) -> House {
+  House { at, along, half: vec2(half_length, 0.22), walls: height, roof: rubble, is_hipped: true }
+}
+
+// Apple trees grow on the outermost tofts, until houses need them or there's nobody to tend them.
 pub fn orchards(country: Country, year: Int) -> List<Crown> {
   var found = List<Crown>()
   for village in country.villages {
+    if village.desertion_by(year) is not none { continue }
     grown = smoothstep(30, 90, F32(year - village.founded))
     for k, toft in village.tofts {
       if k <= village.houses_in(year) + 2 or random(k + 300) < 0.3 { continue }

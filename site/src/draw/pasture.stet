@@ -15,14 +15,17 @@ pub fn sward_color(place: Vec2, now: Now) -> Rgb {
   sward.mix(parched_sward, noise(place / 7)) * (0.8 + tufts * 0.25)
 }
 
+// Old fields are often hemmed in by woods, whose long shadows would hide all that a low sun shows.
+pub fn least_sun(now: Now) -> F32 { now.lowered * 0.55 }
+
 // A place on some earthwork. `height` goes from -1 in a hollow to 1 on a crest, and `rise` is the
 // slope across it.
 pub data Relief { height: F32, rise: F32 }
 pub Relief is vector
 
-// A slope alone shows nothing if it's in shade or runs toward the sun, so a low sun also brightens
+// A slope alone shows nothing if it runs toward the sun, so a low sun also brightens
 // the crests and darkens the hollows.
-pub fn Relief.tone(self, now: Now) -> F32 { exp(@height * mix(0.05, 0.55, now.lowered)) }
+pub fn Relief.tone(self, now: Now) -> F32 { exp(@height * mix(0.08, 0.55, now.lowered)) }
 
 // The place is `line` ridges across a field of this width.
 pub fn relief_at(line: F32, width: F32, now: Now) -> Relief {

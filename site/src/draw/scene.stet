@@ -112,6 +112,12 @@ fn Scene.draw_land(self, edit pass: RenderPass, stage: Stage) {
     (pixel, it) => it.color_at(pixel, @works.ridges, stage),
   )
   pass.draw_quads(
+    @works.platforms,
+    :alpha,
+    it => it.quad(),
+    (pixel, it) => it.color_at(pixel, stage),
+  )
+  pass.draw_quads(
     @works.lanes,
     :alpha,
     it => it.quad(stage.now),

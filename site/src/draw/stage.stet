@@ -31,13 +31,15 @@ pub fn Maps.ground_at(self, place: Vec2) -> Ground {
 // `shadows` covers the screen, and has the height below which each pixel is in shadow.
 pub data Stage { now: Now, maps: Maps, shadows: Texture, screen: Vec2 }
 
-// A bit of something that the sun shines on. Its slope and height are added to the ground's.
-pub data Surface { color: Rgb, slope: Vec2 = Vec2.zero(), height: F32 = 0 }
+// A bit of something that the sun shines on. Its slope and height are added to the ground's. It
+// gets `least_sun` of the sunlight even in a shadow.
+pub data Surface { color: Rgb, slope: Vec2 = Vec2.zero(), height: F32 = 0, least_sun: F32 = 0 }
 
 pub fn Stage.light(self, pixel: Fragment, place: Vec2, surface: Surface) -> Rgb {
   relief = @maps.relief.sample(place / terrain.extent)
   shadow = @shadows.sample(shading.vec2(pixel.x, pixel.y) / @screen).r
-  unshaded = 1 - smoothstep(0.02, 0.3 + surface.height * 0.25, shadow - surface.height)
+  shade = smoothstep(0.02, 0.3 + surface.height * 0.25, shadow - surface.height)
+  unshaded = max(1 - shade, surface.least_sun)
 
   // Hills are flattened under a low sun, or half the country would be too dark to read.
   hillside = relief.rg() * min(@now.sky.climb * 2, 1)

@@ -9,6 +9,7 @@ import ./hedges { Hedge, bushes_per_piece }
 import ./highlights { Highlight }
 import ./houses { House }
 import ./lanes { Lane }
+import ./platforms { Platform }
 import ./smoke { Puff, puffs_per_house }
 import ./stage { Now }
 
@@ -19,6 +20,7 @@ pub data Works {
   lanes: gpu.Buffer<Lane>,
   hedges: gpu.Buffer<Hedge>,
   houses: gpu.Buffer<House>,
+  platforms: gpu.Buffer<Platform>,
   orchards: gpu.Buffer<Crown>,
   highlights: gpu.Buffer<Highlight>,
 }
@@ -31,6 +33,7 @@ pub fn Works.new(country: Country, past: Past, touched: Size?) -> Works {
     lanes: gpu.Buffer.of(lanes.lanes(country, past.year).flat_map(lane => lane.pieces())),
     hedges: gpu.Buffer.of(hedges.hedges(country, past).flat_map(hedge => hedge.pieces())),
     houses: gpu.Buffer.of(houses.houses(country, past.year)),
+    platforms: gpu.Buffer.of(platforms.platforms(country, past.year)),
     orchards: gpu.Buffer.of(houses.orchards(country, past.year)),
     highlights: gpu.Buffer.of(highlights.highlights(country, past, touched)),
   }
