@@ -192,29 +192,39 @@ spec fn has_gates(offers: [Offer], block: Int, count: Int) -> Bool {
 pub fn Frontier.offers(self, land: Register, village: Size) -> List<Offer> {
   proved require @agrees_with(land)
 
-  @pasture_offers(land, village) + @woodland_offers(land, village)
+  pasture = @pasture_of(land, village).map(field => @pasture_offer(land, field))
+  pasture + @woodland_offers(land, village)
 }
 
-fn Frontier.pasture_offers(self, land: Register, village: Size) -> List<Offer> {
-  var offers = List<Offer>()
-  for field in land.fields_of(none).sorted() {
-    strip = land.deeds[field].strip
-    (furlong, middle) = (land.ridges[strip.from].furlong, (strip.from + strip.to) / 2)
-    assart = @assarts[furlong]
+// The deeds of a village's pasture, from the oldest.
+fn Frontier.pasture_of(self, land: Register, village: Size) -> List<Size> {
+  var fields = List<Size>()
+  for furlong, assart in @assarts {
     if assart.village != village { continue }
-    lot = assart.plot.lot_of(middle - land.furlongs[furlong].first_ridge)
-    offers.push(Offer {
-      plot: assart.block,
-      lot,
-      gate: 0,
-      yield: assart.plot.lots[lot].yield,
-      walk: @walk_to(land, furlong, middle),
-      toil: land.area_of(strip).ceil_div(perches_plowed_a_day),
-      pasture: field,
-    })
+    first = land.furlongs[furlong].first_ridge
+    for at in first..first + assart.plot.layout.ridge_count() {
+      field = land.ridges[at].deed else continue
+      if land.deeds[field].owner is none and fields.last() != field { fields.push(field) }
+    }
   }
 
-  offers
+  fields.sorted()
+}
+
+fn Frontier.pasture_offer(self, land: Register, field: Size) -> Offer {
+  strip = land.deeds[field].strip
+  (furlong, middle) = (land.ridges[strip.from].furlong, (strip.from + strip.to) / 2)
+  assart = @assarts[furlong]
+  lot = assart.plot.lot_of(middle - land.furlongs[furlong].first_ridge)
+  Offer {
+    plot: assart.block,
+    lot,
+    gate: 0,
+    yield: assart.plot.lots[lot].yield,
+    walk: @walk_to(land, furlong, middle),
+    toil: land.area_of(strip).ceil_div(perches_plowed_a_day),
+    pasture: field,
+  }
 }
 
 // Every lot that this village could clear next: those beside its fields, and those at the gates of
