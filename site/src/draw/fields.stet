@@ -132,8 +132,11 @@ pub fn FurlongLook.color_at(
   // The plow has left a bank all around the furlong, too.
   slope = @along.perpendicular() * rise + spot.outward * bank_slope(spot.rim + 0.2, 0.05, stage.now)
   least_sun = if ridge.is_pasture { pasture.least_sun(stage.now) } else { 0 }
-  stage.light(pixel, place, Surface { color: ridge.with_balk(color, spot, stage), slope, least_sun })
-    .with_alpha(coverage)
+  stage.light(pixel, place, Surface {
+    color: ridge.with_balk(color, spot, stage),
+    slope,
+    least_sun,
+  }).with_alpha(coverage)
 }
 
 fn FurlongLook.spot_at(self, place: Vec2, ridge: RidgeLook, line: F32, across: F32) -> Spot {

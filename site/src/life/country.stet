@@ -7,7 +7,7 @@ import ../land/strata { Strata }
 import ../land/survey { Survey }
 import ../land/terrain { Brush, Terrain, distance_to_segment }
 import ../rules/choice { Offer, best_offer }
-import ../rules/register { Register, adds_deeds }
+import ../rules/register { Register, adds_deeds, gives, keeps_land }
 import ./frontier { Frontier }
 import ./names
 import ./people { People, living }
@@ -56,6 +56,10 @@ pub type Country {
   // The deeds are in the order of their years, so any year can be read from the first few.
   claim every later, deed in @land.deeds {
     deed.year <= @year and every earlier in 0..later { @land.deeds[earlier].year <= deed.year }
+  }
+  // Nobody ever lives in a deserted village, so all of its cleared land stays pasture.
+  claim every id in @people.present {
+    @villages.get(@people.households[id].village) is some(home) and home.desertion is none
   }
   // Where a village's lanes end is that village's green.
   claim every point in @land.ways.points {
@@ -177,6 +181,21 @@ pub fn Country.village_to_strike(self, place: Vec2, year: Int) -> Size? {
 }
 
 pub fn Country.strike(edit self, place: Vec2) {
+  claim if fails { identical(self, old self) }
+
+  // It erases no deed, and moves no land from one village to another.
+  claim keeps_land(old @land, @land) and adds_deeds(old @land, @land, @year)
+  claim every at in 0..@land.ridges.size { @land.village_of(at) == (old @land).village_of(at) }
+
+  // It strikes one village, and no other's land changes hands.
+  claim fails or any id, village in @villages {
+    village.struck == @year
+      and (old @villages)[id].struck != @year
+      and every at in 0..@land.ridges.size {
+        @land.village_of(at) == id or @land.owner_of(at) == (old @land).owner_of(at)
+      }
+  }
+
   if @year == last_year { fail Objection.too_late }
   id = @village_to_strike(place, @year) else fail Objection.nobody_there
   if @villages[id].struck == @year { fail Objection.already_struck }
@@ -198,6 +217,7 @@ pub fn Country.is_running(self) -> Bool { not @villages.is_empty() and @year < l
 pub fn Country.pass_year(edit self) {
   claim adds_deeds(old @land, @land, @year)
   claim never uses Register.clear except [Country.take_offer]
+  claim never uses Register.plow_again except [Country.take_offer]
 
   if not @is_running() { return }
   @review_ground()
@@ -247,6 +267,10 @@ fn Country.take_offer(edit self, village: Size, id: Size, offer: Offer) {
   proved require @people.is_living_in(id, village)
   proved require best_offer(@frontier.offers(@land, village), @people.households[id].labor) == offer
   claim @people.households[id].labor == old @people.households[id].labor - offer.toil
+  claim if offer.pasture is some(field) {
+    gives(old @land, @land, (old @land).deeds[field].strip, id)
+  }
+
   claim @year == old @year and adds_deeds(old @land, @land, @year)
 
   if offer.pasture is some(field) {
@@ -262,6 +286,12 @@ fn Country.bury_dead(edit self, village: Size, has_woods: Bool) {
   claim @year == old @year and adds_deeds(old @land, @land, @year)
 
   for id in @people.of_village(village) {
+    invariant identical(@villages, old @villages)
+    invariant @people.households.size >= old @people.households.size
+    invariant every k, household in old @people.households {
+      @people.households[k].village == household.village
+    }
+
     if @people.households[id].ends > @year { continue }
     room = @villages[village].most_houses() - @people.of_village(village).size
     @people.pass_on(edit @land, id, has_woods, room, @year)
@@ -282,7 +312,9 @@ pub fn Country.point_on(self, ridge: Size, across: F32, along: F32) -> Vec2 {
 pub fn Country.lanes_home(self, ridge: Size) -> List<Vec2> {
   require ridge < @land.ridges.size
 
-  // Every field keeps a way to its owner's village.
+  // Every field keeps a way to its village, which for plowland is its owner's.
+  spec home = @frontier.assarts[@land.ridges[ridge].furlong].village
+  claim result.size > 0 and identical(result[result.size - 1], @villages[home].green)
   claim result.size > 0
     and if @land.owner_of(ridge) is some(owner) {
       identical(result[result.size - 1], @villages[@people.households[owner].village].green)

@@ -36,7 +36,7 @@ pub spec fn Frontier.agrees_with(self, land: Register) -> Bool {
       and land.ways.points[way].junction == assart.gate.junction
       and gate == first_ridge + assart.gate.ridge
       and end <= land.ridges.size
-      and every at in first_ridge..end { land.ridges[at].furlong == furlong }
+      and every at, ridge in land.ridges { (ridge.furlong == furlong) == (first_ridge <= at < end) }
   }
 }
 
@@ -99,6 +99,8 @@ pub fn Frontier.walk_to(self, land: Register, furlong: Size, ridge: Size) -> Siz
 
 // A village's furlongs, from the worst. Each is as good as its best cleared lot, after the walk.
 pub fn Frontier.worst_first(self, land: Register, village: Size) -> List<Size> {
+  claim every furlong in result { @assarts.get(furlong)?.village == village }
+
   var ranked = List<(Int, Size)>()
   for furlong, assart in @assarts {
     if assart.village != village { continue }
@@ -118,11 +120,14 @@ pub fn Frontier.worst_first(self, land: Register, village: Size) -> List<Size> {
 spec fn is_true_to(offer: Offer, plot: Plot, gate: Gate, to_junction: Size?) -> Bool {
   lot = plot.lots.get(offer.lot) else return false
   headland = gate.headland.get((lot.from + lot.to) / 2) else return false
-  offer.yield == lot.yield and offer.toil == lot.toil and match (offer.walk, to_junction) {
-    (some(walk), some(before)) => walk == before + gate.walk + headland
-    (none, none) => true
-    else => false
-  }
+  offer.pasture is none
+    and offer.yield == lot.yield
+    and offer.toil == lot.toil
+    and match (offer.walk, to_junction) {
+      (some(walk), some(before)) => walk == before + gate.walk + headland
+      (none, none) => true
+      else => false
+    }
 }
 
 // It's a true offer of a lot that can be cleared in this furlong.
@@ -143,7 +148,7 @@ spec fn Frontier.is_offer_at_gate(self, reach: Reach, offer: Offer) -> Bool {
   lot.from <= gate.ridge < lot.to and is_true_to(offer, plot, gate, reach.walk(gate.junction))
 }
 
-// It's a true offer of either kind, and not of another village's land.
+// It's a true offer of woodland of either kind, and not of another village's land.
 spec fn Frontier.is_offer_to(self, village: Size, land: Register, offer: Offer) -> Bool {
   @is_open_to(village, offer.plot)
     and (@is_offer_at_gate(Reach(@paths, land, village), offer)
@@ -175,7 +180,9 @@ spec fn has_lots(
 ) -> Bool {
   every number, lot in assart.plot.lots {
     if number < count and land.can_clear(strip_of(land, furlong, lot)) {
-      any offer in offers { offer.plot == assart.block and offer.lot == number }
+      any offer in offers {
+        offer.pasture is none and offer.plot == assart.block and offer.lot == number
+      }
     }
   }
 }
@@ -183,14 +190,55 @@ spec fn has_lots(
 // There's an offer at each of a block's first few gates.
 spec fn has_gates(offers: [Offer], block: Int, count: Int) -> Bool {
   every gate in 0..count {
-    any offer in offers { offer.plot == block and offer.gate == gate }
+    any offer in offers {
+      offer.pasture is none and offer.plot == block and offer.gate == gate
+    }
   }
+}
+
+// It's a whole field of this village's pasture, with the walk to its middle and the yield of the
+// lot that's there, at half a day a perch, rounded up.
+spec fn Frontier.is_pasture_offer_to(self, village: Size, land: Register, offer: Offer) -> Bool {
+  field = offer.pasture else return false
+  if not land.is_pasture(field) { return false }
+  strip = land.deeds[field].strip
+  furlong = land.furlongs[land.ridges[strip.from].furlong]
+  assart = @assarts.get(land.ridges[strip.from].furlong) else return false
+  middle = (strip.from + strip.to) / 2 - furlong.first_ridge
+  lot = assart.plot.lots.get(offer.lot) else return false
+  headland = assart.gate.headland.get(middle) else return false
+  assart.village == village
+    and lot.from <= middle < lot.to
+    and offer.yield == lot.yield
+    and offer.walk is some(walk)
+    and walk == land.ways.points[furlong.way].walk + assart.gate.walk + headland
+    and offer.toil == (land.ridges[strip.from..strip.to].sum(ridge => ridge.area) + 1) / 2
+}
+
+// The ridge is pasture, in one of this village's furlongs.
+spec fn Frontier.is_grazed_by(self, village: Size, land: Register, at: Int) -> Bool {
+  ridge = land.ridges.get(at) else return false
+  assart = @assarts.get(ridge.furlong) else return false
+  assart.village == village and ridge.deed is some(field) and land.deeds[field].owner is none
 }
 
 // All the land that this village's households could take next. Of equals the first is taken, which
 // is the oldest deed, and so pasture before woods.
 pub fn Frontier.offers(self, land: Register, village: Size) -> List<Offer> {
   proved require @agrees_with(land)
+  claim every offer in result {
+    @is_offer_to(village, land, offer) or @is_pasture_offer_to(village, land, offer)
+  }
+
+  // None of its pasture is left out, and that leaves out none of the woods.
+  claim every at, ridge in land.ridges {
+    if @is_grazed_by(village, land, at) {
+      any offer in result { offer.pasture == ridge.deed }
+    }
+  }
+
+  claim has_furlongs(result, @assarts, land, village, @assarts.size)
+  claim every block, plan in @plans { has_gates(result, block, plan?.gates.size else 0) }
 
   pasture = @pasture_of(land, village).map(field => @pasture_offer(land, field))
   pasture + @woodland_offers(land, village)
@@ -198,6 +246,15 @@ pub fn Frontier.offers(self, land: Register, village: Size) -> List<Offer> {
 
 // The deeds of a village's pasture, from the oldest.
 fn Frontier.pasture_of(self, land: Register, village: Size) -> List<Size> {
+  proved require @agrees_with(land)
+  claim every field in result {
+    land.is_pasture(field) and land.village_of(land.deeds[field].strip.from) == village
+  }
+
+  claim every at, ridge in land.ridges {
+    if @is_grazed_by(village, land, at) and ridge.deed is some(field) { result.has(field) }
+  }
+
   var fields = List<Size>()
   for furlong, assart in @assarts {
     if assart.village != village { continue }

@@ -121,6 +121,14 @@ pub fn People.pass_on(
   claim @hold_at_home(land)
   claim adds_deeds(old land, land, year)
 
+  // Nobody moves, and the heirs live where the dead did.
+  claim @households.size >= old @households.size
+    and every id, household in old @households { @households[id].village == household.village }
+
+  claim every id in @present {
+    (old @present).has(id) or @households[id].village == (old @households)[dead].village
+  }
+
   area = land.fields_of(dead).sum(field => land.area_of(land.deeds[field].strip))
   prospects = area + (if has_woods { living } else { 0 }) + @rng.below(living)
   count = (prospects / living).clamp(1, min(most_heirs, room + 1))
@@ -134,6 +142,7 @@ pub fn People.pass_on(
 
     // The heirs live in the same village, so its fields can pass to them.
     invariant @hold_at_home(land) and every heir in heirs { @is_living_in(heir, village) }
+    invariant every id in @present { (old @present).has(id) or @households[id].village == village }
 
     heir = @begin_household(heirs_family, village, year, taken)
     @households[heir].labor = labor / count
@@ -157,6 +166,18 @@ pub fn People.pass_on(
 
 // A pestilence comes to a village, whose `furlongs` are given from the worst.
 pub fn People.strike(edit self, edit land: Register, village: Size, furlongs: [Size], year: Int) {
+  proved require @hold_at_home(land)
+  claim @hold_at_home(land) and keeps_land(old land, land) and adds_deeds(old land, land, year)
+
+  // Nobody else dies, or loses any land outside those furlongs.
+  claim every id in old @present { @households[id].village == village or @present.has(id) }
+
+  claim every at, ridge in land.ridges {
+    land.village_of(at) == village
+      or furlongs.has(ridge.furlong)
+      or land.owner_of(at) == (old land).owner_of(at)
+  }
+
   households = @of_village(village)
   survivors = pestilence.survivors_of(land, households)
   gone = households.filter(id => not survivors.has(id))

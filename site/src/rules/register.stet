@@ -112,6 +112,9 @@ pub fn Register.area_of(self, strip: Strip) -> Int {
 // The deeds of a household's fields, or with no owner those of all pasture, as they lie.
 pub fn Register.fields_of(self, owner: Size?) -> List<Size> {
   claim every id in result { @is_field(id) and @deeds[id].owner == owner }
+  claim every ridge in @ridges {
+    if ridge.deed is some(id) and @deeds[id].owner == owner { result.has(id) }
+  }
 
   var fields = List<Size>()
   for at, ridge in @ridges {
@@ -237,7 +240,8 @@ pub spec fn gives(before: Register, after: Register, strip: Strip, owner: Size?)
 
 // Hands over a whole field of plowland.
 pub fn Register.convey(edit self, field: Size, owner: Size, year: Int, cause: Cause) {
-  require @is_field(field) and not @is_pasture(field)
+  require @is_field(field)
+  proved require not @is_pasture(field)
   claim gives(old self, self, (old @deeds)[field].strip, owner)
 
   record(edit @ridges, edit @deeds, Deed { strip: @deeds[field].strip, owner, year, cause })
@@ -262,7 +266,8 @@ pub fn Register.plow_again(edit self, field: Size, owner: Size, year: Int) {
 
 // Cuts a field along its length, so that the second part begins at the ridge `cut`.
 pub fn Register.split(edit self, field: Size, cut: Size, owners: (Size, Size), year: Int) {
-  require @is_field(field) and not @is_pasture(field)
+  require @is_field(field)
+  proved require not @is_pasture(field)
   require @deeds[field].strip.can_cut_at(cut)
   proved require @deeds[field].strip.can_cut_at(cut)
   spec whole = old @deeds[field].strip
@@ -300,6 +305,11 @@ pub fn Register.join_at(edit self, at: Size, owner: Size, year: Int) {
   require 0 < at < @ridges.size
   claim keeps_land(old self, self)
   claim every ridge in 0..@ridges.size { @owner_of(ridge) == (old self).owner_of(ridge) }
+
+  // Pasture is never joined.
+  claim every ridge in 0..@ridges.size {
+    if @owner_of(ridge) is none { @ridges[ridge].deed == (old @ridges)[ridge].deed }
+  }
 
   left = @ridges[at - 1].deed else return
   right = @ridges[at].deed else return
