@@ -286,11 +286,12 @@ fn Country.bury_dead(edit self, village: Size, has_woods: Bool) {
   claim @year == old @year and adds_deeds(old @land, @land, @year)
 
   for id in @people.of_village(village) {
+    // Nobody changes village, so each heir is born into this one, which is inhabited.
     invariant identical(@villages, old @villages)
-    invariant @people.households.size >= old @people.households.size
-    invariant every k, household in old @people.households {
-      @people.households[k].village == household.village
-    }
+      and @people.households.size >= old @people.households.size
+      and every k, household in old @people.households {
+        @people.households[k].village == household.village
+      }
 
     if @people.households[id].ends > @year { continue }
     room = @villages[village].most_houses() - @people.of_village(village).size
