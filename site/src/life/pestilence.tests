@@ -129,6 +129,20 @@ fn expect_pasture_kept_whole(country: Country) {
   }
 }
 
+// Within a furlong, one stands wherever two deeds meet, unless both are of pasture.
+fn expect_boundaries_stand(country: Country) {
+  land = country.land
+  var past = Past()
+  past.go_to(land, country.year)
+  is_pasture = land.ridges.map(ridge => ridge.deed is some(id) and land.deeds[id].owner is none)
+  for at in 1..land.ridges.size {
+    (left, right) = (land.ridges[at - 1], land.ridges[at])
+    if left.furlong != right.furlong { continue }
+    expect (past.ridges[at].boundary?.standing_since is not none)
+      == (left.deed != right.deed and not (is_pasture[at - 1] and is_pasture[at]))
+  }
+}
+
 test "in any country, each pestilence does what the plain model says" (seed: u16) {
   set_time_limit(3m)
   var rng = random.new(seed), country = scattered(seed, 160)
@@ -140,6 +154,7 @@ test "in any country, each pestilence does what the plain model says" (seed: u16
     village = if rng.chance(0.7) { sizes.find(sizes.max() else 0) } else { rng.below(sizes.size) }
     if village is some(id) and sizes[id] > 0 { expect_foretold(edit country, id) }
     run(edit country, rng.between(1, 25))
+    expect_boundaries_stand(country)
   }
 
   expect_pasture_kept_whole(country)
