@@ -192,6 +192,11 @@ pub fn People.court(edit self, edit land: Register, year: Int) {
   proved require @hold_at_home(land)
   claim @hold_at_home(land) and keeps_land(old land, land) and adds_deeds(old land, land, year)
 
+  // Nobody comes, and nobody changes village.
+  claim every id in @present {
+    (old @present).has(id) and @households[id].village == (old @households)[id].village
+  }
+
   for suitor in copy @present {
     invariant @hold_at_home(land) and keeps_land(old land, land)
 
