@@ -51,6 +51,7 @@ fn ancestry(land: Register, ridge: Size) -> List<Size> {
       :cleared => none
       :inherited(parent) | :divided(parent) | :married(parent) => parent
       :grassed(parent) | :taken_up(parent) | :plowed_again(parent) => parent
+      :exchanged(parent, _) => parent
       :joined(left, right) => if land.deeds[left].strip.covers(ridge) { left } else { right }
     }
   }
@@ -100,6 +101,11 @@ fn step_for(country: Country, id: Size) -> Step {
       ..step,
       event: "Plowed again by {owner}",
       note: "{area} perches won back from pasture",
+    }
+    :exchanged(parent, other) => {
+      giver = owner_of(country, land.deeds[parent]).name()
+      note = "Given up by {giver} for {land.area_of(land.deeds[other].strip)} perches"
+      Step { ..step, event: "Exchanged, to {owner}", note }
     }
   }
 }

@@ -52,6 +52,7 @@ test "each step names the people whose deed it was" {
         expect step.note.ends_with(" to {households[holder(rest)].given_name}")
       }
       :grassed(_) | :taken_up(_) | :plowed_again(_) => panic("there has been no pestilence")
+      :exchanged(_, _) => panic("there has been no exchange")
     }
   }
 }

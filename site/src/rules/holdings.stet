@@ -1,4 +1,4 @@
-// How holdings are divided among heirs, and joined by marriage.
+// How holdings are divided among heirs and joined by marriage, and how fields are exchanged.
 import ./register { Register, Strip, adds_deeds, keeps_land, plowable_width }
 
 part proofs/holdings
@@ -329,6 +329,38 @@ pub fn marry(edit land: Register, giver: Size, taker: Size, year: Int) {
 
   // A marriage is like a bequest to one heir.
   proof shares_add_up(before, land, giver, [taker], land.ridges.size)
+}
+
+// The whole of each of these ridges' fields has the other's holder, and no other land has changed
+// hands.
+pub spec fn swaps_only(before: Register, after: Register, one: Size, other: Size) -> Bool {
+  first = before.ridges.get(one)?.deed else return false
+  second = before.ridges.get(other)?.deed else return false
+  keeps_land(before, after) and every at, ridge in before.ridges {
+    after.owner_of(at) == before.owner_of(
+      if ridge.deed == first { other } else if ridge.deed == second { one } else { at }
+    )
+  }
+}
+
+// The holders of two ridges swap the fields that those are in. Then each one's fields that lie side
+// by side become one.
+pub fn exchange(edit land: Register, one: Size, other: Size, year: Int) {
+  require one < land.ridges.size and other < land.ridges.size
+  proved require land.owner_of(one) is not none and land.owner_of(other) is not none
+  proved require land.owner_of(one) != land.owner_of(other)
+  claim swaps_only(old land, land, one, other) and adds_deeds(old land, land, year)
+
+  (some(first), some(second)) =
+    (land.ridges[one].deed, land.ridges[other].deed) else panic("both are cleared")
+  (some(giver), some(taker)) =
+    (land.owner_of(one), land.owner_of(other)) else panic("both are plowland")
+
+  // Nothing is joined until both have changed hands, since the two may lie side by side.
+  land.convey(first, taker, year, :exchanged(first, second))
+  land.convey(second, giver, year, :exchanged(second, first))
+  join_fields(edit land, taker, year)
+  join_fields(edit land, giver, year)
 }
 
 // Plows out each boundary that has this household's land on both sides.

@@ -53,6 +53,27 @@ test "a marriage joins the fields that lie side by side, and only those" {
   expect strips_of(land, 1) == [(8, 12), (14, 16)] and strips_of(land, 3) == [(12, 14)]
 }
 
+test "an exchange swaps two whole fields, and then joins all that lie side by side" {
+  var land = two_furlongs()
+  for (from, owner) in [(2, 1), (4, 1), (6, 3), (8, 2), (10, 1), (12, 2), (14, 3)] {
+    land.clear(strip(from, from + 2), owner, 801)
+  }
+
+  land.clear(strip(0, 2), 2, 801)
+  exchange(edit land, 11, 1, 820)
+  expect strips_of(land, 1) == [(0, 6)] and strips_of(land, 2) == [(8, 14)]
+  expect strips_of(land, 3) == [(6, 8), (14, 16)]
+  expect land.deeds[8..10].map(deed => deed.cause) == [:exchanged(4, 7), :exchanged(7, 4)]
+}
+
+test "two fields that lie side by side are still two after they're exchanged" {
+  var land = two_furlongs()
+  land.clear(strip(8, 10), 1, 801)
+  land.clear(strip(10, 16), 2, 801)
+  exchange(edit land, 9, 10, 820)
+  expect strips_of(land, 1) == [(10, 16)] and strips_of(land, 2) == [(8, 10)]
+}
+
 type Width = Size where 2 <= it <= 12
 type HeirCount = Size where 1 <= it <= 4
 

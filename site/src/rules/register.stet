@@ -19,7 +19,8 @@ fn Strip.can_cut_at(self, cut: Int) -> Bool {
   @from + plowable_width <= cut <= @to - plowable_width
 }
 
-// How a field came to be. The numbers are those of the deeds that it replaced.
+// How a field came to be. The numbers are those of the deeds that it replaced, except that an
+// exchange's second is that of the field that was given for it.
 pub type Cause =
   | cleared
   | inherited(Size)
@@ -29,6 +30,7 @@ pub type Cause =
   | grassed(Size)
   | taken_up(Size)
   | plowed_again(Size)
+  | exchanged(Size, Size)
 
 // Pasture has no `owner`. It belongs to the village that its way leads to.
 pub data Deed { strip: Strip, owner: Size?, year: Int, cause: Cause }
