@@ -1,4 +1,5 @@
-// What's reported of the opening country after a pestilence. The figures are the owner's.
+// What's reported of the opening country after a pestilence or an exchange. The figures are the
+// owner's.
 import shading { vec2 }
 import ./life/country { Objection }
 import ./life/descent { Step }
@@ -160,4 +161,153 @@ test "a pestilence that's undone leaves the history that there always was" {
   show(edit world, 1800)
   expect summary(world) == "63 households · 1,159 fields · 570 acres"
   expect fingerprint(world.country()) == 486_921_335
+}
+
+pub const mildreds_field = vec2(176, 84)
+pub const leofrics_field = vec2(220, 119)
+
+// Returns the descent that's left open.
+fn exchange(edit world: World, one: Vec2, other: Vec2) -> Descent {
+  world.touch(one)
+  world.exchange(world.touched else panic("it should have been cleared"), other)
+  Report.of(world).descent else panic("it should stay open")
+}
+
+// The holder and area of the field at a place.
+fn field_at(edit world: World, place: Vec2) -> Text {
+  descent = descent_at(edit world, place)
+  "{descent.owner else "pasture"}, {descent.area}"
+}
+
+test "Mildred Webb and Leofric Shepherd exchange fields, and each is joined to one beside it" {
+  var world = sample_in(1500)
+  expect summary(world) == "56 households · 1,093 fields · 570 acres"
+  expect field_at(edit world, mildreds_field) == "Mildred Webb, 132"
+  expect field_at(edit world, leofrics_field) == "Leofric Shepherd, 102"
+
+  his = exchange(edit world, mildreds_field, leofrics_field)
+  expect his.owner == "Leofric Shepherd" and his.area == 222
+  expect his.holding.sum() == 991 and his.holding.size == 13
+  hers = descent_at(edit world, leofrics_field)
+  expect hers.owner == "Mildred Webb" and hers.area == 153
+  expect hers.holding.sum() == 1937 and hers.holding.size == 25
+  expect summary(world) == "56 households · 1,091 fields · 570 acres"
+
+  expect his.steps[0] is Step { year: 1500, event: "Joined by Leofric Shepherd", .. }
+  expect his.steps[1] is Step { year: 1500, event: "Exchanged, to Leofric Shepherd", .. }
+  expect his.steps[1].note == "Given up by Mildred Webb for 102 perches"
+  expect hers.steps[1] is Step { year: 1500, event: "Exchanged, to Mildred Webb", .. }
+  expect hers.steps[1].note == "Given up by Leofric Shepherd for 132 perches"
+
+  var untouched = sample_in(1500)
+  expect his.steps[2..] == descent_at(edit untouched, mildreds_field).steps
+  expect hers.steps[2..] == descent_at(edit untouched, leofrics_field).steps
+  expect his.steps[his.steps.size - 1].event.starts_with("Cleared by ")
+
+  show(edit world, 1499)
+  expect field_at(edit world, mildreds_field) == "Mildred Webb, 132"
+}
+
+test "a field that was had by exchange passes to the heirs with the rest" {
+  var world = sample_in(1500)
+  field = exchange(edit world, mildreds_field, leofrics_field).deed
+  leofric = world.country().land.deeds[field].owner else panic("it's plowland")
+  show(edit world, 1502)
+
+  land = world.country().land
+  expect world.country().people.households[leofric].ends == 1502 and perches_of(land, leofric) == 0
+  left = land.deeds.filter(deed => match deed.cause {
+    :inherited(parent) | :divided(parent) => land.deeds[parent].owner == leofric
+    else => false
+  })
+
+  expect left.all(deed => deed.year == 1502) and left.sum(deed => land.area_of(deed.strip)) == 991
+}
+
+test "the boundary still stands between two fields that are exchanged side by side" {
+  var world = sample_in(1500)
+  (west, east, before) = (vec2(200, 182), vec2(205, 182), copy world.past.ridges)
+  expect field_at(edit world, west) == "Edmund Hogg, 195"
+  expect field_at(edit world, east) == "Wymark Reeve, 200"
+
+  (one, other) = (exchange(edit world, west, east), descent_at(edit world, east))
+  expect one.owner == "Wymark Reeve" and one.holding.sum() == 1718
+  expect other.owner == "Edmund Hogg" and other.holding.sum() == 2957
+  expect Report.of(world).fields == 1093
+
+  (a, b) = (one.steps[0].strip, other.steps[0].strip)
+  between = max(a.from, b.from)
+  expect between == min(a.to, b.to) and before[between].boundary?.standing_since is not none
+  expect world.past.ridges[between].boundary == before[between].boundary
+}
+
+test "an exchange in the past makes three fields one, and Undo brings back the later years" {
+  var world = sample_in(1800)
+  (martins, edmunds) = (vec2(235, 262), vec2(296, 223))
+  show(edit world, 1500)
+  expect field_at(edit world, martins) == "Martin Hogg, 226"
+  expect field_at(edit world, edmunds) == "Edmund Hogg, 181"
+
+  _ = exchange(edit world, martins, edmunds)
+  expect field_at(edit world, edmunds) == "Martin Hogg, 436"
+  expect Report.of(world).fields == 1091 and world.country().year == 1500
+
+  expect world.undo() and Report.of(world).fields == 1093
+  expect fingerprint(world.country()) == 486_921_335
+  show(edit world, 1800)
+  expect summary(world) == "63 households · 1,159 fields · 570 acres"
+}
+
+test "an exchange that's refused says why, and changes and forgets nothing" {
+  set_time_limit(2m)
+  var world = sample_in(1800)
+  expect exchange(edit world, mildreds_field, leofrics_field) fails Objection.too_late
+
+  show(edit world, 1500)
+  expect field_at(edit world, vec2(140, 58)).starts_with("Mildred Webb, ")
+  expect exchange(edit world, mildreds_field, vec2(140, 58)) fails Objection.same_household
+  expect exchange(edit world, mildreds_field, mildreds_field) fails Objection.same_household
+  expect exchange(edit world, mildreds_field, vec2(70, 175)) fails Objection.no_field
+  expect exchange(edit world, mildreds_field, vec2(-50, 900)) fails Objection.no_field
+
+  // Martin Hogg lives in Fernden.
+  expect exchange(edit world, mildreds_field, vec2(235, 262)) fails Objection.other_village
+  expect Report.of(world).descent?.owner == "Mildred Webb"
+
+  // In 900, that field's furlong has yet to be marked out.
+  show(edit world, 900)
+  early = middle_of(world.country(), 0)
+  expect exchange(edit world, early, vec2(235, 262)) fails Objection.no_field
+
+  expect not world.can_undo() and world.years().latest == 1800
+  expect fingerprint(world.country()) == 486_921_335
+}
+
+test "an exchange decides who lives through a pestilence in the same year" {
+  var world = sample_in(1349)
+  (cuthberts, hildas) = (vec2(129, 139), vec2(139, 94))
+  expect field_at(edit world, cuthberts) == "Cuthbert Fowler, 160"
+  expect field_at(edit world, hildas) == "Hilda Ashdown, 108"
+
+  (hers, his) = (exchange(edit world, cuthberts, hildas), descent_at(edit world, hildas))
+  expect his.holding.sum() == 1851 and hers.holding.sum() == 1928
+  [some(cuthbert), some(hilda)] =
+    [his, hers].map(it => world.country().land.deeds[it.deed].owner) else panic("both are plowland")
+
+  world.strike(woolley)
+  expect not world.country().people.present.has(cuthbert)
+  expect perches_of(world.country().land, hilda) == 2225
+  expect descent_at(edit world, hildas).steps.any(
+    step => step.event == "Taken up by Amice Ashdown"
+      and step.note == "After Cuthbert Fowler died of the pestilence"
+  )
+  expect summary(world) == "73 households · 845 fields · 459 acres · 78 acres of pasture"
+}
+
+test "pasture can't be exchanged, from either side" {
+  var world = struck_in(1349, [woolley])
+  (field, pasture) = (vec2(195, 105), vec2(232, 110))
+  expect exchange(edit world, field, pasture) fails Objection.is_pasture
+  expect exchange(edit world, pasture, field) fails Objection.is_pasture
+  expect summary(world) == "73 households · 846 fields · 459 acres · 78 acres of pasture"
 }

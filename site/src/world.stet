@@ -5,7 +5,7 @@ import ./draw/sky { Sky }
 import ./draw/stage { Now }
 import ./land/terrain { Brush, Terrain }
 import ./life/annals { Act, Annals, Mark, Record }
-import ./life/country { Country, first_year, junction_for_hamlet, last_year }
+import ./life/country { Country, Objection, first_year, junction_for_hamlet, last_year }
 import ./life/past { Past }
 
 // A leap into the future is made this many years at a time, so that the page stays lively.
@@ -33,7 +33,7 @@ pub data Edition { ground: Int = 0, fields: Int = 0, acts: Int = 0 }
 pub data Years { shown: Int, latest: Int }
 pub Years is Json
 
-// A founding, a pestilence or a whole stroke, which began in `year`.
+// A founding, a pestilence, an exchange or a whole stroke, which began in `year`.
 data Undoable { year: Int, before: Mark }
 
 // `date` is the year that's wanted, with a fraction. `past` has the fields of that year, or of the
@@ -111,6 +111,14 @@ pub fn World.green_to_strike(self, place: Vec2) -> Vec2? {
 pub fn World.strike(edit self, place: Vec2) {
   @act(:strike(place), joins_last: false)
   @read_afresh(@past.year)
+}
+
+// Exchanges a ridge's field for the one at a place, and keeps that ridge touched.
+pub fn World.exchange(edit self, ridge: Size, place: Vec2) {
+  other = @country().frontier.ridge_at(@country().land, place) else fail Objection.no_field
+  @act(:exchange(ridge, other), joins_last: false)
+  @read_afresh(@past.year)
+  @touched = ridge
 }
 
 // Begins a stroke, unless it `goes_on` with the latest. A dab that's refused ends the stroke.

@@ -5,7 +5,13 @@ import shading { Vec2 }
 import ../land/terrain { Brush, Terrain }
 import ./country { Country }
 
-pub type Act = found(Vec2) | paint(brush: Brush, from: Vec2, to: Vec2) | strike(Vec2)
+// An exchange names a ridge of each field.
+pub type Act =
+  | found(Vec2)
+  | paint(brush: Brush, from: Vec2, to: Vec2)
+  | strike(Vec2)
+  | exchange(one: Size, other: Size)
+
 pub Act is Json
 
 // A stroke may run far off the map, but no pointer goes this many rods, and sums could overflow.
@@ -15,6 +21,7 @@ fn Act.is_possible(self) -> Bool {
   match self {
     :found(place) | :strike(place) => place.length() < farthest
     :paint(_, from, to) => from.length() < farthest and to.length() < farthest
+    :exchange(_, _) => true
   }
 }
 
@@ -51,6 +58,7 @@ fn Annals.carry_out(edit self, act: Act) {
     :found(place) => @country.found(place)
     :paint(brush, from, to) => @country.paint(brush, from, to)
     :strike(place) => @country.strike(place)
+    :exchange(one, other) => @country.exchange(one, other)
   }
 
   @entries.push(Entry { year: @country.year, act })

@@ -7,6 +7,7 @@ import ../land/strata { Strata }
 import ../land/survey { Survey }
 import ../land/terrain { Brush, Terrain, distance_to_segment }
 import ../rules/choice { Offer, best_offer }
+import ../rules/holdings { swaps_only }
 import ../rules/register { Register, adds_deeds, gives, keeps_land }
 import ./frontier { Frontier }
 import ./names
@@ -25,7 +26,8 @@ const settlers = 4
 // not for the broadest, nor for many on clay.
 const expedition = 250
 
-// Why a hamlet can't be founded at a place, or a brush or a pestilence used there.
+// Why a hamlet can't be founded at a place, a brush or a pestilence used there, or a field
+// exchanged.
 pub table Objection | reason: Str {
   too_wet           | "That ground is too wet to build on."
   too_near_fields   | "That's too close to land that's been marked out for fields."
@@ -36,6 +38,10 @@ pub table Objection | reason: Str {
   too_steep         | "That would leave a field too steep to plow."
   nobody_there      | "Nobody lives there. Touch a village that's inhabited."
   already_struck    | "The pestilence has already struck that village this year."
+  no_field          | "There's no field there. Only plowland can be exchanged."
+  is_pasture        | "That's pasture, which no household holds. Only plowland can be exchanged."
+  same_household    | "The same household holds both fields."
+  other_village     | "That's another village's field, and has no way to this one."
 }
 
 // `is_reviewed` is false if the ground has changed since the frontier last looked at it.
@@ -203,6 +209,48 @@ pub fn Country.strike(edit self, place: Vec2) {
   @review_ground()
   @people.strike(edit @land, id, @frontier.worst_first(@land, id), @year)
   @villages[id].mourn(@people.of_village(id).size, @year)
+}
+
+// The holders of two ridges swap the fields that those are in.
+pub fn Country.exchange(edit self, one: Size, other: Size) {
+  claim succeeds == (@year != last_year and are_neighbors_fields(old @land, one, other))
+  claim if fails { identical(self, old self) } else { swaps_only(old @land, @land, one, other) }
+
+  // It erases no deed, and costs no labor. No land moves to another village, and nobody is left
+  // without any.
+  claim keeps_land(old @land, @land) and adds_deeds(old @land, @land, @year)
+  claim identical(self, Country { ..old self, land: @land })
+  claim every at in 0..@land.ridges.size {
+    @land.village_of(at) == (old @land).village_of(at)
+      and any kept in 0..@land.ridges.size { @land.owner_of(kept) == (old @land).owner_of(at) }
+  }
+
+  if @year == last_year { fail Objection.too_late }
+  (giver, taker) = (@holder_of(one), @holder_of(other))
+  if giver == taker { fail Objection.same_household }
+
+  // A field's way leads to just one village, which has to be its holder's.
+  if @people.households[giver].village != @people.households[taker].village {
+    fail Objection.other_village
+  }
+
+  holdings.exchange(edit @land, one, other, @year)
+}
+
+// Both ridges are plowland, of two different households, and their ways lead to one village.
+spec fn are_neighbors_fields(land: Register, one: Size, other: Size) -> Bool {
+  one < land.ridges.size
+    and other < land.ridges.size
+    and land.owner_of(one) is not none
+    and land.owner_of(other) is not none
+    and land.owner_of(one) != land.owner_of(other)
+    and land.village_of(one) == land.village_of(other)
+}
+
+// The ridge may be in a furlong that has yet to be marked out.
+fn Country.holder_of(self, ridge: Size) -> Size {
+  field = @land.ridges.get(ridge)?.deed else fail Objection.no_field
+  @land.deeds[field].owner else fail Objection.is_pasture
 }
 
 fn Country.review_ground(edit self) {
