@@ -207,6 +207,8 @@ test "a save that can't be read or lived again gives the opening country, and on
       save_of([woolley, woolley]),
       save_of([hill]),
       save_of([woolley, `{"year":820,"act":{"strike":{"x":60,"y":250}}}`]),
+      save_of([woolley, `{"year":820,"act":{"exchange":[0,99999]}}`]),
+      save_of([woolley, `{"year":820,"act":{"exchange":[-1,0]}}`]),
       save_of([woolley, hill, hill.replace("820", "810")]),
       save_of([woolley, hill.replace("61", "3e38")]),
       save_of([woolley, hill], shown: 805, latest: 810),

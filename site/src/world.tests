@@ -14,12 +14,13 @@ import ./viewer { middle_of }
 fn do_something(edit world: World, edit rng: Rng) {
   (x, y) = rng.float32_pair()
   place = vec2(x * 540 - 14, y * 340 - 10)
-  match rng.below(21) {
+  match rng.below(23) {
     0 => world.start_over(rng.below(1_000_000))
     1..=5 => world.found(place)
     6..=10 => world.paint(Brush.all[rng.below(Brush.all.size)], place, place + vec2(y, x) * 90 - 45)
     11..=14 => world.touch(place)
     15 => world.strike(rng.choice(world.country().villages)?.green else place)
+    16..=17 => exchange_near(edit world, place)
     else => world.go_to(rng.between(780, 1150))
   }
 }
@@ -29,10 +30,14 @@ test "whatever is done, and in whichever year, the world can be described and dr
   var rng = random.new(each(1, 2, 3, 4)), world = World.sample(), refusals = 0
   for _ in 0..80 {
     do_something(edit world, edit rng) catch _ { refusals += 1 }
-    for _ in 0..rng.between(0, 20) { world.step(0.1, Settings { pace: :fast }) }
+    frames = rng.between(0, 20)
+    for _ in 0..frames { world.step(0.1, Settings { pace: :fast }) }
 
     (country, past, report) = (world.country(), world.past, Report.of(world))
-    expect past.year <= min(world.wanted_year(), country.year)
+    expect past.year <= country.year
+
+    // A year that's asked for isn't shown until the next frame.
+    if frames > 0 { expect past.year <= world.wanted_year() }
 
     // Nothing is left over from a history that has been rewritten.
     var fresh = Past()
@@ -133,8 +138,15 @@ test "a stroke that's been refused paints nothing more, even where it safely cou
 }
 
 // A founding, or a stroke of two dabs, in some year. The year may be dragged between the dabs. Or
-// it's a pestilence, in the village that's nearest to the place.
-pub data Whim { year: Int, brush: Brush?, place: Vec2, second_year: Int, is_pestilence: Bool }
+// it's a pestilence in the village that's nearest to the place, or an exchange of fields there.
+pub data Whim {
+  year: Int,
+  brush: Brush?,
+  place: Vec2,
+  second_year: Int,
+  is_pestilence: Bool,
+  is_exchange: Bool,
+}
 
 pub fn Whim.new(edit rng: Rng) -> Whim {
   ((x, y), year) = (rng.float32_pair(), 800 + rng.below(8) * 40)
@@ -144,7 +156,16 @@ pub fn Whim.new(edit rng: Rng) -> Whim {
     place: vec2(x, y) * terrain.extent,
     second_year: if rng.chance(0.2) { 800 + rng.below(8) * 40 } else { year },
     is_pestilence: rng.chance(0.2),
+    is_exchange: rng.chance(0.25),
   }
+}
+
+// Tries the two fields that are nearest to a place.
+fn exchange_near(edit world: World, place: Vec2) {
+  middles = world.past.fields().map(id => middle_of(world.country(), id))
+  [one, other, ..] = middles.sorted_by(at => (at - place).length()) else fail Objection.no_field
+  world.touch(one)
+  world.exchange(world.touched else fail Objection.no_field, other)
 }
 
 // Returns false if it was wholly refused.
@@ -153,6 +174,11 @@ pub fn indulge(edit world: World, whim: Whim) -> Bool {
   if whim.is_pestilence {
     nearest = world.country().villages.min_by(village => (village.green - whim.place).length())
     world.strike(nearest?.green else whim.place) catch _ { return false }
+    return true
+  }
+
+  if whim.is_exchange {
+    exchange_near(edit world, whim.place) catch _ { return false }
     return true
   }
 
@@ -211,7 +237,7 @@ test "after any acts, refusals and undoing, a country that's reopened is the one
     show(edit world, rng.between(800, 1150))
     record = json.decode<Record>(json.encode(world.record()))
     again = World.reopen(record, world.years()) else panic("it should be lived again")
-    expect Report.of(again) == Report { ..Report.of(world), can_undo: false }
+    expect Report.of(again) == Report { ..Report.of(world), can_undo: false, descent: none }
     expect_same_history(again, world)
   }
 }

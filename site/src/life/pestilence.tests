@@ -7,10 +7,10 @@ import ./country { Country, run, scattered, settled }
 import ./past { Past }
 
 // `age` is lower for an older deed.
-data Field { furlong: Size, strip: Strip, area: Int, owner: Size?, age: Size }
+pub data Field { furlong: Size, strip: Strip, area: Int, owner: Size?, age: Size }
 
 // All of them, as they lie.
-fn fields_in(country: Country) -> List<Field> {
+pub fn fields_in(country: Country) -> List<Field> {
   var fields = List<Field>()
   for at, ridge in country.land.ridges {
     age = ridge.deed else continue
@@ -73,10 +73,15 @@ fn foretell(country: Country, village: Size) -> (List<Size>, List<(Strip, Size?)
     }
   }
 
+  (left, joined_by(left, fields))
+}
+
+// Everyone's fields, once these households have joined their own where they lie side by side.
+pub fn joined_by(households: [Size], fields: [Field]) -> List<(Strip, Size?)> {
   var joined = List<(Strip, Size?)>()
   for k, field in fields {
     is_with_last = field.owner is some(id)
-      and left.has(id)
+      and households.has(id)
       and fields.get(k - 1) is some(last)
       and (last.owner, last.furlong, last.strip.to)
         == (field.owner, field.furlong, field.strip.from)
@@ -84,10 +89,10 @@ fn foretell(country: Country, village: Size) -> (List<Size>, List<(Strip, Size?)
     joined.push((Strip { from, to: field.strip.to }, field.owner))
   }
 
-  (left, joined)
+  joined
 }
 
-fn boundaries(country: Country) -> List<Bool> {
+pub fn boundaries(country: Country) -> List<Bool> {
   var past = Past()
   past.go_to(country.land, country.year)
   past.ridges.map(ridge => ridge.boundary is not none)
@@ -130,7 +135,7 @@ fn expect_pasture_kept_whole(country: Country) {
 }
 
 // Within a furlong, one stands wherever two deeds meet, unless both are of pasture.
-fn expect_boundaries_stand(country: Country) {
+pub fn expect_boundaries_stand(country: Country) {
   land = country.land
   var past = Past()
   past.go_to(land, country.year)
