@@ -127,6 +127,7 @@ canvas:not(:focus-visible) ~ :is(.site, .aim, .keys) { display: none; }
 .descent header { display: flex; justify-content: space-between; padding: 0 0.4rem 0.1rem 0.9rem; }
 .descent h2 { font-size: 1.25rem; }
 .descent p { margin: 0 0.9rem; font-size: 0.9rem; color: var(--faded-ink); }
+.exchange { flex: none; align-self: start; margin: 0.4rem 0.9rem 0; border: 1px solid var(--rule); }
 .descent ol { margin: 0.6rem 0 0; padding: 0; overflow-y: auto; list-style: none; border-top: 1px solid var(--rule); }
 .descent li { margin: 0; }
 .descent .later { opacity: 0.5; }
@@ -150,6 +151,10 @@ canvas:not(:focus-visible) ~ :is(.site, .aim, .keys) { display: none; }
 .bar { position: absolute; inset-block: 0; border-inline: 1px solid #6b5a42; background: #d9a93e; }
 .bar.parted { top: 35%; border-radius: 0.4rem 0.4rem 0 0; border-top: 1px solid #6b5a42; background: #a9b970; }
 
+/* The steps make way for the map, while the other field of an exchange is being chosen. */
+.descent.choosing { padding-bottom: 0.6rem; }
+.descent.choosing ol { display: none; }
+
 /* On a narrow or a short screen, the tools go in a row that scrolls. */
 @media (max-width: 56rem), (max-height: 36rem) {
   :root { --edge: 0.5rem; }
@@ -169,4 +174,5 @@ canvas:not(:focus-visible) ~ :is(.site, .aim, .keys) { display: none; }
   .cartouche { max-width: calc(100% - 2 * var(--edge)); }
   .toolbox button { padding-inline: 0.16rem; }
   .descent { inset: auto var(--edge) 7.5rem; width: auto; max-height: 36%; }
+  .descent.choosing { bottom: 10.6rem; }
 }

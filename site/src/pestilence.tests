@@ -13,13 +13,13 @@ import ./world { World, show }
 
 with test_tabs
 
-fn strike_in(viewer: Viewer, year: Int, greens: [Vec2]) {
+pub fn strike_in(viewer: Viewer, year: Int, greens: [Vec2]) {
   pause_in(viewer.tab, year)
   viewer.tab.click("Pestilence")
   for green in greens { viewer.touch(green) }
 }
 
-fn summary(viewer: Viewer) -> Text {
+pub fn summary(viewer: Viewer) -> Text {
   wait(750ms)
   viewer.tab.texts(css(".summary"))[0]
 }

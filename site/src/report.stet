@@ -16,10 +16,12 @@ fn whole_acres(land: Register, deeds: [Deed]) -> Int {
 pub data Signpost { key name: Text, at: Vec2, deserted: Int? }
 
 // `fields` and `acres` are of plowland. `pasture` is in acres, and is none if there isn't any.
+// `is_choosing` is true while an exchange waits for its other field.
 pub data Report {
   year: Int = first_year,
   is_past: Bool = false,
   can_undo: Bool = false,
+  is_choosing: Bool = false,
   households: Int = 0,
   fields: Int = 0,
   acres: Int = 0,
@@ -38,6 +40,7 @@ pub fn Report.of(world: World) -> Report {
     year,
     is_past: year < country.year,
     can_undo: world.can_undo(),
+    is_choosing: world.offered is not none,
     households: villages.sum(village => village.houses_in(year)),
     fields: fields.size,
     acres: whole_acres(country.land, fields),

@@ -39,12 +39,14 @@ data Undoable { year: Int, before: Mark }
 // `date` is the year that's wanted, with a fraction. `past` has the fields of that year, or of the
 // latest one until the country has caught up. `touched` is a ridge, and `time` is the seconds for
 // which the sun has moved. `is_stroke_open` is true while the latest stroke may go on.
+// `offered` is the touched ridge, while a field is being chosen to exchange for its own.
 // `earlier_ground` is that of the year that's shown, or none if nothing has been painted since.
 pub type World {
   annals: Annals,
   pub readonly past: Past = Past(),
   pub readonly edition: Edition = Edition {},
   pub readonly touched: Size? = none,
+  pub readonly offered: Size? = none,
   earlier_ground: Terrain? = none,
   undoable: List<Undoable> = [],
   is_stroke_open: Bool = false,
@@ -113,8 +115,22 @@ pub fn World.strike(edit self, place: Vec2) {
   @read_afresh(@past.year)
 }
 
-// Exchanges a ridge's field for the one at a place, and keeps that ridge touched.
+// Begins the choosing of a field to exchange for the touched one. A leap to another year would call
+// that off, so it stops where it has got to.
+pub fn World.offer_field(edit self) {
+  if @wanted_year() != @past.year { @date = F64(@past.year) }
+  @offered = @touched
+  @edition.fields += 1
+}
+
+pub fn World.call_off_exchange(edit self) {
+  if @offered.take() is not none { @edition.fields += 1 }
+}
+
+// Exchanges a ridge's field for the one at a place, and keeps that ridge touched. The choosing ends
+// even if it's refused.
 pub fn World.exchange(edit self, ridge: Size, place: Vec2) {
+  @call_off_exchange()
   other = @country().frontier.ridge_at(@country().land, place) else fail Objection.no_field
   @act(:exchange(ridge, other), joins_last: false)
   @read_afresh(@past.year)
@@ -155,6 +171,7 @@ pub fn World.can_undo(self) -> Bool { not @undoable.is_empty() }
 
 // Takes back the latest act or whole stroke, and shows its year. Returns false if there's none.
 pub fn World.undo(edit self) -> Bool {
+  @call_off_exchange()
   Undoable { year, before } = @undoable.pop() else return false
   @annals.go_back_to(before)
   @date = F64(year)
@@ -164,7 +181,7 @@ pub fn World.undo(edit self) -> Bool {
 
 // After history has been rewritten, nothing that was read from the old one still holds.
 fn World.read_afresh(edit self, year: Int) {
-  (@past, @touched, @is_stroke_open) = (Past(), none, false)
+  (@past, @touched, @offered, @is_stroke_open) = (Past(), none, none, false)
   @past.go_to(@annals.country.land, year)
   @uncover_ground(year)
   @edition.fields += 1
@@ -184,7 +201,7 @@ fn World.uncover_ground(edit self, year: Int) {
 
 // Picks out the field at a place, or nothing if there's none there.
 pub fn World.touch(edit self, place: Vec2?) {
-  @touched = none
+  (@touched, @offered) = (none, none)
   if place is some(at) and @country().frontier.ridge_at(@country().land, at) is some(ridge) {
     if @past.ridges[ridge].deed is not none { @touched = ridge }
   }
@@ -193,6 +210,7 @@ pub fn World.touch(edit self, place: Vec2?) {
 }
 
 pub fn World.go_to(edit self, year: Int) {
+  if year != @past.year { @call_off_exchange() }
   if not @country().villages.is_empty() { @date = F64(year.clamp(first_year, last_year)) }
 }
 
@@ -221,6 +239,7 @@ fn World.catch_up(edit self, years: Int) {
   for _ in 0..min(years, @wanted_year() - @country().year) { @annals.pass_year() }
   year = min(@wanted_year(), @country().year)
   if year == @past.year { return }
+  @call_off_exchange()
   if @country().strata.changes_after(year) != @country().strata.changes_after(@past.year) {
     @uncover_ground(year)
   }

@@ -5,8 +5,14 @@ import ../report { acres }
 import ../rules/register { Strip }
 import ./session
 
+// The map gets the focus, so that the keyboard's ring can pick the other field.
+fn begin_exchange() {
+  session.begin_exchange()
+  Window.focus("map")
+}
+
 pub view DescentSheet(descent: Descent) {
-  <aside class="descent sheet" aria-label="Descent">
+  <aside class="descent sheet" class.choosing={session.report.is_choosing} aria-label="Descent">
     <header>
       <h2>
         if descent.owner is some(owner) { "{owner}’s field" } else { "{descent.village}’s pasture" }
@@ -24,6 +30,13 @@ pub view DescentSheet(descent: Descent) {
       <p>
         "The household has {acres(descent.holding.sum())} acres in {descent.holding.size.with_noun("field", "fields")}."
       </p>
+      <button
+        class="exchange ghost small"
+        aria-pressed={session.report.is_choosing}
+        on.click={begin_exchange()}
+      >
+        <Icon name={icons.arrow_left_right}/>"Exchange"
+      </button>
     }
     <ol>
       span = descent.span()

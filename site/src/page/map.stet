@@ -87,6 +87,7 @@ fn mouse_ring() -> (F64, F64)? {
 pub view MapView() {
   <div class="map">
     <canvas
+      id="map"
       role="img"
       aria-label="Fields, hamlets and forest, seen from above"
       tabindex="0"

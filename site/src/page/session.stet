@@ -28,6 +28,8 @@ type Order =
   | found(Vec2)
   | strike(Vec2)
   | paint(brush: Brush, from: Vec2, to: Vec2, goes_on: Bool)
+  | offer_field
+  | call_off_exchange
   | undo
 
 // A brush that's down. It has painted as far as `from`, and the pointer is at `to`.
@@ -84,6 +86,7 @@ pub fn pause_in(year: Int) {
 }
 
 pub fn pick_up(tool: Tool) {
+  if tool != @tool { @orders.push(:call_off_exchange) }
   @tool = tool
   @settings.shows_soil = tool.brush is not none
 }
@@ -95,12 +98,18 @@ pub fn start_over() {
   @camera = Camera { ..@camera, zoom: zoom.Zoom() }
 }
 
-// A key that's held down repeats, and that's all one stroke, or one try at a hamlet or a
-// pestilence.
+// A descent stays open with any tool in hand, but the next touch has to pick a field.
+pub fn begin_exchange() {
+  pick_up(:touch)
+  set_pace(:paused)
+  @orders.push(:offer_field)
+}
+
+// A key that's held down repeats, and that's all one stroke, or one use of any other tool.
 pub fn use_tool(place: Vec2, is_repeat: Bool = false) {
   drop_brush()
   if @tool.brush is some(brush) { @orders.push(:paint(brush, place, place, is_repeat)) }
-  if @tool == :touch { @orders.push(:touch(place)) }
+  if @tool == :touch and not is_repeat { @orders.push(:touch(place)) }
   if @tool == :hamlet and not is_repeat { @orders.push(:found(place)) }
   if @tool == :pestilence and not is_repeat { @orders.push(:strike(place)) }
 }
@@ -201,10 +210,13 @@ fn obey(edit world: World, order: Order) {
   match order {
     :go_to(year) => world.go_to(year)
     :start_over(seed) => world.start_over(seed)
+    :touch(some(place)) if world.offered is some(ridge) => world.exchange(ridge, place)
     :touch(place) => world.touch(place)
     :found(place) => world.found(place)
     :strike(place) => world.strike(place)
     :paint(brush, from, to, goes_on) => world.paint(brush, from, to, goes_on: goes_on)
+    :offer_field => world.offer_field()
+    :call_off_exchange => world.call_off_exchange()
     :undo => if world.undo() { set_pace(:paused) }
   }
 }

@@ -21,6 +21,11 @@ fn hint() -> Text {
     return "Paint the land as you like, and then found a hamlet. The years begin with the first."
   }
 
+  if report.is_choosing {
+    ask = "Touch the other field, of another household in this village."
+    return if report.is_past { "{ask} History will take a new turn from here." } else { ask }
+  }
+
   if report.year == last_year {
     return "Enclosure has come, and the record is closed. You can go back to any year."
   }
@@ -63,5 +68,7 @@ pub view Toolbox() {
       <Icon name={icons.trees}/>"New forest"
     </button>
   </div>
-  if session.tool != :touch or session.report.descent is none { <p class="hint">{hint()}</p> }
+  if session.tool != :touch or session.report.descent is none or session.report.is_choosing {
+    <p class="hint">{hint()}</p>
+  }
 }
