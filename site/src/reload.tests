@@ -198,6 +198,21 @@ test "a country that was saved before there was any pestilence opens unchanged" 
   expect tab.texts(css(".signpost")).last() == "Holhurst" and messages(tab) == []
 }
 
+test "a struck country that was saved before there were any exchanges opens unchanged" {
+  set_time_limit(3m)
+  entries = [
+    woolley,
+    `{"year":800,"act":{"found":{"x":355,"y":100}}}`,
+    `{"year":800,"act":{"found":{"x":260,"y":215}}}`,
+    `{"year":1349,"act":{"strike":{"x":160,"y":103}}}`,
+  ]
+
+  tab = opened_on(save_of(entries, shown: 1349, latest: 1400))
+  expect tab.texts(css(".cartouche p"))
+    == ["AD 1349", "73 households · 846 fields · 459 acres · 78 acres of pasture"]
+  expect messages(tab) == []
+}
+
 test "a save that can't be read or lived again gives the opening country, and one message" {
   set_time_limit(2m)
   tab = opened_on(
