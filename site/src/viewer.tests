@@ -1,6 +1,6 @@
 // Helpers for the tests that open the page and look at it.
 import shading { Vec2 }
-import test_tabs { BrowserTab, TestColor, becomes_true, css, open_blank_tab, wait }
+import test_tabs { BoundingBox, BrowserTab, TestColor, becomes_true, css, open_blank_tab, wait }
 import extra/gestures { Motion }
 import ./camera { Camera }
 import ./life/country { Country }
@@ -94,6 +94,14 @@ pub fn pause_in(tab: BrowserTab, year: Int) {
 // The messages that are showing. Each stays for five seconds.
 pub fn messages(tab: BrowserTab) -> List<Text> {
   tab.texts(css(".toasts [data-kind]")).map(text => text.replace(" ×", ""))
+}
+
+// A browser scrolls by whole pixels, so it may leave up to half of one hidden.
+pub fn is_inside(box: BoundingBox, frame: BoundingBox) -> Bool {
+  box.x >= frame.x - 0.5
+    and box.y >= frame.y - 0.5
+    and box.x + box.width <= frame.x + frame.width + 0.5
+    and box.y + box.height <= frame.y + frame.height + 0.5
 }
 
 // The world that the page opens on, as it is in this year.
