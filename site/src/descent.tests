@@ -1,7 +1,8 @@
 // Which of a descent's steps are in view.
+import random { Rng }
 import shading { vec2 }
 import test_tabs { BrowserTab, css, wait }
-import ./viewer { Viewer, is_inside, pause_in }
+import ./viewer { Viewer, is_inside, messages, pause_in }
 
 with test_tabs
 
@@ -64,4 +65,89 @@ test "a descent doesn't keep the last field's place" {
   viewer.touch(aldiths_field)
   expect tab.count(css(".descent li")) == 42
   expect steps_in_view(tab)[0] == "1800 Left to Aldith Lark"
+}
+
+type Move =
+  | touch_again
+  | touch_another
+  | slide
+  | leap
+  | exchange
+  | slide_before_clearing
+  | play
+  | press_step
+  | change_light
+  | change_tool
+  | call_off
+  | be_refused
+
+fn Move.seeks_step(self) -> Bool {
+  self is :touch_again | :touch_another | :slide | :leap | :exchange | :slide_before_clearing
+}
+
+fn year_shown(tab: BrowserTab) -> Int { tab.value("Year").to_int() else panic("it's a number") }
+
+// Lettice's field is the one that's open, before and after.
+fn make(viewer: Viewer, move: Move, edit rng: Rng) {
+  tab = viewer.tab
+  match move {
+    :touch_again => viewer.touch(lettices_field)
+    :touch_another => for place in [aldiths_field, lettices_field] { viewer.touch(place) }
+    :slide => pause_in(tab, year_shown(tab) - 1 - rng.below(20))
+    :leap => pause_in(tab, year_shown(tab) + 40 + rng.below(40))
+    :slide_before_clearing => for year in [800, year_shown(tab)] { pause_in(tab, year) }
+    :exchange | :be_refused | :call_off => {
+      tab.click("Exchange")
+      wait(250ms)
+      if move == :exchange { viewer.touch(aldiths_field) }
+      if move == :be_refused { viewer.touch(vec2(70, 175)) }
+      if move == :call_off { tab.press("ctrl+z") }
+    }
+    :play => {
+      tab.click("Fast")
+      wait(4s)
+      tab.click("Pause")
+    }
+    :press_step => tab.click(css(".descent li button", text: steps_in_view(tab)[1]))
+    :change_light => tab.click("Low sun")
+    :change_tool => for tool in ["Sand", "Touch"] { tab.click(tool) }
+  }
+}
+
+test "wherever the list was left, a touch, the slider or an exchange shows the year's step" {
+  set_time_limit(6m)
+  var viewer = Viewer()
+  var rng = random.new(each(1, 2))
+  var moves = Move.all.filter(it => it.seeks_step())
+  tab = viewer.tab
+  pause_in(tab, 1500)
+  viewer.touch(lettices_field)
+  rng.shuffle(edit moves)
+  for move in moves {
+    scroll_steps(tab, 5000.0)
+    expect not shows_step(tab, tab.texts(css(".descent [aria-current=true]"))[0])
+    make(viewer, move, edit rng)
+    wait(250ms)
+    expect shows_step(tab, tab.texts(css(".descent [aria-current=true]"))[0])
+  }
+
+  expect messages(tab) == [] and not tab.is_disabled("Undo")
+}
+
+test "nothing else moves the list, even as new steps are added above it" {
+  set_time_limit(6m)
+  var viewer = Viewer(), rng = random.new(1)
+  tab = viewer.tab
+  pause_in(tab, 1500)
+  viewer.touch(lettices_field)
+  count = tab.count(css(".descent li"))
+  for move in Move.all.filter(it => not it.seeks_step()) {
+    scroll_steps(tab, -5000.0)
+    scroll_steps(tab, F64(rng.between(100, 300)))
+    first = steps_in_view(tab)[0]
+    make(viewer, move, edit rng)
+    expect steps_in_view(tab)[0] == first
+  }
+
+  expect tab.count(css(".descent li")) > count
 }
