@@ -129,7 +129,7 @@ canvas:not(:focus-visible) ~ :is(.site, .aim, .keys) { display: none; }
 .descent p { margin: 0 0.9rem; font-size: 0.9rem; color: var(--faded-ink); }
 .exchange { flex: none; align-self: start; margin: 0.4rem 0.9rem 0; border: 1px solid var(--rule); }
 .descent ol { margin: 0.6rem 0 0; padding: 0; overflow-y: auto; list-style: none; border-top: 1px solid var(--rule); }
-.descent li { margin: 0; }
+.descent li { margin: 0; scroll-margin-block: 1px; }
 .descent .later { opacity: 0.5; }
 .descent small { display: block; font-style: italic; color: var(--faded-ink); }
 

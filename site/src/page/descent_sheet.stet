@@ -12,6 +12,13 @@ fn begin_exchange() {
 }
 
 pub view DescentSheet(descent: Descent) {
+  task show_marked_step {
+    restart on session.step_cue
+
+    await next_draw()
+    Window.scroll_into_view("step-{descent.deed}")
+  }
+
   <aside class="descent sheet" class.choosing={session.report.is_choosing} aria-label="Descent">
     <header>
       <h2>
@@ -41,7 +48,7 @@ pub view DescentSheet(descent: Descent) {
     <ol>
       span = descent.span()
       for step in descent.steps {
-        <li class.later={step.deed > descent.deed}>
+        <li id="step-{step.deed}" class.later={step.deed > descent.deed}>
           <StepButton step={step} span={span} is_shown={step.deed == descent.deed}/>
         </li>
       }

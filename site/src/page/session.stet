@@ -52,6 +52,12 @@ pub var aim: (F64, F64) = (0.5, 0.5)
 pub var cursor_site: Vec2? = none
 pub var aim_site: Vec2? = none
 
+// This goes up whenever a descent should bring its marked step into view.
+pub var step_cue = 0
+
+// The cue is due once the page has caught up with the year that's wanted.
+var is_cue_due = false
+
 var device = Gpu.sought
 var orders = List<Order>()
 var stroke: Stroke? = none
@@ -75,9 +81,14 @@ pub fn toggle_low_sun() { @settings.is_sun_low = not @settings.is_sun_low }
 
 pub fn toggle_owners() { @settings.shows_owners = not @settings.shows_owners }
 
-pub fn go_to(year: Int) {
+fn go_to(year: Int) {
   @wanted_year = year
   @orders.push(:go_to(year))
+}
+
+pub fn slide_to(year: Int) {
+  go_to(year)
+  @is_cue_due = true
 }
 
 pub fn pause_in(year: Int) {
@@ -185,6 +196,7 @@ pub fn play(canvas: HTMLCanvasElement) {
     last_frame = now
     @wanted_year = world.wanted_year()
     if replace(edit reported, world.edition) != world.edition { @report = Report.of(world) }
+    if world.past.year == @wanted_year and replace(edit @is_cue_due, false) { @step_cue += 1 }
     keeper.keep(world, is_painting: @stroke is not none)
 
     @camera.resize(F64(canvas.client_width), F64(canvas.client_height))
@@ -219,6 +231,9 @@ fn obey(edit world: World, order: Order) {
     :call_off_exchange => world.call_off_exchange()
     :undo => if world.undo() { set_pace(:paused) }
   }
+
+  // An exchange that's refused doesn't get this far.
+  if order is :touch(_) { @is_cue_due = true }
 }
 
 fn site_for(world: World, place: Vec2?) -> Vec2? {

@@ -17,7 +17,7 @@ pub view Timeline() {
       min={first_year}
       max={last_year}
       value={session.wanted_year}
-      on.input={session.go_to(value)}
+      on.input={session.slide_to(value)}
     />
     <Toggle
       label="Low sun"
