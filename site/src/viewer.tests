@@ -7,17 +7,24 @@ import ./life/country { Country }
 import ./world { Settings, World }
 
 // `camera` is kept the same as the page's, so that a test can find a place in the picture.
-pub data Viewer { tab: BrowserTab, camera: Camera }
+pub data Viewer { tab: BrowserTab, camera: Camera, has_touch_screen: Bool }
 
 // The GPU is drawn in software, so it only draws when a test looks.
-pub fn Viewer.new() -> Viewer {
+pub fn Viewer.new(has_touch_screen: Bool = false) -> Viewer {
   tab = open_blank_tab()
+  if has_touch_screen { tab.add_touch_screen() }
   tab.add_gpu()
   tab.resize(1280, 800)
   tab.set_frame_rate(4)
   tab.set_gpu_drawing(false)
   tab.visit("/")
-  Viewer { tab, camera: Camera { width: 1280.0, height: 800.0 } }
+  Viewer { tab, camera: Camera { width: 1280.0, height: 800.0 }, has_touch_screen }
+}
+
+pub fn Viewer.resize(edit self, width: Int, height: Int) {
+  @tab.resize(width, height)
+  @camera.resize(F64(width), F64(height))
+  wait(250ms)
 }
 
 pub fn Viewer.look(self) {
