@@ -1,22 +1,36 @@
 // What can be reached in a small window, with a finger or a mouse.
+import random
 import shading { vec2 }
-import test_tabs { css, wait }
-import ./descent { shows_step }
+import test_tabs { BoundingBox, css, wait }
+import ./descent { scroll_steps, shows_step }
+import ./pestilence { strike_in }
+import ./report { woolley }
 import ./viewer { Viewer, is_inside, pause_in }
 
 with test_tabs
 
-// A swipe up from the foot of the sheet, or a turn of the wheel, that's long enough to get to the
-// end of it. If it's `back`, it goes to the top.
-fn scroll_sheet(viewer: Viewer, back: Bool = false) {
-  (tab, pixels) = (viewer.tab, if back { -3000.0 } else { 3000.0 })
-  if viewer.has_touch_screen {
-    foot = tab.bounding_box(css(".descent")).height - 10.0
-    tab.finger_down(css(".descent"), 100.0, foot)
-    tab.finger_move(css(".descent"), 100.0, foot - pixels)
+// Swipes from a point on a sheet toward the window's edge, until `item` moves no farther.
+fn swipe(viewer: Viewer, sheet: Str, from: (F64, F64), toward: (F64, F64), item: Str) {
+  (tab, box) = (viewer.tab, viewer.tab.bounding_box(sheet))
+  x = (box.x + from.0 + toward.0).clamp(1.0, viewer.camera.width - 1.0)
+  y = (box.y + from.1 + toward.1).clamp(1.0, viewer.camera.height - 1.0)
+  loop {
+    before = tab.bounding_box(item)
+    tab.finger_down(sheet, from.0, from.1)
+    tab.finger_move(sheet, x - box.x, y - box.y)
     tab.finger_up()
+    if tab.bounding_box(item) == before { return }
+  }
+}
+
+// Scrolls a descent to its end, or `back` to its top.
+fn scroll_sheet(viewer: Viewer, back: Bool = false) {
+  (sheet, pixels) = (css(".descent"), if back { -3000.0 } else { 3000.0 })
+  if viewer.has_touch_screen {
+    foot = (100.0, viewer.tab.bounding_box(sheet).height - 10.0)
+    swipe(viewer, sheet, foot, (0.0, -pixels), css(".descent li:last-child"))
   } else {
-    tab.scroll_by(css(".descent ol"), 0.0, pixels)
+    scroll_steps(viewer.tab, pixels)
   }
 }
 
@@ -47,5 +61,52 @@ test "on a small phone, a descent shows two steps, and the rest can be scrolled 
     tab.tap("Close")
     wait(250ms)
     expect tab.count(css(".descent")) == 0
+  }
+}
+
+// Windows that are at least 320 by 480, or 568 by 320: the least of each, those on both sides of
+// each size where the styles change, and some that are drawn by lot.
+fn windows() -> List<(Int, Int)> {
+  var found = List<(Int, Int)>(), rng = random.new(1)
+  for width in [320, 384, 568, 672, 673, 896, 897] {
+    for height in [320, 479, 480, 576, 577, 800] { found.push((width, height)) }
+  }
+
+  for _ in 0..16 { found.push((rng.between(320, 1300), rng.between(320, 900))) }
+  found.filter(((width, height)) => width >= 568 or height >= 480)
+}
+
+fn Viewer.window(self) -> BoundingBox {
+  BoundingBox { x: 0.0, y: 0.0, width: @camera.width, height: @camera.height }
+}
+
+test "in any window, a descent has room for two of its tallest steps, and all of it is in reach" {
+  set_time_limit(6m)
+  var viewer = Viewer(has_touch_screen: each(true, false))
+  tab = viewer.tab
+
+  // A pestilence makes for the longest steps, and the longest summary.
+  strike_in(viewer, 1349, [woolley])
+  tab.click("Touch")
+  viewer.touch(vec2(195, 105))
+  steps = tab.texts(css(".descent li"))
+  for (width, height) in windows() {
+    viewer.resize(width, height)
+    sheet = tab.bounding_box(css(".descent"))
+    expect is_inside(sheet, viewer.window())
+    expect tab.bounding_boxes(css(".sheet")).count(other => other.overlaps(sheet)) == 1
+
+    scroll_sheet(viewer)
+    expect shows_step(tab, steps[steps.size - 1]) and is_on_sheet(viewer, "Close")
+    (heading, list) =
+      (tab.bounding_box(css(".descent header")), tab.bounding_box(css(".descent ol")))
+    room = sheet.y + sheet.height - max(heading.y + heading.height, list.y)
+    expect tab.bounding_boxes(css(".descent li")).all(step => step.height * 2.0 <= room)
+
+    scroll_sheet(viewer, back: true)
+    wait(500ms)
+    for box in tab.bounding_boxes(css(".descent p, .exchange")) {
+      expect is_inside(box, sheet) and not box.overlaps(heading)
+    }
   }
 }
