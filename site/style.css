@@ -126,9 +126,12 @@ canvas:not(:focus-visible) ~ :is(.site, .aim, .keys) { display: none; }
 
 .descent header { display: flex; justify-content: space-between; padding: 0 0.4rem 0.1rem 0.9rem; }
 .descent h2 { font-size: 1.25rem; }
+.story { display: flex; flex-direction: column; min-height: 0; }
 .descent p { margin: 0 0.9rem; font-size: 0.9rem; color: var(--faded-ink); }
 .exchange { flex: none; align-self: start; margin: 0.4rem 0.9rem 0; border: 1px solid var(--rule); }
-.descent ol { margin: 0.6rem 0 0; padding: 0; overflow-y: auto; list-style: none; border-top: 1px solid var(--rule); }
+
+/* A browser scrolls by whole pixels, so the steps have one to spare. */
+.descent ol { margin: 0.6rem 0 0; padding: 0 0 1px; overflow-y: auto; list-style: none; border-top: 1px solid var(--rule); }
 .descent li { margin: 0; scroll-margin-block: 1px; }
 .descent .later { opacity: 0.5; }
 .descent small { display: block; font-style: italic; color: var(--faded-ink); }
@@ -168,11 +171,23 @@ canvas:not(:focus-visible) ~ :is(.site, .aim, .keys) { display: none; }
   .keys { bottom: 11.5rem; font-size: 0.85rem; }
   .map > div:last-child { display: none; }
   .descent { max-height: calc(100% - 8.3rem); }
+  .descent.choosing { max-height: calc(100% - 11.2rem); }
 }
 
-@media (max-width: 42rem) {
+/* On a narrow screen the descent lies along the bottom, unless that's a phone held sideways. */
+@media (max-width: 42rem) and (min-height: 30rem), (width < 35.5rem) {
   .cartouche { max-width: calc(100% - 2 * var(--edge)); }
   .toolbox button { padding-inline: 0.16rem; }
-  .descent { inset: auto var(--edge) 7.5rem; width: auto; max-height: 36%; }
+  .descent { inset: auto var(--edge) 7.5rem; width: auto; max-height: max(36%, 14rem); }
   .descent.choosing { bottom: 10.6rem; }
+}
+
+@media (width < 24rem) {
+  .descent li button { grid-template-columns: 2rem 2.2rem 1fr; }
+}
+
+/* Where they'd leave too little room for the steps, the areas and Exchange scroll with them. */
+@media (height < 30rem), (max-width: 42rem) and (height < 50rem), (width < 24rem) {
+  .story { overflow-y: auto; }
+  .descent ol { flex: none; overflow-y: visible; }
 }

@@ -23,15 +23,9 @@ fn swipe(viewer: Viewer, sheet: Str, from: (F64, F64), toward: (F64, F64), item:
   }
 }
 
-// Scrolls a descent to its end, or `back` to its top.
-fn scroll_sheet(viewer: Viewer, back: Bool = false) {
-  (sheet, pixels) = (css(".descent"), if back { -3000.0 } else { 3000.0 })
-  if viewer.has_touch_screen {
-    foot = (100.0, viewer.tab.bounding_box(sheet).height - 10.0)
-    swipe(viewer, sheet, foot, (0.0, -pixels), css(".descent li:last-child"))
-  } else {
-    scroll_steps(viewer.tab, pixels)
-  }
+fn swipe_steps(viewer: Viewer, pixels: F64) {
+  foot = (100.0, viewer.tab.bounding_box(css(".descent")).height - 10.0)
+  swipe(viewer, css(".descent"), foot, (0.0, -pixels), css(".descent li:last-child"))
 }
 
 fn is_on_sheet(viewer: Viewer, target: Str) -> Bool {
@@ -51,9 +45,9 @@ test "on a small phone, a descent shows two steps, and the rest can be scrolled 
     expect shows_step(tab, "1472 Left to Leofric Shepherd")
     expect shows_step(tab, "1451 Left to Walter Shepherd")
 
-    scroll_sheet(viewer, back: true)
+    swipe_steps(viewer, -3000.0)
     expect is_on_sheet(viewer, "Exchange")
-    scroll_sheet(viewer)
+    swipe_steps(viewer, 3000.0)
     expect shows_step(tab, "1043 Cleared by Aldred Lark")
     tab.tap(css(".descent li:last-child button"))
     wait(500ms)
@@ -68,8 +62,8 @@ test "on a small phone, a descent shows two steps, and the rest can be scrolled 
 // each size where the styles change, and some that are drawn by lot.
 fn windows() -> List<(Int, Int)> {
   var found = List<(Int, Int)>(), rng = random.new(1)
-  for width in [320, 384, 568, 672, 673, 896, 897] {
-    for height in [320, 479, 480, 576, 577, 800] { found.push((width, height)) }
+  for width in [320, 383, 384, 567, 568, 672, 673, 896, 897] {
+    for height in [320, 479, 480, 576, 577, 799, 800] { found.push((width, height)) }
   }
 
   for _ in 0..16 { found.push((rng.between(320, 1300), rng.between(320, 900))) }
@@ -80,6 +74,7 @@ fn Viewer.window(self) -> BoundingBox {
   BoundingBox { x: 0.0, y: 0.0, width: @camera.width, height: @camera.height }
 }
 
+// A swipe takes a second or more to play out, so this scrolls by the wheel on either screen.
 test "in any window, a descent has room for two of its tallest steps, and all of it is in reach" {
   set_time_limit(6m)
   var viewer = Viewer(has_touch_screen: each(true, false))
@@ -96,15 +91,14 @@ test "in any window, a descent has room for two of its tallest steps, and all of
     expect is_inside(sheet, viewer.window())
     expect tab.bounding_boxes(css(".sheet")).count(other => other.overlaps(sheet)) == 1
 
-    scroll_sheet(viewer)
+    scroll_steps(tab, 3000.0)
     expect shows_step(tab, steps[steps.size - 1]) and is_on_sheet(viewer, "Close")
     (heading, list) =
       (tab.bounding_box(css(".descent header")), tab.bounding_box(css(".descent ol")))
     room = sheet.y + sheet.height - max(heading.y + heading.height, list.y)
     expect tab.bounding_boxes(css(".descent li")).all(step => step.height * 2.0 <= room)
 
-    scroll_sheet(viewer, back: true)
-    wait(500ms)
+    scroll_steps(tab, -3000.0)
     for box in tab.bounding_boxes(css(".descent p, .exchange")) {
       expect is_inside(box, sheet) and not box.overlaps(heading)
     }

@@ -15,7 +15,12 @@ pub view DescentSheet(descent: Descent) {
   task show_marked_step {
     restart on session.step_cue
 
+    // The step below it comes too, if there's room for both.
     await next_draw()
+    if descent.steps.first_where(step => step.deed < descent.deed) is some(below) {
+      Window.scroll_into_view("step-{below.deed}")
+    }
+
     Window.scroll_into_view("step-{descent.deed}")
   }
 
@@ -28,31 +33,33 @@ pub view DescentSheet(descent: Descent) {
         <Icon name={icons.x}/>
       </button>
     </header>
-    <p>
-      "{descent.area} perches, or {acres(descent.area)} acres, and a walk of {descent.walk} rods from {descent.village}."
-    </p>
-    if descent.owner is none {
-      <p>"It belongs to the village, and to no household."</p>
-    } else {
+    <div class="story">
       <p>
-        "The household has {acres(descent.holding.sum())} acres in {descent.holding.size.with_noun("field", "fields")}."
+        "{descent.area} perches, or {acres(descent.area)} acres, and a walk of {descent.walk} rods from {descent.village}."
       </p>
-      <button
-        class="exchange ghost small"
-        aria-pressed={session.report.is_choosing}
-        on.click={begin_exchange()}
-      >
-        <Icon name={icons.arrow_left_right}/>"Exchange"
-      </button>
-    }
-    <ol>
-      span = descent.span()
-      for step in descent.steps {
-        <li id="step-{step.deed}" class.later={step.deed > descent.deed}>
-          <StepButton step={step} span={span} is_shown={step.deed == descent.deed}/>
-        </li>
+      if descent.owner is none {
+        <p>"It belongs to the village, and to no household."</p>
+      } else {
+        <p>
+          "The household has {acres(descent.holding.sum())} acres in {descent.holding.size.with_noun("field", "fields")}."
+        </p>
+        <button
+          class="exchange ghost small"
+          aria-pressed={session.report.is_choosing}
+          on.click={begin_exchange()}
+        >
+          <Icon name={icons.arrow_left_right}/>"Exchange"
+        </button>
       }
-    </ol>
+      <ol>
+        span = descent.span()
+        for step in descent.steps {
+          <li id="step-{step.deed}" class.later={step.deed > descent.deed}>
+            <StepButton step={step} span={span} is_shown={step.deed == descent.deed}/>
+          </li>
+        }
+      </ol>
+    </div>
   </aside>
 }
 
