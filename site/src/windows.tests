@@ -104,3 +104,43 @@ test "in any window, a descent has room for two of its tallest steps, and all of
     }
   }
 }
+
+// Scrolls the tools by a finger or a plain wheel, if that's what it takes, and returns whether this
+// one then shows whole, with nothing over it.
+fn can_reach_tool(viewer: Viewer, label: Str) -> Bool {
+  (tab, tools) = (viewer.tab, css(".toolbox"))
+  frame = tab.bounding_box(tools)
+  for pixels in [3000.0, -3000.0] {
+    if is_inside(tab.bounding_box(label), frame) { break }
+    if viewer.has_touch_screen {
+      middle = (frame.width / 2.0, frame.height / 2.0)
+      toward = if frame.width > frame.height { (-pixels, 0.0) } else { (0.0, -pixels) }
+      swipe(viewer, tools, middle, toward, label)
+    } else {
+      tab.scroll_by(tools, 0.0, pixels)
+    }
+  }
+
+  box = tab.bounding_box(label)
+  is_inside(box, frame)
+    and is_inside(box, viewer.window())
+    and tab.bounding_boxes(css(".sheet, .hint")).count(other => other.overlaps(box)) == 1
+}
+
+fn tools_out_of_reach(viewer: Viewer) -> List<Text> {
+  labels = viewer.tab.texts(css(".toolbox button"))
+  expect labels.size == 11
+  labels.filter(label => not can_reach_tool(viewer, label))
+}
+
+test "on a small tablet, every tool can be reached, and New forest can be pressed" {
+  set_time_limit(6m)
+  var viewer = Viewer(has_touch_screen: true)
+  for (width, height) in [(1280, 585), (1280, 577), (1024, 590), (1024, 600), (960, 600)] {
+    viewer.resize(width, height)
+    expect tools_out_of_reach(viewer) == []
+    viewer.tab.tap("New forest")
+    expect viewer.tab.is_visible("Begin in a new forest?")
+    viewer.tab.tap("Cancel")
+  }
+}
