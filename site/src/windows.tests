@@ -144,3 +144,23 @@ test "on a small tablet, every tool can be reached, and New forest can be presse
     viewer.tab.tap("Cancel")
   }
 }
+
+test "in any window, each tool shows whole or can be scrolled to, with nothing over it" {
+  set_time_limit(6m)
+  var viewer = Viewer(has_touch_screen: each(true, false))
+  tab = viewer.tab
+
+  // This has the longest summary and the longest hint, with a descent open too.
+  strike_in(viewer, 1349, [woolley])
+  for year in [1360, 1349] { pause_in(tab, year) }
+  tab.click("Touch")
+  viewer.touch(vec2(195, 105))
+  tab.click("Hill")
+  for (width, height) in windows() {
+    viewer.resize(width, height)
+    expect (width, height, tools_out_of_reach(viewer)) == (width, height, [])
+    for box in tab.bounding_boxes(css(".timeline :is(button, input)")) {
+      expect is_inside(box, viewer.window())
+    }
+  }
+}
