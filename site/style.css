@@ -7,6 +7,7 @@
   --faded-ink: #6b5a42;
   --rule: #dccfb0;
   --edge: 0.75rem;
+  --tools-width: 9.75rem; /* What the column of tools needs, with room on both sides. */
   --font-sans: "Iowan Old Style", "Palatino Linotype", Palatino, Georgia, "Liberation Serif", serif;
   --font-heading: var(--font-sans);
   --font-size: 15px;
@@ -63,14 +64,23 @@ canvas { touch-action: none; outline-offset: -3px; }
   display: flex;
   align-items: center;
   gap: 0.4rem;
-  width: min(50rem, 100% - 17rem);
+  width: min(50rem, 100% - 2 * var(--tools-width));
   padding: 0.4rem;
 }
 
-.timeline input { flex: 1; min-width: 4rem; margin-inline: 0.4rem; }
+.timeline input { flex: 1; min-width: 2rem; margin-inline: 0.4rem; }
 
 /* The tools */
-.toolbox { top: 7.75rem; left: var(--edge); display: grid; padding: 0.3rem; }
+.toolbox {
+  top: 7.75rem;
+  left: var(--edge);
+  display: grid;
+  max-height: calc(100% - 7.75rem - var(--edge));
+  padding: 0.3rem;
+  overflow: auto;
+  scrollbar-width: thin;
+}
+
 .toolbox button { justify-content: start; }
 .toolbox :is(.tool-loam, .tool-hill, .undo) { margin-top: 0.45rem; }
 .tool-loam svg { fill: #8a7c48; }
@@ -83,7 +93,7 @@ canvas { touch-action: none; outline-offset: -3px; }
   left: 50%;
   translate: -50%;
   width: max-content;
-  max-width: calc(100% - 2 * var(--edge));
+  max-width: calc(100% - 2 * var(--tools-width));
   margin: 0;
   padding: 0.15rem 0.8rem;
   border-radius: 1rem;
@@ -158,15 +168,22 @@ canvas:not(:focus-visible) ~ :is(.site, .aim, .keys) { display: none; }
 .descent.choosing { padding-bottom: 0.6rem; }
 .descent.choosing ol { display: none; }
 
+/* Buttons are taller for a finger. On a small tablet, the tools give a little of that back. */
+@media (pointer: coarse) and (width > 56rem) and (36rem < height < 41rem) {
+  .toolbox { bottom: var(--edge); }
+  .toolbox button { height: auto; min-height: 0; padding-block: 0; }
+}
+
 /* On a narrow or a short screen, the tools go in a row that scrolls. */
 @media (max-width: 56rem), (max-height: 36rem) {
   :root { --edge: 0.5rem; }
   .cartouche { min-width: 0; max-width: calc(100% - 24rem); padding: 0.4rem 0.7rem; }
   .year { font-size: 1.5rem; }
   .timeline { width: calc(100% - 2 * var(--edge)); gap: 0.1rem; }
-  .toolbox { top: auto; bottom: 3.9rem; display: flex; max-width: calc(100% - 2 * var(--edge)); overflow-x: auto; }
+  .toolbox { top: auto; bottom: 3.9rem; display: flex; max-width: calc(100% - 2 * var(--edge)); }
   .toolbox button { flex: none; flex-direction: column; gap: 0; height: auto; padding: 0.2rem 0.28rem; font-size: 0.74rem; }
   .toolbox :is(.tool-loam, .tool-hill, .undo) { margin-top: 0; }
+  .hint, .keys { max-width: calc(100% - 2 * var(--edge)); }
   .hint { bottom: 7.6rem; font-size: 0.85rem; }
   .keys { bottom: 11.5rem; font-size: 0.85rem; }
   .map > div:last-child { display: none; }

@@ -7,7 +7,7 @@ import ./life/country { Country }
 import ./world { Settings, World }
 
 // `camera` is kept the same as the page's, so that a test can find a place in the picture.
-pub data Viewer { tab: BrowserTab, camera: Camera, has_touch_screen: Bool }
+pub data Viewer { tab: BrowserTab, camera: Camera }
 
 // The GPU is drawn in software, so it only draws when a test looks.
 pub fn Viewer.new(has_touch_screen: Bool = false) -> Viewer {
@@ -18,7 +18,7 @@ pub fn Viewer.new(has_touch_screen: Bool = false) -> Viewer {
   tab.set_frame_rate(4)
   tab.set_gpu_drawing(false)
   tab.visit("/")
-  Viewer { tab, camera: Camera { width: 1280.0, height: 800.0 }, has_touch_screen }
+  Viewer { tab, camera: Camera { width: 1280.0, height: 800.0 } }
 }
 
 pub fn Viewer.resize(edit self, width: Int, height: Int) {

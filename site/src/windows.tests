@@ -63,7 +63,7 @@ test "on a small phone, a descent shows two steps, and the rest can be scrolled 
 fn windows() -> List<(Int, Int)> {
   var found = List<(Int, Int)>(), rng = random.new(1)
   for width in [320, 383, 384, 567, 568, 672, 673, 896, 897] {
-    for height in [320, 479, 480, 576, 577, 799, 800] { found.push((width, height)) }
+    for height in [320, 479, 480, 576, 577, 656, 799, 800] { found.push((width, height)) }
   }
 
   for _ in 0..16 { found.push((rng.between(320, 1300), rng.between(320, 900))) }
@@ -107,12 +107,12 @@ test "in any window, a descent has room for two of its tallest steps, and all of
 
 // Scrolls the tools by a finger or a plain wheel, if that's what it takes, and returns whether this
 // one then shows whole, with nothing over it.
-fn can_reach_tool(viewer: Viewer, label: Str) -> Bool {
+fn can_reach_tool(viewer: Viewer, label: Str, by_finger: Bool) -> Bool {
   (tab, tools) = (viewer.tab, css(".toolbox"))
   frame = tab.bounding_box(tools)
   for pixels in [3000.0, -3000.0] {
     if is_inside(tab.bounding_box(label), frame) { break }
-    if viewer.has_touch_screen {
+    if by_finger {
       middle = (frame.width / 2.0, frame.height / 2.0)
       toward = if frame.width > frame.height { (-pixels, 0.0) } else { (0.0, -pixels) }
       swipe(viewer, tools, middle, toward, label)
@@ -127,18 +127,19 @@ fn can_reach_tool(viewer: Viewer, label: Str) -> Bool {
     and tab.bounding_boxes(css(".sheet, .hint")).count(other => other.overlaps(box)) == 1
 }
 
-fn tools_out_of_reach(viewer: Viewer) -> List<Text> {
+fn tools_out_of_reach(viewer: Viewer, by_finger: Bool = false) -> List<Text> {
   labels = viewer.tab.texts(css(".toolbox button"))
   expect labels.size == 11
-  labels.filter(label => not can_reach_tool(viewer, label))
+  labels.filter(label => not can_reach_tool(viewer, label, by_finger))
 }
 
-test "on a small tablet, every tool can be reached, and New forest can be pressed" {
+test "on a small tablet or a phone, every tool can be reached, and New forest can be pressed" {
   set_time_limit(6m)
   var viewer = Viewer(has_touch_screen: true)
-  for (width, height) in [(1280, 585), (1280, 577), (1024, 590), (1024, 600), (960, 600)] {
+  tablets = [(1280, 585), (1280, 577), (1024, 590), (1024, 600), (960, 600)]
+  for (width, height) in tablets[..] + [(568, 320), (320, 480)] {
     viewer.resize(width, height)
-    expect tools_out_of_reach(viewer) == []
+    expect tools_out_of_reach(viewer, by_finger: true) == []
     viewer.tab.tap("New forest")
     expect viewer.tab.is_visible("Begin in a new forest?")
     viewer.tab.tap("Cancel")

@@ -1,4 +1,5 @@
 // The tools, and a line about the one that's in hand.
+import browser { document }
 import icons { Icon }
 import widgets/dialog
 import ../life/country { last_year }
@@ -44,8 +45,11 @@ fn start_over() {
   }
 }
 
+// On a narrow screen the tools are in a row, which a mouse's wheel wouldn't scroll by itself.
+fn scroll_row(event: PointerEvent) { document.element("div.toolbox").scroll_by(left: event.dy) }
+
 pub view Toolbox() {
-  <div class="toolbox sheet" role="group" aria-label="Tools">
+  <div class="toolbox sheet" role="group" aria-label="Tools" on.wheel={scroll_row(event)}>
     for tool in Tool.all {
       <button
         class="ghost tool-{tool.name}"
