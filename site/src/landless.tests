@@ -1,0 +1,78 @@
+// A hamlet that's founded where it has no woodland to clear.
+import json { Json }
+import shading { Vec2, vec2 }
+import test_tabs { css, wait }
+import ./life/annals { Annals, Record }
+import ./pestilence { summary }
+import ./viewer { Viewer, messages, pause_in }
+
+with test_tabs
+
+const hilltop = vec2(60, 250)
+const warning = "Holhurst can reach no woodland that's worth clearing. Paint the ground, or Undo."
+
+fn hold_tool(viewer: Viewer, tool: Str, place: Vec2, time: Duration) {
+  viewer.tab.click(tool)
+  viewer.stroke(place, place, held: time)
+}
+
+fn found_holhurst(viewer: Viewer, place: Vec2 = vec2(70, 255)) {
+  viewer.tab.click("Hamlet")
+  viewer.touch(place)
+  expect viewer.tab.texts(css(".signpost")).last() == "Holhurst"
+}
+
+// The country is lived again from the page's save, since the page doesn't count a village's fields.
+fn has_land(viewer: Viewer, year: Int) -> Bool {
+  pause_in(viewer.tab, year)
+  save = json.decode<Save>(viewer.tab.stored(:local, "country") else panic("it's been saved"))
+  annals = Annals.of(save.record, year) else panic("it should be lived again")
+  annals.country.frontier.assarts.any(assart => assart.village == 3)
+}
+
+data Save { record: Record }
+Save is Json
+
+test "a hamlet on a steep hill is founded with one message, and has land once the hill is gone" {
+  set_time_limit(6m)
+  viewer = Viewer()
+  tab = viewer.tab
+  pause_in(tab, 1000)
+  hold_tool(viewer, "Hill", hilltop, 3s)
+  found_holhurst(viewer)
+  expect messages(tab) == [warning]
+  expect summary(viewer) == "46 households · 268 fields · 169 acres"
+
+  tab.reload()
+  wait(1s)
+  expect tab.texts(css(".signpost")).last() == "Holhurst" and messages(tab) == []
+  expect not has_land(viewer, 1001)
+  hold_tool(viewer, "Hollow", hilltop, 3s)
+  expect has_land(viewer, 1002)
+
+  // That leaves it on the hill again.
+  tab.click("Undo")
+  expect not has_land(viewer, 1002) and messages(tab) == []
+}
+
+test "a hamlet in a pit is founded with one message, and Undo takes it back" {
+  set_time_limit(6m)
+  viewer = Viewer()
+  pause_in(viewer.tab, 1000)
+  hold_tool(viewer, "Hollow", hilltop, 4s)
+  found_holhurst(viewer)
+  expect messages(viewer.tab) == [warning]
+  wait(6s)
+  viewer.tab.click("Undo")
+  wait(1s)
+  expect viewer.tab.count(css(".signpost")) == 3 and messages(viewer.tab) == []
+}
+
+test "a hamlet on a low hill, or on none, has no message, and has land the next year" {
+  set_time_limit(6m)
+  viewer = Viewer()
+  pause_in(viewer.tab, 1000)
+  if each(true, false) { hold_tool(viewer, "Hill", hilltop, 1s) }
+  found_holhurst(viewer)
+  expect messages(viewer.tab) == [] and has_land(viewer, 1001)
+}
