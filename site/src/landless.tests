@@ -1,5 +1,6 @@
 // A hamlet that's founded where it has no woodland to clear.
 import json { Json }
+import random
 import shading { Vec2, vec2 }
 import test_tabs { css, wait }
 import ./life/annals { Annals, Record }
@@ -75,4 +76,27 @@ test "a hamlet on a low hill, or on none, has no message, and has land the next 
   if each(true, false) { hold_tool(viewer, "Hill", hilltop, 1s) }
   found_holhurst(viewer)
   expect messages(viewer.tab) == [] and has_land(viewer, 1001)
+}
+
+// In 60 years a household puts by 1,200 days, which would pay for any lot.
+test "however the ground is painted, there's a message just if the hamlet will get no land" {
+  set_time_limit(6m)
+  var viewer = Viewer(), rng = random.new(1), warnings = 0
+  tab = viewer.tab
+  for _ in 0..10 {
+    (x, y) = rng.float32_pair()
+    pause_in(tab, 800 + rng.below(2) * 200)
+    hold_tool(viewer, ["Hill", "Hollow"][rng.below(2)], hilltop, 500ms * rng.between(2, 12))
+    found_holhurst(viewer, place: hilltop + vec2(x, y) * 16)
+    said = messages(tab)
+    warnings += said.size
+    year = tab.value("Year").to_int() else panic("it's a number")
+    expect said == (if has_land(viewer, year + 60) { [] } else { [warning] })
+
+    wait(5s)
+    for _ in 0..2 { tab.click("Undo") }
+    wait(250ms)
+  }
+
+  expect 2 < warnings < 8
 }
