@@ -6,7 +6,7 @@ import ../land/polygon { Side }
 import ../land/strata { Strata }
 import ../land/survey { Survey }
 import ../land/terrain { Brush, Terrain, distance_to_segment }
-import ../rules/choice { Offer, best_offer }
+import ../rules/choice { Offer, best_offer, is_any_worth_taking }
 import ../rules/holdings { swaps_only }
 import ../rules/register { Register, adds_deeds, gives, keeps_land }
 import ./frontier { Frontier }
@@ -176,6 +176,11 @@ pub fn Country.found(edit self, place: Vec2) {
   @villages.push(Village { name, green, founded: @year, tofts, census: [settlers] })
   _ = @land.add_green(junction, id, @year)
   for k in 0..settlers { @people.settle(id, expedition - k * 50, @year) }
+}
+
+// Whether there's no land that a village's households would take, however much labor they had.
+pub fn Country.is_hemmed_in(self, village: Size) -> Bool {
+  not is_any_worth_taking(@frontier.offers(@land, village))
 }
 
 // The village that a touch would strike, of those that were inhabited in a year. No two greens are

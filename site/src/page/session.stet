@@ -224,7 +224,7 @@ fn obey(edit world: World, order: Order) {
     :start_over(seed) => world.start_over(seed)
     :touch(some(place)) if world.offered is some(ridge) => world.exchange(ridge, place)
     :touch(place) => world.touch(place)
-    :found(place) => world.found(place)
+    :found(place) => found_hamlet(edit world, place)
     :strike(place) => world.strike(place)
     :paint(brush, from, to, goes_on) => world.paint(brush, from, to, goes_on: goes_on)
     :offer_field => world.offer_field()
@@ -234,6 +234,16 @@ fn obey(edit world: World, order: Order) {
 
   // An exchange that's refused doesn't get this far.
   if order is :touch(_) { @is_cue_due = true }
+}
+
+// A hamlet with nothing to clear still stands, since the ground can be mended afterward.
+fn found_hamlet(edit world: World, place: Vec2) {
+  world.found(place)
+  newest = world.country().villages.size - 1
+  if world.country().is_hemmed_in(newest) {
+    name = world.country().villages[newest].name
+    toasts.show("{name} can reach no woodland that's worth clearing. Paint the ground, or Undo.", kind: :warning)
+  }
 }
 
 fn site_for(world: World, place: Vec2?) -> Vec2? {

@@ -65,3 +65,10 @@ pub fn best_offer(offers: [Offer], labor: Size) -> Offer? {
 
   best
 }
+
+// Whether a household would take any of these, if it had labor enough.
+pub fn is_any_worth_taking(offers: [Offer]) -> Bool {
+  claim result == any offer in offers { is_open_to(offer, offer.toil) }
+
+  best_offer(offers, Size.largest()) is not none
+}
