@@ -1,7 +1,11 @@
-import ../life/country { run, settled }
+import random
+import ../land/terrain { distance_to_segment }
+import ../life/chronicle { meddle }
+import ../life/country { run, scattered, settled }
 import ../report { Report }
 import ../viewer { sample_in }
 import ../world { show }
+import ./highlights { way_home }
 import ./lanes { lanes }
 import ./platforms { platforms }
 
@@ -84,4 +88,88 @@ test "no lane runs under the church of Woolley, Bramstead or Fernden" {
   expect Report.of(world).summary() == "63 households · 1,159 fields · 570 acres"
   expect masonry(world.country(), 890) == masonry(world.country(), 1800)
   expect masonry(world.country(), 1800).size == 6 and masonry_on_lanes(world.country(), 1800) == []
+}
+
+// A cottage on every toft, as there would be if each village were full.
+fn every_cottage(country: Country) -> List<House> {
+  var found = List<House>()
+  for number, village in country.villages {
+    for k in 1..village.tofts.size { found.push(cottage(village, k, number * 1000 + k * 5, 0)) }
+  }
+
+  found
+}
+
+// By the line that's drawn for a touched field, along its headland, track and lanes.
+fn buildings_on_ways(country: Country, buildings: [House]) -> List<House> {
+  var steps = List<(Vec2, Vec2)>()
+  for deed in country.land.deeds.filter(it => it.cause is :cleared) {
+    way = way_home(country, deed.strip)
+    for k in 1..way.size {
+      step = (way[k - 1], way[k])
+      is_near = country.villages.any(it => distance_to_segment(it.green, step.0, step.1) < 20)
+      if is_near and not steps.has(step) { steps.push(step) }
+    }
+  }
+
+  pieces = steps.flat_map(((from, to)) => bend.pieces(from, to))
+  buildings.filter(house => pieces.any(((from, to)) => house.is_near(from, to, 0)))
+}
+
+// Places all over its floor, in the picture.
+fn House.floor(self) -> List<Vec2> {
+  List.filled_by(81, k => {
+    local = @half * (vec2(F32(k % 9), F32(k / 9)) / 4 - 1)
+    @at + @along * local.x + @along.perpendicular() * local.y
+  })
+}
+
+fn expect_buildings_clear(country: Country) {
+  (parts, cottages) = (masonry(country, country.year), every_cottage(country))
+  expect masonry_on_lanes(country, country.year) == []
+  expect buildings_on_ways(country, parts + cottages) == []
+  for part in parts {
+    near = cottages.filter(it => (it.at - part.at).length() < 5)
+    for place in part.floor() {
+      expect country.terrain.at(to_map(place)).shore > 0.5
+      expect near.all(it => it.distance_to(place) > 0)
+    }
+  }
+}
+
+// Hamlets are founded and the ground is painted, both before the churches are built and after.
+fn much_changed(seed: Size) -> Country {
+  var country = scattered(seed, 0), rng = random.new(seed), built = List<House>()
+  for _ in 0..12 {
+    run(edit country, 15)
+    for _ in 0..2 {
+      meddle(edit country, edit rng) catch _ {}
+    }
+
+    expect masonry(country, country.year).starts_with(built)
+    built = masonry(country, country.year)
+  }
+
+  country
+}
+
+test "in any country, no way runs through a building, and a church stays put on dry, open ground" (
+  seed: u16,
+) {
+  set_time_limit(3m)
+  var country = much_changed(seed)
+  expect_buildings_clear(country)
+
+  for id in 0..country.villages.size {
+    while country.villages[id].desertion is none {
+      country.strike(country.villages[id].green) catch _ { run(edit country, 1) }
+    }
+  }
+
+  expect_buildings_clear(country)
+}
+
+test "no way cuts the corner of a cottage" {
+  country = much_changed(0)
+  expect buildings_on_ways(country, every_cottage(country)) == []
 }
