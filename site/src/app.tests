@@ -16,7 +16,7 @@ import ./life/descent { Descent }
 import ./page/tools { Tool }
 import ./rules/register { holder }
 import ./viewer {
-  Viewer, brightness, is_dusty, is_foliage, is_golden, is_green, is_water, messages, middle_of,
+  Viewer, brightness, in_church, is_dusty, is_foliage, is_golden, is_green, is_water, messages, middle_of,
   pause_in, ring_center, sample_in,
 }
 import ./world { Settings, World }
@@ -81,7 +81,7 @@ test "lanes are pale, old hedges are dark, and there's a roof for each household
   expect tofts[1..households + 1].all(toft => not is_green(viewer.color_of(toft)))
   expect viewer.percent(tofts[households + 1..], is_green) == 100
 
-  church = viewer.color_of(tofts[0] + vec2(1, 0))
+  church = viewer.color_of(in_church(village, vec2(1, 0)))
   expect (church.r - church.b).abs() < 35 and church.b > 80
 }
 
@@ -158,7 +158,7 @@ test "trees and houses cast their shadows away from the sun, and a name is over 
   expect viewer.percent(in_lee, color => brightness(color) < 95) >= 65
   expect viewer.percent(in_sun, color => brightness(color) < 95) <= 35
 
-  tower = village.tofts[0].at - vec2(1.5, 0)
+  tower = in_church(village, vec2(-1.5, 0))
   pause_in(viewer.tab, 1000)
   viewer.look()
   expect brightness(viewer.color_of(tower - sunward * 4)) < 95

@@ -7,7 +7,7 @@ import ./draw/highlights
 import ./draw/platforms
 import ./report { bramstead, fernden, struck_in, woolley }
 import ./viewer {
-  Viewer, brightness, is_green, messages, middle_of, pause_in, ring_center, sample_in,
+  Viewer, brightness, in_church, is_green, messages, middle_of, pause_in, ring_center, sample_in,
 }
 import ./world { World, show }
 
@@ -198,15 +198,16 @@ fn is_gray(color: TestColor) -> Bool { (color.g - color.b).abs() < 25 }
 test "a deserted village has grass where its houses stood, and a church with no roof" {
   set_time_limit(6m)
   var viewer = Viewer()
-  tofts = sample_in(900).country().villages[1].tofts.map(toft => toft.at)
+  village = sample_in(900).country().villages[1]
+  tofts = village.tofts.map(toft => toft.at)
   strike_in(viewer, 900, [bramstead])
   viewer.zoom_to(bramstead)
   for year in [900, 899] {
     pause_in(viewer.tab, year)
     viewer.look()
     expect viewer.percent(tofts[1..8], is_green) == (if year == 900 { 100 } else { 0 })
-    expect is_gray(viewer.color_of(tofts[0] + vec2(1.2, 0.2))) == (year == 899)
-    expect is_gray(viewer.color_of(tofts[0] + vec2(0.6, -0.7)))
+    expect is_gray(viewer.color_of(in_church(village, vec2(1.2, 0.2)))) == (year == 899)
+    expect is_gray(viewer.color_of(in_church(village, vec2(0.6, -0.7))))
   }
 }
 

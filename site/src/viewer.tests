@@ -3,7 +3,9 @@ import shading { Vec2 }
 import test_tabs { BoundingBox, BrowserTab, TestColor, becomes_true, css, open_blank_tab, wait }
 import extra/gestures { Motion }
 import ./camera { Camera }
+import ./draw/bend { to_map }
 import ./life/country { Country }
+import ./life/village { Village }
 import ./world { Settings, World }
 
 // `camera` is kept the same as the page's, so that a test can find a place in the picture.
@@ -152,6 +154,12 @@ pub fn is_dusty(color: TestColor) -> Bool {
 }
 
 pub fn is_golden(color: TestColor) -> Bool { color.r > color.g > color.b + 30 and color.r > 140 }
+
+// A place in a village's church, as it would be at full size and facing east, from its middle.
+pub fn in_church(village: Village, offset: Vec2) -> Vec2 {
+  church = village.plan.church
+  to_map(church.at + offset.rotate(church.along) * church.size)
+}
 
 // The middle of a field.
 pub fn middle_of(country: Country, deed: Size) -> Vec2 {

@@ -5,6 +5,7 @@ import ../land/plot { village_radius }
 import ../land/terrain { distance_to_segment }
 import ../life/country { Country }
 import ../life/past { Past }
+import ./bend { to_map }
 import ./fields { felling_years }
 import ./lanes
 import ./stage { Now }
@@ -70,8 +71,9 @@ pub fn clearings(country: Country, past: Past) -> List<Clearing> {
       year,
     })
 
-    for toft in village.tofts[..houses + 1] {
-      found.push(Clearing { from: toft.at, to: toft.at, radius: 3.5, year })
+    homes = village.tofts[1..houses + 1].map(toft => toft.at)
+    for at in homes + [to_map(village.plan.church.at)] {
+      found.push(Clearing { from: at, to: at, radius: 3.5, year })
     }
   }
 

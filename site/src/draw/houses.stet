@@ -2,6 +2,7 @@
 import graphics { Fragment }
 import shading { Quad, Rgb, Rgba, Vec2, noise, random, sign, smoothstep, srgb, vec2 }
 import ../life/country { Country }
+import ../life/ground_plan { Church }
 import ../life/village { Village }
 import ./bend { to_map, to_picture }
 import ./crowns { Crown }
@@ -38,11 +39,11 @@ pub fn houses(country: Country, year: Int) -> List<House> {
       found.push(cottage(village, k, number * 1000 + k * 5, age))
     }
 
-    churchyard = to_picture(village.tofts[0].at)
     if village.desertion_by(year) is some(desertion) {
-      found.append(ruin(churchyard, has_tower: desertion.year - village.founded >= church_age))
+      walls = ruin(has_tower: desertion.year - village.founded >= church_age)
+      found.append(walls.map(part => part.placed_as(village.plan.church)))
     } else if age >= church_age {
-      found.append(church(churchyard))
+      found.append(church().map(part => part.placed_as(village.plan.church)))
     }
   }
 
@@ -63,12 +64,23 @@ fn cottage(village: Village, toft: Size, seed: Int, age: Int) -> House {
   }
 }
 
+// The parts of a church are given at full size, facing east, and measured from its middle.
+fn House.placed_as(self, site: Church) -> House {
+  House {
+    ..self,
+    at: site.at + @at.rotate(site.along) * site.size,
+    along: @along.rotate(site.along),
+    half: @half * site.size,
+    walls: @walls * site.size,
+  }
+}
+
 // The nave runs east from the tower.
-fn church(at: Vec2) -> List<House> {
+fn church() -> List<House> {
   east = vec2(1, 0)
   [
     House {
-      at: at + east * 0.5,
+      at: east * 0.5,
       along: east,
       half: vec2(1.7, 0.85),
       walls: 1.3,
@@ -76,7 +88,7 @@ fn church(at: Vec2) -> List<House> {
       is_hipped: false,
     },
     House {
-      at: at - east * 1.5,
+      at: east * -1.5,
       along: east,
       half: vec2(0.8, 0.8),
       walls: 3.4,
@@ -88,19 +100,19 @@ fn church(at: Vec2) -> List<House> {
 
 // The broken walls of a church, which is open to the sky. A village that was deserted before it had
 // finished its church has only what there was of the nave.
-fn ruin(at: Vec2, has_tower: Bool) -> List<House> {
+fn ruin(has_tower: Bool) -> List<House> {
   (east, south) = (vec2(1, 0), vec2(0, 1))
   nave: List<House> = [
-    wall(at + vec2(0.6, -0.8), east, 1.6, 0.9),
-    wall(at + vec2(0, 0.8), east, 1, 0.5),
-    wall(at + vec2(2.1, -0.1), south, 0.9, 1.3),
+    wall(vec2(0.6, -0.63), east, 1.6, 0.9),
+    wall(vec2(0, 0.63), east, 1, 0.5),
+    wall(vec2(2, -0.1), south, 0.75, 1.3),
   ]
 
   tower = [
-    wall(at + vec2(-1.5, -0.7), east, 0.8, 2),
-    wall(at + vec2(-1.7, 0.7), east, 0.6, 1.2),
-    wall(at + vec2(-2.2, 0), south, 0.8, 2.4),
-    wall(at + vec2(-0.8, -0.2), south, 0.6, 1.6),
+    wall(vec2(-1.5, -0.6), east, 0.8, 2),
+    wall(vec2(-1.7, 0.6), east, 0.6, 1.2),
+    wall(vec2(-2.05, 0), south, 0.8, 2.4),
+    wall(vec2(-0.8, -0.2), south, 0.6, 1.6),
   ]
 
   if has_tower { nave + tower } else { nave }

@@ -14,7 +14,7 @@ pub const village_radius: F32 = 17
 pub const verge: F32 = 0.8
 
 // No lane or track comes this close to the middle of a house.
-const house_clearance: F32 = 1.6
+pub const house_clearance: F32 = 1.6
 
 const stream_bank: F32 = 3.5
 const least_area: F32 = 130

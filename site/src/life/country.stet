@@ -10,6 +10,7 @@ import ../rules/choice { Offer, best_offer, is_any_worth_taking }
 import ../rules/holdings { swaps_only }
 import ../rules/register { Register, adds_deeds, gives, keeps_land }
 import ./frontier { Frontier }
+import ./ground_plan { GroundPlan }
 import ./names
 import ./people { People, living }
 import ./village { Village, tofts_around }
@@ -173,7 +174,8 @@ pub fn Country.found(edit self, place: Vec2) {
 
   id = @villages.size
   name = names.place_name(@seed + id)
-  @villages.push(Village { name, green, founded: @year, tofts, census: [settlers] })
+  plan = GroundPlan(green, tofts, @survey, @terrain)
+  @villages.push(Village { name, green, founded: @year, tofts, plan, census: [settlers] })
   _ = @land.add_green(junction, id, @year)
   for k in 0..settlers { @people.settle(id, expedition - k * 50, @year) }
 }
