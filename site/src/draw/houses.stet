@@ -1,11 +1,14 @@
 // The houses, one for each household, and each village's church or its ruin.
 import graphics { Fragment }
 import shading { Quad, Rgb, Rgba, Vec2, noise, random, sign, smoothstep, srgb, vec2 }
+import ../land/plot { village_radius }
+import ../land/terrain { distance_to_segment }
 import ../life/country { Country }
-import ../life/ground_plan { Church }
+import ../life/ground_plan { Church, Footprint, way }
 import ../life/village { Village }
 import ./bend { to_map, to_picture }
 import ./crowns { Crown }
+import ./lanes { Lane, lanes }
 import ./stage { Now, Stage, Surface }
 
 // A village builds its church when it's this old.
@@ -32,11 +35,11 @@ pub data House {
 
 // Those that stand in this year, in the picture.
 pub fn houses(country: Country, year: Int) -> List<House> {
-  var found = List<House>()
+  var found = List<House>(), laid = lanes(country, year)
   for number, village in country.villages {
-    age = year - village.founded
+    (age, ways) = (year - village.founded, ways_through(village, country, laid, year))
     for k in 1..=village.houses_in(year) {
-      found.push(cottage(village, k, number * 1000 + k * 5, age))
+      found.push(cottage(village, k, number * 1000 + k * 5, age).clear_of(ways))
     }
 
     if village.desertion_by(year) is some(desertion) {
@@ -48,6 +51,35 @@ pub fn houses(country: Country, year: Int) -> List<House> {
   }
 
   found
+}
+
+// The middle of each lane, track and headland that's near a village's houses in this year.
+fn ways_through(village: Village, country: Country, laid: [Lane], year: Int) -> List<Footprint> {
+  var lines = laid.map(lane => (lane.from, lane.to)), reach = village_radius + 1
+  for assart in country.frontier.assarts {
+    (layout, end) = (assart.plot.layout, assart.gate.end)
+    if assart.year > year or layout.outline.distance_to(village.green) > reach { continue }
+    for k in 0..layout.ridge_count() {
+      lines.push((layout.point(k, end), layout.point(k + 1, end)))
+    }
+  }
+
+  lines
+    .filter(((from, to)) => distance_to_segment(village.green, from, to) < reach)
+    .flat_map(((from, to)) => way(from, to, 0.1))
+}
+
+// A way keeps clear of a toft's middle, but may be laid across a cottage's corner. The cottage is
+// then made that much smaller.
+fn House.clear_of(take self, ways: [Footprint]) -> House {
+  for line in ways {
+    while @half.x > 0.5
+        and not Footprint { at: @at, along: @along, half: @half }.is_clear_of(line) {
+      @half = @half * 0.97
+    }
+  }
+
+  self
 }
 
 // Over the centuries, one household after another can afford tiles.

@@ -94,7 +94,10 @@ test "no lane runs under the church of Woolley, Bramstead or Fernden" {
 fn every_cottage(country: Country) -> List<House> {
   var found = List<House>()
   for number, village in country.villages {
-    for k in 1..village.tofts.size { found.push(cottage(village, k, number * 1000 + k * 5, 0)) }
+    ways = ways_through(village, country, lanes(country, country.year), country.year)
+    for k in 1..village.tofts.size {
+      found.push(cottage(village, k, number * 1000 + k * 5, 0).clear_of(ways))
+    }
   }
 
   found
@@ -127,7 +130,7 @@ fn House.floor(self) -> List<Vec2> {
 fn expect_buildings_clear(country: Country) {
   (parts, cottages) = (masonry(country, country.year), every_cottage(country))
   expect masonry_on_lanes(country, country.year) == []
-  expect buildings_on_ways(country, parts + cottages) == []
+  expect buildings_on_ways(country, houses(country, country.year) + cottages) == []
   for part in parts {
     near = cottages.filter(it => (it.at - part.at).length() < 5)
     for place in part.floor() {

@@ -37,7 +37,7 @@ fn Footprint.reach(self, toward: Vec2) -> F32 {
 }
 
 // Whether there's a little gap between them, square to a side of either.
-fn Footprint.is_clear_of(self, other: Footprint) -> Bool {
+pub fn Footprint.is_clear_of(self, other: Footprint) -> Bool {
   [@along, @along.perpendicular(), other.along, other.along.perpendicular()].any(axis => {
     (other.at - @at).dot(axis).abs() - @reach(axis) - other.reach(axis) > 0.05
   })
@@ -62,7 +62,7 @@ pub fn GroundPlan.new(green: Vec2, tofts: [Toft], survey: Survey, terrain: Terra
 }
 
 // A straight way on the map, as pieces that follow its bends.
-fn way(from: Vec2, to: Vec2, half_width: F32) -> List<Footprint> {
+pub fn way(from: Vec2, to: Vec2, half_width: F32) -> List<Footprint> {
   bend.pieces(from, to).map(((start, end)) => Footprint {
     at: start.mix(end, 0.5),
     along: (end - start).normalize_or_zero(),
