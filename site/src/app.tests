@@ -16,8 +16,8 @@ import ./life/descent { Descent }
 import ./page/tools { Tool }
 import ./rules/register { holder }
 import ./viewer {
-  Viewer, brightness, in_church, is_dusty, is_foliage, is_golden, is_green, is_water, messages, middle_of,
-  pause_in, ring_center, sample_in,
+  Viewer, brightness, in_church, is_dusty, is_foliage, is_golden, is_green, is_water, messages,
+  middle_of, pause_in, ring_center, sample_in,
 }
 import ./world { Settings, World }
 

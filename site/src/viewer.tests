@@ -157,7 +157,7 @@ pub fn is_golden(color: TestColor) -> Bool { color.r > color.g > color.b + 30 an
 
 // A place in a village's church, as it would be at full size and facing east, from its middle.
 pub fn in_church(village: Village, offset: Vec2) -> Vec2 {
-  church = village.plan.church
+  church = village.church
   to_map(church.at + offset.rotate(church.along) * church.size)
 }
 

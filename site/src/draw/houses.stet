@@ -3,11 +3,12 @@ import graphics { Fragment }
 import shading { Quad, Rgb, Rgba, Vec2, noise, random, sign, smoothstep, srgb, vec2 }
 import ../land/plot { village_radius }
 import ../land/terrain { distance_to_segment }
+import ../life/church { Church }
 import ../life/country { Country }
-import ../life/ground_plan { Church, Footprint, way }
 import ../life/village { Village }
 import ./bend { to_map, to_picture }
 import ./crowns { Crown }
+import ./footprint { Footprint, way }
 import ./lanes { Lane, lanes }
 import ./stage { Now, Stage, Surface }
 
@@ -44,9 +45,9 @@ pub fn houses(country: Country, year: Int) -> List<House> {
 
     if village.desertion_by(year) is some(desertion) {
       walls = ruin(has_tower: desertion.year - village.founded >= church_age)
-      found.append(walls.map(part => part.placed_as(village.plan.church)))
+      found.append(walls.map(part => part.placed_as(village.church)))
     } else if age >= church_age {
-      found.append(church().map(part => part.placed_as(village.plan.church)))
+      found.append(nave_and_tower().map(part => part.placed_as(village.church)))
     }
   }
 
@@ -108,7 +109,7 @@ fn House.placed_as(self, site: Church) -> House {
 }
 
 // The nave runs east from the tower.
-fn church() -> List<House> {
+fn nave_and_tower() -> List<House> {
   east = vec2(1, 0)
   [
     House {

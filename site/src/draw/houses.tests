@@ -162,7 +162,7 @@ test "in any country, no way runs through a building, and a church stays put on 
   set_time_limit(3m)
   var country = much_changed(seed)
   expect_buildings_clear(country)
-  expect country.villages.all(village => village.plan.church.size >= 0.5)
+  expect country.villages.all(village => village.church.size >= 0.5)
 
   for id in 0..country.villages.size {
     while country.villages[id].desertion is none {
@@ -181,6 +181,6 @@ test "no way cuts the corner of a cottage" {
 test "nearly every church faces east, and the opening three do" {
   set_time_limit(3m)
   villages = List.filled_by(12, seed => scattered(seed, 0).villages).flat_map(it => it)
-  expect villages.count(it => it.plan.church.along == vec2(1, 0)) * 10 >= villages.size * 9
-  expect sample_in(1000).country().villages.all(it => it.plan.church.along == vec2(1, 0))
+  expect villages.count(it => it.church.along == vec2(1, 0)) * 10 >= villages.size * 9
+  expect sample_in(1000).country().villages.all(it => it.church.along == vec2(1, 0))
 }

@@ -9,8 +9,8 @@ import ../land/terrain { Brush, Terrain, distance_to_segment }
 import ../rules/choice { Offer, best_offer, is_any_worth_taking }
 import ../rules/holdings { swaps_only }
 import ../rules/register { Register, adds_deeds, gives, keeps_land }
+import ./church { Church }
 import ./frontier { Frontier }
-import ./ground_plan { GroundPlan }
 import ./names
 import ./people { People, living }
 import ./village { Village, tofts_around }
@@ -174,8 +174,8 @@ pub fn Country.found(edit self, place: Vec2) {
 
   id = @villages.size
   name = names.place_name(@seed + id)
-  plan = GroundPlan(green, tofts, @survey, @terrain)
-  @villages.push(Village { name, green, founded: @year, tofts, plan, census: [settlers] })
+  church = Church(green, tofts, @survey, @terrain)
+  @villages.push(Village { name, green, founded: @year, tofts, church, census: [settlers] })
   _ = @land.add_green(junction, id, @year)
   for k in 0..settlers { @people.settle(id, expedition - k * 50, @year) }
 }

@@ -3,7 +3,7 @@ import shading { Vec2, direction, random, sqrt }
 import ../land/plot { Site, passes_clear, village_radius }
 import ../land/polygon { Side }
 import ../land/terrain { Terrain, distance_to_segment }
-import ./ground_plan { GroundPlan }
+import ./church { Church }
 
 const green_radius: F32 = 4.5
 const house_spacing: F32 = 3.5
@@ -15,14 +15,15 @@ pub data Toft { at: Vec2, along: Vec2 }
 // `houses` is the most that the village ever had.
 pub data Desertion { year: Int, houses: Size }
 
-// The first toft is kept for the church, which stands on it or near it. `census` has the number of
-// households in each year since the village was founded. `struck` is the year of its latest pestilence.
+// The first toft is kept for the church, which stands there if it has room. `census` has the number
+// of households in each year since the village was founded. `struck` is the year of its latest
+// pestilence.
 pub data Village {
   name: Text,
   green: Vec2,
   founded: Int,
   tofts: List<Toft>,
-  plan: GroundPlan,
+  church: Church,
   census: List<Size> = [],
   struck: Int? = none,
   desertion: Desertion? = none,

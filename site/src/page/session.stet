@@ -242,7 +242,10 @@ fn found_hamlet(edit world: World, place: Vec2) {
   newest = world.country().villages.size - 1
   if world.country().is_hemmed_in(newest) {
     name = world.country().villages[newest].name
-    toasts.show("{name} can reach no woodland that's worth clearing. Paint the ground, or Undo.", kind: :warning)
+    toasts.show(
+      "{name} can reach no woodland that's worth clearing. Paint the ground, or Undo.",
+      kind: :warning,
+    )
   }
 }
 
