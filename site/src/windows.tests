@@ -165,3 +165,21 @@ test "in any window, each tool shows whole or can be scrolled to, with nothing o
     }
   }
 }
+
+test "on a phone, the areas and Exchange come back into view with a first step" {
+  set_time_limit(6m)
+  var viewer = Viewer()
+  tab = viewer.tab
+  viewer.resize(390, 664)
+  for _ in 0..2 {
+    pause_in(tab, 1500)
+    viewer.touch(vec2(220, 119))
+    expect shows_step(tab, "1472 Left to Leofric Shepherd")
+    for box in tab.bounding_boxes(css(".descent p, .exchange")) {
+      expect is_inside(box, tab.bounding_box(css(".story")))
+    }
+
+    scroll_steps(tab, 3000.0)
+    expect not is_on_sheet(viewer, "Exchange")
+  }
+}

@@ -15,8 +15,9 @@ pub view DescentSheet(descent: Descent) {
   task show_marked_step {
     restart on session.step_cue
 
-    // The step below it comes too, if there's room for both.
+    // As far as there's room, the step below it comes too, and so do the areas above a first step.
     await next_draw()
+    if descent.steps[0].deed == descent.deed { Window.scroll("story", 0, 0) }
     if descent.steps.first_where(step => step.deed < descent.deed) is some(below) {
       Window.scroll_into_view("step-{below.deed}")
     }
@@ -33,7 +34,7 @@ pub view DescentSheet(descent: Descent) {
         <Icon name={icons.x}/>
       </button>
     </header>
-    <div class="story">
+    <div id="story" class="story">
       <p>
         "{descent.area} perches, or {acres(descent.area)} acres, and a walk of {descent.walk} rods from {descent.village}."
       </p>
