@@ -14,9 +14,19 @@ fn Footprint.reach(self, toward: Vec2) -> F32 {
 
 // Whether there's a little gap between them, square to a side of either.
 pub fn Footprint.is_clear_of(self, other: Footprint) -> Bool {
-  [@along, @along.perpendicular(), other.along, other.along.perpendicular()].any(axis => {
-    (other.at - @at).dot(axis).abs() - @reach(axis) - other.reach(axis) > 0.05
-  })
+  @has_gap_to(other) or other.has_gap_to(self)
+}
+
+fn Footprint.has_gap_to(self, other: Footprint) -> Bool {
+  (offset, across) = (other.at - @at, @along.perpendicular())
+  offset.dot(across).abs() - @half.y - other.reach(across) > 0.05
+    or offset.dot(@along).abs() - @half.x - other.reach(@along) > 0.05
+}
+
+// Whether a place is in it, once it's been widened by this much on every side.
+pub fn Footprint.covers(self, place: Vec2, margin: F32 = 0) -> Bool {
+  offset = place - @at
+  offset.cross(@along).abs() < @half.y + margin and offset.dot(@along).abs() < @half.x + margin
 }
 
 pub fn Footprint.is_dry(self, terrain: Terrain) -> Bool {

@@ -36,11 +36,12 @@ pub fn Church.new(green: Vec2, tofts: [Toft], survey: Survey, terrain: Terrain) 
   cottages =
     tofts[1..].map(it => Footprint { at: to_picture(it.at), along: it.along, half: cottage_half })
   (toft, taken) = (tofts[0].at, cottages + possible_ways(green, tofts, survey))
-  if Room(green, toft, 3, taken).fit([0], [1, 0.9, 0.8], terrain) is some(church) { return church }
-  village = Room(green, toft, 2 * village_radius, taken)
-  village.fit(turns, [1, 0.9, 0.8, 0.7], terrain)
-    else village.fit(turns, [0.6], terrain)
-    else village.fit(turns, [0.5, 0.4, 0.3], terrain)
+  close = spots_around(toft, 3, green, taken)
+  if fit(close, [0], [1, 0.9, 0.8], terrain) is some(church) { return church }
+  spots = spots_around(toft, 32, green, taken)
+  fit(spots, turns, [1, 0.9, 0.8, 0.7], terrain)
+    else fit(spots, turns, [0.6], terrain)
+    else fit(spots, turns, [0.5, 0.4, 0.3], terrain)
     else Church { at: to_picture(toft), along: vec2(1, 0), size: 0.2 }
 }
 
@@ -58,60 +59,66 @@ fn possible_ways(green: Vec2, tofts: [Toft], survey: Survey) -> List<Footprint> 
 
   for block in survey.blocks {
     if block.outline.distance_to(green) > village_radius { continue }
-    ends = rim.filter(end => block.outline.distance_to(end) < slack)
-    for id in block.junctions {
+    is_in_block = rim.map(end => block.outline.distance_to(end) < slack)
+    for k, id in block.junctions {
       from = survey.junctions[id].at
-      for next in survey.junctions[id].neighbors {
-        ways.append(way(from, survey.junctions[next].at, lane_half))
-      }
+      next = survey.junctions[block.junctions[(k + 1) % block.junctions.size]].at
+      ways.append(way(from, next, lane_half))
+      is_open = List.filled_by(rim_places, end => {
+        is_in_block[end]
+          and tofts.all(
+            toft => distance_to_segment(toft.at, from, rim[end]) > house_clearance - slack
+          )
+      })
 
-      for to in ends {
-        if tofts.all(toft => distance_to_segment(toft.at, from, to) > house_clearance - slack) {
+      // In the middle of a fan of tracks, every fourth one is wide enough to cover the rest.
+      for end, to in rim {
+        is_flanked = is_open.get(end - 1) == true and is_open.get(end + 1) == true
+        if is_open[end] and (end % 4 == 0 or not is_flanked) {
           ways.append(way(from, to, track_half))
         }
       }
     }
   }
 
-  ways
+  ways.filter(piece => piece.covers(to_picture(green), margin: village_radius + 4))
 }
 
-// The open places within reach of a toft, half a rod apart and from the nearest, and what's taken.
-data Room { places: List<Vec2>, taken: List<Footprint> }
+// A place that's open, with whatever a church there might touch.
+data Spot { at: Vec2, near: List<Footprint> }
 
-fn Room.new(green: Vec2, toft: Vec2, reach: F32, taken: [Footprint]) -> Room {
-  middle = to_picture(toft)
-  near =
-    taken.filter(it => (it.at - middle).length() < reach + church_half.length() + it.half.length())
-  var places = List<Vec2>(), steps = (reach * 2).to_int_clamped(0, 100)
-  for y in -steps..=steps {
-    for x in -steps..=steps {
-      spot = Footprint {
-        at: middle + vec2(F32(x), F32(y)) / 2,
-        along: vec2(1, 0),
-        half: Vec2.zero(),
+// Those within reach of a toft, half a rod apart, from the nearest.
+fn spots_around(toft: Vec2, reach: Int, green: Vec2, taken: [Footprint]) -> List<Spot> {
+  var spots = List<Spot>(), middle = to_picture(toft), radius = church_half.length() + 0.1
+  for y in -2 * reach..=2 * reach {
+    row = middle.y + F32(y) / 2
+    by_row = taken.filter(it => (it.at.y - row).abs() < radius + it.half.x + it.half.y)
+    for x in -2 * reach..=2 * reach {
+      at = vec2(middle.x + F32(x) / 2, row)
+      if x * x + y * y > 4 * reach * reach or (to_map(at) - green).length() > rim_radius {
+        continue
       }
 
-      is_near =
-        (spot.at - middle).length() <= reach and (to_map(spot.at) - green).length() < rim_radius
-      if is_near and near.all(other => spot.is_clear_of(other)) { places.push(spot.at) }
+      if by_row.any(it => it.covers(at, margin: 0.25)) { continue }
+      spots.push(Spot { at, near: by_row.filter(it => it.covers(at, margin: radius)) })
     }
   }
 
-  Room { places: places.sorted_by(at => (at - middle).length()), taken: near }
+  spots.sort_by(spot => (spot.at - middle).length())
+  spots
 }
 
 // The first church that fits, by its turn, then its size, and then its place.
-fn Room.fit(self, steps: [Int], sizes: [F32], terrain: Terrain) -> Church? {
+fn fit(spots: [Spot], steps: [Int], sizes: [F32], terrain: Terrain) -> Church? {
   for step in steps {
     along = direction(F32(step) * pi / 12)
     for size in sizes {
-      at = @places.first_where(place => {
-        walls = Footprint { at: place, along, half: church_half * size }
-        @taken.all(other => walls.is_clear_of(other)) and walls.is_dry(terrain)
-      }) else continue
-
-      return Church { at, along, size }
+      for spot in spots {
+        walls = Footprint { at: spot.at, along, half: church_half * size }
+        if spot.near.all(other => walls.is_clear_of(other)) and walls.is_dry(terrain) {
+          return Church { at: spot.at, along, size }
+        }
+      }
     }
   }
 
