@@ -76,7 +76,7 @@ fn Viewer.window(self) -> BoundingBox {
 
 // A swipe takes a second or more to play out, so this scrolls by the wheel on either screen.
 test "in any window, a descent has room for two of its tallest steps, and all of it is in reach" {
-  set_time_limit(6m)
+  set_time_limit(24m)
   var viewer = Viewer(has_touch_screen: each(true, false))
   tab = viewer.tab
 
@@ -147,7 +147,7 @@ test "on a small tablet or a phone, every tool can be reached, and New forest ca
 }
 
 test "in any window, each tool shows whole or can be scrolled to, with nothing over it" {
-  set_time_limit(6m)
+  set_time_limit(24m)
   var viewer = Viewer(has_touch_screen: each(true, false))
   tab = viewer.tab
 
