@@ -1,24 +1,25 @@
 import shading { Vec2, vec2 }
 import test_tabs { BrowserTab, css, open_tab, wait }
-import ./draw/crops { Sowing }
+import ./camera { Camera }
 import ./draw/bend { to_map }
+import ./draw/crops { Sowing }
+import ./draw/fields { livery }
 import ./draw/figures
-import ./draw/houses
-import ./draw/smoke { Puff, puffs_per_house }
 import ./draw/hedges
 import ./draw/highlights
+import ./draw/houses
 import ./draw/lanes
-import ./camera { Camera }
-import ./draw/fields { livery }
+import ./draw/smoke { Puff, puffs_per_house }
+import ./helpers/countries { middle_of }
+import ./helpers/registers { holder }
+import ./helpers/viewer {
+  Viewer, brightness, in_church, is_dusty, is_foliage, is_golden, is_green, is_water, messages,
+  pause_in, ring_center, sample_in,
+}
 import ./land/terrain { distance_to_segment }
 import ./life/country { Country, Objection }
 import ./life/descent { Descent }
 import ./page/tools { Tool }
-import ./rules/register { holder }
-import ./viewer {
-  Viewer, brightness, in_church, is_dusty, is_foliage, is_golden, is_green, is_water, messages,
-  middle_of, pause_in, ring_center, sample_in,
-}
 import ./world { Settings, World }
 
 with test_tabs

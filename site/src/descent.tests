@@ -2,7 +2,7 @@
 import random { Rng }
 import shading { vec2 }
 import test_tabs { BrowserTab, css, wait }
-import ./viewer { Viewer, is_inside, messages, pause_in }
+import ./helpers/viewer { Viewer, is_inside, messages, pause_in }
 
 with test_tabs
 

@@ -2,9 +2,9 @@
 import shading { Vec2, vec2 }
 import test_tabs { css, wait }
 import ./camera { Camera }
+import ./helpers/viewer { Viewer, messages, pause_in }
 import ./pestilence { strike_in, summary }
 import ./report { leofrics_field, mildreds_field, woolley }
-import ./viewer { Viewer, messages, pause_in }
 
 with test_tabs
 

@@ -3,9 +3,9 @@ import json { Json }
 import random
 import shading { Vec2, vec2 }
 import test_tabs { css, wait }
+import ./helpers/viewer { Viewer, messages, pause_in }
 import ./life/annals { Annals, Record }
 import ./pestilence { summary }
-import ./viewer { Viewer, messages, pause_in }
 
 with test_tabs
 

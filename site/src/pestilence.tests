@@ -5,10 +5,11 @@ import ./draw/bend { to_map }
 import ./draw/crops { Sowing }
 import ./draw/highlights
 import ./draw/platforms
-import ./report { bramstead, fernden, struck_in, woolley }
-import ./viewer {
-  Viewer, brightness, in_church, is_green, messages, middle_of, pause_in, ring_center, sample_in,
+import ./helpers/countries { middle_of }
+import ./helpers/viewer {
+  Viewer, brightness, in_church, is_green, messages, pause_in, ring_center, sample_in,
 }
+import ./report { bramstead, fernden, struck_in, woolley }
 import ./world { World, show }
 
 with test_tabs

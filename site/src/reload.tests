@@ -1,7 +1,8 @@
 // What the browser keeps from one visit to the next. world.tests compares whole histories.
 import shading { vec2 }
 import test_tabs { TestColor, css, open_blank_tab, wait }
-import ./viewer { Viewer, messages, middle_of, pause_in, sample_in }
+import ./helpers/countries { middle_of }
+import ./helpers/viewer { Viewer, messages, pause_in, sample_in }
 import ./world { show }
 
 with test_tabs

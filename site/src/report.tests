@@ -1,10 +1,11 @@
 // What's reported of the opening country after a pestilence or an exchange. The figures are the
 // owner's.
 import shading { vec2 }
+import ./helpers/countries { middle_of }
+import ./helpers/viewer { sample_in }
 import ./life/country { Objection }
 import ./life/descent { Step }
 import ./rules/holdings { perches_of }
-import ./viewer { middle_of, sample_in }
 import ./world { fingerprint, hold, show }
 
 pub const woolley = vec2(160, 103)

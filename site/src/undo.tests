@@ -1,7 +1,7 @@
 // Undo, as it's used on the page. world.tests compares whole histories.
 import shading { vec2 }
 import test_tabs { TestColor, css, wait }
-import ./viewer { Viewer, messages, pause_in }
+import ./helpers/viewer { Viewer, messages, pause_in }
 
 with test_tabs
 

@@ -3,9 +3,9 @@ import random
 import shading { vec2 }
 import test_tabs { BoundingBox, css, wait }
 import ./descent { scroll_steps, shows_step }
+import ./helpers/viewer { Viewer, is_inside, pause_in }
 import ./pestilence { strike_in }
 import ./report { woolley }
-import ./viewer { Viewer, is_inside, pause_in }
 
 with test_tabs
 

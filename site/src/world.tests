@@ -7,9 +7,10 @@ import ./draw/hedges
 import ./draw/highlights { cut_off_fields }
 import ./draw/houses
 import ./draw/platforms
+import ./helpers/countries { middle_of }
+import ./helpers/registers { past_in }
 import ./life/country { Objection }
 import ./report { Report }
-import ./viewer { middle_of }
 
 fn do_something(edit world: World, edit rng: Rng) {
   (x, y) = rng.float32_pair()
@@ -40,8 +41,7 @@ test "whatever is done, and in whichever year, the world can be described and dr
     if frames > 0 { expect past.year <= world.wanted_year() }
 
     // Nothing is left over from a history that has been rewritten.
-    var fresh = Past()
-    fresh.go_to(country.land, past.year)
+    fresh = past_in(country.land, past.year)
     expect past.fields() == fresh.fields() and fresh.ridges.starts_with(past.ridges)
 
     expect houses.houses(country, past.year).count(house => house.has_hearth) == report.households

@@ -1,10 +1,9 @@
-import ../life/country { settled }
-import ../rules/register { strip, two_furlongs }
+import ../helpers/countries { settled }
+import ../helpers/registers { past_in, strip, two_furlongs }
 
 test "every boundary is given a bank on both of its ridges, and a balk while it stands" {
   country = settled(1, 300)
-  var past = Past()
-  past.go_to(country.land, each(1000, 1100))
+  past = past_in(country.land, each(1000, 1100))
   looks = ridge_looks(country, past)
   for at in 1..looks.size {
     boundary = past.ridges[at].boundary
@@ -16,11 +15,10 @@ test "every boundary is given a bank on both of its ridges, and a balk while it 
 }
 
 test "a boundary that's plowed over in the year that it's dug still leaves a bank" {
-  var land = two_furlongs(), past = Past()
+  var land = two_furlongs()
   land.clear(strip(8, 14), 1, 801)
   land.split(0, 11, (2, 2), 830)
   land.join_at(11, 2, 830)
-  past.go_to(land, 1800)
-  side = edge(past, 11, Ends { near: 0, far: 30 })
+  side = edge(past_in(land, 1800), 11, Ends { near: 0, far: 30 })
   expect side.bank >= 0.03 and not side.is_boundary
 }

@@ -1,11 +1,11 @@
-import ../life/country { settled }
+import ../helpers/countries { settled }
+import ../helpers/registers { past_in }
 
 test "each field of pasture has its flock, and no plow or reaper, in any season" (seconds: u8) {
-  var country = settled(1, 40), past = Past()
+  var country = settled(1, 40)
   for village in copy country.villages { country.strike(village.green) }
   for _ in 0..3 { country.pass_year() }
-  past.go_to(country.land, country.year)
-  blobs = figures(country, past, F32(seconds))
+  blobs = figures(country, past_in(country.land, country.year), F32(seconds))
   expect blobs.count(blob => blob.color == fleece)
     == country.land.ridges.count(ridge => ridge.deed is not none)
 

@@ -1,9 +1,10 @@
-import ../life/country { settled }
+import ../helpers/countries { settled }
+import ../helpers/registers { past_in }
 
 test "a hedge inside a furlong only grows on a boundary between fields" {
   country = settled(1, 700)
-  var past = Past(), inner = 0
-  past.go_to(country.land, each(1100, 1500))
+  past = past_in(country.land, each(1100, 1500))
+  var inner = 0
   for hedge in hedges(country, past) {
     middle = hedge.from.mix(hedge.to, 0.5)
     for furlong, assart in country.frontier.assarts {
@@ -22,8 +23,7 @@ test "a hedge inside a furlong only grows on a boundary between fields" {
 
 test "a hedge inside a furlong isn't there before it has taken root" {
   country = settled(1, 300)
-  var past = Past()
-  past.go_to(country.land, country.year)
+  past = past_in(country.land, country.year)
   inner = hedges(country, past).filter(hedge => {
     country.frontier.is_near_fields(hedge.from.mix(hedge.to, 0.5), -0.5)
   })

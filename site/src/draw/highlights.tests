@@ -1,18 +1,17 @@
 import random { Rng }
 import shading { vec2 }
+import ../helpers/countries { eventful, ridges_on_cliffs, run, scattered, settled }
+import ../helpers/registers { holder, past_in }
 import ../land/husbandry { can_plow, walk_between }
 import ../land/terrain { Brush, Terrain }
-import ../life/chronicle { eventful }
-import ../life/country { Objection, ridges_on_cliffs, run, scattered, settled }
-import ../rules/register { holder }
+import ../life/country { Objection }
 
 // The rules know a way as a chain of numbers. This follows it over the ground.
 test "no field's way home crosses anyone's plowland" {
   set_time_limit(3m)
   seed = each(1, 3)
   country = if each(false, true) { eventful(seed, 300) } else { settled(seed, 400) }
-  var past = Past()
-  past.go_to(country.land, country.year)
+  past = past_in(country.land, country.year)
   for field in past.fields().chunks(7).map(chunk => chunk[0]) {
     strip = country.land.deeds[field].strip
     way = way_home(country, strip)
@@ -32,8 +31,7 @@ pub fn cut_off_fields(country: Country) -> List<Size> { cut_off_by(country.terra
 
 // This goes over the whole map, a field at a time, by the way that the page would draw for it.
 fn cut_off_by(ground: Terrain, country: Country) -> List<Size> {
-  var past = Past()
-  past.go_to(country.land, country.year)
+  past = past_in(country.land, country.year)
   past.fields().filter(field => {
     strip = country.land.deeds[field].strip
     end = country.frontier.assarts[country.land.ridges[strip.from].furlong].gate.end

@@ -1,9 +1,8 @@
 import random
+import ../helpers/countries { meddle, run, scattered, settled }
+import ../helpers/viewer { sample_in }
 import ../land/terrain { distance_to_segment }
-import ../life/chronicle { meddle }
-import ../life/country { run, scattered, settled }
 import ../report { Report }
-import ../viewer { sample_in }
 import ../world { show }
 import ./highlights { way_home }
 import ./lanes { lanes }

@@ -1,8 +1,7 @@
 import random
 import shading { vec2 }
-import ../land/terrain { level_loam }
-import ../life/chronicle { meddle }
-import ../life/country { run, scattered, settled }
+import ../helpers/countries { meddle, run, scattered, settled }
+import ../helpers/terrains { level_loam }
 
 test "a past year has the lanes that there were then" {
   expect lanes(settled(1, 200), 850) == lanes(settled(1, 50), 850)

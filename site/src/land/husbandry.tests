@@ -1,5 +1,5 @@
 import shading { vec2 }
-import ./terrain { is_near, level_loam }
+import ../helpers/terrains { is_near, level_loam }
 
 fn bearing_of(soil: Ground, fall: F32) -> F32 {
   bearing(Terrain.of(at => Ground { ..soil, height: at.x * fall }), vec2(50, 50), vec2(1, 0))

@@ -1,6 +1,7 @@
 import shading { vec2 }
+import ../helpers/terrains { is_near, level_loam }
 import ./survey { Survey }
-import ./terrain { Ground, is_near, level_loam }
+import ./terrain { Ground }
 
 // It's 40 rods from west to east, and 30 from north to south.
 const oblong = Polygon.rectangle(vec2(100, 100), vec2(140, 130))

@@ -1,6 +1,7 @@
 import shading { vec2 }
+import ../helpers/terrains { level_loam }
 import ./layout { Ends }
-import ./terrain { Ground, level_loam }
+import ./terrain { Ground }
 
 test "plowland keeps out of the streams and the villages, and inside its block" {
   seed = each(1, 2)

@@ -1,4 +1,4 @@
-import ./terrain { is_near }
+import ../helpers/terrains { is_near }
 
 const oblong = Polygon.rectangle(vec2(10, 20), vec2(50, 40))
 

@@ -1,4 +1,4 @@
-import ./terrain { is_near }
+import ../helpers/terrains { is_near }
 
 test "the blocks fill the map inside its border, and don't overlap" {
   survey = Survey.new(each(1, 2, 3))

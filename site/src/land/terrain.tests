@@ -1,6 +1,4 @@
-pub fn level_loam() -> Terrain { Terrain.of(_ => Ground {}) }
-
-pub fn is_near(a: F32, b: F32, within: F32 = 0.01) -> Bool { (a - b).abs() <= within }
+import ../helpers/terrains { is_near, level_loam }
 
 test "the ground is blended between cells, and its slope points uphill" {
   ramp = Terrain.of(at => Ground { height: at.x * 0.1 - at.y * 0.05 })

@@ -2,45 +2,13 @@
 // clearing with a plain model. The model uses nothing of the frontier's offers, reach or choice.
 import random { Rng }
 import shading { Vec2, vec2 }
+import ../helpers/countries { afflict, eventful, meddle, settled }
 import ../land/husbandry { walk_between }
 import ../land/plot { Gate, Plot }
 import ../land/polygon { Polygon }
 import ../land/terrain { Brush }
 import ../rules/register { Deed, Strip }
-import ./country { Country, settled }
-
-// Someone founds a hamlet or paints, near enough to a village for it to matter. It may be refused.
-pub fn meddle(edit country: Country, edit rng: Rng) {
-  (x, y) = rng.float32_pair()
-  green = country.villages[rng.below(country.villages.size)].green
-  aside = vec2(x, y) * 2 - 1
-  if rng.chance(0.3) { return country.found(green + aside * 110) }
-  (brush, start) = (Brush.all[rng.below(Brush.all.size)], green + aside * 70)
-  for _ in 0..25 {
-    country.paint(brush, start, start + aside.perpendicular() * 20)
-  }
-}
-
-// Strikes one of the villages that have more than this many households, if there are any.
-pub fn afflict(edit country: Country, edit rng: Rng, larger_than: Int) {
-  village =
-    rng.choice(country.villages.filter(it => it.houses_in(country.year) > larger_than)) else return
-  country.strike(village.green) catch _ { panic("it's inhabited") }
-}
-
-// Three hamlets, and whatever has been done to their country since, at six-year intervals.
-pub fn eventful(seed: Size, years: Int) -> Country {
-  var country = settled(seed, 0), rng = random.new(seed)
-  for year in 0..years {
-    if year % 6 == 5 {
-      meddle(edit country, edit rng) catch _ {}
-    }
-
-    country.pass_year()
-  }
-
-  country
-}
+import ./country { Country }
 
 // The ground as it is today. Each block has its plot, whether or not it has been entered, and each
 // path is `(from, to, length)`.

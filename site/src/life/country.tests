@@ -1,46 +1,11 @@
 import random
 import shading { vec2 }
-import ../land/husbandry { walk_between }
+import ../helpers/countries { ridges_on_cliffs, run, scattered, settled }
+import ../helpers/registers { holder }
+import ../helpers/terrains { level_loam }
 import ../land/plot { Plot }
-import ../land/terrain { Ground, level_loam }
-import ../rules/register { Strip, holder }
-
-pub fn run(edit country: Country, years: Int) {
-  for _ in 0..years { country.pass_year() }
-}
-
-// Three hamlets in rolling country, some years on.
-pub fn settled(seed: Size, years: Int) -> Country {
-  var country = Country(seed, Terrain(seed))
-  for at in [vec2(110, 75), vec2(400, 80), vec2(200, 255)] {
-    country.found(at) catch _ { panic("the place should suit a hamlet") }
-  }
-
-  run(edit country, years)
-  country
-}
-
-// A country as someone might make it: so many hills and hollows, each held for up to six seconds,
-// and then eight tries at a hamlet.
-pub fn scattered(seed: Size, years: Int, hills: Int = 0) -> Country {
-  var country = Country(seed, Terrain(seed)), rng = random.new(seed)
-  for _ in 0..hills {
-    (x, y) = rng.float32_pair()
-    (place, brush) =
-      (vec2(x, y) * terrain.extent, if rng.chance(0.5) { Brush.hill } else { :hollow })
-    for _ in 0..rng.between(20, 120) {
-      country.paint(brush, place, place) catch _ { panic("there are no fields to cut off") }
-    }
-  }
-
-  for _ in 0..8 {
-    (x, y) = rng.float32_pair()
-    country.found(vec2(x, y) * terrain.extent) catch _ {}
-  }
-
-  run(edit country, years)
-  country
-}
+import ../land/terrain { Ground }
+import ../rules/register { Strip }
 
 fn cleared_places(country: Country) -> List<Vec2> {
   var places = List<Vec2>()
@@ -142,16 +107,6 @@ test "good land beyond a cliff is never cleared" {
   run(edit country, 400)
   places = cleared_places(country)
   expect places.size > 500 and places.all(at => at.x < 300)
-}
-
-// The cleared ridges that have a place where oxen couldn't take a step, along a furrow or an end.
-pub fn ridges_on_cliffs(country: Country) -> List<Int> {
-  List.filled_by(country.land.ridges.size, at => at).filter(at => {
-    country.land.owner_of(at) is not none and any k in 0..=20 {
-      (from, to) = (country.point_on(at, 0, F32(k) / 20), country.point_on(at, 1, F32(k) / 20))
-      walk_between(country.terrain, from, to) is none
-    }
-  })
 }
 
 test "a steep hill stays wooded, and no way home goes over it" {

@@ -1,10 +1,9 @@
-import ../rules/register { holder }
-import ./country { settled }
+import ../helpers/countries { settled }
+import ../helpers/registers { holder, past_in }
 
 test "a descent has every deed that ever covered the spot, and begins in the forest" {
   country = settled(1, 400)
-  var past = Past()
-  past.go_to(country.land, 1100)
+  past = past_in(country.land, 1100)
   for ridge in 0..past.ridges.size by 37 {
     descent = Descent.of(country, past, ridge) else continue
     covering = List
@@ -59,8 +58,7 @@ test "each step names the people whose deed it was" {
 
 test "a field that's touched in a past year has the owner, village and holding of that year" {
   (then, now) = (settled(1, 100), settled(1, 200))
-  var past = Past()
-  past.go_to(now.land, then.year)
+  past = past_in(now.land, then.year)
   for owner in then.people.present {
     (household, fields) = (then.people.households[owner], then.land.fields_of(owner))
     areas = fields.map(field => then.land.area_of(then.land.deeds[field].strip))

@@ -1,11 +1,12 @@
 // Exchanges fields in generated countries, and compares what happens with a plain model. The model
 // uses nothing of rules/holdings.
 import random { Rng }
-import ./chronicle { afflict, meddle }
-import ./country { Country, Objection, run, scattered, settled }
+import ../helpers/countries { afflict, meddle, run, scattered, settled }
+import ../helpers/plain_fields { Field, boundaries, expect_boundaries_stand, fields_in, joined_by }
+import ../helpers/registers { past_in }
+import ./country { Country, Objection }
 import ./descent { Descent }
 import ./past { Past }
-import ./pestilence { Field, boundaries, expect_boundaries_stand, fields_in, joined_by }
 
 fn village_of(country: Country, field: Field) -> Size {
   country.frontier.assarts[field.furlong].village
@@ -60,8 +61,7 @@ fn expect_foretold(edit country: Country, edit rng: Rng, one: Field, other: Fiel
 }
 
 fn steps_of(country: Country, ridge: Size) -> List<Text> {
-  var past = Past()
-  past.go_to(country.land, country.year)
+  past = past_in(country.land, country.year)
   descent = Descent.of(country, past, ridge) else panic("it has been cleared")
   descent.steps.map(step => "{step.event}: {step.note}")
 }

@@ -1,8 +1,10 @@
 import shading { vec2 }
-import ../land/terrain { Brush, Ground, level_loam }
-import ./country { Country, run, scattered }
+import ../helpers/countries { run, scattered }
+import ../helpers/registers { past_in }
+import ../helpers/terrains { level_loam }
+import ../land/terrain { Brush, Ground }
+import ./country { Country }
 import ./descent { Descent }
-import ./past { Past }
 
 fn on_level_loam(years: Int) -> Country {
   var country = Country(1, level_loam())
@@ -53,8 +55,7 @@ test "in any country on a slope, each walk is as long as its way on the map" (se
 
 test "a touched field gives the walk to its middle, whichever of its ridges is touched" {
   country = on_level_loam(400)
-  var past = Past()
-  past.go_to(country.land, country.year)
+  past = past_in(country.land, country.year)
   for field in past.fields() {
     Strip { from, to } = country.land.deeds[field].strip
     for ridge in [from, to - 1] {

@@ -1,13 +1,6 @@
+import ../helpers/countries { eventful, run, settled }
+import ../helpers/registers { past_in, strip, two_furlongs }
 import ../rules/holdings
-import ../rules/register { strip, two_furlongs }
-import ./chronicle { eventful }
-import ./country { run, settled }
-
-fn in_year(land: Register, year: Int) -> Past {
-  var past = Past()
-  past.go_to(land, year)
-  past
-}
 
 test "a boundary stands from a division until a marriage, and then remains as a bank" {
   var land = two_furlongs()
@@ -15,12 +8,12 @@ test "a boundary stands from a division until a marriage, and then remains as a 
   holdings.bequeath(edit land, 1, [2, 3], 830)
   holdings.marry(edit land, 3, 2, 855)
 
-  expect in_year(land, 800).fields() == [] and in_year(land, 829).ridges[11].boundary is none
-  expect in_year(land, 854).ridges[11].boundary == Boundary { standing_since: 830 }
-  expect in_year(land, 999).ridges[11].boundary
+  expect past_in(land, 800).fields() == [] and past_in(land, 829).ridges[11].boundary is none
+  expect past_in(land, 854).ridges[11].boundary == Boundary { standing_since: 830 }
+  expect past_in(land, 999).ridges[11].boundary
     == Boundary { standing_since: none, earlier_years: 25 }
-  expect in_year(land, 999).ridges[14].boundary == Boundary { standing_since: 801 }
-  expect in_year(land, 999).ridges[8] == PastRidge { deed: 4, cleared: 801 }
+  expect past_in(land, 999).ridges[14].boundary == Boundary { standing_since: 801 }
+  expect past_in(land, 999).ridges[8] == PastRidge { deed: 4, cleared: 801 }
 }
 
 test "a boundary sinks to a bank between two pastures, and stands again once either is plowed" {
@@ -31,14 +24,14 @@ test "a boundary sinks to a bank between two pastures, and stands again once eit
   land.put_to_grass(1, 820)
   land.plow_again(each(2, 3), 3, 850)
 
-  expect in_year(land, 819).ridges[11].boundary == Boundary { standing_since: 801 }
-  expect in_year(land, 849).ridges[11].boundary
+  expect past_in(land, 819).ridges[11].boundary == Boundary { standing_since: 801 }
+  expect past_in(land, 849).ridges[11].boundary
     == Boundary { standing_since: none, earlier_years: 19 }
-  expect in_year(land, 850).ridges[11].boundary
+  expect past_in(land, 850).ridges[11].boundary
     == Boundary { standing_since: 850, earlier_years: 19 }
 
   // This one has the woods on its other side.
-  expect in_year(land, 849).ridges[14].boundary == Boundary { standing_since: 801 }
+  expect past_in(land, 849).ridges[14].boundary == Boundary { standing_since: 801 }
 }
 
 test "any year can be seen again just as it was, and no boundary is ever lost" {

@@ -1,8 +1,9 @@
+import ../helpers/registers { strips_of, two_furlongs }
 import ../rules/holdings
-import ../rules/register { Strip, strips_of, two_furlongs }
+import ../rules/register { Strip }
 
 // One furlong of 200 ridges, each of 30 perches. Settler k has cleared a strip of `widths[k]`.
-fn settled(widths: [Size], seed: Int = 1) -> (People, Register) {
+fn settlers_with(widths: [Size], seed: Int = 1) -> (People, Register) {
   var people = People(seed), land = Register(), edge = 0
   green = land.add_green(0, 0, 800)
   _ = land.add_furlong([30; 200], 0, green)
@@ -16,7 +17,7 @@ fn settled(widths: [Size], seed: Int = 1) -> (People, Register) {
 }
 
 fn heirs_of(width: Size, has_woods: Bool, room: Size) -> List<Household> {
-  var (people, land) = settled([width])
+  var (people, land) = settlers_with([width])
   people.pass_on(edit land, 0, has_woods, room, 830)
   expect not people.present.has(0) and land.fields_of(0).is_empty()
   people.present.map(id => people.households[id])
@@ -41,7 +42,7 @@ test "heirs have one surname, different names of their own, and equal labor" {
 
 // Each broad field is cut between the two who have least: 18 and 18, then 27 and 9, then 22 and 14.
 test "each of three heirs gets a share, and the neighbor keeps his land" {
-  var (people, land) = settled([36, 36, 36, 5])
+  var (people, land) = settlers_with([36, 36, 36, 5])
   for settler in [1, 2] { land.convey(settler, 0, 801, :married(settler)) }
   people.pass_on(edit land, 0, false, 9, 830)
   expect [4, 5, 6].map(heir => strips_of(land, heir).sum(((from, to)) => to - from)) == [41, 40, 27]
@@ -49,7 +50,7 @@ test "each of three heirs gets a share, and the neighbor keeps his land" {
 }
 
 test "an heir's fields that lie side by side become one" {
-  var (people, land) = settled([4, 5])
+  var (people, land) = settlers_with([4, 5])
   land.convey(1, 0, 801, :married(1))
   people.pass_on(edit land, 0, false, 9, 830)
   expect strips_of(land, 2) == [(0, 9)]
@@ -64,7 +65,7 @@ fn make_single(edit people: People, women: [Size]) {
 }
 
 test "a marriage makes one household, and one field of two that lie together" {
-  var (people, land) = settled([4, 5])
+  var (people, land) = settlers_with([4, 5])
   make_single(edit people, [1])
   for _ in 0..50 { people.court(edit land, 801) }
 
@@ -75,7 +76,7 @@ test "a marriage makes one household, and one field of two that lie together" {
 }
 
 test "nobody marries a brother or a sister, or twice" {
-  var (people, land) = settled([4, 5, 6])
+  var (people, land) = settlers_with([4, 5, 6])
   make_single(edit people, [1, 2])
   people.households[1].family = people.households[0].family
   for _ in 0..50 { people.court(edit land, 801) }
@@ -84,7 +85,7 @@ test "nobody marries a brother or a sister, or twice" {
 
 test "cousins may marry, but not two women" {
   are_both_women = each(false, true)
-  var (people, land) = settled([4, 5])
+  var (people, land) = settlers_with([4, 5])
   make_single(edit people, if are_both_women { [0, 1] } else { [1] })
   (people.households[1].family, people.households[1].began) = (people.households[0].family, 801)
   for _ in 0..50 { people.court(edit land, 802) }
@@ -92,7 +93,7 @@ test "cousins may marry, but not two women" {
 }
 
 test "an heir who has found no match in seven years marries someone with no land" {
-  var (people, land) = settled([4])
+  var (people, land) = settlers_with([4])
   make_single(edit people, [])
   people.court(edit land, 806)
   expect people.households[0].is_single
@@ -103,7 +104,7 @@ test "an heir who has found no match in seven years marries someone with no land
 test "a suitor likes best the one whose land marches with his" {
   var asked = 0
   for seed in 0..20 {
-    var (people, land) = settled([4, 4, 4, 4], seed: seed)
+    var (people, land) = settlers_with([4, 4, 4, 4], seed: seed)
     make_single(edit people, [0, 2])
     people.households[1].is_single = false
     for _ in 0..50 { people.court(edit land, 801) }

@@ -1,27 +1,11 @@
 // Strikes generated countries, and compares what happens with a plain model. The model uses nothing
 // of rules/pestilence, or of the frontier's ranking.
 import random
+import ../helpers/countries { meddle, run, scattered, settled }
+import ../helpers/plain_fields { Field, boundaries, expect_boundaries_stand, fields_in, joined_by }
 import ../rules/register { Strip }
-import ./chronicle { meddle }
-import ./country { Country, run, scattered, settled }
+import ./country { Country }
 import ./past { Past }
-
-// `age` is lower for an older deed.
-pub data Field { furlong: Size, strip: Strip, area: Int, owner: Size?, age: Size }
-
-// All of them, as they lie.
-pub fn fields_in(country: Country) -> List<Field> {
-  var fields = List<Field>()
-  for at, ridge in country.land.ridges {
-    age = ridge.deed else continue
-    deed = country.land.deeds[age]
-    if at != deed.strip.from { continue }
-    area = country.land.ridges[at..deed.strip.to].sum(it => it.area)
-    fields.push(Field { furlong: ridge.furlong, strip: deed.strip, area, owner: deed.owner, age })
-  }
-
-  fields
-}
 
 fn held_by(fields: [Field], households: [Size]) -> Int {
   fields.sum(field => if field.owner is some(id) and households.has(id) { field.area } else { 0 })
@@ -76,28 +60,6 @@ fn foretell(country: Country, village: Size) -> (List<Size>, List<(Strip, Size?)
   (left, joined_by(left, fields))
 }
 
-// Everyone's fields, once these households have joined their own where they lie side by side.
-pub fn joined_by(households: [Size], fields: [Field]) -> List<(Strip, Size?)> {
-  var joined = List<(Strip, Size?)>()
-  for k, field in fields {
-    is_with_last = field.owner is some(id)
-      and households.has(id)
-      and fields.get(k - 1) is some(last)
-      and (last.owner, last.furlong, last.strip.to)
-        == (field.owner, field.furlong, field.strip.from)
-    from = if is_with_last { joined.remove(joined.size - 1).0.from } else { field.strip.from }
-    joined.push((Strip { from, to: field.strip.to }, field.owner))
-  }
-
-  joined
-}
-
-pub fn boundaries(country: Country) -> List<Bool> {
-  var past = Past()
-  past.go_to(country.land, country.year)
-  past.ridges.map(ridge => ridge.boundary is not none)
-}
-
 fn expect_foretold(edit country: Country, village: Size) {
   before = copy country
   country.strike(country.villages[village].green) catch _ { panic("it's inhabited") }
@@ -131,20 +93,6 @@ fn expect_pasture_kept_whole(country: Country) {
 
       latest[at] = id
     }
-  }
-}
-
-// Within a furlong, one stands wherever two deeds meet, unless both are of pasture.
-pub fn expect_boundaries_stand(country: Country) {
-  land = country.land
-  var past = Past()
-  past.go_to(land, country.year)
-  is_pasture = land.ridges.map(ridge => ridge.deed is some(id) and land.deeds[id].owner is none)
-  for at in 1..land.ridges.size {
-    (left, right) = (land.ridges[at - 1], land.ridges[at])
-    if left.furlong != right.furlong { continue }
-    expect (past.ridges[at].boundary?.standing_since is not none)
-      == (left.deed != right.deed and not (is_pasture[at - 1] and is_pasture[at]))
   }
 }
 

@@ -1,4 +1,4 @@
-import ./register { strip, strips_of, two_furlongs }
+import ../helpers/registers { strip, strips_of, two_furlongs }
 
 fn perches(land: Register, owner: Size) -> Int {
   land.fields_of(owner).sum(field => land.area_of(land.deeds[field].strip))

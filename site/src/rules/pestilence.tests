@@ -1,4 +1,4 @@
-import ./register { strip, strips_of }
+import ../helpers/registers { strip, strips_of }
 
 // Furlongs whose ridges are each of 10 perches. Each has a list of its fields, as an owner and a
 // width.

@@ -2,11 +2,10 @@
 import shading { Vec2 }
 import test_tabs { BoundingBox, BrowserTab, TestColor, becomes_true, css, open_blank_tab, wait }
 import extra/gestures { Motion }
-import ./camera { Camera }
-import ./draw/bend { to_map }
-import ./life/country { Country }
-import ./life/village { Village }
-import ./world { Settings, World }
+import ../camera { Camera }
+import ../draw/bend { to_map }
+import ../life/village { Village }
+import ../world { Settings, World }
 
 // `camera` is kept the same as the page's, so that a test can find a place in the picture.
 pub data Viewer { tab: BrowserTab, camera: Camera }
@@ -159,10 +158,4 @@ pub fn is_golden(color: TestColor) -> Bool { color.r > color.g > color.b + 30 an
 pub fn in_church(village: Village, offset: Vec2) -> Vec2 {
   church = village.church
   to_map(church.at + offset.rotate(church.along) * church.size)
-}
-
-// The middle of a field.
-pub fn middle_of(country: Country, deed: Size) -> Vec2 {
-  strip = country.land.deeds[deed].strip
-  country.point_on(strip.from, F32(strip.width()) / 2, 0.5)
 }
