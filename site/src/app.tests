@@ -10,12 +10,13 @@ import ./draw/highlights
 import ./draw/houses
 import ./draw/lanes
 import ./draw/smoke { Puff, puffs_per_house }
-import ./helpers/countries { middle_of }
+import ./helpers/colors { brightness, is_dusty, is_foliage, is_golden, is_green, is_water }
+import ./helpers/controls { found_in, messages, pause_in, ring_center }
+import ./helpers/countries { in_church, middle_of }
+import ./helpers/places { woolley }
 import ./helpers/registers { holder }
-import ./helpers/viewer {
-  Viewer, brightness, in_church, is_dusty, is_foliage, is_golden, is_green, is_water, messages,
-  pause_in, ring_center, sample_in,
-}
+import ./helpers/viewer { Viewer }
+import ./helpers/worlds { sample_in, show }
 import ./land/terrain { distance_to_segment }
 import ./life/country { Country, Objection }
 import ./life/descent { Descent }
@@ -246,15 +247,12 @@ test "a hamlet is founded where the forest is touched, and clears the trees arou
   var viewer = Viewer(), world = sample_in(900)
   place = vec2(420, 260)
   world.found(place)
-  pause_in(viewer.tab, 900)
-  viewer.tab.click("Hamlet")
-  viewer.touch(place)
+  found_in(viewer, 900, place)
   expect viewer.tab.texts(css(".signpost")).last() == world.country().villages[3].name
 
   pause_in(viewer.tab, 930)
   viewer.look()
-  world.go_to(930)
-  for _ in 0..2 { world.step(0.0, Settings {}) }
+  show(edit world, 930)
   fields = world.past.fields().map(id => middle_of(world.country(), id))
   expect viewer.percent(
     fields.filter(at => (at - place).length() < 60),
@@ -587,7 +585,7 @@ test "a stream that's drawn into a village gives one message" {
   set_time_limit(6m)
   viewer = Viewer()
   viewer.tab.click("Stream")
-  viewer.stroke(vec2(160, 103), vec2(165, 103), held: 1s)
+  viewer.stroke(woolley, vec2(165, 103), held: 1s)
   expect messages(viewer.tab) == ["That's too close to a village."]
 }
 
@@ -611,7 +609,7 @@ fn most_messages(viewer: Viewer, place: Vec2, time: Duration, by_key: Bool) -> I
 
 test "any brush that's refused says so once for each stroke, from the mouse or the keyboard" {
   set_time_limit(6m)
-  (viewer, green) = (Viewer(), vec2(160, 103))
+  (viewer, green) = (Viewer(), woolley)
   (tool, by_key) = each(("Hollow", false), ("Hill", false), ("Hollow", true), ("Stream", true))
   viewer.tab.click(tool)
   if by_key {

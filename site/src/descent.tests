@@ -2,41 +2,20 @@
 import random { Rng }
 import shading { vec2 }
 import test_tabs { BrowserTab, css, wait }
-import ./helpers/viewer { Viewer, is_inside, messages, pause_in }
+import ./helpers/controls {
+  messages, pause_in, scroll_steps, shows_step, steps_in_view, year_shown,
+}
+import ./helpers/places { east_field, north_field }
+import ./helpers/viewer { Viewer }
 
 with test_tabs
-
-const lettices_field = vec2(176, 84)
-const aldiths_field = vec2(220, 119)
-
-// The steps that show whole. The sheet's edge may cut one off, and so may its heading or the list's
-// own edge.
-pub fn steps_in_view(tab: BrowserTab) -> List<Text> {
-  wait(500ms)
-  [sheet, heading, list] = tab.bounding_boxes(css(".descent, .descent header, .descent ol"))
-    else panic("a descent should be open")
-  var shown = List<Text>(), steps = tab.texts(css(".descent li"))
-  for k, box in tab.bounding_boxes(css(".descent li")) {
-    if is_inside(box, sheet) and is_inside(box, list) and not box.overlaps(heading) {
-      shown.push(steps[k])
-    }
-  }
-
-  shown
-}
-
-pub fn shows_step(tab: BrowserTab, step: Str) -> Bool {
-  steps_in_view(tab).any(text => text.starts_with(step))
-}
-
-pub fn scroll_steps(tab: BrowserTab, pixels: F64) { tab.scroll_by(css(".descent ol"), 0.0, pixels) }
 
 test "a descent opens at the step for the year that's shown, and follows the slider but not Play" {
   set_time_limit(6m)
   viewer = Viewer()
   tab = viewer.tab
   for year in [1800, 900] { pause_in(tab, year) }
-  viewer.touch(lettices_field)
+  viewer.touch(north_field)
   expect tab.texts(css(".descent h2")) == ["Lettice Ashdown’s field"]
   expect tab.has_text(css(".descent"), "70 perches, or")
   steps = tab.texts(css(".descent li"))
@@ -59,10 +38,10 @@ test "a descent doesn't keep the last field's place" {
   viewer = Viewer()
   tab = viewer.tab
   pause_in(tab, 1800)
-  viewer.touch(lettices_field)
+  viewer.touch(north_field)
   scroll_steps(tab, 5000.0)
   expect shows_step(tab, "803 Cleared by Wulfric Fowler")
-  viewer.touch(aldiths_field)
+  viewer.touch(east_field)
   expect tab.count(css(".descent li")) == 42
   expect steps_in_view(tab)[0] == "1800 Left to Aldith Lark"
 }
@@ -85,21 +64,19 @@ fn Move.seeks_step(self) -> Bool {
   self is :touch_again | :touch_another | :slide | :leap | :exchange | :slide_before_clearing
 }
 
-fn year_shown(tab: BrowserTab) -> Int { tab.value("Year").to_int() else panic("it's a number") }
-
-// Lettice's field is the one that's open, before and after.
+// The north field is the one that's open, before and after.
 fn make(viewer: Viewer, move: Move, edit rng: Rng) {
   tab = viewer.tab
   match move {
-    :touch_again => viewer.touch(lettices_field)
-    :touch_another => for place in [aldiths_field, lettices_field] { viewer.touch(place) }
+    :touch_again => viewer.touch(north_field)
+    :touch_another => for place in [east_field, north_field] { viewer.touch(place) }
     :slide => pause_in(tab, year_shown(tab) - 1 - rng.below(20))
     :leap => pause_in(tab, year_shown(tab) + 40 + rng.below(40))
     :slide_before_clearing => for year in [800, year_shown(tab)] { pause_in(tab, year) }
     :exchange | :be_refused | :call_off => {
       tab.click("Exchange")
       wait(250ms)
-      if move == :exchange { viewer.touch(aldiths_field) }
+      if move == :exchange { viewer.touch(east_field) }
       if move == :be_refused { viewer.touch(vec2(70, 175)) }
       if move == :call_off { tab.press("ctrl+z") }
     }
@@ -121,7 +98,7 @@ test "wherever the list was left, a touch, the slider or an exchange shows the y
   var moves = Move.all.filter(it => it.seeks_step())
   tab = viewer.tab
   pause_in(tab, 1500)
-  viewer.touch(lettices_field)
+  viewer.touch(north_field)
   rng.shuffle(edit moves)
   for move in moves {
     scroll_steps(tab, 5000.0)
@@ -139,7 +116,7 @@ test "nothing else moves the list, even as new steps are added above it" {
   var viewer = Viewer(), rng = random.new(1)
   tab = viewer.tab
   pause_in(tab, 1500)
-  viewer.touch(lettices_field)
+  viewer.touch(north_field)
   count = tab.count(css(".descent li"))
   for move in Move.all.filter(it => not it.seeks_step()) {
     scroll_steps(tab, -5000.0)

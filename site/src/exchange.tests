@@ -2,20 +2,14 @@
 import shading { Vec2, vec2 }
 import test_tabs { css, wait }
 import ./camera { Camera }
-import ./helpers/viewer { Viewer, messages, pause_in }
-import ./pestilence { strike_in, summary }
-import ./report { leofrics_field, mildreds_field, woolley }
+import ./helpers/controls { heading, messages, pause_in, strike_in, summary, viewer_in }
+import ./helpers/places { east_field, north_field, woolley }
+import ./helpers/viewer { Viewer }
 
 with test_tabs
 
 const unchanged = "56 households · 1,093 fields · 570 acres"
 const exchanged = "56 households · 1,091 fields · 570 acres"
-
-fn viewer_in(year: Int) -> Viewer {
-  viewer = Viewer()
-  pause_in(viewer.tab, year)
-  viewer
-}
 
 fn is_choosing(viewer: Viewer) -> Bool {
   wait(250ms)
@@ -27,19 +21,17 @@ fn press_exchange(viewer: Viewer) {
   expect is_choosing(viewer)
 }
 
-fn offer(viewer: Viewer, place: Vec2) {
+fn begin_exchange(viewer: Viewer, place: Vec2) {
   viewer.touch(place)
   press_exchange(viewer)
 }
-
-fn heading(viewer: Viewer) -> Text { viewer.tab.texts(css(".descent h2")).join("") }
 
 test "two fields are exchanged, and the descent stays open on the first" {
   set_time_limit(6m)
   viewer = viewer_in(1500)
   tab = viewer.tab
-  offer(viewer, mildreds_field)
-  viewer.touch(leofrics_field)
+  begin_exchange(viewer, north_field)
+  viewer.touch(east_field)
   expect summary(viewer) == exchanged and not is_choosing(viewer) and messages(tab) == []
   expect tab.texts(css(".descent h2, .descent p")) == [
     "Leofric Shepherd’s field",
@@ -56,7 +48,7 @@ test "two fields are exchanged, and the descent stays open on the first" {
   expect heading(viewer) == "Mildred Webb’s field"
     and tab.has_text(css(".descent"), "132 perches, or")
   pause_in(tab, 1500)
-  viewer.touch(leofrics_field)
+  viewer.touch(east_field)
   expect heading(viewer) == "Mildred Webb’s field"
     and tab.has_text(css(".descent"), "153 perches, or")
 }
@@ -65,12 +57,12 @@ test "an exchange is refused in 1800, and one in the past can be undone, and is 
   set_time_limit(6m)
   viewer = viewer_in(1800)
   tab = viewer.tab
-  offer(viewer, mildreds_field)
-  viewer.touch(leofrics_field)
+  begin_exchange(viewer, north_field)
+  viewer.touch(east_field)
   expect messages(tab) == ["The record closed in 1800. Go back to an earlier year."]
 
   pause_in(tab, 1500)
-  offer(viewer, vec2(235, 262))
+  begin_exchange(viewer, vec2(235, 262))
   expect tab.has_text(css(".hint"), "a new turn")
   viewer.touch(vec2(296, 223))
   expect summary(viewer) == exchanged
@@ -80,7 +72,7 @@ test "an exchange is refused in 1800, and one in the past can be undone, and is 
   expect summary(viewer) == "63 households · 1,159 fields · 570 acres"
 
   pause_in(tab, 1500)
-  offer(viewer, vec2(235, 262))
+  begin_exchange(viewer, vec2(235, 262))
   viewer.touch(vec2(296, 223))
   tab.reload()
   expect summary(viewer) == exchanged and messages(tab) == []
@@ -92,7 +84,7 @@ test "an exchange is refused in 1800, and one in the past can be undone, and is 
 test "each refusal gives one message, ends the choosing and leaves nothing to undo" {
   set_time_limit(6m)
   viewer = viewer_in(1500)
-  viewer.touch(mildreds_field)
+  viewer.touch(north_field)
   for (place, message) in [
     (vec2(70, 175), "There's no field there. Only plowland can be exchanged."),
     (vec2(140, 58), "The same household holds both fields."),
@@ -117,7 +109,7 @@ test "pasture has no Exchange button, and can't be the other field" {
   viewer.touch(vec2(232, 110))
   expect heading(viewer) == "Woolley’s pasture" and not tab.is_visible("Exchange")
 
-  offer(viewer, vec2(195, 105))
+  begin_exchange(viewer, vec2(195, 105))
   viewer.touch(vec2(232, 110))
   expect messages(tab)
     == ["That's pasture, which no household holds. Only plowland can be exchanged."]
@@ -151,11 +143,11 @@ test "Escape, closing the descent, Undo, and a change of year or tool each call 
   set_time_limit(6m)
   viewer = viewer_in(1500)
   for interruption in Interruption.all {
-    offer(viewer, mildreds_field)
+    begin_exchange(viewer, north_field)
     interrupt(viewer, interruption)
     expect not is_choosing(viewer)
     pause_in(viewer.tab, 1500)
-    viewer.touch(leofrics_field)
+    viewer.touch(east_field)
     expect heading(viewer) == "Leofric Shepherd’s field" and summary(viewer) == unchanged
     expect viewer.tab.is_disabled("Undo") and messages(viewer.tab) == []
   }
@@ -165,7 +157,7 @@ test "the button stops the years where they are, even partway through a leap" {
   set_time_limit(6m)
   viewer = viewer_in(1000)
   tab = viewer.tab
-  viewer.touch(mildreds_field)
+  viewer.touch(north_field)
   if each(true, false) { tab.click("Fast") } else { tab.type("Year", "1700") }
   wait(1s)
   year = tab.texts(css(".year"))
@@ -179,12 +171,12 @@ test "whichever tool was in hand, the next touch only picks the field, and a dra
   set_time_limit(6m)
   viewer = viewer_in(1500)
   tab = viewer.tab
-  viewer.touch(mildreds_field)
+  viewer.touch(north_field)
   tab.click(each("Sand", "Hamlet", "Pestilence"))
   press_exchange(viewer)
   viewer.drag(500.0, 400.0, 560.0, 400.0)
   expect is_choosing(viewer)
-  viewer.touch(leofrics_field)
+  viewer.touch(east_field)
   expect summary(viewer) == exchanged and messages(tab) == []
   tab.click("Undo")
   expect summary(viewer) == unchanged and tab.is_disabled("Undo")
@@ -204,12 +196,12 @@ test "the keyboard's ring picks the other field, and Enter only counts once when
   set_time_limit(6m)
   viewer = viewer_in(1500)
   tab = viewer.tab
-  viewer.touch(mildreds_field)
+  viewer.touch(north_field)
   tab.focus("Exchange")
   hold_enter(viewer)
   expect is_choosing(viewer) and tab.is_focused(css("canvas")) and tab.is_visible(css(".aim"))
 
-  viewer.aim(viewer.middle(), leofrics_field)
+  viewer.aim(viewer.middle(), east_field)
   hold_enter(viewer)
   expect summary(viewer) == exchanged and messages(tab) == []
   expect heading(viewer) == "Leofric Shepherd’s field"
@@ -219,7 +211,7 @@ test "on a phone, nothing covers the hint, and a finger picks the other field" {
   set_time_limit(6m)
   (viewer, (width, height)) = (viewer_in(1500), each((390, 800), (800, 390)))
   tab = viewer.tab
-  viewer.touch(mildreds_field)
+  viewer.touch(north_field)
   tab.resize(width, height)
   wait(500ms)
   press_exchange(viewer)
@@ -227,7 +219,7 @@ test "on a phone, nothing covers the hint, and a finger picks the other field" {
   expect boxes.size == 5
   for box in boxes { expect boxes.count(other => other.overlaps(box)) == 1 }
 
-  (x, y) = Camera { width: F64(width), height: F64(height) }.pixel_of(leofrics_field)
+  (x, y) = Camera { width: F64(width), height: F64(height) }.pixel_of(east_field)
   tab.finger_down(css("canvas"), x, y)
   tab.finger_up()
   expect summary(viewer) == exchanged

@@ -3,25 +3,15 @@ import json { Json }
 import random
 import shading { Vec2, vec2 }
 import test_tabs { css, wait }
-import ./helpers/viewer { Viewer, messages, pause_in }
+import ./helpers/controls { found_in, hold_tool, messages, pause_in, summary }
+import ./helpers/viewer { Viewer }
 import ./life/annals { Annals, Record }
-import ./pestilence { summary }
 
 with test_tabs
 
 const hilltop = vec2(60, 250)
+const slope = vec2(70, 255)
 const warning = "Holhurst can reach no woodland that's worth clearing. Paint the ground, or Undo."
-
-fn hold_tool(viewer: Viewer, tool: Str, place: Vec2, time: Duration) {
-  viewer.tab.click(tool)
-  viewer.stroke(place, place, held: time)
-}
-
-fn found_holhurst(viewer: Viewer, place: Vec2 = vec2(70, 255)) {
-  viewer.tab.click("Hamlet")
-  viewer.touch(place)
-  expect viewer.tab.texts(css(".signpost")).last() == "Holhurst"
-}
 
 // The country is lived again from the page's save, since the page doesn't count a village's fields.
 fn has_land(viewer: Viewer, year: Int) -> Bool {
@@ -40,7 +30,8 @@ test "a hamlet on a steep hill is founded with one message, and has land once th
   tab = viewer.tab
   pause_in(tab, 1000)
   hold_tool(viewer, "Hill", hilltop, 3s)
-  found_holhurst(viewer)
+  found_in(viewer, 1000, slope)
+  expect viewer.tab.texts(css(".signpost")).last() == "Holhurst"
   expect messages(tab) == [warning]
   expect summary(viewer) == "46 households · 268 fields · 169 acres"
 
@@ -61,7 +52,8 @@ test "a hamlet in a pit is founded with one message, and Undo takes it back" {
   viewer = Viewer()
   pause_in(viewer.tab, 1000)
   hold_tool(viewer, "Hollow", hilltop, 4s)
-  found_holhurst(viewer)
+  found_in(viewer, 1000, slope)
+  expect viewer.tab.texts(css(".signpost")).last() == "Holhurst"
   expect messages(viewer.tab) == [warning]
   wait(6s)
   viewer.tab.click("Undo")
@@ -74,7 +66,8 @@ test "a hamlet on a low hill, or on none, has no message, and has land the next 
   viewer = Viewer()
   pause_in(viewer.tab, 1000)
   if each(true, false) { hold_tool(viewer, "Hill", hilltop, 1s) }
-  found_holhurst(viewer)
+  found_in(viewer, 1000, slope)
+  expect viewer.tab.texts(css(".signpost")).last() == "Holhurst"
   expect messages(viewer.tab) == [] and has_land(viewer, 1001)
 }
 
@@ -85,12 +78,13 @@ test "however the ground is painted, there's a message just if the hamlet will g
   tab = viewer.tab
   for _ in 0..10 {
     (x, y) = rng.float32_pair()
-    pause_in(tab, 800 + rng.below(2) * 200)
+    year = 800 + rng.below(2) * 200
+    pause_in(tab, year)
     hold_tool(viewer, ["Hill", "Hollow"][rng.below(2)], hilltop, 500ms * rng.between(2, 12))
-    found_holhurst(viewer, place: hilltop + vec2(x, y) * 16)
+    found_in(viewer, year, hilltop + vec2(x, y) * 16)
+    expect tab.texts(css(".signpost")).last() == "Holhurst"
     said = messages(tab)
     warnings += said.size
-    year = tab.value("Year").to_int() else panic("it's a number")
     expect said == (if has_land(viewer, year + 60) { [] } else { [warning] })
 
     wait(5s)

@@ -5,25 +5,15 @@ import ./draw/bend { to_map }
 import ./draw/crops { Sowing }
 import ./draw/highlights
 import ./draw/platforms
-import ./helpers/countries { middle_of }
-import ./helpers/viewer {
-  Viewer, brightness, in_church, is_green, messages, pause_in, ring_center, sample_in,
-}
-import ./report { bramstead, fernden, struck_in, woolley }
-import ./world { World, show }
+import ./helpers/colors { brightness, is_green }
+import ./helpers/controls { messages, pause_in, ring_center, strike_in, summary }
+import ./helpers/countries { in_church, middle_of }
+import ./helpers/places { bramstead, fernden, woolley }
+import ./helpers/viewer { Viewer }
+import ./helpers/worlds { sample_in, show, struck_in }
+import ./world { World }
 
 with test_tabs
-
-pub fn strike_in(viewer: Viewer, year: Int, greens: [Vec2]) {
-  pause_in(viewer.tab, year)
-  viewer.tab.click("Pestilence")
-  for green in greens { viewer.touch(green) }
-}
-
-pub fn summary(viewer: Viewer) -> Text {
-  wait(750ms)
-  viewer.tab.texts(css(".summary"))[0]
-}
 
 test "villages are struck, refused and spared again by Undo, and a reload keeps it all" {
   set_time_limit(6m)

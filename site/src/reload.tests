@@ -1,9 +1,10 @@
 // What the browser keeps from one visit to the next. world.tests compares whole histories.
 import shading { vec2 }
 import test_tabs { TestColor, css, open_blank_tab, wait }
+import ./helpers/controls { found_in, messages, pause_in }
 import ./helpers/countries { middle_of }
-import ./helpers/viewer { Viewer, messages, pause_in, sample_in }
-import ./world { show }
+import ./helpers/viewer { Viewer }
+import ./helpers/worlds { sample_in, show }
 
 with test_tabs
 
@@ -17,9 +18,7 @@ test "a reload keeps the year that was shown, and a hamlet that was founded late
 
   viewer = Viewer()
   tab = viewer.tab
-  pause_in(tab, 1200)
-  tab.click("Hamlet")
-  viewer.touch(vec2(60, 250))
+  found_in(viewer, 1200, vec2(60, 250))
   pause_in(tab, 1300)
   tab.click("Touch")
   viewer.touch(middle_of(country, field))
@@ -47,12 +46,6 @@ fn expect_kept(viewer: Viewer) {
   before = account(viewer)
   viewer.tab.reload()
   expect account(viewer) == before and messages(viewer.tab) == []
-}
-
-fn found_in(viewer: Viewer, year: Int, place: shading.Vec2) {
-  pause_in(viewer.tab, year)
-  viewer.tab.click("Hamlet")
-  viewer.touch(place)
 }
 
 test "whatever changes the country or its year is kept" {
@@ -156,7 +149,7 @@ fn save_of(entries: [Str], shown: Int = 850, latest: Int = 900, seed: Str = "7")
     + `}}}`
 }
 
-const woolley = `{"year":800,"act":{"found":{"x":150,"y":105}}}`
+const founding = `{"year":800,"act":{"found":{"x":150,"y":105}}}`
 const hill = `{"year":820,"act":{"paint":["hill",{"x":60,"y":250},{"x":61,"y":250}]}}`
 
 fn opened_on(save: Str) -> test_tabs.BrowserTab {
@@ -170,7 +163,7 @@ fn opened_on(save: Str) -> test_tabs.BrowserTab {
 
 test "a save is opened in its own year, with no message" {
   set_time_limit(2m)
-  tab = opened_on(save_of([woolley, hill]))
+  tab = opened_on(save_of([founding, hill]))
   expect tab.texts(css(".signpost, .year")) == ["Woolley", "AD 850"] and messages(tab) == []
 
   tab.store(:local, "bookmark", each("?", `{"stamp":"b","years":{"shown":801,"latest":801}}`))
@@ -182,27 +175,27 @@ test "a save is opened in its own year, with no message" {
 // Two junctions are almost equally near to (60, 250). These figures are from the earlier page.
 test "a country that was saved before there was any pestilence opens unchanged" {
   set_time_limit(3m)
-  (place, summary) = each(
+  (place, counts) = each(
     (`{"x":59.5,"y":249.5}`, "95 households · 994 fields · 506 acres"),
     (`{"x":60,"y":250}`, "89 households · 970 fields · 516 acres"),
   )
 
   entries = [
-    woolley,
+    founding,
     `{"year":800,"act":{"found":{"x":355,"y":100}}}`,
     `{"year":800,"act":{"found":{"x":260,"y":215}}}`,
     `{"year":1200,"act":{"found":` + place + "}}",
   ]
 
   tab = opened_on(save_of(entries, shown: 1300, latest: 1300))
-  expect tab.texts(css(".cartouche p")) == ["AD 1300", summary]
+  expect tab.texts(css(".cartouche p")) == ["AD 1300", counts]
   expect tab.texts(css(".signpost")).last() == "Holhurst" and messages(tab) == []
 }
 
 test "a struck country that was saved before there were any exchanges opens unchanged" {
   set_time_limit(3m)
   entries = [
-    woolley,
+    founding,
     `{"year":800,"act":{"found":{"x":355,"y":100}}}`,
     `{"year":800,"act":{"found":{"x":260,"y":215}}}`,
     `{"year":1349,"act":{"strike":{"x":160,"y":103}}}`,
@@ -220,18 +213,18 @@ test "a save that can't be read or lived again gives the opening country, and on
     each(
       Text("nonsense"),
       Text("null"),
-      save_of([woolley, woolley]),
+      save_of([founding, founding]),
       save_of([hill]),
-      save_of([woolley, `{"year":820,"act":{"strike":{"x":60,"y":250}}}`]),
-      save_of([woolley, `{"year":820,"act":{"exchange":[0,99999]}}`]),
-      save_of([woolley, `{"year":820,"act":{"exchange":[-1,0]}}`]),
-      save_of([woolley, hill, hill.replace("820", "810")]),
-      save_of([woolley, hill.replace("61", "3e38")]),
-      save_of([woolley, hill], shown: 805, latest: 810),
-      save_of([woolley], shown: 901),
-      save_of([woolley], shown: 799),
-      save_of([woolley], latest: 1_000_000_000_000),
-      save_of([woolley], seed: "-1"),
+      save_of([founding, `{"year":820,"act":{"strike":{"x":60,"y":250}}}`]),
+      save_of([founding, `{"year":820,"act":{"exchange":[0,99999]}}`]),
+      save_of([founding, `{"year":820,"act":{"exchange":[-1,0]}}`]),
+      save_of([founding, hill, hill.replace("820", "810")]),
+      save_of([founding, hill.replace("61", "3e38")]),
+      save_of([founding, hill], shown: 805, latest: 810),
+      save_of([founding], shown: 901),
+      save_of([founding], shown: 799),
+      save_of([founding], latest: 1_000_000_000_000),
+      save_of([founding], seed: "-1"),
     )
   )
   expect tab.texts(css(".signpost, .year")) == ["Woolley", "Bramstead", "Fernden", "AD 1000"]
@@ -245,5 +238,5 @@ test "a save that can't be read or lived again gives the opening country, and on
 
 test "a save with the largest seed doesn't stop the page" {
   set_time_limit(2m)
-  pause_in(opened_on(save_of([woolley], seed: "72057594037927936")), 810)
+  pause_in(opened_on(save_of([founding], seed: "72057594037927936")), 810)
 }

@@ -2,26 +2,13 @@
 // owner's.
 import shading { vec2 }
 import ./helpers/countries { middle_of }
-import ./helpers/viewer { sample_in }
+import ./helpers/places { bramstead, east_field, fernden, north_field, woolley }
+import ./helpers/worlds { fingerprint, hold, sample_in, show, struck_in }
 import ./life/country { Objection }
 import ./life/descent { Step }
 import ./rules/holdings { perches_of }
-import ./world { fingerprint, hold, show }
 
-pub const woolley = vec2(160, 103)
-pub const bramstead = vec2(345, 85)
-pub const fernden = vec2(263, 213)
-
-pub fn struck_in(year: Int, greens: [Vec2]) -> World {
-  var world = sample_in(year)
-  for green in greens {
-    world.strike(green) catch _ { panic("it should be inhabited") }
-  }
-
-  world
-}
-
-fn summary(world: World) -> Text { Report.of(world).summary() }
+fn summary_of(world: World) -> Text { Report.of(world).summary() }
 
 fn descent_at(edit world: World, place: Vec2) -> Descent {
   world.touch(place)
@@ -30,8 +17,8 @@ fn descent_at(edit world: World, place: Vec2) -> Descent {
 
 test "the Black Death leaves seven of Woolley's households, and 23 furlongs of pasture" {
   (before, after) = (sample_in(1349), struck_in(1349, [woolley]))
-  expect summary(before) == "81 households · 1,036 fields · 538 acres"
-  expect summary(after) == "73 households · 846 fields · 459 acres · 78 acres of pasture"
+  expect summary_of(before) == "81 households · 1,036 fields · 538 acres"
+  expect summary_of(after) == "73 households · 846 fields · 459 acres · 78 acres of pasture"
 
   (land, survivors) = (after.country().land, after.country().people.of_village(0))
   expect before.country().people.of_village(0).size == 15 and survivors.size == 7
@@ -44,7 +31,7 @@ test "the Black Death leaves seven of Woolley's households, and 23 furlongs of p
 
   var earlier = after
   show(edit earlier, 1348)
-  expect summary(earlier) == "82 households · 1,036 fields · 538 acres"
+  expect summary_of(earlier) == "82 households · 1,036 fields · 538 acres"
 }
 
 test "a descent tells of a field that was taken up, and of one that went to grass" {
@@ -98,9 +85,9 @@ test "a village of seven is deserted for good, and one of eight lives on" {
   var world = sample_in(900)
   expect world.country().villages[..2].map(village => village.houses_in(900)) == [8, 7]
   world.strike(bramstead)
-  expect summary(world) == "15 households · 77 fields · 59 acres · 29 acres of pasture"
+  expect summary_of(world) == "15 households · 77 fields · 59 acres · 29 acres of pasture"
   world.strike(woolley)
-  expect summary(world) == "11 households · 58 fields · 49 acres · 39 acres of pasture"
+  expect summary_of(world) == "11 households · 58 fields · 49 acres · 39 acres of pasture"
   expect Report.of(world).signposts.map(it => it.deserted) == [none, 900, none]
 
   show(edit world, 1800)
@@ -119,7 +106,7 @@ test "a village of seven is deserted for good, and one of eight lives on" {
 
 test "the years go on with nobody left, and a later hamlet takes none of the pasture" {
   var world = struck_in(850, [woolley, bramstead, fernden])
-  expect summary(world) == "0 households · 0 fields · 0 acres · 46 acres of pasture"
+  expect summary_of(world) == "0 households · 0 fields · 0 acres · 46 acres of pasture"
   pasture = world.country().land.fields_of(none)
 
   show(edit world, 1000)
@@ -131,7 +118,7 @@ test "the years go on with nobody left, and a later hamlet takes none of the pas
 }
 
 test "a hamlet that's struck as it's founded leaves no pasture, but the forest isn't unbroken" {
-  expect summary(struck_in(800, [woolley, bramstead, fernden]))
+  expect summary_of(struck_in(800, [woolley, bramstead, fernden]))
     == "0 households · 0 fields · 0 acres"
 }
 
@@ -160,12 +147,9 @@ test "a pestilence that's undone leaves the history that there always was" {
   show(edit world, 1500)
   expect world.undo()
   show(edit world, 1800)
-  expect summary(world) == "63 households · 1,159 fields · 570 acres"
+  expect summary_of(world) == "63 households · 1,159 fields · 570 acres"
   expect fingerprint(world.country()) == 486_921_335
 }
-
-pub const mildreds_field = vec2(176, 84)
-pub const leofrics_field = vec2(220, 119)
 
 // Returns the descent that's left open.
 fn exchange(edit world: World, one: Vec2, other: Vec2) -> Descent {
@@ -182,17 +166,17 @@ fn field_at(edit world: World, place: Vec2) -> Text {
 
 test "Mildred Webb and Leofric Shepherd exchange fields, and each is joined to one beside it" {
   var world = sample_in(1500)
-  expect summary(world) == "56 households · 1,093 fields · 570 acres"
-  expect field_at(edit world, mildreds_field) == "Mildred Webb, 132"
-  expect field_at(edit world, leofrics_field) == "Leofric Shepherd, 102"
+  expect summary_of(world) == "56 households · 1,093 fields · 570 acres"
+  expect field_at(edit world, north_field) == "Mildred Webb, 132"
+  expect field_at(edit world, east_field) == "Leofric Shepherd, 102"
 
-  his = exchange(edit world, mildreds_field, leofrics_field)
+  his = exchange(edit world, north_field, east_field)
   expect his.owner == "Leofric Shepherd" and his.area == 222
   expect his.holding.sum() == 991 and his.holding.size == 13
-  hers = descent_at(edit world, leofrics_field)
+  hers = descent_at(edit world, east_field)
   expect hers.owner == "Mildred Webb" and hers.area == 153
   expect hers.holding.sum() == 1937 and hers.holding.size == 25
-  expect summary(world) == "56 households · 1,091 fields · 570 acres"
+  expect summary_of(world) == "56 households · 1,091 fields · 570 acres"
 
   expect his.steps[0] is Step { year: 1500, event: "Joined by Leofric Shepherd", .. }
   expect his.steps[1] is Step { year: 1500, event: "Exchanged, to Leofric Shepherd", .. }
@@ -201,17 +185,17 @@ test "Mildred Webb and Leofric Shepherd exchange fields, and each is joined to o
   expect hers.steps[1].note == "Given up by Leofric Shepherd for 132 perches"
 
   var untouched = sample_in(1500)
-  expect his.steps[2..] == descent_at(edit untouched, mildreds_field).steps
-  expect hers.steps[2..] == descent_at(edit untouched, leofrics_field).steps
+  expect his.steps[2..] == descent_at(edit untouched, north_field).steps
+  expect hers.steps[2..] == descent_at(edit untouched, east_field).steps
   expect his.steps[his.steps.size - 1].event.starts_with("Cleared by ")
 
   show(edit world, 1499)
-  expect field_at(edit world, mildreds_field) == "Mildred Webb, 132"
+  expect field_at(edit world, north_field) == "Mildred Webb, 132"
 }
 
 test "a field that was had by exchange passes to the heirs with the rest" {
   var world = sample_in(1500)
-  field = exchange(edit world, mildreds_field, leofrics_field).deed
+  field = exchange(edit world, north_field, east_field).deed
   leofric = world.country().land.deeds[field].owner else panic("it's plowland")
   show(edit world, 1502)
 
@@ -256,23 +240,23 @@ test "an exchange in the past makes three fields one, and Undo brings back the l
   expect world.undo() and Report.of(world).fields == 1093
   expect fingerprint(world.country()) == 486_921_335
   show(edit world, 1800)
-  expect summary(world) == "63 households · 1,159 fields · 570 acres"
+  expect summary_of(world) == "63 households · 1,159 fields · 570 acres"
 }
 
 test "an exchange that's refused says why, and changes and forgets nothing" {
   set_time_limit(2m)
   var world = sample_in(1800)
-  expect exchange(edit world, mildreds_field, leofrics_field) fails Objection.too_late
+  expect exchange(edit world, north_field, east_field) fails Objection.too_late
 
   show(edit world, 1500)
   expect field_at(edit world, vec2(140, 58)).starts_with("Mildred Webb, ")
-  expect exchange(edit world, mildreds_field, vec2(140, 58)) fails Objection.same_household
-  expect exchange(edit world, mildreds_field, mildreds_field) fails Objection.same_household
-  expect exchange(edit world, mildreds_field, vec2(70, 175)) fails Objection.no_field
-  expect exchange(edit world, mildreds_field, vec2(-50, 900)) fails Objection.no_field
+  expect exchange(edit world, north_field, vec2(140, 58)) fails Objection.same_household
+  expect exchange(edit world, north_field, north_field) fails Objection.same_household
+  expect exchange(edit world, north_field, vec2(70, 175)) fails Objection.no_field
+  expect exchange(edit world, north_field, vec2(-50, 900)) fails Objection.no_field
 
   // Martin Hogg lives in Fernden.
-  expect exchange(edit world, mildreds_field, vec2(235, 262)) fails Objection.other_village
+  expect exchange(edit world, north_field, vec2(235, 262)) fails Objection.other_village
   expect Report.of(world).descent?.owner == "Mildred Webb"
 
   // In 900, that field's furlong has yet to be marked out.
@@ -302,7 +286,7 @@ test "an exchange decides who lives through a pestilence in the same year" {
     step => step.event == "Taken up by Amice Ashdown"
       and step.note == "After Cuthbert Fowler died of the pestilence"
   )
-  expect summary(world) == "73 households · 845 fields · 459 acres · 78 acres of pasture"
+  expect summary_of(world) == "73 households · 845 fields · 459 acres · 78 acres of pasture"
 }
 
 test "pasture can't be exchanged, from either side" {
@@ -310,5 +294,5 @@ test "pasture can't be exchanged, from either side" {
   (field, pasture) = (vec2(195, 105), vec2(232, 110))
   expect exchange(edit world, field, pasture) fails Objection.is_pasture
   expect exchange(edit world, pasture, field) fails Objection.is_pasture
-  expect summary(world) == "73 households · 846 fields · 459 acres · 78 acres of pasture"
+  expect summary_of(world) == "73 households · 846 fields · 459 acres · 78 acres of pasture"
 }

@@ -1,7 +1,9 @@
 // Undo, as it's used on the page. world.tests compares whole histories.
 import shading { vec2 }
 import test_tabs { TestColor, css, wait }
-import ./helpers/viewer { Viewer, messages, pause_in }
+import ./helpers/controls { found_in, messages, pause_in }
+import ./helpers/places { bramstead, woolley }
+import ./helpers/viewer { Viewer }
 
 with test_tabs
 
@@ -9,9 +11,7 @@ test "a hamlet that was forgotten for a dab of sand in an earlier year is brough
   set_time_limit(6m)
   viewer = Viewer()
   tab = viewer.tab
-  pause_in(tab, 1200)
-  tab.click("Hamlet")
-  viewer.touch(vec2(60, 250))
+  found_in(viewer, 1200, vec2(60, 250))
   pause_in(tab, 1300)
   expect tab.texts(css(".signpost")).last() == "Holhurst"
   before = tab.texts(css(".summary, .signpost"))
@@ -48,7 +48,7 @@ test "each Undo takes away one whole stroke, until there are none" {
   viewer.stroke(vec2(60, 250), vec2(60, 250), held: 6s)
   with_hill = ground_colors(viewer)
   tab.click("Clay")
-  viewer.stroke(vec2(160, 103), vec2(160, 103), held: 6s)
+  viewer.stroke(woolley, woolley, held: 6s)
   expect with_hill != untouched and ground_colors(viewer) != with_hill
 
   tab.click("Undo")
@@ -83,9 +83,9 @@ test "a founding, a stroke and an Enter are each one act, and one that's wholly 
   // The first of these is refused at once, and the second after it has begun.
   pause_in(tab, 880)
   tab.click("Stream")
-  viewer.touch(vec2(160, 103))
+  viewer.touch(woolley)
   pause_in(tab, 870)
-  viewer.stroke(vec2(490, 140), vec2(345, 85))
+  viewer.stroke(vec2(490, 140), bramstead)
   expect messages(tab).size == 3
 
   pause_in(tab, 910)

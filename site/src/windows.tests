@@ -2,10 +2,9 @@
 import random
 import shading { vec2 }
 import test_tabs { BoundingBox, css, wait }
-import ./descent { scroll_steps, shows_step }
-import ./helpers/viewer { Viewer, is_inside, pause_in }
-import ./pestilence { strike_in }
-import ./report { woolley }
+import ./helpers/controls { is_inside, pause_in, scroll_steps, shows_step, strike_in }
+import ./helpers/places { east_field, woolley }
+import ./helpers/viewer { Viewer }
 
 with test_tabs
 
@@ -39,7 +38,7 @@ test "on a small phone, a descent shows two steps, and the rest can be scrolled 
   for (width, height) in [(667, 375), (640, 360), (568, 320), (375, 553), (320, 480)] {
     viewer.resize(width, height)
     pause_in(tab, 1500)
-    viewer.touch(vec2(220, 119))
+    viewer.touch(east_field)
     expect tab.texts(css(".descent h2")) == ["Leofric Shepherd’s field"]
     expect tab.has_text(css(".descent"), "102 perches, or") and tab.count(css(".descent li")) == 25
     expect shows_step(tab, "1472 Left to Leofric Shepherd")
@@ -93,14 +92,14 @@ test "in any window, a descent has room for two of its tallest steps, and all of
 
     scroll_steps(tab, 3000.0)
     expect shows_step(tab, steps[steps.size - 1]) and is_on_sheet(viewer, "Close")
-    (heading, list) =
+    (header, list) =
       (tab.bounding_box(css(".descent header")), tab.bounding_box(css(".descent ol")))
-    room = sheet.y + sheet.height - max(heading.y + heading.height, list.y)
+    room = sheet.y + sheet.height - max(header.y + header.height, list.y)
     expect tab.bounding_boxes(css(".descent li")).all(step => step.height * 2.0 <= room)
 
     scroll_steps(tab, -3000.0)
     for box in tab.bounding_boxes(css(".descent p, .exchange")) {
-      expect is_inside(box, sheet) and not box.overlaps(heading)
+      expect is_inside(box, sheet) and not box.overlaps(header)
     }
   }
 }
@@ -173,7 +172,7 @@ test "on a phone, the areas and Exchange come back into view with a first step" 
   viewer.resize(390, 664)
   for _ in 0..2 {
     pause_in(tab, 1500)
-    viewer.touch(vec2(220, 119))
+    viewer.touch(east_field)
     expect shows_step(tab, "1472 Left to Leofric Shepherd")
     for box in tab.bounding_boxes(css(".descent p, .exchange")) {
       expect is_inside(box, tab.bounding_box(css(".story")))

@@ -9,6 +9,7 @@ import ./draw/houses
 import ./draw/platforms
 import ./helpers/countries { middle_of }
 import ./helpers/registers { past_in }
+import ./helpers/worlds { fingerprint, hold, show }
 import ./life/country { Objection }
 import ./report { Report }
 
@@ -67,17 +68,6 @@ test "a stream is cut as far as it can go" {
   expect world.paint(:stream, start, green) fails _
   expect world.country().terrain.at(start.mix(green, 0.02)).shore < 0.5
   expect world.country().terrain.at(green).shore > 3
-}
-
-// Goes to a year, and waits for the country to catch up.
-pub fn show(edit world: World, year: Int) {
-  world.go_to(year)
-  world.catch_up(years: last_year - first_year)
-}
-
-// A brush that's held still makes twenty dabs a second.
-pub fn hold(edit world: World, brush: Brush, place: Vec2, time: Duration) {
-  for dab in 0..time.ms() / 50 { world.paint(brush, place, place, goes_on: dab > 0) }
 }
 
 test "a hollow or a hill on a village's green stops before it cuts off a field" {
@@ -277,18 +267,6 @@ test "a hamlet is founded on the bank that was touched" {
   var world = World.sample()
   world.found(vec2(440, 200))
   expect (world.country().villages[3].green - vec2(439, 179)).length() < 1
-}
-
-// A number that changes if any deed's year, strip or household does.
-pub fn fingerprint(country: Country) -> Int {
-  var sum = 0
-  for deed in country.land.deeds {
-    for part in [deed.year, deed.strip.from, deed.strip.to, deed.owner else -1] {
-      sum = (sum * 31 + part) % 1_000_000_007
-    }
-  }
-
-  sum
 }
 
 // A save has only the acts, so any change to this would change the countries that people have kept.

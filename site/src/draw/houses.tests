@@ -1,9 +1,8 @@
 import random
 import ../helpers/countries { meddle, run, scattered, settled }
-import ../helpers/viewer { sample_in }
+import ../helpers/worlds { sample_in, show }
 import ../land/terrain { distance_to_segment }
 import ../report { Report }
-import ../world { show }
 import ./highlights { way_home }
 import ./lanes { lanes }
 import ./platforms { platforms }

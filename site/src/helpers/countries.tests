@@ -1,9 +1,11 @@
 // Generated countries, and the things that someone might do to them.
 import random { Rng }
 import shading { Vec2, vec2 }
+import ../draw/bend { to_map }
 import ../land/husbandry { walk_between }
 import ../land/terrain { Brush, Terrain }
 import ../life/country { Country }
+import ../life/village { Village }
 
 pub fn run(edit country: Country, years: Int) {
   for _ in 0..years { country.pass_year() }
@@ -89,4 +91,10 @@ pub fn ridges_on_cliffs(country: Country) -> List<Int> {
       walk_between(country.terrain, from, to) is none
     }
   })
+}
+
+// A place in a village's church, as it would be at full size and facing east, from its middle.
+pub fn in_church(village: Village, offset: Vec2) -> Vec2 {
+  church = village.church
+  to_map(church.at + offset.rotate(church.along) * church.size)
 }

@@ -1,11 +1,8 @@
-// Helpers for the tests that open the page and look at it.
+// A tab with the page in it, which can point at places on the map and look at the picture.
 import shading { Vec2 }
 import test_tabs { BoundingBox, BrowserTab, TestColor, becomes_true, css, open_blank_tab, wait }
 import extra/gestures { Motion }
 import ../camera { Camera }
-import ../draw/bend { to_map }
-import ../life/village { Village }
-import ../world { Settings, World }
 
 // `camera` is kept the same as the page's, so that a test can find a place in the picture.
 pub data Viewer { tab: BrowserTab, camera: Camera }
@@ -74,14 +71,6 @@ pub fn Viewer.aim(self, from: Vec2, to: Vec2, paint: Bool = false) {
   }
 }
 
-// The place that a ring is centered on, if it's showing.
-pub fn ring_center(viewer: Viewer, selector: Str) -> Vec2? {
-  wait(250ms)
-  if not viewer.tab.is_visible(css(selector)) { return none }
-  ring = viewer.tab.bounding_box(css(selector))
-  viewer.camera.place_at(ring.x + ring.width / 2.0, ring.y + ring.height / 2.0)
-}
-
 // Where the keyboard's aim begins.
 pub fn Viewer.middle(self) -> Vec2 { @camera.place_at(@camera.width / 2.0, @camera.height / 2.0) }
 
@@ -90,34 +79,6 @@ pub fn Viewer.drag(self, from_x: F64, from_y: F64, to_x: F64, to_y: F64) {
   @tab.pointer_down()
   @tab.point_at(css("canvas"), to_x, to_y)
   @tab.pointer_up()
-}
-
-// Stops the clock, and waits until the page shows this year.
-pub fn pause_in(tab: BrowserTab, year: Int) {
-  tab.click("Pause")
-  tab.type("Year", "{year}")
-  expect becomes_true(30s, () => tab.texts(css(".year")) == ["AD {year}"])
-}
-
-// The messages that are showing. Each stays for five seconds.
-pub fn messages(tab: BrowserTab) -> List<Text> {
-  tab.texts(css(".toasts [data-kind]")).map(text => text.replace(" ×", ""))
-}
-
-// A browser scrolls by whole pixels, so it may leave up to half of one hidden.
-pub fn is_inside(box: BoundingBox, frame: BoundingBox) -> Bool {
-  box.x >= frame.x - 0.5
-    and box.y >= frame.y - 0.5
-    and box.x + box.width <= frame.x + frame.width + 0.5
-    and box.y + box.height <= frame.y + frame.height + 0.5
-}
-
-// The world that the page opens on, as it is in this year.
-pub fn sample_in(year: Int) -> World {
-  var world = World.sample()
-  world.go_to(year)
-  while world.past.year != year { world.step(0.0, Settings {}) }
-  world
 }
 
 pub fn Viewer.color_of(self, place: Vec2) -> TestColor {
@@ -136,26 +97,4 @@ pub fn Viewer.percent(self, places: [Vec2], looks_right: fn(TestColor) -> Bool) 
   expect in_view.size >= 4
   sample = in_view.chunks(in_view.size.ceil_div(25)).map(chunk => chunk[0])
   sample.count(place => looks_right(@color_of(place))) * 100 / sample.size
-}
-
-pub fn brightness(color: TestColor) -> Int { (color.r + color.g + color.b) / 3 }
-
-pub fn is_green(color: TestColor) -> Bool { color.g > color.r and color.g > color.b }
-
-// Leaves are darker than grass or crops, even in the sun.
-pub fn is_foliage(color: TestColor) -> Bool { is_green(color) and brightness(color) < 100 }
-
-pub fn is_water(color: TestColor) -> Bool { color.b > color.r + 25 and color.b > 90 }
-
-// Dust is pale brown in the sun, and gray in the shade.
-pub fn is_dusty(color: TestColor) -> Bool {
-  color.r + 8 > color.g and color.b * 3 > color.r * 2 and color.b > 65
-}
-
-pub fn is_golden(color: TestColor) -> Bool { color.r > color.g > color.b + 30 and color.r > 140 }
-
-// A place in a village's church, as it would be at full size and facing east, from its middle.
-pub fn in_church(village: Village, offset: Vec2) -> Vec2 {
-  church = village.church
-  to_map(church.at + offset.rotate(church.along) * church.size)
 }

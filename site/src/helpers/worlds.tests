@@ -1,0 +1,44 @@
+// The world that the page opens on, and ways to work a world with no page.
+import shading { Vec2 }
+import ../land/terrain { Brush }
+import ../life/country { Country }
+import ../world { Settings, World }
+
+// Goes to a year, and waits for the country to catch up.
+pub fn show(edit world: World, year: Int) {
+  world.go_to(year)
+  while world.past.year != world.wanted_year() { world.step(0.0, Settings {}) }
+}
+
+// The opening country, as it is in this year.
+pub fn sample_in(year: Int) -> World {
+  var world = World.sample()
+  show(edit world, year)
+  world
+}
+
+pub fn struck_in(year: Int, greens: [Vec2]) -> World {
+  var world = sample_in(year)
+  for green in greens {
+    world.strike(green) catch _ { panic("it should be inhabited") }
+  }
+
+  world
+}
+
+// A brush that's held still makes twenty dabs a second.
+pub fn hold(edit world: World, brush: Brush, place: Vec2, time: Duration) {
+  for dab in 0..time.ms() / 50 { world.paint(brush, place, place, goes_on: dab > 0) }
+}
+
+// A number that changes if any deed's year, strip or household does.
+pub fn fingerprint(country: Country) -> Int {
+  var sum = 0
+  for deed in country.land.deeds {
+    for part in [deed.year, deed.strip.from, deed.strip.to, deed.owner else -1] {
+      sum = (sum * 31 + part) % 1_000_000_007
+    }
+  }
+
+  sum
+}
