@@ -13,17 +13,97 @@ import ./helpers/worlds { fingerprint, hold, show }
 import ./life/country { Objection }
 import ./report { Report }
 
-fn do_something(edit world: World, edit rng: Rng) {
+// Something that a viewer might try. A pestilence comes to the village that's nearest to its place,
+// and an exchange is of the two nearest fields.
+type Whim = found(Vec2) | paint(Stroke) | strike(near: Vec2) | exchange(near: Vec2)
+
+// Two dabs, which meet at `via`. The year may be dragged to a `second_year` between them.
+data Stroke { brush: Brush, from: Vec2, via: Vec2, to: Vec2, second_year: Int? }
+
+// It may be a little way off the map.
+fn any_place(edit rng: Rng) -> Vec2 {
   (x, y) = rng.float32_pair()
-  place = vec2(x * 540 - 14, y * 340 - 10)
-  match rng.below(23) {
-    0 => world.start_over(rng.below(1_000_000))
-    1..=5 => world.found(place)
-    6..=10 => world.paint(Brush.all[rng.below(Brush.all.size)], place, place + vec2(y, x) * 90 - 45)
-    11..=14 => world.touch(place)
-    15 => world.strike(rng.choice(world.country().villages)?.green else place)
-    16..=17 => exchange_near(edit world, place)
-    else => world.go_to(rng.between(780, 1150))
+  vec2(x * 540 - 14, y * 340 - 10)
+}
+
+fn dragged_from(place: Vec2, edit rng: Rng) -> Vec2 {
+  (x, y) = rng.float32_pair()
+  place + vec2(x, y) * 90 - 45
+}
+
+// There are only a few, so that acts often share one.
+fn any_year(edit rng: Rng) -> Int { 800 + rng.below(8) * 40 }
+
+fn any_whim(edit rng: Rng) -> Whim {
+  place = any_place(edit rng)
+  match rng.below(10) {
+    0..=1 => :found(place)
+    2..=3 => :strike(place)
+    4..=5 => :exchange(place)
+    else => {
+      via = if rng.chance(0.5) { place } else { dragged_from(place, edit rng) }
+      :paint(Stroke {
+        brush: Brush.all[rng.below(Brush.all.size)],
+        from: place,
+        via,
+        to: dragged_from(via, edit rng),
+        second_year: if rng.chance(0.2) { any_year(edit rng) } else { none },
+      })
+    }
+  }
+}
+
+// Tries it in the year that's shown. Returns false if it was wholly refused.
+fn indulge(edit world: World, whim: Whim) -> Bool {
+  before = world.edition.ground
+  carry_out(edit world, whim) catch _ {
+    // A stroke may have changed the ground before it's refused.
+    return whim is :paint(_) and world.edition.ground != before
+  }
+
+  true
+}
+
+fn carry_out(edit world: World, whim: Whim) {
+  match whim {
+    :found(place) => world.found(place)
+    :paint(Stroke { brush, from, via, to, second_year }) => {
+      world.paint(brush, from, via)
+      if second_year is some(year) { show(edit world, year) }
+      world.paint(brush, via, to, goes_on: true)
+    }
+    :strike(place) => {
+      nearest = world.country().villages.min_by(village => (village.green - place).length())
+      world.strike(nearest?.green else place)
+    }
+    :exchange(place) => {
+      middles = world.past.fields().map(id => middle_of(world.country(), id))
+      [one, other, ..] = middles.sorted_by(at => (at - place).length()) else fail Objection.no_field
+      world.touch(one)
+      world.exchange(world.touched else fail Objection.no_field, other)
+    }
+  }
+}
+
+// Undoes the latest act, or tries another in any year.
+fn act_or_undo(edit world: World, edit rng: Rng) {
+  if rng.chance(0.2) {
+    _ = world.undo()
+  } else {
+    show(edit world, any_year(edit rng))
+    _ = indulge(edit world, any_whim(edit rng))
+  }
+}
+
+// They're the same today, and go on being so.
+fn expect_same_history(take one: World, take other: World) {
+  for _ in 0..2 {
+    (a, b) = (one.country(), other.country())
+    expect a.year == b.year and a.terrain == b.terrain and a.villages == b.villages
+    expect a.land == b.land and a.people.households == b.people.households
+    later = a.year + 40
+    show(edit one, later)
+    show(edit other, later)
   }
 }
 
@@ -31,7 +111,13 @@ test "whatever is done, and in whichever year, the world can be described and dr
   set_time_limit(3m)
   var rng = random.new(each(1, 2, 3, 4)), world = World.sample(), refusals = 0
   for _ in 0..80 {
-    do_something(edit world, edit rng) catch _ { refusals += 1 }
+    match rng.below(23) {
+      0 => world.start_over(rng.below(1_000_000))
+      1..=4 => world.touch(any_place(edit rng))
+      5..=9 => world.go_to(rng.between(780, 1150))
+      else => if not indulge(edit world, any_whim(edit rng)) { refusals += 1 }
+    }
+
     frames = rng.between(0, 20)
     for _ in 0..frames { world.step(0.1, Settings { pace: :fast }) }
 
@@ -127,83 +213,16 @@ test "a stroke that's been refused paints nothing more, even where it safely cou
   expect world.country().terrain == World.sample().country().terrain
 }
 
-// A founding, or a stroke of two dabs, in some year. The year may be dragged between the dabs. Or
-// it's a pestilence in the village that's nearest to the place, or an exchange of fields there.
-pub data Whim {
-  year: Int,
-  brush: Brush?,
-  place: Vec2,
-  second_year: Int,
-  is_pestilence: Bool,
-  is_exchange: Bool,
-}
-
-pub fn Whim.new(edit rng: Rng) -> Whim {
-  ((x, y), year) = (rng.float32_pair(), 800 + rng.below(8) * 40)
-  Whim {
-    year,
-    brush: Brush.all.get(rng.below(Brush.all.size + 3)),
-    place: vec2(x, y) * terrain.extent,
-    second_year: if rng.chance(0.2) { 800 + rng.below(8) * 40 } else { year },
-    is_pestilence: rng.chance(0.2),
-    is_exchange: rng.chance(0.25),
-  }
-}
-
-// Tries the two fields that are nearest to a place.
-fn exchange_near(edit world: World, place: Vec2) {
-  middles = world.past.fields().map(id => middle_of(world.country(), id))
-  [one, other, ..] = middles.sorted_by(at => (at - place).length()) else fail Objection.no_field
-  world.touch(one)
-  world.exchange(world.touched else fail Objection.no_field, other)
-}
-
-// Returns false if it was wholly refused.
-pub fn indulge(edit world: World, whim: Whim) -> Bool {
-  show(edit world, whim.year)
-  if whim.is_pestilence {
-    nearest = world.country().villages.min_by(village => (village.green - whim.place).length())
-    world.strike(nearest?.green else whim.place) catch _ { return false }
-    return true
-  }
-
-  if whim.is_exchange {
-    exchange_near(edit world, whim.place) catch _ { return false }
-    return true
-  }
-
-  brush = whim.brush else {
-    world.found(whim.place) catch _ { return false }
-    return true
-  }
-
-  world.paint(brush, whim.place, whim.place) catch _ { return false }
-  show(edit world, whim.second_year)
-  world.paint(brush, whim.place, whim.place + 20, goes_on: true) catch _ {}
-  true
-}
-
-// They're the same today, and go on being so.
-pub fn expect_same_history(take one: World, take other: World) {
-  for _ in 0..2 {
-    (a, b) = (one.country(), other.country())
-    expect a.year == b.year and a.terrain == b.terrain and a.villages == b.villages
-    expect a.land == b.land and a.people.households == b.people.households
-    later = a.year + 40
-    show(edit one, later)
-    show(edit other, later)
-  }
-}
-
 test "after any acts, Undo leaves the history that there would have been without them" {
   set_time_limit(3m)
   var rng = random.new(each(0..30)), world = World.sample(), copies = List<(World, Int)>()
   for turn in 0..14 {
     if turn < 7 and rng.chance(0.8) {
-      whim = Whim(edit rng)
-      show(edit world, whim.year + rng.below(50))
+      year = any_year(edit rng)
+      show(edit world, year + rng.below(50))
       before = copy world
-      if indulge(edit world, whim) { copies.push((before, whim.year)) }
+      show(edit world, year)
+      if indulge(edit world, any_whim(edit rng)) { copies.push((before, year)) }
     } else {
       expect world.undo() == not copies.is_empty()
       (before, year) = copies.pop() else continue
@@ -220,10 +239,7 @@ test "after any acts, refusals and undoing, a country that's reopened is the one
   var rng = random.new(each(0..30)), world = World.sample()
   if rng.chance(0.5) { world.start_over(rng.below(1_000_000)) }
   for _ in 0..3 {
-    for _ in 0..5 {
-      _ = if rng.chance(0.2) { world.undo() } else { indulge(edit world, Whim(edit rng)) }
-    }
-
+    for _ in 0..5 { act_or_undo(edit world, edit rng) }
     show(edit world, rng.between(800, 1150))
     record = json.decode<Record>(json.encode(world.record()))
     again = World.reopen(record, world.years()) else panic("it should be lived again")
@@ -236,7 +252,7 @@ test "after any acts and undoing, each year is drawn on the ground that its stro
   set_time_limit(3m)
   var rng = random.new(each(0..30)), world = World.sample()
   for _ in 0..10 {
-    _ = if rng.chance(0.2) { world.undo() } else { indulge(edit world, Whim(edit rng)) }
+    act_or_undo(edit world, edit rng)
     for _ in 0..4 {
       var expected = Terrain(7)
       for entry in world.record().entries {
