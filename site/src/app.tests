@@ -6,7 +6,6 @@ import ./draw/crops { Sowing }
 import ./draw/fields { livery }
 import ./draw/figures
 import ./draw/hedges
-import ./draw/highlights
 import ./draw/houses
 import ./draw/lanes
 import ./draw/smoke { Puff, puffs_per_house }
@@ -342,7 +341,7 @@ test "a touched field is outlined, and its way home is marked until it's let go"
   (country, deed) = (world.country(), divided_field(world).deed)
   strip = country.land.deeds[deed].strip
   edge = List.filled_by(8, k => country.point_on(strip.from, 0, 0.15 + F32(k) * 0.1))
-  way = highlights.way_home(country, strip)
+  way = country.way_home(strip)
   along_way =
     List.filled_by(3 * (way.size - 1), k => way[k / 3].mix(way[k / 3 + 1], F32(k % 3) / 3))
 

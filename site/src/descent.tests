@@ -2,7 +2,9 @@
 import random { Rng }
 import shading { vec2 }
 import test_tabs { BrowserTab, css, wait }
-import ./helpers/controls { messages, pause_in, scroll_steps, shows_step, steps_in_view, year_shown }
+import ./helpers/controls {
+  messages, pause_in, scroll_steps, shows_step, steps_in_view, year_shown,
+}
 import ./helpers/places { east_field, north_field }
 import ./helpers/viewer { Viewer }
 

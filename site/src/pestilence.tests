@@ -134,7 +134,7 @@ test "pasture is grass, unlike fallow, and has no household's color" {
   viewer.look()
   ridge = country.frontier.ridge_at(country.land, vec2(232, 110)) else panic("it's in a furlong")
   field = country.land.ridges[ridge].deed else panic("it's pasture")
-  way = highlights.way_home(country, country.land.deeds[field].strip)
+  way = country.way_home(country.land.deeds[field].strip)
   expect viewer.percent(way, color => color.r > 230) >= 90
 
   pause_in(viewer.tab, 1348)

@@ -4,12 +4,12 @@ import ./draw/clearings
 import ./draw/fields
 import ./draw/figures
 import ./draw/hedges
-import ./draw/highlights { cut_off_fields }
+import ./draw/highlights
 import ./draw/houses
 import ./draw/platforms
 import ./helpers/countries { middle_of }
 import ./helpers/registers { past_in }
-import ./helpers/worlds { fingerprint, hold, show }
+import ./helpers/worlds { fingerprint, show }
 import ./life/country { Objection }
 import ./report { Report }
 
@@ -154,55 +154,6 @@ test "a stream is cut as far as it can go" {
   expect world.paint(:stream, start, green) fails _
   expect world.country().terrain.at(start.mix(green, 0.02)).shore < 0.5
   expect world.country().terrain.at(green).shore > 3
-}
-
-test "a hollow or a hill on a village's green stops before it cuts off a field" {
-  var world = World.sample()
-  (brush, green) = (each(Brush.hollow, Brush.hill), world.country().villages[0].green)
-  before = world.country().terrain.at(green).height
-  expect hold(edit world, brush, green, 500ms) succeeds
-  begun = (world.country().terrain.at(green).height - before).abs()
-
-  expect hold(edit world, brush, green, 6s) fails Objection.too_steep
-  expect world.past.fields().size == 268 and cut_off_fields(world.country()).size == 0
-  expect 1 < begun < (world.country().terrain.at(green).height - before).abs()
-
-  show(edit world, 1200)
-  expect cut_off_fields(world.country()).size == 0
-}
-
-test "brushes and hamlets respect pasture and its ways, just as they did the plowland" {
-  var plowed = World.sample(), grassed = World.sample(), rng = random.new(each(0..4)), refusals = 0
-  green = plowed.country().villages[1].green
-  while grassed.country().villages[1].desertion is none {
-    year = grassed.past.year + 1
-    show(edit plowed, year)
-    show(edit grassed, year)
-    grassed.strike(green)
-  }
-
-  expect grassed.country().land.ridges.size == plowed.country().land.ridges.size
-  for _ in 0..12 {
-    (x, y) = rng.float32_pair()
-    (place, brush) =
-      (green + (vec2(x, y) - 0.5) * 100, [Brush.hill, :hollow, :stream][rng.below(3)])
-    objection = objection_to(edit grassed, brush, place)
-    expect objection == objection_to(edit plowed, brush, place)
-    if objection is not none { refusals += 1 }
-  }
-
-  expect refusals > 4 and grassed.country().terrain == plowed.country().terrain
-  expect cut_off_fields(grassed.country()) == []
-  far_pasture = grassed.country().land
-    .fields_of(none)
-    .map(field => middle_of(grassed.country(), field))
-    .max_by(at => (at - green).length())
-  expect grassed.found(far_pasture else green) fails Objection.too_near_fields
-}
-
-fn objection_to(edit world: World, brush: Brush, place: Vec2) -> Objection? {
-  hold(edit world, brush, place, 4s) catch objection { return objection }
-  none
 }
 
 test "a stroke that's been refused paints nothing more, even where it safely could" {

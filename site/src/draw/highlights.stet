@@ -29,7 +29,7 @@ pub fn highlights(country: Country, past: Past, touched: Size?) -> List<Highligh
   }
 
   found
-    + trace_out(way_home(country, deed.strip), way_pen)
+    + trace_out(country.way_home(deed.strip), way_pen)
     + trace_out(outline(country, deed.strip), field_pen)
 }
 
@@ -37,19 +37,6 @@ fn outline(country: Country, strip: Strip) -> List<Vec2> {
   near = List.filled_by(strip.width() + 1, line => country.point_on(strip.from, F32(line), 0))
   far = List.filled_by(strip.width() + 1, line => country.point_on(strip.from, F32(line), 1))
   near + far.reversed() + [near[0]]
-}
-
-// Along the headland to the gate, and then by the lanes to the green.
-pub fn way_home(country: Country, strip: Strip) -> List<Vec2> {
-  land = country.land
-  furlong = land.ridges[strip.from].furlong
-  (gate, end) = (land.furlongs[furlong].gate, country.frontier.assarts[furlong].gate.end)
-  start = gate.clamp(strip.from, strip.to)
-  headland = List.filled_by((gate - start).abs() + 1, step => {
-    country.point_on(gate, F32(start - gate + (if start < gate { step } else { -step })), end)
-  })
-
-  headland + country.lanes_home(strip.from)
 }
 
 fn trace_out(places: [Vec2], pen: Pen) -> List<Highlight> {

@@ -3,7 +3,6 @@ import ../helpers/countries { meddle, run, scattered, settled }
 import ../helpers/worlds { sample_in, show }
 import ../land/terrain { distance_to_segment }
 import ../report { Report }
-import ./highlights { way_home }
 import ./lanes { lanes }
 import ./platforms { platforms }
 
@@ -105,7 +104,7 @@ fn every_cottage(country: Country) -> List<House> {
 fn buildings_on_ways(country: Country, buildings: [House]) -> List<House> {
   var steps = List<(Vec2, Vec2)>()
   for deed in country.land.deeds.filter(it => it.cause is :cleared) {
-    way = way_home(country, deed.strip)
+    way = country.way_home(deed.strip)
     for k in 1..way.size {
       step = (way[k - 1], way[k])
       is_near = country.villages.any(it => distance_to_segment(it.green, step.0, step.1) < 20)

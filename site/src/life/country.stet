@@ -8,7 +8,7 @@ import ../land/survey { Survey }
 import ../land/terrain { Brush, Terrain, distance_to_segment }
 import ../rules/choice { Offer, best_offer, is_any_worth_taking }
 import ../rules/holdings { swaps_only }
-import ../rules/register { Register, adds_deeds, gives, keeps_land }
+import ../rules/register { Register, Strip, adds_deeds, gives, keeps_land }
 import ./church { Church }
 import ./frontier { Frontier }
 import ./names
@@ -380,4 +380,16 @@ pub fn Country.lanes_home(self, ridge: Size) -> List<Vec2> {
   claim identical(result[0], @survey.junctions[gate.junction].at)
 
   @land.way_home(ridge).map(id => @survey.junctions[@land.ways.points[id].junction].at)
+}
+
+// A field's way on the map: along the headland to the gate, and then by the lanes to the green.
+pub fn Country.way_home(self, strip: Strip) -> List<Vec2> {
+  furlong = @land.ridges[strip.from].furlong
+  (gate, end) = (@land.furlongs[furlong].gate, @frontier.assarts[furlong].gate.end)
+  start = gate.clamp(strip.from, strip.to)
+  headland = List.filled_by((gate - start).abs() + 1, step => {
+    @point_on(gate, F32(start - gate + (if start < gate { step } else { -step })), end)
+  })
+
+  headland + @lanes_home(strip.from)
 }

@@ -5,7 +5,6 @@ import ../helpers/registers { holder }
 import ../helpers/terrains { level_loam }
 import ../land/plot { Plot }
 import ../land/terrain { Ground }
-import ../rules/register { Strip }
 
 fn cleared_places(country: Country) -> List<Vec2> {
   var places = List<Vec2>()
