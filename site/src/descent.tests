@@ -1,14 +1,55 @@
-// Which of a descent's steps are in view.
+// What a descent says on the page, and which of its steps are in view.
 import random { Rng }
 import shading { vec2 }
 import test_tabs { BrowserTab, css, wait }
 import ./helpers/controls {
   messages, pause_in, scroll_steps, shows_step, steps_in_view, year_shown,
 }
+import ./helpers/countries { middle_of }
 import ./helpers/places { east_field, north_field }
 import ./helpers/viewer { Viewer }
+import ./helpers/worlds { divided_field, sample_in }
 
 with test_tabs
+
+test "touching a field gives its descent, and each step leads to its year" {
+  set_time_limit(6m)
+  (viewer, world) = (Viewer(), sample_in(1200))
+  (tab, descent) = (viewer.tab, divided_field(world))
+  pause_in(tab, 1200)
+  viewer.touch(middle_of(world.country(), descent.deed))
+  expect tab.texts(css(".descent h2")) == [(descent.owner else panic("it's plowland")) + "’s field"]
+
+  land = world.country().land
+  holding =
+    land.fields_of(land.deeds[descent.deed].owner).map(id => land.area_of(land.deeds[id].strip))
+  (acres, all_acres) =
+    ((F64(descent.area) / 160.0).to_fixed(1), (F64(holding.sum()) / 160.0).to_fixed(1))
+  expect tab.texts(css(".descent p")) == [
+    "{descent.area} perches, or {acres} acres, and a walk of {descent.walk} rods from {descent.village}.",
+    "The household has {all_acres} acres in {holding.size} fields.",
+  ]
+  expect tab.texts(css(".descent li"))
+    == descent.steps.map(step => Text("{step.year} {step.event} {step.note}".trim()))
+
+  // Each bar of the ribbon is as wide as its strip, and lies where that does.
+  strips = descent.steps.map(step => step.strip)
+  bars = tab.bounding_boxes(css(".bar:not(.parted)"))
+  ridge = bars[0].width / F64(strips[0].width())
+  for k, strip in strips {
+    expect (bars[k].width - F64(strip.width()) * ridge).abs() < 1.0
+    expect (bars[k].x - bars[0].x - F64(strip.from - strips[0].from) * ridge).abs() < 1.0
+  }
+
+  clearing = descent.steps[descent.steps.size - 1]
+  tab.click(css(".descent li:last-child button"))
+  wait(500ms)
+  expect tab.texts(css(".year")) == ["AD {clearing.year}"]
+  expect tab.texts(css(".descent [aria-current=true] .when")) == ["{clearing.year}"]
+
+  viewer.touch(vec2(20, 270))
+  expect tab.count(css(".descent")) == 0
+}
 
 test "a descent opens at the step for the year that's shown, and follows the slider but not Play" {
   set_time_limit(6m)

@@ -1,12 +1,44 @@
 // What can be reached in a small window, with a finger or a mouse.
 import random
-import shading { vec2 }
-import test_tabs { BoundingBox, css, wait }
+import shading { Vec2, vec2 }
+import test_tabs { BoundingBox, css, open_tab, wait }
+import ./camera { Camera }
 import ./helpers/controls { is_inside, pause_in, scroll_steps, shows_step, strike_in }
+import ./helpers/countries { middle_of }
 import ./helpers/places { east_field, woolley }
 import ./helpers/viewer { Viewer }
+import ./helpers/worlds { sample_in }
+import ./world { World }
 
 with test_tabs
+
+fn field_near(world: World, place: Vec2) -> Size {
+  world.past.fields().min_by(id => (middle_of(world.country(), id) - place).length())
+    else panic("no fields")
+}
+
+test "on a phone, everything is on the screen, and nothing covers the controls" {
+  set_time_limit(6m)
+  tab = open_tab("/")
+  tab.set_frame_rate(4)
+  tab.resize(390, 800)
+  pause_in(tab, 1200)
+  world = sample_in(1200)
+  (x, y) = Camera { width: 390.0, height: 800.0 }.pixel_of(
+    middle_of(world.country(), field_near(world, vec2(220, 210)))
+  )
+  tab.point_at(css("canvas"), x, y)
+  tab.pointer_down()
+  tab.pointer_up()
+  wait(500ms)
+
+  boxes = tab.bounding_boxes(css(".cartouche, .toolbox, .timeline, .descent"))
+  expect boxes.size == 4
+  for box in boxes {
+    expect box.x >= 0.0 and box.x + box.width <= 390.0 and box.y + box.height <= 800.0
+    expect boxes.count(other => other.overlaps(box)) == 1
+  }
+}
 
 // Swipes from a point on a sheet toward the window's edge, until `item` moves no farther.
 fn swipe(viewer: Viewer, sheet: Str, from: (F64, F64), toward: (F64, F64), item: Str) {

@@ -2,7 +2,9 @@
 import shading { Vec2 }
 import ../land/terrain { Brush }
 import ../life/country { Country }
+import ../life/descent { Descent }
 import ../world { Settings, World }
+import ./countries { middle_of }
 
 // Goes to a year, and waits for the country to catch up.
 pub fn show(edit world: World, year: Int) {
@@ -41,4 +43,21 @@ pub fn fingerprint(country: Country) -> Int {
   }
 
   sum
+}
+
+// A broad field well inside the window, far from its village, that has been part of a division.
+pub fn divided_field(world: World) -> Descent {
+  country = world.country()
+  descents = world.past.fields()
+    .filter_map(id => Descent.of(country, world.past, country.land.deeds[id].strip.from + 1))
+  found = descents.first_where(descent => {
+    middle = middle_of(country, descent.deed)
+    is_in_view = 130 < middle.x < 330 and 60 < middle.y < 260
+    is_in_view
+      and descent.walk > 60
+      and country.land.deeds[descent.deed].strip.width() == 3
+      and descent.steps.any(step => step.other is not none)
+  })
+
+  found else panic("there should be such a field")
 }
