@@ -1,6 +1,7 @@
 // The page as a whole: its year, its summary and a new forest.
 import test_tabs { css, open_tab, wait }
-import ./helpers/controls { pause_in }
+import ./helpers/controls { pause_in, summary, viewer_in }
+import ./helpers/places { north_field }
 import ./helpers/worlds { sample_in }
 
 with test_tabs
@@ -55,4 +56,13 @@ test "a new forest is unbroken, and its years begin with its first hamlet" {
 
 test "a browser with no GPU is told so" {
   expect open_tab("/").is_visible("This page needs WebGPU.")
+}
+
+test "one acre and one field are in the singular" {
+  set_time_limit(6m)
+  viewer = viewer_in(801)
+  expect summary(viewer) == "12 households · 3 fields · 1 acre"
+  pause_in(viewer.tab, 803)
+  viewer.touch(north_field)
+  expect viewer.tab.is_visible("The household has 0.8 acres in 1 field.")
 }

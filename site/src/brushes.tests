@@ -2,7 +2,7 @@
 import shading { Vec2, vec2 }
 import test_tabs { css, wait }
 import ./helpers/colors { brightness, is_water }
-import ./helpers/controls { messages, pause_in }
+import ./helpers/controls { messages, pause_in, summary, viewer_in }
 import ./helpers/places { woolley }
 import ./helpers/viewer { Viewer }
 
@@ -87,4 +87,18 @@ test "any brush that's refused says so once for each stroke, from the mouse or t
   wait(6s)
   expect messages(viewer.tab) == []
   expect most_messages(viewer, green, 500ms, by_key) == 1
+}
+
+test "a brush still works in 1800, and can be undone" {
+  set_time_limit(6m)
+  viewer = viewer_in(1800)
+  tab = viewer.tab
+  tab.click("Stream")
+  viewer.touch(vec2(490, 300))
+  expect messages(tab) == [] and not tab.is_disabled("Undo")
+  expect summary(viewer) == "63 households · 1,159 fields · 570 acres"
+
+  tab.click("Undo")
+  wait(250ms)
+  expect tab.texts(css(".year")) == ["AD 1800"] and tab.is_disabled("Undo")
 }

@@ -3,7 +3,7 @@ import random { Rng }
 import shading { vec2 }
 import test_tabs { BrowserTab, css, wait }
 import ./helpers/controls {
-  messages, pause_in, scroll_steps, shows_step, steps_in_view, year_shown,
+  marked_step, messages, pause_in, scroll_steps, shows_step, steps_in_view, year_shown,
 }
 import ./helpers/countries { middle_of }
 import ./helpers/places { east_field, north_field }
@@ -143,10 +143,10 @@ test "wherever the list was left, a touch, the slider or an exchange shows the y
   rng.shuffle(edit moves)
   for move in moves {
     scroll_steps(tab, 5000.0)
-    expect not shows_step(tab, tab.texts(css(".descent [aria-current=true]"))[0])
+    expect not shows_step(tab, marked_step(tab))
     make(viewer, move, edit rng)
     wait(250ms)
-    expect shows_step(tab, tab.texts(css(".descent [aria-current=true]"))[0])
+    expect shows_step(tab, marked_step(tab))
   }
 
   expect messages(tab) == [] and not tab.is_disabled("Undo")

@@ -2,8 +2,10 @@
 import shading { Vec2, vec2 }
 import test_tabs { css, wait }
 import ./camera { Camera }
-import ./helpers/controls { heading, messages, pause_in, strike_in, summary, viewer_in }
-import ./helpers/places { east_field, north_field, woolley }
+import ./helpers/controls {
+  found_in, heading, marked_step, messages, pause_in, saved_country, strike_in, summary, viewer_in,
+}
+import ./helpers/places { east_field, holhurst, north_field, woolley }
 import ./helpers/viewer { Viewer }
 
 with test_tabs
@@ -24,6 +26,11 @@ fn press_exchange(viewer: Viewer) {
 fn begin_exchange(viewer: Viewer, place: Vec2) {
   viewer.touch(place)
   press_exchange(viewer)
+}
+
+fn exchange(viewer: Viewer, one: Vec2, other: Vec2) {
+  begin_exchange(viewer, one)
+  viewer.touch(other)
 }
 
 test "two fields are exchanged, and the descent stays open on the first" {
@@ -109,8 +116,7 @@ test "pasture has no Exchange button, and can't be the other field" {
   viewer.touch(vec2(232, 110))
   expect heading(viewer) == "Woolley’s pasture" and not tab.is_visible("Exchange")
 
-  begin_exchange(viewer, vec2(195, 105))
-  viewer.touch(vec2(232, 110))
+  exchange(viewer, vec2(195, 105), vec2(232, 110))
   expect messages(tab)
     == ["That's pasture, which no household holds. Only plowland can be exchanged."]
   expect summary(viewer) == "73 households · 846 fields · 459 acres · 78 acres of pasture"
@@ -223,4 +229,59 @@ test "on a phone, nothing covers the hint, and a finger picks the other field" {
   tab.finger_down(css("canvas"), x, y)
   tab.finger_up()
   expect summary(viewer) == exchanged
+}
+
+test "a field can be touched and exchanged in the year that it's cleared" {
+  set_time_limit(6m)
+  (viewer, newest) = (viewer_in(1001), vec2(147, 167))
+  tab = viewer.tab
+  viewer.touch(newest)
+  expect tab.count(css(".descent")) == 0
+
+  pause_in(tab, 1002)
+  viewer.touch(newest)
+  expect heading(viewer) == "Mildred Todd’s field"
+  expect tab.texts(css(".descent li"))
+    == ["1002 Cleared by Mildred Todd 118 perches won from the forest"]
+
+  exchange(viewer, north_field, newest)
+  expect marked_step(tab)
+    == "1002 Exchanged, to Mildred Todd Given up by Sibyl Goodacre for 118 perches"
+}
+
+test "two households of one name can exchange fields" {
+  set_time_limit(6m)
+  viewer = viewer_in(1200)
+  tab = viewer.tab
+  viewer.touch(vec2(295, 209))
+  expect heading(viewer) == "Hugh Hogg’s field"
+  expect tab.is_visible("The household has 3.3 acres in 5 fields.")
+
+  exchange(viewer, vec2(295, 209), vec2(205, 211))
+  expect messages(tab) == []
+  expect marked_step(tab) == "1200 Exchanged, to Hugh Hogg Given up by Hugh Hogg for 68 perches"
+  expect tab.is_visible("The household has 6.5 acres in 13 fields.")
+}
+
+test "a founding, a pestilence and an exchange make one history, which a reload keeps" {
+  set_time_limit(6m)
+  viewer = Viewer()
+  tab = viewer.tab
+  found_in(viewer, 1000, holhurst)
+  pause_in(tab, 1349)
+  expect summary(viewer) == "86 households · 1,174 fields · 627 acres"
+  strike_in(viewer, 1349, [woolley])
+  expect summary(viewer) == "77 households · 1,009 fields · 563 acres · 63 acres of pasture"
+
+  pause_in(tab, 1500)
+  tab.click("Touch")
+  exchange(viewer, vec2(235, 262), vec2(296, 223))
+  expect marked_step(tab)
+    == "1500 Exchanged, to Robin Greenway Given up by Margery Stott for 49 perches"
+
+  pause_in(tab, 1800)
+  at_the_end = "62 households · 1,123 fields · 591 acres · 47 acres of pasture"
+  expect summary(viewer) == at_the_end and saved_country(viewer, 1800).land.deeds.size == 40_985
+  tab.reload()
+  expect summary(viewer) == at_the_end
 }

@@ -1,11 +1,9 @@
 // A hamlet that's founded where it has no woodland to clear.
-import json { Json }
 import random
-import shading { Vec2, vec2 }
+import shading { vec2 }
 import test_tabs { css, wait }
-import ./helpers/controls { found_in, hold_tool, messages, pause_in, summary }
+import ./helpers/controls { found_in, hold_tool, messages, pause_in, saved_country, summary }
 import ./helpers/viewer { Viewer }
-import ./life/annals { Annals, Record }
 
 with test_tabs
 
@@ -13,16 +11,11 @@ const hilltop = vec2(60, 250)
 const slope = vec2(70, 255)
 const warning = "Holhurst can reach no woodland that's worth clearing. Paint the ground, or Undo."
 
-// The country is lived again from the page's save, since the page doesn't count a village's fields.
+// The page doesn't count a village's fields, so this goes by its save.
 fn has_land(viewer: Viewer, year: Int) -> Bool {
   pause_in(viewer.tab, year)
-  save = json.decode<Save>(viewer.tab.stored(:local, "country") else panic("it's been saved"))
-  annals = Annals.of(save.record, year) else panic("it should be lived again")
-  annals.country.frontier.assarts.any(assart => assart.village == 3)
+  saved_country(viewer, year).frontier.assarts.any(assart => assart.village == 3)
 }
-
-data Save { record: Record }
-Save is Json
 
 test "a hamlet on a steep hill is founded with one message, and has land once the hill is gone" {
   set_time_limit(6m)

@@ -6,7 +6,7 @@ import ./draw/crops { Sowing }
 import ./draw/highlights
 import ./draw/platforms
 import ./helpers/colors { brightness, is_green }
-import ./helpers/controls { messages, pause_in, ring_center, strike_in, summary }
+import ./helpers/controls { messages, pause_in, ring_center, saved_country, strike_in, summary }
 import ./helpers/countries { in_church, middle_of }
 import ./helpers/places { bramstead, fernden, woolley }
 import ./helpers/viewer { Viewer }
@@ -215,4 +215,20 @@ test "on a narrow screen, the longer summary fits, and Undo is still in reach" {
   for box in boxes {
     expect box.x + box.width <= F64(width - 7) and boxes.count(other => other.overlaps(box)) == 1
   }
+}
+
+test "a village that's struck year after year is halved each time, and its pasture stays" {
+  set_time_limit(6m)
+  viewer = Viewer()
+  for (year, households, acres) in [
+    (1349, 16, 64), (1350, 8, 129), (1351, 4, 166), (1352, 0, 198),
+  ] {
+    strike_in(viewer, year, [fernden])
+    expect summary(viewer).ends_with(" · {acres} acres of pasture")
+    expect saved_country(viewer, year).people.of_village(2).size == households
+  }
+
+  expect viewer.tab.texts(css(".signpost")).last() == "Fernden deserted 1352"
+  pause_in(viewer.tab, 1800)
+  expect summary(viewer) == "35 households · 704 fields · 352 acres · 198 acres of pasture"
 }

@@ -1,8 +1,8 @@
 // Undo, as it's used on the page. world.tests compares whole histories.
 import shading { vec2 }
 import test_tabs { TestColor, css, wait }
-import ./helpers/controls { found_in, messages, pause_in }
-import ./helpers/places { bramstead, woolley }
+import ./helpers/controls { found_in, messages, pause_in, summary }
+import ./helpers/places { bramstead, holhurst, woolley }
 import ./helpers/viewer { Viewer }
 
 with test_tabs
@@ -113,4 +113,25 @@ test "Undo ends a stroke that's under way, and doesn't go back past a new forest
   tab.click("New forest")
   tab.click("Begin")
   expect undo_all(viewer, "ctrl+z") == []
+}
+
+test "keys that are held down undo one act, and a new forest that's canceled undoes none" {
+  set_time_limit(6m)
+  viewer = Viewer()
+  tab = viewer.tab
+  for place in [vec2(70, 255), holhurst] { found_in(viewer, 1000, place) }
+  expect summary(viewer).starts_with("50 households")
+  expect tab.texts(css(".signpost"))[3..] == ["Holhurst", "Buckham"]
+
+  for key in ["ctrl", "z"] { tab.key_down(key) }
+  for _ in 0..5 { tab.key_repeat("z") }
+  for key in ["z", "ctrl"] { tab.key_up(key) }
+  expect summary(viewer).starts_with("46 households")
+  expect tab.texts(css(".signpost"))[3..] == ["Holhurst"]
+
+  for button in ["New forest", "Cancel"] { tab.click(button) }
+  expect summary(viewer).starts_with("46 households")
+  tab.press("ctrl+z")
+  expect summary(viewer).starts_with("42 households")
+  expect tab.count(css(".signpost")) == 3 and tab.is_disabled("Undo")
 }

@@ -1,5 +1,7 @@
+import math
 import random
 import ../helpers/countries { meddle, run, scattered, settled }
+import ../helpers/places { holhurst }
 import ../helpers/worlds { sample_in, show }
 import ../land/terrain { distance_to_segment }
 import ../report { Report }
@@ -180,4 +182,25 @@ test "nearly every church faces east, and the opening three do" {
   villages = List.filled_by(12, seed => scattered(seed, 0).villages).flat_map(it => it)
   expect villages.count(it => it.church.along == vec2(1, 0)) * 10 >= villages.size * 9
   expect sample_in(1000).country().villages.all(it => it.church.along == vec2(1, 0))
+}
+
+fn describe(church: Church) -> Text {
+  [x, y, size] = [to_map(church.at).x, to_map(church.at).y, church.size].map(
+    it => F64(it).to_fixed(1)
+  ) else panic("there are three")
+  degrees = (F64(-church.along.y).atan2(F64(church.along.x)) * 180.0 / math.pi).round()
+  "at ({x}, {y}), {size} of full size, {degrees.to_int_clamped(-180, 180)} degrees north of east"
+}
+
+test "three churches face east, and Holhurst's is turned to fit" {
+  set_time_limit(3m)
+  var world = sample_in(1000)
+  world.found(holhurst)
+  show(edit world, 1200)
+  expect world.country().villages.map(village => describe(village.church)) == [
+    "at (164.1, 103.9), 1.0 of full size, 0 degrees north of east",
+    "at (349.3, 85.8), 0.8 of full size, 0 degrees north of east",
+    "at (265.9, 217.1), 1.0 of full size, 0 degrees north of east",
+    "at (421.1, 226.8), 0.8 of full size, 30 degrees north of east",
+  ]
 }

@@ -1,6 +1,9 @@
 // Working the page's controls, and reading its text.
+import json { Json }
 import shading { Vec2 }
 import test_tabs { BoundingBox, BrowserTab, becomes_true, css, wait }
+import ../life/annals { Annals, Record }
+import ../life/country { Country }
 import ./viewer { Viewer }
 
 // ## Acting
@@ -61,9 +64,21 @@ pub fn ring_center(viewer: Viewer, selector: Str) -> Vec2? {
   viewer.camera.place_at(ring.x + ring.width / 2.0, ring.y + ring.height / 2.0)
 }
 
+data Save { record: Record }
+Save is Json
+
+// The country that the page has saved, lived again up to a year.
+pub fn saved_country(viewer: Viewer, year: Int) -> Country {
+  save = json.decode<Save>(viewer.tab.stored(:local, "country") else panic("it's been saved"))
+  (Annals.of(save.record, year) else panic("it should be lived again")).country
+}
+
 // ## The descent
 
 pub fn heading(viewer: Viewer) -> Text { viewer.tab.texts(css(".descent h2")).join("") }
+
+// The step for the year that's shown.
+pub fn marked_step(tab: BrowserTab) -> Text { tab.texts(css(".descent [aria-current=true]"))[0] }
 
 // The steps that show whole. The sheet's edge may cut one off, and so may its heading or the list's
 // own edge.
