@@ -196,7 +196,7 @@ test "a deserted village has grass where its houses stood, and a church with no 
   for year in [900, 899] {
     pause_in(viewer.tab, year)
     viewer.look()
-    expect viewer.percent(tofts[1..8], is_green) == (if year == 900 { 100 } else { 0 })
+    expect viewer.percent(tofts[..7], is_green) == (if year == 900 { 100 } else { 0 })
     expect is_gray(viewer.color_of(in_church(village, vec2(1.2, 0.2)))) == (year == 899)
     expect is_gray(viewer.color_of(in_church(village, vec2(0.6, -0.7))))
   }

@@ -75,8 +75,8 @@ test "lanes are pale, old hedges are dark, and there's a roof for each household
     <= 30
 
   (tofts, households) = (village.tofts.map(toft => toft.at), village.houses_in(1100))
-  expect tofts[1..households + 1].all(toft => not is_green(viewer.color_of(toft)))
-  expect viewer.percent(tofts[households + 1..], is_green) == 100
+  expect tofts[..households].all(toft => not is_green(viewer.color_of(toft)))
+  expect viewer.percent(tofts[households..], is_green) == 100
 
   church = viewer.color_of(in_church(village, vec2(1, 0)))
   expect (church.r - church.b).abs() < 35 and church.b > 80

@@ -71,7 +71,7 @@ pub fn clearings(country: Country, past: Past) -> List<Clearing> {
       year,
     })
 
-    homes = village.tofts[1..houses + 1].map(toft => toft.at)
+    homes = village.tofts[..houses].map(toft => toft.at)
     for at in homes + [to_map(village.church.at)] {
       found.push(Clearing { from: at, to: at, radius: 3.5, year })
     }

@@ -5,7 +5,7 @@ import ../land/plot { village_radius }
 import ../land/terrain { distance_to_segment }
 import ../life/church { Church }
 import ../life/country { Country }
-import ../life/village { Village }
+import ../life/village { Toft, Village }
 import ./bend { to_map, to_picture }
 import ./crowns { Crown }
 import ./footprint { Footprint, way }
@@ -39,8 +39,8 @@ pub fn houses(country: Country, year: Int) -> List<House> {
   var found = List<House>(), laid = lanes(country, year)
   for number, village in country.villages {
     (age, ways) = (year - village.founded, ways_through(village, country, laid, year))
-    for k in 1..=village.houses_in(year) {
-      found.push(cottage(village, k, number * 1000 + k * 5, age).clear_of(ways))
+    for toft in village.tofts[..village.houses_in(year)] {
+      found.push(cottage(number, toft, age).clear_of(ways))
     }
 
     if village.desertion_by(year) is some(desertion) {
@@ -84,11 +84,12 @@ fn House.clear_of(take self, ways: [Footprint]) -> House {
 }
 
 // Over the centuries, one household after another can afford tiles.
-fn cottage(village: Village, toft: Size, seed: Int, age: Int) -> House {
+fn cottage(village: Size, toft: Toft, age: Int) -> House {
+  seed = village * 1000 + toft.number * 5
   is_tiled = F32(age) > 200 + random(seed) * 900
   House {
-    at: to_picture(village.tofts[toft].at),
-    along: village.tofts[toft].along,
+    at: to_picture(toft.at),
+    along: toft.along,
     half: vec2(1.3 + random(seed + 1) * 0.35, 0.85 + random(seed + 2) * 0.15),
     walls: 0.9,
     roof: if is_tiled { tiles } else { new_thatch.mix(old_thatch, random(seed + 3)) },
@@ -162,8 +163,8 @@ pub fn orchards(country: Country, year: Int) -> List<Crown> {
     if village.desertion_by(year) is not none { continue }
     grown = smoothstep(30, 90, F32(year - village.founded))
     for k, toft in village.tofts {
-      if k <= village.houses_in(year) + 2 or random(k + 300) < 0.3 { continue }
-      radius = (0.8 + random(k) * 0.5) * grown
+      if k < village.houses_in(year) + 2 or random(toft.number + 300) < 0.3 { continue }
+      radius = (0.8 + random(toft.number) * 0.5) * grown
       found.push(Crown {
         at: to_picture(toft.at),
         radius,

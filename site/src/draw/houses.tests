@@ -94,9 +94,7 @@ fn every_cottage(country: Country) -> List<House> {
   var found = List<House>()
   for number, village in country.villages {
     ways = ways_through(village, country, lanes(country, country.year), country.year)
-    for k in 1..village.tofts.size {
-      found.push(cottage(village, k, number * 1000 + k * 5, 0).clear_of(ways))
-    }
+    for toft in village.tofts { found.push(cottage(number, toft, 0).clear_of(ways)) }
   }
 
   found

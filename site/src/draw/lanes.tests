@@ -21,9 +21,9 @@ test "from each gate, the lanes that are drawn lead to the green without a gap" 
 
 // A house is about a rod from its middle to its eaves, and a lane is about a rod wide.
 fn expect_lanes_pass_houses(country: Country) {
-  tofts = country.villages.flat_map(village => village.tofts)
+  tofts = country.villages.flat_map(village => village.site().tofts)
   for lane in lanes(country, country.year) {
-    expect tofts.filter(toft => distance_to_segment(toft.at, lane.from, lane.to) < 1.4) == []
+    expect tofts.filter(toft => distance_to_segment(toft, lane.from, lane.to) < 1.4) == []
   }
 }
 

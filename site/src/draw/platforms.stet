@@ -20,7 +20,7 @@ pub fn platforms(country: Country, year: Int) -> List<Platform> {
   var found = List<Platform>()
   for village in country.villages {
     desertion = village.desertion_by(year) else continue
-    for toft in village.tofts[1..desertion.houses + 1] {
+    for toft in village.tofts[..desertion.houses] {
       found.push(Platform { at: to_picture(toft.at), along: toft.along })
     }
   }

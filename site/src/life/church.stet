@@ -32,10 +32,16 @@ pub data Church { at: Vec2, along: Vec2, size: F32 }
 
 // It faces east by its toft if it can, or else anywhere in the village. Only then is it turned, and
 // only after that made smaller than a cottage. The last resort is small enough for any toft.
-pub fn Church.new(green: Vec2, tofts: [Toft], survey: Survey, terrain: Terrain) -> Church {
+pub fn Church.new(
+  green: Vec2,
+  own: Toft,
+  tofts: [Toft],
+  survey: Survey,
+  terrain: Terrain,
+) -> Church {
   cottages =
-    tofts[1..].map(it => Footprint { at: to_picture(it.at), along: it.along, half: cottage_half })
-  (toft, taken) = (tofts[0].at, cottages + possible_ways(green, tofts, survey))
+    tofts.map(it => Footprint { at: to_picture(it.at), along: it.along, half: cottage_half })
+  (toft, taken) = (own.at, cottages + possible_ways(green, [own] + tofts, survey))
   close = spots_around(toft, 3, green, taken)
   if fit(close, [0], [1, 0.9, 0.8], terrain) is some(church) { return church }
   spots = spots_around(toft, 32, green, taken)

@@ -45,7 +45,8 @@ pub table Objection | reason: Str {
   other_village     | "That's another village's field, and has no way to this one."
 }
 
-// `is_reviewed` is false if the ground has changed since the frontier last looked at it.
+// `is_reviewed` is true while the frontier's plans suit the ground and the villages as they now
+// are.
 pub type Country {
   pub readonly seed: Size,
   pub readonly terrain: Terrain,
@@ -166,16 +167,29 @@ pub fn Country.found(edit self, place: Vec2) {
   if @frontier.is_near_fields(green, village_radius) { fail Objection.too_near_fields }
   if @terrain.at(green).shore < 3 { fail Objection.too_wet }
 
-  // The plans change to leave room for the village, and have to change back if it's refused.
+  // The plans change to leave room for the village. If it's refused, they need another review.
   @frontier.review(@terrain, @survey, @villages.map(village => village.site()) + [Site { green }])
-  tofts = tofts_around(green, @terrain, @frontier.possible_lanes(@survey))
-  @is_reviewed = tofts.size > settlers
-  if not @is_reviewed { fail Objection.too_wet }
+  @is_reviewed = false
+  (church_toft, tofts) =
+    tofts_around(green, @terrain, @frontier.possible_lanes(@survey)) else fail Objection.too_wet
+  if tofts.size < settlers { fail Objection.too_wet }
+
+  // The tofts keep clear of every track in those plans, so the plans can stay as they are.
+  @is_reviewed = true
 
   id = @villages.size
   name = names.place_name(@seed + id)
-  church = Church(green, tofts, @survey, @terrain)
-  @villages.push(Village { name, green, founded: @year, tofts, church, census: [settlers] })
+  church = Church(green, church_toft, tofts, @survey, @terrain)
+  @villages.push(Village {
+    name,
+    green,
+    founded: @year,
+    church_toft,
+    tofts,
+    church,
+    census: [settlers],
+  })
+
   _ = @land.add_green(junction, id, @year)
   for k in 0..settlers { @people.settle(id, expedition - k * 50, @year) }
 }
@@ -349,7 +363,7 @@ fn Country.bury_dead(edit self, village: Size, has_woods: Bool) {
       }
 
     if @people.households[id].ends > @year { continue }
-    room = @villages[village].most_houses() - @people.of_village(village).size
+    room = @villages[village].tofts.size - @people.of_village(village).size
     @people.pass_on(edit @land, id, has_woods, room, @year)
   }
 }

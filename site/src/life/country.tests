@@ -34,7 +34,7 @@ test "over the centuries, land is cleared, divided and joined, and villages grow
   expect causes.count(cause => cause is :joined(_, _)) > 100
   expect Set.of(country.people.present.map(id => country.people.households[id].family)).size
     > 3 * settlers
-  expect country.villages.all(village => 8 < village.houses_in(1300) <= village.most_houses())
+  expect country.villages.all(village => 8 < village.houses_in(1300) <= village.tofts.size)
 }
 
 test "each field is held by a living household, and its way leads to that household's village" {
@@ -172,7 +172,7 @@ test "a hamlet can be founded off the sharp corner of a furlong, if there's room
 test "a hamlet that's founded in a corner is still wholly on the map" {
   var country = Country(1, level_loam())
   country.found(vec2(0, 0))
-  expect country.villages[0].tofts.all(toft => toft.at.x > 0 and toft.at.y > 0)
+  expect country.villages[0].site().tofts.all(at => at.x > 0 and at.y > 0)
 }
 
 // The nearest that a straight line comes to a stream's bank. It's negative if it gets wet.

@@ -9,19 +9,21 @@ const green_radius: F32 = 4.5
 const house_spacing: F32 = 3.5
 const golden_angle: F32 = 2.39996
 
-// The place for one house, whose roof runs `along` the nearest lane.
-pub data Toft { at: Vec2, along: Vec2 }
+// The place for one building, whose roof runs `along` the nearest lane. Its `number` counts out
+// from the green, and decides the look of whatever stands there.
+pub data Toft { number: Size, at: Vec2, along: Vec2 }
 
 // `houses` is the most that the village ever had.
 pub data Desertion { year: Int, houses: Size }
 
-// The first toft is kept for the church, which stands there if it has room. `census` has the number
-// of households in each year since the village was founded. `struck` is the year of its latest
-// pestilence.
+// `tofts` are for the houses, which fill them in order. No house is built on `church_toft`, even if
+// the church has to stand elsewhere. `census` has the number of households in each year since the
+// village was founded. `struck` is the year of its latest pestilence.
 pub data Village {
   name: Text,
   green: Vec2,
   founded: Int,
+  church_toft: Toft,
   tofts: List<Toft>,
   church: Church,
   census: List<Size> = [],
@@ -45,12 +47,13 @@ pub fn Village.mourn(edit self, survivors: Size, year: Int) {
   (@struck, @census[year - @founded]) = (year, survivors)
 }
 
-pub fn Village.most_houses(self) -> Size { max(@tofts.size - 1, 0) }
-
-pub fn Village.site(self) -> Site { Site { green: @green, tofts: @tofts.map(toft => toft.at) } }
+pub fn Village.site(self) -> Site {
+  Site { green: @green, tofts: [@church_toft.at] + @tofts.map(toft => toft.at) }
+}
 
 // Tofts spiral out from the green, on dry ground, and clear of anywhere that a lane might run.
-pub fn tofts_around(green: Vec2, terrain: Terrain, possible_lanes: [Side]) -> List<Toft> {
+// Returns the nearest, which is the church's, and then the rest. It's none if there are none.
+pub fn tofts_around(green: Vec2, terrain: Terrain, possible_lanes: [Side]) -> (Toft, List<Toft>)? {
   lanes = possible_lanes.filter(
     lane => distance_to_segment(green, lane.from, lane.to) < village_radius + 2
   )
@@ -61,9 +64,12 @@ pub fn tofts_around(green: Vec2, terrain: Terrain, possible_lanes: [Side]) -> Li
     lane = lanes.min_by(it => distance_to_segment(at, it.from, it.to)) else continue
     is_clear = passes_clear(lane, at) and terrain.at(at).shore > 2
     if is_clear and tofts.all(other => (other.at - at).length() > house_spacing) {
-      tofts.push(Toft { at, along: lane.direction().rotate(direction(random(k) * 0.3 - 0.15)) })
+      along = lane.direction().rotate(direction(random(k) * 0.3 - 0.15))
+      tofts.push(Toft { number: tofts.size, at, along })
     }
   }
 
-  tofts
+  if tofts.is_empty() { return none }
+  nearest = tofts.remove(0)
+  (nearest, tofts)
 }
