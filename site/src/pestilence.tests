@@ -7,10 +7,10 @@ import ./draw/highlights
 import ./draw/platforms
 import ./helpers/colors { brightness, is_green }
 import ./helpers/controls { messages, pause_in, ring_center, saved_country, strike_in, summary }
-import ./helpers/countries { in_church, middle_of }
+import ./helpers/countries { middle_of }
 import ./helpers/places { bramstead, fernden, woolley }
 import ./helpers/viewer { Viewer }
-import ./helpers/worlds { sample_in, show, struck_in }
+import ./helpers/worlds { in_church, sample_in, show, struck_in }
 import ./world { World }
 
 with test_tabs
@@ -189,16 +189,16 @@ fn is_gray(color: TestColor) -> Bool { (color.g - color.b).abs() < 25 }
 test "a deserted village has grass where its houses stood, and a church with no roof" {
   set_time_limit(6m)
   var viewer = Viewer()
-  village = sample_in(900).country().villages[1]
-  tofts = village.tofts.map(toft => toft.at)
+  world = sample_in(900)
+  tofts = world.country().villages[1].tofts.map(toft => toft.at)
   strike_in(viewer, 900, [bramstead])
   viewer.zoom_to(bramstead)
   for year in [900, 899] {
     pause_in(viewer.tab, year)
     viewer.look()
     expect viewer.percent(tofts[..7], is_green) == (if year == 900 { 100 } else { 0 })
-    expect is_gray(viewer.color_of(in_church(village, vec2(1.2, 0.2)))) == (year == 899)
-    expect is_gray(viewer.color_of(in_church(village, vec2(0.6, -0.7))))
+    expect is_gray(viewer.color_of(in_church(world, 1, vec2(1.2, 0.2)))) == (year == 899)
+    expect is_gray(viewer.color_of(in_church(world, 1, vec2(0.6, -0.7))))
   }
 }
 

@@ -11,9 +11,9 @@ import ./draw/lanes
 import ./draw/smoke { Puff, puffs_per_house }
 import ./helpers/colors { brightness, is_dusty, is_foliage, is_golden, is_green, is_water }
 import ./helpers/controls { pause_in }
-import ./helpers/countries { in_church, middle_of }
+import ./helpers/countries { middle_of }
 import ./helpers/viewer { Viewer }
-import ./helpers/worlds { divided_field, sample_in }
+import ./helpers/worlds { divided_field, in_church, sample_in }
 import ./land/terrain { distance_to_segment }
 import ./life/country { Country }
 import ./world { World }
@@ -78,7 +78,7 @@ test "lanes are pale, old hedges are dark, and there's a roof for each household
   expect tofts[..households].all(toft => not is_green(viewer.color_of(toft)))
   expect viewer.percent(tofts[households..], is_green) == 100
 
-  church = viewer.color_of(in_church(village, vec2(1, 0)))
+  church = viewer.color_of(in_church(world, 2, vec2(1, 0)))
   expect (church.r - church.b).abs() < 35 and church.b > 80
 }
 
@@ -155,7 +155,7 @@ test "trees and houses cast their shadows away from the sun, and a name is over 
   expect viewer.percent(in_lee, color => brightness(color) < 95) >= 65
   expect viewer.percent(in_sun, color => brightness(color) < 95) <= 35
 
-  tower = in_church(village, vec2(-1.5, 0))
+  tower = in_church(world, 2, vec2(-1.5, 0))
   pause_in(viewer.tab, 1000)
   viewer.look()
   expect brightness(viewer.color_of(tower - sunward * 4)) < 95
@@ -219,7 +219,7 @@ test "oxen, sheep and people are out in the fields, and smoke drifts from the he
     color => color.r > color.g + 25,
   ) >= 60
 
-  homes = houses.houses(country, 1200)
+  homes = houses.houses(country, world.churches.all, 1200)
   puffs = homes
     .flat_map(home => List.filled_by(puffs_per_house, k => Puff.of(home, k, now)))
     .filter(

@@ -1,6 +1,7 @@
 // The country as someone watches it: which year is shown, and in what light.
 import json { Json }
 import shading { Vec2, vec2 }
+import ./draw/churches { Churches }
 import ./draw/sky { Sky }
 import ./draw/stage { Now }
 import ./land/terrain { Brush, Terrain }
@@ -44,6 +45,7 @@ data Undoable { year: Int, before: Mark }
 pub type World {
   annals: Annals,
   pub readonly past: Past = Past(),
+  pub readonly churches: Churches = Churches(),
   pub readonly edition: Edition = Edition {},
   pub readonly touched: Size? = none,
   pub readonly offered: Size? = none,
@@ -71,6 +73,7 @@ pub fn World.sample() -> World {
     world.annals.act(:found(place), first_year) catch _ { panic("these places suit a hamlet") }
   }
 
+  world.churches.keep_up_with(world.annals.country)
   world.go_to(opening_year)
   world.catch_up(years: opening_year - first_year)
   world
@@ -183,6 +186,7 @@ pub fn World.undo(edit self) -> Bool {
 fn World.read_afresh(edit self, year: Int) {
   (@past, @touched, @offered, @is_stroke_open) = (Past(), none, none, false)
   @past.go_to(@annals.country.land, year)
+  @churches.keep_up_with(@annals.country)
   @uncover_ground(year)
   @edition.fields += 1
   @edition.acts += 1

@@ -100,6 +100,7 @@ fn expect_same_history(take one: World, take other: World) {
   for _ in 0..2 {
     (a, b) = (one.country(), other.country())
     expect a.year == b.year and a.terrain == b.terrain and a.villages == b.villages
+    expect one.churches.all == other.churches.all
     expect a.land == b.land and a.people.households == b.people.households
     later = a.year + 40
     show(edit one, later)
@@ -131,14 +132,15 @@ test "whatever is done, and in whichever year, the world can be described and dr
     fresh = past_in(country.land, past.year)
     expect past.fields() == fresh.fields() and fresh.ridges.starts_with(past.ridges)
 
-    expect houses.houses(country, past.year).count(house => house.has_hearth) == report.households
+    expect houses.houses(country, world.churches.all, past.year).count(house => house.has_hearth)
+      == report.households
     expect fields.ridge_looks(country, past)
         .count(it => it.width > 0 and it.position == 0 and not it.is_pasture)
       == report.fields
     expect highlights.highlights(country, past, world.touched).is_empty()
       == (report.descent is none)
     _ = (
-      clearings.clearings(country, past),
+      clearings.clearings(country, world.churches.all, past),
       hedges.hedges(country, past),
       figures.figures(country, past, 9),
       platforms.platforms(country, past.year),

@@ -7,6 +7,7 @@ import ../life/country { Country }
 import ../life/past { Past }
 import ./bend { to_map }
 import ./fields { felling_years }
+import ./houses { Church }
 import ./lanes
 import ./stage { Now }
 
@@ -14,7 +15,7 @@ import ./stage { Now }
 // `grazed`, its trees thin out slowly instead.
 pub data Clearing { from: Vec2, to: Vec2, radius: F32, year: F32, is_grazed: Bool = false }
 
-pub fn clearings(country: Country, past: Past) -> List<Clearing> {
+pub fn clearings(country: Country, churches: [Church], past: Past) -> List<Clearing> {
   var found = List<Clearing>()
   for furlong, assart in country.frontier.assarts {
     (layout, first) = (assart.plot.layout, country.land.furlongs[furlong].first_ridge)
@@ -48,7 +49,7 @@ pub fn clearings(country: Country, past: Past) -> List<Clearing> {
     })
   }
 
-  for village in country.villages {
+  for number, village in country.villages {
     if village.founded > past.year { continue }
 
     // A deserted village's glade stays as it was.
@@ -72,7 +73,7 @@ pub fn clearings(country: Country, past: Past) -> List<Clearing> {
     })
 
     homes = village.tofts[..houses].map(toft => toft.at)
-    for at in homes + [to_map(village.church.at)] {
+    for at in homes + [to_map(churches[number].at)] {
       found.push(Clearing { from: at, to: at, radius: 3.5, year })
     }
   }

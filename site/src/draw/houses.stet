@@ -3,7 +3,6 @@ import graphics { Fragment }
 import shading { Quad, Rgb, Rgba, Vec2, noise, random, sign, smoothstep, srgb, vec2 }
 import ../land/plot { village_radius }
 import ../land/terrain { distance_to_segment }
-import ../life/church { Church }
 import ../life/country { Country }
 import ../life/village { Toft, Village }
 import ./bend { to_map, to_picture }
@@ -14,6 +13,14 @@ import ./stage { Now, Stage, Surface }
 
 // A village builds its church when it's this old.
 const church_age = 90
+
+// Half of the length and the width of the smallest cottage, and how much more another may have.
+const smallest_cottage_half = vec2(1.3, 0.85)
+const cottage_range = vec2(0.35, 0.15)
+
+// The room that's left for any cottage, and for a church at its full size.
+pub const largest_cottage_half = smallest_cottage_half + cottage_range
+pub const church_half = half_of(nave_and_tower())
 
 const new_thatch = srgb(0xf0d290)
 const old_thatch = srgb(0xc09a68)
@@ -34,8 +41,12 @@ pub data House {
   has_hearth: Bool = false,
 }
 
+// Where a church's parts go, in the picture. Its nave runs `along` from its tower, and its full
+// `size` is 1. churches.stet finds one for each village.
+pub data Church { at: Vec2, along: Vec2, size: F32 }
+
 // Those that stand in this year, in the picture.
-pub fn houses(country: Country, year: Int) -> List<House> {
+pub fn houses(country: Country, churches: [Church], year: Int) -> List<House> {
   var found = List<House>(), laid = lanes(country, year)
   for number, village in country.villages {
     (age, ways) = (year - village.founded, ways_through(village, country, laid, year))
@@ -45,9 +56,9 @@ pub fn houses(country: Country, year: Int) -> List<House> {
 
     if village.desertion_by(year) is some(desertion) {
       walls = ruin(has_tower: desertion.year - village.founded >= church_age)
-      found.append(walls.map(part => part.placed_as(village.church)))
+      found.append(walls.map(part => part.placed_as(churches[number])))
     } else if age >= church_age {
-      found.append(nave_and_tower().map(part => part.placed_as(village.church)))
+      found.append(nave_and_tower().map(part => part.placed_as(churches[number])))
     }
   }
 
@@ -90,7 +101,7 @@ fn cottage(village: Size, toft: Toft, age: Int) -> House {
   House {
     at: to_picture(toft.at),
     along: toft.along,
-    half: vec2(1.3 + random(seed + 1) * 0.35, 0.85 + random(seed + 2) * 0.15),
+    half: smallest_cottage_half + cottage_range * vec2(random(seed + 1), random(seed + 2)),
     walls: 0.9,
     roof: if is_tiled { tiles } else { new_thatch.mix(old_thatch, random(seed + 3)) },
     is_hipped: not is_tiled and random(seed + 4) < 0.6,
@@ -107,6 +118,13 @@ fn House.placed_as(self, site: Church) -> House {
     half: @half * site.size,
     walls: @walls * site.size,
   }
+}
+
+// Half of the length and the width of a church that has these parts, all of which face east.
+fn half_of(parts: [House]) -> Vec2 {
+  var half = Vec2.zero()
+  for part in parts { half = half.max(part.at.abs() + part.half) }
+  half
 }
 
 // The nave runs east from the tower.

@@ -1,10 +1,9 @@
-import math
 import random
-import ../helpers/countries { meddle, run, scattered, settled }
-import ../helpers/places { holhurst }
+import ../helpers/countries { churches_of, meddle, run, scattered, settled }
 import ../helpers/worlds { sample_in, show }
 import ../land/terrain { distance_to_segment }
 import ../report { Report }
+import ./churches { Churches }
 import ./lanes { lanes }
 import ./platforms { platforms }
 
@@ -28,12 +27,13 @@ test "a deserted village has a platform for every house that it ever had, and no
   expect orchards(country, country.year) == []
 
   // Nobody is left to finish a church.
-  ruins = houses(country, country.year)
+  ruins = houses(country, churches_of(country), country.year)
   expect ruins.all(it => it.roof == rubble and not it.has_hearth)
   expect ruins.size == 3 * (if age < 90 { 3 } else { 7 })
 
   year = before.year - 1
-  expect houses(country, year) == houses(before, year) and platforms(country, year) == []
+  expect houses(country, churches_of(country), year) == houses(before, churches_of(before), year)
+  expect platforms(country, year) == []
   expect orchards(country, year) == orchards(before, year)
 }
 
@@ -49,14 +49,14 @@ fn House.is_near(self, from: Vec2, to: Vec2, margin: F32) -> Bool {
 }
 
 // The parts of the churches and ruins.
-fn masonry(country: Country, year: Int) -> List<House> {
-  houses(country, year).filter(it => not it.has_hearth)
+fn masonry(country: Country, churches: [Church], year: Int) -> List<House> {
+  houses(country, churches, year).filter(it => not it.has_hearth)
 }
 
 // With its rough edges, the busiest lane is drawn 1.4 rods wide, and a track 0.8.
-fn masonry_on_lanes(country: Country, year: Int) -> List<House> {
+fn masonry_on_lanes(country: Country, churches: [Church], year: Int) -> List<House> {
   pieces = lanes(country, year).flat_map(lane => lane.pieces())
-  masonry(country, year).filter(part => {
+  masonry(country, churches, year).filter(part => {
     pieces.any(lane => part.is_near(lane.from, lane.to, if lane.traffic > 1 { 0.7 } else { 0.4 }))
   })
 }
@@ -67,16 +67,17 @@ test "the lanes of a hamlet at (430, 230) pass clear of its church, and then of 
   world.found(vec2(430, 230))
   show(edit world, 1200)
   expect Report.of(world).summary() == "100 households · 868 fields · 467 acres"
-  expect masonry_on_lanes(world.country(), 1200) == []
+  expect masonry_on_lanes(world.country(), world.churches.all, 1200) == []
 
-  built = masonry(world.country(), 1200).filter(it => (it.at - vec2(430, 230)).length() < 30)
+  built = masonry(world.country(), world.churches.all, 1200)
+    .filter(it => (it.at - vec2(430, 230)).length() < 30)
   for year in [1200, 1201] {
     show(edit world, year)
     world.strike(world.country().villages[3].green)
   }
 
-  walls = masonry(world.country(), 1201).filter(it => it.roof == rubble)
-  expect walls.size == 7 and masonry_on_lanes(world.country(), 1201) == []
+  walls = masonry(world.country(), world.churches.all, 1201).filter(it => it.roof == rubble)
+  expect walls.size == 7 and masonry_on_lanes(world.country(), world.churches.all, 1201) == []
   expect walls.all(it => built.any(part => part.distance_to(it.at) == 0))
 }
 
@@ -85,8 +86,10 @@ test "no lane runs under the church of Woolley, Bramstead or Fernden" {
   set_time_limit(3m)
   world = sample_in(1800)
   expect Report.of(world).summary() == "63 households · 1,159 fields · 570 acres"
-  expect masonry(world.country(), 890) == masonry(world.country(), 1800)
-  expect masonry(world.country(), 1800).size == 6 and masonry_on_lanes(world.country(), 1800) == []
+  expect masonry(world.country(), world.churches.all, 890)
+    == masonry(world.country(), world.churches.all, 1800)
+  expect masonry(world.country(), world.churches.all, 1800).size == 6
+    and masonry_on_lanes(world.country(), world.churches.all, 1800) == []
 }
 
 // A cottage on every toft, as there would be if each village were full.
@@ -124,10 +127,10 @@ fn House.floor(self) -> List<Vec2> {
   })
 }
 
-fn expect_buildings_clear(country: Country) {
-  (parts, cottages) = (masonry(country, country.year), every_cottage(country))
-  expect masonry_on_lanes(country, country.year) == []
-  expect buildings_on_ways(country, houses(country, country.year) + cottages) == []
+fn expect_buildings_clear(country: Country, churches: [Church]) {
+  (parts, cottages) = (masonry(country, churches, country.year), every_cottage(country))
+  expect masonry_on_lanes(country, churches, country.year) == []
+  expect buildings_on_ways(country, houses(country, churches, country.year) + cottages) == []
   for part in parts {
     near = cottages.filter(it => (it.at - part.at).length() < 5)
     for place in part.floor() {
@@ -138,28 +141,30 @@ fn expect_buildings_clear(country: Country) {
 }
 
 // Hamlets are founded and the ground is painted, both before the churches are built and after.
-fn much_changed(seed: Size) -> Country {
+fn much_changed(seed: Size) -> (Country, List<Church>) {
   var country = scattered(seed, 0), rng = random.new(seed), built = List<House>()
+  var churches = Churches()
   for _ in 0..12 {
     run(edit country, 15)
     for _ in 0..2 {
       meddle(edit country, edit rng) catch _ {}
     }
 
-    expect masonry(country, country.year).starts_with(built)
-    built = masonry(country, country.year)
+    churches.keep_up_with(country)
+    expect masonry(country, churches.all, country.year).starts_with(built)
+    built = masonry(country, churches.all, country.year)
   }
 
-  country
+  (country, churches.all)
 }
 
 test "in any country, no way runs through a building, and a church stays put on dry, open ground" (
   seed: u16,
 ) {
   set_time_limit(3m)
-  var country = much_changed(seed)
-  expect_buildings_clear(country)
-  expect country.villages.all(village => village.church.size >= 0.5)
+  var (country, churches) = much_changed(seed)
+  expect_buildings_clear(country, churches)
+  expect churches.all(church => church.size >= 0.5)
 
   for id in 0..country.villages.size {
     while country.villages[id].desertion is none {
@@ -167,38 +172,19 @@ test "in any country, no way runs through a building, and a church stays put on 
     }
   }
 
-  expect_buildings_clear(country)
+  // Placed afresh after all that, each is where it was at first.
+  expect churches_of(country) == churches
+  expect_buildings_clear(country, churches)
 }
 
 test "no way cuts the corner of a cottage" {
-  country = much_changed(0)
+  (country, _) = much_changed(0)
   expect buildings_on_ways(country, every_cottage(country)) == []
 }
 
-test "nearly every church faces east, and the opening three do" {
-  set_time_limit(3m)
-  villages = List.filled_by(12, seed => scattered(seed, 0).villages).flat_map(it => it)
-  expect villages.count(it => it.church.along == vec2(1, 0)) * 10 >= villages.size * 9
-  expect sample_in(1000).country().villages.all(it => it.church.along == vec2(1, 0))
-}
-
-fn describe(church: Church) -> Text {
-  [x, y, size] = [to_map(church.at).x, to_map(church.at).y, church.size].map(
-    it => F64(it).to_fixed(1)
-  ) else panic("there are three")
-  degrees = (F64(-church.along.y).atan2(F64(church.along.x)) * 180.0 / math.pi).round()
-  "at ({x}, {y}), {size} of full size, {degrees.to_int_clamped(-180, 180)} degrees north of east"
-}
-
-test "three churches face east, and Holhurst's is turned to fit" {
-  set_time_limit(3m)
-  var world = sample_in(1000)
-  world.found(holhurst)
-  show(edit world, 1200)
-  expect world.country().villages.map(village => describe(village.church)) == [
-    "at (164.1, 103.9), 1.0 of full size, 0 degrees north of east",
-    "at (349.3, 85.8), 0.8 of full size, 0 degrees north of east",
-    "at (265.9, 217.1), 1.0 of full size, 0 degrees north of east",
-    "at (421.1, 226.8), 0.8 of full size, 30 degrees north of east",
-  ]
+test "a ruin takes up no more room than is left for its church" {
+  corners = ruin(has_tower: true).flat_map(part => part.floor())
+  expect corners.all(
+    at => at.x.abs() < church_half.x + 0.001 and at.y.abs() < church_half.y + 0.001
+  )
 }

@@ -6,6 +6,11 @@ import ../life/country { Country }
 import ./bend { to_map }
 import ./stage { Now, Stage, Surface }
 
+// Half of the width of the quietest way and of the busiest, whose edges stray by the `roughness`.
+pub const narrowest_half: F32 = 0.3
+pub const widest_half: F32 = 0.62
+pub const roughness: F32 = 0.08
+
 const dust = srgb(0xd8c08a)
 const planks = srgb(0x8a6a48)
 
@@ -39,7 +44,7 @@ pub fn Lane.pieces(self) -> List<Lane> {
 }
 
 fn Lane.half_width(self, now: Now) -> F32 {
-  max(mix(0.3, 0.62, smoothstep(0, 14, @traffic)), now.pixel * 0.6)
+  max(mix(narrowest_half, widest_half, smoothstep(0, 14, @traffic)), now.pixel * 0.6)
 }
 
 pub fn Lane.quad(self, now: Now) -> Quad {
@@ -50,7 +55,7 @@ pub fn Lane.quad(self, now: Now) -> Quad {
 pub fn Lane.color_at(self, pixel: Fragment, stage: Stage) -> Rgba? {
   at = pixel.position_2d()
   rough = (noise(at * 2.3) - 0.5) * stage.now.detail(0.8)
-  outside = distance_to_segment(at, @from, @to) - @half_width(stage.now) + rough * 0.16
+  outside = distance_to_segment(at, @from, @to) - @half_width(stage.now) + rough * (2 * roughness)
   coverage = stage.now.coverage(outside) * saturate((stage.now.year - @year) * 2)
   if coverage == 0 { return none }
 

@@ -25,7 +25,7 @@ data Moving { bushes: gpu.Buffer<Crown>, figures: gpu.Buffer<Crown>, smoke: gpu.
 pub fn Scene.new(world: World) -> Scene {
   maps = Maps { soil: blank_map(1), relief: blank_map(1), open: blank_map(2) }
   ground.copy_terrain(world.ground(), maps.soil)
-  works = Works(world.country(), world.past, world.touched)
+  works = Works(world)
   Scene { edition: world.edition, maps, wildwood: trees.wildwood(), works }
 }
 
@@ -74,7 +74,7 @@ pub fn Scene.draw(edit self, world: World, canvas: HTMLCanvasElement, camera: Ca
 fn Scene.keep_up_with(edit self, world: World) {
   before = replace(edit @edition, world.edition)
   if before.ground != @edition.ground { ground.copy_terrain(world.ground(), @maps.soil) }
-  if before.fields != @edition.fields { @works = Works(world.country(), world.past, world.touched) }
+  if before.fields != @edition.fields { @works = Works(world) }
 }
 
 // These aren't among the frame's own passes, since the loop over the trees has to come after them.

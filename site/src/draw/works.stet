@@ -1,7 +1,6 @@
 // What people had made by the year that's shown, ready for the GPU to draw.
 import gpu
-import ../life/country { Country }
-import ../life/past { Past }
+import ../world { World }
 import ./clearings { Clearing }
 import ./crowns { Crown }
 import ./fields { FurlongLook, RidgeLook }
@@ -25,17 +24,18 @@ pub data Works {
   highlights: gpu.Buffer<Highlight>,
 }
 
-pub fn Works.new(country: Country, past: Past, touched: Size?) -> Works {
+pub fn Works.new(world: World) -> Works {
+  (country, past, churches) = (world.country(), world.past, world.churches.all)
   Works {
-    clearings: gpu.Buffer.of(clearings.clearings(country, past)),
+    clearings: gpu.Buffer.of(clearings.clearings(country, churches, past)),
     furlongs: gpu.Buffer.of(fields.furlong_looks(country)),
     ridges: gpu.Buffer.of(fields.ridge_looks(country, past)),
     lanes: gpu.Buffer.of(lanes.lanes(country, past.year).flat_map(lane => lane.pieces())),
     hedges: gpu.Buffer.of(hedges.hedges(country, past).flat_map(hedge => hedge.pieces())),
-    houses: gpu.Buffer.of(houses.houses(country, past.year)),
+    houses: gpu.Buffer.of(houses.houses(country, churches, past.year)),
     platforms: gpu.Buffer.of(platforms.platforms(country, past.year)),
     orchards: gpu.Buffer.of(houses.orchards(country, past.year)),
-    highlights: gpu.Buffer.of(highlights.highlights(country, past, touched)),
+    highlights: gpu.Buffer.of(highlights.highlights(country, past, world.touched)),
   }
 }
 

@@ -1,11 +1,11 @@
 // Generated countries, and the things that someone might do to them.
 import random { Rng }
 import shading { Vec2, vec2 }
-import ../draw/bend { to_map }
+import ../draw/churches { Churches }
+import ../draw/houses { Church }
 import ../land/husbandry { walk_between }
 import ../land/terrain { Brush, Terrain }
 import ../life/country { Country }
-import ../life/village { Village }
 
 pub fn run(edit country: Country, years: Int) {
   for _ in 0..years { country.pass_year() }
@@ -93,8 +93,9 @@ pub fn ridges_on_cliffs(country: Country) -> List<Int> {
   })
 }
 
-// A place in a village's church, as it would be at full size and facing east, from its middle.
-pub fn in_church(village: Village, offset: Vec2) -> Vec2 {
-  church = village.church
-  to_map(church.at + offset.rotate(church.along) * church.size)
+// They're placed afresh, with nothing kept from earlier.
+pub fn churches_of(country: Country) -> List<Church> {
+  var churches = Churches()
+  churches.keep_up_with(country)
+  churches.all
 }

@@ -1,5 +1,6 @@
 // The world that the page opens on, and ways to work a world with no page.
 import shading { Vec2 }
+import ../draw/bend { to_map }
 import ../land/terrain { Brush }
 import ../life/country { Country }
 import ../life/descent { Descent }
@@ -60,4 +61,10 @@ pub fn divided_field(world: World) -> Descent {
   })
 
   found else panic("there should be such a field")
+}
+
+// A place in a village's church, as it would be at full size and facing east, from its middle.
+pub fn in_church(world: World, village: Size, offset: Vec2) -> Vec2 {
+  church = world.churches.all[village]
+  to_map(church.at + offset.rotate(church.along) * church.size)
 }

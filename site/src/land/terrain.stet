@@ -155,6 +155,11 @@ pub fn Terrain.turves_under(self, brush: Brush, from: Vec2, to: Vec2) -> List<Tu
   cells_under(brush, from, to).map(cell => Turf { cell, ground: @cells[cell] })
 }
 
+// Those in a square about a place.
+pub fn Terrain.turves_near(self, place: Vec2, reach: F32) -> List<Turf> {
+  cells_in(place - reach, place + reach).map(cell => Turf { cell, ground: @cells[cell] })
+}
+
 pub fn Terrain.put_back(edit self, turves: [Turf]) {
   claim every cell, ground in @cells {
     if any turf in turves { turf.cell == cell } {

@@ -9,11 +9,10 @@ import ../land/terrain { Brush, Terrain, distance_to_segment }
 import ../rules/choice { Offer, best_offer, is_any_worth_taking }
 import ../rules/holdings { swaps_only }
 import ../rules/register { Register, Strip, adds_deeds, gives, keeps_land }
-import ./church { Church }
 import ./frontier { Frontier }
 import ./names
 import ./people { People, living }
-import ./village { Village, tofts_around }
+import ./village { Village, ground_around, tofts_around }
 
 pub const first_year = 800
 
@@ -178,15 +177,13 @@ pub fn Country.found(edit self, place: Vec2) {
   @is_reviewed = true
 
   id = @villages.size
-  name = names.place_name(@seed + id)
-  church = Church(green, church_toft, tofts, @survey, @terrain)
   @villages.push(Village {
-    name,
+    name: names.place_name(@seed + id),
     green,
     founded: @year,
     church_toft,
     tofts,
-    church,
+    first_ground: ground_around(green, @terrain),
     census: [settlers],
   })
 

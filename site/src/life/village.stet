@@ -2,8 +2,7 @@
 import shading { Vec2, direction, random, sqrt }
 import ../land/plot { Site, passes_clear, village_radius }
 import ../land/polygon { Side }
-import ../land/terrain { Terrain, distance_to_segment }
-import ./church { Church }
+import ../land/terrain { Terrain, Turf, distance_to_segment }
 
 const green_radius: F32 = 4.5
 const house_spacing: F32 = 3.5
@@ -17,15 +16,16 @@ pub data Toft { number: Size, at: Vec2, along: Vec2 }
 pub data Desertion { year: Int, houses: Size }
 
 // `tofts` are for the houses, which fill them in order. No house is built on `church_toft`, even if
-// the church has to stand elsewhere. `census` has the number of households in each year since the
-// village was founded. `struck` is the year of its latest pestilence.
+// the church has to stand elsewhere. `first_ground` is the ground around the green as it was at the
+// founding, whatever has been painted since. `census` has the number of households in each year
+// from then on, and `struck` is the year of the latest pestilence.
 pub data Village {
   name: Text,
   green: Vec2,
   founded: Int,
   church_toft: Toft,
   tofts: List<Toft>,
-  church: Church,
+  first_ground: Frozen<List<Turf>>,
   census: List<Size> = [],
   struck: Int? = none,
   desertion: Desertion? = none,
@@ -49,6 +49,11 @@ pub fn Village.mourn(edit self, survivors: Size, year: Int) {
 
 pub fn Village.site(self) -> Site {
   Site { green: @green, tofts: [@church_toft.at] + @tofts.map(toft => toft.at) }
+}
+
+// It goes far enough beyond the rim to give the ground under any building.
+pub fn ground_around(green: Vec2, terrain: Terrain) -> Frozen<List<Turf>> {
+  Frozen.of(terrain.turves_near(green, village_radius + 8))
 }
 
 // Tofts spiral out from the green, on dry ground, and clear of anywhere that a lane might run.

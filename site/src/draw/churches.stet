@@ -1,17 +1,16 @@
-// Where a village's church stands. That's settled as the village is founded, clear of anywhere that
-// a way might ever run, and has no effect on the rules.
+// Where each village's church stands. It goes by the village as it was founded, and keeps clear of
+// anywhere that a way might ever run, so it never has to move.
 import math { pi }
 import shading { Vec2, direction, vec2 }
-import ../draw/bend { to_map, to_picture }
-import ../draw/footprint { Footprint, way }
 import ../land/plot { house_clearance, village_radius }
 import ../land/survey { Survey }
-import ../land/terrain { Terrain, distance_to_segment }
-import ./village { Toft }
-
-// Half of the length and the width of a church at its full size, and of the largest cottage.
-const church_half = vec2(2.3, 0.85)
-const cottage_half = vec2(1.65, 1)
+import ../land/terrain { Terrain, Turf, distance_to_segment }
+import ../life/country { Country }
+import ../life/village { Toft, Village }
+import ./bend { to_map, to_picture }
+import ./footprint { Footprint, way }
+import ./houses { Church, church_half, largest_cottage_half }
+import ./lanes { narrowest_half, roughness, widest_half }
 
 // A furlong may come half a rod inside a village's radius, and no nearer.
 const rim_radius = village_radius - 0.5
@@ -20,35 +19,59 @@ const rim_radius = village_radius - 0.5
 const rim_places = 400
 const slack: F32 = 0.14
 
-// Half of the width of the busiest lane, and of a track with its slack. Their edges are rough.
-const lane_half: F32 = 0.7
-const track_half: F32 = 0.58
+// Half of the width that's left for the busiest lane, and for a track, which has a little to spare.
+const lane_half = widest_half + roughness
+const track_half = narrowest_half + roughness + slack + 0.06
 
 // How far a church may be turned from the east, in steps of 15 degrees, from the least.
 const turns = [0, 1, -1, 2, -2, 3, -3, 4, -4, 5, -5, 6]
 
-// It's `at` a place in the picture, and its nave runs `along` from its tower. Its full `size` is 1.
-pub data Church { at: Vec2, along: Vec2, size: F32 }
+// All that a church's place follows from. The seed stands for the survey.
+data Setting { seed: Size, green: Vec2, own: Toft, tofts: List<Toft>, ground: Frozen<List<Turf>> }
+
+fn Setting.of(village: Village, seed: Size) -> Setting {
+  Village { green, church_toft, tofts, first_ground, .. } = village
+  Setting { seed, green, own: church_toft, tofts, ground: first_ground }
+}
+
+// `all` has a church for each village, whether or not it's been built. Finding a place is slow, so
+// each is kept for as long as its setting stays the same, even when history is lived again.
+pub type Churches { pub readonly all: List<Church> = [], settings: List<Setting> = [] }
+
+pub fn Churches.new() -> Churches { Churches {} }
+
+pub fn Churches.keep_up_with(edit self, country: Country) {
+  settings = country.villages.map(village => Setting.of(village, country.seed))
+  while not settings.starts_with(@settings) { _ = (@settings.pop(), @all.pop()) }
+  if settings.size == @settings.size { return }
+
+  var ground = copy country.terrain
+  for setting in settings[@settings.size..] {
+    ground.put_back(setting.ground.value)
+    @all.push(place(setting, country.survey, ground))
+  }
+
+  @settings = settings
+}
 
 // It faces east by its toft if it can, or else anywhere in the village. Only then is it turned, and
 // only after that made smaller than a cottage. The last resort is small enough for any toft.
-pub fn Church.new(
-  green: Vec2,
-  own: Toft,
-  tofts: [Toft],
-  survey: Survey,
-  terrain: Terrain,
-) -> Church {
-  cottages =
-    tofts.map(it => Footprint { at: to_picture(it.at), along: it.along, half: cottage_half })
-  (toft, taken) = (own.at, cottages + possible_ways(green, [own] + tofts, survey))
-  close = spots_around(toft, 3, green, taken)
+fn place(setting: Setting, survey: Survey, terrain: Terrain) -> Church {
+  Setting { green, own, tofts, .. } = setting
+  cottages = tofts.map(toft => Footprint {
+    at: to_picture(toft.at),
+    along: toft.along,
+    half: largest_cottage_half,
+  })
+
+  taken = cottages + possible_ways(green, [own] + tofts, survey)
+  close = spots_around(own.at, 3, green, taken)
   if fit(close, [0], [1, 0.9, 0.8], terrain) is some(church) { return church }
-  spots = spots_around(toft, 32, green, taken)
+  spots = spots_around(own.at, 32, green, taken)
   fit(spots, turns, [1, 0.9, 0.8, 0.7], terrain)
     else fit(spots, turns, [0.6], terrain)
     else fit(spots, turns, [0.5, 0.4, 0.3], terrain)
-    else Church { at: to_picture(toft), along: vec2(1, 0), size: 0.2 }
+    else Church { at: to_picture(own.at), along: vec2(1, 0), size: 0.2 }
 }
 
 // Whatever is painted later, a lane joins two junctions, and a headland is beyond the village's
