@@ -7,6 +7,7 @@ import ./helpers/controls {
 }
 import ./helpers/countries { middle_of }
 import ./helpers/places { east_field, north_field }
+import ./helpers/registers { holder }
 import ./helpers/viewer { Viewer }
 import ./helpers/worlds { divided_field, sample_in }
 
@@ -22,7 +23,7 @@ test "touching a field gives its descent, and each step leads to its year" {
 
   land = world.country().land
   holding =
-    land.fields_of(land.deeds[descent.deed].owner).map(id => land.area_of(land.deeds[id].strip))
+    land.fields_of(holder(land.deeds[descent.deed])).map(id => land.area_of(land.deeds[id].strip))
   (acres, all_acres) =
     ((F64(descent.area) / 160.0).to_fixed(1), (F64(holding.sum()) / 160.0).to_fixed(1))
   expect tab.texts(css(".descent p")) == [

@@ -2,7 +2,7 @@
 import random { Rng }
 import shading { Vec2, vec2 }
 import ./helpers/countries { eventful, middle_of, ridges_on_cliffs, run, scattered, settled }
-import ./helpers/registers { holder, past_in }
+import ./helpers/registers { holder, past_in, pasture_in }
 import ./helpers/worlds { hold, show }
 import ./land/husbandry { can_plow, walk_between }
 import ./land/terrain { Brush, Terrain }
@@ -151,8 +151,7 @@ test "brushes and hamlets respect pasture and its ways, just as they did the plo
 
   expect refusals > 4 and grassed.country().terrain == plowed.country().terrain
   expect cut_off_fields(grassed.country()) == []
-  far_pasture = grassed.country().land
-    .fields_of(none)
+  far_pasture = pasture_in(grassed.country().land)
     .map(field => middle_of(grassed.country(), field))
     .max_by(at => (at - green).length())
   expect grassed.found(far_pasture else green) fails Objection.too_near_fields

@@ -9,6 +9,7 @@ import ./helpers/colors { brightness, is_green }
 import ./helpers/controls { messages, pause_in, ring_center, saved_country, strike_in, summary }
 import ./helpers/countries { middle_of }
 import ./helpers/places { bramstead, fernden, woolley }
+import ./helpers/registers { pasture_in }
 import ./helpers/viewer { Viewer }
 import ./helpers/worlds { in_church, sample_in, show, struck_in }
 import ./world { World }
@@ -113,10 +114,10 @@ test "pasture is grass, unlike fallow, and has no household's color" {
   set_time_limit(6m)
   (viewer, world) = (Viewer(), struck_in(1349, [woolley]))
   (country, now) = (world.country(), world.now(1, 1))
-  pasture = country.land.fields_of(none).map(id => middle_of(country, id))
+  pasture = pasture_in(country.land).map(id => middle_of(country, id))
   fallow = world.past.fields().filter(id => {
     deed = country.land.deeds[id]
-    deed.owner is not none and Sowing.of(country.land, deed.strip).task(now.time) == :grazing
+    deed.tenure is :plowland(_) and Sowing.of(country.land, deed.strip).task(now.time) == :grazing
   })
 
   strike_in(viewer, 1349, [woolley])
@@ -155,7 +156,7 @@ fn contrast(viewer: Viewer, pairs: [(Vec2, Vec2)]) -> Int {
 // Two places in the middle of each broad field of pasture, so many ridges from its first edge.
 fn across_pasture(world: World, crest: F32, hollow: F32) -> List<(Vec2, Vec2)> {
   country = world.country()
-  strips = country.land.fields_of(none).map(id => country.land.deeds[id].strip)
+  strips = pasture_in(country.land).map(id => country.land.deeds[id].strip)
   strips.filter(strip => strip.width() is 6 | 8).map(strip => {
     (country.point_on(strip.from, crest, 0.5), country.point_on(strip.from, hollow, 0.5))
   })

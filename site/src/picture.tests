@@ -12,6 +12,7 @@ import ./draw/smoke { Puff, puffs_per_house }
 import ./helpers/colors { brightness, is_dusty, is_foliage, is_golden, is_green, is_water }
 import ./helpers/controls { pause_in }
 import ./helpers/countries { middle_of }
+import ./helpers/registers { holder }
 import ./helpers/viewer { Viewer }
 import ./helpers/worlds { divided_field, in_church, sample_in }
 import ./land/terrain { distance_to_segment }
@@ -183,7 +184,7 @@ test "a touched field is outlined, and its way home is marked until it's let go"
   expect viewer.percent(edge, color => brightness(color) > 240) == 100
   expect viewer.percent(along_way, color => color.r > 230) >= 90
 
-  others = country.land.fields_of(country.land.deeds[deed].owner).filter(id => id != deed)
+  others = country.land.fields_of(holder(country.land.deeds[deed])).filter(id => id != deed)
   their_edges = others.map(id => country.point_on(country.land.deeds[id].strip.from, 0, 0.5))
   expect viewer.percent(their_edges, color => color.r > 190 and color.b > 150) >= 80
 

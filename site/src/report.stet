@@ -33,8 +33,10 @@ pub data Report {
 pub fn Report.of(world: World) -> Report {
   (country, year) = (world.country(), world.past.year)
   deeds = world.past.fields().map(id => country.land.deeds[id])
-  (fields, pasture) =
-    (deeds.filter(deed => deed.owner is not none), deeds.filter(deed => deed.owner is none))
+  (fields, pasture) = (
+    deeds.filter(deed => deed.tenure is :plowland(_)),
+    deeds.filter(deed => deed.tenure == :pasture),
+  )
   villages = country.villages.filter(village => village.founded <= year)
   Report {
     year,

@@ -3,6 +3,7 @@
 import shading { vec2 }
 import ./helpers/countries { middle_of }
 import ./helpers/places { bramstead, east_field, fernden, north_field, woolley }
+import ./helpers/registers { holder, pasture_in }
 import ./helpers/worlds { fingerprint, hold, sample_in, show, struck_in }
 import ./life/country { Objection }
 import ./life/descent { Step }
@@ -26,7 +27,7 @@ test "the Black Death leaves seven of Woolley's households, and 23 furlongs of p
   held = survivors.map(id => perches_of(land, id))
   expect held.sum() == 15_578 and held.min() == 2222 and held.max() == 2233
 
-  grassed = Set.of(land.fields_of(none).map(id => land.ridges[land.deeds[id].strip.from].furlong))
+  grassed = Set.of(pasture_in(land).map(id => land.ridges[land.deeds[id].strip.from].furlong))
   expect grassed.size == 23 and after.country().frontier.assarts.count(it => it.village == 0) == 48
 
   var earlier = after
@@ -107,14 +108,14 @@ test "a village of seven is deserted for good, and one of eight lives on" {
 test "the years go on with nobody left, and a later hamlet takes none of the pasture" {
   var world = struck_in(850, [woolley, bramstead, fernden])
   expect summary_of(world) == "0 households · 0 fields · 0 acres · 46 acres of pasture"
-  pasture = world.country().land.fields_of(none)
+  pasture = pasture_in(world.country().land)
 
   show(edit world, 1000)
   expect world.found(bramstead) fails Objection.too_near_village
   world.found(vec2(60, 250))
   show(edit world, 1800)
   expect Report.of(world).year == 1800 and Report.of(world).fields > 100
-  expect world.country().land.fields_of(none) == pasture
+  expect pasture_in(world.country().land) == pasture
 }
 
 test "a hamlet that's struck as it's founded leaves no pasture, but the forest isn't unbroken" {
@@ -196,13 +197,13 @@ test "Mildred Webb and Leofric Shepherd exchange fields, and each is joined to o
 test "a field that was had by exchange passes to the heirs with the rest" {
   var world = sample_in(1500)
   field = exchange(edit world, north_field, east_field).deed
-  leofric = world.country().land.deeds[field].owner else panic("it's plowland")
+  leofric = holder(world.country().land.deeds[field])
   show(edit world, 1502)
 
   land = world.country().land
   expect world.country().people.households[leofric].ends == 1502 and perches_of(land, leofric) == 0
   left = land.deeds.filter(deed => match deed.cause {
-    :inherited(parent) | :divided(parent) => land.deeds[parent].owner == leofric
+    :inherited(parent) | :divided(parent) => land.deeds[parent].tenure == :plowland(leofric)
     else => false
   })
 
@@ -276,8 +277,8 @@ test "an exchange decides who lives through a pestilence in the same year" {
 
   (hers, his) = (exchange(edit world, cuthberts, hildas), descent_at(edit world, hildas))
   expect his.holding.sum() == 1851 and hers.holding.sum() == 1928
-  [some(cuthbert), some(hilda)] =
-    [his, hers].map(it => world.country().land.deeds[it.deed].owner) else panic("both are plowland")
+  (cuthbert, hilda) =
+    (holder(world.country().land.deeds[his.deed]), holder(world.country().land.deeds[hers.deed]))
 
   world.strike(woolley)
   expect not world.country().people.present.has(cuthbert)

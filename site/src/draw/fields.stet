@@ -79,9 +79,12 @@ pub fn ridge_looks(country: Country, past: Past) -> List<RidgeLook> {
       width: F32(deed.strip.width()),
       cleared: F32(past.ridges[at].cleared else past.year),
       sowing: Sowing.of(country.land, deed.strip),
-      livery: deed.owner.map(owner => livery(country.people.households[owner].founder))
-        else look.livery,
-      is_pasture: deed.owner is none,
+      livery: if deed.tenure is :plowland(owner) {
+        livery(country.people.households[owner].founder)
+      } else {
+        look.livery
+      },
+      is_pasture: deed.tenure == :pasture,
     }
   })
 }

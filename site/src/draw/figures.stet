@@ -18,9 +18,9 @@ const tunics = [srgb(0xc03a2a), srgb(0x3a62b0), srgb(0xeeeadc)]
 pub fn figures(country: Country, past: Past, time: F32) -> List<Crown> {
   var blobs = List<Crown>()
   for id in past.fields() {
-    Deed { strip, owner, .. } = country.land.deeds[id]
+    Deed { strip, tenure, .. } = country.land.deeds[id]
     if past.year - (past.ridges[strip.from].cleared else past.year) < 3 { continue }
-    task = if owner is none { Task.grazing } else { Sowing.of(country.land, strip).task(time) }
+    task = if tenure == :pasture { Task.grazing } else { Sowing.of(country.land, strip).task(time) }
     add_workers(edit blobs, country, strip, task, time)
   }
 

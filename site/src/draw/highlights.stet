@@ -22,7 +22,7 @@ pub data Highlight { from: Vec2, to: Vec2, start: F32, pen: Pen }
 pub fn highlights(country: Country, past: Past, touched: Size?) -> List<Highlight> {
   deed = country.land.deeds[past.ridges[touched else return []].deed else return []]
   var found = List<Highlight>()
-  if deed.owner is some(owner) {
+  if deed.tenure is :plowland(owner) {
     for field in past.fields_of(country.land, owner) {
       found.append(trace_out(outline(country, country.land.deeds[field].strip), holding_pen))
     }

@@ -86,7 +86,7 @@ pub fn middle_of(country: Country, deed: Size) -> Vec2 {
 // The cleared ridges that have a place where oxen couldn't take a step, along a furrow or an end.
 pub fn ridges_on_cliffs(country: Country) -> List<Int> {
   List.filled_by(country.land.ridges.size, at => at).filter(at => {
-    country.land.owner_of(at) is not none and any k in 0..=20 {
+    country.land.tenure_of(at) is :plowland(_) and any k in 0..=20 {
       (from, to) = (country.point_on(at, 0, F32(k) / 20), country.point_on(at, 1, F32(k) / 20))
       walk_between(country.terrain, from, to) is none
     }

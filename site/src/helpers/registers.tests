@@ -15,7 +15,18 @@ pub fn two_furlongs() -> Register {
 
 pub fn strip(from: Size, to: Size) -> Strip { Strip { from, to } }
 
-pub fn holder(deed: Deed) -> Size { deed.owner else panic("it should be plowland") }
+pub fn holder(deed: Deed) -> Size {
+  :plowland(owner) = deed.tenure else panic("it should be plowland")
+  owner
+}
+
+// The deeds of all the pasture, as it lies.
+pub fn pasture_in(land: Register) -> List<Size> {
+  List
+    .filled_by(land.deeds.size, id => Size(id))
+    .filter(id => land.is_pasture(id))
+    .sorted_by(id => land.deeds[id].strip.from)
+}
 
 // Where a household's fields begin and end.
 pub fn strips_of(register: Register, owner: Size) -> List<(Size, Size)> {

@@ -38,7 +38,8 @@ pub fn hold(edit world: World, brush: Brush, place: Vec2, time: Duration) {
 pub fn fingerprint(country: Country) -> Int {
   var sum = 0
   for deed in country.land.deeds {
-    for part in [deed.year, deed.strip.from, deed.strip.to, deed.owner else -1] {
+    owner = if deed.tenure is :plowland(id) { Int(id) } else { -1 }
+    for part in [deed.year, deed.strip.from, deed.strip.to, owner] {
       sum = (sum * 31 + part) % 1_000_000_007
     }
   }

@@ -7,7 +7,7 @@ import ../land/husbandry { walk_between }
 import ../land/plot { Gate, Plot }
 import ../land/polygon { Polygon }
 import ../land/terrain { Brush }
-import ../rules/register { Deed, Strip }
+import ../rules/register { Deed, Strip, Tenure }
 import ./country { Country }
 
 // The ground as it is today. Each block has its plot, whether or not it has been entered, and each
@@ -142,7 +142,9 @@ fn expect_best_clearings(edit country: Country, outlook: Outlook) {
   for at, ridge in country.land.ridges {
     field = ridge.deed else continue
     cleared.add(at)
-    if country.land.deeds[field].owner is none and not pasture.has(field) { pasture.push(field) }
+    if country.land.deeds[field].tenure == :pasture and not pasture.has(field) {
+      pasture.push(field)
+    }
   }
 
   earlier = country.land.deeds.size
@@ -165,7 +167,7 @@ fn expect_best_clearings(edit country: Country, outlook: Outlook) {
       continue
     }
 
-    expect clearings.first()?.owner == id
+    expect clearings.first()?.tenure == Tenure.plowland(id)
     Deed { strip, cause, .. } = clearings.remove(0)
     if cause is :plowed_again(field) {
       best = open.filter(it => it.pasture is not none).min_by(it => (-it.worth, it.pasture else 0))
@@ -231,7 +233,7 @@ test "however the country is meddled with, each field's way leads to its owner's
   (land, junctions) = (country.land, country.survey.junctions)
   var of_later_hamlets = 0
   for at, ridge in land.ridges {
-    owner = land.owner_of(at) else continue
+    :plowland(owner) = land.tenure_of(at) else continue
     village = country.villages[country.people.households[owner].village]
     expect country.people.present.has(owner)
     expect country.lanes_home(at).last() == village.green

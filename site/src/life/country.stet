@@ -216,7 +216,7 @@ pub fn Country.strike(edit self, place: Vec2) {
     village.struck == @year
       and (old @villages)[id].struck != @year
       and every at in 0..@land.ridges.size {
-        @land.village_of(at) == id or @land.owner_of(at) == (old @land).owner_of(at)
+        @land.village_of(at) == id or @land.tenure_of(at) == (old @land).tenure_of(at)
       }
   }
 
@@ -240,7 +240,7 @@ pub fn Country.exchange(edit self, one: Size, other: Size) {
   claim identical(self, Country { ..old self, land: @land })
   claim every at in 0..@land.ridges.size {
     @land.village_of(at) == (old @land).village_of(at)
-      and any kept in 0..@land.ridges.size { @land.owner_of(kept) == (old @land).owner_of(at) }
+      and any kept in 0..@land.ridges.size { @land.tenure_of(kept) == (old @land).tenure_of(at) }
   }
 
   if @year == last_year { fail Objection.too_late }
@@ -259,16 +259,20 @@ pub fn Country.exchange(edit self, one: Size, other: Size) {
 spec fn are_neighbors_fields(land: Register, one: Size, other: Size) -> Bool {
   one < land.ridges.size
     and other < land.ridges.size
-    and land.owner_of(one) is not none
-    and land.owner_of(other) is not none
-    and land.owner_of(one) != land.owner_of(other)
+    and land.tenure_of(one) is :plowland(_)
+    and land.tenure_of(other) is :plowland(_)
+    and land.tenure_of(one) != land.tenure_of(other)
     and land.village_of(one) == land.village_of(other)
 }
 
 // The ridge may be in a furlong that has yet to be marked out.
 fn Country.holder_of(self, ridge: Size) -> Size {
-  field = @land.ridges.get(ridge)?.deed else fail Objection.no_field
-  @land.deeds[field].owner else fail Objection.is_pasture
+  if ridge >= @land.ridges.size { fail Objection.no_field }
+  match @land.tenure_of(ridge) {
+    :woodland => fail Objection.no_field
+    :pasture => fail Objection.is_pasture
+    :plowland(owner) => owner
+  }
 }
 
 fn Country.review_ground(edit self) {
@@ -297,10 +301,8 @@ pub fn Country.pass_year(edit self) {
 // The more land a household has to plow, the fewer days it can spare.
 fn Country.put_labor_by(edit self) {
   var held = Map<Size, Int>()
-  for ridge in @land.ridges {
-    if ridge.deed is some(id) and @land.deeds[id].owner is some(owner) {
-      held.get_or_insert(owner, 0) += ridge.area
-    }
+  for at, ridge in @land.ridges {
+    if @land.tenure_of(at) is :plowland(owner) { held.get_or_insert(owner, 0) += ridge.area }
   }
 
   for id in copy @people.present {
@@ -334,7 +336,7 @@ fn Country.take_offer(edit self, village: Size, id: Size, offer: Offer) {
   proved require best_offer(@frontier.offers(@land, village), @people.households[id].labor) == offer
   claim @people.households[id].labor == old @people.households[id].labor - offer.toil
   claim if offer.pasture is some(field) {
-    gives(old @land, @land, (old @land).deeds[field].strip, id)
+    gives(old @land, @land, (old @land).deeds[field].strip, :plowland(id))
   }
 
   claim @year == old @year and adds_deeds(old @land, @land, @year)
@@ -383,7 +385,7 @@ pub fn Country.lanes_home(self, ridge: Size) -> List<Vec2> {
   spec home = @frontier.assarts[@land.ridges[ridge].furlong].village
   claim result.size > 0 and identical(result[result.size - 1], @villages[home].green)
   claim result.size > 0
-    and if @land.owner_of(ridge) is some(owner) {
+    and if @land.tenure_of(ridge) is :plowland(owner) {
       identical(result[result.size - 1], @villages[@people.households[owner].village].green)
     }
 

@@ -42,7 +42,7 @@ test "each field is held by a living household, and its way leads to that househ
   for _ in 0..20 {
     run(edit country, 25)
     for at in 0..country.land.ridges.size {
-      owner = country.land.owner_of(at) else continue
+      :plowland(owner) = country.land.tenure_of(at) else continue
       expect country.people.present.has(owner)
 
       way = country.land.way_home(at).map(id => country.land.ways.points[id].junction)

@@ -30,10 +30,15 @@ pub data Descent {
 pub fn Descent.of(country: Country, past: Past, ridge: Size) -> Descent? {
   (land, id) = (country.land, try past.ridges[ridge].deed)
   (deed, furlong) = (land.deeds[id], land.ridges[ridge].furlong)
-  holding = if deed.owner is some(owner) { past.fields_of(land, owner) } else { [] }
+  var owner: Text? = none, holding = List<Size>()
+  if deed.tenure is :plowland(household) {
+    (owner, holding) =
+      (country.people.households[household].name(), past.fields_of(land, household))
+  }
+
   Descent {
     deed: id,
-    owner: deed.owner.map(owner => country.people.households[owner].name()),
+    owner,
     village: country.villages[country.frontier.assarts[furlong].village].name,
     area: land.area_of(deed.strip),
     walk: country.frontier.walk_to(land, furlong, (deed.strip.from + deed.strip.to) / 2),
@@ -111,7 +116,8 @@ fn step_for(country: Country, id: Size) -> Step {
 }
 
 fn owner_of(country: Country, deed: Deed) -> read Household {
-  country.people.households[deed.owner else panic("only pasture has no owner")]
+  :plowland(owner) = deed.tenure else panic("no household holds pasture")
+  country.people.households[owner]
 }
 
 // The ridges that any of the steps has touched.

@@ -13,8 +13,8 @@ fn village_of(country: Country, field: Field) -> Size {
 }
 
 fn foretold_objection(country: Country, one: Field, other: Field) -> Objection? {
-  if one.owner is none or other.owner is none { return :is_pasture }
-  if one.owner == other.owner { return :same_household }
+  if one.tenure == :pasture or other.tenure == :pasture { return :is_pasture }
+  if one.tenure == other.tenure { return :same_household }
   if village_of(country, one) != village_of(country, other) { return :other_village }
   none
 }
@@ -30,28 +30,29 @@ fn expect_foretold(edit country: Country, edit rng: Rng, one: Field, other: Fiel
   }
 
   expect foretold_objection(before, one, other) is none
+  (:plowland(first), :plowland(second)) =
+    (one.tenure, other.tenure) else panic("both were plowland")
   swapped = fields_in(before).map(field => Field {
     ..field,
-    owner: if field == one {
-      other.owner
+    tenure: if field == one {
+      other.tenure
     } else if field == other {
-      one.owner
+      one.tenure
     } else {
-      field.owner
+      field.tenure
     },
   })
 
-  expect fields_in(country).map(field => (field.strip, field.owner))
-    == joined_by([one, other].filter_map(field => field.owner), swapped)
+  expect fields_in(country).map(field => (field.strip, field.tenure))
+    == joined_by([first, second], swapped)
   expect country.people.households == before.people.households
   expect country.land.deeds.starts_with(before.land.deeds)
   expect boundaries(country) == boundaries(before)
   expect_boundaries_stand(country)
 
-  for (ridge, given, got) in [(a, one, other), (b, other, one)] {
+  for (ridge, from, to, got) in [(a, first, second, other), (b, second, first, one)] {
     (earlier, later) = (steps_of(before, ridge), steps_of(country, ridge))
-    [giver, taker] = [given, got].filter_map(field => country.people.households[try field.owner])
-      else panic("both were plowland")
+    (giver, taker) = (country.people.households[from], country.people.households[to])
     step = "Exchanged, to {taker.name()}: Given up by {giver.name()} for {got.area} perches"
     expect later.filter(it => not it.starts_with("Joined"))
       == [step] + earlier.filter(it => not it.starts_with("Joined"))
@@ -85,7 +86,7 @@ fn trade(edit country: Country, edit rng: Rng) -> List<Objection?> {
   }
 
   for field in fields_in(country) {
-    if field.owner is some(owner) {
+    if field.tenure is :plowland(owner) {
       expect country.people.of_village(village_of(country, field)).has(owner)
     }
   }

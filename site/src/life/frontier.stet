@@ -219,7 +219,7 @@ spec fn Frontier.is_pasture_offer_to(self, village: Size, land: Register, offer:
 spec fn Frontier.is_grazed_by(self, village: Size, land: Register, at: Int) -> Bool {
   ridge = land.ridges.get(at) else return false
   assart = @assarts.get(ridge.furlong) else return false
-  assart.village == village and ridge.deed is some(field) and land.deeds[field].owner is none
+  assart.village == village and land.tenure_of(at) == :pasture
 }
 
 // All the land that this village's households could take next. Of equals the first is taken, which
@@ -261,7 +261,7 @@ fn Frontier.pasture_of(self, land: Register, village: Size) -> List<Size> {
     first = land.furlongs[furlong].first_ridge
     for at in first..first + assart.plot.layout.ridge_count() {
       field = land.ridges[at].deed else continue
-      if land.deeds[field].owner is none and fields.last() != field { fields.push(field) }
+      if land.deeds[field].tenure == :pasture and fields.last() != field { fields.push(field) }
     }
   }
 
@@ -363,8 +363,14 @@ pub fn Frontier.clear(
     assart.block == offer.plot
       and assart.plot.lots.get(offer.lot) is some(lot)
       and land.deeds
-        == old land.deeds
-          + [Deed { strip: strip_of(land, furlong, lot), owner, year, cause: :cleared }]
+        == old land.deeds + [
+          Deed {
+            strip: strip_of(land, furlong, lot),
+            tenure: :plowland(owner),
+            year,
+            cause: :cleared,
+          },
+        ]
   }
 
   // A new furlong is entered by the gate that the walk was counted to.
@@ -374,10 +380,12 @@ pub fn Frontier.clear(
 
   // The owner only gains woodland, whose way leads to this village, and no field is disturbed.
   claim land.ridges.size >= old land.ridges.size and every at in 0..land.ridges.size {
-    if at < old land.ridges.size and (old land).owner_of(at) is some(holder) {
-      land.owner_of(at) == holder and land.village_of(at) == (old land).village_of(at)
+    if at < old land.ridges.size and (old land).tenure_of(at) != :woodland {
+      land.tenure_of(at) == (old land).tenure_of(at)
+        and land.village_of(at) == (old land).village_of(at)
     } else {
-      land.owner_of(at) is none or (land.owner_of(at) == owner and land.village_of(at) == village)
+      land.tenure_of(at) == :woodland
+        or (land.tenure_of(at) == :plowland(owner) and land.village_of(at) == village)
     }
   }
 

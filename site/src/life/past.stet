@@ -17,7 +17,7 @@ fn Boundary.sunk_in(self, year: Int) -> Boundary {
 pub data PastRidge { deed: Size? = none, cleared: Int? = none, boundary: Boundary? = none }
 
 fn PastRidge.is_pasture(self, land: Register) -> Bool {
-  @deed is some(id) and land.deeds[id].owner is none
+  @deed is some(id) and land.deeds[id].tenure == :pasture
 }
 
 pub type Past {
@@ -111,5 +111,5 @@ pub fn Past.fields(self) -> List<Size> {
 }
 
 pub fn Past.fields_of(self, land: Register, owner: Size) -> List<Size> {
-  @fields().filter(id => land.deeds[id].owner == owner)
+  @fields().filter(id => land.deeds[id].tenure == :plowland(owner))
 }

@@ -43,10 +43,10 @@ pub type People {
 }
   claim every id in @present { id < @households.size }
 
-// Every field is held by a living household of the village that its way leads to.
+// All plowland is held by a living household of the village that its way leads to.
 pub spec fn People.hold_at_home(self, land: Register) -> Bool {
   every at in 0..land.ridges.size {
-    if land.owner_of(at) is some(owner) { @is_living_in(owner, land.village_of(at)) }
+    if land.tenure_of(at) is :plowland(owner) { @is_living_in(owner, land.village_of(at)) }
   }
 }
 
@@ -129,7 +129,7 @@ pub fn People.pass_on(
     (old @present).has(id) or @households[id].village == (old @households)[dead].village
   }
 
-  area = land.fields_of(dead).sum(field => land.area_of(land.deeds[field].strip))
+  area = holdings.perches_of(land, dead)
   prospects = area + (if has_woods { living } else { 0 }) + @rng.below(living)
   count = (prospects / living).clamp(1, min(most_heirs, room + 1))
 
@@ -175,7 +175,7 @@ pub fn People.strike(edit self, edit land: Register, village: Size, furlongs: [S
   claim every at, ridge in land.ridges {
     land.village_of(at) == village
       or furlongs.has(ridge.furlong)
-      or land.owner_of(at) == (old land).owner_of(at)
+      or land.tenure_of(at) == (old land).tenure_of(at)
   }
 
   households = @of_village(village)
@@ -237,7 +237,7 @@ fn shared_boundaries(land: Register, a: Size, b: Size) -> Int {
     strip = land.deeds[field].strip
     furlong = land.ridges[strip.from].furlong
     [strip.from - 1, strip.to].count(
-      ridge => land.ridges.get(ridge)?.furlong == furlong and land.owner_of(ridge) == b
+      ridge => land.ridges.get(ridge)?.furlong == furlong and land.tenure_of(ridge) == :plowland(b)
     )
   })
 }

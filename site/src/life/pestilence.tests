@@ -3,12 +3,12 @@
 import random
 import ../helpers/countries { meddle, run, scattered, settled }
 import ../helpers/plain_fields { Field, boundaries, expect_boundaries_stand, fields_in, joined_by }
-import ../rules/register { Strip }
+import ../rules/register { Strip, Tenure }
 import ./country { Country }
 import ./past { Past }
 
 fn held_by(fields: [Field], households: [Size]) -> Int {
-  fields.sum(field => if field.owner is some(id) and households.has(id) { field.area } else { 0 })
+  fields.sum(field => if field.is_held_by(households) { field.area } else { 0 })
 }
 
 // In quarter points, on today's ground.
@@ -28,7 +28,7 @@ fn best_lot_in(country: Country, number: Size) -> Int {
 }
 
 // The households that would be left in a village, and then everyone's fields.
-fn foretell(country: Country, village: Size) -> (List<Size>, List<(Strip, Size?)>) {
+fn foretell(country: Country, village: Size) -> (List<Size>, List<(Strip, Tenure)>) {
   everyone = country.people.present.filter(id => country.people.households[id].village == village)
   var fields = fields_in(country), left = copy everyone
   while left.size * 2 > everyone.size or 0 < left.size < 4 {
@@ -44,16 +44,16 @@ fn foretell(country: Country, village: Size) -> (List<Size>, List<(Strip, Size?)
   while held_by(fields, everyone) > most {
     worst = furlongs.remove(0)
     for edit field in fields {
-      if field.furlong == worst { field.owner = none }
+      if field.furlong == worst { field.tenure = :pasture }
     }
   }
 
   loop {
-    vacant = fields.filter(it => it.owner is some(id) and everyone.has(id) and not left.has(id))
+    vacant = fields.filter(it => it.is_held_by(everyone) and not it.is_held_by(left))
     largest = vacant.min_by(it => (-it.area, it.age)) else break
-    taker = left.min_by(id => (held_by(fields, [id]), id))
+    taker = left.min_by(id => (held_by(fields, [id]), id)) else panic("somebody is left")
     for edit field in fields {
-      if field.age == largest.age { field.owner = taker }
+      if field.age == largest.age { field.tenure = :plowland(taker) }
     }
   }
 
@@ -65,7 +65,7 @@ fn expect_foretold(edit country: Country, village: Size) {
   country.strike(country.villages[village].green) catch _ { panic("it's inhabited") }
   (left, fields) = foretell(before, village)
   expect country.people.of_village(village) == left
-  expect fields_in(country).map(field => (field.strip, field.owner)) == fields
+  expect fields_in(country).map(field => (field.strip, field.tenure)) == fields
 
   for id, household in country.people.households {
     expect country.people.present.has(id) == (household.ends > country.year)
@@ -85,7 +85,7 @@ fn expect_pasture_kept_whole(country: Country) {
   var latest = List.filled(country.land.ridges.size, -1)
   for id, deed in country.land.deeds {
     for at in deed.strip.from..deed.strip.to {
-      if country.land.deeds.get(latest[at]) is some(last) and last.owner is none {
+      if country.land.deeds.get(latest[at]) is some(last) and last.tenure == :pasture {
         expect deed.cause == :plowed_again(latest[at]) and deed.strip == last.strip
       } else {
         expect deed.cause is not :plowed_again(_)
@@ -114,7 +114,7 @@ test "in any country, each pestilence does what the plain model says" (seed: u16
   for at, ridge in country.land.ridges {
     village = country.frontier.assarts[ridge.furlong].village
     expect country.lanes_home(at).last() == country.villages[village].green
-    if country.land.owner_of(at) is some(owner) {
+    if country.land.tenure_of(at) is :plowland(owner) {
       expect country.people.of_village(village).has(owner)
       expect country.villages[village].desertion is none
     }

@@ -13,7 +13,7 @@ pub spec fn holding(land: Register, owner: Size) -> Int {
 
 spec fn holding_below(land: Register, owner: Size, end: Int) -> Int {
   if not (0 < end <= land.ridges.size) { return 0 }
-  own = if land.owner_of(end - 1) == owner { land.ridges[end - 1].area } else { 0 }
+  own = if land.tenure_of(end - 1) == :plowland(owner) { land.ridges[end - 1].area } else { 0 }
   holding_below(land, owner, end - 1) + own
 }
 
@@ -22,7 +22,7 @@ pub fn perches_of(land: Register, owner: Size) -> Int {
 
   var perches = 0
   for at, ridge in land.ridges {
-    if land.owner_of(at) == owner { perches += ridge.area }
+    if land.tenure_of(at) == :plowland(owner) { perches += ridge.area }
   }
 
   perches
@@ -32,13 +32,15 @@ pub fn perches_of(land: Register, owner: Size) -> Int {
 // land has changed hands.
 pub spec fn passes_only(before: Register, after: Register, giver: Size, takers: [Size]) -> Bool {
   keeps_land(before, after) and every at in 0..before.ridges.size {
-    after.owner_of(at) == before.owner_of(at)
-      or (before.owner_of(at) == giver and after.owner_of(at) is some(taker) and takers.has(taker))
+    after.tenure_of(at) == before.tenure_of(at)
+      or (before.tenure_of(at) == :plowland(giver)
+        and after.tenure_of(at) is :plowland(taker)
+        and takers.has(taker))
   }
 }
 
 pub spec fn is_landless(land: Register, owner: Size) -> Bool {
-  every at in 0..land.ridges.size { land.owner_of(at) != owner }
+  every at in 0..land.ridges.size { land.tenure_of(at) != :plowland(owner) }
 }
 
 pub spec fn are_distinct(people: [Size]) -> Bool {
@@ -79,7 +81,11 @@ spec fn own_field_area(land: Register, owner: Size, at: Int) -> Int {
   ridge = land.ridges.get(at) else return 0
   id = ridge.deed else return 0
   deed = land.deeds[id]
-  if deed.owner == owner { area_between(land, deed.strip.from, deed.strip.to) } else { 0 }
+  if deed.tenure == :plowland(owner) {
+    area_between(land, deed.strip.from, deed.strip.to)
+  } else {
+    0
+  }
 }
 
 // No heir has gained more than another by more than the largest field that was left to them.
@@ -141,8 +147,7 @@ pub fn bequeath(edit land: Register, dead: Size, heirs: [Size], year: Int) {
   claim adds_deeds(old land, land, year)
 
   spec before = land
-  whole = land.fields_of(dead).sum(field => land.area_of(land.deeds[field].strip))
-  var owed = List.filled(heirs.size, whole / heirs.size)
+  var owed = List.filled(heirs.size, perches_of(land, dead) / heirs.size)
 
   // Fields that can't be split are dealt first, so that the others can even out the shares.
   deal(edit land, dead, heirs, edit owed, year, only_narrow: true)
@@ -180,7 +185,7 @@ fn deal(
 
     field = land.ridges[at].deed else continue
     deed = land.deeds[field]
-    if deed.owner != dead or (only_narrow and can_split(deed.strip)) { continue }
+    if deed.tenure != :plowland(dead) or (only_narrow and can_split(deed.strip)) { continue }
     hand_out(edit land, field, heirs, edit owed, year)
   }
 }
@@ -188,11 +193,11 @@ fn deal(
 fn hand_out(edit land: Register, field: Size, heirs: [Size], edit owed: List<Int>, year: Int) {
   require land.is_field(field) and owed.size == heirs.size > 0
   proved require are_distinct(heirs)
-    and land.deeds[field].owner is some(dead)
+    and land.deeds[field].tenure is :plowland(dead)
     and not heirs.has(dead)
   spec whole = old land.deeds[field].strip
   claim is_counted(old land, land, heirs, old owed, owed)
-  claim (old land).deeds[field].owner is some(dead) and keeps_rest(old land, land, dead)
+  claim (old land).deeds[field].tenure is :plowland(dead) and keeps_rest(old land, land, dead)
   claim every gap: Int {
     if area_between(old land, whole.from, whole.to) <= gap and are_within(old owed, gap) {
       are_within(owed, gap)
@@ -210,9 +215,9 @@ fn hand_out(edit land: Register, field: Size, heirs: [Size], edit owed: List<Int
   claim keeps_land(old land, land) and adds_deeds(old land, land, year) and owed.size == heirs.size
   claim every at in 0..land.ridges.size {
     if whole.covers(at) {
-      land.owner_of(at) is some(heir) and heirs.has(heir)
+      land.tenure_of(at) is :plowland(heir) and heirs.has(heir)
     } else {
-      land.owner_of(at) == (old land).owner_of(at)
+      land.tenure_of(at) == (old land).tenure_of(at)
     }
   }
 
@@ -322,7 +327,9 @@ pub fn marry(edit land: Register, giver: Size, taker: Size, year: Int) {
     invariant passes_only(before, land, giver, [taker])
 
     field = land.ridges[at].deed else continue
-    if land.deeds[field].owner == giver { land.convey(field, taker, year, :married(field)) }
+    if land.deeds[field].tenure == :plowland(giver) {
+      land.convey(field, taker, year, :married(field))
+    }
   }
 
   join_fields(edit land, taker, year)
@@ -337,7 +344,7 @@ pub spec fn swaps_only(before: Register, after: Register, one: Size, other: Size
   first = before.ridges.get(one)?.deed else return false
   second = before.ridges.get(other)?.deed else return false
   keeps_land(before, after) and every at, ridge in before.ridges {
-    after.owner_of(at) == before.owner_of(
+    after.tenure_of(at) == before.tenure_of(
       if ridge.deed == first { other } else if ridge.deed == second { one } else { at }
     )
   }
@@ -347,14 +354,14 @@ pub spec fn swaps_only(before: Register, after: Register, one: Size, other: Size
 // by side become one.
 pub fn exchange(edit land: Register, one: Size, other: Size, year: Int) {
   require one < land.ridges.size and other < land.ridges.size
-  proved require land.owner_of(one) is not none and land.owner_of(other) is not none
-  proved require land.owner_of(one) != land.owner_of(other)
+  proved require land.tenure_of(one) is :plowland(_) and land.tenure_of(other) is :plowland(_)
+  proved require land.tenure_of(one) != land.tenure_of(other)
   claim swaps_only(old land, land, one, other) and adds_deeds(old land, land, year)
 
   (some(first), some(second)) =
     (land.ridges[one].deed, land.ridges[other].deed) else panic("both are cleared")
-  (some(giver), some(taker)) =
-    (land.owner_of(one), land.owner_of(other)) else panic("both are plowland")
+  (:plowland(giver), :plowland(taker)) =
+    (land.tenure_of(one), land.tenure_of(other)) else panic("both are plowland")
 
   // Nothing is joined until both have changed hands, since the two may lie side by side.
   land.convey(first, taker, year, :exchanged(first, second))
@@ -366,7 +373,7 @@ pub fn exchange(edit land: Register, one: Size, other: Size, year: Int) {
 // Plows out each boundary that has this household's land on both sides.
 pub fn join_fields(edit land: Register, owner: Size, year: Int) {
   claim keeps_land(old land, land) and adds_deeds(old land, land, year)
-  claim every at in 0..land.ridges.size { land.owner_of(at) == (old land).owner_of(at) }
+  claim every at in 0..land.ridges.size { land.tenure_of(at) == (old land).tenure_of(at) }
   claim every anyone: Size { holding(land, anyone) == holding(old land, anyone) }
 
   for at in 1..land.ridges.size { land.join_at(at, owner, year) }

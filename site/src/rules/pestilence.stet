@@ -34,16 +34,18 @@ pub spec fn settles_only(
   furlongs: [Size],
 ) -> Bool {
   keeps_land(before, after) and every at in 0..before.ridges.size {
-    after.owner_of(at) == before.owner_of(at) or match after.owner_of(at) {
-      none => furlongs.has(before.ridges[at].furlong)
-      some(taker) => survivors.has(taker) and before.owner_of(at) is some(last) and dead.has(last)
+    after.tenure_of(at) == before.tenure_of(at) or match after.tenure_of(at) {
+      :woodland => false
+      :pasture => furlongs.has(before.ridges[at].furlong)
+      :plowland(taker) =>
+        survivors.has(taker) and before.tenure_of(at) is :plowland(last) and dead.has(last)
     }
   }
 }
 
 pub spec fn are_landless(land: Register, households: [Size]) -> Bool {
   every at in 0..land.ridges.size {
-    if land.owner_of(at) is some(owner) { not households.has(owner) }
+    if land.tenure_of(at) is :plowland(owner) { not households.has(owner) }
   }
 }
 
@@ -75,14 +77,16 @@ pub fn settle_land(
 fn put_to_grass(edit land: Register, furlong: Size, year: Int) -> Int {
   claim keeps_land(old land, land) and adds_deeds(old land, land, year)
   claim every at, ridge in land.ridges {
-    land.owner_of(at) == (if ridge.furlong == furlong { none } else { (old land).owner_of(at) })
+    was = (old land).tenure_of(at)
+    land.tenure_of(at)
+      == (if ridge.furlong == furlong and was != :woodland { :pasture } else { was })
   }
 
   var perches = 0
   for at in 0..land.ridges.size {
     if land.ridges[at].furlong != furlong { continue }
     field = land.ridges[at].deed else continue
-    if land.deeds[field].owner is none { continue }
+    if land.deeds[field].tenure == :pasture { continue }
     perches += land.area_of(land.deeds[field].strip)
     land.put_to_grass(field, year)
   }
@@ -103,7 +107,7 @@ fn take_up(edit land: Register, dead: [Size], survivors: [Size], year: Int) {
   for dealt, field in fields {
     // Whatever the dead still hold is yet to be dealt.
     invariant every ridge in land.ridges {
-      if ridge.deed is some(id) and land.deeds[id].owner is some(owner) and dead.has(owner) {
+      if ridge.deed is some(id) and land.deeds[id].tenure is :plowland(owner) and dead.has(owner) {
         fields[dealt..].has(id)
       }
     }

@@ -1,4 +1,4 @@
-import ../helpers/registers { strip, strips_of }
+import ../helpers/registers { pasture_in, strip, strips_of }
 
 // Furlongs whose ridges are each of 10 perches. Each has a list of its fields, as an owner and a
 // width.
@@ -36,7 +36,7 @@ test "furlongs go to grass whole, until the plowland is no more than the survivo
   (dead_width, pasture) = each((2, 1), (3, 3))
   var land = laid_out([[(0, dead_width), (1, 6)], [(1, 2)], [(1, 5)]])
   settle_land(edit land, [0], [1], [1, 0, 2], 900)
-  expect land.fields_of(none).size == pasture and land.owner_of(land.ridges.size - 1) == 1
+  expect pasture_in(land).size == pasture and land.tenure_of(land.ridges.size - 1) == :plowland(1)
 }
 
 test "nothing goes to grass if the dead had no land, and all of it if nobody is left" {
@@ -45,14 +45,14 @@ test "nothing goes to grass if the dead had no land, and all of it if nobody is 
   expect land.deeds.size == 3
 
   settle_land(edit land, [1, 2], [], [0, 1], 901)
-  expect land.fields_of(none) == [3, 4, 5]
+  expect pasture_in(land) == [3, 4, 5]
 }
 
 test "a furlong that's already pasture doesn't count again" {
   var land = laid_out([[(0, 9)], [(0, 2), (1, 2)], [(1, 5)]])
   land.put_to_grass(0, 850)
   settle_land(edit land, [0], [1], [0, 1, 2], 900)
-  expect land.fields_of(none) == [4, 5, 6] and strips_of(land, 1) == [(13, 18)]
+  expect pasture_in(land) == [4, 5, 6] and strips_of(land, 1) == [(13, 18)]
 }
 
 // After the first furlong has gone, 1 and 2 each hold 20 perches. The field of 80 goes to the
@@ -60,13 +60,13 @@ test "a furlong that's already pasture doesn't count again" {
 test "the dead's fields go whole, largest first, to whoever then holds least, and are joined" {
   var land = laid_out([[(2, 14)], [(0, 3), (2, 2), (0, 8), (1, 2), (3, 3)]])
   settle_land(edit land, [0, 3], [1, 2], [0, 1], 900)
-  expect land.deeds[6..].map(deed => (deed.cause, deed.owner)) == [
-    (:grassed(0), none),
-    (:taken_up(3), 1),
-    (:taken_up(1), 2),
-    (:taken_up(5), 2),
-    (:joined(7, 4), 1),
-    (:joined(8, 2), 2),
+  expect land.deeds[6..].map(deed => (deed.cause, deed.tenure)) == [
+    (:grassed(0), :pasture),
+    (:taken_up(3), :plowland(1)),
+    (:taken_up(1), :plowland(2)),
+    (:taken_up(5), :plowland(2)),
+    (:joined(7, 4), :plowland(1)),
+    (:joined(8, 2), :plowland(2)),
   ]
   expect strips_of(land, 1) == [(19, 29)] and strips_of(land, 2) == [(14, 19), (29, 32)]
 }

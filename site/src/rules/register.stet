@@ -32,8 +32,11 @@ pub type Cause =
   | plowed_again(Size)
   | exchanged(Size, Size)
 
-// Pasture has no `owner`. It belongs to the village that its way leads to.
-pub data Deed { strip: Strip, owner: Size?, year: Int, cause: Cause }
+// What a piece of land is, and whose. Plowland is a household's, and pasture belongs to the village
+// that its way leads to.
+pub type Tenure = woodland | pasture | plowland(owner: Size)
+
+pub data Deed { strip: Strip, tenure: Tenure, year: Int, cause: Cause } where tenure != :woodland
 
 // `deed` is the latest one for this ridge, and is none while it's woodland.
 pub data Ridge { area: Size, furlong: Size, deed: Size? = none }
@@ -89,15 +92,14 @@ pub fn Register.new() -> Register { Register {} }
 
 // ## Questions
 
-// It's none for woodland and for pasture.
-pub fn Register.owner_of(self, ridge: Size) -> Size? {
+pub fn Register.tenure_of(self, ridge: Size) -> Tenure {
   require ridge < @ridges.size
 
-  @deeds[try @ridges[ridge].deed].owner
+  @deeds[@ridges[ridge].deed else return :woodland].tenure
 }
 
 pub fn Register.is_pasture(self, field: Size) -> Bool {
-  @is_field(field) and @deeds[field].owner is none
+  @is_field(field) and @deeds[field].tenure == :pasture
 }
 
 // Whether this deed is still the latest for its land.
@@ -111,17 +113,17 @@ pub fn Register.area_of(self, strip: Strip) -> Int {
   @ridges[strip.from..strip.to].sum(ridge => ridge.area)
 }
 
-// The deeds of a household's fields, or with no owner those of all pasture, as they lie.
-pub fn Register.fields_of(self, owner: Size?) -> List<Size> {
-  claim every id in result { @is_field(id) and @deeds[id].owner == owner }
+// The deeds of a household's fields, as they lie.
+pub fn Register.fields_of(self, owner: Size) -> List<Size> {
+  claim every id in result { @is_field(id) and @deeds[id].tenure == :plowland(owner) }
   claim every ridge in @ridges {
-    if ridge.deed is some(id) and @deeds[id].owner == owner { result.has(id) }
+    if ridge.deed is some(id) and @deeds[id].tenure == :plowland(owner) { result.has(id) }
   }
 
   var fields = List<Size>()
   for at, ridge in @ridges {
     id = ridge.deed else continue
-    if @deeds[id].strip.from == at and @deeds[id].owner == owner { fields.push(id) }
+    if @deeds[id].strip.from == at and @deeds[id].tenure == :plowland(owner) { fields.push(id) }
   }
 
   fields
@@ -207,10 +209,11 @@ pub fn Register.add_furlong(edit self, areas: [Size], gate: Size, way: Size) -> 
 pub fn Register.clear(edit self, strip: Strip, owner: Size, year: Int) {
   require @can_clear(strip)
   proved require @can_clear(strip)
-  claim gives(old self, self, strip, owner)
-  claim @deeds == old @deeds + [Deed { strip, owner, year, cause: :cleared }]
+  claim gives(old self, self, strip, :plowland(owner))
+  claim @deeds == old @deeds + [Deed { strip, tenure: :plowland(owner), year, cause: :cleared }]
 
-  record(edit @ridges, edit @deeds, Deed { strip, owner, year, cause: :cleared })
+  deed = Deed { strip, tenure: :plowland(owner), year, cause: :cleared }
+  record(edit @ridges, edit @deeds, deed)
 }
 
 // ## Passing it on
@@ -233,10 +236,10 @@ pub spec fn adds_deeds(before: Register, after: Register, year: Int) -> Bool {
     and every id in before.deeds.size..after.deeds.size { after.deeds[id].year == year }
 }
 
-// The strip now belongs to `owner`, and no other land has changed hands.
-pub spec fn gives(before: Register, after: Register, strip: Strip, owner: Size?) -> Bool {
+// The strip now has this tenure, and all other land has the one that it had.
+pub spec fn gives(before: Register, after: Register, strip: Strip, tenure: Tenure) -> Bool {
   keeps_land(before, after) and every at in 0..before.ridges.size {
-    after.owner_of(at) == (if strip.covers(at) { owner } else { before.owner_of(at) })
+    after.tenure_of(at) == (if strip.covers(at) { tenure } else { before.tenure_of(at) })
   }
 }
 
@@ -244,25 +247,32 @@ pub spec fn gives(before: Register, after: Register, strip: Strip, owner: Size?)
 pub fn Register.convey(edit self, field: Size, owner: Size, year: Int, cause: Cause) {
   require @is_field(field)
   proved require not @is_pasture(field)
-  claim gives(old self, self, (old @deeds)[field].strip, owner)
+  claim gives(old self, self, (old @deeds)[field].strip, :plowland(owner))
 
-  record(edit @ridges, edit @deeds, Deed { strip: @deeds[field].strip, owner, year, cause })
+  deed = Deed { strip: @deeds[field].strip, tenure: :plowland(owner), year, cause }
+  record(edit @ridges, edit @deeds, deed)
 }
 
 pub fn Register.put_to_grass(edit self, field: Size, year: Int) {
   require @is_field(field) and not @is_pasture(field)
-  claim gives(old self, self, (old @deeds)[field].strip, none)
+  claim gives(old self, self, (old @deeds)[field].strip, :pasture)
 
-  deed = Deed { strip: @deeds[field].strip, owner: none, year, cause: :grassed(field) }
+  deed = Deed { strip: @deeds[field].strip, tenure: :pasture, year, cause: :grassed(field) }
   record(edit @ridges, edit @deeds, deed)
 }
 
 // This is the only way for pasture to get a new deed, and it goes whole.
 pub fn Register.plow_again(edit self, field: Size, owner: Size, year: Int) {
   require @is_pasture(field)
-  claim gives(old self, self, (old @deeds)[field].strip, owner)
+  claim gives(old self, self, (old @deeds)[field].strip, :plowland(owner))
 
-  deed = Deed { strip: @deeds[field].strip, owner, year, cause: :plowed_again(field) }
+  deed = Deed {
+    strip: @deeds[field].strip,
+    tenure: :plowland(owner),
+    year,
+    cause: :plowed_again(field),
+  }
+
   record(edit @ridges, edit @deeds, deed)
 }
 
@@ -275,13 +285,13 @@ pub fn Register.split(edit self, field: Size, cut: Size, owners: (Size, Size), y
   spec whole = old @deeds[field].strip
   claim keeps_land(old self, self)
   claim every at in 0..@ridges.size {
-    @owner_of(at)
+    @tenure_of(at)
       == (if not whole.covers(at) {
-        (old self).owner_of(at)
+        (old self).tenure_of(at)
       } else if at < cut {
-        some(owners.0)
+        :plowland(owners.0)
       } else {
-        some(owners.1)
+        :plowland(owners.1)
       })
   }
 
@@ -289,14 +299,14 @@ pub fn Register.split(edit self, field: Size, cut: Size, owners: (Size, Size), y
   cause = Cause.divided(field)
   record(edit @ridges, edit @deeds, Deed {
     strip: Strip { from, to: cut },
-    owner: owners.0,
+    tenure: :plowland(owners.0),
     year,
     cause,
   })
 
   record(edit @ridges, edit @deeds, Deed {
     strip: Strip { from: cut, to },
-    owner: owners.1,
+    tenure: :plowland(owners.1),
     year,
     cause,
   })
@@ -306,20 +316,21 @@ pub fn Register.split(edit self, field: Size, cut: Size, owners: (Size, Size), y
 pub fn Register.join_at(edit self, at: Size, owner: Size, year: Int) {
   require 0 < at < @ridges.size
   claim keeps_land(old self, self)
-  claim every ridge in 0..@ridges.size { @owner_of(ridge) == (old self).owner_of(ridge) }
+  claim every ridge in 0..@ridges.size { @tenure_of(ridge) == (old self).tenure_of(ridge) }
 
   // Pasture is never joined.
   claim every ridge in 0..@ridges.size {
-    if @owner_of(ridge) is none { @ridges[ridge].deed == (old @ridges)[ridge].deed }
+    if @tenure_of(ridge) is not :plowland(_) { @ridges[ridge].deed == (old @ridges)[ridge].deed }
   }
 
   left = @ridges[at - 1].deed else return
   right = @ridges[at].deed else return
   if left == right or @ridges[at - 1].furlong != @ridges[at].furlong { return }
-  if @deeds[left].owner != owner or @deeds[right].owner != owner { return }
+  if @deeds[left].tenure != :plowland(owner) or @deeds[right].tenure != :plowland(owner) { return }
 
   strip = Strip { from: @deeds[left].strip.from, to: @deeds[right].strip.to }
-  record(edit @ridges, edit @deeds, Deed { strip, owner, year, cause: :joined(left, right) })
+  deed = Deed { strip, tenure: :plowland(owner), year, cause: :joined(left, right) }
+  record(edit @ridges, edit @deeds, deed)
 }
 
 fn record(edit ridges: List<Ridge>, edit deeds: List<Deed>, deed: Deed) {

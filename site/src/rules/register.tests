@@ -1,4 +1,4 @@
-import ../helpers/registers { strip, strips_of, two_furlongs }
+import ../helpers/registers { pasture_in, strip, strips_of, two_furlongs }
 
 test "clearing begins at the gate and spreads to either side" {
   var register = two_furlongs()
@@ -7,7 +7,7 @@ test "clearing begins at the gate and spreads to either side" {
 
   expect register.can_clear(strip(0, 2)) and register.can_clear(strip(4, 8))
   expect not register.can_clear(strip(5, 8)) and not register.can_clear(strip(3, 6))
-  expect register.owner_of(3) == 7 and register.owner_of(4) is none
+  expect register.tenure_of(3) == :plowland(7) and register.tenure_of(4) == :woodland
   expect register.area_of(strip(2, 4)) == 25
 }
 
@@ -49,12 +49,13 @@ test "pasture has no owner, isn't joined or cleared again, and the woods beside 
   register.clear(strip(4, 6), 1, 802)
   for field in [0, 1] { register.put_to_grass(field, 810) }
   register.join_at(4, 1, 811)
-  expect register.fields_of(none) == [2, 3] and strips_of(register, 1) == []
+  expect pasture_in(register) == [2, 3] and strips_of(register, 1) == []
+  expect register.tenure_of(5) == :pasture and register.tenure_of(6) == :woodland
   expect not register.can_clear(strip(2, 4)) and register.can_clear(strip(6, 8))
 
   register.plow_again(3, 5, 820)
   register.join_at(4, 5, 821)
-  expect register.fields_of(none) == [2] and strips_of(register, 5) == [(4, 6)]
+  expect pasture_in(register) == [2] and strips_of(register, 5) == [(4, 6)]
   expect register.deeds.map(deed => deed.cause)
     == [:cleared, :cleared, :grassed(0), :grassed(1), :plowed_again(3)]
 }

@@ -15,9 +15,9 @@ proof fn gains_area(
     and end <= before.ridges.size
   require every at in 0..before.ridges.size {
     if from <= at < to {
-      after.owner_of(at) == owner and before.owner_of(at) != owner
+      after.tenure_of(at) == :plowland(owner) and before.tenure_of(at) != :plowland(owner)
     } else {
-      (after.owner_of(at) == owner) == (before.owner_of(at) == owner)
+      (after.tenure_of(at) == :plowland(owner)) == (before.tenure_of(at) == :plowland(owner))
     }
   }
 
@@ -49,10 +49,11 @@ proof fn ridge_counts_once(
   end: Size,
 ) {
   require 0 < end <= before.ridges.size and keeps_land(before, after) and not takers.has(giver)
-  require before.owner_of(end - 1) == giver or after.owner_of(end - 1) == before.owner_of(end - 1)
+  require before.tenure_of(end - 1) == :plowland(giver)
+    or after.tenure_of(end - 1) == before.tenure_of(end - 1)
 
-  spec is_taken = before.owner_of(end - 1) == giver
-    and after.owner_of(end - 1) is some(taker)
+  spec is_taken = before.tenure_of(end - 1) == :plowland(giver)
+    and after.tenure_of(end - 1) is :plowland(taker)
     and takers.has(taker)
   claim if are_distinct(takers) {
     takers.sum(taker => holding_below(after, taker, end) - holding_below(before, taker, end))
