@@ -62,7 +62,7 @@ test "the first pasture that Woolley plows again is William Barley's old field, 
   first = world.country().land.deeds.find_where(deed => deed.cause is :plowed_again(_))
     else panic("some should have been plowed")
   :plowed_again(pasture) = world.country().land.deeds[first].cause else panic("it was just found")
-  expect offers.filter(offer => offer.pasture == pasture).map(offer => offer.toil) == [28]
+  expect offers.filter(offer => offer.parcel == :pasture(pasture)).map(offer => offer.toil) == [28]
 
   place = middle_of(world.country(), first)
   expect (place - vec2(70, 128)).length() < 2

@@ -327,7 +327,7 @@ fn Country.win_land(edit self, village: Size) -> Bool {
     offers = @frontier.offers(@land, village)
   }
 
-  best_offer(offers.filter(offer => offer.pasture is none), 10 * expedition) is not none
+  best_offer(offers.filter(offer => offer.parcel is not :pasture(_)), 10 * expedition) is not none
 }
 
 // A household only ever takes the best of today's offers that it can afford, and pays the toil.
@@ -335,13 +335,13 @@ fn Country.take_offer(edit self, village: Size, id: Size, offer: Offer) {
   proved require @people.is_living_in(id, village)
   proved require best_offer(@frontier.offers(@land, village), @people.households[id].labor) == offer
   claim @people.households[id].labor == old @people.households[id].labor - offer.toil
-  claim if offer.pasture is some(field) {
+  claim if offer.parcel is :pasture(field) {
     gives(old @land, @land, (old @land).deeds[field].strip, :plowland(id))
   }
 
   claim @year == old @year and adds_deeds(old @land, @land, @year)
 
-  if offer.pasture is some(field) {
+  if offer.parcel is :pasture(field) {
     @land.plow_again(field, id, @year)
   } else {
     @frontier.clear(edit @land, offer, village, id, @year)

@@ -298,7 +298,8 @@ test "pasture that's worth plowing doesn't count as woods, which would raise mor
   country.found(vec2(256, 160))
   run(edit country, 500)
   country.strike(country.villages[0].green)
-  expect best_offer(country.frontier.offers(country.land, 0), expedition)?.pasture is not none
+  expect best_offer(country.frontier.offers(country.land, 0), expedition)?.parcel
+    is some(:pasture(_))
   expect not country.win_land(0)
 }
 

@@ -4,7 +4,7 @@ import ../land/plot { Gate, Lot, Plot, Site, verge }
 import ../land/polygon { Side }
 import ../land/survey { Survey }
 import ../land/terrain { Terrain }
-import ../rules/choice { Offer, after_walk }
+import ../rules/choice { Offer, Parcel, after_walk }
 import ../rules/register { Deed, Furlong, Register, Strip, keeps_lanes }
 import ./reach { Paths, Reach }
 
@@ -37,13 +37,6 @@ pub spec fn Frontier.agrees_with(self, land: Register) -> Bool {
       and gate == first_ridge + assart.gate.ridge
       and end <= land.ridges.size
       and every at, ridge in land.ridges { (ridge.furlong == furlong) == (first_ridge <= at < end) }
-  }
-}
-
-// No other village has entered this block.
-spec fn Frontier.is_open_to(self, village: Size, block: Size) -> Bool {
-  every assart in @assarts {
-    if assart.block == block { assart.village == village }
   }
 }
 
@@ -117,42 +110,41 @@ pub fn Frontier.worst_first(self, land: Register, village: Size) -> List<Size> {
 
 // The offer gives its lot's own yield and toil. Its walk is to the gate's junction, if there's a
 // way there, and then along the track and the headland to the middle of the lot.
-spec fn is_true_to(offer: Offer, plot: Plot, gate: Gate, to_junction: Size?) -> Bool {
-  lot = plot.lots.get(offer.lot) else return false
+spec fn is_true_to(offer: Offer, lot: Lot, gate: Gate, to_junction: Size?) -> Bool {
   headland = gate.headland.get((lot.from + lot.to) / 2) else return false
-  offer.pasture is none
-    and offer.yield == lot.yield
-    and offer.toil == lot.toil
-    and match (offer.walk, to_junction) {
-      (some(walk), some(before)) => walk == before + gate.walk + headland
-      (none, none) => true
-      else => false
-    }
+  offer.yield == lot.yield and offer.toil == lot.toil and match (offer.walk, to_junction) {
+    (some(walk), some(before)) => walk == before + gate.walk + headland
+    (none, none) => true
+    else => false
+  }
 }
 
-// It's a true offer of a lot that can be cleared in this furlong.
-spec fn Frontier.is_offer_in(self, land: Register, furlong: Size, offer: Offer) -> Bool {
+// It's a true offer of a lot that can be cleared, in one of this village's own furlongs.
+spec fn Frontier.is_offer_beside_fields(self, village: Size, land: Register, offer: Offer) -> Bool {
+  :beside_fields(furlong, number) = offer.parcel else return false
   assart = @assarts.get(furlong) else return false
   way = land.furlongs.get(furlong)?.way else return false
-  lot = assart.plot.lots.get(offer.lot) else return false
-  offer.plot == assart.block
+  lot = assart.plot.lots.get(number) else return false
+  assart.village == village
     and land.can_clear(strip_of(land, furlong, lot))
-    and is_true_to(offer, assart.plot, assart.gate, land.ways.points[way].walk)
+    and is_true_to(offer, lot, assart.gate, land.ways.points[way].walk)
 }
 
 // It's a true offer of the lot at one gate of a block that nobody has entered.
 spec fn Frontier.is_offer_at_gate(self, reach: Reach, offer: Offer) -> Bool {
-  some(some(plot)) = @plans.get(offer.plot) else return false
-  gate = plot.gates.get(offer.gate) else return false
-  lot = plot.lots.get(offer.lot) else return false
-  lot.from <= gate.ridge < lot.to and is_true_to(offer, plot, gate, reach.walk(gate.junction))
+  :at_gate(block, gate_number, lot_number) = offer.parcel else return false
+  some(some(plot)) = @plans.get(block) else return false
+  gate = plot.gates.get(gate_number) else return false
+  lot = plot.lots.get(lot_number) else return false
+  @assarts.all(assart => assart.block != block)
+    and lot.from <= gate.ridge < lot.to
+    and is_true_to(offer, lot, gate, reach.walk(gate.junction))
 }
 
-// It's a true offer of woodland of either kind, and not of another village's land.
-spec fn Frontier.is_offer_to(self, village: Size, land: Register, offer: Offer) -> Bool {
-  @is_open_to(village, offer.plot)
-    and (@is_offer_at_gate(Reach(@paths, land, village), offer)
-      or any furlong in 0..@assarts.size { @is_offer_in(land, furlong, offer) })
+// It's a true offer of woodland of either kind, and so not of another village's land.
+spec fn Frontier.is_woodland_offer_to(self, village: Size, land: Register, offer: Offer) -> Bool {
+  @is_offer_beside_fields(village, land, offer)
+    or @is_offer_at_gate(Reach(@paths, land, village), offer)
 }
 
 // There's an offer of every lot that can be cleared, in those of the first few furlongs that are
@@ -180,9 +172,7 @@ spec fn has_lots(
 ) -> Bool {
   every number, lot in assart.plot.lots {
     if number < count and land.can_clear(strip_of(land, furlong, lot)) {
-      any offer in offers {
-        offer.pasture is none and offer.plot == assart.block and offer.lot == number
-      }
+      any offer in offers { offer.parcel == :beside_fields(furlong, number) }
     }
   }
 }
@@ -191,7 +181,7 @@ spec fn has_lots(
 spec fn has_gates(offers: [Offer], block: Int, count: Int) -> Bool {
   every gate in 0..count {
     any offer in offers {
-      offer.pasture is none and offer.plot == block and offer.gate == gate
+      offer.parcel is :at_gate(its_block, its_gate, _) and its_block == block and its_gate == gate
     }
   }
 }
@@ -199,17 +189,15 @@ spec fn has_gates(offers: [Offer], block: Int, count: Int) -> Bool {
 // It's a whole field of this village's pasture, with the walk to its middle and the yield of the
 // lot that's there, at half a day a perch, rounded up.
 spec fn Frontier.is_pasture_offer_to(self, village: Size, land: Register, offer: Offer) -> Bool {
-  field = offer.pasture else return false
+  :pasture(field) = offer.parcel else return false
   if not land.is_pasture(field) { return false }
   strip = land.deeds[field].strip
   furlong = land.furlongs[land.ridges[strip.from].furlong]
   assart = @assarts.get(land.ridges[strip.from].furlong) else return false
   middle = (strip.from + strip.to) / 2 - furlong.first_ridge
-  lot = assart.plot.lots.get(offer.lot) else return false
   headland = assart.gate.headland.get(middle) else return false
   assart.village == village
-    and lot.from <= middle < lot.to
-    and offer.yield == lot.yield
+    and assart.plot.lots.any(lot => lot.from <= middle < lot.to and offer.yield == lot.yield)
     and offer.walk is some(walk)
     and walk == land.ways.points[furlong.way].walk + assart.gate.walk + headland
     and offer.toil == (land.ridges[strip.from..strip.to].sum(ridge => ridge.area) + 1) / 2
@@ -227,13 +215,13 @@ spec fn Frontier.is_grazed_by(self, village: Size, land: Register, at: Int) -> B
 pub fn Frontier.offers(self, land: Register, village: Size) -> List<Offer> {
   proved require @agrees_with(land)
   claim every offer in result {
-    @is_offer_to(village, land, offer) or @is_pasture_offer_to(village, land, offer)
+    @is_woodland_offer_to(village, land, offer) or @is_pasture_offer_to(village, land, offer)
   }
 
   // None of its pasture is left out, and that leaves out none of the woods.
   claim every at, ridge in land.ridges {
-    if @is_grazed_by(village, land, at) {
-      any offer in result { offer.pasture == ridge.deed }
+    if @is_grazed_by(village, land, at) and ridge.deed is some(field) {
+      any offer in result { offer.parcel == :pasture(field) }
     }
   }
 
@@ -274,13 +262,10 @@ fn Frontier.pasture_offer(self, land: Register, field: Size) -> Offer {
   assart = @assarts[furlong]
   lot = assart.plot.lot_of(middle - land.furlongs[furlong].first_ridge)
   Offer {
-    plot: assart.block,
-    lot,
-    gate: 0,
+    parcel: :pasture(field),
     yield: assart.plot.lots[lot].yield,
     walk: @walk_to(land, furlong, middle),
     toil: land.area_of(strip).ceil_div(perches_plowed_a_day),
-    pasture: field,
   }
 }
 
@@ -288,7 +273,7 @@ fn Frontier.pasture_offer(self, land: Register, field: Size) -> Offer {
 // the blocks that nobody has entered.
 fn Frontier.woodland_offers(self, land: Register, village: Size) -> List<Offer> {
   proved require @agrees_with(land)
-  claim every offer in result { @is_offer_to(village, land, offer) }
+  claim every offer in result { @is_woodland_offer_to(village, land, offer) }
 
   // No lot that's beside one of its fields is left out, and nor is any gate.
   claim has_furlongs(result, @assarts, land, village, @assarts.size)
@@ -307,9 +292,7 @@ fn Frontier.woodland_offers(self, land: Register, village: Size) -> List<Offer> 
       if not land.can_clear(strip) { continue }
       walk = @walk_to(land, furlong, (strip.from + strip.to) / 2)
       offers.push(Offer {
-        plot: assart.block,
-        lot: number,
-        gate: 0,
+        parcel: :beside_fields(furlong, number),
         yield: lot.yield,
         walk,
         toil: lot.toil,
@@ -333,9 +316,7 @@ fn Frontier.woodland_offers(self, land: Register, village: Size) -> List<Offer> 
       beyond = gate.walk_to((plot.lots[lot].from + plot.lots[lot].to) / 2)
       walk = reach.walk_to(gate.junction).map(to_junction => to_junction + beyond)
       offers.push(Offer {
-        plot: block,
-        lot,
-        gate: number,
+        parcel: :at_gate(block, number, lot),
         yield: plot.lots[lot].yield,
         walk,
         toil: plot.lots[lot].toil,
@@ -344,6 +325,22 @@ fn Frontier.woodland_offers(self, land: Register, village: Size) -> List<Offer> 
   }
 
   offers
+}
+
+// There's just one new deed, which gives the owner this lot of this furlong.
+spec fn Frontier.adds_clearing(
+  self,
+  before: Register,
+  after: Register,
+  furlong: Size,
+  number: Size,
+  owner: Size,
+  year: Int,
+) -> Bool {
+  assart = @assarts.get(furlong) else return false
+  lot = assart.plot.lots.get(number) else return false
+  strip = strip_of(after, furlong, lot)
+  after.deeds == before.deeds + [Deed { strip, tenure: :plowland(owner), year, cause: :cleared }]
 }
 
 // Clears one of the lots that `offers` has just given for this village.
@@ -355,27 +352,21 @@ pub fn Frontier.clear(
   owner: Size,
   year: Int,
 ) {
-  proved require @agrees_with(land) and @is_offer_to(village, land, offer)
+  proved require @agrees_with(land) and @is_woodland_offer_to(village, land, offer)
   claim @agrees_with(land) and keeps_lanes(old land, land)
 
   // The lot that's cleared is the one on offer, and the deed is the owner's.
-  claim any furlong, assart in @assarts {
-    assart.block == offer.plot
-      and assart.plot.lots.get(offer.lot) is some(lot)
-      and land.deeds
-        == old land.deeds + [
-          Deed {
-            strip: strip_of(land, furlong, lot),
-            tenure: :plowland(owner),
-            year,
-            cause: :cleared,
-          },
-        ]
+  claim if offer.parcel is :beside_fields(furlong, lot) {
+    @adds_clearing(old land, land, furlong, lot, owner, year)
   }
 
   // A new furlong is entered by the gate that the walk was counted to.
-  claim if (old @plans).get(offer.plot) is some(some(plot)) {
-    @assarts.last() is some(new) and identical(plot.gates.get(offer.gate), some(new.gate))
+  claim if offer.parcel is :at_gate(block, gate, lot) {
+    @adds_clearing(old land, land, old @assarts.size, lot, owner, year)
+      and (old @plans).get(block) is some(some(plot))
+      and @assarts.get(old @assarts.size) is some(new)
+      and new.block == block
+      and identical(plot.gates.get(gate), some(new.gate))
   }
 
   // The owner only gains woodland, whose way leads to this village, and no field is disturbed.
@@ -389,16 +380,30 @@ pub fn Frontier.clear(
     }
   }
 
-  if @plans[offer.plot].take() is some(plot) {
-    gate = plot.gates[offer.gate]
-    way = Reach(@paths, land, village).lay_lane(edit land, gate.junction, year)
-    areas = List.filled_by(plot.layout.ridge_count(), ridge => plot.layout.ridge_area(ridge))
-    _ = land.add_furlong(areas, gate.ridge, way)
-    @assarts.push(Assart { block: offer.plot, plot, gate, village, year })
+  (furlong, lot) = match offer.parcel {
+    :beside_fields(entered, number) => (entered, number)
+    :at_gate(block, gate, number) => (@enter(edit land, block, gate, village, year), number)
+    :pasture(_) => panic("pasture has no trees to clear")
   }
 
-  furlong = @assarts.find_where(assart => assart.block == offer.plot) else panic("it was on offer")
-  land.clear(strip_of(land, furlong, @assarts[furlong].plot.lots[offer.lot]), owner, year)
+  land.clear(strip_of(land, furlong, @assarts[furlong].plot.lots[lot]), owner, year)
+}
+
+// Lays a lane to one of a block's gates, and marks the block out as a furlong, which it returns.
+fn Frontier.enter(
+  edit self,
+  edit land: Register,
+  block: Size,
+  number: Size,
+  village: Size,
+  year: Int,
+) -> Size {
+  plot = @plans[block].take() else panic("it was on offer")
+  gate = plot.gates[number]
+  way = Reach(@paths, land, village).lay_lane(edit land, gate.junction, year)
+  areas = List.filled_by(plot.layout.ridge_count(), ridge => plot.layout.ridge_area(ridge))
+  @assarts.push(Assart { block, plot, gate, village, year })
+  land.add_furlong(areas, gate.ridge, way)
 }
 
 fn strip_of(land: Register, furlong: Size, lot: Lot) -> Strip {

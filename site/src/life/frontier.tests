@@ -81,8 +81,9 @@ test "a lot at a gate on the green is offered at the walk that it has once it's 
   country = on_level_loam(1)
   var compared = 0
   for offer in country.frontier.offers(country.land, 0) {
-    plot = country.frontier.plans[offer.plot] else continue
-    if plot.gates[offer.gate].junction != country.land.ways.points[0].junction { continue }
+    :at_gate(block, gate, _) = offer.parcel else continue
+    plot = country.frontier.plans[block] else panic("it's on offer")
+    if plot.gates[gate].junction != country.land.ways.points[0].junction { continue }
     var frontier = copy country.frontier, land = copy country.land
     frontier.clear(edit land, offer, 0, 0, 802)
     Strip { from, to } = land.deeds[land.deeds.size - 1].strip
@@ -96,8 +97,9 @@ test "a lot at a gate on the green is offered at the walk that it has once it's 
 // A lot that's on offer in a furlong that has been entered, and its middle.
 fn next_in_furlong(country: Country) -> (Offer, Vec2) {
   for offer in country.frontier.offers(country.land, 0) {
-    assart = country.frontier.assarts.first_where(it => it.block == offer.plot) else continue
-    return (offer, assart.plot.layout.point(assart.plot.lots[offer.lot].from + 2, 0.5))
+    :beside_fields(furlong, lot) = offer.parcel else continue
+    plot = country.frontier.assarts[furlong].plot
+    return (offer, plot.layout.point(plot.lots[lot].from + 2, 0.5))
   }
 
   panic("some furlong should be half cleared")
@@ -112,7 +114,7 @@ test "soil that's painted on a half-cleared furlong changes its lots, and not it
   country.pass_year()
 
   after = country.frontier.offers(country.land, 0)
-      .first_where(offer => offer.plot == before.plot and offer.lot == before.lot)
+      .first_where(offer => offer.parcel == before.parcel)
     else panic("nobody should have wanted it")
   expect after.yield < before.yield * 7 / 10 and after.walk == before.walk
   expect (after.toil - before.toil * (if brush == :clay { 15 } else { 7 }) / 10).abs() <= 1

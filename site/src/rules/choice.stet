@@ -3,18 +3,16 @@
 // Walking this many rods to a strip and back, day after day, eats up one point of its yield.
 const rods_per_point = 4
 
-// A strip of woodland that could be cleared. `yield` is what an acre of it would bear, where the
-// best land has 100. `walk` is in rods, and is none if there's no way there. `toil` is in days.
-// If it's a field of `pasture` instead, that has its deed, and `lot` is the one under its middle.
-pub data Offer {
-  plot: Size,
-  lot: Size,
-  gate: Size,
-  yield: Size,
-  walk: Size?,
-  toil: Size,
-  pasture: Size? = none,
-}
+// Land that a household could take next: a lot of woodland beside its village's fields, a lot at a
+// gate of a block that nobody has entered, or a field of pasture.
+pub type Parcel =
+  | beside_fields(furlong: Size, lot: Size)
+  | at_gate(block: Size, gate: Size, lot: Size)
+  | pasture(field: Size)
+
+// `yield` is what an acre of it would bear, where the best land has 100. `walk` is in rods, and is
+// none if there's no way there. `toil` is in days.
+pub data Offer { parcel: Parcel, yield: Size, walk: Size?, toil: Size }
 
 // What's left of a yield after the walk, in quarter points.
 pub fn after_walk(yield: Size, walk: Size) -> Int { yield * rods_per_point - walk }

@@ -1,16 +1,18 @@
-fn offer(plot: Size, yield: Size, walk: Size?, toil: Size = 100) -> Offer {
-  Offer { plot, lot: 0, gate: 0, yield, walk, toil }
+fn lot(number: Size) -> Parcel { :beside_fields(0, number) }
+
+fn offer(number: Size, yield: Size, walk: Size?, toil: Size = 100) -> Offer {
+  Offer { parcel: lot(number), yield, walk, toil }
 }
 
 test "fair land nearby beats rich land far away, but not rich land a little farther" {
-  expect best_offer([offer(0, 90, 200), offer(1, 60, 20)], 100)?.plot == 1
-  expect best_offer([offer(0, 90, 100), offer(1, 60, 20)], 100)?.plot == 0
+  expect best_offer([offer(0, 90, 200), offer(1, 60, 20)], 100)?.parcel == lot(1)
+  expect best_offer([offer(0, 90, 100), offer(1, 60, 20)], 100)?.parcel == lot(0)
 }
 
 test "land that's out of reach or too dear is passed over" {
   offers = [offer(0, 100, none), offer(1, 90, 10, toil: 101), offer(2, 30, 10)]
-  expect best_offer(offers, 100)?.plot == 2
-  expect best_offer(offers, 101)?.plot == 1
+  expect best_offer(offers, 100)?.parcel == lot(2)
+  expect best_offer(offers, 101)?.parcel == lot(1)
   expect best_offer(offers, 99) is none
 }
 
@@ -20,5 +22,5 @@ test "land that isn't worth the walk stays woodland" {
 }
 
 test "of two equal offers, the first is taken" {
-  expect best_offer([offer(0, 50, 40), offer(1, 45, 20)], 100)?.plot == 0
+  expect best_offer([offer(0, 50, 40), offer(1, 45, 20)], 100)?.parcel == lot(0)
 }
