@@ -7,7 +7,7 @@ import ./polygon { Polygon, Side }
 import ./survey { Survey }
 import ./terrain { Terrain, distance_to_segment }
 
-// No field comes this close to the middle of a village.
+// Fields keep this far from the middle of a village, to within half a rod.
 pub const village_radius: F32 = 17
 
 // Each block leaves this much unplowed all around, so that there's room for a lane or a hedge.
@@ -21,7 +21,7 @@ const least_area: F32 = 130
 const narrowest_lot = 4
 const widest_lot = 9
 
-// What has to be left clear for a village: the land around its green, and the places for houses.
+// What has to be left clear for a village: the land around its green, and its buildings' places.
 pub data Site { green: Vec2, tofts: List<Vec2> = [] }
 
 pub fn passes_clear(lane: Side, toft: Vec2) -> Bool {

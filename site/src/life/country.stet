@@ -6,7 +6,7 @@ import ../land/polygon { Side }
 import ../land/strata { Strata }
 import ../land/survey { Survey }
 import ../land/terrain { Brush, Terrain, distance_to_segment }
-import ../rules/choice { Offer, best_offer, is_any_worth_taking }
+import ../rules/choice { Offer, are_woods_worth_clearing, best_offer }
 import ../rules/holdings { swaps_only }
 import ../rules/register { Register, Strip, adds_deeds, gives, keeps_land }
 import ./frontier { Frontier }
@@ -22,9 +22,19 @@ pub const last_year = 1800
 pub const most_villages = 12
 const settlers = 4
 
-// A household goes out to clear once it has put by this many days. That pays for most lots, but
-// not for the broadest, nor for many on clay.
+// A household goes out for more land once it has put by this many days. That pays for most lots,
+// but not for the broadest, nor for many on clay.
 const expedition = 250
+
+// Each settler comes with this many days fewer than the last, so they don't all go out at once.
+const settlers_stagger = 50
+
+// The days that a household puts by in a year: the most with no land, and the fewest with a living.
+const most_spare_days = 20
+const fewest_spare_days = 2
+
+// A green needs this many rods of dry ground around it.
+const green_margin: F32 = 3
 
 // Why a hamlet can't be founded at a place, a brush or a pestilence used there, or a field
 // exchanged.
@@ -164,7 +174,7 @@ pub fn Country.found(edit self, place: Vec2) {
   green = @survey.junctions[junction].at
   if @is_near_village(green, village_radius) { fail Objection.too_near_village }
   if @frontier.is_near_fields(green, village_radius) { fail Objection.too_near_fields }
-  if @terrain.at(green).shore < 3 { fail Objection.too_wet }
+  if @terrain.at(green).shore < green_margin { fail Objection.too_wet }
 
   // The plans change to leave room for the village. If it's refused, they need another review.
   @frontier.review(@terrain, @survey, @villages.map(village => village.site()) + [Site { green }])
@@ -188,12 +198,12 @@ pub fn Country.found(edit self, place: Vec2) {
   })
 
   _ = @land.add_green(junction, id, @year)
-  for k in 0..settlers { @people.settle(id, expedition - k * 50, @year) }
+  for k in 0..settlers { @people.settle(id, expedition - k * settlers_stagger, @year) }
 }
 
-// Whether there's no land that a village's households would take, however much labor they had.
-pub fn Country.is_hemmed_in(self, village: Size) -> Bool {
-  not is_any_worth_taking(@frontier.offers(@land, village))
+// Whether a village's households can reach any woodland that they'd clear, with labor enough.
+pub fn Country.has_woods_to_clear(self, village: Size) -> Bool {
+  are_woods_worth_clearing(@frontier.offers(@land, village))
 }
 
 // The village that a touch would strike, of those that were inhabited in a year. No two greens are
@@ -275,10 +285,11 @@ fn Country.holder_of(self, ridge: Size) -> Size {
   }
 }
 
+// A review is slow, so it waits until the plans are needed, and isn't made after each dab.
 fn Country.review_ground(edit self) {
-  if not replace(edit @is_reviewed, true) {
-    @frontier.review(@terrain, @survey, @villages.map(village => village.site()))
-  }
+  if @is_reviewed { return }
+  @frontier.review(@terrain, @survey, @villages.map(village => village.site()))
+  @is_reviewed = true
 }
 
 // Time waits for the first hamlet, and stops at the last year.
@@ -293,7 +304,12 @@ pub fn Country.pass_year(edit self) {
   @review_ground()
   @year += 1
   @put_labor_by()
-  for id in 0..@villages.size { @bury_dead(id, has_woods: @win_land(id)) }
+  for id in 0..@villages.size {
+    // Woods that are still on offer after this year's clearing raise more heirs.
+    still_on_offer = @win_land(id)
+    @bury_dead(id, has_woods: are_woods_worth_clearing(still_on_offer))
+  }
+
   @people.court(edit @land, @year)
   for id, edit village in @villages { village.census.push(@people.of_village(id).size) }
 }
@@ -306,14 +322,15 @@ fn Country.put_labor_by(edit self) {
   }
 
   for id in copy @people.present {
-    spare = max(20 * (living - (held.get(id) else 0)) / living, 2)
+    wanting = living - (held.get(id) else 0)
+    spare = max(most_spare_days * wanting / living, fewest_spare_days)
     @people.set_labor(id, @people.households[id].labor + spare)
   }
 }
 
-// Each household with labor enough clears one lot, or plows up one field of pasture. Returns
-// whether any woods are left worth clearing.
-fn Country.win_land(edit self, village: Size) -> Bool {
+// Each household with labor enough clears one lot, or plows up one field of pasture. Returns the
+// offers that are left, since they're slow to work out again.
+fn Country.win_land(edit self, village: Size) -> List<Offer> {
   claim @year == old @year and adds_deeds(old @land, @land, @year)
 
   var offers = @frontier.offers(@land, village)
@@ -327,7 +344,7 @@ fn Country.win_land(edit self, village: Size) -> Bool {
     offers = @frontier.offers(@land, village)
   }
 
-  best_offer(offers.filter(offer => offer.parcel is not :pasture(_)), 10 * expedition) is not none
+  offers
 }
 
 // A household only ever takes the best of today's offers that it can afford, and pays the toil.

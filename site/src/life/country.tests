@@ -289,7 +289,8 @@ test "a village knows whether it has any woods that are worth clearing" {
   var country = Country(1, Terrain.of(at => Ground { height: at.x * steepness }))
   country.found(vec2(256, 160))
   expect country.frontier.offers(country.land, 0).any(offer => offer.walk is not none)
-  expect country.win_land(0) == (steepness == 0)
+  expect country.has_woods_to_clear(0) == (steepness == 0)
+  expect are_woods_worth_clearing(country.win_land(0)) == (steepness == 0)
 }
 
 test "pasture that's worth plowing doesn't count as woods, which would raise more heirs" {
@@ -300,7 +301,8 @@ test "pasture that's worth plowing doesn't count as woods, which would raise mor
   country.strike(country.villages[0].green)
   expect best_offer(country.frontier.offers(country.land, 0), expedition)?.parcel
     is some(:pasture(_))
-  expect not country.win_land(0)
+  expect not country.has_woods_to_clear(0)
+  expect not are_woods_worth_clearing(country.win_land(0))
 }
 
 test "whichever brush is used, the next year's clearers see the ground as it now is" {

@@ -18,7 +18,7 @@ const courting_years = 7
 // by leaving a deserted village.
 // `heirs_family` is the surname that the children take, which is their father's.
 // `founder` is the first household of a line of eldest heirs. `labor` is the days that the
-// household has put by for clearing.
+// household has put by for clearing woods or plowing up pasture.
 pub data Household {
   given_name: Text,
   family: Size,

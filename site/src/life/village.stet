@@ -1,4 +1,4 @@
-// A village, and the places where its houses can stand.
+// A village, and the places where its buildings can stand.
 import shading { Vec2, direction, random, sqrt }
 import ../land/plot { Site, passes_clear, village_radius }
 import ../land/polygon { Side }

@@ -240,7 +240,7 @@ fn obey(edit world: World, order: Order) {
 fn found_hamlet(edit world: World, place: Vec2) {
   world.found(place)
   newest = world.country().villages.size - 1
-  if world.country().is_hemmed_in(newest) {
+  if not world.country().has_woods_to_clear(newest) {
     name = world.country().villages[newest].name
     toasts.show(
       "{name} can reach no woodland that's worth clearing. Paint the ground, or Undo.",

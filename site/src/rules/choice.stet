@@ -64,9 +64,15 @@ pub fn best_offer(offers: [Offer], labor: Size) -> Offer? {
   best
 }
 
-// Whether a household would take any of these, if it had labor enough.
-pub fn is_any_worth_taking(offers: [Offer]) -> Bool {
-  claim result == any offer in offers { is_open_to(offer, offer.toil) }
+// Whether a household would clear any of these, if it had labor enough. Pasture doesn't count.
+pub fn are_woods_worth_clearing(offers: [Offer]) -> Bool {
+  claim result == any offer in offers {
+    offer.parcel is not :pasture(_) and is_open_to(offer, offer.toil)
+  }
 
-  best_offer(offers, Size.largest()) is not none
+  offers.any(offer => {
+    offer.parcel is not :pasture(_)
+      and offer.walk is some(walk)
+      and after_walk(offer.yield, walk) > 0
+  })
 }

@@ -24,3 +24,9 @@ test "land that isn't worth the walk stays woodland" {
 test "of two equal offers, the first is taken" {
   expect best_offer([offer(0, 50, 40), offer(1, 45, 20)], 100)?.parcel == lot(0)
 }
+
+test "woods are worth clearing at any cost, but not beyond the walk, and pasture isn't woods" {
+  expect are_woods_worth_clearing([offer(0, 25, 99, toil: 100_000)])
+  grass = Offer { ..offer(2, 100, 10), parcel: :pasture(0) }
+  expect not are_woods_worth_clearing([offer(0, 25, 100), offer(1, 100, none), grass])
+}
