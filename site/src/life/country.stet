@@ -316,14 +316,14 @@ pub fn Country.pass_year(edit self) {
 
 // The more land a household has to plow, the fewer days it can spare.
 fn Country.put_labor_by(edit self) {
-  var held = Map<Size, Int>()
+  // One pass over the ridges adds up everyone's land, where `perches_of` would take one each.
+  var held = List.filled(@people.households.size, 0)
   for at, ridge in @land.ridges {
-    if @land.tenure_of(at) is :plowland(owner) { held.get_or_insert(owner, 0) += ridge.area }
+    if @land.tenure_of(at) is :plowland(owner) { held[owner] += ridge.area }
   }
 
   for id in copy @people.present {
-    wanting = living - (held.get(id) else 0)
-    spare = max(most_spare_days * wanting / living, fewest_spare_days)
+    spare = max(most_spare_days * (living - held[id]) / living, fewest_spare_days)
     @people.set_labor(id, @people.households[id].labor + spare)
   }
 }
