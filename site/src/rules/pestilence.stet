@@ -84,6 +84,16 @@ fn put_to_grass(edit land: Register, furlong: Size, year: Int) -> Int {
 
   var perches = 0
   for at in 0..land.ridges.size {
+    // Only this furlong's cleared land changes, and none of it before here is still plowland.
+    invariant keeps_land(old land, land) and every other, ridge in land.ridges {
+      (was, now) = ((old land).tenure_of(other), land.tenure_of(other))
+      if ridge.furlong == furlong and was != :woodland {
+        now == :pasture or (now == was and other >= at)
+      } else {
+        now == was
+      }
+    }
+
     if land.ridges[at].furlong != furlong { continue }
     field = land.ridges[at].deed else continue
     if land.deeds[field].tenure == :pasture { continue }
