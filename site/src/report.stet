@@ -16,12 +16,14 @@ fn whole_acres(land: Register, deeds: [Deed]) -> Int {
 pub data Signpost { key name: Text, at: Vec2, deserted: Int? }
 
 // `fields` and `acres` are of plowland. `pasture` is in acres, and is none if there isn't any.
-// `is_choosing` is true while an exchange waits for its other field.
+// `is_choosing` is true while an exchange waits for its other field. `step_cue` goes up whenever
+// the descent should bring its marked step into view.
 pub data Report {
   year: Int = first_year,
   is_past: Bool = false,
   can_undo: Bool = false,
   is_choosing: Bool = false,
+  step_cue: Int = 0,
   households: Int = 0,
   fields: Int = 0,
   acres: Int = 0,
@@ -42,7 +44,8 @@ pub fn Report.of(world: World) -> Report {
     year,
     is_past: year < country.year,
     can_undo: world.can_undo(),
-    is_choosing: world.offered is not none,
+    is_choosing: world.touched?.is_choosing == true,
+    step_cue: world.edition.marked_step,
     households: villages.sum(village => village.houses_in(year)),
     fields: fields.size,
     acres: whole_acres(country.land, fields),
@@ -52,8 +55,8 @@ pub fn Report.of(world: World) -> Report {
       at: village.green,
       deserted: village.desertion_by(year)?.year,
     }),
-    descent: if world.touched is some(ridge) {
-      Descent.of(country, world.past, ridge)
+    descent: if world.touched is some(touched) {
+      Descent.of(country, world.past, touched.ridge)
     } else {
       none
     },
@@ -66,4 +69,13 @@ pub fn Report.summary(self) -> Text {
   var parts = counts.map(((count, noun)) => count.with_noun(noun, "{noun}s"))
   if @pasture is some(count) { parts.push("{count.with_noun("acre", "acres")} of pasture") }
   parts.join(" · ")
+}
+
+// What to say of a hamlet that has just been founded, if anything. One with nothing to clear still
+// stands, since the ground can be mended afterward.
+pub fn founding_warning(world: World) -> Text? {
+  newest = world.country().villages.size - 1
+  if world.country().has_woods_to_clear(newest) { return none }
+  name = world.country().villages[newest].name
+  "{name} can reach no woodland that's worth clearing. Paint the ground, or Undo."
 }

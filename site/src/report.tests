@@ -155,7 +155,7 @@ test "a pestilence that's undone leaves the history that there always was" {
 // Returns the descent that's left open.
 fn exchange(edit world: World, one: Vec2, other: Vec2) -> Descent {
   world.touch(one)
-  world.exchange(world.touched else panic("it should have been cleared"), other)
+  world.exchange(world.touched?.ridge else panic("it should have been cleared"), other)
   Report.of(world).descent else panic("it should stay open")
 }
 

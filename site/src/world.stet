@@ -27,8 +27,13 @@ pub data Settings {
   shows_owners: Bool = false,
 }
 
-// Each of these goes up whenever that part of the picture needs drawing afresh, or the acts saving.
-pub data Edition { ground: Int = 0, fields: Int = 0, acts: Int = 0 }
+// Each of these goes up whenever something needs doing afresh: drawing the `ground` or the
+// `fields`, saving the `acts`, or bringing a descent's `marked_step` into view.
+pub data Edition { ground: Int = 0, fields: Int = 0, acts: Int = 0, marked_step: Int = 0 }
+
+// The ridge whose descent is open. `is_choosing` is true while its field waits for another to be
+// exchanged for.
+pub data Touched { ridge: Size, is_choosing: Bool = false }
 
 // The year that's shown, and the one that the country has come to.
 pub data Years { shown: Int, latest: Int }
@@ -38,20 +43,20 @@ pub Years is Json
 data Undoable { year: Int, before: Mark }
 
 // `date` is the year that's wanted, with a fraction. `past` has the fields of that year, or of the
-// latest one until the country has caught up. `touched` is a ridge, and `time` is the seconds for
-// which the sun has moved. `is_stroke_open` is true while the latest stroke may go on.
-// `offered` is the touched ridge, while a field is being chosen to exchange for its own.
-// `earlier_ground` is that of the year that's shown, or none if nothing has been painted since.
+// latest one until the country has caught up. `earlier_ground` is that of the year that's shown, or
+// none if nothing has been painted since. `is_stroke_open` is true while the latest stroke may go
+// on. `is_step_sought` is true from a touch, a slide or an exchange until the wanted year is shown.
+// `time` is the seconds for which the sun has moved.
 pub type World {
   annals: Annals,
   pub readonly past: Past = Past(),
   pub readonly churches: Churches = Churches(),
   pub readonly edition: Edition = Edition {},
-  pub readonly touched: Size? = none,
-  pub readonly offered: Size? = none,
+  pub readonly touched: Touched? = none,
   earlier_ground: Terrain? = none,
   undoable: List<Undoable> = [],
   is_stroke_open: Bool = false,
+  is_step_sought: Bool = false,
   date: F64 = F64(first_year),
   time: F64 = 0.0,
   lowered: F32 = 0,
@@ -120,14 +125,17 @@ pub fn World.strike(edit self, place: Vec2) {
 
 // Begins the choosing of a field to exchange for the touched one. A leap to another year would call
 // that off, so it stops where it has got to.
-pub fn World.offer_field(edit self) {
+pub fn World.begin_exchange(edit self) {
   if @wanted_year() != @past.year { @date = F64(@past.year) }
-  @offered = @touched
+  if edit @touched is some(touched) { touched.is_choosing = true }
   @edition.fields += 1
 }
 
 pub fn World.call_off_exchange(edit self) {
-  if @offered.take() is not none { @edition.fields += 1 }
+  if edit @touched is some(touched) and touched.is_choosing {
+    touched.is_choosing = false
+    @edition.fields += 1
+  }
 }
 
 // Exchanges a ridge's field for the one at a place, and keeps that ridge touched. The choosing ends
@@ -137,7 +145,7 @@ pub fn World.exchange(edit self, ridge: Size, place: Vec2) {
   other = @country().frontier.ridge_at(@country().land, place) else fail Objection.no_field
   @act(:exchange(ridge, other), joins_last: false)
   @read_afresh(@past.year)
-  @touched = ridge
+  (@touched, @is_step_sought) = (Touched { ridge }, true)
 }
 
 // Begins a stroke, unless it `goes_on` with the latest. A dab that's refused ends the stroke.
@@ -184,7 +192,7 @@ pub fn World.undo(edit self) -> Bool {
 
 // After history has been rewritten, nothing that was read from the old one still holds.
 fn World.read_afresh(edit self, year: Int) {
-  (@past, @touched, @offered, @is_stroke_open) = (Past(), none, none, false)
+  (@past, @touched, @is_stroke_open) = (Past(), none, false)
   @past.go_to(@annals.country.land, year)
   @churches.keep_up_with(@annals.country)
   @uncover_ground(year)
@@ -205,9 +213,9 @@ fn World.uncover_ground(edit self, year: Int) {
 
 // Picks out the field at a place, or nothing if there's none there.
 pub fn World.touch(edit self, place: Vec2?) {
-  (@touched, @offered) = (none, none)
+  (@touched, @is_step_sought) = (none, true)
   if place is some(at) and @country().frontier.ridge_at(@country().land, at) is some(ridge) {
-    if @past.ridges[ridge].deed is not none { @touched = ridge }
+    if @past.ridges[ridge].deed is not none { @touched = Touched { ridge } }
   }
 
   @edition.fields += 1
@@ -216,6 +224,12 @@ pub fn World.touch(edit self, place: Vec2?) {
 pub fn World.go_to(edit self, year: Int) {
   if year != @past.year { @call_off_exchange() }
   if not @country().villages.is_empty() { @date = F64(year.clamp(first_year, last_year)) }
+}
+
+// The slider takes a descent's list along with it, which pressing one of its steps doesn't.
+pub fn World.slide_to(edit self, year: Int) {
+  @go_to(year)
+  @is_step_sought = true
 }
 
 pub fn World.step(edit self, seconds: F64, settings: Settings) {
@@ -230,6 +244,10 @@ pub fn World.step(edit self, seconds: F64, settings: Settings) {
   }
 
   @catch_up(years: most_years_a_step)
+  if @is_step_sought and @past.year == @wanted_year() {
+    @is_step_sought = false
+    @edition.marked_step += 1
+  }
 }
 
 // Moves an amount toward 1 or 0, and gets there in less than a second.

@@ -8,8 +8,9 @@ import ./draw/highlights
 import ./draw/houses
 import ./draw/platforms
 import ./helpers/countries { middle_of }
+import ./helpers/places { east_field, north_field }
 import ./helpers/registers { past_in }
-import ./helpers/worlds { fingerprint, show }
+import ./helpers/worlds { fingerprint, sample_in, show }
 import ./life/country { Objection }
 import ./report { Report }
 
@@ -80,7 +81,7 @@ fn carry_out(edit world: World, whim: Whim) {
       middles = world.past.fields().map(id => middle_of(world.country(), id))
       [one, other, ..] = middles.sorted_by(at => (at - place).length()) else fail Objection.no_field
       world.touch(one)
-      world.exchange(world.touched else fail Objection.no_field, other)
+      world.exchange(world.touched?.ridge else fail Objection.no_field, other)
     }
   }
 }
@@ -137,7 +138,7 @@ test "whatever is done, and in whichever year, the world can be described and dr
     expect fields.ridge_looks(country, past)
         .count(it => it.width > 0 and it.position == 0 and not it.is_pasture)
       == report.fields
-    expect highlights.highlights(country, past, world.touched).is_empty()
+    expect highlights.highlights(country, past, world.touched?.ridge).is_empty()
       == (report.descent is none)
     _ = (
       clearings.clearings(country, world.churches.all, past),
@@ -196,7 +197,8 @@ test "after any acts, refusals and undoing, a country that's reopened is the one
     show(edit world, rng.between(800, 1150))
     record = json.decode<Record>(json.encode(world.record()))
     again = World.reopen(record, world.years()) else panic("it should be lived again")
-    expect Report.of(again) == Report { ..Report.of(world), can_undo: false, descent: none }
+    expect Report.of(again)
+      == Report { ..Report.of(world), can_undo: false, step_cue: 0, descent: none }
     expect_same_history(again, world)
   }
 }
@@ -243,4 +245,32 @@ test "the opening country has the history that it had before there was any pesti
   var world = World.sample()
   show(edit world, 1800)
   expect world.country().land.deeds.size == 39_895 and fingerprint(world.country()) == 486_921_335
+}
+
+// How many times the marked step is asked for, as the world comes to the year that's wanted.
+fn cues_given(edit world: World) -> Int {
+  before = world.edition.marked_step
+  for _ in 0..10 {
+    world.step(0.0, Settings {})
+    if world.past.year != world.wanted_year() { expect world.edition.marked_step == before }
+  }
+
+  world.edition.marked_step - before
+}
+
+test "a touch, a slide or an exchange asks for the marked step once, when its year is shown" {
+  var world = sample_in(1400)
+  world.slide_to(1500)
+  expect cues_given(edit world) == 1
+  world.touch(north_field)
+  expect cues_given(edit world) == 1
+
+  ridge = world.touched?.ridge else panic("it has been cleared")
+  world.begin_exchange()
+  expect world.exchange(ridge, vec2(70, 175)) fails Objection.no_field
+  expect cues_given(edit world) == 0 and world.touched == Touched { ridge }
+  world.exchange(ridge, east_field)
+  expect cues_given(edit world) == 1
+  world.go_to(1600)
+  expect cues_given(edit world) == 0
 }

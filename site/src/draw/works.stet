@@ -35,7 +35,7 @@ pub fn Works.new(world: World) -> Works {
     houses: gpu.Buffer.of(houses.houses(country, churches, past.year)),
     platforms: gpu.Buffer.of(platforms.platforms(country, past.year)),
     orchards: gpu.Buffer.of(houses.orchards(country, past.year)),
-    highlights: gpu.Buffer.of(highlights.highlights(country, past, world.touched)),
+    highlights: gpu.Buffer.of(highlights.highlights(country, past, world.touched?.ridge)),
   }
 }
 

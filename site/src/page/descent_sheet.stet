@@ -13,7 +13,7 @@ fn begin_exchange() {
 
 pub view DescentSheet(descent: Descent) {
   task show_marked_step {
-    restart on session.step_cue
+    restart on session.report.step_cue
 
     // As far as there's room, the step below it comes too, and so do the areas above a first step.
     await next_draw()

@@ -13,7 +13,7 @@ import ../camera { Camera }
 import ../draw/scene { Scene }
 import ../land/terrain { Brush }
 import ../life/country { first_year }
-import ../report { Report }
+import ../report { Report, founding_warning }
 import ../world { Edition, Pace, Settings, World }
 import ./keeper
 import ./tools { Tool }
@@ -23,12 +23,13 @@ type Gpu = sought | missing | ready(found: Int)
 
 type Order =
   | go_to(year: Int)
+  | slide_to(year: Int)
   | start_over(seed: Size)
   | touch(Vec2?)
   | found(Vec2)
   | strike(Vec2)
   | paint(brush: Brush, from: Vec2, to: Vec2, goes_on: Bool)
-  | offer_field
+  | begin_exchange
   | call_off_exchange
   | undo
 
@@ -51,12 +52,6 @@ pub var aim: (F64, F64) = (0.5, 0.5)
 // Where each of those would put a hamlet or a pestilence, if that's the tool in hand.
 pub var cursor_site: Vec2? = none
 pub var aim_site: Vec2? = none
-
-// This goes up whenever a descent should bring its marked step into view.
-pub var step_cue = 0
-
-// The cue is due once the page has caught up with the year that's wanted.
-var is_cue_due = false
 
 var device = Gpu.sought
 var orders = List<Order>()
@@ -81,19 +76,15 @@ pub fn toggle_low_sun() { @settings.is_sun_low = not @settings.is_sun_low }
 
 pub fn toggle_owners() { @settings.shows_owners = not @settings.shows_owners }
 
-fn go_to(year: Int) {
-  @wanted_year = year
-  @orders.push(:go_to(year))
-}
-
 pub fn slide_to(year: Int) {
-  go_to(year)
-  @is_cue_due = true
+  @wanted_year = year
+  @orders.push(:slide_to(year))
 }
 
 pub fn pause_in(year: Int) {
   set_pace(:paused)
-  go_to(year)
+  @wanted_year = year
+  @orders.push(:go_to(year))
 }
 
 pub fn pick_up(tool: Tool) {
@@ -113,7 +104,7 @@ pub fn start_over() {
 pub fn begin_exchange() {
   pick_up(:touch)
   set_pace(:paused)
-  @orders.push(:offer_field)
+  @orders.push(:begin_exchange)
 }
 
 // A key that's held down repeats, and that's all one stroke, or one use of any other tool.
@@ -196,7 +187,6 @@ pub fn play(canvas: HTMLCanvasElement) {
     last_frame = now
     @wanted_year = world.wanted_year()
     if replace(edit reported, world.edition) != world.edition { @report = Report.of(world) }
-    if world.past.year == @wanted_year and replace(edit @is_cue_due, false) { @step_cue += 1 }
     keeper.keep(world, is_painting: @stroke is not none)
 
     @camera.resize(F64(canvas.client_width), F64(canvas.client_height))
@@ -221,31 +211,20 @@ fn open_world() -> World {
 fn obey(edit world: World, order: Order) {
   match order {
     :go_to(year) => world.go_to(year)
+    :slide_to(year) => world.slide_to(year)
     :start_over(seed) => world.start_over(seed)
-    :touch(some(place)) if world.offered is some(ridge) => world.exchange(ridge, place)
+    :touch(some(place)) if world.touched is some(touched) and touched.is_choosing =>
+      world.exchange(touched.ridge, place)
     :touch(place) => world.touch(place)
-    :found(place) => found_hamlet(edit world, place)
+    :found(place) => {
+      world.found(place)
+      if founding_warning(world) is some(warning) { toasts.show(warning, kind: :warning) }
+    }
     :strike(place) => world.strike(place)
     :paint(brush, from, to, goes_on) => world.paint(brush, from, to, goes_on: goes_on)
-    :offer_field => world.offer_field()
+    :begin_exchange => world.begin_exchange()
     :call_off_exchange => world.call_off_exchange()
     :undo => if world.undo() { set_pace(:paused) }
-  }
-
-  // An exchange that's refused doesn't get this far.
-  if order is :touch(_) { @is_cue_due = true }
-}
-
-// A hamlet with nothing to clear still stands, since the ground can be mended afterward.
-fn found_hamlet(edit world: World, place: Vec2) {
-  world.found(place)
-  newest = world.country().villages.size - 1
-  if not world.country().has_woods_to_clear(newest) {
-    name = world.country().villages[newest].name
-    toasts.show(
-      "{name} can reach no woodland that's worth clearing. Paint the ground, or Undo.",
-      kind: :warning,
-    )
   }
 }
 
