@@ -4,6 +4,7 @@ import widgets/shortcuts
 import widgets/toasts { ToastList }
 import widgets/tooltips { Tooltips }
 import ./page/descent_sheet { DescentSheet }
+import ./page/display
 import ./page/map { MapView }
 import ./page/session
 import ./page/timeline { Timeline }
@@ -27,7 +28,7 @@ view Page() {
     <Toolbox/>
     <Timeline/>
     if session.report.descent is some(descent) { <DescentSheet descent={descent}/> }
-    if session.has_no_gpu {
+    if display.has_no_gpu {
       <p class="no-gpu sheet" role="alert">"This page needs WebGPU."</p>
     }
     <Tooltips/>
