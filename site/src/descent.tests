@@ -3,15 +3,47 @@ import random { Rng }
 import shading { vec2 }
 import test_tabs { BrowserTab, css, wait }
 import ./helpers/controls {
-  marked_step, messages, pause_in, scroll_steps, shows_step, steps_in_view, year_shown,
+  heading, marked_step, messages, pause_in, scroll_steps, shows_step, steps_in_view, year_shown,
 }
 import ./helpers/countries { middle_of }
 import ./helpers/places { east_field, north_field }
 import ./helpers/registers { holder }
 import ./helpers/viewer { Viewer }
-import ./helpers/worlds { divided_field, sample_in }
+import ./helpers/worlds { divided_field, field_near, sample_in }
 
 with test_tabs
+
+test "the example in README.md runs as shown, wherever the strip is touched" {
+  set_time_limit(6m)
+  viewer = Viewer()
+  tab = viewer.tab
+  pause_in(tab, 800)
+  for _ in 0..5 { tab.press_in("Year", "right") }
+  wait(250ms)
+  expect tab.texts(css(".year")) == ["AD 805"]
+
+  world = sample_in(805)
+  country = world.country()
+  strip = country.land.deeds[field_near(world, vec2(358, 100))].strip
+  for at in strip.from..strip.to {
+    pause_in(tab, 805)
+    viewer.touch(country.point_on(at, 0.5, 0.5))
+    expect heading(viewer) == "Walter Partridge’s field"
+    expect tab.is_visible("99 perches, or 0.6 acres, and a walk of 32 rods from Bramstead.")
+    steps = steps_in_view(tab)
+    expect steps[steps.size - 3..] == [
+      "863 Left to William Partridge",
+      "828 Left to Martin Partridge",
+      "801 Cleared by Walter Partridge 99 perches won from the forest",
+    ]
+    expect marked_step(tab) == steps[steps.size - 1]
+
+    tab.click(css(".descent li button", text: "863 Left to William Partridge"))
+    wait(2s)
+    expect tab.texts(css(".year")) == ["AD 863"] and heading(viewer) == "William Partridge’s field"
+    tab.click("Close")
+  }
+}
 
 test "touching a field gives its descent, and each step leads to its year" {
   set_time_limit(6m)

@@ -1,21 +1,15 @@
 // What can be reached in a small window, with a finger or a mouse.
 import random
-import shading { Vec2, vec2 }
+import shading { vec2 }
 import test_tabs { BoundingBox, css, open_tab, wait }
 import ./camera { Camera }
 import ./helpers/controls { is_inside, pause_in, scroll_steps, shows_step, strike_in }
 import ./helpers/countries { middle_of }
 import ./helpers/places { east_field, woolley }
 import ./helpers/viewer { Viewer }
-import ./helpers/worlds { sample_in }
-import ./world { World }
+import ./helpers/worlds { field_near, sample_in }
 
 with test_tabs
-
-fn field_near(world: World, place: Vec2) -> Size {
-  world.past.fields().min_by(id => (middle_of(world.country(), id) - place).length())
-    else panic("no fields")
-}
 
 test "on a phone, everything is on the screen, and nothing covers the controls" {
   set_time_limit(6m)

@@ -69,3 +69,9 @@ pub fn in_church(world: World, village: Size, offset: Vec2) -> Vec2 {
   church = world.churches.all[village]
   to_map(church.at + offset.rotate(church.along) * church.size)
 }
+
+// The field whose middle is nearest to a place.
+pub fn field_near(world: World, place: Vec2) -> Size {
+  world.past.fields().min_by(id => (middle_of(world.country(), id) - place).length())
+    else panic("no fields")
+}
