@@ -364,7 +364,8 @@ pub fn Frontier.clear(
   claim if offer.parcel is :at_gate(block, gate, lot) {
     @adds_clearing(old land, land, old @assarts.size, lot, owner, year)
       and (old @plans).get(block) is some(some(plot))
-      and @assarts.get(old @assarts.size) is some(new)
+      and @assarts.size == old @assarts.size + 1
+      and @assarts.last() is some(new)
       and new.block == block
       and identical(plot.gates.get(gate), some(new.gate))
   }
